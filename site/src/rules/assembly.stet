@@ -1,0 +1,56 @@
+// Works out which parts of a drawing are joined. There's a joint at each hub and wherever a part
+// ends, and a tube holds every joint that lies on it. Tubes that only cross aren't joined.
+import ./bike { Bike, Joint, Member }
+import ./drawing { Drawing }
+import ./part { Part, Point }
+
+// A joint this close to a tube's center line is drawn touching it, so it counts as joined.
+const touching = 9
+
+// `points` says where each of the bike's joints is.
+pub data Assembly { bike: Bike, points: List<Point> }
+
+pub fn assemble(drawing: Drawing) -> Assembly {
+  points = joint_points(drawing)
+  members = drawing.parts.map(part => member_for(part, points))
+  Assembly { bike: Bike { challenge: drawing.challenge, members }, points }
+}
+
+pub fn joint_points(drawing: Drawing) -> List<Point> {
+  var points: List<Point> = [drawing.challenge.rear_hub(), drawing.challenge.front_hub()]
+  for part in drawing.parts {
+    if not points.has(part.from) { points.push(part.from) }
+    if not points.has(part.to) { points.push(part.to) }
+  }
+
+  points
+}
+
+fn member_for(part: Part, points: [Point]) -> Member {
+  var joints: List<Joint> = [joint_at(part.from, points)]
+  if part.kind == :tube { joints.extend(joints_along(part, points)) }
+  if part.to != part.from { joints.push(joint_at(part.to, points)) }
+  Member { kind: part.kind, joints }
+}
+
+fn joint_at(point: Point, points: [Point]) -> Joint {
+  points.find(point) else panic("every end of a part has a joint")
+}
+
+fn joints_along(tube: Part, points: [Point]) -> List<Joint> {
+  List
+    .filled_by(points.size, joint => joint)
+    .filter(joint => is_partway_along(tube, points[joint]))
+    .sorted_by(joint => points[joint].squared_distance(tube.from))
+}
+
+fn is_partway_along(tube: Part, point: Point) -> Bool {
+  (run, rise) = (tube.to.x - tube.from.x, tube.to.y - tube.from.y)
+  (x, y) = (point.x - tube.from.x, point.y - tube.from.y)
+
+  // Both distances are multiplied by the tube's length, which keeps them whole.
+  along = x * run + y * rise
+  aside = x * rise - y * run
+  squared_length = run * run + rise * rise
+  0 < along < squared_length and aside * aside <= touching * touching * squared_length
+}

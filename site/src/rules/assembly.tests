@@ -1,0 +1,32 @@
+import ./part { chain, fitting, tube }
+
+fn joints_of(parts: [Part]) -> List<List<Joint>> {
+  drawing = Drawing.of(:bicycle, parts) else panic("the parts can't be drawn")
+  assemble(drawing).bike.members.map(member => member.joints.list())
+}
+
+test "a tube holds the joints along it in order, whichever was drawn first" {
+  parts = [
+    fitting(:pedals, Point(500, 350)),
+    tube(Point(220, 350), Point(580, 350)),
+    tube(Point(300, 350), Point(300, 100)),
+  ]
+  expect joints_of(parts) == [[2], [0, 3, 2, 1], [3, 4]]
+}
+
+test "tubes that cross aren't joined" {
+  parts = [tube(Point(0, 0), Point(100, 100)), tube(Point(0, 100), Point(100, 0))]
+  expect joints_of(parts) == [[2, 3], [4, 5]]
+}
+
+test "a part that touches a tube is joined to it, and one beside it or past its end isn't" {
+  bar = tube(Point(100, 100), Point(300, 100))
+  expect joints_of([bar, fitting(:saddle, Point(200, 109))])[0] == [2, 4, 3]
+  expect joints_of([bar, fitting(:saddle, Point(200, 110))])[0] == [2, 3]
+  expect joints_of([bar, fitting(:saddle, Point(330, 100))])[0] == [2, 3]
+}
+
+test "a chain holds only its ends" {
+  parts = [chain(Point(220, 350), Point(580, 350)), fitting(:pedals, Point(400, 350))]
+  expect joints_of(parts) == [[0, 1], [2]]
+}

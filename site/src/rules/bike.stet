@@ -1,0 +1,77 @@
+// A drawing with its geometry taken away, which leaves only what's joined to what. The checks are
+// given nothing else, so the shape of a design can't sway them.
+import ./challenge { Challenge }
+import ./part { Kind }
+
+// Joints are numbered, and the wheels' hubs are the first two.
+pub type Joint = Int
+pub const rear_hub = 0
+pub const front_hub = 1
+
+// The joints that one part holds, in order from one of its ends to the other.
+pub type Joints = List<Joint> where it.size >= 1
+
+pub data Member { kind: Kind, joints: Joints }
+
+pub fn Member.start(self) -> Joint { @joints[0] }
+pub fn Member.end(self) -> Joint { @joints[@joints.size - 1] }
+
+// There's a member for each part of the drawing, at the same index.
+pub data Bike { challenge: Challenge, members: List<Member> }
+
+// The indexes of the members of one kind.
+pub fn Bike.all(self, kind: Kind) -> List<Int> {
+  var indexes = List<Int>()
+  for index, member in @members {
+    if member.kind == kind { indexes.push(index) }
+  }
+
+  indexes
+}
+
+// The joint that a fitting is on.
+pub fn Bike.joint_of(self, index: Int) -> Joint { @members[index].start() }
+
+// The joints that have a fitting of this kind.
+pub fn Bike.joints_with(self, kind: Kind) -> List<Joint> {
+  @all(kind).map(index => @joint_of(index))
+}
+
+// The joints of each tube, or of each chain.
+pub fn Bike.links(self, kind: Kind) -> List<List<Joint>> {
+  @all(kind).map(index => @members[index].joints.list())
+}
+
+// The tubes, cut up at every joint.
+pub fn Bike.spans(self) -> List<List<Joint>> {
+  @links(:tube).flat_map(tube => List.filled_by(tube.size - 1, i => tube[i..i + 2].list()))
+}
+
+pub fn Bike.tubes_at(self, joint: Joint) -> List<Int> {
+  @all(:tube).filter(index => @members[index].joints.has(joint))
+}
+
+// Every joint that can be reached from `starts` along the links. A walk may arrive at one of
+// `stops`, but doesn't go on from there.
+pub fn reach(links: [List<Joint>], starts: [Joint], stops: [Joint] = []) -> List<Joint> {
+  var found = starts.list(), done = 0
+  while done < found.size {
+    if not stops.has(found[done]) {
+      for joint in neighbors(links, found[done]) {
+        if not found.has(joint) { found.push(joint) }
+      }
+    }
+
+    done += 1
+  }
+
+  found
+}
+
+fn neighbors(links: [List<Joint>], joint: Joint) -> List<Joint> {
+  links.filter(link => link.has(joint)).flatten()
+}
+
+expect reach([[0, 2], [2, 3, 4], [5, 6]], [0]) == [0, 2, 3, 4]
+expect reach([[0, 2], [2, 3, 4]], [0], stops: [2]) == [0, 2]
+expect reach([[0, 2, 3]], [0], stops: [2]) == [0, 2, 3]
