@@ -15,6 +15,7 @@ pub data Member { kind: Kind, joints: Joints }
 
 pub fn Member.start(self) -> Joint { @joints[0] }
 pub fn Member.end(self) -> Joint { @joints[@joints.size - 1] }
+pub fn Member.ends_at(self, joint: Joint) -> Bool { joint == @start() or joint == @end() }
 
 // There's a member for each part of the drawing, at the same index.
 pub data Bike { challenge: Challenge, members: List<Member> }

@@ -1,0 +1,77 @@
+// Finds the head, which is where the fork swivels in the frame. The player never labels it, so a
+// bike may have several places that could serve, or none.
+import ./bike { Bike, Joint, front_hub, reach, rear_hub }
+
+// `joints` is one joint, or all those of a head tube. `turning` has the joints beyond it that turn
+// with the front wheel: the fork's, and those of any stem that holds handlebars.
+pub data Head { joints: List<Joint>, turning: List<Joint> }
+
+pub fn Head.steers(self, joint: Joint) -> Bool { @joints.has(joint) or @turning.has(joint) }
+
+// Every head on which the front wheel could turn freely.
+pub fn free_heads(bike: Bike) -> List<Head> {
+  var places = List<List<Joint>>()
+  for crown in crowns(bike) {
+    places.push([crown])
+    places.extend(
+      head_tubes(bike).filter(tube => tube.has(crown) and meets_frame_twice(bike, tube))
+    )
+  }
+
+  places.filter_map(joints => swivel_on(bike, joints))
+}
+
+// The tubes that could be a head tube, since they carry no saddle, pedals or rear wheel.
+pub fn head_tubes(bike: Bike) -> List<List<Joint>> {
+  attached = reach(bike.links(:tube), [rear_hub])
+  loads = (bike.joints_with(:saddle) + bike.joints_with(:pedals) + [rear_hub]).filter(
+    joint => attached.has(joint)
+  )
+  saddles = loads.filter(joint => bike.joints_with(:saddle).has(joint))
+  tubes = bike.links(:tube).map(tube => tube.filter(joint => joint != front_hub))
+  tubes.filter(tube => {
+    behind = reach(bike.spans(), [rear_hub], stops: tube)
+    not loads.any(joint => tube.has(joint)) and saddles.all(joint => behind.has(joint))
+  })
+}
+
+// A crown is a joint on the fork that every run of tubes between the wheels has to pass through.
+fn crowns(bike: Bike) -> List<Joint> {
+  tubes = bike.links(:tube)
+  junctions = tubes.flatten().filter(joint => joint != front_hub and not is_bend(bike, joint))
+  fork = reach(tubes, [front_hub], stops: junctions)
+    .filter(joint => joint != front_hub and joint != rear_hub)
+  fork.filter(joint => not reach(bike.spans(), [front_hub], stops: [joint]).has(rear_hub))
+}
+
+// A fork may be drawn in several pieces. It carries on wherever two tubes, and nothing else, end.
+fn is_bend(bike: Bike, joint: Joint) -> Bool {
+  here = bike.members.filter(member => member.joints.has(joint))
+  joint != rear_hub
+    and here.size == 2
+    and here.all(member => member.kind == :tube and member.ends_at(joint))
+}
+
+fn meets_frame_twice(bike: Bike, head_tube: [Joint]) -> Bool {
+  frame = frame_behind(bike, head_tube).filter(joint => not head_tube.has(joint))
+  frame_tubes = bike.members.filter(
+    member => member.kind == :tube and member.joints.any(joint => frame.has(joint))
+  )
+  head_tube.count(joint => frame_tubes.any(tube => tube.ends_at(joint))) >= 2
+}
+
+fn swivel_on(bike: Bike, joints: [Joint]) -> Head? {
+  frame = frame_behind(bike, joints)
+  if frame.has(front_hub) { return none }
+
+  tubes = bike.links(:tube)
+  attached = reach(tubes, [front_hub])
+  stems =
+    bike.joints_with(:handlebars).filter(joint => attached.has(joint) and not frame.has(joint))
+  turning = reach(tubes, stems + [front_hub], stops: joints).filter(joint => not joints.has(joint))
+  Head { joints, turning }
+}
+
+fn frame_behind(bike: Bike, head: [Joint]) -> List<Joint> {
+  reach(bike.links(:tube), [rear_hub], stops: head)
+}

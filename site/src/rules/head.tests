@@ -1,0 +1,33 @@
+import ./assembly { assemble }
+import ./sketch { diamond, fittings, letters_of, sketch }
+
+// Each head's joints, and after a slash the joints that turn.
+fn heads_of(words: Str) -> List<Text> {
+  drawing = sketch(words)
+  free_heads(assemble(drawing).bike)
+    .map(head => "{letters_of(drawing, head.joints)}/{letters_of(drawing, head.turning)}")
+}
+
+test "the fork and the stem turn at the corner of a diamond frame" {
+  expect heads_of("{diamond} HG saddle:S pedals:B handlebars:G") == ["H/FG"]
+}
+
+test "a head tube can serve, as well as the joint under it" {
+  expect heads_of("RB RS BS SH BK HK KF {fittings}") == ["K/F", "HK/F"]
+}
+
+test "a fork may have a bend in it" {
+  expect heads_of("RB RS BS SH BH HX XF {fittings}").has("H/FX")
+}
+
+test "a second tube from the front hub to any part of the frame leaves no head" {
+  expect heads_of("{diamond} F{each("B", "S", "R", "D", "M", "T")} {fittings}").is_empty()
+}
+
+test "a frame with no down tube doesn't steer at its saddle" {
+  expect heads_of("RB RS BS SH HF {fittings}") == ["H/F"]
+}
+
+test "a low top tube isn't taken for a head tube" {
+  expect heads_of("RB RS BS MH BH HF {fittings}") == ["H/F"]
+}

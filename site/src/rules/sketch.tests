@@ -1,0 +1,65 @@
+// A shorthand in which tests draw bikes. Each letter is a point:
+//
+//        P             G       P is the top of a seat post, and G the top of a stem.
+//         S----T------H        T, M, D, C and Y are each partway along the tube that's shown.
+//       Y  M       D   K       K is the bottom of a head tube, between H and F.
+//     R--C--B           F      R and F are the hubs. X and Z are out on their own.
+//
+// "RB" is a tube, "chain:BR" is a chain, and "saddle:S" is a fitting.
+import ./assembly { assemble }
+import ./challenge { Challenge }
+import ./drawing { Drawing }
+import ./part { Kind, Part, Point }
+
+pub const diamond = "RB RS BS SH BH HF"
+pub const fittings = "saddle:S pedals:B handlebars:H chain:BR"
+
+pub fn point(letter: u8, challenge: Challenge = :bicycle) -> Point {
+  (rear, front) = (challenge.rear_hub(), challenge.front_hub())
+  (seat, bracket, head) = (Point(320, 180), Point(380, 370), Point(520, 160))
+  match letter {
+    'R' => rear
+    'F' => front
+    'S' => seat
+    'B' => bracket
+    'H' => head
+    'P' => Point(290, 120)
+    'G' => Point(540, 100)
+    'T' => halfway(seat, head)
+    'M' => halfway(seat, bracket)
+    'D' => halfway(bracket, head)
+    'C' => halfway(rear, bracket)
+    'Y' => halfway(rear, seat)
+    'K' => halfway(head, halfway(head, front))
+    'X' => Point(660, 190)
+    'Z' => Point(120, 100)
+    else => panic("no point has this letter")
+  }
+}
+
+fn halfway(a: Point, b: Point) -> Point { Point((a.x + b.x) / 2, (a.y + b.y) / 2) }
+
+pub fn sketch(words: Str, challenge: Challenge = :bicycle) -> Drawing {
+  var parts = List<Part>()
+  for word in words.split(' ') {
+    if word.is_empty() { continue }
+    (name, rest) = word.cut(':')
+    letters = rest else word
+    kind = if rest is none { Kind.tube } else { Kind.from_name(name) else panic("no such kind") }
+    parts.push(Part {
+      kind,
+      from: point(letters[0], challenge),
+      to: point(letters[letters.size - 1], challenge),
+    })
+  }
+
+  Drawing.of(challenge, parts) else panic("the sketch can't be drawn")
+}
+
+// The letters of some of a drawing's joints, in alphabetical order.
+pub fn letters_of(drawing: Drawing, joints: [Int]) -> Text {
+  points = assemble(drawing).points
+  "BCDFGHKMPRSTXYZ".bytes
+    .filter(letter => joints.any(joint => points[joint] == point(letter, drawing.challenge)))
+    .utf8_lossy()
+}
