@@ -52,6 +52,22 @@ pub fn Bike.tubes_at(self, joint: Joint) -> List<Int> {
   @all(:tube).filter(index => @members[index].joints.has(joint))
 }
 
+pub fn Bike.has_wheels_joined(self) -> Bool { reach(@links(:tube), [rear_hub]).has(front_hub) }
+
+// The members that have an end in mid-air, from which no run of tubes leads to a wheel.
+pub fn Bike.loose(self) -> List<Int> {
+  carried = reach(@links(:tube), [rear_hub, front_hub])
+  List
+    .filled_by(@members.size, index => index)
+    .filter(index => not @members[index].joints.all(joint => carried.has(joint)))
+}
+
+// The members of one kind that aren't loose.
+pub fn Bike.attached(self, kind: Kind) -> List<Int> {
+  loose = @loose()
+  @all(kind).filter(index => not loose.has(index))
+}
+
 // Every joint that can be reached from `starts` along the links. A walk may arrive at one of
 // `stops`, but doesn't go on from there.
 pub fn reach(links: [List<Joint>], starts: [Joint], stops: [Joint] = []) -> List<Joint> {

@@ -23,11 +23,8 @@ pub fn free_heads(bike: Bike) -> List<Head> {
 
 // The tubes that could be a head tube, since they carry no saddle, pedals or rear wheel.
 pub fn head_tubes(bike: Bike) -> List<List<Joint>> {
-  attached = reach(bike.links(:tube), [rear_hub])
-  loads = (bike.joints_with(:saddle) + bike.joints_with(:pedals) + [rear_hub]).filter(
-    joint => attached.has(joint)
-  )
-  saddles = loads.filter(joint => bike.joints_with(:saddle).has(joint))
+  saddles = bike.attached(:saddle).map(saddle => bike.joint_of(saddle))
+  loads = saddles + bike.joints_with(:pedals) + [rear_hub]
   tubes = bike.links(:tube).map(tube => tube.filter(joint => joint != front_hub))
   tubes.filter(tube => {
     behind = reach(bike.spans(), [rear_hub], stops: tube)

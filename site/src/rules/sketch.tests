@@ -9,6 +9,7 @@
 import ./assembly { assemble }
 import ./challenge { Challenge }
 import ./drawing { Drawing }
+import ./fault { Fault }
 import ./part { Kind, Part, Point }
 
 pub const diamond = "RB RS BS SH BH HF"
@@ -62,4 +63,16 @@ pub fn letters_of(drawing: Drawing, joints: [Int]) -> Text {
   "BCDFGHKMPRSTXYZ".bytes
     .filter(letter => joints.any(joint => points[joint] == point(letter, drawing.challenge)))
     .utf8_lossy()
+}
+
+// A fault in the words of the sketch that has it, such as "unbraced: RS, rear wheel".
+pub fn spell(fault: Fault, words: Str) -> Text {
+  names = fault.culprits.map(culprit => match culprit {
+    :rear_wheel => "rear wheel"
+    :front_wheel => "front wheel"
+    :part(index) => "{words.split(' ').list()[index]}"
+    :missing(kind) => "no {kind.name}"
+  })
+
+  "{fault.flaw.name}: {names.join(", ")}"
 }

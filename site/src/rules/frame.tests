@@ -1,0 +1,50 @@
+import ./assembly { assemble }
+import ./head { free_heads }
+import ./sketch { diamond, fittings, sketch, spell }
+
+fn faults_of(words: Str) -> List<Text> {
+  bike = assemble(sketch(words)).bike
+  frame_faults(bike, free_heads(bike).last()).map(fault => spell(fault, words))
+}
+
+test "frames that are made of triangles stand" {
+  with_head_tube = "RB RS BS SH BK HK KF"
+  step_through = "RB RS BS MH BK HF"
+  dropped_stays = "RB RM BS SH BH HF"
+  expect faults_of("{each(diamond, with_head_tube, step_through, dropped_stays)} {fittings}") == []
+}
+
+test "a diamond frame needs each of its tubes" {
+  expect faults_of("RS BS SH BH HF {fittings}") == ["unbraced: RS, rear wheel"]
+  expect faults_of("RB BS SH BH HF {fittings}") == ["unbraced: RB, rear wheel"]
+  expect faults_of("RB RS BS BH HF {fittings}") == ["unbraced: BH, front wheel"]
+  expect faults_of("RB RS BS SH HF {fittings}") == ["unbraced: SH, front wheel"]
+  expect faults_of("RB RS SH BH HF {fittings}")
+    == ["unbraced: RB, RS, SH, BH, rear wheel, front wheel, pedals:B, saddle:S"]
+  expect faults_of("RB RS BS SH BH {fittings}") == ["wheels_apart: rear wheel, front wheel"]
+}
+
+test "a saddle may stand on one post, but not on a post on a post" {
+  expect faults_of("{diamond} SP saddle:P") == []
+  expect faults_of("{diamond} SP PZ saddle:Z") == ["unbraced: SP, saddle:Z"]
+}
+
+test "pedals can't hang from a lone tube" {
+  expect faults_of("RS SH RH HF SB {fittings}") == ["unbraced: SB, pedals:B"]
+}
+
+test "a rack does no harm, and isn't blamed for a weak frame" {
+  expect faults_of("{diamond} SZ ZP {fittings}") == []
+  expect faults_of("RB RS BS SH HF SZ ZP {fittings}") == ["unbraced: SH, front wheel"]
+}
+
+test "a locked fork has to be braced like the rest of the frame" {
+  expect faults_of("RB RS BS SH BK HK KF FB {fittings}") == []
+  expect faults_of("RB RS BS SH HF FB {fittings}") == ["unbraced: SH, HF, FB, front wheel"]
+}
+
+test "parts in mid-air are loose, and so is a chain that ends there" {
+  expect faults_of("{diamond} PZ saddle:P chain:RX") == ["loose: PZ, saddle:P, chain:RX"]
+}
+
+test "there has to be a saddle" { expect faults_of(diamond) == ["no_saddle: no saddle"] }
