@@ -1,0 +1,29 @@
+// The drive check: each rider's pedals turn a wheel, from its hub or through chains.
+import ./bike { Bike, Joint, front_hub, reach, rear_hub }
+import ./fault { Culprit, Fault, as_culprits, shortage }
+
+pub fn drive_faults(bike: Bike) -> List<Fault> {
+  shortage(bike, :pedals, :no_pedals) + idle_pedals(bike)
+}
+
+fn idle_pedals(bike: Bike) -> List<Fault> {
+  pedals = bike.attached(:pedals).filter(index => not carries_power(bike, bike.joint_of(index)))
+  if pedals.is_empty() { return [] }
+
+  loose = bike.loose()
+  chains = bike.all(:chain)
+    .filter(index => loose.has(index) or not carries_power(bike, bike.joint_of(index)))
+  cause: List<Culprit> = if chains.is_empty() { [:missing(:chain)] } else { as_culprits(chains) }
+  [Fault(:undriven, as_culprits(pedals) + cause)]
+}
+
+// The joints that turn when this one does.
+pub fn chained_to(bike: Bike, joint: Joint) -> List<Joint> {
+  reach(bike.attached(:chain).map(index => bike.members[index].joints.list()), [joint])
+}
+
+fn carries_power(bike: Bike, joint: Joint) -> Bool {
+  train = chained_to(bike, joint)
+  has_pedals = bike.joints_with(:pedals).any(pedals => train.has(pedals))
+  has_pedals and (train.has(rear_hub) or train.has(front_hub))
+}

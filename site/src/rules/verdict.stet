@@ -1,0 +1,32 @@
+// Runs every check on a bike.
+import ./bike { Bike }
+import ./drive { drive_faults }
+import ./fault { Fault, Flaw }
+import ./frame { frame_faults }
+import ./head { Head, free_heads }
+import ./steering { steering_faults }
+
+// The faults are in order, with the worst first.
+pub type Verdict { pub readonly head: Head?, pub readonly faults: List<Fault> }
+  claim every fault in @faults { Int(@faults[0].flaw) <= Int(fault.flaw) }
+
+pub fn Verdict.is_sound(self) -> Bool { @faults.is_empty() }
+
+pub fn Verdict.worst(self) -> Fault? { @faults.first() }
+
+// If several places could be the head, the bike is judged by the one that does it most credit.
+pub fn inspect(bike: Bike) -> Verdict {
+  verdicts = free_heads(bike).map(head => judge(bike, head))
+  verdicts.max_by(verdict => merit(verdict)) else judge(bike, none)
+}
+
+fn judge(bike: Bike, head: Head?) -> Verdict {
+  faults = frame_faults(bike, head) + drive_faults(bike) + steering_faults(bike, head)
+  Verdict { head, faults: faults.sorted_by(fault => Int(fault.flaw)) }
+}
+
+// Lists compare item by item, so a milder worst fault wins, and the last item makes having no more
+// faults beat having any.
+fn merit(verdict: Verdict) -> List<Int> {
+  verdict.faults.map(fault => Int(fault.flaw)) + [Flaw.all.size]
+}

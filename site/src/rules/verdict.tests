@@ -1,0 +1,75 @@
+import ./assembly { assemble }
+import ./challenge { Challenge }
+import ./sketch { diamond, fittings, sketch, spell }
+
+fn faults_of(words: Str, challenge: Challenge = :bicycle) -> List<Text> {
+  inspect(assemble(sketch(words, challenge)).bike).faults.map(fault => spell(fault, words))
+}
+
+test "an ordinary bicycle passes, in each way that people draw it" {
+  expect faults_of("{diamond} {fittings}") == []
+  expect faults_of("RB RS BS SH BK HK KF {fittings}") == []
+  expect faults_of("RB RS BS SH BK HF {fittings}") == []
+  expect faults_of("RB RS BP SH BH HF HG saddle:P pedals:B handlebars:G chain:RB") == []
+  expect faults_of("RB RS BS SP SH BK HK KF HG GX saddle:P pedals:B handlebars:X chain:BR") == []
+}
+
+test "unusual designs pass" {
+  penny_farthing = "RS SF saddle:Y pedals:F handlebars:S"
+  pedals_on_rear_hub = "RH RS SH HF saddle:S pedals:R handlebars:H"
+  two_chains = "{diamond} saddle:S pedals:D handlebars:H chain:DM chain:MR"
+  front_drive = "{diamond} saddle:S pedals:K handlebars:H chain:KF"
+  expect faults_of(each(penny_farthing, pedals_on_rear_hub, two_chains, front_drive)) == []
+}
+
+test "an empty sheet lacks everything, with the worst first" {
+  expect faults_of("") == [
+    "wheels_apart: rear wheel, front wheel",
+    "no_saddle: no saddle",
+    "no_pedals: no pedals",
+    "no_handlebars: no handlebars",
+  ]
+}
+
+test "pedals need a chain that reaches a hub" {
+  unchained = "{diamond} saddle:S pedals:B handlebars:H"
+  expect faults_of(unchained) == ["undriven: pedals:B, no chain"]
+  expect faults_of("{unchained} chain:BC") == ["undriven: pedals:B, chain:BC"]
+  expect faults_of("{unchained} chain:BZ chain:ZR")
+    == ["loose: chain:BZ, chain:ZR", "undriven: pedals:B, chain:BZ, chain:ZR"]
+}
+
+test "a chain to the front wheel stops it from steering" {
+  unchained = "{diamond} saddle:S pedals:B handlebars:H"
+  expect faults_of("{unchained} chain:BF") == ["chain_on_fork: chain:BF"]
+  expect faults_of("{unchained} chain:RF")
+    == ["undriven: pedals:B, chain:RF", "chain_on_fork: chain:RF"]
+}
+
+test "a tube from the frame to the front hub locks the fork" {
+  expect faults_of("{diamond} BF {fittings}") == ["fork_locked: HF, BF, front wheel"]
+  expect faults_of("{diamond} BF {fittings} chain:BF")
+    == ["fork_locked: HF, BF, front wheel", "chain_on_fork: chain:BF"]
+}
+
+test "handlebars belong on the fork, and the saddle doesn't" {
+  driven = "pedals:B chain:BR"
+  expect faults_of("{diamond} {driven} saddle:S handlebars:T")
+    == ["handlebars_astray: handlebars:T"]
+  expect faults_of("{diamond} {driven} TG saddle:S handlebars:G")
+    == ["handlebars_astray: handlebars:G"]
+  expect faults_of("RB RS BS SH BH F{each("B", "D", "S")} {fittings}")
+    == ["handlebars_astray: handlebars:H"]
+  expect faults_of("{diamond} {driven} saddle:K handlebars:H") == ["saddle_on_fork: saddle:K"]
+}
+
+test "a tandem needs two of everything, both riders' power, and one captain" {
+  one = "{diamond} {fittings}"
+  two = "{one} saddle:T pedals:D"
+  expect faults_of(one, :tandem)
+    == ["no_saddle: no saddle", "no_pedals: no pedals", "no_handlebars: no handlebars"]
+  expect faults_of("{two} handlebars:T", :tandem) == ["undriven: pedals:D, no chain"]
+  expect faults_of("{two} handlebars:K chain:DB", :tandem)
+    == ["two_captains: handlebars:H, handlebars:K"]
+  expect faults_of("{two} handlebars:T chain:D{each("B", "R")}", :tandem) == []
+}
