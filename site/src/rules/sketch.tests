@@ -12,6 +12,8 @@ import ./drawing { Drawing }
 import ./fault { Fault }
 import ./part { Kind, Part, Point }
 
+const letters = "BCDFGHKMPRSTXYZ"
+
 pub const diamond = "RB RS BS SH BH HF"
 pub const fittings = "saddle:S pedals:B handlebars:H chain:BR"
 
@@ -45,12 +47,12 @@ pub fn sketch(words: Str, challenge: Challenge = :bicycle) -> Drawing {
   for word in words.split(' ') {
     if word.is_empty() { continue }
     (name, rest) = word.cut(':')
-    letters = rest else word
+    ends = rest else word
     kind = if rest is none { Kind.tube } else { Kind.from_name(name) else panic("no such kind") }
     parts.push(Part {
       kind,
-      from: point(letters[0], challenge),
-      to: point(letters[letters.size - 1], challenge),
+      from: point(ends[0], challenge),
+      to: point(ends[ends.size - 1], challenge),
     })
   }
 
@@ -60,7 +62,7 @@ pub fn sketch(words: Str, challenge: Challenge = :bicycle) -> Drawing {
 // The letters of some of a drawing's joints, in alphabetical order.
 pub fn letters_of(drawing: Drawing, joints: [Int]) -> Text {
   points = assemble(drawing).points
-  "BCDFGHKMPRSTXYZ".bytes
+  letters.bytes
     .filter(letter => joints.any(joint => points[joint] == point(letter, drawing.challenge)))
     .utf8_lossy()
 }
@@ -75,4 +77,38 @@ pub fn spell(fault: Fault, words: Str) -> Text {
   })
 
   "{fault.flaw.name}: {names.join(", ")}"
+}
+
+// A lapse of memory. Each number picks one of the points, or one of the parts.
+pub type Slip = extra_tube(u8, u8) | extra(Kind, u8, u8) | forget(u8)
+
+// A sound bike after a few slips. Parts that were all thrown down at random would seldom get past
+// the first check.
+pub fn misremembered(challenge: Challenge, slips: [Slip]) -> Drawing {
+  extras = match challenge {
+    :bicycle => ""
+    :folding => "hinge:T hinge:D"
+    :tandem => "saddle:T pedals:D handlebars:T chain:DB"
+  }
+
+  var drawing = sketch("{diamond} {fittings} {extras}", challenge)
+  for slip in slips.first_items(8) {
+    match slip {
+      :extra_tube(from, to) => try_to_place(edit drawing, :tube, from, to)
+      :extra(kind, from, to) =>
+        try_to_place(edit drawing, kind, from, if kind.is_stroke { to } else { from })
+      :forget(index) => drawing.erase(Int(index) % drawing.parts.size)
+    }
+  }
+
+  drawing
+}
+
+fn try_to_place(edit drawing: Drawing, kind: Kind, from: Int, to: Int) {
+  points = letters.bytes.map(letter => point(letter, drawing.challenge))
+  drawing.place(Part {
+    kind,
+    from: points[from % points.size],
+    to: points[to % points.size],
+  }) catch _ {}
 }

@@ -19,3 +19,42 @@ test "two triangles that share a corner can pivot there" {
 test "a triangle's corner may be partway along a tube" {
   expect groups_of([[0, 1, 2], [0, 3, 4], [1, 3]]) == [[0, 1, 2]]
 }
+
+// By Laman's theorem, bars hold n joints rigid just if 2n - 3 of them can be picked so that no k
+// joints have more than 2k - 3 among them. Here a set of joints is a number, with a bit for each.
+fn is_rigid_by_laman(bars: [List<Joint>]) -> Bool {
+  var picked = List<u8>()
+  for bar in bars {
+    picked.push((u8(1) << bar[0]) | (u8(1) << bar[1]))
+    is_crowded = List.filled_by(32, set => u8(set)).any(set => {
+      picked.count(ends => (ends & set) == ends) > max(0, 2 * Int(set.count_ones()) - 3)
+    })
+
+    if is_crowded { picked.pop() }
+  }
+
+  picked.size == 2 * Set.of(bars.flatten()).size - 3
+}
+
+test "on every frame of up to five joints, the triangles agree with Laman's theorem" {
+  pairs: List<List<Joint>> = [
+    [0, 1],
+    [0, 2],
+    [0, 3],
+    [0, 4],
+    [1, 2],
+    [1, 3],
+    [1, 4],
+    [2, 3],
+    [2, 4],
+    [3, 4],
+  ]
+  for chosen in 1..1024 {
+    var bars = List<List<Joint>>()
+    for bit, pair in pairs {
+      if ((chosen >> bit) & 1) == 1 { bars.push(pair) }
+    }
+
+    expect (groups_of(bars).size == 1) == is_rigid_by_laman(bars)
+  }
+}

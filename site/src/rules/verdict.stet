@@ -2,6 +2,7 @@
 import ./bike { Bike }
 import ./drive { drive_faults }
 import ./fault { Fault, Flaw }
+import ./fold { fold_faults }
 import ./frame { frame_faults }
 import ./head { Head, free_heads }
 import ./steering { steering_faults }
@@ -21,7 +22,10 @@ pub fn inspect(bike: Bike) -> Verdict {
 }
 
 fn judge(bike: Bike, head: Head?) -> Verdict {
-  faults = frame_faults(bike, head) + drive_faults(bike) + steering_faults(bike, head)
+  faults = frame_faults(bike, head)
+    + drive_faults(bike)
+    + steering_faults(bike, head)
+    + fold_faults(bike, head)
   Verdict { head, faults: faults.sorted_by(fault => Int(fault.flaw)) }
 }
 

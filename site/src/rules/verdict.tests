@@ -1,6 +1,8 @@
 import ./assembly { assemble }
 import ./challenge { Challenge }
-import ./sketch { diamond, fittings, sketch, spell }
+import ./drawing { Drawing }
+import ./part { Part }
+import ./sketch { Slip, diamond, fittings, misremembered, sketch, spell }
 
 fn faults_of(words: Str, challenge: Challenge = :bicycle) -> List<Text> {
   inspect(assemble(sketch(words, challenge)).bike).faults.map(fault => spell(fault, words))
@@ -72,4 +74,44 @@ test "a tandem needs two of everything, both riders' power, and one captain" {
   expect faults_of("{two} handlebars:K chain:DB", :tandem)
     == ["two_captains: handlebars:H, handlebars:K"]
   expect faults_of("{two} handlebars:T chain:D{each("B", "R")}", :tandem) == []
+}
+
+test "a folding bike needs a hinge in every run of tubes, and its chain on one side" {
+  bike = "{diamond} {fittings}"
+  expect faults_of(bike, :folding) == ["no_hinge: no hinge"]
+  expect faults_of("{bike} hinge:T", :folding) == ["fold_blocked: RB, BH, hinge:T"]
+  expect faults_of("{bike} hinge:Y hinge:C", :folding) == ["chain_across_fold: chain:BR"]
+  expect faults_of("{bike} hinge:T hinge:D", :folding) == []
+  expect faults_of("{bike} hinge:S hinge:B", :folding) == []
+}
+
+test "a hinge at a hub, at the head or on the fork doesn't fold the frame" {
+  hinge = "hinge:{each("R", "H", "K", "F")}"
+  expect faults_of("{diamond} {fittings} {hinge}", :folding) == ["fold_blocked: RB, BH, {hinge}"]
+}
+
+fn flaws_of(drawing: Drawing) -> List<Flaw> {
+  inspect(assemble(drawing).bike).faults.map(fault => fault.flaw)
+}
+
+test "the order and direction of the strokes make no difference" (
+  challenge: Challenge,
+  slips: List<Slip>,
+) {
+  drawing = misremembered(challenge, slips)
+  backward = drawing.parts.reversed().map(part => Part { ..part, from: part.to, to: part.from })
+  expect Drawing.of(challenge, backward).map(redrawn => flaws_of(redrawn)) == flaws_of(drawing)
+}
+
+test "only parts that were drawn are blamed, and none twice" (
+  challenge: Challenge,
+  slips: List<Slip>,
+) {
+  drawing = misremembered(challenge, slips)
+  for fault in inspect(assemble(drawing).bike).faults {
+    expect Set.of(fault.culprits).size == fault.culprits.size
+    for culprit in fault.culprits {
+      if culprit is :part(index) { expect 0 <= index < drawing.parts.size }
+    }
+  }
 }
