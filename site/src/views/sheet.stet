@@ -1,15 +1,54 @@
 // The sheet of graph paper that the player draws on.
-import ../motion/figure { Figure }
+import ../motion/figure { Figure, Shape }
+import ../motion/vector { Vector }
 import ../rules/assembly { assemble }
-import ../rules/drawing { Drawing }
-import ../rules/part { ground, sheet_height, sheet_width }
-import ./bike_art { BikeArt }
+import ../rules/fault { Culprit }
+import ../rules/part { Part, ground, sheet_height, sheet_width }
+import ../state/pen
+import ../state/workshop
+import ./bike_art { BikeArt, PartArt }
 
 pub view Sheet() {
-  <svg id="sheet" viewBox="0 0 {sheet_width} {sheet_height}" role="img" aria-label="Drawing sheet">
+  live figure = Figure.of(assemble(workshop.drawing))
+  live marked: List<Culprit> = if pen.doomed is some(index) { [:part(index)] } else { [] }
+
+  <svg
+    id="sheet"
+    viewBox="0 0 {sheet_width} {sheet_height}"
+    role="img"
+    aria-label="Drawing sheet"
+    on.pointerdown={pen.press(event)}
+    on.pointermove={pen.follow(event)}
+    on.pointerup={pen.release(event)}
+    on.pointercancel={pen.cancel()}
+    on.pointerleave={pen.leave()}
+  >
     <Paper/>
-    <BikeArt figure={Figure.of(assemble(Drawing(:bicycle)))}/>
+    <BikeArt figure={@figure} marked={@marked}/>
+    if pen.draft is some(part) { <Draft part={part} figure={@figure}/> }
+    if pen.tool == :eraser and pen.cursor is some(at) {
+      <circle class="tip" cx={at.x} cy={at.y} r="12"/>
+    }
   </svg>
+}
+
+view Draft(part: Part, figure: Figure) {
+  <g class="draft">
+    if part.is_well_formed() {
+      <PartArt
+        shape={Shape { kind: part.kind, path: [Vector.at(part.from), Vector.at(part.to)] }}
+        figure={figure}
+      />
+    }
+  </g>
+  if pen.anchor is some(at) { <circle class="anchor" cx={at.x} cy={at.y} r="7"/> }
+  <circle
+    class="tip"
+    class.joined={pen.snapped is not none}
+    cx={part.to.x}
+    cy={part.to.y}
+    r={if pen.snapped is none { 6 } else { 15 }}
+  />
 }
 
 pub view Paper() {

@@ -1,0 +1,20 @@
+import ../rules/sketch { diamond, fittings, point, sketch }
+
+test "a tube's end goes to a joint first, then to a tube, and otherwise nowhere" {
+  drawing = sketch("SH")
+  expect snap(drawing, :tube, Vector(335.0, 180.0), 20.0) == point('S')
+  expect snap(drawing, :tube, Vector(421.0, 180.0), 20.0) == point('T')
+  expect snap(drawing, :tube, Vector(420.0, 200.0), 20.0) is none
+}
+
+test "a chain prefers an axle to a nearer joint" {
+  expect snap(sketch("RB CS pedals:B"), :chain, Vector(339.0, 365.0), 45.0) == point('B')
+}
+
+test "the eraser tells a chain from the tube between its strands, and pedals from both" {
+  drawing = sketch("{diamond} {fittings}")
+  expect part_at(drawing, Vector(300.0, 360.0), 20.0) == 0
+  expect part_at(drawing, Vector(300.0, 379.0), 20.0) == 9
+  expect part_at(drawing, Vector(380.0, 370.0), 20.0) == 7
+  expect part_at(drawing, Vector(50.0, 50.0), 20.0) is none
+}

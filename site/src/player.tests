@@ -1,0 +1,27 @@
+// What a player does, for the page tests.
+import test_tabs { BrowserTab, css }
+import ./rules/drawing { Drawing }
+import ./rules/part { Point }
+
+pub fn aim(tab: BrowserTab, at: Point) { tab.point_at(css("#sheet"), F64(at.x), F64(at.y)) }
+
+pub fn drag(tab: BrowserTab, from: Point, to: Point) {
+  aim(tab, from)
+  tab.pointer_down()
+  aim(tab, to)
+  tab.pointer_up()
+}
+
+pub fn click_at(tab: BrowserTab, at: Point) { drag(tab, at, at) }
+
+pub fn draw(tab: BrowserTab, drawing: Drawing) {
+  for part in drawing.parts {
+    tab.click(part.kind.label)
+    drag(tab, part.from, part.to)
+  }
+}
+
+// The line that's drawn for the tube at this index of the drawing.
+pub fn tube_line(tab: BrowserTab, index: Int) -> Text? {
+  tab.attribute(css(".easel > svg > .bike [data-part='{index}'] .tube-paint"), "d")
+}

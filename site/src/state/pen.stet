@@ -1,0 +1,108 @@
+// The tool in the player's hand, and the stroke that they're partway through. A stroke is made by
+// dragging, or by clicking each of its ends.
+import ../motion/aim
+import ../motion/vector { Vector }
+import ../rules/part { Kind, Part, Point, sheet_width }
+import ./workshop
+
+pub type Tool = draw(Kind) | eraser
+
+// Anything shorter than this is a click with an unsteady hand.
+const shortest_stroke = 20.0
+const least_slack = 20.0
+
+pub var tool = Tool.draw(:tube)
+pub var cursor: Vector? = none
+pub var anchor: Point? = none
+pub var refusal: Text? = none
+
+// The pointer that's down. Any other finger is ignored until it lifts.
+var held_by: Int? = none
+var is_anchor_new = false
+var slack = least_slack
+
+pub live snapped: Point? = if @tool is :draw(kind) and @cursor is some(at) {
+  aim.snap(workshop.drawing, kind, at, @slack)
+} else {
+  none
+}
+
+pub live doomed: Int? = if @tool == :eraser and @cursor is some(at) {
+  aim.part_at(workshop.drawing, at, @slack)
+} else {
+  none
+}
+
+// The part that would be added if the player let go now.
+pub live draft = draft_part()
+
+fn draft_part() -> Part? {
+  :draw(kind) = @tool else return none
+  to = @snapped else (try @cursor).nearest_point()
+  Part { kind, from: @anchor else to, to }
+}
+
+pub fn pick(choice: Tool) {
+  cancel()
+  @tool = choice
+}
+
+pub fn cancel() {
+  @anchor = none
+  @held_by = none
+  @refusal = none
+}
+
+pub fn leave() {
+  if @anchor is none { @cursor = none }
+}
+
+pub fn follow(event: PointerEvent) {
+  if @held_by is some(id) and id != event.id { return }
+
+  // On a small screen, the slack grows so that it stays large enough for a finger.
+  scale = F64(sheet_width) / event.width
+  @slack = max(least_slack, 13.0 * scale)
+  @cursor = Vector(event.x, event.y) * scale
+}
+
+pub fn press(event: PointerEvent) {
+  if event.button != 0 or (@held_by is some(id) and id != event.id) { return }
+  @held_by = event.id
+  follow(event)
+  begin()
+}
+
+pub fn release(event: PointerEvent) {
+  if @held_by != event.id { return }
+  follow(event)
+  @held_by = none
+  is_on_sheet = 0.0 <= event.x <= event.width and 0.0 <= event.y <= event.height
+  if is_on_sheet { finish() } else { cancel() }
+}
+
+fn begin() {
+  @refusal = none
+  @is_anchor_new = @anchor is none
+  if @draft is some(part) and part.kind.is_stroke { @anchor = part.from }
+}
+
+fn finish() {
+  if @doomed is some(index) { return workshop.erase(index) }
+
+  part = @draft else return
+  if part.kind.is_stroke and Vector.at(part.from).distance(Vector.at(part.to)) < shortest_stroke {
+    // A first click leaves the stroke waiting for its other end, and a second there drops it.
+    if not @is_anchor_new { @anchor = none }
+    return
+  }
+
+  @anchor = none
+  workshop.place(part) catch reason {
+    @refusal = match reason {
+      :none_left => "There are no {part.kind.name}s left in the box. Erase one to use it again."
+      :already_drawn => "That's there already."
+      :malformed => panic("a stroke with no length is never finished")
+    }
+  }
+}

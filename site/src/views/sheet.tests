@@ -1,0 +1,79 @@
+import test_tabs { css, open_tab }
+import ../player { aim, click_at, drag, draw, tube_line }
+import ../rules/part { Point }
+import ../rules/sketch { diamond, fittings, point, sketch }
+
+with test_tabs
+
+test "the sheet starts with two wheels and nothing else" {
+  tab = open_tab("/")
+  expect tab.count(css("#sheet .wheel")) == 2
+  expect tab.count(css("#sheet .part")) == 0
+}
+
+test "a tube is dragged or clicked, and its ends snap to what's near" {
+  tab = open_tab("/")
+  drag(tab, Point(228, 344), Point(320, 180))
+  click_at(tab, Point(325, 170))
+  click_at(tab, Point(520, 160))
+  expect tube_line(tab, 0) == "M 220 350 L 320 180"
+  expect tube_line(tab, 1) == "M 320 180 L 520 160"
+}
+
+test "a stroke is dropped by a second click, a change of tool, or letting go off the sheet" {
+  tab = open_tab("/")
+  click_at(tab, point('S'))
+  expect tab.count(css(".anchor")) == 1
+  match each(0..3) {
+    0 => click_at(tab, point('S'))
+    1 => tab.click("Chain")
+    else => {
+      tab.pointer_down()
+      tab.point_at(css("#sheet"), 400.0, -30.0)
+      tab.pointer_up()
+    }
+  }
+
+  expect tab.count(css(".anchor")) == 0 and tab.count(css("#sheet .part")) == 0
+}
+
+test "a second finger is ignored, and an interrupted touch draws nothing" {
+  tab = open_tab("/")
+  sheet = css("#sheet")
+  tab.finger_down(sheet, 220.0, 350.0)
+  tab.finger_down(sheet, 600.0, 100.0, finger: 2)
+  tab.finger_up(finger: 2)
+  tab.finger_move(sheet, 580.0, 350.0)
+  tab.finger_up()
+  tab.finger_down(sheet, 100.0, 100.0)
+  tab.finger_move(sheet, 300.0, 100.0)
+  tab.cancel_touch()
+  expect tab.count(css("#sheet .part")) == 1 and tube_line(tab, 0) == "M 220 350 L 580 350"
+}
+
+test "erasing and clearing can be undone and redone" {
+  tab = open_tab("/")
+  draw(tab, sketch("{diamond} {fittings}"))
+  tab.click("Eraser")
+  aim(tab, point('T'))
+  expect tab.attribute(css("#sheet .marked"), "data-part") == "3"
+  click_at(tab, point('T'))
+  expect tab.texts(css(".used")) == ["5", "1", "1", "1", "1"]
+  tab.click("Clear")
+  expect tab.count(css("#sheet .part")) == 0
+  tab.click("Undo")
+  tab.click("Undo")
+  expect tab.count(css("#sheet .part")) == 10
+  tab.click("Redo")
+  expect tab.count(css("#sheet .part")) == 9
+}
+
+test "a second saddle moves the first, and a third chain is refused" {
+  tab = open_tab("/")
+  draw(tab, sketch("chain:RB chain:BF saddle:S"))
+  click_at(tab, point('H'))
+  expect tab.attribute(css("#sheet .saddle > g"), "transform") == "translate(520 160)"
+  draw(tab, sketch("chain:RF"))
+  expect tab.is_visible("There are no chains left in the box. Erase one to use it again.")
+  expect tab.count(css("#sheet .chain")) == 2
+}

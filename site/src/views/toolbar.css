@@ -1,0 +1,37 @@
+.tools { display: flex; flex: 1 1 21rem; gap: 0.35rem }
+.history { display: flex; margin-inline-start: auto }
+
+.tool {
+  position: relative;
+  display: grid;
+  flex: 1 1 0;
+  place-items: center;
+  gap: 0;
+  min-width: 0;
+  max-width: 5.6rem;
+  height: 3.7rem;
+  padding: 0.2rem 0;
+  border: 2px solid transparent;
+  background: none;
+  box-shadow: none;
+  font-size: clamp(0.6rem, 2.4vw, 0.8rem);
+  white-space: nowrap;
+}
+
+.tool:hover { background: #f4ecda }
+.tool[aria-pressed="true"] { border-color: var(--ink); background: #ffe9b3; color: var(--ink) }
+.eraser { display: grid; place-items: center; height: 2rem; font-size: 1.4rem }
+
+.used {
+  position: absolute;
+  top: -0.3rem;
+  right: -0.15rem;
+  min-width: 1.15rem;
+  border-radius: 1rem;
+  background: var(--ink);
+  color: white;
+  font-size: 0.7rem;
+  line-height: 1.15rem;
+}
+
+.refusal { color: #b42b15; font-weight: 600 }
