@@ -4,21 +4,41 @@
 
 :root {
   --font-heading: "Iowan Old Style", "Palatino Linotype", Palatino, Georgia, serif;
+  --font-size: 0.95rem;
   --radius: 10px;
   --ink: #2b2a33;
   --paper: #fffdf7;
+  --rule: #e4dac2;
   --paint: #22a79c;
   --brass: #f2b134;
   --blame: #e8432a;
 }
 
-body { background: #f4ecda; color: var(--ink) }
-main { max-width: 80rem; margin: 0 auto; padding: 1rem 1.5rem 2rem }
+main { min-height: 100dvh; padding: 1rem clamp(0.5rem, 2vw, 1.5rem) 2rem; background: #f4ecda; color: var(--ink) }
 
-h1 { font-size: clamp(1.45rem, 3.4vw, 2.2rem); letter-spacing: -0.01em }
+/* The page narrows in a short window, so that the whole sheet stays in view. */
+main > * { max-width: clamp(56rem, (100dvh - 14rem) * 1.6 + 23rem, 96rem); margin-inline: auto }
+
+main > header {
+  display: flex;
+  flex-wrap: wrap;
+  align-items: center;
+  justify-content: space-between;
+  gap: 0.25rem 2rem;
+  margin-bottom: 0.9rem;
+}
+
+.bench { display: grid; grid-template-columns: minmax(0, 1fr) 21.75rem; align-items: start; gap: 1.25rem; padding: 0 }
+@media (width < 56rem) { .bench { grid-template-columns: minmax(0, 1fr); gap: 0.75rem } }
+
+.clipboard { display: flex; flex-direction: column; gap: 0.8rem; padding: 1.25rem; border-radius: 14px; background: var(--paper) }
+.clipboard > * { margin: 0 }
+.clipboard h2 { font-size: 1.55rem; line-height: 1.15 }
+
+h1 { margin: 0; font-size: clamp(1.45rem, 3.4vw, 2.2rem); letter-spacing: -0.01em }
 h1 em { color: var(--primary-text); font-weight: 400 }
 
-.easel { max-width: 54rem; overflow: hidden; border: 2px solid var(--ink); border-radius: 14px; background: var(--paper) }
+.easel { overflow: hidden; border: 2px solid var(--ink); border-radius: 14px; background: var(--paper) }
 .easel > svg { display: block; width: 100%; user-select: none }
 
 .bar {

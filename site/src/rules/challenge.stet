@@ -1,4 +1,5 @@
 // The three machines to draw: the wheels that each starts with, and the parts that it takes.
+import json { Json }
 import ./part { Across, Kind, Point, ground }
 
 type Radius = Int where 1 <= it <= ground
@@ -9,6 +10,8 @@ pub table Challenge | label: Str | riders: Int | wheel_radius: Radius | rear_x: 
   folding | "Folding bike" | 1 | 72  | 225 | 575
   tandem  | "Tandem"       | 2 | 105 | 125 | 675
 }
+
+pub Challenge is Json
 
 pub fn Challenge.rear_hub(self) -> Point { Point(@rear_x, ground - @wheel_radius) }
 pub fn Challenge.front_hub(self) -> Point { Point(@front_x, ground - @wheel_radius) }

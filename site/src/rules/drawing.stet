@@ -59,3 +59,10 @@ pub fn Drawing.erase(edit self, index: Int) {
 
   _ = @parts.remove(index)
 }
+
+// Loading adds the parts one at a time, so it refuses whatever the sheet would have.
+pub Drawing is StandIn {
+  fn stand_in(self) -> (Challenge, List<Part>) { (@challenge, @parts) }
+
+  fn from_stand_in(take saved: (Challenge, List<Part>)) -> Drawing? { Drawing.of(saved.0, saved.1) }
+}

@@ -1,8 +1,13 @@
 // What can be wrong with a bike, and which parts are to blame.
 import ./bike { Bike }
+import ./challenge { Challenge }
 import ./part { Kind }
 
 pub type Check = frame | drive | steering | fold
+
+pub fn checks_for(challenge: Challenge) -> List<Check> {
+  Check.all.filter(check => check != :fold or challenge == :folding)
+}
 
 // These are listed from the worst down, which is the order in which a rider would meet them. A
 // bike has to stand before it can go, and to go before it needs to steer.

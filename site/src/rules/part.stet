@@ -1,4 +1,5 @@
 // The parts that a player can draw, and the sheet that they're drawn on.
+import json { Json }
 
 pub const sheet_width = 800
 pub const sheet_height = 500
@@ -9,6 +10,7 @@ pub type Down = Int where 0 <= it <= ground
 
 // Points are whole numbers, so whether two parts meet never depends on rounding.
 pub data Point { x: Across, y: Down }
+pub Point is Json
 
 pub fn Point.new(x: Across, y: Down) -> Point { Point { x, y } }
 
@@ -26,7 +28,10 @@ pub table Kind | label: Str   | is_stroke: Bool {
   hinge        | "Hinge"      | false
 }
 
+pub Kind is Json
+
 pub data Part { kind: Kind, from: Point, to: Point }
+pub Part is Json
 
 pub fn tube(from: Point, to: Point) -> Part { Part { kind: :tube, from, to } }
 pub fn chain(from: Point, to: Point) -> Part { Part { kind: :chain, from, to } }

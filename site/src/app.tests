@@ -1,0 +1,34 @@
+import test_tabs { css, open_blank_tab, open_tab }
+import ./player { draw, tube_line }
+import ./rules/sketch { sketch }
+
+with test_tabs
+
+test "each challenge keeps its own drawing, through a reload" {
+  tab = open_tab("/")
+  draw(tab, sketch("RS SH"))
+  expect not tab.is_visible("Hinge")
+  tab.click("Folding bike")
+  expect tab.is_disabled("Undo")
+  draw(tab, sketch("RS hinge:S", :folding))
+  tab.reload()
+  expect tab.texts(css(".used")) == ["2"] and tube_line(tab, 0) == "M 220 350 L 320 180"
+  tab.click("Folding bike")
+  expect tab.texts(css(".used")) == ["1", "1"] and tube_line(tab, 0) == "M 225 388 L 320 180"
+}
+
+test "two tabs draw on one sheet, and neither can undo the other's work" {
+  (first, second) = (open_tab("/"), open_tab("/"))
+  draw(first, sketch("RS"))
+  draw(second, sketch("SH"))
+  expect first.count(css("#sheet .tube")) == 2 and first.is_disabled("Undo")
+}
+
+test "the sheet works with a damaged save and no room for another" {
+  tab = open_blank_tab()
+  tab.store(:local, "drawings", `{"drawings":[["bicycle",[{"kind":"tube"}]]]}`)
+  tab.visit("/")
+  tab.set_storage_full(true)
+  draw(tab, sketch("RS SH"))
+  expect tab.count(css("#sheet .tube")) == 2
+}
