@@ -1,10 +1,11 @@
 // Runs every check on a bike.
 import ./bike { Bike }
 import ./drive { drive_faults }
-import ./fault { Fault, Flaw }
+import ./fault { Check, Fault, Flaw }
 import ./fold { fold_faults }
 import ./frame { frame_faults }
 import ./head { Head, free_heads }
+import ./part { Kind }
 import ./steering { steering_faults }
 
 // The faults are in order, with the worst first.
@@ -14,6 +15,23 @@ pub type Verdict { pub readonly head: Head?, pub readonly faults: List<Fault> }
 pub fn Verdict.is_sound(self) -> Bool { @faults.is_empty() }
 
 pub fn Verdict.worst(self) -> Fault? { @faults.first() }
+
+pub type Outcome = passed | failed | untested
+
+// A check that found nothing hasn't passed if the parts that it's about had already fallen off.
+pub fn Verdict.outcome(self, bike: Bike, check: Check) -> Outcome {
+  if @faults.any(fault => fault.flaw.check == check) { return :failed }
+  if check != :drive and not bike.has_wheels_joined() { return :untested }
+  if bike.loose().any(index => bike.members[index].kind == key_part(check)) { return :untested }
+  :passed
+}
+
+table key_part(check: Check) -> Kind {
+  :frame    => :saddle
+  :drive    => :pedals
+  :steering => :handlebars
+  :fold     => :hinge
+}
 
 // If several places could be the head, the bike is judged by the one that does it most credit.
 pub fn inspect(bike: Bike) -> Verdict {

@@ -90,6 +90,17 @@ test "a hinge at a hub, at the head or on the fork doesn't fold the frame" {
   expect faults_of("{diamond} {fittings} {hinge}", :folding) == ["fold_blocked: RB, BH, {hinge}"]
 }
 
+fn outcomes_of(words: Str) -> List<Outcome> {
+  bike = assemble(sketch(words)).bike
+  [Check.frame, :drive, :steering].map(check => inspect(bike).outcome(bike, check))
+}
+
+test "a check doesn't pass on parts that fell off" {
+  expect outcomes_of("{diamond} {fittings}") == [:passed, :passed, :passed]
+  expect outcomes_of("{diamond} saddle:S pedals:Z handlebars:G") == [:failed, :untested, :untested]
+  expect outcomes_of("RB RS BS SH BH {fittings}") == [:failed, :passed, :untested]
+}
+
 fn flaws_of(drawing: Drawing) -> List<Flaw> {
   inspect(assemble(drawing).bike).faults.map(fault => fault.flaw)
 }
