@@ -25,8 +25,10 @@ pub data Figure {
   rear_hub: Vector,
   front_hub: Vector,
   wheel_radius: F64,
-  wheel_turn: F64 = 0.0,
   shapes: List<Shape>,
+  // How far the wheels have rolled, and the angle through which the front one has been folded.
+  rolled: F64 = 0.0,
+  fold: F64 = 0.0,
 }
 
 pub fn Figure.of(assembly: Assembly) -> Figure {

@@ -10,8 +10,8 @@ const layers: List<Kind> = [:tube, :chain, :saddle, :handlebars, :pedals, :hinge
 
 pub view BikeArt(figure: Figure, marked: [Culprit] = []) {
   <g class="bike">
-    <Wheel hub={figure.rear_hub} figure={figure} is_marked={marked.has(:rear_wheel)}/>
-    <Wheel hub={figure.front_hub} figure={figure} is_marked={marked.has(:front_wheel)}/>
+    <Wheel hub={figure.rear_hub} fold={0.0} figure={figure} is_marked={marked.has(:rear_wheel)}/>
+    <Wheel hub={figure.front_hub} fold={figure.fold} figure={figure} is_marked={marked.has(:front_wheel)}/>
     for kind in layers {
       for index, shape in figure.shapes key index {
         if shape.kind != kind { continue }
@@ -45,14 +45,15 @@ pub view PartIcon(kind: Kind) {
   </svg>
 }
 
-view Wheel(hub: Vector, figure: Figure, is_marked: Bool) {
+view Wheel(hub: Vector, fold: F64, figure: Figure, is_marked: Bool) {
   live radius = figure.wheel_radius
+  live turn = (hub.x + figure.rolled) / @radius
   live spokes = spoke_path(@radius - 10.0)
 
   <g
     class="wheel"
     class.marked={is_marked}
-    transform="translate({hub.svg()}) rotate({figure.wheel_turn.to_degrees()})"
+    transform="translate({hub.svg()}) scale({fold.cos()} 1) rotate({@turn.to_degrees()})"
   >
     <path class="spokes" d={@spokes}/>
     <circle class="rim" r={@radius - 10.0}/>

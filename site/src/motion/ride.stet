@@ -1,0 +1,179 @@
+// The test ride, in which the bike that was drawn acts out its worst fault. Everything here is a
+// function of the time since the ride began, so it can be played, skipped or wound back.
+import math { pi }
+import ../rules/assembly { Assembly, assemble }
+import ../rules/drawing { Drawing }
+import ../rules/drive { chained_to }
+import ../rules/fault { Check, Flaw }
+import ../rules/fold { crease_of, rear_half }
+import ../rules/verdict { Verdict, inspect }
+import ./collapse { Collapse, bow }
+import ./figure { Figure }
+import ./timing { eased, progress }
+import ./vector { Vector }
+
+// The moments of the ride, in seconds.
+pub const mounted = 1.0
+pub const steering_tried = 2.6
+pub const impact = 4.4
+pub const arrived = 6.0
+pub const dismounted = 6.7
+const folded = 8.2
+
+// How far the bike has to go to touch the haystack, and to finish.
+pub const to_haystack = 1400.0
+pub const to_finish = 3300.0
+
+pub type Stunt = collapse | stall | crash | finish
+
+table stunt_for(failed: Check) -> Stunt {
+  :frame    => :collapse
+  :drive    => :stall
+  :steering => :crash
+  :fold     => :finish
+}
+
+pub type Ride {
+  pub readonly drawing: Drawing,
+  pub readonly assembly: Assembly,
+  pub readonly verdict: Verdict,
+  collapse: Collapse,
+}
+
+pub fn Ride.new(drawing: Drawing) -> Ride {
+  assembly = assemble(drawing)
+  verdict = inspect(assembly.bike)
+  weak_tubes = assembly.bike.all(:tube).filter(tube => buckles(verdict, tube))
+  Ride { drawing, collapse: Collapse(assembly, weak_tubes), assembly, verdict }
+}
+
+fn buckles(verdict: Verdict, index: Int) -> Bool {
+  verdict.worst() is some(fault) and fault.flaw == :unbraced and fault.blames(index)
+}
+
+pub fn Ride.flaw(self) -> Flaw? { @verdict.worst()?.flaw }
+
+pub fn Ride.stunt(self) -> Stunt {
+  if @flaw() is some(flaw) { stunt_for(flaw.check) } else { :finish }
+}
+
+pub fn Ride.reaches_station(self) -> Bool { @stunt() == :finish and @drawing.challenge == :folding }
+
+pub fn Ride.duration(self) -> F64 {
+  match @stunt() {
+    :collapse => 4.0
+    :stall | :crash => 6.0
+    :finish => if @reaches_station() { 10.0 } else { 7.0 }
+  }
+}
+
+// How far along the road the bike has gone.
+pub fn Ride.travel(self, seconds: F64) -> F64 {
+  match @stunt() {
+    :collapse | :stall => 0.0
+    :crash => to_haystack * progress(seconds, mounted, impact).pow(1.4)
+    :finish => to_finish * eased(seconds, mounted, arrived)
+  }
+}
+
+// How far the bike has pulled out to pass the haystack, from 0 to 1.
+pub fn Ride.swerve(self, seconds: F64) -> F64 {
+  if @stunt() != :finish { return 0.0 }
+  past = @travel(seconds) - to_haystack
+  eased(past, -600.0, -50.0) - eased(past, 1150.0, 1700.0)
+}
+
+// How far the bike has tipped over its front wheel, in radians.
+pub fn Ride.pitch(self, seconds: F64) -> F64 {
+  if @stunt() == :crash {
+    return 0.42 * (pi * progress(seconds, impact, impact + 0.8)).sin()
+  }
+
+  if @flaw() is some(:no_hinge | :fold_blocked) { 0.06 * heave(seconds) } else { 0.0 }
+}
+
+pub fn Ride.figure(self, seconds: F64) -> Figure {
+  var figure = Figure.posed(@assembly.bike, @positions(seconds))
+  figure.rolled = @travel(seconds)
+  figure.fold = @fold(seconds)
+  for index, edit shape in figure.shapes {
+    shape.turn = @turn_of(index, seconds)
+    if buckles(@verdict, index) { shape.bow = bow(seconds - mounted) }
+  }
+
+  figure
+}
+
+fn Ride.positions(self, seconds: F64) -> List<Vector> {
+  if @stunt() == :collapse { return @collapse.positions(seconds - mounted) }
+
+  drawn = @assembly.points.map(point => Vector.at(point))
+  if @fold(seconds) == 0.0 { drawn } else { @swing_front_half(drawn, @fold(seconds)) }
+}
+
+// How far the front half has swung round its hinges, in radians.
+fn Ride.fold(self, seconds: F64) -> F64 {
+  if not @reaches_station() { return 0.0 }
+  match @flaw() {
+    none => 0.9 * pi * eased(seconds, dismounted, folded)
+    some(:chain_across_fold) => heave(seconds)
+    else => 0.0
+  }
+}
+
+// Three tries at folding a bike that won't.
+fn heave(seconds: F64) -> F64 {
+  (3.0 * pi * progress(seconds, dismounted, folded)).sin().abs()
+}
+
+fn Ride.swing_front_half(self, drawn: [Vector], angle: F64) -> List<Vector> {
+  crease = crease_of(@assembly.bike, @verdict.head)
+  rear = rear_half(@assembly.bike, @verdict.head)
+  axis = crease.sum(joint => drawn[joint].x) / F64(crease.size)
+  List.filled_by(drawn.size, joint => {
+    at = drawn[joint]
+    if rear.has(joint) { at } else { Vector(axis + (at.x - axis) * angle.cos(), at.y) }
+  })
+}
+
+fn Ride.turn_of(self, index: Int, seconds: F64) -> F64 {
+  match @assembly.bike.members[index].kind {
+    :pedals | :chain => @cranking(index, seconds)
+    :saddle | :handlebars => @swiveling(index, seconds)
+    :tube | :hinge => 0.0
+  }
+}
+
+// A chain only moves if it leads to pedals that are being pushed. In a stall, those are just the
+// pedals at fault, so that a tandem's good pair can't hide its bad one.
+fn Ride.cranking(self, index: Int, seconds: F64) -> F64 {
+  bike = @assembly.bike
+  pushed = bike.all(:pedals).filter(pedals => @stunt() != :stall or @blames(pedals))
+  train = chained_to(bike, bike.joint_of(index))
+  if not pushed.any(pedals => train.has(bike.joint_of(pedals))) { return 0.0 }
+  if @stunt() == :stall {
+    20.0 * pi * eased(seconds, mounted, @duration())
+  } else {
+    @travel(seconds) / 110.0
+  }
+}
+
+fn Ride.swiveling(self, index: Int, seconds: F64) -> F64 {
+  if @reaches_station() {
+    stays = rear_half(@assembly.bike, @verdict.head).has(@assembly.bike.joint_of(index))
+    return if stays { 0.0 } else { @fold(seconds) }
+  }
+
+  effort = if @stunt() == :crash { progress(seconds, steering_tried, impact) } else { 0.0 }
+  if @flaw() is some(:saddle_on_fork | :handlebars_astray) and @blames(index) {
+    return 6.0 * pi * effort
+  }
+
+  if @assembly.bike.members[index].kind == :handlebars {
+    0.7 * (12.0 * pi * effort).sin()
+  } else {
+    0.0
+  }
+}
+
+fn Ride.blames(self, index: Int) -> Bool { @verdict.worst() is some(fault) and fault.blames(index) }

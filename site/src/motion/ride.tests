@@ -1,0 +1,51 @@
+import ../rules/challenge { Challenge }
+import ../rules/part { ground }
+import ../rules/sketch { Slip, diamond, fittings, misremembered, sketch }
+
+test "the ride shows the worst fault" {
+  locked = "BF saddle:S pedals:B handlebars:H"
+  expect Ride(sketch("RS BS SH BH HF {locked}")).stunt() == :collapse
+  expect Ride(sketch("{diamond} {locked}")).stunt() == :stall
+  expect Ride(sketch("{diamond} {locked} chain:BR")).stunt() == :crash
+  expect Ride(sketch("{diamond} {fittings}")).stunt() == :finish
+}
+
+test "with a chain between the wheels, the pedals spin and nothing else moves" {
+  figure = Ride(sketch("pedals:B chain:RF {diamond} saddle:S handlebars:H")).figure(3.0)
+  expect figure.shapes[0].turn > 10.0 and figure.shapes[1].turn == 0.0 and figure.rolled == 0.0
+}
+
+test "a fold brings the wheels together, unless it's blocked" {
+  good = Ride(sketch("{diamond} {fittings} hinge:T hinge:D", :folding)).figure(10.0)
+  blocked = Ride(sketch("{diamond} {fittings} hinge:T", :folding)).figure(10.0)
+  expect good.front_hub.x < 310.0 and blocked.front_hub.x == 575.0
+}
+
+test "every ride starts as it was drawn, and keeps its tubes whole and above ground" (
+  challenge: Challenge,
+  slips: List<Slip>,
+) {
+  ride = Ride(misremembered(challenge, slips))
+
+  // Any fold comes after this, and swings tubes toward the viewer so that they look shorter.
+  (first, last) = (ride.figure(0.0), ride.figure(arrived))
+  for index, part in ride.drawing.parts {
+    (before, after) = (first.shapes[index], last.shapes[index])
+    expect before.start() == Vector.at(part.from) and before.end() == Vector.at(part.to)
+    expect after.path.all(at => at.y <= F64(ground) and at.x.abs() < 2000.0)
+    if part.kind == :tube {
+      length = before.start().distance(before.end())
+      expect after.start().distance(after.end()).is_near(length, length * 0.1 + 3.0)
+    }
+  }
+}
+
+test "an unbraced frame can be seen to give way" (challenge: Challenge, slips: List<Slip>) {
+  ride = Ride(misremembered(challenge, slips))
+  if ride.flaw() == :unbraced {
+    (first, last) = (ride.positions(0.0), ride.positions(ride.duration()))
+    expect List
+      .filled_by(first.size, joint => first[joint].distance(last[joint]))
+      .any(moved => moved > 10.0)
+  }
+}
