@@ -1,5 +1,6 @@
 // What a player does, for the page tests.
-import test_tabs { BrowserTab, css }
+import json
+import test_tabs { BrowserTab, css, open_blank_tab }
 import ./rules/drawing { Drawing }
 import ./rules/part { Point }
 
@@ -23,5 +24,15 @@ pub fn draw(tab: BrowserTab, drawing: Drawing) {
 
 // The line that's drawn for the tube at this index of the drawing.
 pub fn tube_line(tab: BrowserTab, index: Int) -> Text? {
-  tab.attribute(css(".easel > svg > .bike [data-part='{index}'] .tube-paint"), "d")
+  tab.attribute(css(".easel .bike [data-part='{index}'] .tube-paint"), "d")
+}
+
+// Opens the page with this drawing already on its sheet, and sends the rider in.
+pub fn start_ride(drawing: Drawing) -> BrowserTab {
+  tab = open_blank_tab()
+  tab.store(:local, "drawings", json.fill(`{"drawings": [?]}`, drawing))
+  tab.visit("/")
+  tab.click(drawing.challenge.label)
+  tab.click("Send in the test rider")
+  tab
 }

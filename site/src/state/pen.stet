@@ -53,6 +53,11 @@ pub fn cancel() {
   @refusal = none
 }
 
+pub fn put_down() {
+  cancel()
+  @cursor = none
+}
+
 pub fn leave() {
   if @anchor is none { @cursor = none }
 }

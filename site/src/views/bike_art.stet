@@ -11,7 +11,12 @@ const layers: List<Kind> = [:tube, :chain, :saddle, :handlebars, :pedals, :hinge
 pub view BikeArt(figure: Figure, marked: [Culprit] = []) {
   <g class="bike">
     <Wheel hub={figure.rear_hub} fold={0.0} figure={figure} is_marked={marked.has(:rear_wheel)}/>
-    <Wheel hub={figure.front_hub} fold={figure.fold} figure={figure} is_marked={marked.has(:front_wheel)}/>
+    <Wheel
+      hub={figure.front_hub}
+      fold={figure.fold}
+      figure={figure}
+      is_marked={marked.has(:front_wheel)}
+    />
     for kind in layers {
       for index, shape in figure.shapes key index {
         if shape.kind != kind { continue }

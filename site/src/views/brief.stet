@@ -24,7 +24,7 @@ pub table check_title(check: Check) -> Str {
 table check_summary(check: Check) -> Str {
   :frame    => "It holds the rider up."
   :drive    => "Pedaling makes it go."
-  :steering => "It can dodge a hay bale."
+  :steering => "It can dodge a haystack."
   :fold     => "The wheels come together."
 }
 
@@ -35,9 +35,10 @@ table check_rule(check: Check) -> Str {
   :fold     => "Every run of tubes from the rear wheel to the fork has a hinge on the way, not counting any at the hub or the head. No chain crosses the fold."
 }
 
-pub view Brief(challenge: Challenge) {
+pub view Brief(challenge: Challenge, children: view()) {
   <h2>{heading(challenge)}</h2>
   <p>{invitation(challenge)}</p>
+  children()
   <div class="checks">
     for check in checks_for(challenge) {
       <details>

@@ -1,0 +1,50 @@
+// The test ride that's being watched, if there is one.
+import ../motion/ride { Ride }
+import ../rules/drawing { Drawing }
+
+pub var ride: Ride? = none
+pub var seconds = 0.0
+var is_playing = false
+
+// The report would spoil the ride, so it's held back until that has ended once.
+pub var is_revealed = false
+
+pub live duration = @ride?.duration() else 0.0
+
+pub fn start(drawing: Drawing) {
+  @ride = Ride(drawing)
+  @is_revealed = false
+  replay()
+}
+
+pub fn close() {
+  @ride = none
+  @is_playing = false
+}
+
+pub fn replay() {
+  @seconds = 0.0
+  @is_playing = true
+}
+
+// Stops at a time, which is given as a share of the whole.
+pub fn seek(share: F64) {
+  @seconds = share * @duration
+  @is_playing = false
+  if share >= 1.0 { @is_revealed = true }
+}
+
+task play {
+  run while @is_playing
+
+  var last_frame = await Window.next_frame()
+  while @seconds < @duration {
+    now = await Window.next_frame()
+
+    // A hidden tab gets no frames, so a long gap counts as a short one.
+    @seconds += min(now - last_frame, 250.0) / 1000.0
+    last_frame = now
+  }
+
+  seek(1.0)
+}

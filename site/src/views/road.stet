@@ -1,0 +1,79 @@
+// The picture of the test ride. The road uses the sheet's coordinates, and a camera follows the
+// bike.
+import ../motion/ride { Ride, arrived, impact, mounted, to_finish, to_haystack }
+import ../motion/timing { eased, progress }
+import ../motion/vector { Vector }
+import ../rules/fault { Culprit }
+import ../rules/part { ground, sheet_height, sheet_width }
+import ./bike_art { BikeArt }
+import ./scenery { Backdrop, Bunting, Confetti, Haystack, Snail, Train, road_level }
+
+pub view Road(ride: Ride, seconds: F64) {
+  live travel = ride.travel(seconds)
+  live figure = ride.figure(seconds)
+  live zoom = zoom_for(ride)
+  live front = F64(ride.drawing.challenge.front_x)
+  live haystack = @front + @figure.wheel_radius + to_haystack - @travel
+  live marked: List<Culprit> = if seconds >= ride.duration()
+      and ride.verdict.worst() is some(fault) {
+    fault.culprits
+  } else {
+    []
+  }
+
+  <svg id="road" viewBox="0 0 {sheet_width} {sheet_height}" role="img" aria-label="The test ride">
+    <Backdrop scroll={(@travel + look_ahead(ride, seconds)) * @zoom}/>
+    <g transform="translate(400 {road_level}) scale({@zoom}) translate({-400.0 - look_ahead(ride, seconds)} {-ground})">
+      <Destination ride={ride} seconds={seconds}/>
+      if ride.stunt() != :crash { <Haystack x={@haystack}/> }
+      <g class="lane" transform="translate(0 {85.0 * ride.swerve(seconds)})">
+        <Shadow from={@figure.rear_hub} to={@figure.front_hub}/>
+        <g transform="rotate({ride.pitch(seconds).to_degrees()} {@figure.front_hub.svg()})">
+          <BikeArt figure={@figure} marked={@marked}/>
+        </g>
+      </g>
+      if ride.stunt() == :crash { <Haystack x={@haystack}/> }
+      if ride.stunt() == :stall {
+        <Snail x={-220.0 + 1050.0 * progress(seconds, mounted, ride.duration())}/>
+      }
+    </g>
+    if ride.verdict.is_sound() {
+      <Confetti fallen={progress(seconds, ride.duration() - 2.0, ride.duration())}/>
+    }
+  </svg>
+}
+
+// The camera stands back far enough to fit a rider on top of the highest part.
+fn zoom_for(ride: Ride) -> F64 {
+  top = ride.assembly.points.map(point => point.y).min() else ground
+  min(0.68, 365.0 / F64(ground - top + 240))
+}
+
+fn look_ahead(ride: Ride, seconds: F64) -> F64 {
+  if ride.stunt() == :crash { 170.0 * eased(seconds, mounted, impact) } else { 0.0 }
+}
+
+view Destination(ride: Ride, seconds: F64) {
+  live ahead = to_finish - ride.travel(seconds)
+  live departure = if ride.verdict.is_sound() {
+    0.0
+  } else {
+    progress(seconds, arrived + 1.5, ride.duration())
+  }
+
+  if ride.reaches_station() {
+    <Train x={@ahead + 900.0 * @departure * @departure} is_open={@departure == 0.0}/>
+  } else if ride.stunt() == :finish {
+    <Bunting x={@ahead}/>
+  }
+}
+
+view Shadow(from: Vector, to: Vector) {
+  <ellipse
+    cx={(from.x + to.x) / 2.0}
+    cy={ground}
+    rx={(to.x - from.x).abs() / 2.0 + 90.0}
+    ry="11"
+    opacity="0.13"
+  />
+}

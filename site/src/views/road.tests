@@ -1,0 +1,47 @@
+import test_tabs { css, wait }
+import ../player { start_ride, tube_line }
+import ../rules/part { Kind }
+import ../rules/sketch { diamond, fittings, sketch }
+
+with test_tabs
+
+test "the road shows the parts that were drawn and no others, from start to end" {
+  drawing =
+    sketch(each("", "RS SH HF saddle:P", "{diamond} saddle:S chain:RF", "{diamond} BF {fittings}"))
+  tab = start_ride(drawing)
+  for percent in ["1", "50", "100"] {
+    tab.type("Time", percent)
+    for kind in Kind.all {
+      expect tab.count(css("#road .part.{kind.name}")) == drawing.count(kind)
+    }
+  }
+}
+
+test "a sound bike keeps its shape, and pulls out round the haystack" {
+  tab = start_ride(sketch("{diamond} {fittings}"))
+  tab.type("Time", "50")
+  expect tab.attribute(css(".lane"), "transform") == "translate(0 85)"
+  expect tube_line(tab, 3) == "M 320 180 L 520 160"
+  tab.type("Time", "100")
+  expect tab.count(css(".confetti")) > 0 and tab.count(css(".marked")) == 0
+}
+
+test "a locked fork ends with its front tire in the haystack" {
+  tab = start_ride(sketch("{diamond} BF {fittings}"))
+  tab.type("Time", "100")
+  expect tab.attribute(css(".haystack"), "transform") == "translate(690 460)"
+  expect tab.count(css(".confetti")) == 0 and tab.count(css(".part.marked")) == 2
+}
+
+test "a ride plays to its end, stops where it's wound to, and can be replayed" {
+  tab = start_ride(sketch(""))
+  tab.set_frame_rate(5)
+  wait(5s)
+  expect tab.value("Time") == "100"
+  tab.click("Replay")
+  wait(1s)
+  expect tab.value("Time").to_int() is some(15..=30)
+  tab.type("Time", "60")
+  wait(5s)
+  expect tab.value("Time") == "60"
+}
