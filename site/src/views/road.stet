@@ -1,16 +1,20 @@
 // The picture of the test ride. The road uses the sheet's coordinates, and a camera follows the
 // bike.
 import ../motion/ride { Ride, arrived, impact, mounted, to_finish, to_haystack }
+import ../motion/rider { is_alarmed, poses }
 import ../motion/timing { eased, progress }
 import ../motion/vector { Vector }
 import ../rules/fault { Culprit }
 import ../rules/part { ground, sheet_height, sheet_width }
+import ../rules/wording { outcry }
 import ./bike_art { BikeArt }
+import ./rider_art { FarLeg, RiderArt, Speech }
 import ./scenery { Backdrop, Bunting, Confetti, Haystack, Snail, Train, road_level }
 
 pub view Road(ride: Ride, seconds: F64) {
   live travel = ride.travel(seconds)
   live figure = ride.figure(seconds)
+  live riders = poses(ride, @figure, seconds)
   live zoom = zoom_for(ride)
   live front = F64(ride.drawing.challenge.front_x)
   live haystack = @front + @figure.wheel_radius + to_haystack - @travel
@@ -29,7 +33,11 @@ pub view Road(ride: Ride, seconds: F64) {
       <g class="lane" transform="translate(0 {85.0 * ride.swerve(seconds)})">
         <Shadow from={@figure.rear_hub} to={@figure.front_hub}/>
         <g transform="rotate({ride.pitch(seconds).to_degrees()} {@figure.front_hub.svg()})">
+          for seat, pose in @riders key seat { <FarLeg pose={pose}/> }
           <BikeArt figure={@figure} marked={@marked}/>
+          for seat, pose in @riders key seat {
+            <RiderArt pose={pose} seat={seat} is_alarmed={is_alarmed(ride, seconds)}/>
+          }
         </g>
       </g>
       if ride.stunt() == :crash { <Haystack x={@haystack}/> }
@@ -40,6 +48,7 @@ pub view Road(ride: Ride, seconds: F64) {
     if ride.verdict.is_sound() {
       <Confetti fallen={progress(seconds, ride.duration() - 2.0, ride.duration())}/>
     }
+    if is_alarmed(ride, seconds) and ride.flaw() is some(flaw) { <Speech words={outcry(flaw)}/> }
   </svg>
 }
 

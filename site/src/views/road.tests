@@ -30,6 +30,7 @@ test "a locked fork ends with its front tire in the haystack" {
   tab = start_ride(sketch("{diamond} BF {fittings}"))
   tab.type("Time", "100")
   expect tab.attribute(css(".haystack"), "transform") == "translate(690 460)"
+  expect tab.texts(css(".speech")) == ["It won’t turn!"]
   expect tab.count(css(".confetti")) == 0 and tab.count(css(".part.marked")) == 2
 }
 

@@ -1,0 +1,99 @@
+// What the riders do during a test ride. They use only the fittings that the bike has.
+import math { pi }
+import ../rules/part { Kind, ground }
+import ./figure { Figure, crank_arm }
+import ./pose { Pose, seated, sprawled, standing }
+import ./ride { Ride, arrived, dismounted, impact, mounted, steering_tried }
+import ./timing { eased, progress }
+import ./vector { Vector }
+
+// The riders from front to back. `figure` is the bike at the same moment.
+pub fn poses(ride: Ride, figure: Figure, seconds: F64) -> List<Pose> {
+  List.filled_by(ride.drawing.challenge.riders, seat => pose_of(ride, figure, seat, seconds))
+}
+
+// Whether the riders have noticed that something is wrong.
+pub fn is_alarmed(ride: Ride, seconds: F64) -> Bool {
+  noticed = match ride.stunt() {
+    :collapse => mounted + 0.2
+    :stall | :crash => steering_tried
+    :finish => dismounted + 0.5
+  }
+
+  not ride.verdict.is_sound() and seconds >= noticed
+}
+
+fn pose_of(ride: Ride, figure: Figure, seat: Int, seconds: F64) -> Pose {
+  riding = on_board(ride, figure, seat, seconds)
+  roadside = if ride.drawing.challenge == :tandem and seat == 0 { 830.0 } else { -50.0 }
+  if seconds < mounted {
+    return standing(roadside).leap_to(riding, progress(seconds, 0.35, mounted), 70.0)
+  }
+
+  match ride.stunt() {
+    :collapse if is_unseated(ride, seat) => riding.leap_to(
+      sprawled(min(roadside, 680.0)),
+      progress(seconds, mounted + 0.9, mounted + 1.6),
+      130.0,
+    )
+    :crash => thrown(riding, figure, seat, seconds)
+    :finish if ride.reaches_station() => {
+      is_cheering = ride.verdict.is_sound() and seconds > dismounted + 1.5
+      riding.leap_to(
+        standing(roadside + 70.0, is_cheering),
+        progress(seconds, arrived, dismounted),
+        60.0,
+      )
+    }
+    else => riding
+  }
+}
+
+// The index of this rider's own fitting. The front rider has the front one of each kind.
+fn own(ride: Ride, kind: Kind, seat: Int) -> Int? {
+  ride.assembly.bike.all(kind).sorted_by(index => -ride.drawing.parts[index].from.x).get(seat)
+}
+
+fn is_unseated(ride: Ride, seat: Int) -> Bool {
+  saddle = own(ride, :saddle, seat) else return true
+  ride.flaw() is some(:wheels_apart | :unbraced) or ride.assembly.bike.loose().has(saddle)
+}
+
+fn on_board(ride: Ride, figure: Figure, seat: Int, seconds: F64) -> Pose {
+  loose = ride.assembly.bike.loose()
+  flail = Vector(22.0, 0.0).rotated(11.0 * seconds)
+  hip = hip_of(ride, figure, seat, seconds)
+
+  var hand = hip + Vector(110.0, -170.0) + flail
+  if own(ride, :handlebars, seat) is some(index) and not loose.has(index) {
+    hand = figure.shapes[index].start() + Vector(-16.0 * figure.shapes[index].turn.cos(), -25.0)
+  }
+
+  var axle = Vector(hip.x + 50.0, min(hip.y + 225.0, F64(ground) - 25.0)), crank = flail
+  if own(ride, :pedals, seat) is some(index) and not loose.has(index) {
+    axle = figure.shapes[index].start()
+    crank = crank_arm(figure.shapes[index].turn)
+  }
+
+  seated(hip, hand, (axle + crank, axle - crank))
+}
+
+// A rider who has no saddle sits where one should be, and drops.
+fn hip_of(ride: Ride, figure: Figure, seat: Int, seconds: F64) -> Vector {
+  if own(ride, :saddle, seat) is some(index) {
+    return figure.shapes[index].start() - Vector(8.0, 34.0)
+  }
+
+  x = F64(ride.drawing.challenge.front_x - 250 - 190 * seat)
+  Vector(x, 120.0 + 315.0 * progress(seconds, mounted + 0.4, mounted + 0.9).powi(2))
+}
+
+// Over the handlebars, and head first into the haystack.
+fn thrown(riding: Pose, figure: Figure, seat: Int, seconds: F64) -> Pose {
+  hip = Vector(figure.front_hub.x + figure.wheel_radius + 165.0 - 80.0 * F64(seat), 200.0)
+  kick = Vector(55.0 + 25.0 * (9.0 * seconds).sin(), 0.0)
+  feet = hip + Vector(0.0, 225.0)
+  stuck = seated(hip, hip + Vector(60.0, -90.0), (feet + kick, feet - kick))
+  riding.leap_to(stuck, progress(seconds, impact, impact + 0.8), 130.0)
+    .rotated(pi * eased(seconds, impact, impact + 0.8))
+}
