@@ -1,14 +1,12 @@
 import widgets/tabs { Panel, Tabs }
-import ./motion/ride { Ride }
 import ./rules/challenge { Challenge }
 import ./state/pen
 import ./state/trial
 import ./state/workshop
 import ./views/brief { Brief }
-import ./views/playback { Playback }
-import ./views/road { Road }
 import ./views/sheet { Sheet }
 import ./views/toolbar { Advice, Toolbar }
+import ./views/track { TestTrack }
 
 fn open(challenge: Challenge) {
   trial.close()
@@ -36,21 +34,20 @@ view Page() {
       </Tabs>
     </header>
     <Panel id="challenges" class="bench">
-      if trial.ride is some(ride) { <TestTrack ride={ride}/> } else { <DrawingBoard/> }
+      if trial.ride is some(ride) {
+        <TestTrack ride={ride} on.move_on={open(value)}/>
+      } else {
+        <DrawingBoard/>
+      }
     </Panel>
   </main>
 }
 
 view DrawingBoard() {
-  <div class="easel"><Toolbar/><Sheet/><Advice/></div>
+  <div id="easel" class="easel"><Toolbar/><Sheet/><Advice/></div>
   <aside class="clipboard">
     <Brief challenge={workshop.challenge}>
       <button class="primary go" on.click={test_ride()}>"Send in the test rider"</button>
     </Brief>
   </aside>
-}
-
-view TestTrack(ride: Ride) {
-  <div class="easel"><Road ride={ride} seconds={trial.seconds}/><Playback/></div>
-  <aside class="clipboard"><button on.click={trial.close()}>"Back to my drawing"</button></aside>
 }

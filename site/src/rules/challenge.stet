@@ -13,6 +13,8 @@ pub table Challenge | label: Str | riders: Int | wheel_radius: Radius | rear_x: 
 
 pub Challenge is Json
 
+pub fn Challenge.next(self) -> Challenge? { Challenge.all.get(Int(self) + 1) }
+
 pub fn Challenge.rear_hub(self) -> Point { Point(@rear_x, ground - @wheel_radius) }
 pub fn Challenge.front_hub(self) -> Point { Point(@front_x, ground - @wheel_radius) }
 

@@ -2,7 +2,11 @@
 import ../motion/ride { Ride }
 import ../rules/drawing { Drawing }
 
+// A fault is given by its place in the verdict.
+pub type Screen = ride | fault(Int)
+
 pub var ride: Ride? = none
+pub var screen = Screen.ride
 pub var seconds = 0.0
 var is_playing = false
 
@@ -14,12 +18,21 @@ pub live duration = @ride?.duration() else 0.0
 pub fn start(drawing: Drawing) {
   @ride = Ride(drawing)
   @is_revealed = false
-  replay()
+  show(:ride)
+}
+
+pub fn show(choice: Screen) {
+  @screen = choice
+  if choice is :fault(_) { @is_playing = false } else { replay() }
+
+  // On a phone, the buttons are a long way below the picture.
+  Window.scroll_into_view("easel")
 }
 
 pub fn close() {
   @ride = none
   @is_playing = false
+  Window.scroll_into_view("easel")
 }
 
 pub fn replay() {

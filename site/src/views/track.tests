@@ -1,0 +1,63 @@
+import test_tabs { css, open_tab, wait }
+import ../player { click_at, draw, start_ride, tube_line }
+import ../rules/part { Point }
+import ../rules/sketch { diamond, fittings, sketch }
+
+with test_tabs
+
+test "a player draws a locked fork, is told which tubes, erases one, and moves on" {
+  tab = open_tab("/")
+  draw(tab, sketch("{diamond} BF {fittings}"))
+  tab.click("Send in the test rider")
+  tab.click("Skip to the verdict")
+  expect tab.texts(css("h2")) == ["It only goes straight."]
+  expect tab.texts(css(".stamp")) == ["Passed", "Passed", "Failed"]
+  expect tab.texts(css(".culprit")) == ["tube 6", "tube 7", "front wheel"]
+  expect not tab.is_visible("Next: a folding bike")
+
+  tab.click("Back to my drawing")
+  tab.click("Eraser")
+  click_at(tab, Point(480, 360))
+  tab.click("Send in the test rider")
+  tab.click("Skip to the verdict")
+  expect tab.texts(css("h2")) == ["It rides!"]
+  expect tab.texts(css(".stamp")) == ["Passed", "Passed", "Passed"]
+
+  tab.click("Next: a folding bike")
+  expect tab.is_visible("Hinge") and tab.count(css("#sheet .part")) == 0
+}
+
+test "the report waits for the ride to end" {
+  tab = start_ride(sketch("", :folding))
+  tab.set_frame_rate(5)
+  wait(3s)
+  expect tab.count(css(".stamp")) == 0
+  wait(2s)
+  expect tab.texts(css(".stamp")) == ["Failed", "Failed", "Failed", "Failed"]
+  expect tab.texts(css(".culprit")).join(", ")
+    == "rear wheel, front wheel, missing saddle, missing pedals, missing handlebars, missing hinge"
+}
+
+test "each fault in the report can be picked out on the drawing" {
+  tab = start_ride(sketch("BS SH RS BH HF saddle:S pedals:B handlebars:H chain:BF"))
+  tab.click("Skip to the verdict")
+  tab.click("The fault")
+  expect tab.texts(css(".tag")) == ["tube 3", "rear wheel"]
+  expect tab.attribute(css(".part.marked"), "data-part") == "2"
+  expect tube_line(tab, 2) == "M 220 350 L 320 180"
+  expect tab.attribute(css(".tag", text: "tube 3"), "transform") == "translate(270 265)"
+
+  tab.click(css(".finding", showing: "ties the steering"))
+  expect tab.texts(css(".tag")) == ["chain"]
+  expect tab.attribute(css(".part.marked"), "data-part") == "8"
+}
+
+test "leaving partway through a ride doesn't cut the next one short" {
+  tab = start_ride(sketch(""))
+  tab.set_frame_rate(5)
+  wait(3s)
+  tab.click("Tandem")
+  tab.click("Send in the test rider")
+  wait(2s)
+  expect tab.is_visible("Skip to the verdict") and tab.count(css(".rider")) == 2
+}
