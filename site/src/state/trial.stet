@@ -1,9 +1,10 @@
 // The test ride that's being watched, if there is one.
+import ../motion/morph { morph_seconds }
 import ../motion/ride { Ride }
 import ../rules/drawing { Drawing }
 
 // A fault is given by its place in the verdict.
-pub type Screen = ride | fault(Int)
+pub type Screen = ride | fault(Int) | morph
 
 pub var ride: Ride? = none
 pub var screen = Screen.ride
@@ -13,7 +14,7 @@ var is_playing = false
 // The report would spoil the ride, so it's held back until that has ended once.
 pub var is_revealed = false
 
-pub live duration = @ride?.duration() else 0.0
+pub live duration = if @screen == :morph { morph_seconds } else { @ride?.duration() else 0.0 }
 
 pub fn start(drawing: Drawing) {
   @ride = Ride(drawing)

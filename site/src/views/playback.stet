@@ -1,4 +1,4 @@
-// The controls below the test ride.
+// The controls below the test ride and the morph.
 import icons { Icon }
 import ../state/trial
 

@@ -3,6 +3,7 @@ import ../motion/ride { Ride }
 import ../rules/challenge { Challenge }
 import ../state/trial
 import ./diagram { Diagram }
+import ./makeover { Lesson, Makeover }
 import ./playback { Playback }
 import ./report { Report }
 import ./road { Road }
@@ -21,27 +22,41 @@ pub view TestTrack(ride: Ride, on.move_on: Challenge) {
         <Road ride={ride} seconds={trial.seconds}/>
         <Playback/>
       }
+      :morph => {
+        <Makeover drawn={ride.assembly} seconds={trial.seconds}/>
+        <Playback/>
+      }
       :fault(index) => <Diagram assembly={ride.assembly} fault={ride.verdict.faults[index]}/>
     }
   </div>
   <aside id="report" class="clipboard" tabindex="-1">
-    <div aria-live="polite">
-      if trial.is_revealed {
-        <Report ride={ride}/>
-      } else {
-        <h2>"Here goes…"</h2>
-        <p>"This is exactly what was drawn. Nothing has been added or mended."</p>
-      }
-    </div>
-    if not trial.is_revealed {
-      <button on.click={trial.seek(1.0)}>"Skip to the verdict"</button>
-    } else if ride.verdict.is_sound() and ride.drawing.challenge.next() is some(next) {
-      <button class="primary go" on.click={on.move_on(next)}>
-        "Next: a {next.label.lower_ascii()}"
-      </button>
-    }
+    <div class="words" aria-live="polite"><Commentary ride={ride}/></div>
+    <NextStep ride={ride} on.move_on={on.move_on(value)}/>
     <button on.click={trial.close()}>"Back to my drawing"</button>
   </aside>
+}
+
+view Commentary(ride: Ride) {
+  if not trial.is_revealed {
+    <h2>"Here goes…"</h2>
+    <p>"This is exactly what was drawn. Nothing has been added or mended."</p>
+  } else if trial.screen == :morph {
+    <Lesson challenge={ride.drawing.challenge}/>
+  } else {
+    <Report ride={ride}/>
+  }
+}
+
+view NextStep(ride: Ride, on.move_on: Challenge) {
+  if not trial.is_revealed {
+    <button on.click={trial.seek(1.0)}>"Skip to the verdict"</button>
+  } else if not ride.verdict.is_sound() and trial.screen != :morph {
+    <button class="primary go" on.click={trial.show(:morph)}>"Morph it into a sound design"</button>
+  } else if ride.drawing.challenge.next() is some(next) {
+    <button class="primary go" on.click={on.move_on(next)}>
+      "Next: a {next.label.lower_ascii()}"
+    </button>
+  }
 }
 
 view Screens(ride: Ride) {
@@ -52,5 +67,8 @@ view Screens(ride: Ride) {
         "The fault"
       </button>
     }
+    <button aria-pressed={trial.screen == :morph} on.click={trial.show(:morph)}>
+      "A sound design"
+    </button>
   </div>
 }

@@ -61,3 +61,21 @@ test "leaving partway through a ride doesn't cut the next one short" {
   wait(2s)
   expect tab.is_visible("Skip to the verdict") and tab.count(css(".rider")) == 2
 }
+
+test "the morph goes from the drawing to a sound design, and leaves the drawing alone" {
+  tab = start_ride(sketch("RF chain:RF"))
+  tab.click("Skip to the verdict")
+  tab.click("Morph it into a sound design")
+  tab.type("Time", "1")
+  expect tab.attribute(css("#makeover > .bike .tube-paint"), "d") == "M 220 350 L 580 350"
+  tab.type("Time", "100")
+  expect tab.count(css("#makeover > .bike .part")) == 10
+  expect tab.texts(css(".tag")).join(", ")
+    == "chain stay, seat stay, seat tube, top tube, down tube, fork"
+  expect tab.is_visible("Next: a folding bike")
+
+  tab.click("The ride")
+  expect tab.count(css("#road .part")) == 2
+  tab.click("Back to my drawing")
+  expect tab.count(css("#sheet .part")) == 2
+}
