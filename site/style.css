@@ -33,7 +33,7 @@ main > header {
 
 .clipboard { display: flex; flex-direction: column; gap: 0.8rem; padding: 1.25rem; border-radius: 14px; background: var(--paper) }
 .clipboard > * { margin: 0 }
-.clipboard h2 { font-size: 1.55rem; line-height: 1.15 }
+.clipboard h2 { font: 700 1.6rem / 1.15 var(--font-heading) }
 .go { min-height: 3rem; font-size: 1.05rem; font-weight: 600 }
 
 h1 { margin: 0; font-size: clamp(1.45rem, 3.4vw, 2.2rem); letter-spacing: -0.01em }

@@ -12,6 +12,8 @@ pub data Shape {
   path: List<Vector>,
   // In radians: how far pedals or a chain have gone round, or a saddle or handlebars have swiveled.
   turn: F64 = 0.0,
+  // In radians: how far a fitting has keeled over with the tube that it's on.
+  tilt: F64 = 0.0,
   // How far a tube has buckled, as a share of its length.
   bow: F64 = 0.0,
   opacity: F64 = 1.0,

@@ -93,11 +93,13 @@ pub fn Ride.pitch(self, seconds: F64) -> F64 {
 }
 
 pub fn Ride.figure(self, seconds: F64) -> Figure {
-  var figure = Figure.posed(@assembly.bike, @positions(seconds))
+  positions = @positions(seconds)
+  var figure = Figure.posed(@assembly.bike, positions)
   figure.rolled = @travel(seconds)
   figure.fold = @fold(seconds)
   for index, edit shape in figure.shapes {
     shape.turn = @turn_of(index, seconds)
+    if @stunt() == :collapse { shape.tilt = @tilt_of(index, positions) }
     if buckles(@verdict, index) { shape.bow = bow(seconds - mounted) }
   }
 
@@ -134,6 +136,13 @@ fn Ride.swing_front_half(self, drawn: [Vector], angle: F64) -> List<Vector> {
     at = drawn[joint]
     if rear.has(joint) { at } else { Vector(axis + (at.x - axis) * angle.cos(), at.y) }
   })
+}
+
+fn Ride.tilt_of(self, index: Int, positions: [Vector]) -> F64 {
+  (bike, points) = (@assembly.bike, @assembly.points)
+  tube = bike.members[bike.tubes_at(bike.joint_of(index)).first() else return 0.0]
+  drawn = Vector.at(points[tube.end()]) - Vector.at(points[tube.start()])
+  (positions[tube.end()] - positions[tube.start()]).angle() - drawn.angle()
 }
 
 fn Ride.turn_of(self, index: Int, seconds: F64) -> F64 {

@@ -93,7 +93,7 @@ pub view PartArt(shape: Shape, figure: Figure) {
       radii={(figure.cog_radius(shape.start()), figure.cog_radius(shape.end()))}
       turn={shape.turn}
     />
-    else => <g transform="translate({shape.start().svg()})">
+    else => <g transform="translate({shape.start().svg()}) rotate({shape.tilt.to_degrees()})">
       <Fitting kind={shape.kind} turn={shape.turn}/>
     </g>
   }

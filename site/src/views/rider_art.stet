@@ -55,12 +55,14 @@ view Face(is_alarmed: Bool) {
   <circle cx="16" cy="-1" r="3.2"/>
 }
 
-// The speech stays put while the rider tumbles about, so that it can be read.
-pub view Speech(words: Str) {
-  live width = 44.0 + 12.0 * F64(words.char_count())
+// The bubble stays in the sky, behind the speaker if there's room, and points its tail at them.
+pub view Speech(words: Str, speaker_x: F64) {
+  live width = 40.0 + 11.5 * F64(words.char_count())
+  live left = max(20.0, speaker_x - @width - 50.0)
+  live tail = (speaker_x - @left).clamp(46.0, @width - 20.0)
 
-  <g class="speech" transform="translate(20 18)">
-    <path d="M 16 0 H {@width - 16.0} q 16 0 16 16 v 16 q 0 16 -16 16 h -8 l 10 20 l -34 -20 H 16 q -16 0 -16 -16 v -16 q 0 -16 16 -16"/>
+  <g class="speech" transform="translate({@left} 18)">
+    <path d="M 16 0 H {@width - 16.0} q 16 0 16 16 v 16 q 0 16 -16 16 H {@tail} l 6 22 l -30 -22 H 16 q -16 0 -16 -16 v -16 q 0 -16 16 -16"/>
     <text x={@width / 2.0} y="31">{words}</text>
   </g>
 }

@@ -18,23 +18,18 @@ pub view Road(ride: Ride, seconds: F64) {
   live zoom = zoom_for(ride)
   live front = F64(ride.drawing.challenge.front_x)
   live haystack = @front + @figure.wheel_radius + to_haystack - @travel
-  live marked: List<Culprit> = if seconds >= ride.duration()
-      and ride.verdict.worst() is some(fault) {
-    fault.culprits
-  } else {
-    []
-  }
+  live center = 400.0 + look_ahead(ride, seconds)
 
   <svg id="road" viewBox="0 0 {sheet_width} {sheet_height}" role="img" aria-label="The test ride">
     <Backdrop scroll={(@travel + look_ahead(ride, seconds)) * @zoom}/>
-    <g transform="translate(400 {road_level}) scale({@zoom}) translate({-400.0 - look_ahead(ride, seconds)} {-ground})">
+    <g transform="translate(400 {road_level}) scale({@zoom}) translate({-@center} {-ground})">
       <Destination ride={ride} seconds={seconds}/>
       if ride.stunt() != :crash { <Haystack x={@haystack}/> }
       <g class="lane" transform="translate(0 {85.0 * ride.swerve(seconds)})">
         <Shadow from={@figure.rear_hub} to={@figure.front_hub}/>
         <g transform="rotate({ride.pitch(seconds).to_degrees()} {@figure.front_hub.svg()})">
           for seat, pose in @riders key seat { <FarLeg pose={pose}/> }
-          <BikeArt figure={@figure} marked={@marked}/>
+          <BikeArt figure={@figure} marked={marked(ride, seconds)}/>
           for seat, pose in @riders key seat {
             <RiderArt pose={pose} seat={seat} is_alarmed={is_alarmed(ride, seconds)}/>
           }
@@ -48,8 +43,16 @@ pub view Road(ride: Ride, seconds: F64) {
     if ride.verdict.is_sound() {
       <Confetti fallen={progress(seconds, ride.duration() - 2.0, ride.duration())}/>
     }
-    if is_alarmed(ride, seconds) and ride.flaw() is some(flaw) { <Speech words={outcry(flaw)}/> }
+    if is_alarmed(ride, seconds) and ride.flaw() is some(flaw) {
+      <Speech words={outcry(flaw)} speaker_x={400.0 + (@riders[0].hip.x - @center) * @zoom}/>
+    }
   </svg>
+}
+
+// The parts to blame turn red once the dust has settled.
+fn marked(ride: Ride, seconds: F64) -> List<Culprit> {
+  fault = ride.verdict.worst() else return []
+  if seconds >= ride.duration() { fault.culprits } else { [] }
 }
 
 // The camera stands back far enough to fit a rider on top of the highest part.
@@ -71,7 +74,7 @@ view Destination(ride: Ride, seconds: F64) {
   }
 
   if ride.reaches_station() {
-    <Train x={@ahead + 900.0 * @departure * @departure} is_open={@departure == 0.0}/>
+    <Train x={@ahead + 1200.0 * @departure * @departure} is_open={@departure == 0.0}/>
   } else if ride.stunt() == :finish {
     <Bunting x={@ahead}/>
   }

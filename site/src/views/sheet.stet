@@ -25,11 +25,19 @@ pub view Sheet() {
   >
     <Paper/>
     <BikeArt figure={@figure} marked={@marked}/>
+    if workshop.drawing.parts.is_empty() and pen.anchor is none { <Invitation figure={@figure}/> }
     if pen.draft is some(part) { <Draft part={part} figure={@figure}/> }
     if pen.tool == :eraser and pen.cursor is some(at) {
       <circle class="tip" cx={at.x} cy={at.y} r="12"/>
     }
   </svg>
+}
+
+view Invitation(figure: Figure) {
+  <text class="question" x="400" y="112">"What goes between the wheels?"</text>
+  <text class="nudge" x="400" y="152">"Drag from a hub to draw your first tube."</text>
+  <circle class="beckon" cx={figure.rear_hub.x} cy={figure.rear_hub.y} r="22"/>
+  <circle class="beckon" cx={figure.front_hub.x} cy={figure.front_hub.y} r="22"/>
 }
 
 view Draft(part: Part, figure: Figure) {

@@ -72,7 +72,7 @@ test "a second saddle moves the first, and a third chain is refused" {
   tab = open_tab("/")
   draw(tab, sketch("chain:RB chain:BF saddle:S"))
   click_at(tab, point('H'))
-  expect tab.attribute(css("#sheet .saddle > g"), "transform") == "translate(520 160)"
+  expect tab.attribute(css("#sheet .saddle > g"), "transform") == "translate(520 160) rotate(0)"
   draw(tab, sketch("chain:RF"))
   expect tab.is_visible("There are no chains left in the box. Erase one to use it again.")
   expect tab.count(css("#sheet .chain")) == 2
