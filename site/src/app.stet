@@ -1,5 +1,7 @@
 import widgets/tabs { Panel, Tabs }
+import widgets/tooltips { Tooltips }
 import ./rules/challenge { Challenge }
+import ./state/keys
 import ./state/pen
 import ./state/trial
 import ./state/workshop
@@ -20,7 +22,7 @@ fn test_ride() {
 }
 
 view Page() {
-  <main class="light">
+  <main class="light" on.keydown={if trial.ride is none { keys.press(event) }}>
     <header>
       <h1>"Draw a Bicycle " <em>"From Memory"</em></h1>
       <Tabs
@@ -40,6 +42,7 @@ view Page() {
         <DrawingBoard/>
       }
     </Panel>
+    <Tooltips/>
   </main>
 }
 

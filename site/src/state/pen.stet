@@ -86,6 +86,19 @@ pub fn release(event: PointerEvent) {
   if is_on_sheet { finish() } else { cancel() }
 }
 
+// The arrow keys move the cursor, which starts at the rear hub.
+pub fn nudge(step: Vector) {
+  from = @cursor else Vector.at(workshop.challenge.rear_hub())
+  @cursor = Vector.at((from + step).nearest_point())
+}
+
+// A click, made from the keyboard.
+pub fn tap() {
+  nudge(Vector(0.0, 0.0))
+  begin()
+  finish()
+}
+
 fn begin() {
   @refusal = none
   @is_anchor_new = @anchor is none

@@ -24,7 +24,7 @@ pub fn start(drawing: Drawing) {
 
 pub fn show(choice: Screen) {
   @screen = choice
-  if choice is :fault(_) { @is_playing = false } else { replay() }
+  if choice is :fault(_) { @is_playing = false } else { play_unasked() }
 
   // On a phone, the buttons are a long way below the picture.
   Window.scroll_into_view("easel")
@@ -39,6 +39,11 @@ pub fn close() {
 pub fn replay() {
   @seconds = 0.0
   @is_playing = true
+}
+
+// Someone who has asked for less motion sees how it ends, and can press Replay for the rest.
+fn play_unasked() {
+  if Window.matches_media("(prefers-reduced-motion: reduce)") { seek(1.0) } else { replay() }
 }
 
 // Stops at a time, which is given as a share of the whole.

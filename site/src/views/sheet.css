@@ -2,7 +2,7 @@
 .floor { fill: #f1e9d6 }
 .floor-line { stroke: var(--ink); stroke-width: 2 }
 
-#sheet { touch-action: none; cursor: crosshair }
+#sheet { touch-action: none; cursor: crosshair; outline-offset: -4px }
 .draft { opacity: 0.55 }
 .anchor { fill: var(--paint); stroke: var(--ink); stroke-width: 2.5 }
 .tip { fill: none; stroke: var(--ink); stroke-width: 2 }

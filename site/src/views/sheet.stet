@@ -15,8 +15,10 @@ pub view Sheet() {
   <svg
     id="sheet"
     viewBox="0 0 {sheet_width} {sheet_height}"
-    role="img"
-    aria-label="Drawing sheet"
+    role="application"
+    aria-label="Drawing sheet. The arrow keys move the pen, and Enter clicks."
+    tabindex="0"
+    on.keydown={press_key(event)}
     on.pointerdown={pen.press(event)}
     on.pointermove={pen.follow(event)}
     on.pointerup={pen.release(event)}
@@ -31,6 +33,21 @@ pub view Sheet() {
       <circle class="tip" cx={at.x} cy={at.y} r="12"/>
     }
   </svg>
+}
+
+fn press_key(event: KeyEvent) {
+  if event.alt or event.ctrl or event.meta { return }
+  step = if event.shift { 50.0 } else { 10.0 }
+  match event.key {
+    "ArrowLeft" => pen.nudge(Vector(-step, 0.0))
+    "ArrowRight" => pen.nudge(Vector(step, 0.0))
+    "ArrowUp" => pen.nudge(Vector(0.0, -step))
+    "ArrowDown" => pen.nudge(Vector(0.0, step))
+    "Enter" | " " => if not event.repeat { pen.tap() }
+    else => return
+  }
+
+  event.prevent_default()
 }
 
 view Invitation(figure: Figure) {

@@ -77,3 +77,25 @@ test "a second saddle moves the first, and a third chain is refused" {
   expect tab.is_visible("There are no chains left in the box. Erase one to use it again.")
   expect tab.count(css("#sheet .chain")) == 2
 }
+
+test "a tube can be drawn with the keyboard alone" {
+  tab = open_tab("/")
+  tab.focus(css("#sheet"))
+  for key in ["enter", "shift+up", "shift+right", "right", "enter"] { tab.press(key) }
+  expect tube_line(tab, 0) == "M 220 350 L 280 300"
+}
+
+test "Escape or Undo drops a half-drawn stroke, and no shortcut works behind a ride" {
+  tab = open_tab("/")
+  draw(tab, sketch("RS SH"))
+  click_at(tab, point('H'))
+  tab.press(each("escape", "ctrl+z"))
+  expect tab.count(css(".anchor")) == 0 and tab.count(css("#sheet .part")) == 2
+  tab.click("Send in the test rider")
+  tab.press("ctrl+z")
+  tab.click("Back to my drawing")
+  tab.press("ctrl+z")
+  expect tab.count(css("#sheet .part")) == 1
+  tab.press("ctrl+shift+z")
+  expect tab.count(css("#sheet .part")) == 2
+}

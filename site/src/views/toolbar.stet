@@ -19,6 +19,7 @@ pub view Toolbar() {
       <button
         class="ghost icon"
         aria-label="Undo"
+        data-tip="Undo"
         disabled={not workshop.history.can_undo()}
         on.click={workshop.undo()}
       >
@@ -27,6 +28,7 @@ pub view Toolbar() {
       <button
         class="ghost icon"
         aria-label="Redo"
+        data-tip="Redo"
         disabled={not workshop.history.can_redo()}
         on.click={workshop.redo()}
       >

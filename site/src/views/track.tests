@@ -79,3 +79,10 @@ test "the morph goes from the drawing to a sound design, and leaves the drawing 
   tab.click("Back to my drawing")
   expect tab.count(css("#sheet .part")) == 2
 }
+
+test "someone who prefers less motion goes straight to the verdict" {
+  tab = open_tab("/")
+  tab.set_reduced_motion(true)
+  tab.click("Send in the test rider")
+  expect tab.texts(css("h2")) == ["It’s two unicycles."]
+}
