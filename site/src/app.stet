@@ -1,14 +1,18 @@
 import widgets/tabs { Panel, Tabs }
+import widgets/toasts { ToastList }
 import widgets/tooltips { Tooltips }
 import ./rules/challenge { Challenge }
 import ./state/keys
 import ./state/pen
+import ./state/sharing
 import ./state/trial
 import ./state/workshop
 import ./views/brief { Brief }
 import ./views/sheet { Sheet }
 import ./views/toolbar { Advice, Toolbar }
 import ./views/track { TestTrack }
+
+task follow_link { sharing.open_link() }
 
 fn open(challenge: Challenge) {
   trial.close()
@@ -43,6 +47,7 @@ view Page() {
       }
     </Panel>
     <Tooltips/>
+    <ToastList/>
   </main>
 }
 

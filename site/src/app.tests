@@ -1,5 +1,5 @@
 import test_tabs { css, open_blank_tab, open_tab }
-import ./player { draw, tube_line }
+import ./player { draw, start_ride, tube_line }
 import ./rules/sketch { sketch }
 
 with test_tabs
@@ -31,4 +31,28 @@ test "the sheet works with a damaged save and no room for another" {
   tab.set_storage_full(true)
   draw(tab, sketch("RS SH"))
   expect tab.count(css("#sheet .tube")) == 2
+}
+
+test "a friend who opens a copied link sees that ride, and then gets a blank sheet" {
+  tab = start_ride(sketch("RS saddle:S", :tandem))
+  tab.click("Copy link")
+  link = tab.copied() else ""
+  expect link.starts_with("http")
+    and link.ends_with("/?bike=tandem_tube-125-355-320-180_saddle-320-180")
+
+  friend = open_tab("/?{link.cut('?').1 else ""}", browser: "friend")
+  expect tube_line(friend, 0) == "M 125 355 L 320 180" and friend.count(css(".rider")) == 2
+  friend.click("Skip to the verdict")
+  friend.click("Draw my own")
+  expect friend.count(css("#sheet .wheel")) == 2 and friend.count(css("#sheet .part")) == 0
+  expect friend.address() == "/"
+}
+
+test "opening a link leaves the player's own drawing alone" {
+  tab = start_ride(sketch("RS SH"))
+  tab.visit("/?bike=bicycle_saddle-300-100")
+  tab.click("Back to my drawing")
+  expect tab.texts(css(".used")) == ["2"]
+  tab.visit("/?bike=bicycle_sadd")
+  expect tab.has_text(css(".toast"), "That link is damaged") and tab.texts(css(".used")) == ["2"]
 }

@@ -2,3 +2,5 @@
 .hush { margin: 0; font: italic 1.25rem var(--font-heading) }
 .words :global(p) { margin: 0.6rem 0 0 }
 #report { outline: none }
+.exits { display: flex; flex-wrap: wrap; gap: 0.5rem }
+.exits button { flex: 1 1 auto }

@@ -1,6 +1,8 @@
 // The screen that follows the drawing board: the ride, the report, and where to go from there.
+import icons { Icon }
 import ../motion/ride { Ride }
 import ../rules/challenge { Challenge }
+import ../state/sharing
 import ../state/trial
 import ./diagram { Diagram }
 import ./makeover { Lesson, Makeover }
@@ -32,7 +34,14 @@ pub view TestTrack(ride: Ride, on.move_on: Challenge) {
   <aside id="report" class="clipboard" tabindex="-1">
     <div class="words" aria-live="polite"><Commentary ride={ride}/></div>
     <NextStep ride={ride} on.move_on={on.move_on(value)}/>
-    <button on.click={trial.close()}>"Back to my drawing"</button>
+    <div class="exits">
+      if not sharing.is_guest {
+        <button on.click={trial.close()}>"Back to my drawing"</button>
+      }
+      <button on.click={sharing.copy_link(ride.drawing)}>
+        <Icon name={icons.link}/>"Copy link"
+      </button>
+    </div>
   </aside>
 }
 
@@ -50,6 +59,8 @@ view Commentary(ride: Ride) {
 view NextStep(ride: Ride, on.move_on: Challenge) {
   if not trial.is_revealed {
     <button on.click={trial.seek(1.0)}>"Skip to the verdict"</button>
+  } else if sharing.is_guest {
+    <button class="primary go" on.click={trial.close()}>"Draw my own"</button>
   } else if not ride.verdict.is_sound() and trial.screen != :morph {
     <button class="primary go" on.click={trial.show(:morph)}>"Morph it into a sound design"</button>
   } else if ride.drawing.challenge.next() is some(next) {
