@@ -5,6 +5,7 @@ import ../rules/challenge { Challenge }
 import ../state/sharing
 import ../state/trial
 import ./diagram { Diagram }
+import ./gallery { Gallery }
 import ./makeover { Lesson, Makeover }
 import ./playback { Playback }
 import ./report { Report }
@@ -43,6 +44,7 @@ pub view TestTrack(ride: Ride, on.move_on: Challenge) {
       </button>
     </div>
   </aside>
+  if trial.is_revealed and ride.drawing.challenge == :bicycle { <Gallery/> }
 }
 
 view Commentary(ride: Ride) {

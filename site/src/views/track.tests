@@ -10,7 +10,7 @@ test "a player draws a locked fork, is told which tubes, erases one, and moves o
   draw(tab, sketch("{diamond} BF {fittings}"))
   tab.click("Send in the test rider")
   tab.click("Skip to the verdict")
-  expect tab.texts(css("h2")) == ["It only goes straight."]
+  expect tab.texts(css("#report h2")) == ["It only goes straight."]
   expect tab.texts(css(".stamp")) == ["Passed", "Passed", "Failed"]
   expect tab.texts(css(".culprit")) == ["tube 6", "tube 7", "front wheel"]
   expect not tab.is_visible("Next: a folding bike")
@@ -20,7 +20,7 @@ test "a player draws a locked fork, is told which tubes, erases one, and moves o
   click_at(tab, Point(480, 360))
   tab.click("Send in the test rider")
   tab.click("Skip to the verdict")
-  expect tab.texts(css("h2")) == ["It rides!"]
+  expect tab.texts(css("#report h2")) == ["It rides!"]
   expect tab.texts(css(".stamp")) == ["Passed", "Passed", "Passed"]
 
   tab.click("Next: a folding bike")
@@ -84,5 +84,27 @@ test "someone who prefers less motion goes straight to the verdict" {
   tab = open_tab("/")
   tab.set_reduced_motion(true)
   tab.click("Send in the test rider")
-  expect tab.texts(css("h2")) == ["It’s two unicycles."]
+  expect tab.texts(css("#report h2")) == ["It’s two unicycles."]
+}
+
+test "just two of the gallery's bicycles work, as it says" {
+  tab = start_ride(sketch("RS"))
+  expect not tab.is_visible("The giraffe")
+  tab.click("Skip to the verdict")
+  for (name, headline) in [
+    ("The long loop", "All legs and no go."),
+    ("The giraffe", "It rides!"),
+    ("The girder", "It only goes straight."),
+    ("The minimalist", "It folds up under the rider."),
+    ("The boneshaker", "It rides!"),
+    ("The tractor", "It only goes straight."),
+  ] {
+    tab.click(name)
+    tab.click("Skip to the verdict")
+    expect tab.texts(css("#report h2")) == [headline]
+  }
+
+  expect tab.count(css(".gallery button")) == 6
+  tab.click("Back to my drawing")
+  expect tab.count(css("#sheet .part")) == 1
 }
