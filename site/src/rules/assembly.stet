@@ -4,8 +4,8 @@ import ./bike { Bike, Joint, Member }
 import ./drawing { Drawing }
 import ./part { Part, Point }
 
-// A joint this close to a tube's center line is drawn touching it, so it counts as joined.
-const touching = 9
+// Tubes are drawn 14 wide, so an end that's this close to a tube's center line overlaps its ink.
+const touching = 13
 
 // `points` says where each of the bike's joints is.
 pub data Assembly { bike: Bike, points: List<Point> }
@@ -44,7 +44,7 @@ fn joints_along(tube: Part, points: [Point]) -> List<Joint> {
     .sorted_by(joint => points[joint].squared_distance(tube.from))
 }
 
-fn is_partway_along(tube: Part, point: Point) -> Bool {
+pub fn is_partway_along(tube: Part, point: Point) -> Bool {
   (run, rise) = (tube.to.x - tube.from.x, tube.to.y - tube.from.y)
   (x, y) = (point.x - tube.from.x, point.y - tube.from.y)
 

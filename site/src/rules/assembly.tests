@@ -21,8 +21,8 @@ test "tubes that cross aren't joined" {
 
 test "a part that touches a tube is joined to it, and one beside it or past its end isn't" {
   bar = tube(Point(100, 100), Point(300, 100))
-  expect joints_of([bar, fitting(:saddle, Point(200, 109))])[0] == [2, 4, 3]
-  expect joints_of([bar, fitting(:saddle, Point(200, 110))])[0] == [2, 3]
+  expect joints_of([bar, fitting(:saddle, Point(200, 113))])[0] == [2, 4, 3]
+  expect joints_of([bar, fitting(:saddle, Point(200, 114))])[0] == [2, 3]
   expect joints_of([bar, fitting(:saddle, Point(330, 100))])[0] == [2, 3]
 }
 

@@ -66,6 +66,7 @@ view Draft(part: Part, figure: Figure) {
       />
     }
   </g>
+  for index, at in pen.passed key index { <circle class="tip joined" cx={at.x} cy={at.y} r="15"/> }
   if pen.anchor is some(at) { <circle class="anchor" cx={at.x} cy={at.y} r="7"/> }
   <circle
     class="tip"

@@ -99,3 +99,15 @@ test "Escape or Undo drops a half-drawn stroke, and no shortcut works behind a r
   tab.press("ctrl+shift+z")
   expect tab.count(css("#sheet .part")) == 2
 }
+
+test "a tube that brushes past a joint shows a ring there, and is joined to it" {
+  tab = open_tab("/")
+  draw(tab, sketch("SH"))
+  click_at(tab, point('F'))
+  aim(tab, Point(560, 100))
+  expect tab.count(css(".joined")) == 0
+  aim(tab, Point(516, 100))
+  expect tab.attribute(css(".joined"), "cx") == "520"
+  click_at(tab, Point(516, 100))
+  expect tube_line(tab, 1) == "M 580 350 L 520 160 L 516 100"
+}
