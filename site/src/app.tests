@@ -1,6 +1,7 @@
-import test_tabs { css, open_blank_tab, open_tab }
+import test_tabs { css, open_blank_tab, open_tab, wait }
 import ./player { draw, start_ride, tube_line }
-import ./rules/sketch { sketch }
+import ./rules/part { Point, tube }
+import ./rules/sketch { diamond, fittings, sketch }
 
 with test_tabs
 
@@ -55,4 +56,39 @@ test "opening a link leaves the player's own drawing alone" {
   expect tab.texts(css(".used")) == ["2"]
   tab.visit("/?bike=bicycle_sadd")
   expect tab.has_text(css(".toast"), "That link is damaged") and tab.texts(css(".used")) == ["2"]
+}
+
+test "every screen fits a phone" {
+  tab = open_tab("/")
+  tab.resize(360, 740)
+  tab.click("Folding bike")
+  for button in [
+    "Hinge",
+    "Send in the test rider",
+    "Skip to the verdict",
+    "The fault",
+    "A sound design",
+  ] {
+    tab.click(button)
+    expect not tab.overflows_horizontally(css("html, .bar, .clipboard"))
+  }
+}
+
+test "a tangle of all 24 tubes is ridden to its verdict" {
+  var drawing = sketch("{diamond} BF {fittings}")
+  for step in 0..17 {
+    drawing.add(tube(Point(230 + 20 * step, 355), Point(520 - 12 * step, 165)))
+  }
+
+  tab = start_ride(drawing)
+  wait(7s)
+  expect tab.count(css("#road .tube")) == 24
+  expect tab.texts(css("#report h2")) == ["It only goes straight."]
+}
+
+test "random clicks and keys don't break the page" {
+  set_time_limit(120s)
+  tab = start_ride(sketch("{diamond} {fittings} hinge:T", :folding))
+  tab.set_frame_rate(5)
+  tab.run_random_steps(60)
 }

@@ -19,4 +19,4 @@ path, circle, rect { fill: none; stroke: var(--ink); stroke-linecap: round; stro
 .chain-links { stroke: var(--mark, var(--ink)); stroke-width: 5; stroke-dasharray: 2 7 }
 
 .marked { --mark: var(--blame) }
-.part-icon { width: 2.9rem; height: 2rem; overflow: visible }
+.part-icon { width: min(2.9rem, 10vw); height: 2rem; overflow: visible }

@@ -1,10 +1,10 @@
-.tools { display: flex; flex: 1 1 21rem; gap: 0.35rem }
+.tools { display: flex; flex: 1 1 21rem; gap: min(0.35rem, 0.5vw); min-width: 0 }
 .history { display: flex; margin-inline-start: auto }
 
 .tool {
   position: relative;
   display: grid;
-  flex: 1 1 0;
+  flex: 1 1 auto;
   place-items: center;
   gap: 0;
   min-width: 0;
