@@ -25,13 +25,16 @@ fn bracing_faults(bike: Bike, head: Head) -> List<Fault> {
   if trusses.any(truss => loads.all(load => load.is_held_by(truss))) { return [] }
 
   // The best part of the frame is let off, so that the blame points at what needs bracing.
-  triangulated = trusses.filter(truss => truss.tubes.size > 1)
-  best =
-    triangulated.max_by(truss => (loads.count(load => load.is_held_by(truss)), truss.tubes.size))
-  sound = best else Truss { tubes: [], joints: [] }
+  sound = best_truss(trusses, loads)
   unheld = loads.filter(load => not load.is_held_by(sound)).map(load => load.owner)
   pivoting = load_bearing(bike, head).filter(tube => not sound.tubes.has(tube))
   [Fault(:unbraced, as_culprits(pivoting) + unheld)]
+}
+
+fn best_truss(trusses: [Truss], loads: [Load]) -> Truss {
+  triangulated = trusses.filter(truss => truss.tubes.size > 1)
+  triangulated.max_by(truss => (loads.count(load => load.is_held_by(truss)), truss.tubes.size))
+    else Truss { tubes: [], joints: [] }
 }
 
 // A fork that can't turn is part of the frame. Such a bike still gets the benefit of a head tube,
@@ -87,10 +90,9 @@ fn axles(bike: Bike, head: Head) -> List<Load> {
 // The frame's tubes, less the seat posts and any that lead nowhere, such as a luggage rack's.
 fn load_bearing(bike: Bike, head: Head) -> List<Int> {
   axle_joints = axles(bike, head).flat_map(load => load.joints)
+  anchors = axle_joints + bike.joints_with(:saddle)
   var tubes = frame_tubes(bike, head)
-  for _ in bike.members {
-    tubes = without_dead_ends(tubes, axle_joints + bike.joints_with(:saddle))
-  }
+  for _ in bike.members { tubes = without_dead_ends(tubes, anchors) }
 
   without_dead_ends(tubes, axle_joints).flat_map(tube => tube.tubes)
 }

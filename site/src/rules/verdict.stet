@@ -39,7 +39,7 @@ pub fn inspect(bike: Bike) -> Verdict {
   verdicts.max_by(verdict => merit(verdict)) else judge(bike, none)
 }
 
-fn judge(bike: Bike, head: Head?) -> Verdict {
+fn judge(bike: Bike, take head: Head?) -> Verdict {
   faults = frame_faults(bike, head)
     + drive_faults(bike)
     + steering_faults(bike, head)

@@ -15,13 +15,16 @@ pub view Toolbar() {
         <span class="eraser"><Icon name={icons.eraser}/></span>"Eraser"
       </button>
     </div>
-    <div class="history" role="group" aria-label="History" on.click={pen.cancel()}>
+    <div class="history" role="group" aria-label="History">
       <button
         class="ghost icon"
         aria-label="Undo"
         data-tip="Undo"
         disabled={not workshop.history.can_undo()}
-        on.click={workshop.undo()}
+        on.click={
+          pen.cancel()
+          workshop.undo()
+        }
       >
         <Icon name={icons.undo_2}/>
       </button>
@@ -30,14 +33,20 @@ pub view Toolbar() {
         aria-label="Redo"
         data-tip="Redo"
         disabled={not workshop.history.can_redo()}
-        on.click={workshop.redo()}
+        on.click={
+          pen.cancel()
+          workshop.redo()
+        }
       >
         <Icon name={icons.redo_2}/>
       </button>
       <button
         class="ghost"
         disabled={workshop.drawing.parts.is_empty()}
-        on.click={workshop.clear()}
+        on.click={
+          pen.cancel()
+          workshop.clear()
+        }
       >
         "Clear"
       </button>

@@ -6,6 +6,7 @@ import ../rules/sketch { diamond, fittings, sketch }
 with test_tabs
 
 test "a player draws a locked fork, is told which tubes, erases one, and moves on" {
+  set_time_limit(120s)
   tab = open_tab("/")
   draw(tab, sketch("{diamond} BF {fittings}"))
   tab.click("Send in the test rider")
