@@ -1,7 +1,7 @@
 // The test ride, in which the bike that was drawn acts out its worst fault. Everything here is a
 // function of the time since the ride began, so it can be played, skipped or wound back.
 import math { pi }
-import ../rules/assembly { Assembly, assemble }
+import ../rules/assembly { Assembly, assemble, is_faithful }
 import ../rules/drawing { Drawing }
 import ../rules/drive { chained_to }
 import ../rules/fault { Check, Flaw }
@@ -39,8 +39,11 @@ pub type Ride {
   pub readonly verdict: Verdict,
   collapse: Collapse,
 }
+  claim is_faithful(@assembly, @drawing)
 
 pub fn Ride.new(drawing: Drawing) -> Ride {
+  claim result.drawing == drawing
+
   assembly = assemble(drawing)
   verdict = inspect(assembly.bike)
   weak_tubes = assembly.bike.all(:tube).filter(tube => buckles(verdict, tube))
@@ -54,6 +57,9 @@ fn buckles(verdict: Verdict, index: Int) -> Bool {
 pub fn Ride.flaw(self) -> Flaw? { @verdict.worst()?.flaw }
 
 pub fn Ride.stunt(self) -> Stunt {
+  claim (result == :collapse) == @verdict.has_failed(:frame)
+  claim (result == :finish) == @verdict.faults.all(fault => fault.flaw.check == :fold)
+
   if @flaw() is some(flaw) { stunt_for(flaw.check) } else { :finish }
 }
 
@@ -69,6 +75,8 @@ pub fn Ride.duration(self) -> F64 {
 
 // How far along the road the bike has gone.
 pub fn Ride.travel(self, seconds: F64) -> F64 {
+  claim if @verdict.has_failed(:frame) or @verdict.has_failed(:drive) { result == 0.0 }
+
   match @stunt() {
     :collapse | :stall => 0.0
     :crash => to_haystack * progress(seconds, mounted, impact).pow(1.4)
@@ -78,6 +86,8 @@ pub fn Ride.travel(self, seconds: F64) -> F64 {
 
 // How far the bike has pulled out to pass the haystack, from 0 to 1.
 pub fn Ride.swerve(self, seconds: F64) -> F64 {
+  claim if @verdict.has_failed(:steering) { result == 0.0 }
+
   if @stunt() != :finish { return 0.0 }
   past = @travel(seconds) - to_haystack
   eased(past, -600.0, -50.0) - eased(past, 1150.0, 1700.0)
@@ -93,6 +103,18 @@ pub fn Ride.pitch(self, seconds: F64) -> F64 {
 }
 
 pub fn Ride.figure(self, seconds: F64) -> Figure {
+  // No part is ever added, left out or swapped for another kind.
+  claim result.shapes.size == @drawing.parts.size
+  claim every index, part in @drawing.parts { result.shapes[index].kind == part.kind }
+
+  // Unless the bike falls or folds, each part's ends stay just where they were drawn.
+  claim if @stunt() != :collapse and not @reaches_station() {
+    every index, part in @drawing.parts {
+      identical(result.shapes[index].start(), Vector.at(part.from))
+        and identical(result.shapes[index].end(), Vector.at(part.to))
+    }
+  }
+
   positions = @positions(seconds)
   var figure = Figure.posed(@assembly.bike, positions)
   figure.rolled = @travel(seconds)

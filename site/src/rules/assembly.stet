@@ -10,7 +10,23 @@ const touching = 13
 // `points` says where each of the bike's joints is.
 pub data Assembly { bike: Bike, points: List<Point> }
 
+// There's one member for each part, of the same kind and with the same ends.
+pub spec fn is_faithful(assembly: Assembly, drawing: Drawing) -> Bool {
+  (members, parts) = (assembly.bike.members, drawing.parts)
+  assembly.bike.challenge == drawing.challenge
+    and members.size == parts.size
+    and every index in 0..parts.size { stands_for(members[index], parts[index], assembly.points) }
+}
+
+spec fn stands_for(member: Member, part: Part, points: [Point]) -> Bool {
+  member.kind == part.kind
+    and points.get(member.start()) == part.from
+    and points.get(member.end()) == part.to
+}
+
 pub fn assemble(drawing: Drawing) -> Assembly {
+  claim is_faithful(result, drawing)
+
   points = joint_points(drawing)
   members = drawing.parts.map(part => member_for(part, points))
   Assembly { bike: Bike { challenge: drawing.challenge, members }, points }
@@ -27,6 +43,8 @@ pub fn joint_points(drawing: Drawing) -> List<Point> {
 }
 
 fn member_for(part: Part, points: [Point]) -> Member {
+  claim stands_for(result, part, points)
+
   var joints: List<Joint> = [joint_at(part.from, points)]
   if part.kind == :tube { joints.extend(joints_along(part, points)) }
   if part.to != part.from { joints.push(joint_at(part.to, points)) }

@@ -22,6 +22,8 @@ pub data Bike { challenge: Challenge, members: List<Member> }
 
 // The indexes of the members of one kind.
 pub fn Bike.all(self, kind: Kind) -> List<Int> {
+  claim result.size == @members.count(member => member.kind == kind)
+
   var indexes = List<Int>()
   for index, member in @members {
     if member.kind == kind { indexes.push(index) }
@@ -71,6 +73,13 @@ pub fn Bike.attached(self, kind: Kind) -> List<Int> {
 // Every joint that can be reached from `starts` along the links. A walk may arrive at one of
 // `stops`, but doesn't go on from there.
 pub fn reach(links: [List<Joint>], starts: [Joint], stops: [Joint] = []) -> List<Joint> {
+  // Nothing that can be reached is missed, and each joint is reached from an earlier one.
+  claim every joint in starts { result.has(joint) }
+  claim every from in result { is_explored(from, result, links, stops) }
+  claim every index in starts.size..result.size {
+    any earlier in 0..index { leads_to(result[earlier], result[index], links, stops) }
+  }
+
   var found = starts.list(), done = 0
   while done < found.size {
     if not stops.has(found[done]) {
@@ -85,7 +94,21 @@ pub fn reach(links: [List<Joint>], starts: [Joint], stops: [Joint] = []) -> List
   found
 }
 
+spec fn leads_to(from: Joint, to: Joint, links: [List<Joint>], stops: [Joint]) -> Bool {
+  not stops.has(from) and links.any(link => link.has(from) and link.has(to))
+}
+
+spec fn is_explored(from: Joint, found: [Joint], links: [List<Joint>], stops: [Joint]) -> Bool {
+  every to: Joint {
+    if leads_to(from, to, links, stops) { found.has(to) }
+  }
+}
+
 fn neighbors(links: [List<Joint>], joint: Joint) -> List<Joint> {
+  claim every other: Joint {
+    result.has(other) == links.any(link => link.has(joint) and link.has(other))
+  }
+
   links.filter(link => link.has(joint)).flatten()
 }
 

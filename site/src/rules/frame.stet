@@ -61,6 +61,8 @@ fn frame_tubes(bike: Bike, head: Head) -> List<Truss> {
 }
 
 fn loads_on(bike: Bike, head: Head) -> List<Load> {
+  claim result.size >= 2
+
   var loads = axles(bike, head)
   for saddle in bike.attached(:saddle) {
     if head.turning.has(bike.joint_of(saddle)) { continue }
