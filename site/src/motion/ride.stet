@@ -43,6 +43,7 @@ pub type Ride {
 
 pub fn Ride.new(drawing: Drawing) -> Ride {
   claim result.drawing == drawing
+  claim identical(result.verdict, inspect(assemble(drawing).bike))
 
   assembly = assemble(drawing)
   verdict = inspect(assembly.bike)

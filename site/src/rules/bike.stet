@@ -23,6 +23,9 @@ pub data Bike { challenge: Challenge, members: List<Member> }
 // The indexes of the members of one kind.
 pub fn Bike.all(self, kind: Kind) -> List<Int> {
   claim result.size == @members.count(member => member.kind == kind)
+  claim every index: Int {
+    result.has(index) == (0 <= index < @members.size and @members[index].kind == kind)
+  }
 
   var indexes = List<Int>()
   for index, member in @members {
@@ -56,8 +59,20 @@ pub fn Bike.tubes_at(self, joint: Joint) -> List<Int> {
 
 pub fn Bike.has_wheels_joined(self) -> Bool { reach(@links(:tube), [rear_hub]).has(front_hub) }
 
+pub spec fn Bike.is_in_mid_air(self, joint: Joint) -> Bool {
+  joint != rear_hub
+    and joint != front_hub
+    and not @members.any(member => member.kind == :tube and member.joints.has(joint))
+}
+
 // The members that have an end in mid-air, from which no run of tubes leads to a wheel.
 pub fn Bike.loose(self) -> List<Int> {
+  claim every index, member in @members {
+    every joint in member.joints {
+      if @is_in_mid_air(joint) { result.has(index) }
+    }
+  }
+
   carried = reach(@links(:tube), [rear_hub, front_hub])
   List
     .filled_by(@members.size, index => index)
@@ -74,7 +89,7 @@ pub fn Bike.attached(self, kind: Kind) -> List<Int> {
 // `stops`, but doesn't go on from there.
 pub fn reach(links: [List<Joint>], starts: [Joint], stops: [Joint] = []) -> List<Joint> {
   // Nothing that can be reached is missed, and each joint is reached from an earlier one.
-  claim every joint in starts { result.has(joint) }
+  claim result.starts_with(starts)
   claim every from in result { is_explored(from, result, links, stops) }
   claim every index in starts.size..result.size {
     any earlier in 0..index { leads_to(result[earlier], result[index], links, stops) }

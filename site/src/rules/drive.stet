@@ -1,8 +1,22 @@
 // The drive check: each rider's pedals turn a wheel, from its hub or through chains.
 import ./bike { Bike, Joint, front_hub, reach, rear_hub }
-import ./fault { Culprit, Fault, as_culprits, shortage }
+import ./fault { Culprit, Fault, as_culprits, blame_is_real, shortage }
+
+// Whether a joint is on neither a hub nor a chain.
+spec fn is_bare(bike: Bike, joint: Joint) -> Bool {
+  joint != rear_hub
+    and joint != front_hub
+    and not bike.members.any(member => member.kind == :chain and member.joints.has(joint))
+}
+
+pub spec fn has_bare_pedals(bike: Bike) -> Bool {
+  any member in bike.members { member.kind == :pedals and is_bare(bike, member.start()) }
+}
 
 pub fn drive_faults(bike: Bike) -> List<Fault> {
+  claim blame_is_real(result, bike)
+  claim if has_bare_pedals(bike) and bike.loose().is_empty() { not result.is_empty() }
+
   shortage(bike, :pedals, :no_pedals) + idle_pedals(bike)
 }
 
@@ -19,10 +33,15 @@ fn idle_pedals(bike: Bike) -> List<Fault> {
 
 // The joints that turn when this one does.
 pub fn chained_to(bike: Bike, joint: Joint) -> List<Joint> {
+  claim result.first() == joint
+  claim if result.size > 1 { not is_bare(bike, joint) }
+
   reach(bike.attached(:chain).map(index => bike.members[index].joints.list()), [joint])
 }
 
 fn carries_power(bike: Bike, joint: Joint) -> Bool {
+  claim if is_bare(bike, joint) { not result }
+
   train = chained_to(bike, joint)
   has_pedals = bike.joints_with(:pedals).any(pedals => train.has(pedals))
   has_pedals and (train.has(rear_hub) or train.has(front_hub))

@@ -1,10 +1,12 @@
 // The fold check: hinges cut the frame in two between the wheels, and no chain crosses the cut.
 // Hinges are latched for riding, so they play no part in the other checks.
 import ./bike { Bike, Joint, front_hub, reach, rear_hub }
-import ./fault { Fault, as_culprits, blame }
+import ./fault { Fault, as_culprits, blame, blame_is_real }
 import ./head { Head }
 
 pub fn fold_faults(bike: Bike, head: Head?) -> List<Fault> {
+  claim blame_is_real(result, bike)
+
   if bike.challenge != :folding { return [] }
 
   hinges = bike.all(:hinge)
@@ -42,12 +44,16 @@ fn is_at_front(joint: Joint, head: Head?) -> Bool {
 // The tubes along a shortest way from the rear wheel to the fork that passes no hinge. The rear
 // half lists nearer joints first, so stepping to the earliest neighbor leads back to the hub.
 fn unhinged_run(bike: Bike, head: Head?) -> List<Int> {
+  claim every tube in result { 0 <= tube < bike.members.size }
+
   (crease, spans) = (crease_of(bike, head), bike.spans())
   unhinged = rear_half(bike, head).filter(joint => not crease.has(joint))
   var at =
     unhinged.first_where(joint => is_at_front(joint, head)) else panic("the fold isn't blocked")
   var tubes = List<Int>()
   while at != rear_hub {
+    invariant every tube in tubes { 0 <= tube < bike.members.size }
+
     next = unhinged.first_where(joint => spans.any(span => span.has(joint) and span.has(at)))
       else panic("each joint was reached from an earlier one")
     tubes.append(

@@ -1,10 +1,13 @@
 // The frame check: every part is attached, and triangles hold whatever carries a load.
 import ./bike { Bike, Joint, front_hub, rear_hub }
-import ./fault { Culprit, Fault, as_culprits, blame, shortage }
+import ./fault { Culprit, Fault, as_culprits, blame, blame_is_real, shortage }
 import ./head { Head, head_tubes }
 import ./truss { Truss, lock_together }
 
 pub fn frame_faults(bike: Bike, head: Head?) -> List<Fault> {
+  claim blame_is_real(result, bike)
+  claim if result.is_empty() { bike.has_wheels_joined() and bike.loose().is_empty() }
+
   collapse: List<Fault> = if bike.has_wheels_joined() {
     bracing_faults(bike, head else kindest_stand_in(bike))
   } else {
@@ -20,6 +23,8 @@ data Load { owner: Culprit, joints: List<Joint> }
 fn Load.is_held_by(self, truss: Truss) -> Bool { @joints.any(joint => truss.joints.has(joint)) }
 
 fn bracing_faults(bike: Bike, head: Head) -> List<Fault> {
+  claim blame_is_real(result, bike)
+
   loads = loads_on(bike, head)
   trusses = lock_together(frame_tubes(bike, head))
   if trusses.any(truss => loads.all(load => load.is_held_by(truss))) { return [] }
@@ -62,6 +67,9 @@ fn frame_tubes(bike: Bike, head: Head) -> List<Truss> {
 
 fn loads_on(bike: Bike, head: Head) -> List<Load> {
   claim result.size >= 2
+  claim every load in result {
+    if load.owner is :part(index) { 0 <= index < bike.members.size }
+  }
 
   var loads = axles(bike, head)
   for saddle in bike.attached(:saddle) {
@@ -91,12 +99,15 @@ fn axles(bike: Bike, head: Head) -> List<Load> {
 
 // The frame's tubes, less the seat posts and any that lead nowhere, such as a luggage rack's.
 fn load_bearing(bike: Bike, head: Head) -> List<Int> {
+  claim every tube in result { 0 <= tube < bike.members.size }
+
   axle_joints = axles(bike, head).flat_map(load => load.joints)
   anchors = axle_joints + bike.joints_with(:saddle)
   var tubes = frame_tubes(bike, head)
   for _ in bike.members { tubes = without_dead_ends(tubes, anchors) }
 
-  without_dead_ends(tubes, axle_joints).flat_map(tube => tube.tubes)
+  kept = without_dead_ends(tubes, axle_joints)
+  bike.all(:tube).filter(index => kept.any(tube => tube.tubes.has(index)))
 }
 
 fn without_dead_ends(tubes: [Truss], anchors: [Joint]) -> List<Truss> {

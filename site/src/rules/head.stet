@@ -8,8 +8,20 @@ pub data Head { joints: List<Joint>, turning: List<Joint> }
 
 pub fn Head.steers(self, joint: Joint) -> Bool { @joints.has(joint) or @turning.has(joint) }
 
+pub spec fn Head.parts_the_wheels(self, bike: Bike) -> Bool {
+  @turning.has(front_hub)
+    and not @turning.has(rear_hub)
+    and not bike.members.any(
+      member => member.kind == :tube
+        and member.joints.has(rear_hub)
+        and member.joints.has(front_hub)
+    )
+}
+
 // Every head on which the front wheel could turn freely.
 pub fn free_heads(bike: Bike) -> List<Head> {
+  claim every head in result { head.parts_the_wheels(bike) }
+
   var places = List<List<Joint>>()
   for crown in crowns(bike) {
     places.push([crown])
@@ -58,6 +70,11 @@ fn meets_frame_twice(bike: Bike, head_tube: [Joint]) -> Bool {
 }
 
 fn swivel_on(bike: Bike, joints: [Joint]) -> Head? {
+  claim if result is some(head) { head.parts_the_wheels(bike) }
+
+  // A hub can't be the head.
+  if joints.has(rear_hub) or joints.has(front_hub) { return none }
+
   frame = frame_behind(bike, joints)
   if frame.has(front_hub) { return none }
 
@@ -65,7 +82,8 @@ fn swivel_on(bike: Bike, joints: [Joint]) -> Head? {
   attached = reach(tubes, [front_hub])
   stems =
     bike.joints_with(:handlebars).filter(joint => attached.has(joint) and not frame.has(joint))
-  turning = reach(tubes, stems + [front_hub], stops: joints).filter(joint => not joints.has(joint))
+  turning = reach(tubes, stems + [front_hub], stops: joints)
+    .filter(joint => not joints.has(joint) and not frame.has(joint))
   Head { joints, turning }
 }
 

@@ -1,9 +1,11 @@
 // The steering check: the fork swivels, handlebars turn it, and nothing else gets in its way.
 import ./bike { Bike, Joint, front_hub }
-import ./fault { Fault, as_culprits, blame, shortage }
+import ./fault { Fault, as_culprits, blame, blame_is_real, shortage }
 import ./head { Head }
 
 pub fn steering_faults(bike: Bike, head: Head?) -> List<Fault> {
+  claim blame_is_real(result, bike)
+
   missing = shortage(bike, :handlebars, :no_handlebars)
   if head is some(found) { return missing + hindrances(bike, found) }
   if not bike.has_wheels_joined() { return missing }

@@ -1,7 +1,7 @@
 // Runs every check on a bike.
 import ./bike { Bike, front_hub, rear_hub }
-import ./drive { drive_faults }
-import ./fault { Check, Fault, Flaw }
+import ./drive { drive_faults, has_bare_pedals }
+import ./fault { Check, Fault, Flaw, blame_is_real }
 import ./fold { fold_faults }
 import ./frame { frame_faults }
 import ./head { Head, free_heads }
@@ -37,22 +37,46 @@ table key_part(check: Check) -> Kind {
   :fold     => :hinge
 }
 
+// Whatever else the checks allow, they must never pass one of these.
+spec fn is_plainly_unridable(bike: Bike) -> Bool {
+  not is_equipped(bike) or has_floating_part(bike) or has_wheels_tied(bike) or has_bare_pedals(bike)
+}
+
 spec fn is_equipped(bike: Bike) -> Bool {
   every kind in [Kind.saddle, :pedals, :handlebars] {
     bike.members.count(member => member.kind == kind) >= bike.challenge.riders
   }
 }
 
+spec fn has_floating_part(bike: Bike) -> Bool {
+  any member in bike.members {
+    any joint in member.joints { bike.is_in_mid_air(joint) }
+  }
+}
+
+// These are two of the commonest slips: a tube or a chain that runs from one hub to the other.
+spec fn has_wheels_tied(bike: Bike) -> Bool {
+  bike.members.any(
+    member => member.kind.is_stroke and member.ends_at(rear_hub) and member.ends_at(front_hub)
+  )
+}
+
 // If several places could be the head, the bike is judged by the one that does it most credit.
 pub fn inspect(bike: Bike) -> Verdict {
-  claim if result.is_sound() { is_equipped(bike) }
+  claim blame_is_real(result.faults, bike)
+  claim if is_plainly_unridable(bike) { not result.is_sound() }
 
   verdicts = free_heads(bike).map(head => judge(bike, head))
   verdicts.max_by(verdict => merit(verdict)) else judge(bike, none)
 }
 
 fn judge(bike: Bike, take head: Head?) -> Verdict {
+  proved require if head is some(found) { found.parts_the_wheels(bike) }
+  claim blame_is_real(result.faults, bike)
   claim if result.is_sound() { is_equipped(bike) }
+  claim if result.is_sound() { not has_floating_part(bike) }
+  claim if result.is_sound() { not has_wheels_tied(bike) }
+  claim if result.is_sound() { not has_bare_pedals(bike) }
 
   faults = frame_faults(bike, head)
     + drive_faults(bike)
