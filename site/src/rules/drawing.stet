@@ -41,6 +41,9 @@ pub fn Drawing.add(edit self, part: Part) {
 pub fn Drawing.place(edit self, part: Part) {
   claim if succeeds { @parts.has(part) } else { @parts == old @parts }
   claim every other in old @parts { other.kind == part.kind or @parts.has(other) }
+  claim if succeeds and (part.kind.is_stroke or old @has_spare(part.kind)) {
+    @parts == old @parts + [part]
+  }
 
   if @fitting_to_move(part) is some(index) { @parts[index] = part } else { @add(part) }
 }
