@@ -49,3 +49,8 @@ test "an unbraced frame can be seen to give way" (challenge: Challenge, slips: L
       .any(moved => moved > 10.0)
   }
 }
+
+test "a stalled tandem spins just the pedals that have no chain" {
+  figure = Ride(sketch("pedals:D {fittings} {diamond} saddle:T handlebars:T", :tandem)).figure(3.0)
+  expect figure.shapes[0].turn > 10.0 and figure.shapes[1..].all(shape => shape.turn == 0.0)
+}

@@ -46,3 +46,17 @@ test "a ride plays to its end, stops where it's wound to, and can be replayed" {
   wait(5s)
   expect tab.value("Time") == "60"
 }
+
+test "the unbraced tube is the one that buckles, and its wheel is the one that's marked" {
+  tab = start_ride(sketch("RS BS SH BH HF {fittings}"))
+  tab.type("Time", "100")
+  expect (tube_line(tab, 0) else "").has('Q') and not (tube_line(tab, 1) else "Q").has('Q')
+  expect tab.count(css(".wheel.marked")) == 1 and tab.count(css(".wheel.marked:first-child")) == 1
+}
+
+test "the train waits for a bike that folds, and leaves without one that doesn't" {
+  (hinges, x) = each(("hinge:T hinge:D", 0), ("hinge:T", 1200))
+  tab = start_ride(sketch("{diamond} {fittings} {hinges}", :folding))
+  tab.type("Time", "100")
+  expect tab.attribute(css(".train"), "transform") == "translate({x} 414)"
+}

@@ -1,5 +1,6 @@
 import test_tabs { css, open_tab, wait }
 import ../player { click_at, draw, start_ride, tube_line }
+import ../rules/challenge { Challenge }
 import ../rules/part { Point }
 import ../rules/sketch { diamond, fittings, sketch }
 
@@ -108,4 +109,14 @@ test "just two of the gallery's bicycles work, as it says" {
   expect tab.count(css(".gallery button")) == 6
   tab.click("Back to my drawing")
   expect tab.count(css("#sheet .part")) == 1
+}
+
+test "each challenge morphs into its own kind of machine" {
+  (challenge, saddles, hinges) = each((Challenge.folding, 1, 2), (Challenge.tandem, 2, 0))
+  tab = start_ride(sketch("RS", challenge))
+  tab.click("Skip to the verdict")
+  tab.click("A sound design")
+  tab.type("Time", "100")
+  expect tab.count(css("#makeover .saddle")) == saddles
+  expect tab.count(css("#makeover .hinge")) == hinges
 }
