@@ -53,12 +53,14 @@ fn crowns(bike: Bike) -> List<Joint> {
   fork.filter(joint => not reach(bike.spans(), [front_hub], stops: [joint]).has(rear_hub))
 }
 
-// A fork may be drawn in several pieces. It carries on wherever two tubes, and nothing else, end.
+// A fork may be drawn in several pieces. It carries on wherever just two tubes end, as far as the
+// handlebars. If it went past those, a top tube with no down tube would pass for a piece of it.
 fn is_bend(bike: Bike, joint: Joint) -> Bool {
-  here = bike.members.filter(member => member.joints.has(joint))
+  tubes = bike.members.filter(member => member.kind == :tube and member.joints.has(joint))
   joint != rear_hub
-    and here.size == 2
-    and here.all(member => member.kind == :tube and member.ends_at(joint))
+    and not bike.joints_with(:handlebars).has(joint)
+    and tubes.size == 2
+    and tubes.all(tube => tube.ends_at(joint))
 }
 
 fn meets_frame_twice(bike: Bike, head_tube: [Joint]) -> Bool {

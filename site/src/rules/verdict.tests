@@ -1,6 +1,7 @@
 import ./assembly { assemble }
 import ./challenge { Challenge }
 import ./drawing { Drawing }
+import ./link { decode }
 import ./part { Part }
 import ./sketch { Slip, diamond, fittings, misremembered, sketch, spell }
 
@@ -88,6 +89,23 @@ test "a folding bike needs a hinge in every run of tubes, and its chain on one s
 test "a hinge at a hub, at the head or on the fork doesn't fold the frame" {
   hinge = "hinge:{each("R", "H", "K", "F")}"
   expect faults_of("{diamond} {fittings} {hinge}", :folding) == ["fold_blocked: RB, BH, {hinge}"]
+}
+
+test "a hinge on the bend of a fork doesn't make the bike collapse" {
+  code = "folding_tube-225-388-365-385_tube-225-388-320-200_tube-365-385-320-200"
+    + "_tube-320-200-520-180_tube-365-385-520-180_tube-520-180-535-300_tube-535-300-575-388"
+    + "_saddle-320-200_pedals-365-385_handlebars-520-180_chain-365-385-225-388"
+    + "_hinge-420-190_hinge-442-283{each("", "_hinge-535-300")}"
+  expect flaws_of(decode(code) else panic("the link is damaged")) == []
+}
+
+test "a fork carries on past any fitting on its bend, other than handlebars" {
+  bent = "RB RS BS SH BH HX XF"
+  expect faults_of("{bent} saddle:S pedals:X handlebars:H chain:XF") == []
+  expect faults_of("{bent} saddle:X pedals:B handlebars:H chain:BR") == ["saddle_on_fork: saddle:X"]
+  expect faults_of("{bent} {fittings} chain:BX") == ["chain_on_fork: chain:BX"]
+  expect faults_of("{bent} saddle:S pedals:B handlebars:X chain:BR")
+    == ["unbraced: HX, front wheel"]
 }
 
 fn outcomes_of(words: Str) -> List<Outcome> {
