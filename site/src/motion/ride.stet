@@ -5,7 +5,7 @@ import ../rules/assembly { Assembly, assemble, is_faithful }
 import ../rules/drawing { Drawing }
 import ../rules/drive { chained_to }
 import ../rules/fault { Check, Flaw }
-import ../rules/fold { crease_of, rear_half }
+import ../rules/fold { fold_of }
 import ../rules/verdict { Verdict, inspect }
 import ./collapse { Collapse, bow }
 import ./figure { Figure }
@@ -152,12 +152,11 @@ fn heave(seconds: F64) -> F64 {
 }
 
 fn Ride.swing_front_half(self, drawn: [Vector], angle: F64) -> List<Vector> {
-  crease = crease_of(@assembly.bike, @verdict.head)
-  rear = rear_half(@assembly.bike, @verdict.head)
-  axis = crease.sum(joint => drawn[joint].x) / F64(crease.size)
+  fold = fold_of(@assembly.bike)
+  axis = fold.crease.sum(joint => drawn[joint].x) / F64(fold.crease.size)
   List.filled_by(drawn.size, joint => {
     at = drawn[joint]
-    if rear.has(joint) { at } else { Vector(axis + (at.x - axis) * angle.cos(), at.y) }
+    if fold.swinging.has(joint) { Vector(axis + (at.x - axis) * angle.cos(), at.y) } else { at }
   })
 }
 
@@ -192,8 +191,8 @@ fn Ride.cranking(self, index: Int, seconds: F64) -> F64 {
 
 fn Ride.swiveling(self, index: Int, seconds: F64) -> F64 {
   if @reaches_station() {
-    stays = rear_half(@assembly.bike, @verdict.head).has(@assembly.bike.joint_of(index))
-    return if stays { 0.0 } else { @fold(seconds) }
+    swings = fold_of(@assembly.bike).swinging.has(@assembly.bike.joint_of(index))
+    return if swings { @fold(seconds) } else { 0.0 }
   }
 
   effort = if @stunt() == :crash { progress(seconds, steering_tried, impact) } else { 0.0 }

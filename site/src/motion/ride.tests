@@ -1,5 +1,5 @@
 import ../rules/challenge { Challenge }
-import ../rules/part { ground }
+import ../rules/part { Point, fitting, ground }
 import ../rules/sketch { Slip, diamond, fittings, misremembered, sketch }
 
 test "the ride shows the worst fault" {
@@ -19,6 +19,14 @@ test "a fold brings the wheels together, unless it's blocked" {
   good = Ride(sketch("{diamond} {fittings} hinge:T hinge:D", :folding)).figure(10.0)
   blocked = Ride(sketch("{diamond} {fittings} hinge:T", :folding)).figure(10.0)
   expect good.front_hub.x < 310.0 and blocked.front_hub.x == 575.0
+}
+
+test "a spare hinge on the seat post doesn't swing the saddle away" {
+  words = "saddle:P RB RS BS SP SH BH HF pedals:B handlebars:H chain:BR hinge:T hinge:D"
+  var drawing = sketch(words, :folding)
+  drawing.add(fitting(:hinge, Point(305, 150)))
+  folded_up = Ride(drawing).figure(10.0)
+  expect folded_up.front_hub.x < 310.0 and folded_up.shapes[0].start() == Vector(290.0, 120.0)
 }
 
 test "every ride starts as it was drawn, and keeps its tubes whole and above ground" (

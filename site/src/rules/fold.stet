@@ -13,29 +13,38 @@ pub fn fold_faults(bike: Bike, head: Head?) -> List<Fault> {
   if hinges.is_empty() { return [Fault(:no_hinge, [:missing(:hinge)])] }
   if not bike.has_wheels_joined() { return [] }
 
-  rear = rear_half(bike, head)
-  if rear.has(front_hub) {
+  if rear_half(bike).any(joint => is_at_front(joint, head)) {
     return [Fault(:fold_blocked, as_culprits(unhinged_run(bike, head) + hinges))]
   }
 
-  crease = crease_of(bike, head)
-  stretched = bike.attached(:chain).filter(index => {
-    ends = bike.members[index].joints.filter(joint => not crease.has(joint))
-    ends.size == 2 and rear.has(ends[0]) != rear.has(ends[1])
-  })
-
+  fold = fold_of(bike)
+  stretched = bike.attached(:chain).filter(index => fold.is_crossed_by(bike.members[index].joints))
   blame(:chain_across_fold, stretched)
 }
 
-// The joints whose hinges count. One at a hub, at the head or on the fork isn't in the frame.
-pub fn crease_of(bike: Bike, head: Head?) -> List<Joint> {
-  bike.joints_with(:hinge).filter(joint => joint != rear_hub and not is_at_front(joint, head))
+// The hinges that a bike folds at, and the joints that swing round them with the front wheel. Any
+// other hinge stays latched.
+pub data Fold { crease: List<Joint>, swinging: List<Joint> }
+
+pub fn fold_of(bike: Bike) -> Fold {
+  rear = rear_half(bike)
+  front = reach(bike.spans(), [front_hub], stops: rear)
+  Fold {
+    crease: front.filter(joint => rear.has(joint)),
+    swinging: front.filter(joint => not rear.has(joint)),
+  }
 }
 
-// The joints that stay with the rear wheel, up to and including the hinges.
-pub fn rear_half(bike: Bike, head: Head?) -> List<Joint> {
-  reach(bike.spans(), [rear_hub], stops: crease_of(bike, head))
+fn Fold.is_crossed_by(self, ends: [Joint]) -> Bool {
+  ends.any(joint => @swinging.has(joint))
+    and ends.any(joint => not @swinging.has(joint) and not @crease.has(joint))
 }
+
+// The joints from the rear wheel up to and including the first hinge on each run of tubes.
+fn rear_half(bike: Bike) -> List<Joint> { reach(bike.spans(), [rear_hub], stops: hinged(bike)) }
+
+// A hinge at the rear hub isn't in the frame.
+fn hinged(bike: Bike) -> List<Joint> { bike.joints_with(:hinge).filter(joint => joint != rear_hub) }
 
 fn is_at_front(joint: Joint, head: Head?) -> Bool {
   joint == front_hub or (head is some(found) and found.steers(joint))
@@ -46,10 +55,10 @@ fn is_at_front(joint: Joint, head: Head?) -> Bool {
 fn unhinged_run(bike: Bike, head: Head?) -> List<Int> {
   claim every tube in result { 0 <= tube < bike.members.size }
 
-  (crease, spans) = (crease_of(bike, head), bike.spans())
-  unhinged = rear_half(bike, head).filter(joint => not crease.has(joint))
-  var at =
-    unhinged.first_where(joint => is_at_front(joint, head)) else panic("the fold isn't blocked")
+  (hinges, spans) = (hinged(bike), bike.spans())
+  unhinged = rear_half(bike).filter(joint => not hinges.has(joint))
+  var at = rear_half(bike).first_where(joint => is_at_front(joint, head))
+    else panic("the fold isn't blocked")
   var tubes = List<Int>()
   while at != rear_hub {
     invariant every tube in tubes { 0 <= tube < bike.members.size }

@@ -86,6 +86,15 @@ test "a folding bike needs a hinge in every run of tubes, and its chain on one s
   expect faults_of("{bike} hinge:S hinge:B", :folding) == []
 }
 
+test "a spare hinge at a chain's end doesn't let it cross the fold" {
+  bike = "{diamond} saddle:S pedals:D handlebars:H"
+  expect faults_of("{bike} chain:DR hinge:Y hinge:C hinge:D", :folding)
+    == ["chain_across_fold: chain:DR"]
+  expect faults_of("{bike} chain:DM chain:MR hinge:S hinge:B hinge:M", :folding)
+    == ["chain_across_fold: chain:DM"]
+  expect faults_of("{bike} chain:DB chain:BR hinge:S hinge:B", :folding) == []
+}
+
 test "a hinge at a hub, at the head or on the fork doesn't fold the frame" {
   hinge = "hinge:{each("R", "H", "K", "F")}"
   expect faults_of("{diamond} {fittings} {hinge}", :folding) == ["fold_blocked: RB, BH, {hinge}"]

@@ -32,7 +32,7 @@ table check_rule(check: Check) -> Str {
   :frame    => "Every part is attached. Joints pivot, so triangles have to lock together the rear hub, the pedals, the saddle or its post, and the head, where the fork meets the frame. A head tube counts as one corner. Tubes that only cross aren’t joined."
   :drive    => "Each pair of pedals is on a wheel’s hub, or is linked to one by chains. A chain only drives what’s at its two ends."
   :steering => "The fork is the tube from the front hub, or several end to end, as far as any handlebars. It meets the frame in one place: a joint, or a head tube on which the frame’s tubes end and which carries no saddle or pedals. One pair of handlebars turns with it, no saddle does, and no chain ties it to the frame."
-  :fold     => "Every run of tubes from the rear wheel to the fork has a hinge on the way, not counting any at the hub or the head. No chain crosses the fold."
+  :fold     => "Every run of tubes from the rear wheel to the fork has a hinge on the way, not counting any at the hub or the head. The bike folds at the first hinges from the rear wheel that cut it in two, and no chain crosses that fold."
 }
 
 pub view Brief(challenge: Challenge, children: view()) {
