@@ -54,7 +54,7 @@ pub fn bow(seconds: F64) -> F64 { 0.36 * eased(seconds, 0.1, 0.9) }
 
 fn bodies_of(bike: Bike, weak_tubes: [Int]) -> List<Body> {
   stiff = bike.all(:tube).filter(tube => not weak_tubes.has(tube))
-  links = stiff.map(tube => bike.members[tube].joints.list())
+  links = stiff.map(tube => bike.moving_with(tube))
   var bodies = List<Body>()
   for link in links {
     if not bodies.any(body => body.joints.has(link[0])) {
@@ -65,7 +65,7 @@ fn bodies_of(bike: Bike, weak_tubes: [Int]) -> List<Body> {
   dangling = bike.loose().filter(index => bike.members[index].kind == :chain)
   bodies
     + dangling.map(chain => Body { joints: bike.members[chain].joints })
-    + weak_tubes.map(tube => Body { joints: bike.members[tube].joints, is_weak: true })
+    + weak_tubes.map(tube => Body { joints: bike.moving_with(tube), is_weak: true })
 }
 
 fn floor_of(bike: Bike, joint: Joint) -> F64 {

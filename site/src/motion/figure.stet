@@ -43,9 +43,9 @@ pub fn Figure.posed(bike: Bike, positions: [Vector]) -> Figure {
     rear_hub: positions[rear_hub],
     front_hub: positions[front_hub],
     wheel_radius: F64(bike.challenge.wheel_radius),
-    shapes: bike.members.map(member => Shape {
-      kind: member.kind,
-      path: member.joints.map(joint => positions[joint]),
+    shapes: List.filled_by(bike.members.size, index => Shape {
+      kind: bike.members[index].kind,
+      path: bike.moving_with(index).map(joint => positions[joint]),
     }),
   }
 }

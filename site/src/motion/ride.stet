@@ -162,7 +162,7 @@ fn Ride.swing_front_half(self, drawn: [Vector], angle: F64) -> List<Vector> {
 
 fn Ride.tilt_of(self, index: Int, positions: [Vector]) -> F64 {
   (bike, points) = (@assembly.bike, @assembly.points)
-  tube = bike.members[bike.tubes_at(bike.joint_of(index)).first() else return 0.0]
+  tube = bike.members[bike.tubes_through(bike.joint_of(index)).first() else return 0.0]
   drawn = Vector.at(points[tube.end()]) - Vector.at(points[tube.start()])
   (positions[tube.end()] - positions[tube.start()]).angle() - drawn.angle()
 }

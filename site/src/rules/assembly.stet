@@ -1,6 +1,7 @@
 // Works out which parts of a drawing are joined. There's a joint at each hub and wherever a part
-// ends, and a tube holds every joint that lies on it. Tubes that only cross aren't joined.
-import ./bike { Bike, Joint, Member }
+// ends, and a tube holds every joint that lies on it. Tubes that only cross aren't joined, even
+// under a hinge.
+import ./bike { Bike, Joint, Joints, Member }
 import ./drawing { Drawing }
 import ./part { Part, Point }
 
@@ -27,14 +28,30 @@ spec fn stands_for(member: Member, part: Part, points: [Point]) -> Bool {
 pub fn assemble(drawing: Drawing) -> Assembly {
   claim is_faithful(result, drawing)
 
-  points = joint_points(drawing)
-  members = drawing.parts.map(part => member_for(part, points))
+  (points, joining) = (joint_points(drawing), joining_points(drawing))
+  members = drawing.parts.map(part => Member {
+    kind: part.kind,
+    joints: joints_on(part, if part.kind == :hinge { points } else { joining }),
+    path: joints_on(part, points),
+  })
+
   Assembly { bike: Bike { challenge: drawing.challenge, members }, points }
 }
 
+// The hinges come last, so that they don't change any other joint's number.
 pub fn joint_points(drawing: Drawing) -> List<Point> {
-  var points: List<Point> = [drawing.challenge.rear_hub(), drawing.challenge.front_hub()]
-  for part in drawing.parts {
+  with_ends(joining_points(drawing), drawing.parts.filter(part => part.kind == :hinge))
+}
+
+// The points at which parts are joined to each other.
+pub fn joining_points(drawing: Drawing) -> List<Point> {
+  hubs: List<Point> = [drawing.challenge.rear_hub(), drawing.challenge.front_hub()]
+  with_ends(hubs, drawing.parts.filter(part => part.kind != :hinge))
+}
+
+fn with_ends(take first: List<Point>, parts: [Part]) -> List<Point> {
+  var points = first
+  for part in parts {
     if not points.has(part.from) { points.push(part.from) }
     if not points.has(part.to) { points.push(part.to) }
   }
@@ -42,13 +59,13 @@ pub fn joint_points(drawing: Drawing) -> List<Point> {
   points
 }
 
-fn member_for(part: Part, points: [Point]) -> Member {
-  claim stands_for(result, part, points)
+fn joints_on(part: Part, points: [Point]) -> Joints {
+  claim points.get(result[0]) == part.from and points.get(result[result.size - 1]) == part.to
 
   var joints: List<Joint> = [joint_at(part.from, points)]
   if part.kind == :tube { joints.extend(joints_along(part, points)) }
   if part.to != part.from { joints.push(joint_at(part.to, points)) }
-  Member { kind: part.kind, joints }
+  joints
 }
 
 fn joint_at(point: Point, points: [Point]) -> Joint {

@@ -11,7 +11,9 @@ pub const front_hub = 1
 // The joints that one part holds, in order from one of its ends to the other.
 pub type Joints = List<Joint> where it.size >= 1
 
-pub data Member { kind: Kind, joints: Joints }
+// A tube's `path` has its joints and the hinges between them. A hinge is latched for riding and
+// joins nothing, so it's left out of the tube's `joints`.
+pub data Member { kind: Kind, joints: Joints, path: Joints }
 
 pub fn Member.start(self) -> Joint { @joints[0] }
 pub fn Member.end(self) -> Joint { @joints[@joints.size - 1] }
@@ -49,12 +51,30 @@ pub fn Bike.links(self, kind: Kind) -> List<List<Joint>> {
 }
 
 // The tubes, cut up at every joint.
-pub fn Bike.spans(self) -> List<List<Joint>> {
-  @links(:tube).flat_map(tube => List.filled_by(tube.size - 1, i => tube[i..i + 2].list()))
+pub fn Bike.spans(self) -> List<List<Joint>> { cut_up(@links(:tube)) }
+
+// The tubes, cut up at every joint and at every hinge.
+pub fn Bike.hinged_spans(self) -> List<List<Joint>> {
+  cut_up(@all(:tube).map(index => @members[index].path.list()))
+}
+
+fn cut_up(tubes: [List<Joint>]) -> List<List<Joint>> {
+  tubes.flat_map(tube => List.filled_by(tube.size - 1, i => tube[i..i + 2].list()))
 }
 
 pub fn Bike.tubes_at(self, joint: Joint) -> List<Int> {
   @all(:tube).filter(index => @members[index].joints.has(joint))
+}
+
+// The tubes at a joint, or under a hinge.
+pub fn Bike.tubes_through(self, joint: Joint) -> List<Int> {
+  @all(:tube).filter(index => @members[index].path.has(joint))
+}
+
+// The joints that go wherever a member goes. A hinge on two tubes that cross stays with the first.
+pub fn Bike.moving_with(self, index: Int) -> List<Joint> {
+  member = @members[index]
+  member.path.filter(joint => member.joints.has(joint) or @tubes_through(joint).first() == index)
 }
 
 pub fn Bike.has_wheels_joined(self) -> Bool { reach(@links(:tube), [rear_hub]).has(front_hub) }
@@ -62,7 +82,9 @@ pub fn Bike.has_wheels_joined(self) -> Bool { reach(@links(:tube), [rear_hub]).h
 pub spec fn Bike.is_in_mid_air(self, joint: Joint) -> Bool {
   joint != rear_hub
     and joint != front_hub
-    and not @members.any(member => member.kind == :tube and member.joints.has(joint))
+    and not @members.any(
+      member => member.kind == :tube and (member.joints.has(joint) or member.path.has(joint))
+    )
 }
 
 // The members that have an end in mid-air, from which no run of tubes leads to a wheel.
@@ -76,7 +98,14 @@ pub fn Bike.loose(self) -> List<Int> {
   carried = reach(@links(:tube), [rear_hub, front_hub])
   List
     .filled_by(@members.size, index => index)
-    .filter(index => not @members[index].joints.all(joint => carried.has(joint)))
+    .filter(index => not @is_carried(@members[index], carried))
+}
+
+fn Bike.is_carried(self, member: Member, carried: [Joint]) -> Bool {
+  member.joints.all(
+    joint => carried.has(joint)
+      or (member.kind == :hinge and @tubes_through(joint).any(tube => carried.has(@joint_of(tube))))
+  )
 }
 
 // The members of one kind that aren't loose.

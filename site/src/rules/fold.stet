@@ -28,7 +28,7 @@ pub data Fold { crease: List<Joint>, swinging: List<Joint> }
 
 pub fn fold_of(bike: Bike) -> Fold {
   rear = rear_half(bike)
-  front = reach(bike.spans(), [front_hub], stops: rear)
+  front = reach(bike.hinged_spans(), [front_hub], stops: rear)
   Fold {
     crease: front.filter(joint => rear.has(joint)),
     swinging: front.filter(joint => not rear.has(joint)),
@@ -41,7 +41,9 @@ fn Fold.is_crossed_by(self, ends: [Joint]) -> Bool {
 }
 
 // The joints from the rear wheel up to and including the first hinge on each run of tubes.
-fn rear_half(bike: Bike) -> List<Joint> { reach(bike.spans(), [rear_hub], stops: hinged(bike)) }
+fn rear_half(bike: Bike) -> List<Joint> {
+  reach(bike.hinged_spans(), [rear_hub], stops: hinged(bike))
+}
 
 // A hinge at the rear hub isn't in the frame.
 fn hinged(bike: Bike) -> List<Joint> { bike.joints_with(:hinge).filter(joint => joint != rear_hub) }
@@ -55,7 +57,7 @@ fn is_at_front(joint: Joint, head: Head?) -> Bool {
 fn unhinged_run(bike: Bike, head: Head?) -> List<Int> {
   claim every tube in result { 0 <= tube < bike.members.size }
 
-  (hinges, spans) = (hinged(bike), bike.spans())
+  (hinges, spans) = (hinged(bike), bike.hinged_spans())
   unhinged = rear_half(bike).filter(joint => not hinges.has(joint))
   var at = rear_half(bike).first_where(joint => is_at_front(joint, head))
     else panic("the fold isn't blocked")
@@ -66,7 +68,8 @@ fn unhinged_run(bike: Bike, head: Head?) -> List<Int> {
     next = unhinged.first_where(joint => spans.any(span => span.has(joint) and span.has(at)))
       else panic("each joint was reached from an earlier one")
     tubes.append(
-      bike.tubes_at(at).filter(tube => bike.members[tube].joints.has(next) and not tubes.has(tube))
+      bike.tubes_through(at)
+        .filter(tube => bike.members[tube].path.has(next) and not tubes.has(tube))
     )
     at = next
   }

@@ -2,7 +2,7 @@
 // dragging, or by clicking each of its ends.
 import ../motion/aim
 import ../motion/vector { Vector }
-import ../rules/assembly { is_partway_along, joint_points }
+import ../rules/assembly { is_partway_along, joining_points }
 import ../rules/part { Kind, Part, Point, sheet_width }
 import ./workshop
 
@@ -38,7 +38,7 @@ pub live doomed: Int? = if @tool == :eraser and @cursor is some(at) {
 pub live draft = draft_part()
 
 // The joints that a tube would pick up on its way.
-pub live passed = joint_points(workshop.drawing)
+pub live passed = joining_points(workshop.drawing)
   .filter(point => @draft is some(part) and part.kind == :tube and is_partway_along(part, point))
 
 fn draft_part() -> Part? {

@@ -1,0 +1,61 @@
+// Bikes that are a few changes away from a sound one, so that many land just either side of a rule.
+import random { Rng }
+import ./assembly { joint_points }
+import ./challenge { Challenge }
+import ./designs { sound_design }
+import ./drawing { Drawing }
+import ./part { Kind, Part, Point }
+import ./sketch { diamond, fittings, sketch }
+
+const sound_sketches: List<Text> = [
+  "{diamond} {fittings}",
+  "RB RS BS SH BK HK KF {fittings}",
+  "RB RS BS SH BH HX XF {fittings}",
+  "RB RS BS SP SH BK HK KF HG GX saddle:P pedals:B handlebars:X chain:BR",
+  "{diamond} saddle:S pedals:K handlebars:H chain:KF",
+  "RB RH BS SH BH HF {fittings}",
+]
+
+table extras(challenge: Challenge) -> Str {
+  :bicycle => ""
+  :folding => "hinge:T hinge:D"
+  :tandem  => "saddle:T pedals:M handlebars:T chain:MB"
+}
+
+pub fn variation(edit rng: Rng, challenge: Challenge) -> Drawing {
+  var drawing = match sound_sketches.get(rng.below(sound_sketches.size + 2)) {
+    some(words) => sketch("{words} {extras(challenge)}", challenge)
+    none => sound_design(challenge).drawing()
+  }
+
+  for _ in 0..=rng.below(5) {
+    if rng.chance(0.25) {
+      drawing.erase(rng.below(drawing.parts.size))
+    } else {
+      kind = if rng.chance(0.4) { Kind.tube } else { Kind.all[rng.below(Kind.all.size)] }
+      place_somewhere(edit drawing, kind, edit rng)
+    }
+  }
+
+  var parts = copy drawing.parts
+  rng.shuffle(edit parts)
+  Drawing.of(challenge, parts) else panic("parts can be drawn in any order")
+}
+
+pub fn place_somewhere(edit drawing: Drawing, kind: Kind, edit rng: Rng) {
+  from = somewhere(drawing, edit rng)
+  to = if kind.is_stroke { somewhere(drawing, edit rng) } else { from }
+  drawing.place(Part { kind, from, to }) catch _ {}
+}
+
+// A joint, a point along a tube, or now and then anywhere at all.
+fn somewhere(drawing: Drawing, edit rng: Rng) -> Point {
+  if rng.chance(0.1) { return Point(rng.below(800), rng.below(460)) }
+  if rng.chance(0.45)
+      and rng.choice(drawing.parts.filter(part => part.kind == :tube)) is some(tube) {
+    (near, far, share) = (tube.from, tube.to, rng.below(100))
+    return Point(near.x + (far.x - near.x) * share / 100, near.y + (far.y - near.y) * share / 100)
+  }
+
+  rng.choice(joint_points(drawing)) else panic("there are always two hubs")
+}
