@@ -41,6 +41,11 @@ test "a hinge has to be attached, like any other part" {
     == ["loose: tube 7, hinge"]
 }
 
+test "hinges don't decide which of two heads a weak frame is blamed by" {
+  weak = "RS BS SH BK HK KF saddle:S pedals:B handlebars:K chain:BR {each("", "hinge:H hinge:B")}"
+  expect riding_report(sketch(weak, :folding)) == ["unbraced: tube 1, rear wheel"]
+}
+
 test "hinges that are attached change nothing that the other checks report" (seed: u32) {
   var rng = random.new(seed)
   for _ in 0..20 {

@@ -85,8 +85,13 @@ fn judge(bike: Bike, take head: Head?) -> Verdict {
   Verdict { head, faults: faults.sorted_by(fault => Int(fault.flaw)) }
 }
 
+// Milder faults on the road win, and then fewer parts to blame for them. The fold only breaks a
+// tie.
+fn merit(verdict: Verdict) -> (List<Int>, Int, List<Int>) {
+  on_road = verdict.faults.filter(fault => fault.flaw.check != :fold)
+  (mildness(on_road), -on_road.sum(fault => fault.culprits.size), mildness(verdict.faults))
+}
+
 // Lists compare item by item, so a milder worst fault wins, and the last item makes having no more
 // faults beat having any.
-fn merit(verdict: Verdict) -> List<Int> {
-  verdict.faults.map(fault => Int(fault.flaw)) + [Flaw.all.size]
-}
+fn mildness(faults: [Fault]) -> List<Int> { faults.map(fault => Int(fault.flaw)) + [Flaw.all.size] }
