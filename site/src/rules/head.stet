@@ -2,8 +2,8 @@
 // bike may have several places that could serve, or none.
 import ./bike { Bike, Joint, front_hub, reach, rear_hub }
 
-// `joints` is one joint, or all those of a head tube. `turning` has the joints beyond it that turn
-// with the front wheel: the fork's, and those of any stem that holds handlebars.
+// `joints` is one joint, or those at which the frame meets a head tube. `turning` has the joints
+// that turn with the front wheel: the fork's, and those of any stem that holds handlebars.
 pub data Head { joints: List<Joint>, turning: List<Joint> }
 
 pub fn Head.steers(self, joint: Joint) -> Bool { @joints.has(joint) or @turning.has(joint) }
@@ -25,9 +25,8 @@ pub fn free_heads(bike: Bike) -> List<Head> {
   var places = List<List<Joint>>()
   for crown in crowns(bike) {
     places.push([crown])
-    places.extend(
-      head_tubes(bike).filter(tube => tube.has(crown) and meets_frame_twice(bike, tube))
-    )
+    tubes = head_tubes(bike).filter(tube => tube.has(crown) and meets_frame_twice(bike, tube))
+    places.extend(tubes.map(tube => where_frame_meets(bike, tube)))
   }
 
   places.filter_map(joints => swivel_on(bike, joints))
@@ -69,6 +68,12 @@ fn meets_frame_twice(bike: Bike, head_tube: [Joint]) -> Bool {
     member => member.kind == :tube and member.joints.any(joint => frame.has(joint))
   )
   head_tube.count(joint => frame_tubes.any(tube => tube.ends_at(joint))) >= 2
+}
+
+// The rest of a head tube may be the fork itself, and so has to be free to turn.
+fn where_frame_meets(bike: Bike, head_tube: [Joint]) -> List<Joint> {
+  frame = frame_behind(bike, head_tube)
+  head_tube.filter(joint => frame.has(joint))
 }
 
 fn swivel_on(bike: Bike, joints: [Joint]) -> Head? {

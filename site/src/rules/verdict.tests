@@ -2,8 +2,8 @@ import ./assembly { assemble }
 import ./challenge { Challenge }
 import ./drawing { Drawing }
 import ./link { decode }
-import ./part { Part }
-import ./sketch { Slip, diamond, fittings, misremembered, sketch, spell }
+import ./part { Part, Point, chain }
+import ./sketch { Slip, diamond, fittings, misremembered, point, sketch, spell }
 
 fn faults_of(words: Str, challenge: Challenge = :bicycle) -> List<Text> {
   inspect(assemble(sketch(words, challenge)).bike).faults.map(fault => spell(fault, words))
@@ -47,6 +47,12 @@ test "a chain to the front wheel stops it from steering" {
   expect faults_of("{unchained} chain:BF") == ["chain_on_fork: chain:BF"]
   expect faults_of("{unchained} chain:RF")
     == ["undriven: pedals:B, chain:RF", "chain_on_fork: chain:RF"]
+}
+
+test "a chain to the fork stops it from steering, even if its own tube is the head tube" {
+  var drawing = sketch("RB RS BS SH BK HF {fittings}")
+  drawing.add(chain(point('B'), Point(565, 303)))
+  expect flaws_of(drawing) == [:chain_on_fork]
 }
 
 test "a tube from the frame to the front hub locks the fork" {
