@@ -31,3 +31,9 @@ test "a frame with no down tube doesn't steer at its saddle" {
 test "a low top tube isn't taken for a head tube" {
   expect heads_of("RB RS BS MH BH HF {fittings}") == ["H/F"]
 }
+
+test "a tube isn't a head tube if a saddle stands on a post beyond it" {
+  no_seat_tube = "RB RS SH BH HF SP pedals:B handlebars:H"
+  expect heads_of("{no_seat_tube} saddle:Y") == ["H/F", "HS/F"]
+  expect heads_of("{no_seat_tube} saddle:P") == ["H/F"]
+}

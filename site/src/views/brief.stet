@@ -28,11 +28,26 @@ table check_summary(check: Check) -> Str {
   :fold     => "The wheels come together."
 }
 
-table check_rule(check: Check) -> Str {
-  :frame    => "Every part is attached. Joints pivot, so triangles have to lock together the rear hub, the pedals, the saddle or its post, and the head, where the fork meets the frame. A head tube counts as one corner. Tubes that only cross aren’t joined."
-  :drive    => "Each pair of pedals is on a wheel’s hub, or is linked to one by chains. A chain only drives what’s at its two ends."
-  :steering => "The fork is the tube from the front hub, or several end to end, as far as any handlebars. It meets the frame in one place: a joint, or a head tube on which the frame’s tubes end and which carries no saddle or pedals. One pair of handlebars turns with it, no saddle does, and no chain ties it to the frame."
-  :fold     => "Every run of tubes from the rear wheel to the fork has a hinge on the way, not counting any at the hub or the head. The bike folds at the first hinges from the rear wheel that cut it in two, and no chain crosses that fold."
+// A check's exact rule, a paragraph at a time.
+fn check_rule(check: Check) -> List<Text> {
+  match check {
+    :frame => [
+      "Each rider has a saddle, and tubes attach every part to both wheels. Tubes that only cross aren’t joined, even under a hinge.",
+      "Joints pivot, so triangles have to lock together the rear hub, any pedals that aren’t on the fork, each saddle or its post, and the head, where the fork meets the frame. Parts that meet twice are locked too. A head tube counts as one corner.",
+    ]
+    :drive => [
+      "Each rider has pedals. Each pair is on a wheel’s hub, or is linked to one by chains. A chain only drives what’s at its two ends.",
+    ]
+    :steering => [
+      "The fork is the tube from the front hub. It carries on wherever just two tubes meet end to end, as far as any handlebars.",
+      "One of the fork’s joints, other than a hub, is on every run of tubes between the wheels. The head is that joint, or a head tube through it. No tube runs on through the head from the frame to the fork.",
+      "The frame’s tubes end on a head tube in at least two places. It carries no pedals, saddle or rear wheel, and every saddle is on the rear wheel’s side of it.",
+      "Each rider has handlebars. Just one pair is on the head, the fork or a stem from them. No saddle is on the fork or that stem, and no chain ties either to the frame.",
+    ]
+    :fold => [
+      "Every run of tubes from the rear wheel to the fork has a hinge on the way, not counting any at the hub or the head. The bike folds at the first hinges from the rear wheel that cut it in two, and no chain crosses that fold.",
+    ]
+  }
 }
 
 pub view Brief(challenge: Challenge, children: view()) {
@@ -45,7 +60,7 @@ pub view Brief(challenge: Challenge, children: view()) {
         <summary>
           <span><strong>{check_title(check)}</strong> <small>{check_summary(check)}</small></span>
         </summary>
-        <p>{check_rule(check)}</p>
+        for paragraph in check_rule(check) { <p>{paragraph}</p> }
       </details>
     }
   </div>

@@ -1,0 +1,16 @@
+import test_tabs { css, open_tab }
+
+test "each check opens to show its own rule, and only a folding bike has to fold" with test_tabs {
+  tab = open_tab("/")
+  expect tab.count(css(".checks details")) == 3
+  tab.click("Folding bike")
+  (title, words) = each(
+    ("A braced frame", "even under a hinge"),
+    ("A driven wheel", "linked to one by chains"),
+    ("A free steering fork", "as far as any handlebars"),
+    ("A free steering fork", "every saddle is on the rear wheel’s side"),
+    ("A clean fold", "no chain crosses that fold"),
+  )
+  tab.click(css("summary", showing: title))
+  expect tab.has_text(css("details[open]"), words)
+}
