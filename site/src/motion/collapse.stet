@@ -1,7 +1,8 @@
 // Lets a bad frame fall. Its joints are weights, and its tubes keep pulling them back into shape.
 // Only the tubes that the verdict blames can pivot, so what gives way is what the report names.
 import ../rules/assembly { Assembly }
-import ../rules/bike { Bike, Joint, front_hub, reach, rear_hub }
+import ../rules/bike { Bike, Joint, front_hub, rear_hub }
+import ../rules/walk { reach }
 import ../rules/part { ground }
 import ./timing { eased }
 import ./vector { Vector }

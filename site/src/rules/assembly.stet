@@ -29,17 +29,14 @@ pub fn assemble(drawing: Drawing) -> Assembly {
   claim is_faithful(result, drawing)
 
   (points, joining) = (joint_points(drawing), joining_points(drawing))
-  members = drawing.parts.map(part => Member {
-    kind: part.kind,
-    joints: joints_on(part, if part.kind == :hinge { points } else { joining }),
-    path: joints_on(part, points),
-  })
-
+  members = drawing.parts.map(part => member_for(part, joining, points))
   Assembly { bike: Bike { challenge: drawing.challenge, members }, points }
 }
 
 // The hinges come last, so that they don't change any other joint's number.
 pub fn joint_points(drawing: Drawing) -> List<Point> {
+  claim result.starts_with(joining_points(drawing))
+
   with_ends(joining_points(drawing), drawing.parts.filter(part => part.kind == :hinge))
 }
 
@@ -50,6 +47,8 @@ pub fn joining_points(drawing: Drawing) -> List<Point> {
 }
 
 fn with_ends(take first: List<Point>, parts: [Part]) -> List<Point> {
+  claim result.starts_with(first)
+
   var points = first
   for part in parts {
     if not points.has(part.from) { points.push(part.from) }
@@ -57,6 +56,17 @@ fn with_ends(take first: List<Point>, parts: [Part]) -> List<Point> {
   }
 
   points
+}
+
+fn member_for(part: Part, joining: [Point], points: [Point]) -> Member {
+  claim if points.starts_with(joining) { stands_for(result, part, points) }
+
+  path = joints_on(part, points)
+  Member {
+    kind: part.kind,
+    joints: if part.kind == :hinge { path } else { joints_on(part, joining) },
+    path,
+  }
 }
 
 fn joints_on(part: Part, points: [Point]) -> Joints {

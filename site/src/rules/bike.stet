@@ -2,6 +2,7 @@
 // given nothing else, so the shape of a design can't sway them.
 import ./challenge { Challenge }
 import ./part { Kind }
+import ./walk { reach }
 
 // Joints are numbered, and the wheels' hubs are the first two.
 pub type Joint = Int
@@ -72,9 +73,15 @@ pub fn Bike.tubes_through(self, joint: Joint) -> List<Int> {
 }
 
 // The joints that go wherever a member goes. A hinge on two tubes that cross stays with the first.
-pub fn Bike.moving_with(self, index: Int) -> List<Joint> {
+pub fn Bike.moving_with(self, index: Int) -> Joints {
+  claim result[0] == @members[index].start() and result[result.size - 1] == @members[index].end()
+
   member = @members[index]
-  member.path.filter(joint => member.joints.has(joint) or @tubes_through(joint).first() == index)
+  if member.path.size <= 2 { return member.joints }
+  between = member.path[1..member.path.size - 1].filter(
+    joint => member.joints.has(joint) or @tubes_through(joint).first() == index
+  )
+  [member.start()] + between + [member.end()]
 }
 
 pub fn Bike.has_wheels_joined(self) -> Bool { reach(@links(:tube), [rear_hub]).has(front_hub) }
@@ -113,49 +120,3 @@ pub fn Bike.attached(self, kind: Kind) -> List<Int> {
   loose = @loose()
   @all(kind).filter(index => not loose.has(index))
 }
-
-// Every joint that can be reached from `starts` along the links. A walk may arrive at one of
-// `stops`, but doesn't go on from there.
-pub fn reach(links: [List<Joint>], starts: [Joint], stops: [Joint] = []) -> List<Joint> {
-  // Nothing that can be reached is missed, and each joint is reached from an earlier one.
-  claim result.starts_with(starts)
-  claim every from in result { is_explored(from, result, links, stops) }
-  claim every index in starts.size..result.size {
-    any earlier in 0..index { leads_to(result[earlier], result[index], links, stops) }
-  }
-
-  var found = starts.list(), done = 0
-  while done < found.size {
-    if not stops.has(found[done]) {
-      for joint in neighbors(links, found[done]) {
-        if not found.has(joint) { found.push(joint) }
-      }
-    }
-
-    done += 1
-  }
-
-  found
-}
-
-spec fn leads_to(from: Joint, to: Joint, links: [List<Joint>], stops: [Joint]) -> Bool {
-  not stops.has(from) and links.any(link => link.has(from) and link.has(to))
-}
-
-spec fn is_explored(from: Joint, found: [Joint], links: [List<Joint>], stops: [Joint]) -> Bool {
-  every to: Joint {
-    if leads_to(from, to, links, stops) { found.has(to) }
-  }
-}
-
-fn neighbors(links: [List<Joint>], joint: Joint) -> List<Joint> {
-  claim every other: Joint {
-    result.has(other) == links.any(link => link.has(joint) and link.has(other))
-  }
-
-  links.filter(link => link.has(joint)).flatten()
-}
-
-expect reach([[0, 2], [2, 3, 4], [5, 6]], [0]) == [0, 2, 3, 4]
-expect reach([[0, 2], [2, 3, 4]], [0], stops: [2]) == [0, 2]
-expect reach([[0, 2, 3]], [0], stops: [2]) == [0, 2, 3]

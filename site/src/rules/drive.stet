@@ -1,5 +1,6 @@
 // The drive check: each rider's pedals turn a wheel, from its hub or through chains.
-import ./bike { Bike, Joint, front_hub, reach, rear_hub }
+import ./bike { Bike, Joint, front_hub, rear_hub }
+import ./walk { reach }
 import ./fault { Culprit, Fault, as_culprits, blame_is_real, shortage }
 
 // Whether a joint is on neither a hub nor a chain.

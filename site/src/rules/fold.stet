@@ -1,6 +1,7 @@
 // The fold check: hinges cut the frame in two between the wheels, and no chain crosses the cut.
 // Hinges are latched for riding, so they play no part in the other checks.
-import ./bike { Bike, Joint, front_hub, reach, rear_hub }
+import ./bike { Bike, Joint, front_hub, rear_hub }
+import ./walk { reach }
 import ./fault { Fault, as_culprits, blame, blame_is_real }
 import ./head { Head }
 

@@ -1,6 +1,7 @@
 // Finds the head, which is where the fork swivels in the frame. The player never labels it, so a
 // bike may have several places that could serve, or none.
-import ./bike { Bike, Joint, front_hub, reach, rear_hub }
+import ./bike { Bike, Joint, front_hub, rear_hub }
+import ./walk { reach }
 
 // `joints` is one joint, or those at which the frame meets a head tube. `turning` has the joints
 // that turn with the front wheel: the fork's, and those of any stem that holds handlebars.
