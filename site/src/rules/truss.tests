@@ -20,6 +20,10 @@ test "a triangle's corner may be partway along a tube" {
   expect groups_of([[0, 1, 2], [0, 3, 4], [1, 3]]) == [[0, 1, 2]]
 }
 
+test "a tube that passes the same corner twice can still pivot there" {
+  expect groups_of([[0, 1, 0], [0, 2]]) == [[0], [1]]
+}
+
 // By Laman's theorem, bars hold n joints rigid just if 2n - 3 of them can be picked so that no k
 // joints have more than 2k - 3 among them. Here a set of joints is a number, with a bit for each.
 fn is_rigid_by_laman(bars: [List<Joint>]) -> Bool {
