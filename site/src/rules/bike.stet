@@ -2,7 +2,8 @@
 // given nothing else, so the shape of a design can't sway them.
 import ./challenge { Challenge }
 import ./part { Kind }
-import ./walk { reach }
+import ./rulebook { fitted, has_nothing_loose, is_attached, rig_of, strokes }
+import ./walk { needs_a_link, reach }
 
 // Joints are numbered, and the wheels' hubs are the first two.
 pub type Joint = Int
@@ -23,12 +24,16 @@ pub fn Member.ends_at(self, joint: Joint) -> Bool { joint == @start() or joint =
 // There's a member for each part of the drawing, at the same index.
 pub data Bike { challenge: Challenge, members: List<Member> }
 
+pub spec fn Bike.is_a(self, kind: Kind, index: Int) -> Bool {
+  0 <= index < @members.size and @members[index].kind == kind
+}
+
 // The indexes of the members of one kind.
 pub fn Bike.all(self, kind: Kind) -> List<Int> {
   claim result.size == @members.count(member => member.kind == kind)
-  claim every index: Int {
-    result.has(index) == (0 <= index < @members.size and @members[index].kind == kind)
-  }
+  claim every index: Int { result.has(index) == @is_a(kind, index) }
+
+  claim lists_each(self, kind, result)
 
   var indexes = List<Int>()
   for index, member in @members {
@@ -38,17 +43,27 @@ pub fn Bike.all(self, kind: Kind) -> List<Int> {
   indexes
 }
 
+spec fn lists_each(bike: Bike, kind: Kind, indexes: [Int]) -> Bool {
+  alike = bike.members.filter(member => member.kind == kind)
+  indexes.size == alike.size
+    and every place, index in indexes { bike.members.get(index) == alike[place] }
+}
+
 // The joint that a fitting is on.
 pub fn Bike.joint_of(self, index: Int) -> Joint { @members[index].start() }
 
 // The joints that have a fitting of this kind.
 pub fn Bike.joints_with(self, kind: Kind) -> List<Joint> {
-  @all(kind).map(index => @joint_of(index))
+  claim result == fitted(self, kind)
+
+  @members.filter(member => member.kind == kind).map(member => member.start())
 }
 
 // The joints of each tube, or of each chain.
 pub fn Bike.links(self, kind: Kind) -> List<List<Joint>> {
-  @all(kind).map(index => @members[index].joints.list())
+  claim result == strokes(self, kind)
+
+  @members.filter(member => member.kind == kind).map(member => member.joints.list())
 }
 
 // The tubes, cut up at every joint.
@@ -64,11 +79,19 @@ fn cut_up(tubes: [List<Joint>]) -> List<List<Joint>> {
 }
 
 pub fn Bike.tubes_at(self, joint: Joint) -> List<Int> {
+  claim every index: Int {
+    result.has(index) == (@is_a(:tube, index) and @members[index].joints.has(joint))
+  }
+
   @all(:tube).filter(index => @members[index].joints.has(joint))
 }
 
 // The tubes at a joint, or under a hinge.
 pub fn Bike.tubes_through(self, joint: Joint) -> List<Int> {
+  claim every index: Int {
+    result.has(index) == (@is_a(:tube, index) and @members[index].path.has(joint))
+  }
+
   @all(:tube).filter(index => @members[index].path.has(joint))
 }
 
@@ -84,7 +107,11 @@ pub fn Bike.moving_with(self, index: Int) -> Joints {
   [member.start()] + between + [member.end()]
 }
 
-pub fn Bike.has_wheels_joined(self) -> Bool { reach(@links(:tube), [rear_hub]).has(front_hub) }
+pub fn Bike.has_wheels_joined(self) -> Bool {
+  claim result == rig_of(self).has_wheels_joined()
+
+  reach(@links(:tube), [rear_hub]).has(front_hub)
+}
 
 pub spec fn Bike.is_in_mid_air(self, joint: Joint) -> Bool {
   joint != rear_hub
@@ -94,8 +121,19 @@ pub spec fn Bike.is_in_mid_air(self, joint: Joint) -> Bool {
     )
 }
 
+proof fn mid_air_is_not_carried(bike: Bike, joint: Joint) {
+  require bike.is_in_mid_air(joint)
+  claim not rig_of(bike).carries(joint)
+
+  needs_a_link(rig_of(bike).tubes, [rear_hub, front_hub], joint)
+}
+
 // The members that have an end in mid-air, from which no run of tubes leads to a wheel.
 pub fn Bike.loose(self) -> List<Int> {
+  claim every index: Int {
+    result.has(index) == (0 <= index < @members.size and not is_attached(self, @members[index]))
+  }
+
   claim every index, member in @members {
     every joint in member.joints {
       if @is_in_mid_air(joint) { result.has(index) }
@@ -103,12 +141,21 @@ pub fn Bike.loose(self) -> List<Int> {
   }
 
   carried = reach(@links(:tube), [rear_hub, front_hub])
+  prove every joint: Joint {
+    if @is_in_mid_air(joint) { not rig_of(self).carries(joint) }
+  } by {
+    mid_air_is_not_carried(self, joint)
+  }
+
   List
     .filled_by(@members.size, index => index)
     .filter(index => not @is_carried(@members[index], carried))
 }
 
 fn Bike.is_carried(self, member: Member, carried: [Joint]) -> Bool {
+  proved require every joint: Joint { carried.has(joint) == rig_of(self).carries(joint) }
+  claim result == is_attached(self, member)
+
   member.joints.all(
     joint => carried.has(joint)
       or (member.kind == :hinge and @tubes_through(joint).any(tube => carried.has(@joint_of(tube))))
@@ -117,6 +164,12 @@ fn Bike.is_carried(self, member: Member, carried: [Joint]) -> Bool {
 
 // The members of one kind that aren't loose.
 pub fn Bike.attached(self, kind: Kind) -> List<Int> {
+  claim every index: Int {
+    result.has(index) == (@is_a(kind, index) and is_attached(self, @members[index]))
+  }
+
+  claim if has_nothing_loose(self) { lists_each(self, kind, result) }
+
   loose = @loose()
   @all(kind).filter(index => not loose.has(index))
 }

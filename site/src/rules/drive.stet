@@ -1,6 +1,7 @@
 // The drive check: each rider's pedals turn a wheel, from its hub or through chains.
 import ./bike { Bike, Joint, front_hub, rear_hub }
-import ./walk { reach }
+import ./rulebook { has_nothing_loose, rig_of }
+import ./walk { reach, reaches }
 import ./fault { Culprit, Fault, as_culprits, blame_is_real, shortage }
 
 // Whether a joint is on neither a hub nor a chain.
@@ -16,12 +17,20 @@ pub spec fn has_bare_pedals(bike: Bike) -> Bool {
 
 pub fn drive_faults(bike: Bike) -> List<Fault> {
   claim blame_is_real(result, bike)
+  claim if has_nothing_loose(bike) { result.is_empty() == rig_of(bike).is_driven() }
   claim if has_bare_pedals(bike) and bike.loose().is_empty() { not result.is_empty() }
 
   shortage(bike, :pedals, :no_pedals) + idle_pedals(bike)
 }
 
 fn idle_pedals(bike: Bike) -> List<Fault> {
+  claim blame_is_real(result, bike)
+  claim if has_bare_pedals(bike) and bike.loose().is_empty() { not result.is_empty() }
+  claim if has_nothing_loose(bike) {
+    result.is_empty()
+      == every joint in rig_of(bike).pedals { rig_of(bike).is_chained_to_hub(joint) }
+  }
+
   pedals = bike.attached(:pedals).filter(index => not carries_power(bike, bike.joint_of(index)))
   if pedals.is_empty() { return [] }
 
@@ -35,6 +44,12 @@ fn idle_pedals(bike: Bike) -> List<Fault> {
 // The joints that turn when this one does.
 pub fn chained_to(bike: Bike, joint: Joint) -> List<Joint> {
   claim result.first() == joint
+  claim if has_nothing_loose(bike) {
+    every other: Joint {
+      result.has(other) == reaches(rig_of(bike).chains, [joint], other, [])
+    }
+  }
+
   claim if result.size > 1 { not is_bare(bike, joint) }
 
   reach(bike.attached(:chain).map(index => bike.members[index].joints.list()), [joint])
@@ -42,6 +57,9 @@ pub fn chained_to(bike: Bike, joint: Joint) -> List<Joint> {
 
 fn carries_power(bike: Bike, joint: Joint) -> Bool {
   claim if is_bare(bike, joint) { not result }
+  claim if has_nothing_loose(bike) and rig_of(bike).pedals.has(joint) {
+    result == rig_of(bike).is_chained_to_hub(joint)
+  }
 
   train = chained_to(bike, joint)
   has_pedals = bike.joints_with(:pedals).any(pedals => train.has(pedals))

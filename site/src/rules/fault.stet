@@ -2,6 +2,7 @@
 import ./bike { Bike }
 import ./challenge { Challenge }
 import ./part { Kind }
+import ./rulebook { fitted }
 
 pub type Check = frame | drive | steering | fold
 
@@ -55,14 +56,30 @@ pub spec fn blame_is_real(faults: [Fault], bike: Bike) -> Bool {
 
 // A fault that blames these parts, or no fault if there aren't any.
 pub fn blame(flaw: Flaw, indexes: [Int]) -> List<Fault> {
+  claim result.is_empty() == indexes.is_empty()
+  claim every fault in result { fault.flaw == flaw and names_just(fault.culprits, indexes) }
+
   if indexes.is_empty() { return [] }
   [Fault(flaw, as_culprits(indexes))]
 }
 
-pub fn as_culprits(indexes: [Int]) -> List<Culprit> { indexes.map(index => Culprit.part(index)) }
+pub fn as_culprits(indexes: [Int]) -> List<Culprit> {
+  claim result.size == indexes.size and names_just(result, indexes)
+
+  indexes.map(index => Culprit.part(index))
+}
+
+spec fn names_just(culprits: [Culprit], indexes: [Int]) -> Bool {
+  every culprit: Culprit {
+    culprits.has(culprit) == (culprit is :part(index) and indexes.has(index))
+  }
+}
 
 // Each rider needs a saddle, pedals and handlebars.
 pub fn shortage(bike: Bike, kind: Kind, flaw: Flaw) -> List<Fault> {
+  claim result.is_empty() == (fitted(bike, kind).size >= bike.challenge.riders)
+  claim every fault in result { fault.flaw == flaw and fault.culprits == [:missing(kind)] }
+
   if bike.all(kind).size >= bike.challenge.riders { return [] }
   [Fault(flaw, [:missing(kind)])]
 }

@@ -5,19 +5,16 @@ import ./bike { Joint }
 // of `stops`. If none does, there's an island that has the starts and not that joint.
 pub spec fn reaches(links: [List<Joint>], starts: [Joint], joint: Joint, stops: [Joint]) -> Bool {
   opaque
-  every island: List<Joint> {
-    if is_island(island, links, starts, stops) { island.has(joint) }
+  every island: Island {
+    if is_island(island, links, starts, stops) { island.joints.has(joint) }
   }
 }
 
-pub spec fn is_island(
-  island: [Joint],
-  links: [List<Joint>],
-  starts: [Joint],
-  stops: [Joint],
-) -> Bool {
-  (every start in starts { island.has(start) })
-    and every from in island { is_explored(from, island, links, stops) }
+spec data Island { joints: List<Joint> }
+
+spec fn is_island(island: Island, links: [List<Joint>], starts: [Joint], stops: [Joint]) -> Bool {
+  (every start in starts { island.joints.has(start) })
+    and every from in island.joints { is_explored(from, island.joints, links, stops) }
 }
 
 // Every joint that can be reached from `starts` along the links. A walk may arrive at one of
@@ -48,13 +45,20 @@ pub fn reach(links: [List<Joint>], starts: [Joint], stops: [Joint] = []) -> List
     done += 1
   }
 
-  prove is_island(found, links, starts, stops)
+  prove is_island(Island { joints: found }, links, starts, stops)
   found
 }
 
 proof fn walks_on(links: [List<Joint>], starts: [Joint], stops: [Joint], from: Joint, to: Joint) {
   require reaches(links, starts, from, stops) and leads_to(from, to, links, stops)
   claim reaches(links, starts, to, stops)
+}
+
+pub proof fn needs_a_link(links: [List<Joint>], starts: [Joint], joint: Joint) {
+  require not starts.has(joint) and every link in links { not link.has(joint) }
+  claim not reaches(links, starts, joint, [])
+
+  prove is_island(Island { joints: starts + links.flat_map(link => link) }, links, starts, [])
 }
 
 spec fn leads_to(from: Joint, to: Joint, links: [List<Joint>], stops: [Joint]) -> Bool {
