@@ -2,7 +2,7 @@
 // given nothing else, so the shape of a design can't sway them.
 import ./challenge { Challenge }
 import ./part { Kind }
-import ./rulebook { fitted, has_nothing_loose, is_attached, rig_of, strokes }
+import ./rulebook { fitted, has_nothing_loose, is_attached, rig_of, spans_along, spans_of, strokes }
 import ./walk { needs_a_link, reach }
 
 // Joints are numbered, and the wheels' hubs are the first two.
@@ -67,7 +67,11 @@ pub fn Bike.links(self, kind: Kind) -> List<List<Joint>> {
 }
 
 // The tubes, cut up at every joint.
-pub fn Bike.spans(self) -> List<List<Joint>> { cut_up(@links(:tube)) }
+pub fn Bike.spans(self) -> List<List<Joint>> {
+  claim result == spans_of(rig_of(self).tubes)
+
+  cut_up(@links(:tube))
+}
 
 // The tubes, cut up at every joint and at every hinge.
 pub fn Bike.hinged_spans(self) -> List<List<Joint>> {
@@ -75,7 +79,15 @@ pub fn Bike.hinged_spans(self) -> List<List<Joint>> {
 }
 
 fn cut_up(tubes: [List<Joint>]) -> List<List<Joint>> {
-  tubes.flat_map(tube => List.filled_by(tube.size - 1, i => tube[i..i + 2].list()))
+  claim result == spans_of(tubes)
+
+  tubes.flat_map(tube => pairs_along(tube))
+}
+
+fn pairs_along(tube: [Joint]) -> List<List<Joint>> {
+  claim result == spans_along(tube)
+
+  List.filled_by(tube.size - 1, i => tube[i..i + 2].list())
 }
 
 pub fn Bike.tubes_at(self, joint: Joint) -> List<Int> {

@@ -1,6 +1,7 @@
 // Finds the head, which is where the fork swivels in the frame. The player never labels it, so a
 // bike may have several places that could serve, or none.
 import ./bike { Bike, Joint, front_hub, rear_hub }
+import ./rulebook { above_hub, has_nothing_loose, is_end_of, rig_of }
 import ./walk { reach }
 
 // `joints` is one joint, or those at which the frame meets a head tube. `turning` has the joints
@@ -8,6 +9,11 @@ import ./walk { reach }
 pub data Head { joints: List<Joint>, turning: List<Joint> }
 
 pub fn Head.steers(self, joint: Joint) -> Bool { @joints.has(joint) or @turning.has(joint) }
+
+// Whether `turning` has just the joints that the rulebook says turn.
+pub spec fn Head.is_true_to(self, bike: Bike) -> Bool {
+  every joint: Joint { @turning.has(joint) == rig_of(bike).turns(@joints, joint) }
+}
 
 pub spec fn Head.parts_the_wheels(self, bike: Bike) -> Bool {
   @turning.has(front_hub)
@@ -22,32 +28,88 @@ pub spec fn Head.parts_the_wheels(self, bike: Bike) -> Bool {
 // Every head on which the front wheel could turn freely.
 pub fn free_heads(bike: Bike) -> List<Head> {
   claim every head in result { head.parts_the_wheels(bike) }
-
-  var places = List<List<Joint>>()
-  for crown in crowns(bike) {
-    places.push([crown])
-    tubes = head_tubes(bike).filter(tube => tube.has(crown) and meets_frame_twice(bike, tube))
-    places.extend(tubes.map(tube => where_frame_meets(bike, tube)))
+  claim every head in result { head.is_true_to(bike) }
+  claim if has_nothing_loose(bike) {
+    every joints: List<Joint> {
+      rig_of(bike).is_head(joints) == any head in result { head.joints == joints }
+    }
   }
 
-  places.filter_map(joints => swivel_on(bike, joints))
+  places_for_head(bike).filter_map(joints => swivel_on(bike, joints))
+}
+
+fn places_for_head(bike: Bike) -> List<List<Joint>> {
+  claim if has_nothing_loose(bike) {
+    every joints: List<Joint> { result.has(joints) == rig_of(bike).is_place_for_head(joints) }
+  }
+
+  on_fork = crowns(bike)
+  tubes = head_tubes(bike).filter(tube => could_swivel(bike, tube, on_fork))
+  joint_heads = on_fork.map(crown => List.filled(1, crown))
+  tube_heads = tubes.map(tube => where_frame_meets(bike, tube))
+  spec rig = rig_of(bike)
+  prove every joints: List<Joint> {
+    joint_heads.has(joints) == (joints.size == 1 and rig.is_crown(joints[0]))
+  }
+
+  prove if has_nothing_loose(bike) {
+    every tube in rig.tubes {
+      if rig.is_head_tube(above_hub(tube)) { tubes.has(above_hub(tube)) }
+    }
+  }
+
+  prove if has_nothing_loose(bike) {
+    every found in tubes {
+      any tube in rig.tubes {
+        rig.is_head_tube(above_hub(tube)) and found == above_hub(tube)
+      }
+    }
+  }
+
+  prove every index, tube in tubes { tube_heads[index] == rig.where_frame_meets(tube) }
+  joint_heads + tube_heads
+}
+
+fn could_swivel(bike: Bike, tube: [Joint], on_fork: [Joint]) -> Bool {
+  tube.any(joint => on_fork.has(joint)) and meets_frame_twice(bike, tube)
 }
 
 // The tubes that could be a head tube, since they carry no saddle, pedals or rear wheel.
 pub fn head_tubes(bike: Bike) -> List<List<Joint>> {
+  spec rig = rig_of(bike)
+  claim if has_nothing_loose(bike) {
+    result == rig.tubes.map(tube => above_hub(tube)).filter(tube => rig.is_unloaded(tube))
+  }
+
+  tubes = bike.links(:tube).map(tube => without_front_hub(tube))
+  prove tubes == rig.tubes.map(tube => above_hub(tube))
+  tubes.filter(tube => is_unloaded(bike, tube))
+}
+
+fn without_front_hub(tube: [Joint]) -> List<Joint> {
+  claim result == above_hub(tube)
+
+  tube.filter(joint => joint != front_hub)
+}
+
+// A saddle that's beyond a tube, as on a post, weighs on it too.
+fn is_unloaded(bike: Bike, tube: [Joint]) -> Bool {
+  claim if has_nothing_loose(bike) { result == rig_of(bike).is_unloaded(tube) }
+
+  if tube.has(rear_hub) or bike.joints_with(:pedals).any(joint => tube.has(joint)) { return false }
+  behind = reach(bike.spans(), [rear_hub], stops: tube)
   saddles = bike.attached(:saddle).map(saddle => bike.joint_of(saddle))
-  loads = saddles + bike.joints_with(:pedals) + [rear_hub]
-  tubes = bike.links(:tube).map(tube => tube.filter(joint => joint != front_hub))
-  tubes.filter(tube => {
-    behind = reach(bike.spans(), [rear_hub], stops: tube)
-    not loads.any(joint => tube.has(joint)) and saddles.all(joint => behind.has(joint))
-  })
+  prove if has_nothing_loose(bike) { saddles == rig_of(bike).saddles }
+  saddles.all(joint => behind.has(joint) and not tube.has(joint))
 }
 
 // A crown is a joint on the fork that every run of tubes between the wheels has to pass through.
 fn crowns(bike: Bike) -> List<Joint> {
+  claim every joint: Joint { result.has(joint) == rig_of(bike).is_crown(joint) }
+
   tubes = bike.links(:tube)
   junctions = tubes.flatten().filter(joint => joint != front_hub and not is_bend(bike, joint))
+  prove junctions == rig_of(bike).fork_ends()
   fork = reach(tubes, [front_hub], stops: junctions)
     .filter(joint => joint != front_hub and joint != rear_hub)
   fork.filter(joint => not reach(bike.spans(), [front_hub], stops: [joint]).has(rear_hub))
@@ -56,28 +118,46 @@ fn crowns(bike: Bike) -> List<Joint> {
 // A fork may be drawn in several pieces. It carries on wherever just two tubes end, as far as the
 // handlebars. If it went past those, a top tube with no down tube would pass for a piece of it.
 fn is_bend(bike: Bike, joint: Joint) -> Bool {
-  tubes = bike.members.filter(member => member.kind == :tube and member.joints.has(joint))
+  claim result == rig_of(bike).is_bend(joint)
+
+  tubes = bike.links(:tube).filter(tube => tube.has(joint))
+  prove tubes.size == rig_of(bike).tubes.count(tube => tube.has(joint))
   joint != rear_hub
     and not bike.joints_with(:handlebars).has(joint)
     and tubes.size == 2
-    and tubes.all(tube => tube.ends_at(joint))
+    and tubes.all(tube => ends_at(tube, joint))
+}
+
+fn ends_at(tube: [Joint], joint: Joint) -> Bool {
+  claim result == is_end_of(tube, joint)
+
+  tube.first() == joint or tube.last() == joint
 }
 
 fn meets_frame_twice(bike: Bike, head_tube: [Joint]) -> Bool {
+  claim result == rig_of(bike).is_met_twice(head_tube)
+
   frame = frame_behind(bike, head_tube).filter(joint => not head_tube.has(joint))
-  frame_tubes = bike.members.filter(
-    member => member.kind == :tube and member.joints.any(joint => frame.has(joint))
-  )
-  head_tube.count(joint => frame_tubes.any(tube => tube.ends_at(joint))) >= 2
+  frame_tubes = bike.links(:tube).filter(tube => tube.any(joint => frame.has(joint)))
+  prove every joint in head_tube {
+    frame_tubes.any(tube => ends_at(tube, joint))
+      == rig_of(bike).has_frame_tube_ending(head_tube, joint)
+  }
+
+  head_tube.count(joint => frame_tubes.any(tube => ends_at(tube, joint))) >= 2
 }
 
 // The rest of a head tube may be the fork itself, and so has to be free to turn.
 fn where_frame_meets(bike: Bike, head_tube: [Joint]) -> List<Joint> {
+  claim result == rig_of(bike).where_frame_meets(head_tube)
+
   frame = frame_behind(bike, head_tube)
   head_tube.filter(joint => frame.has(joint))
 }
 
 fn swivel_on(bike: Bike, joints: [Joint]) -> Head? {
+  claim (result is not none) == rig_of(bike).frees_fork(joints)
+  claim if result is some(head) { head.joints == joints and head.is_true_to(bike) }
   claim if result is some(head) { head.parts_the_wheels(bike) }
 
   // A hub can't be the head.
@@ -90,11 +170,14 @@ fn swivel_on(bike: Bike, joints: [Joint]) -> Head? {
   attached = reach(tubes, [front_hub])
   stems =
     bike.joints_with(:handlebars).filter(joint => attached.has(joint) and not frame.has(joint))
+  prove stems == rig_of(bike).stem_tops(joints)
   turning = reach(tubes, stems + [front_hub], stops: joints)
     .filter(joint => not joints.has(joint) and not frame.has(joint))
   Head { joints, turning }
 }
 
 fn frame_behind(bike: Bike, head: [Joint]) -> List<Joint> {
+  claim every joint: Joint { result.has(joint) == rig_of(bike).is_in_frame(head, joint) }
+
   reach(bike.links(:tube), [rear_hub], stops: head)
 }

@@ -26,10 +26,18 @@ pub spec fn rig_of(bike: Bike) -> Rig {
 }
 
 pub spec fn strokes(bike: Bike, kind: Kind) -> List<List<Joint>> {
+  claim every member in bike.members {
+    if member.kind == kind { result.has(member.joints) }
+  }
+
   bike.members.filter(member => member.kind == kind).map(member => member.joints)
 }
 
 pub spec fn fitted(bike: Bike, kind: Kind) -> List<Joint> {
+  claim every member in bike.members {
+    if member.kind == kind { result.has(member.joints[0]) }
+  }
+
   bike.members.filter(member => member.kind == kind).map(member => member.joints[0])
 }
 
@@ -65,4 +73,121 @@ pub spec fn Rig.is_driven(self) -> Bool {
 
 pub spec fn Rig.is_chained_to_hub(self, joint: Joint) -> Bool {
   reaches(@chains, [joint], rear_hub, []) or reaches(@chains, [joint], front_hub, [])
+}
+
+// A free steering fork. A head is given as the joints at which the frame meets it.
+
+pub spec fn Rig.steers(self, head: [Joint]) -> Bool {
+  @handlebars.size >= @riders
+    and @handlebars.count(joint => @is_on_steering(head, joint)) == 1
+    and (every joint in @saddles { not @turns(head, joint) })
+    and every chain in @chains { not @ties_fork(head, chain) }
+}
+
+pub spec fn Rig.is_on_steering(self, head: [Joint], joint: Joint) -> Bool {
+  head.has(joint) or @turns(head, joint)
+}
+
+pub spec fn Rig.ties_fork(self, head: [Joint], chain: [Joint]) -> Bool {
+  (any end in chain { @turns(head, end) }) and any end in chain { not @turns(head, end) }
+}
+
+// Whether a joint is beyond the head, on the fork or on a stem that holds handlebars.
+pub spec fn Rig.turns(self, head: [Joint], joint: Joint) -> Bool {
+  opaque
+  not head.has(joint)
+    and not @is_in_frame(head, joint)
+    and reaches(@tubes, @stem_tops(head) + [front_hub], joint, head)
+}
+
+pub spec fn Rig.stem_tops(self, head: [Joint]) -> List<Joint> {
+  @handlebars.filter(
+    joint => reaches(@tubes, [front_hub], joint, []) and not @is_in_frame(head, joint)
+  )
+}
+
+pub spec fn Rig.is_in_frame(self, head: [Joint], joint: Joint) -> Bool {
+  reaches(@tubes, [rear_hub], joint, head)
+}
+
+// Where the head may be.
+
+pub spec fn Rig.is_head(self, head: [Joint]) -> Bool {
+  @is_place_for_head(head) and @frees_fork(head)
+}
+
+pub spec fn Rig.is_place_for_head(self, head: [Joint]) -> Bool {
+  (head.size == 1 and @is_crown(head[0])) or any tube in @tubes {
+    @is_head_tube(above_hub(tube)) and head == @where_frame_meets(above_hub(tube))
+  }
+}
+
+pub spec fn Rig.frees_fork(self, head: [Joint]) -> Bool {
+  not head.has(rear_hub) and not head.has(front_hub) and not @is_in_frame(head, front_hub)
+}
+
+// A joint of the fork that's on every run of tubes between the wheels.
+pub spec fn Rig.is_crown(self, joint: Joint) -> Bool {
+  opaque
+  joint != rear_hub
+    and joint != front_hub
+    and reaches(@tubes, [front_hub], joint, @fork_ends())
+    and not reaches(spans_of(@tubes), [front_hub], rear_hub, [joint])
+}
+
+pub spec fn Rig.fork_ends(self) -> List<Joint> {
+  @tubes.flat_map(tube => tube).filter(joint => joint != front_hub and not @is_bend(joint))
+}
+
+pub spec fn Rig.is_bend(self, joint: Joint) -> Bool {
+  joint != rear_hub
+    and not @handlebars.has(joint)
+    and @tubes.count(tube => tube.has(joint)) == 2
+    and every tube in @tubes {
+      if tube.has(joint) { is_end_of(tube, joint) }
+    }
+}
+
+// The fork's own tube may be the head tube, but the front hub is no part of that.
+pub spec fn above_hub(tube: [Joint]) -> List<Joint> { tube.filter(joint => joint != front_hub) }
+
+pub spec fn Rig.is_head_tube(self, tube: [Joint]) -> Bool {
+  (any joint in tube { @is_crown(joint) }) and @is_unloaded(tube) and @is_met_twice(tube)
+}
+
+pub spec fn Rig.is_unloaded(self, tube: [Joint]) -> Bool {
+  not tube.has(rear_hub)
+    and (every joint in @pedals { not tube.has(joint) })
+    and every joint in @saddles {
+      not tube.has(joint) and reaches(spans_of(@tubes), [rear_hub], joint, tube)
+    }
+}
+
+pub spec fn Rig.is_met_twice(self, head_tube: [Joint]) -> Bool {
+  head_tube.count(joint => @has_frame_tube_ending(head_tube, joint)) >= 2
+}
+
+pub spec fn Rig.has_frame_tube_ending(self, head_tube: [Joint], end: Joint) -> Bool {
+  any tube in @tubes {
+    is_end_of(tube, end)
+      and any joint in tube { @is_in_frame(head_tube, joint) and not head_tube.has(joint) }
+  }
+}
+
+pub spec fn Rig.where_frame_meets(self, tube: [Joint]) -> List<Joint> {
+  tube.filter(joint => @is_in_frame(tube, joint))
+}
+
+pub spec fn is_end_of(tube: [Joint], joint: Joint) -> Bool {
+  tube.first() == joint or tube.last() == joint
+}
+
+// A walk along whole tubes can slip past a stop that's partway along one. A walk along these can't.
+pub spec fn spans_of(tubes: [List<Joint>]) -> List<List<Joint>> {
+  opaque
+  tubes.flat_map(tube => spans_along(tube))
+}
+
+pub spec fn spans_along(tube: [Joint]) -> List<List<Joint>> {
+  range_list(0, tube.size - 1).map(i => tube[i..i + 2])
 }

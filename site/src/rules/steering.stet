@@ -2,8 +2,14 @@
 import ./bike { Bike, Joint, front_hub }
 import ./fault { Fault, as_culprits, blame, blame_is_real, shortage }
 import ./head { Head }
+import ./rulebook { has_nothing_loose, is_attached, rig_of }
 
 pub fn steering_faults(bike: Bike, head: Head?) -> List<Fault> {
+  proved require if head is some(found) { found.is_true_to(bike) }
+  claim if has_nothing_loose(bike) and rig_of(bike).has_wheels_joined() {
+    result.is_empty() == (head is some(found) and rig_of(bike).steers(found.joints))
+  }
+
   claim blame_is_real(result, bike)
 
   missing = shortage(bike, :handlebars, :no_handlebars)
@@ -15,15 +21,61 @@ pub fn steering_faults(bike: Bike, head: Head?) -> List<Fault> {
 }
 
 fn hindrances(bike: Bike, head: Head) -> List<Fault> {
-  saddles = bike.attached(:saddle).filter(index => head.turning.has(bike.joint_of(index)))
+  proved require head.is_true_to(bike)
+  claim blame_is_real(result, bike)
+  claim if has_nothing_loose(bike) and rig_of(bike).handlebars.size >= bike.challenge.riders {
+    result.is_empty() == rig_of(bike).steers(head.joints)
+  }
+
+  chain_faults(bike, head) + saddle_faults(bike, head) + handlebar_faults(bike, head)
+}
+
+fn chain_faults(bike: Bike, head: Head) -> List<Fault> {
+  proved require head.is_true_to(bike)
+  spec rig = rig_of(bike)
+  claim blame_is_real(result, bike)
+  claim if has_nothing_loose(bike) {
+    result.is_empty() == every chain in rig.chains { not rig.ties_fork(head.joints, chain) }
+  }
+
   chains = chains_leaving(bike, head.turning)
-  blame(:chain_on_fork, chains) + blame(:saddle_on_fork, saddles) + handlebar_faults(bike, head)
+  prove every member in bike.members {
+    straddles(member.joints, head.turning) == rig.ties_fork(head.joints, member.joints)
+  }
+
+  prove every index in chains { rig.chains.has(bike.members[index].joints) }
+  blame(:chain_on_fork, chains)
+}
+
+fn saddle_faults(bike: Bike, head: Head) -> List<Fault> {
+  proved require head.is_true_to(bike)
+  spec rig = rig_of(bike)
+  claim blame_is_real(result, bike)
+  claim if has_nothing_loose(bike) {
+    result.is_empty() == every joint in rig.saddles { not rig.turns(head.joints, joint) }
+  }
+
+  blame(
+    :saddle_on_fork,
+    bike.attached(:saddle).filter(index => head.turning.has(bike.joint_of(index))),
+  )
 }
 
 // Exactly one rider steers. On a tandem, the other's handlebars are only something to hold.
 fn handlebar_faults(bike: Bike, head: Head) -> List<Fault> {
+  proved require head.is_true_to(bike)
+  spec rig = rig_of(bike)
+  claim blame_is_real(result, bike)
+  claim if has_nothing_loose(bike) and rig.handlebars.size >= 1 {
+    result.is_empty()
+      == (rig.handlebars.count(joint => rig.is_on_steering(head.joints, joint)) == 1)
+  }
+
   all = bike.attached(:handlebars)
   steering = all.filter(index => head.steers(bike.joint_of(index)))
+  spec joints = all.map(index => bike.members[index].joints[0])
+  prove if has_nothing_loose(bike) { joints == rig.handlebars }
+  prove steering.size == joints.count(joint => rig.is_on_steering(head.joints, joint))
   match steering.size {
     0 => blame(:handlebars_astray, all)
     1 => []
@@ -33,8 +85,16 @@ fn handlebar_faults(bike: Bike, head: Head) -> List<Fault> {
 
 // The chains that have just one of their ends among these joints.
 fn chains_leaving(bike: Bike, joints: [Joint]) -> List<Int> {
-  bike.attached(:chain).filter(index => {
-    chain = bike.members[index]
-    joints.has(chain.start()) != joints.has(chain.end())
-  })
+  claim every index: Int {
+    result.has(index)
+      == (bike.is_a(:chain, index)
+        and is_attached(bike, bike.members[index])
+        and straddles(bike.members[index].joints, joints))
+  }
+
+  bike.attached(:chain).filter(index => straddles(bike.members[index].joints, joints))
+}
+
+fn straddles(ends: [Joint], joints: [Joint]) -> Bool {
+  ends.any(end => joints.has(end)) and ends.any(end => not joints.has(end))
 }

@@ -71,7 +71,7 @@ pub fn inspect(bike: Bike) -> Verdict {
 }
 
 fn judge(bike: Bike, take head: Head?) -> Verdict {
-  proved require if head is some(found) { found.parts_the_wheels(bike) }
+  proved require if head is some(found) { found.parts_the_wheels(bike) and found.is_true_to(bike) }
   claim blame_is_real(result.faults, bike)
   claim if result.is_sound() { is_equipped(bike) }
   claim if result.is_sound() { not has_floating_part(bike) }
