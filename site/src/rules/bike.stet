@@ -2,7 +2,9 @@
 // given nothing else, so the shape of a design can't sway them.
 import ./challenge { Challenge }
 import ./part { Kind }
-import ./rulebook { fitted, has_nothing_loose, is_attached, rig_of, spans_along, spans_of, strokes }
+import ./rulebook {
+  fitted, has_nothing_loose, hinged_spans_of, is_attached, rig_of, spans_along, spans_of, strokes,
+}
 import ./walk { needs_a_link, reach }
 
 // Joints are numbered, and the wheels' hubs are the first two.
@@ -75,7 +77,9 @@ pub fn Bike.spans(self) -> List<List<Joint>> {
 
 // The tubes, cut up at every joint and at every hinge.
 pub fn Bike.hinged_spans(self) -> List<List<Joint>> {
-  cut_up(@all(:tube).map(index => @members[index].path.list()))
+  claim result == hinged_spans_of(self)
+
+  cut_up(@members.filter(member => member.kind == :tube).map(member => member.path.list()))
 }
 
 fn cut_up(tubes: [List<Joint>]) -> List<List<Joint>> {

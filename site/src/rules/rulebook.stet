@@ -191,3 +191,49 @@ pub spec fn spans_of(tubes: [List<Joint>]) -> List<List<Joint>> {
 pub spec fn spans_along(tube: [Joint]) -> List<List<Joint>> {
   range_list(0, tube.size - 1).map(i => tube[i..i + 2])
 }
+
+// A clean fold.
+
+pub spec fn folds(bike: Bike, head: [Joint]) -> Bool {
+  fitted(bike, :hinge).size >= 1
+    and is_cut_behind(bike, head)
+    and every chain in rig_of(bike).chains { not crosses_fold(bike, chain) }
+}
+
+// Every run of tubes from the rear wheel meets a hinge before it gets to the steering.
+pub spec fn is_cut_behind(bike: Bike, head: [Joint]) -> Bool {
+  every joint: Joint {
+    if is_in_rear_half(bike, joint) {
+      joint != front_hub and not rig_of(bike).is_on_steering(head, joint)
+    }
+  }
+}
+
+pub spec fn is_in_rear_half(bike: Bike, joint: Joint) -> Bool {
+  opaque
+  reaches(hinged_spans_of(bike), [rear_hub], joint, frame_hinges(bike))
+}
+
+pub spec fn frame_hinges(bike: Bike) -> List<Joint> {
+  fitted(bike, :hinge).filter(joint => joint != rear_hub)
+}
+
+pub spec fn first_hinges(bike: Bike) -> List<Joint> {
+  frame_hinges(bike).filter(joint => is_in_rear_half(bike, joint))
+}
+
+pub spec fn is_in_front_half(bike: Bike, joint: Joint) -> Bool {
+  opaque
+  reaches(hinged_spans_of(bike), [front_hub], joint, first_hinges(bike))
+}
+
+// The hinges that it folds at are in both halves, so a chain may run to one from either side.
+pub spec fn crosses_fold(bike: Bike, chain: [Joint]) -> Bool {
+  (any end in chain {
+    is_in_front_half(bike, end) and not first_hinges(bike).has(end)
+  }) and any end in chain { not is_in_front_half(bike, end) }
+}
+
+pub spec fn hinged_spans_of(bike: Bike) -> List<List<Joint>> {
+  spans_of(bike.members.filter(member => member.kind == :tube).map(member => member.path))
+}
