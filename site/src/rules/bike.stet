@@ -146,6 +146,7 @@ proof fn mid_air_is_not_carried(bike: Bike, joint: Joint) {
 
 // The members that have an end in mid-air, from which no run of tubes leads to a wheel.
 pub fn Bike.loose(self) -> List<Int> {
+  claim result.is_empty() == has_nothing_loose(self)
   claim every index: Int {
     result.has(index) == (0 <= index < @members.size and not is_attached(self, @members[index]))
   }

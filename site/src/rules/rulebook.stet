@@ -2,6 +2,7 @@
 // together. Nothing here is ever run, and it calls none of the code that it's there to judge.
 import ./bike { Bike, Joint, Member, front_hub, rear_hub }
 import ./part { Kind }
+import ./truss { could_split }
 import ./walk { reaches }
 
 // All that the first three checks' rules may look at, which leaves out the hinges.
@@ -65,6 +66,53 @@ spec fn is_along_attached_tube(bike: Bike, joint: Joint) -> Bool {
   }
 }
 
+// A braced frame. A head is given as the joints at which the frame meets it.
+
+// However the frame is split into bodies that could pivot, one of them bears every load.
+pub spec fn Rig.is_braced(self, head: [Joint]) -> Bool {
+  opaque
+  every bodies: List<List<Joint>> {
+    if could_split(@frame_pieces(head), bodies) {
+      any body in bodies { @rests_on(head, body) }
+    }
+  }
+}
+
+pub spec fn Rig.frame_pieces(self, head: [Joint]) -> List<List<Joint>> {
+  opaque
+  @tubes.filter(tube => @is_fixed(head, tube)).map(tube => corners(head, tube))
+}
+
+pub spec fn Rig.is_fixed(self, head: [Joint], tube: [Joint]) -> Bool {
+  every joint in tube { not @turns(head, joint) }
+}
+
+// A head tube counts as one corner, which goes by the first of its joints.
+pub spec fn corners(head: [Joint], tube: [Joint]) -> List<Joint> {
+  tube.map(joint => if head.has(joint) { head[0] } else { joint })
+}
+
+pub spec fn Rig.rests_on(self, head: [Joint], body: [Joint]) -> Bool {
+  @has_axles_on(head, body) and @has_saddles_on(head, body)
+}
+
+pub spec fn Rig.has_axles_on(self, head: [Joint], body: [Joint]) -> Bool {
+  body.has(rear_hub)
+    and head.size >= 1
+    and body.has(head[0])
+    and every joint in @pedals { @turns(head, joint) or body.has(joint) }
+}
+
+pub spec fn Rig.has_saddles_on(self, head: [Joint], body: [Joint]) -> Bool {
+  every joint in @saddles { @turns(head, joint) or @has_post_on(head, body, joint) }
+}
+
+pub spec fn Rig.has_post_on(self, head: [Joint], body: [Joint], saddle: Joint) -> Bool {
+  any post in @tubes {
+    post.has(saddle) and any corner in corners(head, post) { body.has(corner) }
+  }
+}
+
 // A driven wheel.
 
 pub spec fn Rig.is_driven(self) -> Bool {
@@ -75,7 +123,7 @@ pub spec fn Rig.is_chained_to_hub(self, joint: Joint) -> Bool {
   reaches(@chains, [joint], rear_hub, []) or reaches(@chains, [joint], front_hub, [])
 }
 
-// A free steering fork. A head is given as the joints at which the frame meets it.
+// A free steering fork.
 
 pub spec fn Rig.steers(self, head: [Joint]) -> Bool {
   @handlebars.size >= @riders
