@@ -5,7 +5,7 @@ import ./part { Kind }
 import ./rulebook {
   fitted, has_nothing_loose, hinged_spans_of, is_attached, rig_of, spans_along, spans_of, strokes,
 }
-import ./walk { needs_a_link, reach }
+import ./walk { reach }
 
 // Joints are numbered, and the wheels' hubs are the first two.
 pub type Joint = Int
@@ -129,21 +129,6 @@ pub fn Bike.has_wheels_joined(self) -> Bool {
   reach(@links(:tube), [rear_hub]).has(front_hub)
 }
 
-pub spec fn Bike.is_in_mid_air(self, joint: Joint) -> Bool {
-  joint != rear_hub
-    and joint != front_hub
-    and not @members.any(
-      member => member.kind == :tube and (member.joints.has(joint) or member.path.has(joint))
-    )
-}
-
-proof fn mid_air_is_not_carried(bike: Bike, joint: Joint) {
-  require bike.is_in_mid_air(joint)
-  claim not rig_of(bike).carries(joint)
-
-  needs_a_link(rig_of(bike).tubes, [rear_hub, front_hub], joint)
-}
-
 // The members that have an end in mid-air, from which no run of tubes leads to a wheel.
 pub fn Bike.loose(self) -> List<Int> {
   claim result.is_empty() == has_nothing_loose(self)
@@ -151,19 +136,7 @@ pub fn Bike.loose(self) -> List<Int> {
     result.has(index) == (0 <= index < @members.size and not is_attached(self, @members[index]))
   }
 
-  claim every index, member in @members {
-    every joint in member.joints {
-      if @is_in_mid_air(joint) { result.has(index) }
-    }
-  }
-
   carried = reach(@links(:tube), [rear_hub, front_hub])
-  prove every joint: Joint {
-    if @is_in_mid_air(joint) { not rig_of(self).carries(joint) }
-  } by {
-    mid_air_is_not_carried(self, joint)
-  }
-
   List
     .filled_by(@members.size, index => index)
     .filter(index => not @is_carried(@members[index], carried))

@@ -4,28 +4,15 @@ import ./rulebook { has_nothing_loose, rig_of }
 import ./walk { reach, reaches }
 import ./fault { Culprit, Fault, as_culprits, blame_is_real, shortage }
 
-// Whether a joint is on neither a hub nor a chain.
-spec fn is_bare(bike: Bike, joint: Joint) -> Bool {
-  joint != rear_hub
-    and joint != front_hub
-    and not bike.members.any(member => member.kind == :chain and member.joints.has(joint))
-}
-
-pub spec fn has_bare_pedals(bike: Bike) -> Bool {
-  any member in bike.members { member.kind == :pedals and is_bare(bike, member.start()) }
-}
-
 pub fn drive_faults(bike: Bike) -> List<Fault> {
   claim blame_is_real(result, bike)
   claim if has_nothing_loose(bike) { result.is_empty() == rig_of(bike).is_driven() }
-  claim if has_bare_pedals(bike) and bike.loose().is_empty() { not result.is_empty() }
 
   shortage(bike, :pedals, :no_pedals) + idle_pedals(bike)
 }
 
 fn idle_pedals(bike: Bike) -> List<Fault> {
   claim blame_is_real(result, bike)
-  claim if has_bare_pedals(bike) and bike.loose().is_empty() { not result.is_empty() }
   claim if has_nothing_loose(bike) {
     result.is_empty()
       == every joint in rig_of(bike).pedals { rig_of(bike).is_chained_to_hub(joint) }
@@ -43,20 +30,16 @@ fn idle_pedals(bike: Bike) -> List<Fault> {
 
 // The joints that turn when this one does.
 pub fn chained_to(bike: Bike, joint: Joint) -> List<Joint> {
-  claim result.first() == joint
   claim if has_nothing_loose(bike) {
     every other: Joint {
       result.has(other) == reaches(rig_of(bike).chains, [joint], other, [])
     }
   }
 
-  claim if result.size > 1 { not is_bare(bike, joint) }
-
   reach(bike.attached(:chain).map(index => bike.members[index].joints.list()), [joint])
 }
 
 fn carries_power(bike: Bike, joint: Joint) -> Bool {
-  claim if is_bare(bike, joint) { not result }
   claim if has_nothing_loose(bike) and rig_of(bike).pedals.has(joint) {
     result == rig_of(bike).is_chained_to_hub(joint)
   }

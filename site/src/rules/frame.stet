@@ -27,7 +27,7 @@ pub fn frame_faults(bike: Bike, head: Head?) -> List<Fault> {
 
 // The rulebook only speaks of a real head, and not of the stand-in for a fork that's locked.
 spec fn is_judged_by(bike: Bike, head: Head) -> Bool {
-  has_nothing_loose(bike) and head.is_true_to(bike) and head.turning.has(front_hub)
+  has_nothing_loose(bike) and head.is_true_to(bike)
 }
 
 // Something that the frame has to hold still, which it does if it holds any one of `joints`.

@@ -12,22 +12,12 @@ pub fn Head.steers(self, joint: Joint) -> Bool { @joints.has(joint) or @turning.
 
 // Whether `turning` has just the joints that the rulebook says turn.
 pub spec fn Head.is_true_to(self, bike: Bike) -> Bool {
-  every joint: Joint { @turning.has(joint) == rig_of(bike).turns(@joints, joint) }
-}
-
-pub spec fn Head.parts_the_wheels(self, bike: Bike) -> Bool {
   @turning.has(front_hub)
-    and not @turning.has(rear_hub)
-    and not bike.members.any(
-      member => member.kind == :tube
-        and member.joints.has(rear_hub)
-        and member.joints.has(front_hub)
-    )
+    and every joint: Joint { @turning.has(joint) == rig_of(bike).turns(@joints, joint) }
 }
 
 // Every head on which the front wheel could turn freely.
 pub fn free_heads(bike: Bike) -> List<Head> {
-  claim every head in result { head.parts_the_wheels(bike) }
   claim every head in result { head.is_true_to(bike) }
   claim if has_nothing_loose(bike) {
     every joints: List<Joint> {
@@ -158,7 +148,6 @@ fn where_frame_meets(bike: Bike, head_tube: [Joint]) -> List<Joint> {
 fn swivel_on(bike: Bike, joints: [Joint]) -> Head? {
   claim (result is not none) == rig_of(bike).frees_fork(joints)
   claim if result is some(head) { head.joints == joints and head.is_true_to(bike) }
-  claim if result is some(head) { head.parts_the_wheels(bike) }
 
   // A hub can't be the head.
   if joints.has(rear_hub) or joints.has(front_hub) { return none }

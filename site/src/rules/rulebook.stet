@@ -5,6 +5,27 @@ import ./part { Kind }
 import ./truss { could_split }
 import ./walk { reaches }
 
+// A bike passes if some one head suits every check. A head is given as the joints at which the
+// frame meets it.
+pub spec fn meets_every_rule(bike: Bike) -> Bool {
+  any head: List<Joint> { meets_rules_with(bike, head) }
+}
+
+pub spec fn meets_rules_with(bike: Bike, head: [Joint]) -> Bool {
+  has_nothing_loose(bike)
+    and rig_of(bike).is_head(head)
+    and rig_of(bike).rides_with(head)
+    and (bike.challenge != :folding or folds(bike, head))
+}
+
+pub spec fn Rig.rides_with(self, head: [Joint]) -> Bool {
+  @has_wheels_joined()
+    and @saddles.size >= @riders
+    and @is_braced(head)
+    and @is_driven()
+    and @steers(head)
+}
+
 // All that the first three checks' rules may look at, which leaves out the hinges.
 pub spec data Rig {
   riders: Int,
@@ -66,7 +87,7 @@ spec fn is_along_attached_tube(bike: Bike, joint: Joint) -> Bool {
   }
 }
 
-// A braced frame. A head is given as the joints at which the frame meets it.
+// A braced frame.
 
 // However the frame is split into bodies that could pivot, one of them bears every load.
 pub spec fn Rig.is_braced(self, head: [Joint]) -> Bool {
@@ -116,6 +137,7 @@ pub spec fn Rig.has_post_on(self, head: [Joint], body: [Joint], saddle: Joint) -
 // A driven wheel.
 
 pub spec fn Rig.is_driven(self) -> Bool {
+  opaque
   @pedals.size >= @riders and every joint in @pedals { @is_chained_to_hub(joint) }
 }
 
@@ -126,6 +148,7 @@ pub spec fn Rig.is_chained_to_hub(self, joint: Joint) -> Bool {
 // A free steering fork.
 
 pub spec fn Rig.steers(self, head: [Joint]) -> Bool {
+  opaque
   @handlebars.size >= @riders
     and @handlebars.count(joint => @is_on_steering(head, joint)) == 1
     and (every joint in @saddles { not @turns(head, joint) })
@@ -165,6 +188,7 @@ pub spec fn Rig.is_head(self, head: [Joint]) -> Bool {
 }
 
 pub spec fn Rig.is_place_for_head(self, head: [Joint]) -> Bool {
+  opaque
   (head.size == 1 and @is_crown(head[0])) or any tube in @tubes {
     @is_head_tube(above_hub(tube)) and head == @where_frame_meets(above_hub(tube))
   }
@@ -243,6 +267,7 @@ pub spec fn spans_along(tube: [Joint]) -> List<List<Joint>> {
 // A clean fold.
 
 pub spec fn folds(bike: Bike, head: [Joint]) -> Bool {
+  opaque
   fitted(bike, :hinge).size >= 1
     and is_cut_behind(bike, head)
     and every chain in rig_of(bike).chains { not crosses_fold(bike, chain) }

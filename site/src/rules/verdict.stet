@@ -1,12 +1,14 @@
 // Runs every check on a bike.
-import ./bike { Bike, front_hub, rear_hub }
-import ./drive { drive_faults, has_bare_pedals }
+import ./bike { Bike, Joint }
+import ./drive { drive_faults }
 import ./fault { Check, Fault, Flaw, blame_is_real }
 import ./fold { fold_faults }
 import ./frame { frame_faults }
 import ./head { Head, free_heads }
 import ./part { Kind }
+import ./rulebook { has_nothing_loose, meets_every_rule, meets_rules_with, rig_of }
 import ./steering { steering_faults }
+import ./unridable { is_plainly_unridable, rules_bar_the_unridable }
 
 // The faults are in order, with the worst first.
 pub type Verdict { pub readonly head: Head?, pub readonly faults: List<Fault> }
@@ -37,46 +39,39 @@ table key_part(check: Check) -> Kind {
   :fold     => :hinge
 }
 
-// Whatever else the checks allow, they must never pass one of these.
-spec fn is_plainly_unridable(bike: Bike) -> Bool {
-  not is_equipped(bike) or has_floating_part(bike) or has_wheels_tied(bike) or has_bare_pedals(bike)
-}
-
-spec fn is_equipped(bike: Bike) -> Bool {
-  every kind in [Kind.saddle, :pedals, :handlebars] {
-    bike.members.count(member => member.kind == kind) >= bike.challenge.riders
-  }
-}
-
-spec fn has_floating_part(bike: Bike) -> Bool {
-  any member in bike.members {
-    any joint in member.joints { bike.is_in_mid_air(joint) }
-  }
-}
-
-// These are two of the commonest slips: a tube or a chain that runs from one hub to the other.
-spec fn has_wheels_tied(bike: Bike) -> Bool {
-  bike.members.any(
-    member => member.kind.is_stroke and member.ends_at(rear_hub) and member.ends_at(front_hub)
-  )
-}
-
 // If several places could be the head, the bike is judged by the one that does it most credit.
 pub fn inspect(bike: Bike) -> Verdict {
+  claim result.is_sound() == meets_every_rule(bike)
   claim blame_is_real(result.faults, bike)
   claim if is_plainly_unridable(bike) { not result.is_sound() }
 
+  proof rules_bar_the_unridable(bike)
   verdicts = free_heads(bike).map(head => judge(bike, head))
-  verdicts.max_by(verdict => merit(verdict)) else judge(bike, none)
+  prove meets_every_rule(bike) == verdicts.any(verdict => verdict.is_sound())
+  kindest(verdicts) else judge(bike, none)
+}
+
+fn kindest(verdicts: [Verdict]) -> Verdict? {
+  claim (result is none) == verdicts.is_empty()
+  claim if result is some(best) {
+    verdicts.has(best) and every other in verdicts { other.progress() <= best.progress() }
+  }
+
+  verdicts.max_by(verdict => (verdict.progress(), merit(verdict)))
+}
+
+// How far down the list of flaws a bike gets before one stops it.
+fn Verdict.progress(self) -> Int {
+  if @worst() is some(fault) { Int(fault.flaw) } else { Flaw.all.size }
 }
 
 fn judge(bike: Bike, take head: Head?) -> Verdict {
-  proved require if head is some(found) { found.parts_the_wheels(bike) and found.is_true_to(bike) }
+  proved require if head is some(found) {
+    found.is_true_to(bike) and if has_nothing_loose(bike) { rig_of(bike).is_head(found.joints) }
+  }
+
   claim blame_is_real(result.faults, bike)
-  claim if result.is_sound() { is_equipped(bike) }
-  claim if result.is_sound() { not has_floating_part(bike) }
-  claim if result.is_sound() { not has_wheels_tied(bike) }
-  claim if result.is_sound() { not has_bare_pedals(bike) }
+  claim result.is_sound() == (head is some(found) and meets_rules_with(bike, found.joints))
 
   faults = frame_faults(bike, head)
     + drive_faults(bike)

@@ -49,9 +49,37 @@ pub fn reach(links: [List<Joint>], starts: [Joint], stops: [Joint] = []) -> List
   found
 }
 
-proof fn walks_on(links: [List<Joint>], starts: [Joint], stops: [Joint], from: Joint, to: Joint) {
-  require reaches(links, starts, from, stops) and leads_to(from, to, links, stops)
-  claim reaches(links, starts, to, stops)
+pub proof fn starts_are_reached(links: [List<Joint>], starts: [Joint], stops: [Joint]) {
+  claim every start in starts { reaches(links, starts, start, stops) }
+}
+
+pub proof fn walks_on(
+  links: [List<Joint>],
+  starts: [Joint],
+  stops: [Joint],
+  from: Joint,
+  to: Joint,
+) {
+  claim if reaches(links, starts, from, stops) and leads_to(from, to, links, stops) {
+    reaches(links, starts, to, stops)
+  }
+
+  prove every island: Island {
+    if is_island(island, links, starts, stops)
+        and island.joints.has(from)
+        and leads_to(from, to, links, stops) {
+      island.joints.has(to)
+    }
+  } by {
+    prove is_explored(from, island.joints, links, stops)
+  }
+}
+
+pub proof fn goes_nowhere(links: [List<Joint>], start: Joint, joint: Joint) {
+  require joint != start and every link in links { not link.has(start) }
+  claim not reaches(links, [start], joint, [])
+
+  prove is_island(Island { joints: [start] }, links, [start], [])
 }
 
 pub proof fn needs_a_link(links: [List<Joint>], starts: [Joint], joint: Joint) {
@@ -62,6 +90,7 @@ pub proof fn needs_a_link(links: [List<Joint>], starts: [Joint], joint: Joint) {
 }
 
 spec fn leads_to(from: Joint, to: Joint, links: [List<Joint>], stops: [Joint]) -> Bool {
+  opaque
   not stops.has(from) and links.any(link => link.has(from) and link.has(to))
 }
 
