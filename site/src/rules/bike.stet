@@ -1,6 +1,7 @@
 // A drawing with its geometry taken away, which leaves only what's joined to what. The checks are
 // given nothing else, so the shape of a design can't sway them.
 import ./challenge { Challenge }
+import ./fairness { attached_chains }
 import ./part { Kind }
 import ./rulebook {
   fitted, has_nothing_loose, hinged_spans_of, is_attached, rig_of, spans_along, spans_of, strokes,
@@ -136,15 +137,21 @@ pub fn Bike.loose(self) -> List<Int> {
     result.has(index) == (0 <= index < @members.size and not is_attached(self, @members[index]))
   }
 
-  carried = reach(@links(:tube), [rear_hub, front_hub])
+  carried = @carried_joints()
   List
     .filled_by(@members.size, index => index)
     .filter(index => not @is_carried(@members[index], carried))
 }
 
+fn Bike.carried_joints(self) -> List<Joint> {
+  claim every joint: Joint { result.has(joint) == rig_of(self).carries(joint) }
+
+  reach(@links(:tube), [rear_hub, front_hub])
+}
+
 fn Bike.is_carried(self, member: Member, carried: [Joint]) -> Bool {
-  proved require every joint: Joint { carried.has(joint) == rig_of(self).carries(joint) }
-  claim result == is_attached(self, member)
+  spec is_exact = every joint: Joint { carried.has(joint) == rig_of(self).carries(joint) }
+  claim if is_exact { result == is_attached(self, member) }
 
   member.joints.all(
     joint => carried.has(joint)
@@ -162,4 +169,15 @@ pub fn Bike.attached(self, kind: Kind) -> List<Int> {
 
   loose = @loose()
   @all(kind).filter(index => not loose.has(index))
+}
+
+// The ends of each chain that isn't loose.
+pub fn Bike.working_chains(self) -> List<List<Joint>> {
+  claim result == attached_chains(self)
+
+  carried = @carried_joints()
+  chains = @members.filter(member => member.kind == :chain)
+  working = chains.filter(chain => @is_carried(chain, carried))
+  prove working == chains.filter(chain => is_attached(self, chain))
+  working.map(chain => chain.joints.list())
 }

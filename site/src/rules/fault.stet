@@ -45,15 +45,6 @@ pub fn Fault.new(flaw: Flaw, take culprits: List<Culprit>) -> Fault {
 
 pub fn Fault.blames(self, index: Int) -> Bool { @culprits.has(:part(index)) }
 
-// Each part that's blamed is one that the bike has.
-pub spec fn blame_is_real(faults: [Fault], bike: Bike) -> Bool {
-  every fault in faults {
-    every culprit in fault.culprits {
-      if culprit is :part(index) { 0 <= index < bike.members.size }
-    }
-  }
-}
-
 // A fault that blames these parts, or no fault if there aren't any.
 pub fn blame(flaw: Flaw, indexes: [Int]) -> List<Fault> {
   claim result.is_empty() == indexes.is_empty()

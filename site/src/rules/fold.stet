@@ -1,7 +1,8 @@
 // The fold check: hinges cut the frame in two between the wheels, and no chain crosses the cut.
 // Hinges are latched for riding, so the other checks ask only that they're attached.
 import ./bike { Bike, Joint, front_hub, rear_hub }
-import ./fault { Fault, as_culprits, blame, blame_is_real }
+import ./fairness { are_fair }
+import ./fault { Fault, as_culprits, blame }
 import ./head { Head }
 import ./rulebook { has_nothing_loose, rig_of }
 import ./walk { reach }
@@ -16,7 +17,7 @@ pub fn fold_faults(bike: Bike, head: Head?) -> List<Fault> {
     result.is_empty() == rulebook.folds(bike, found.joints)
   }
 
-  claim blame_is_real(result, bike)
+  claim are_fair(result, :fold, bike, head)
 
   if bike.challenge != :folding { return [] }
 
@@ -39,7 +40,7 @@ fn is_blocked(bike: Bike, head: Head?) -> Bool {
 }
 
 fn stretched_chains(bike: Bike) -> List<Fault> {
-  claim blame_is_real(result, bike)
+  claim every head: Head? { are_fair(result, :fold, bike, head) }
   claim if has_nothing_loose(bike) {
     result.is_empty()
       == every chain in rig_of(bike).chains { not rulebook.crosses_fold(bike, chain) }
@@ -110,7 +111,7 @@ fn is_at_front(joint: Joint, head: Head?) -> Bool {
 // The tubes along a shortest way from the rear wheel to the fork that passes no hinge. The rear
 // half lists nearer joints first, so stepping to the earliest neighbor leads back to the hub.
 fn unhinged_run(bike: Bike, head: Head?) -> List<Int> {
-  claim every tube in result { 0 <= tube < bike.members.size }
+  claim every tube in result { bike.is_a(:tube, tube) }
 
   (hinges, spans) = (hinged(bike), bike.hinged_spans())
   unhinged = rear_half(bike).filter(joint => not hinges.has(joint))
@@ -118,7 +119,7 @@ fn unhinged_run(bike: Bike, head: Head?) -> List<Int> {
     else panic("the fold isn't blocked")
   var tubes = List<Int>()
   while at != rear_hub {
-    invariant every tube in tubes { 0 <= tube < bike.members.size }
+    invariant every tube in tubes { bike.is_a(:tube, tube) }
 
     next = unhinged.first_where(joint => spans.any(span => span.has(joint) and span.has(at)))
       else panic("each joint was reached from an earlier one")

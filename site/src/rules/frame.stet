@@ -1,13 +1,14 @@
 // The frame check: every part is attached, and triangles hold whatever carries a load.
 import ./bike { Bike, Joint, front_hub, rear_hub }
-import ./fault { Culprit, Fault, as_culprits, blame, blame_is_real, shortage }
+import ./fairness { are_fair, bears_weight }
+import ./fault { Culprit, Fault, as_culprits, blame, shortage }
 import ./head { Head, head_tubes }
 import ./part { Kind }
 import ./rulebook { Rig, corners, has_nothing_loose, rig_of }
 import ./truss { Truss, could_split, is_inside, joints_of, lock_together }
 
 pub fn frame_faults(bike: Bike, head: Head?) -> List<Fault> {
-  claim blame_is_real(result, bike)
+  claim are_fair(result, :frame, bike, head)
   spec rig = rig_of(bike)
   spec is_whole =
     rig.has_wheels_joined() and has_nothing_loose(bike) and rig.saddles.size >= rig.riders
@@ -30,6 +31,11 @@ spec fn is_judged_by(bike: Bike, head: Head) -> Bool {
   has_nothing_loose(bike) and head.is_true_to(bike)
 }
 
+spec fn blames_the_frame(fault: Fault, bike: Bike, head: Head) -> Bool {
+  fault.flaw == :unbraced
+    and every culprit in fault.culprits { bears_weight(culprit, bike, head.turning) }
+}
+
 // Something that the frame has to hold still, which it does if it holds any one of `joints`.
 data Load { owner: Culprit, joints: List<Joint> }
 
@@ -37,7 +43,7 @@ fn Load.is_held_by(self, truss: Truss) -> Bool { @joints.any(joint => truss.join
 
 fn bracing_faults(bike: Bike, head: Head) -> List<Fault> {
   claim if is_judged_by(bike, head) { result.is_empty() == rig_of(bike).is_braced(head.joints) }
-  claim blame_is_real(result, bike)
+  claim every fault in result { blames_the_frame(fault, bike, head) }
 
   loads = loads_on(bike, head)
   trusses = lock_together(frame_tubes(bike, head))
@@ -75,11 +81,9 @@ fn holds_all(truss: Truss, loads: [Load]) -> Bool { loads.all(load => load.is_he
 // The best part of the frame is let off, so that the blame points at what needs bracing.
 fn weak_spot(bike: Bike, head: Head, trusses: [Truss], loads: [Load]) -> Fault {
   proved require loads.size >= 1 and not trusses.any(truss => holds_all(truss, loads))
-  proved require every load in loads {
-    if load.owner is :part(index) { 0 <= index < bike.members.size }
-  }
+  proved require every load in loads { bears_weight(load.owner, bike, head.turning) }
 
-  claim blame_is_real([result], bike)
+  claim blames_the_frame(result, bike, head)
 
   sound = best_truss(trusses, loads)
   unheld = loads.filter(load => not load.is_held_by(sound)).map(load => load.owner)
@@ -96,6 +100,8 @@ fn best_truss(trusses: [Truss], loads: [Load]) -> Truss {
 // A fork that can't turn is part of the frame. Such a bike still gets the benefit of a head tube,
 // or locking a sound bike's steering would also make it collapse.
 fn kindest_stand_in(bike: Bike) -> Head {
+  claim result.turning.is_empty()
+
   heads = head_tubes(bike).map(joints => Head { joints, turning: [] })
   heads.first_where(head => bracing_faults(bike, head).is_empty())
     else Head { joints: [], turning: [] }
@@ -131,9 +137,7 @@ fn frame_tubes(bike: Bike, head: Head) -> List<Truss> {
 
 fn loads_on(bike: Bike, head: Head) -> List<Load> {
   claim result.size >= 2
-  claim every load in result {
-    if load.owner is :part(index) { 0 <= index < bike.members.size }
-  }
+  claim every load in result { bears_weight(load.owner, bike, head.turning) }
 
   claim if is_judged_by(bike, head) {
     every truss: Truss {
@@ -146,9 +150,7 @@ fn loads_on(bike: Bike, head: Head) -> List<Load> {
 
 fn axles(bike: Bike, head: Head) -> List<Load> {
   claim result.size >= 2
-  claim every load in result {
-    if load.owner is :part(index) { 0 <= index < bike.members.size }
-  }
+  claim every load in result { bears_weight(load.owner, bike, head.turning) }
 
   claim if is_judged_by(bike, head) {
     every truss: Truss {
@@ -166,9 +168,7 @@ fn axles(bike: Bike, head: Head) -> List<Load> {
 }
 
 fn seats(bike: Bike, head: Head) -> List<Load> {
-  claim every load in result {
-    if load.owner is :part(index) { 0 <= index < bike.members.size }
-  }
+  claim every load in result { bears_weight(load.owner, bike, head.turning) }
 
   claim if is_judged_by(bike, head) {
     every truss: Truss {
@@ -196,6 +196,7 @@ fn seat(bike: Bike, head: Head, saddle: Int) -> Load {
 fn on_frame(bike: Bike, head: Head, kind: Kind) -> List<Int> {
   claim every index in result {
     bike.is_a(kind, index)
+      and rulebook.is_attached(bike, bike.members[index])
       and not head.turning.has(bike.joint_of(index))
       and rulebook.fitted(bike, kind).has(bike.joint_of(index))
   }
@@ -211,7 +212,7 @@ fn on_frame(bike: Bike, head: Head, kind: Kind) -> List<Int> {
 
 // The frame's tubes, less the seat posts and any that lead nowhere, such as a luggage rack's.
 fn load_bearing(bike: Bike, head: Head) -> List<Int> {
-  claim every tube in result { 0 <= tube < bike.members.size }
+  claim every tube in result { bears_weight(:part(tube), bike, head.turning) }
 
   axle_joints = axles(bike, head).flat_map(load => load.joints)
   anchors = axle_joints + bike.joints_with(:saddle)
@@ -220,7 +221,7 @@ fn load_bearing(bike: Bike, head: Head) -> List<Int> {
   for _ in bike.members { tubes = without_dead_ends(tubes, anchors) }
 
   kept = without_dead_ends(tubes, axle_joints)
-  bike.all(:tube).filter(index => kept.any(tube => tube.tubes.has(index)))
+  on_frame(bike, head, :tube).filter(index => kept.any(tube => tube.tubes.has(index)))
 }
 
 fn without_dead_ends(tubes: [Truss], anchors: [Joint]) -> List<Truss> {

@@ -1,6 +1,7 @@
 // The steering check: the fork swivels, handlebars turn it, and nothing else gets in its way.
 import ./bike { Bike, Joint, front_hub }
-import ./fault { Fault, as_culprits, blame, blame_is_real, shortage }
+import ./fairness { are_fair }
+import ./fault { Fault, as_culprits, blame, shortage }
 import ./head { Head }
 import ./rulebook { has_nothing_loose, is_attached, rig_of }
 
@@ -10,7 +11,7 @@ pub fn steering_faults(bike: Bike, head: Head?) -> List<Fault> {
     result.is_empty() == (head is some(found) and rig_of(bike).steers(found.joints))
   }
 
-  claim blame_is_real(result, bike)
+  claim are_fair(result, :steering, bike, head)
 
   missing = shortage(bike, :handlebars, :no_handlebars)
   if head is some(found) { return missing + hindrances(bike, found) }
@@ -22,7 +23,7 @@ pub fn steering_faults(bike: Bike, head: Head?) -> List<Fault> {
 
 fn hindrances(bike: Bike, head: Head) -> List<Fault> {
   proved require head.is_true_to(bike)
-  claim blame_is_real(result, bike)
+  claim are_fair(result, :steering, bike, head)
   claim if has_nothing_loose(bike) and rig_of(bike).handlebars.size >= bike.challenge.riders {
     result.is_empty() == rig_of(bike).steers(head.joints)
   }
@@ -33,7 +34,7 @@ fn hindrances(bike: Bike, head: Head) -> List<Fault> {
 fn chain_faults(bike: Bike, head: Head) -> List<Fault> {
   proved require head.is_true_to(bike)
   spec rig = rig_of(bike)
-  claim blame_is_real(result, bike)
+  claim are_fair(result, :steering, bike, head)
   claim if has_nothing_loose(bike) {
     result.is_empty() == every chain in rig.chains { not rig.ties_fork(head.joints, chain) }
   }
@@ -50,7 +51,7 @@ fn chain_faults(bike: Bike, head: Head) -> List<Fault> {
 fn saddle_faults(bike: Bike, head: Head) -> List<Fault> {
   proved require head.is_true_to(bike)
   spec rig = rig_of(bike)
-  claim blame_is_real(result, bike)
+  claim are_fair(result, :steering, bike, head)
   claim if has_nothing_loose(bike) {
     result.is_empty() == every joint in rig.saddles { not rig.turns(head.joints, joint) }
   }
@@ -65,7 +66,7 @@ fn saddle_faults(bike: Bike, head: Head) -> List<Fault> {
 fn handlebar_faults(bike: Bike, head: Head) -> List<Fault> {
   proved require head.is_true_to(bike)
   spec rig = rig_of(bike)
-  claim blame_is_real(result, bike)
+  claim are_fair(result, :steering, bike, head)
   claim if has_nothing_loose(bike) and rig.handlebars.size >= 1 {
     result.is_empty()
       == (rig.handlebars.count(joint => rig.is_on_steering(head.joints, joint)) == 1)
@@ -76,6 +77,10 @@ fn handlebar_faults(bike: Bike, head: Head) -> List<Fault> {
   spec joints = all.map(index => bike.members[index].joints[0])
   prove if has_nothing_loose(bike) { joints == rig.handlebars }
   prove steering.size == joints.count(joint => rig.is_on_steering(head.joints, joint))
+  prove every index: Int {
+    steering.has(index) == (all.has(index) and head.steers(bike.joint_of(index)))
+  }
+
   match steering.size {
     0 => blame(:handlebars_astray, all)
     1 => []

@@ -1,7 +1,8 @@
 // Runs every check on a bike.
 import ./bike { Bike, Joint }
 import ./drive { drive_faults }
-import ./fault { Check, Fault, Flaw, blame_is_real }
+import ./fairness { is_fair }
+import ./fault { Check, Fault, Flaw }
 import ./fold { fold_faults }
 import ./frame { frame_faults }
 import ./head { Head, free_heads }
@@ -39,10 +40,24 @@ table key_part(check: Check) -> Kind {
   :fold     => :hinge
 }
 
+// The blame is fair, and goes by a head that the bike really has.
+spec fn Verdict.is_fair_to(self, bike: Bike) -> Bool {
+  (every fault in @faults { is_fair(fault, bike, @head) })
+    and if @head is some(head) { is_head_of(bike, head) }
+}
+
+spec fn is_head_of(bike: Bike, head: Head) -> Bool {
+  head.is_true_to(bike) and if has_nothing_loose(bike) { rig_of(bike).is_head(head.joints) }
+}
+
 // If several places could be the head, the bike is judged by the one that does it most credit.
 pub fn inspect(bike: Bike) -> Verdict {
+  claim if result.head is none and has_nothing_loose(bike) {
+    every joints: List<Joint> { not rig_of(bike).is_head(joints) }
+  }
+
   claim result.is_sound() == meets_every_rule(bike)
-  claim blame_is_real(result.faults, bike)
+  claim result.is_fair_to(bike)
   claim if is_plainly_unridable(bike) { not result.is_sound() }
 
   proof rules_bar_the_unridable(bike)
@@ -66,11 +81,9 @@ fn Verdict.progress(self) -> Int {
 }
 
 fn judge(bike: Bike, take head: Head?) -> Verdict {
-  proved require if head is some(found) {
-    found.is_true_to(bike) and if has_nothing_loose(bike) { rig_of(bike).is_head(found.joints) }
-  }
-
-  claim blame_is_real(result.faults, bike)
+  proved require if head is some(found) { is_head_of(bike, found) }
+  claim result.head == head
+  claim result.is_fair_to(bike)
   claim result.is_sound() == (head is some(found) and meets_rules_with(bike, found.joints))
 
   faults = frame_faults(bike, head)
