@@ -3,7 +3,8 @@
 // under a hinge.
 import ./bike { Bike, Joint, Joints, Member }
 import ./drawing { Drawing }
-import ./part { Part, Point }
+import ./part { Kind, Part, Point }
+import ./rulebook { strokes }
 
 // Tubes are drawn 14 wide, so an end that's this close to a tube's center line overlaps its ink.
 const touching = 13
@@ -26,6 +27,11 @@ spec fn stands_for(member: Member, part: Part, points: [Point]) -> Bool {
 }
 
 pub fn assemble(drawing: Drawing) -> Assembly {
+  claim if joining_points(drawing) returns found {
+    is_joined_at(result.bike.members, drawing.parts, found)
+  }
+
+  claim joining_points(drawing) returns _
   claim is_faithful(result, drawing)
 
   (points, joining) = (joint_points(drawing), joining_points(drawing))
@@ -59,6 +65,8 @@ fn with_ends(take first: List<Point>, parts: [Part]) -> List<Point> {
 }
 
 fn member_for(part: Part, joining: [Point], points: [Point]) -> Member {
+  claim result.kind == part.kind
+    and (part.kind == :hinge or are_joints_on(result.joints, part, joining))
   claim if points.starts_with(joining) { stands_for(result, part, points) }
 
   path = joints_on(part, points)
@@ -98,4 +106,57 @@ pub fn is_partway_along(tube: Part, point: Point) -> Bool {
   aside = x * rise - y * run
   squared_length = run * run + rise * rise
   0 < along < squared_length and aside * aside <= touching * touching * squared_length
+}
+
+spec fn are_joints_on(joints: [Joint], part: Part, points: [Point]) -> Bool {
+  opaque
+  joints_on(part, points) returns _ and joints_on(part, points) == joints
+}
+
+// Every part but the hinges has the joints that it would if there were only these points.
+spec fn is_joined_at(members: [Member], parts: [Part], points: [Point]) -> Bool {
+  members.size == parts.size and every index, part in parts {
+    members[index].kind == part.kind
+      and (part.kind == :hinge or are_joints_on(members[index].joints, part, points))
+  }
+}
+
+pub proof fn hinges_leave_the_rig_alone(one: Drawing, other: Drawing) {
+  require one.challenge == other.challenge
+  require one.parts.filter(part => part.kind != :hinge)
+    == other.parts.filter(part => part.kind != :hinge)
+  claim if assemble(one) returns first and assemble(other) returns second {
+    every kind: Kind {
+      kind == :hinge or strokes(first.bike, kind) == strokes(second.bike, kind)
+    }
+  }
+
+  if assemble(one) returns first
+      and assemble(other) returns second
+      and joining_points(one) returns points {
+    prove joining_points(other) == points
+    prove every kind: Kind {
+      if kind != :hinge { strokes(first.bike, kind) == strokes(second.bike, kind) }
+    } by {
+      one_kind_is_joined(first.bike.members, one.parts, points, kind)
+      one_kind_is_joined(second.bike.members, other.parts, points, kind)
+      prove one.parts.filter(part => part.kind == kind)
+        == other.parts.filter(part => part.kind == kind)
+    }
+  }
+}
+
+proof fn one_kind_is_joined(members: [Member], parts: [Part], points: [Point], kind: Kind) {
+  require is_joined_at(members, parts, points) and kind != :hinge
+  claim is_joined_at(
+    members.filter(member => member.kind == kind),
+    parts.filter(part => part.kind == kind),
+    points,
+  )
+  claim parts.filter(part => part.kind != :hinge).filter(part => part.kind == kind)
+    == parts.filter(part => part.kind == kind)
+
+  if parts.size > 0 {
+    one_kind_is_joined(members[..parts.size - 1], parts[..parts.size - 1], points, kind)
+  }
 }

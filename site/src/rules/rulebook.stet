@@ -18,6 +18,11 @@ pub spec fn meets_rules_with(bike: Bike, head: [Joint]) -> Bool {
     and (bike.challenge != :folding or folds(bike, head))
 }
 
+// Whether it meets the first three rules, so long as nothing is loose.
+pub spec fn Rig.rides(self) -> Bool {
+  any head: List<Joint> { @is_head(head) and @rides_with(head) }
+}
+
 pub spec fn Rig.rides_with(self, head: [Joint]) -> Bool {
   @has_wheels_joined()
     and @saddles.size >= @riders

@@ -1,13 +1,13 @@
 // Runs every check on a bike.
 import ./bike { Bike, Joint }
 import ./drive { drive_faults }
-import ./fairness { is_fair }
+import ./fairness { are_fair, is_fair }
 import ./fault { Check, Fault, Flaw }
 import ./fold { fold_faults }
 import ./frame { frame_faults }
 import ./head { Head, free_heads }
 import ./part { Kind }
-import ./rulebook { has_nothing_loose, meets_every_rule, meets_rules_with, rig_of }
+import ./rulebook { folds, has_nothing_loose, meets_every_rule, meets_rules_with, rig_of }
 import ./steering { steering_faults }
 import ./unridable { is_plainly_unridable, rules_bar_the_unridable }
 
@@ -19,6 +19,11 @@ pub fn Verdict.is_sound(self) -> Bool { @faults.is_empty() }
 
 pub fn Verdict.has_failed(self, check: Check) -> Bool {
   @faults.any(fault => fault.flaw.check == check)
+}
+
+// Whether it passed every check but the fold.
+pub spec fn Verdict.rides(self) -> Bool {
+  every fault in @faults { fault.flaw.check == :fold }
 }
 
 pub fn Verdict.worst(self) -> Fault? { @faults.first() }
@@ -40,6 +45,17 @@ table key_part(check: Check) -> Kind {
   :fold     => :hinge
 }
 
+// A check is marked as failed just when its own rule is broken. Two of the rules need a head.
+spec fn Verdict.marks_each_check(self, bike: Bike) -> Bool {
+  rig = rig_of(bike)
+  @has_failed(:drive) == (not rig.is_driven()) and match @head {
+    none => @has_failed(:steering)
+    some(head) => @has_failed(:steering) == (not rig.steers(head.joints))
+      and @has_failed(:frame) == (rig.saddles.size < rig.riders or not rig.is_braced(head.joints))
+      and @has_failed(:fold) == (bike.challenge == :folding and not folds(bike, head.joints))
+  }
+}
+
 // The blame is fair, and goes by a head that the bike really has.
 spec fn Verdict.is_fair_to(self, bike: Bike) -> Bool {
   (every fault in @faults { is_fair(fault, bike, @head) })
@@ -52,17 +68,20 @@ spec fn is_head_of(bike: Bike, head: Head) -> Bool {
 
 // If several places could be the head, the bike is judged by the one that does it most credit.
 pub fn inspect(bike: Bike) -> Verdict {
-  claim if result.head is none and has_nothing_loose(bike) {
-    every joints: List<Joint> { not rig_of(bike).is_head(joints) }
-  }
-
+  spec rig = rig_of(bike)
   claim result.is_sound() == meets_every_rule(bike)
-  claim result.is_fair_to(bike)
+  claim result.rides() == (has_nothing_loose(bike) and rig.rides())
+  claim if has_nothing_loose(bike) and rig.has_wheels_joined() { result.marks_each_check(bike) }
   claim if is_plainly_unridable(bike) { not result.is_sound() }
+  claim result.is_fair_to(bike)
+  claim if result.head is none and has_nothing_loose(bike) {
+    every joints: List<Joint> { not rig.is_head(joints) }
+  }
 
   proof rules_bar_the_unridable(bike)
   verdicts = free_heads(bike).map(head => judge(bike, head))
   prove meets_every_rule(bike) == verdicts.any(verdict => verdict.is_sound())
+  prove (has_nothing_loose(bike) and rig.rides()) == any verdict in verdicts { verdict.rides() }
   kindest(verdicts) else judge(bike, none)
 }
 
@@ -77,6 +96,8 @@ fn kindest(verdicts: [Verdict]) -> Verdict? {
 
 // How far down the list of flaws a bike gets before one stops it.
 fn Verdict.progress(self) -> Int {
+  claim @is_sound() == (result >= Flaw.all.size) and @rides() == (result >= Int(Flaw.no_hinge))
+
   if @worst() is some(fault) { Int(fault.flaw) } else { Flaw.all.size }
 }
 
@@ -85,12 +106,51 @@ fn judge(bike: Bike, take head: Head?) -> Verdict {
   claim result.head == head
   claim result.is_fair_to(bike)
   claim result.is_sound() == (head is some(found) and meets_rules_with(bike, found.joints))
+  claim result.rides()
+    == (has_nothing_loose(bike) and head is some(found) and rig_of(bike).rides_with(found.joints))
+  claim if has_nothing_loose(bike) and rig_of(bike).has_wheels_joined() {
+    result.marks_each_check(bike)
+  }
 
-  faults = frame_faults(bike, head)
-    + drive_faults(bike)
-    + steering_faults(bike, head)
-    + fold_faults(bike, head)
+  (frame, drive) = (frame_faults(bike, head), drive_faults(bike))
+  (steering, fold) = (steering_faults(bike, head), fold_faults(bike, head))
+  prove are_fair(drive, :drive, bike, head)
+  spec found = (frame, drive, steering, fold)
+  verdict = Verdict.of(head, frame + drive + steering + fold)
+  proof sorts_by_check(verdict, found.0, found.1, found.2, found.3)
+  verdict
+}
+
+fn Verdict.of(take head: Head?, faults: [Fault]) -> Verdict {
+  claim result.head == head and is_permutation(result.faults, faults)
+
   Verdict { head, faults: faults.sorted_by(fault => Int(fault.flaw)) }
+}
+
+proof fn sorts_by_check(
+  verdict: Verdict,
+  frame: [Fault],
+  drive: [Fault],
+  steering: [Fault],
+  fold: [Fault],
+) {
+  require is_permutation(verdict.faults, frame + drive + steering + fold)
+  require are_all_from(frame, :frame) and are_all_from(drive, :drive)
+  require are_all_from(steering, :steering) and are_all_from(fold, :fold)
+  claim verdict.has_failed(:frame) == (frame.size > 0)
+  claim verdict.has_failed(:drive) == (drive.size > 0)
+  claim verdict.has_failed(:steering) == (steering.size > 0)
+  claim verdict.has_failed(:fold) == (fold.size > 0)
+  claim verdict.rides() == (frame.size + drive.size + steering.size == 0)
+
+  prove if frame.size > 0 { verdict.faults.has(frame[0]) }
+  prove if drive.size > 0 { verdict.faults.has(drive[0]) }
+  prove if steering.size > 0 { verdict.faults.has(steering[0]) }
+  prove if fold.size > 0 { verdict.faults.has(fold[0]) }
+}
+
+spec fn are_all_from(faults: [Fault], check: Check) -> Bool {
+  every fault in faults { fault.flaw.check == check }
 }
 
 // Milder faults on the road win, and then fewer parts to blame for them. The fold only breaks a
