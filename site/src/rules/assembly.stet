@@ -94,18 +94,21 @@ fn joints_along(tube: Part, points: [Point]) -> List<Joint> {
   List
     .filled_by(points.size, joint => joint)
     .filter(joint => is_partway_along(tube, points[joint]))
-    .sorted_by(joint => points[joint].squared_distance(tube.from))
+    .sorted_by(joint => offsets(tube, points[joint]))
 }
 
 pub fn is_partway_along(tube: Part, point: Point) -> Bool {
+  (along, aside) = offsets(tube, point)
+  squared_length = tube.from.squared_distance(tube.to)
+  0 < along < squared_length and aside * aside <= touching * touching * squared_length
+}
+
+// How far a point is along a tube, and how far to its side. Both distances are multiplied by the
+// tube's length, which keeps them whole.
+fn offsets(tube: Part, point: Point) -> (Int, Int) {
   (run, rise) = (tube.to.x - tube.from.x, tube.to.y - tube.from.y)
   (x, y) = (point.x - tube.from.x, point.y - tube.from.y)
-
-  // Both distances are multiplied by the tube's length, which keeps them whole.
-  along = x * run + y * rise
-  aside = x * rise - y * run
-  squared_length = run * run + rise * rise
-  0 < along < squared_length and aside * aside <= touching * touching * squared_length
+  (x * run + y * rise, x * rise - y * run)
 }
 
 spec fn are_joints_on(joints: [Joint], part: Part, points: [Point]) -> Bool {

@@ -30,3 +30,10 @@ test "a chain holds only its ends" {
   parts = [chain(Point(220, 350), Point(580, 350)), fitting(:pedals, Point(400, 350))]
   expect joints_of(parts) == [[0, 1], [2]]
 }
+
+test "joints that are side by side come in one order, whichever end the tube was drawn from" {
+  (left, right) = (Point(220, 350), Point(580, 350))
+  beside = [fitting(:saddle, Point(each(300, 301), 362)), fitting(:pedals, Point(301, 350))]
+  expect joints_of(beside + [tube(left, right)])[2]
+    == joints_of(beside + [tube(right, left)])[2].reversed()
+}

@@ -1,9 +1,11 @@
+import random
 import ./assembly { assemble }
 import ./challenge { Challenge }
 import ./drawing { Drawing }
 import ./link { decode }
 import ./part { Part, Point, chain }
 import ./sketch { Slip, diamond, fittings, misremembered, point, sketch, spell }
+import ./variations { variation }
 
 fn faults_of(words: Str, challenge: Challenge = :bicycle) -> List<Text> {
   inspect(assemble(sketch(words, challenge)).bike).faults.map(fault => spell(fault, words))
@@ -145,6 +147,19 @@ test "the order and direction of the strokes make no difference" (
   drawing = misremembered(challenge, slips)
   backward = drawing.parts.reversed().map(part => Part { ..part, from: part.to, to: part.from })
   expect Drawing.of(challenge, backward).map(redrawn => flaws_of(redrawn)) == flaws_of(drawing)
+}
+
+test "shuffling and reversing the strokes makes no difference to other designs" (
+  challenge: Challenge,
+  seed: u32,
+) {
+  var rng = random.new(seed)
+  for _ in 0..20 {
+    drawing = variation(edit rng, challenge)
+    var parts = drawing.parts.map(part => Part { ..part, from: part.to, to: part.from })
+    rng.shuffle(edit parts)
+    expect Drawing.of(challenge, parts).map(redrawn => flaws_of(redrawn)) == flaws_of(drawing)
+  }
 }
 
 test "only parts that were drawn are blamed, and none twice" (
