@@ -1,6 +1,8 @@
+import random
 import ../rules/challenge { Challenge }
 import ../rules/part { Point, fitting, ground }
 import ../rules/sketch { Slip, diamond, fittings, misremembered, sketch }
+import ../rules/variations { variation }
 
 test "the ride shows the worst fault" {
   locked = "BF saddle:S pedals:B handlebars:H"
@@ -61,4 +63,17 @@ test "an unbraced frame can be seen to give way" (challenge: Challenge, slips: L
 test "a stalled tandem spins just the pedals that have no chain" {
   figure = Ride(sketch("pedals:D {fittings} {diamond} saddle:T handlebars:T", :tandem)).figure(3.0)
   expect figure.shapes[0].turn > 10.0 and figure.shapes[1..].all(shape => shape.turn == 0.0)
+}
+
+test "a ride of any design keeps every part on the page and above ground" (
+  challenge: Challenge,
+  seed: u32,
+) {
+  var rng = random.new(seed)
+  ride = Ride(variation(edit rng, challenge))
+  for seconds in [0.0, 2.0, ride.duration()] {
+    for shape in ride.figure(seconds).shapes {
+      expect shape.path.all(at => at.y <= F64(ground) and at.x.abs() < 2000.0)
+    }
+  }
 }

@@ -37,3 +37,22 @@ test "a tube isn't a head tube if a saddle stands on a post beyond it" {
   expect heads_of("{no_seat_tube} saddle:Y") == ["H/F", "HS/F"]
   expect heads_of("{no_seat_tube} saddle:P") == ["H/F"]
 }
+
+test "a third tube on a bend ends the fork there" {
+  expect heads_of("RB RS BS SH BH HX XF XG {fittings}") == ["X/F"]
+}
+
+test "a tube can't run on through the head from the frame to the fork" {
+  expect heads_of("{diamond} saddle:S pedals:B handlebars:K") == ["H/FK"]
+}
+
+test "a head tube needs two of the frame's tubes to end on it, and no pedals" {
+  expect heads_of("RB RS BS SK BK HK KF {fittings}") == ["K/FH"]
+
+  // Moving the pedals from the down tube to the head tube swaps which of them could serve.
+  expect heads_of("RB RS BS SH BK HK KF saddle:S pedals:H handlebars:H") == ["K/F", "BK/F"]
+}
+
+test "a fork can't reach a head tube by two ways" {
+  expect heads_of("RB RS BS SH BK HK KF HX XF {fittings}").is_empty()
+}

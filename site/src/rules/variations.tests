@@ -1,11 +1,13 @@
 // Bikes that are a few changes away from a sound one, so that many land just either side of a rule.
 import random { Rng }
-import ./assembly { joint_points }
+import ./assembly { assemble, joint_points }
 import ./challenge { Challenge }
 import ./designs { sound_design }
 import ./drawing { Drawing }
+import ./fault { Flaw }
 import ./part { Kind, Part, Point }
 import ./sketch { diamond, fittings, sketch }
+import ./verdict { inspect }
 
 const sound_sketches: List<Text> = [
   "{diamond} {fittings}",
@@ -38,6 +40,10 @@ pub fn variation(edit rng: Rng, challenge: Challenge) -> Drawing {
   }
 
   var parts = copy drawing.parts
+  if rng.chance(0.05) and rng.choice(Kind.all) is some(forgotten) {
+    parts.retain(part => part.kind != forgotten)
+  }
+
   rng.shuffle(edit parts)
   Drawing.of(challenge, parts) else panic("parts can be drawn in any order")
 }
@@ -58,4 +64,16 @@ fn somewhere(drawing: Drawing, edit rng: Rng) -> Point {
   }
 
   rng.choice(joint_points(drawing)) else panic("there are always two hubs")
+}
+
+test "the variations have every flaw, and plenty have none" {
+  var rng = random.new(1), flaws = Set<Flaw>(), sound = 0
+  for round in 0..3000 {
+    verdict = inspect(assemble(variation(edit rng, Challenge.all[round % 3])).bike)
+    for fault in verdict.faults { flaws.add(fault.flaw) }
+    if verdict.is_sound() { sound += 1 }
+  }
+
+  expect Flaw.all.filter(flaw => not flaws.has(flaw)) == []
+  expect sound >= 300
 }
