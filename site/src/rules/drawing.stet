@@ -45,6 +45,13 @@ pub fn Drawing.place(edit self, part: Part) {
     @parts == old @parts + [part]
   }
 
+  // Otherwise just one part is replaced, even if there are two of its kind.
+  claim if succeeds and not (part.kind.is_stroke or old @has_spare(part.kind)) {
+    any index, moved in old @parts {
+      moved.kind == part.kind and @parts == (old @parts).with_item_at(index, part)
+    }
+  }
+
   if @fitting_to_move(part) is some(index) { @parts[index] = part } else { @add(part) }
 }
 
