@@ -34,6 +34,8 @@ fn places_for_head(bike: Bike) -> List<List<Joint>> {
   }
 
   on_fork = crowns(bike)
+  if on_fork.is_empty() { return [] }
+
   tubes = head_tubes(bike).filter(tube => could_swivel(bike, tube, on_fork))
   joint_heads = on_fork.map(crown => List.filled(1, crown))
   tube_heads = tubes.map(tube => where_frame_meets(bike, tube))
@@ -73,7 +75,9 @@ pub fn head_tubes(bike: Bike) -> List<List<Joint>> {
 
   tubes = bike.links(:tube).map(tube => without_front_hub(tube))
   prove tubes == rig.tubes.map(tube => above_hub(tube))
-  tubes.filter(tube => is_unloaded(bike, tube))
+  saddles = bike.attached(:saddle).map(saddle => bike.joint_of(saddle))
+  prove if has_nothing_loose(bike) { saddles == rig.saddles }
+  tubes.filter(tube => is_unloaded(bike, tube, saddles))
 }
 
 fn without_front_hub(tube: [Joint]) -> List<Joint> {
@@ -83,13 +87,11 @@ fn without_front_hub(tube: [Joint]) -> List<Joint> {
 }
 
 // A saddle that's beyond a tube, as on a post, weighs on it too.
-fn is_unloaded(bike: Bike, tube: [Joint]) -> Bool {
-  claim if has_nothing_loose(bike) { result == rig_of(bike).is_unloaded(tube) }
+fn is_unloaded(bike: Bike, tube: [Joint], saddles: [Joint]) -> Bool {
+  claim if saddles == rig_of(bike).saddles { result == rig_of(bike).is_unloaded(tube) }
 
   if tube.has(rear_hub) or bike.joints_with(:pedals).any(joint => tube.has(joint)) { return false }
   behind = reach(bike.spans(), [rear_hub], stops: tube)
-  saddles = bike.attached(:saddle).map(saddle => bike.joint_of(saddle))
-  prove if has_nothing_loose(bike) { saddles == rig_of(bike).saddles }
   saddles.all(joint => behind.has(joint) and not tube.has(joint))
 }
 
