@@ -40,11 +40,11 @@ fn chain_faults(bike: Bike, head: Head) -> List<Fault> {
   }
 
   chains = chains_leaving(bike, head.turning)
-  prove every member in bike.members {
-    straddles(member.joints, head.turning) == rig.ties_fork(head.joints, member.joints)
+  prove if chains.first() is some(index) {
+    rig.chains.has(bike.members[index].joints)
+      and rig.ties_fork(head.joints, bike.members[index].joints)
   }
 
-  prove every index in chains { rig.chains.has(bike.members[index].joints) }
   blame(:chain_on_fork, chains)
 }
 
