@@ -2,8 +2,8 @@
 // Only the tubes that the verdict blames can pivot, so what gives way is what the report names.
 import ../rules/assembly { Assembly }
 import ../rules/bike { Bike, Joint, front_hub, rear_hub }
-import ../rules/walk { reach }
 import ../rules/part { ground }
+import ../rules/walk { reach }
 import ./timing { eased }
 import ./vector { Vector }
 

@@ -178,6 +178,5 @@ pub fn Bike.working_chains(self) -> List<List<Joint>> {
   carried = @carried_joints()
   chains = @members.filter(member => member.kind == :chain)
   working = chains.filter(chain => @is_carried(chain, carried))
-  prove working == chains.filter(chain => is_attached(self, chain))
   working.map(chain => chain.joints.list())
 }

@@ -22,7 +22,7 @@ pub spec fn is_fair(fault: Fault, bike: Bike, head: Head?) -> Bool {
   }
 }
 
-spec fn is_cause(culprit: Culprit, flaw: Flaw, bike: Bike, head: Head?) -> Bool {
+pub spec fn is_cause(culprit: Culprit, flaw: Flaw, bike: Bike, head: Head?) -> Bool {
   are_apart = flaw == :wheels_apart and not rig_of(bike).has_wheels_joined()
   riders = bike.challenge.riders
   match culprit {

@@ -1,7 +1,7 @@
 // The fold check: hinges cut the frame in two between the wheels, and no chain crosses the cut.
 // Hinges are latched for riding, so the other checks ask only that they're attached.
 import ./bike { Bike, Joint, front_hub, rear_hub }
-import ./fairness { are_fair }
+import ./fairness { are_fair, is_cause }
 import ./fault { Fault, as_culprits, blame }
 import ./head { Head }
 import ./rulebook { has_nothing_loose, rig_of }
@@ -48,13 +48,13 @@ fn stretched_chains(bike: Bike) -> List<Fault> {
 
   fold = fold_of(bike)
   stretched = bike.attached(:chain).filter(index => fold.is_crossed_by(bike.members[index].joints))
-  prove every index in stretched {
-    rig_of(bike).chains.has(bike.members[index].joints)
-      and rulebook.crosses_fold(bike, bike.members[index].joints)
+  prove every index: Int {
+    stretched.has(index) == is_cause(:part(index), :chain_across_fold, bike, none)
   }
 
   prove if stretched.first() is some(index) {
-    rulebook.crosses_fold(bike, bike.members[index].joints)
+    rig_of(bike).chains.has(bike.members[index].joints)
+      and rulebook.crosses_fold(bike, bike.members[index].joints)
   }
 
   blame(:chain_across_fold, stretched)

@@ -5,7 +5,7 @@ import ./fault { Culprit, Fault, as_culprits, blame, shortage }
 import ./head { Head, head_tubes }
 import ./part { Kind }
 import ./rulebook { Rig, corners, has_nothing_loose, rig_of }
-import ./truss { Truss, could_split, is_inside, joints_of, lock_together }
+import ./truss { Truss, could_split, joints_of, lock_together }
 
 pub fn frame_faults(bike: Bike, head: Head?) -> List<Fault> {
   claim are_fair(result, :frame, bike, head)
@@ -66,14 +66,6 @@ proof fn finest_split_decides(rig: Rig, head: [Joint], trusses: [Truss]) {
 
   require trusses.size <= Size.max_items()
   claim rig.is_braced(head) == any truss in trusses { rig.rests_on(head, truss.joints) }
-
-  prove every truss in trusses {
-    every body: List<Joint> {
-      if rig.rests_on(head, truss.joints) and is_inside(truss.joints, body) {
-        rig.rests_on(head, body)
-      }
-    }
-  }
 }
 
 fn holds_all(truss: Truss, loads: [Load]) -> Bool { loads.all(load => load.is_held_by(truss)) }
@@ -127,7 +119,6 @@ fn frame_tubes(bike: Bike, head: Head) -> List<Truss> {
     }
 
     joints = bike.members[tube].joints
-    prove if is_judged_by(bike, head) { rig.tubes[done] == joints }
     if joints.any(joint => head.turning.has(joint)) { continue }
     pieces.push(Truss { tubes: [tube], joints: corners_of(head, joints) })
   }

@@ -1,6 +1,6 @@
 // The steering check: the fork swivels, handlebars turn it, and nothing else gets in its way.
 import ./bike { Bike, Joint, front_hub }
-import ./fairness { are_fair }
+import ./fairness { are_fair, is_cause }
 import ./fault { Fault, as_culprits, blame, shortage }
 import ./head { Head }
 import ./rulebook { has_nothing_loose, is_attached, rig_of }
@@ -56,10 +56,12 @@ fn saddle_faults(bike: Bike, head: Head) -> List<Fault> {
     result.is_empty() == every joint in rig.saddles { not rig.turns(head.joints, joint) }
   }
 
-  blame(
-    :saddle_on_fork,
-    bike.attached(:saddle).filter(index => head.turning.has(bike.joint_of(index))),
-  )
+  saddles = bike.attached(:saddle).filter(index => head.turning.has(bike.joint_of(index)))
+  prove every index: Int {
+    saddles.has(index) == is_cause(:part(index), :saddle_on_fork, bike, head)
+  }
+
+  blame(:saddle_on_fork, saddles)
 }
 
 // Exactly one rider steers. On a tandem, the other's handlebars are only something to hold.
@@ -75,7 +77,6 @@ fn handlebar_faults(bike: Bike, head: Head) -> List<Fault> {
   all = bike.attached(:handlebars)
   steering = all.filter(index => head.steers(bike.joint_of(index)))
   spec joints = all.map(index => bike.members[index].joints[0])
-  prove if has_nothing_loose(bike) { joints == rig.handlebars }
   prove steering.size == joints.count(joint => rig.is_on_steering(head.joints, joint))
   prove every index: Int {
     steering.has(index) == (all.has(index) and head.steers(bike.joint_of(index)))

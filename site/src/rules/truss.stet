@@ -10,11 +10,11 @@ pub spec fn could_split(pieces: [List<Joint>], bodies: [List<Joint>]) -> Bool {
   (every piece in pieces { is_inside_one(piece, bodies) }) and are_all_free(bodies)
 }
 
-pub spec fn is_inside_one(piece: [Joint], bodies: [List<Joint>]) -> Bool {
+spec fn is_inside_one(piece: [Joint], bodies: [List<Joint>]) -> Bool {
   any body in bodies { is_inside(piece, body) }
 }
 
-pub spec fn is_inside(piece: [Joint], body: [Joint]) -> Bool {
+spec fn is_inside(piece: [Joint], body: [Joint]) -> Bool {
   every joint in piece { body.has(joint) }
 }
 
@@ -53,6 +53,8 @@ pub fn lock_together(take pieces: List<Truss>) -> List<Truss> {
   var trusses = pieces
   while find_locked_pair(trusses) is some((first, second)) {
     invariant every piece in joints_of(old pieces) { is_inside_one(piece, joints_of(trusses)) }
+
+    // A merge never rules out a way to split the frame, so no way is finer than the last.
     invariant every bodies: List<List<Joint>> {
       if could_split(joints_of(old pieces), bodies) { could_split(joints_of(trusses), bodies) }
     }
@@ -103,7 +105,6 @@ fn find_locked_pair(trusses: [Truss]) -> (Int, Int)? {
     }
   }
 
-  proof one_order_is_enough(bodies)
   none
 }
 
@@ -111,21 +112,6 @@ spec fn are_free_of_earlier(bodies: [List<Joint>], count: Int) -> Bool {
   every second in 0..min(count, bodies.size) {
     every first in 0..second { not cannot_pivot(bodies[first], bodies[second], bodies) }
   }
-}
-
-proof fn one_order_is_enough(bodies: [List<Joint>]) {
-  require are_free_of_earlier(bodies, bodies.size)
-  claim are_all_free(bodies)
-
-  prove every i in 0..bodies.size {
-    every j in 0..bodies.size { i == j or not cannot_pivot(bodies[i], bodies[j], bodies) }
-  } by {
-    locking_is_mutual(bodies[i], bodies[j], bodies)
-  }
-}
-
-proof fn locking_is_mutual(a: [Joint], b: [Joint], bodies: [List<Joint>]) {
-  claim if cannot_pivot(a, b, bodies) { cannot_pivot(b, a, bodies) }
 }
 
 fn are_locked(a: Truss, b: Truss, trusses: [Truss]) -> Bool {

@@ -114,7 +114,6 @@ fn judge(bike: Bike, take head: Head?) -> Verdict {
 
   (frame, drive) = (frame_faults(bike, head), drive_faults(bike))
   (steering, fold) = (steering_faults(bike, head), fold_faults(bike, head))
-  prove are_fair(drive, :drive, bike, head)
   spec found = (frame, drive, steering, fold)
   verdict = Verdict.of(head, frame + drive + steering + fold)
   proof sorts_by_check(verdict, found.0, found.1, found.2, found.3)
@@ -146,7 +145,6 @@ proof fn sorts_by_check(
   prove if frame.size > 0 { verdict.faults.has(frame[0]) }
   prove if drive.size > 0 { verdict.faults.has(drive[0]) }
   prove if steering.size > 0 { verdict.faults.has(steering[0]) }
-  prove if fold.size > 0 { verdict.faults.has(fold[0]) }
 }
 
 spec fn are_all_from(faults: [Fault], check: Check) -> Bool {

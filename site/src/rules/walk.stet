@@ -31,12 +31,8 @@ pub fn reach(links: [List<Joint>], starts: [Joint], stops: [Joint] = []) -> List
 
   var found = starts.list(), done = 0
   while done < found.size {
-    invariant every joint in found { reaches(links, starts, joint, stops) }
-
     if not stops.has(found[done]) {
       for joint in neighbors(links, found[done]) {
-        invariant every other in found { reaches(links, starts, other, stops) }
-
         proof walks_on(links, starts, stops, found[done], joint)
         if not found.has(joint) { found.push(joint) }
       }
@@ -62,16 +58,6 @@ pub proof fn walks_on(
 ) {
   claim if reaches(links, starts, from, stops) and leads_to(from, to, links, stops) {
     reaches(links, starts, to, stops)
-  }
-
-  prove every island: Island {
-    if is_island(island, links, starts, stops)
-        and island.joints.has(from)
-        and leads_to(from, to, links, stops) {
-      island.joints.has(to)
-    }
-  } by {
-    prove is_explored(from, island.joints, links, stops)
   }
 }
 
