@@ -107,8 +107,8 @@ fn crowns(bike: Bike) -> List<Joint> {
   fork.filter(joint => not reach(bike.spans(), [front_hub], stops: [joint]).has(rear_hub))
 }
 
-// A fork may be drawn in several pieces. It carries on wherever just two tubes end, as far as the
-// handlebars. If it went past those, a top tube with no down tube would pass for a piece of it.
+// A fork may be drawn in several pieces. It carries on wherever just two tubes end, unless
+// handlebars are there. Otherwise a top tube with no down tube would pass for a piece of it.
 fn is_bend(bike: Bike, joint: Joint) -> Bool {
   claim result == rig_of(bike).is_bend(joint)
 

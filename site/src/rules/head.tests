@@ -56,3 +56,9 @@ test "a head tube needs two of the frame's tubes to end on it, and no pedals" {
 test "a fork can't reach a head tube by two ways" {
   expect heads_of("RB RS BS SH BK HK KF HX XF {fittings}").is_empty()
 }
+
+test "handlebars end the fork only if they're on the bend itself" {
+  bent = "RB RS BS SH HF saddle:S pedals:B"
+  expect heads_of("{bent} handlebars:H") == ["H/F"]
+  expect heads_of("{bent} handlebars:K") == ["H/FK", "S/FHK"]
+}

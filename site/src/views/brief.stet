@@ -39,7 +39,7 @@ fn check_rule(check: Check) -> List<Text> {
       "Each rider has pedals. Each pair is on a wheel’s hub, or is linked to one by chains. A chain only drives what’s at its two ends.",
     ]
     :steering => [
-      "The fork is the tube from the front hub. It carries on wherever just two tubes meet end to end, as far as any handlebars.",
+      "The fork is the tube from the front hub. It carries on wherever just two tubes meet end to end, unless there are handlebars on that bend.",
       "One of the fork’s joints, other than a hub, is on every run of tubes between the wheels. The head is that joint, or a head tube through it. No tube runs on through the head from the frame to the fork.",
       "The frame’s tubes end on a head tube in at least two places. It carries no pedals, saddle or rear wheel, and every saddle is on the rear wheel’s side of it.",
       "Each rider has handlebars. Just one pair is on the head, the fork or a stem from them. No saddle is on the fork or that stem, and no chain ties either to the frame.",

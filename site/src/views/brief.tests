@@ -7,7 +7,7 @@ test "each check opens to show its own rule, and only a folding bike has to fold
   (title, words) = each(
     ("A braced frame", "even under a hinge"),
     ("A driven wheel", "linked to one by chains"),
-    ("A free steering fork", "as far as any handlebars"),
+    ("A free steering fork", "handlebars on that bend"),
     ("A free steering fork", "every saddle is on the rear wheel’s side"),
     ("A clean fold", "no chain crosses that fold"),
   )
