@@ -35,28 +35,56 @@ The page gives each one's exact rule. They're listed here from the worst failure
 4. **A clean fold,** for the folding bike. Hinges cut every run of tubes between the rear wheel and
    the fork, and no chain crosses the cut.
 
-This is a toy's physics. A tube is stiff however long it is, and a weld has no strength, so some
-real bicycles would fail and some silly ones pass. A collapse is simulated from the drawn joints,
-and the other stunts are scripted.
+The brief leaves these open, so they're our choices. The page states each of them.
+
+- Handlebars on a bend end the fork, or a frame with no down tube would steer at its saddle.
+- Every saddle has to be on the rear wheel's side of a head tube, or a top tube under a seat post
+  could count as one corner.
+- A hinge joins nothing, but it has to be attached. So one in mid-air fails the frame check.
+- If the hinges make several cuts, the bike folds at the one nearest its rear wheel.
+
+This is a toy's physics. A tube is stiff however long it is, a head tube can be any length, and a
+weld has no strength, so some real bicycles would fail and some silly ones pass. A collapse is
+simulated from the drawn joints, and the other stunts are scripted.
 
 ## Its rules, and what holds it to them
 
-**The verdict depends only on which parts are connected.** The checks are given a `Bike`, which is a
-type with no coordinates in it, and they never see the sound designs.
+Each proof covers the calls that return. That the checks always finish, and never panic, is only
+tested.
 
-- Proved: the search that the checks use finds just the joints that are connected.
+**The verdict depends only on which parts are connected, and a design that meets the stated checks
+passes.** The checks are given a `Bike`, which is a type with no coordinates in it, and they never
+see the sound designs. `rules/rulebook.stet` restates the page's exact rules for the prover.
+
+- Proved: a bike passes if it meets the rulebook, and only then. So one that passes has a braced
+  frame, pedals whose chains reach a hub, one pair of handlebars that turns the fork, and if it's a
+  folding bike, hinges that cut its frame.
+- Proved: if the wheels are joined and nothing is loose, the drive check fails just when its rule is
+  broken. So does each other check, going by the head that was chosen. If there's no head to
+  choose, the steering check fails.
 - Proved: no bike passes if it's short of a saddle, pedals or handlebars, if a fitting or a chain's
   end is on neither a tube nor a hub, if a tube or a chain is drawn from one hub to the other, or if
-  it has pedals on neither a hub nor a chain.
-- Only tested: that good and unusual designs do pass, the rest of each check, which joints lie along
-  a tube, and that the order of the strokes doesn't change which faults are found. The triangle
-  rule is compared with Laman's theorem on every frame of up to five joints.
+  it has pedals on neither a hub nor a chain. This is worded without the rulebook, as a check on it.
+- Proved: if two drawings differ only in their hinges, and those are attached, then both get through
+  the first three checks or neither does.
+- Proved: each part holds just the joints at its ends, and a tube also those that lie along it.
+  Whether a point lies along a tube, and the joints' order there, are only tested.
+- Only tested: that the rulebook says what the page's words do. There are examples for its
+  conditions, and the triangle rule is compared with Laman's theorem on every frame of up to five
+  joints. Whoever changes the words or the rulebook has to read one against the other.
+- Only tested: which checks fail on a bike that's in pieces, and the frame and fold checks on one
+  with no head. Also that hinges don't change what the first three checks find or blame, and that
+  the order and direction of the strokes don't change which faults are found.
 
-**Every failure names the parts responsible.**
+**Every failure names the parts responsible.** `rules/fairness.stet` says which those are.
 
-- Proved: each fault names at least one thing, and each of those is a wheel, a part that was drawn,
-  or a kind of part to add.
-- Only tested: that they're the right ones, and that the report and the picture show them.
+- Proved: each fault names at least one thing. All but three kinds name just their causes, such as
+  every loose part, every chain that ties the fork, or the kind of part that there's too few of.
+- Proved, for those three: an undriven wheel names just the attached pedals that reach no hub, and
+  otherwise only chains or a missing chain. A blocked fold names every hinge, and otherwise only
+  tubes. An unbraced frame names only wheels, and the frame's attached tubes, pedals and saddles.
+- Only tested: which of those chains, tubes and loads are picked, and that the report and the
+  picture show them.
 
 **The test ride uses exactly the parts that were drawn.**
 
@@ -66,8 +94,10 @@ type with no coordinates in it, and they never see the sound designs.
 - Proved: the ride is a collapse just when the frame check fails, and a finish just when nothing but
   the fold fails. A bike that fails on its frame or its drive never moves along the road, and one
   that fails on its steering never swerves.
-- Proved: adding or erasing a part changes no other, apart from the fitting that one too many moves.
-- Only tested: how parts move in a collapse or a fold, and that the SVG shows the ride's parts.
+- Proved: adding or erasing a part changes no other, except that one fitting too many replaces one
+  of its kind. That it's the nearest is only tested.
+- Only tested: that a sound bike does move and swerve, how parts move in a collapse or a fold, and
+  that the SVG shows the ride's parts.
 
 The gestures, undo, saving, links, the rider and the morph are only tested.
 
@@ -75,7 +105,8 @@ The gestures, undo, saving, links, the rider and the morph are only tested.
 
 In site/src, `rules/` has the drawing and the checks, and `motion/` has the geometry of aiming, the
 ride and the morph. Neither has vars or views. `state/` has the vars, and `views/` draws them. To
-read the checks, start at `rules/verdict.stet`.
+read the checks, start at `rules/verdict.stet`. Beside it, `rulebook`, `fairness`, `unridable` and
+`hinges` are only for the prover.
 
 The page uses Stet's look, icons, tabs, toasts, tooltips, shortcuts and undo. It leaves out
 extra/zoomable, since a drag on the sheet has to draw, and there it would pan.
