@@ -136,6 +136,12 @@ test "a check doesn't pass on parts that fell off" {
   expect outcomes_of("RB RS BS SH BH {fittings}") == [:failed, :passed, :untested]
 }
 
+test "a frame that only its chain ties to the rear wheel isn't taken for the steering" {
+  no_stays = "BS SH BK {each("HF", "HK KF")} {fittings}"
+  expect faults_of(no_stays) == ["wheels_apart: rear wheel, front wheel"]
+  expect outcomes_of(no_stays) == [:failed, :passed, :untested]
+}
+
 fn flaws_of(drawing: Drawing) -> List<Flaw> {
   inspect(assemble(drawing).bike).faults.map(fault => fault.flaw)
 }
