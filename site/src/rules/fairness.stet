@@ -10,6 +10,14 @@ pub spec fn are_fair(faults: [Fault], check: Check, bike: Bike, head: Head?) -> 
   every fault in faults { fault.flaw.check == check and is_fair(fault, bike, head) }
 }
 
+// Until the wheels are joined, there's no telling the frame from the fork. So the steering and the
+// fold can only be faulted for a part that's missing.
+pub spec fn are_fair_to_pieces(faults: [Fault]) -> Bool {
+  every fault in faults {
+    fault.flaw.check is :frame | :drive or fault.flaw is :no_handlebars | :no_hinge
+  }
+}
+
 // A fault names every cause of its flaw, and nothing else but suspects.
 pub spec fn is_fair(fault: Fault, bike: Bike, head: Head?) -> Bool {
   opaque

@@ -1,7 +1,7 @@
 // The fold check: hinges cut the frame in two between the wheels, and no chain crosses the cut.
 // Hinges are latched for riding, so the other checks ask only that they're attached.
 import ./bike { Bike, Joint, front_hub, rear_hub }
-import ./fairness { are_fair, is_cause }
+import ./fairness { are_fair, are_fair_to_pieces, is_cause }
 import ./fault { Fault, as_culprits, blame }
 import ./head { Head }
 import ./rulebook { has_nothing_loose, rig_of }
@@ -18,6 +18,7 @@ pub fn fold_faults(bike: Bike, head: Head?) -> List<Fault> {
   }
 
   claim are_fair(result, :fold, bike, head)
+  claim if not rig_of(bike).has_wheels_joined() { are_fair_to_pieces(result) }
 
   if bike.challenge != :folding { return [] }
 

@@ -1,6 +1,6 @@
 // The steering check: the fork swivels, handlebars turn it, and nothing else gets in its way.
 import ./bike { Bike, Joint, front_hub }
-import ./fairness { are_fair, is_cause }
+import ./fairness { are_fair, are_fair_to_pieces, is_cause }
 import ./fault { Fault, as_culprits, blame, shortage }
 import ./head { Head }
 import ./rulebook { has_nothing_loose, is_attached, rig_of }
@@ -12,6 +12,7 @@ pub fn steering_faults(bike: Bike, head: Head?) -> List<Fault> {
   }
 
   claim are_fair(result, :steering, bike, head)
+  claim if not rig_of(bike).has_wheels_joined() { are_fair_to_pieces(result) }
 
   missing = shortage(bike, :handlebars, :no_handlebars)
   if head is some(found) { return missing + hindrances(bike, found) }

@@ -1,7 +1,7 @@
 // Runs every check on a bike.
 import ./bike { Bike, Joint }
 import ./drive { drive_faults }
-import ./fairness { are_fair, is_fair }
+import ./fairness { are_fair, are_fair_to_pieces, is_fair }
 import ./fault { Check, Fault, Flaw }
 import ./fold { fold_faults }
 import ./frame { frame_faults }
@@ -74,6 +74,7 @@ pub fn inspect(bike: Bike) -> Verdict {
   claim if has_nothing_loose(bike) and rig.has_wheels_joined() { result.marks_each_check(bike) }
   claim if is_plainly_unridable(bike) { not result.is_sound() }
   claim result.is_fair_to(bike)
+  claim if not rig.has_wheels_joined() { are_fair_to_pieces(result.faults) }
   claim if result.head is none and has_nothing_loose(bike) {
     every joints: List<Joint> { not rig.is_head(joints) }
   }
@@ -105,6 +106,7 @@ fn judge(bike: Bike, take head: Head?) -> Verdict {
   proved require if head is some(found) { is_head_of(bike, found) }
   claim result.head == head
   claim result.is_fair_to(bike)
+  claim if not rig_of(bike).has_wheels_joined() { are_fair_to_pieces(result.faults) }
   claim result.is_sound() == (head is some(found) and meets_rules_with(bike, found.joints))
   claim result.rides()
     == (has_nothing_loose(bike) and head is some(found) and rig_of(bike).rides_with(found.joints))
