@@ -15,8 +15,8 @@ pub fn steering_faults(bike: Bike, head: Head?) -> List<Fault> {
   claim if not rig_of(bike).has_wheels_joined() { are_fair_to_pieces(result) }
 
   missing = shortage(bike, :handlebars, :no_handlebars)
-  if head is some(found) { return missing + hindrances(bike, found) }
   if not bike.has_wheels_joined() { return missing }
+  if head is some(found) { return missing + hindrances(bike, found) }
 
   locked = Fault(:fork_locked, as_culprits(bike.tubes_at(front_hub)) + [:front_wheel])
   missing + [locked] + blame(:chain_on_fork, chains_leaving(bike, [front_hub]))
