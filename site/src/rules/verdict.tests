@@ -63,6 +63,16 @@ test "a tube from the frame to the front hub locks the fork" {
     == ["fork_locked: HF, BF, front wheel", "chain_on_fork: chain:BF"]
 }
 
+test "a saddle or pedals that lock the fork by weighing on its head tube are named" {
+  frame = "RB RS BS SH BK HF handlebars:H"
+  expect faults_of("{frame} saddle:K pedals:B chain:BR")
+    == ["fork_locked: HF, saddle:K, front wheel"]
+  expect faults_of("{frame} HG saddle:G pedals:B chain:BR").last()
+    == "fork_locked: HF, saddle:G, front wheel"
+  expect faults_of("{frame} saddle:S pedals:K chain:KR").last()
+    == "fork_locked: HF, pedals:K, front wheel"
+}
+
 test "handlebars belong on the fork, and the saddle doesn't" {
   driven = "pedals:B chain:BR"
   expect faults_of("{diamond} {driven} saddle:S handlebars:T")
