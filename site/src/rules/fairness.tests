@@ -1,4 +1,4 @@
-// The claims leave three flaws a choice of suspects. These tests look at what's chosen.
+// These tests ask whether the blame points at what needs mending, which no claim can say.
 import random
 import ./assembly { assemble }
 import ./challenge { Challenge }
@@ -50,6 +50,29 @@ test "no chain that's blamed for idle pedals was driving any others" {
 fn idle_pedals_of(drawing: Drawing) -> List<Text> {
   fault = fault_of(drawing, :undriven) else return []
   names_in(assemble(drawing).bike, fault).filter(name => name.starts_with("pedals"))
+}
+
+test "a locked fork blames saddles or pedals just if it's freed by taking those away" {
+  var freed = 0
+  for (drawing, fault) in cases_of(:fork_locked, each(Challenge.bicycle, :folding, :tandem)) {
+    bike = assemble(drawing).bike
+    fittings = bike.all(:saddle) + bike.all(:pedals)
+    blamed = fittings.filter(index => fault.blames(index))
+    if swivels_without(bike, fittings) {
+      expect swivels_without(bike, blamed)
+      freed += 1
+    } else {
+      expect blamed == []
+    }
+  }
+
+  expect freed >= 3
+}
+
+fn swivels_without(bike: Bike, indexes: [Int]) -> Bool {
+  var rest = copy bike
+  for index in reverse indexes.sorted() { _ = rest.members.remove(index) }
+  inspect(rest).head is not none
 }
 
 test "an unbraced frame blames a load that isn't held, and no two parts by one name" {
