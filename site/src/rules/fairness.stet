@@ -52,7 +52,8 @@ spec fn is_at_fault(member: Member, flaw: Flaw, bike: Bike, head: Head?) -> Bool
   match flaw {
     :loose => not stays_on
     :undriven => kind == :pedals and stays_on and not turns_a_hub(bike, joint)
-    :fork_locked => kind == :tube and member.joints.has(front_hub)
+    :fork_locked => (kind == :tube and member.joints.has(front_hub))
+      or (stays_on and rig_of(bike).loads_head_tube(kind, joint))
     :chain_on_fork => kind == :chain
       and stays_on
       and (any end in member.joints { is_on_fork(end, head) })

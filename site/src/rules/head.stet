@@ -1,6 +1,7 @@
 // Finds the head, which is where the fork swivels in the frame. The player never labels it, so a
 // bike may have several places that could serve, or none.
 import ./bike { Bike, Joint, front_hub, rear_hub }
+import ./part { Kind }
 import ./rulebook { above_hub, has_nothing_loose, is_end_of, rig_of }
 import ./walk { reach }
 
@@ -86,13 +87,36 @@ fn without_front_hub(tube: [Joint]) -> List<Joint> {
   tube.filter(joint => joint != front_hub)
 }
 
-// A saddle that's beyond a tube, as on a post, weighs on it too.
 fn is_unloaded(bike: Bike, tube: [Joint], saddles: [Joint]) -> Bool {
   claim if saddles == rig_of(bike).saddles { result == rig_of(bike).is_unloaded(tube) }
 
-  if tube.has(rear_hub) or bike.joints_with(:pedals).any(joint => tube.has(joint)) { return false }
-  behind = reach(bike.spans(), [rear_hub], stops: tube)
-  saddles.all(joint => behind.has(joint) and not tube.has(joint))
+  not tube.has(rear_hub)
+    and not bike.joints_with(:pedals).any(joint => weighs_on(bike, tube, :pedals, joint))
+    and not saddles.any(joint => weighs_on(bike, tube, :saddle, joint))
+}
+
+// Whether a saddle or pedals here weigh on a tube that would otherwise be a head tube.
+pub fn loads_head_tube(bike: Bike, kind: Kind, joint: Joint) -> Bool {
+  claim result == rig_of(bike).loads_head_tube(kind, joint)
+
+  on_fork = crowns(bike)
+  bike.links(:tube).any(whole => {
+    tube = without_front_hub(whole)
+    weighs_on(bike, tube, kind, joint)
+      and could_swivel(bike, tube, on_fork)
+      and swivel_on(bike, where_frame_meets(bike, tube)) is not none
+  })
+}
+
+// A saddle that's beyond a tube, as on a post, weighs on it too.
+fn weighs_on(bike: Bike, tube: [Joint], kind: Kind, joint: Joint) -> Bool {
+  claim result == rig_of(bike).weighs_on(tube, kind, joint)
+
+  match kind {
+    :pedals => tube.has(joint)
+    :saddle => tube.has(joint) or not reach(bike.spans(), [rear_hub], stops: tube).has(joint)
+    else => false
+  }
 }
 
 // A crown is a joint on the fork that every run of tubes between the wheels has to pass through.

@@ -240,6 +240,28 @@ pub spec fn Rig.is_unloaded(self, tube: [Joint]) -> Bool {
     }
 }
 
+// Whether a saddle or pedals here weigh on a tube that would otherwise be a head tube.
+pub spec fn Rig.loads_head_tube(self, kind: Kind, joint: Joint) -> Bool {
+  opaque
+  any tube in @tubes {
+    @weighs_on(above_hub(tube), kind, joint) and @swivels_if_unloaded(above_hub(tube))
+  }
+}
+
+pub spec fn Rig.weighs_on(self, tube: [Joint], kind: Kind, joint: Joint) -> Bool {
+  match kind {
+    :pedals => tube.has(joint)
+    :saddle => tube.has(joint) or not reaches(spans_of(@tubes), [rear_hub], joint, tube)
+    else => false
+  }
+}
+
+pub spec fn Rig.swivels_if_unloaded(self, tube: [Joint]) -> Bool {
+  (any joint in tube { @is_crown(joint) })
+    and @is_met_twice(tube)
+    and @frees_fork(@where_frame_meets(tube))
+}
+
 pub spec fn Rig.is_met_twice(self, head_tube: [Joint]) -> Bool {
   head_tube.count(joint => @has_frame_tube_ending(head_tube, joint)) >= 2
 }

@@ -1,8 +1,8 @@
 // The steering check: the fork swivels, handlebars turn it, and nothing else gets in its way.
 import ./bike { Bike, Joint, front_hub }
-import ./fairness { are_fair, are_fair_to_pieces, is_cause }
+import ./fairness { are_fair, are_fair_to_pieces, is_cause, is_fair }
 import ./fault { Fault, as_culprits, blame, shortage }
-import ./head { Head }
+import ./head { Head, loads_head_tube }
 import ./rulebook { has_nothing_loose, is_attached, rig_of }
 
 pub fn steering_faults(bike: Bike, head: Head?) -> List<Fault> {
@@ -17,9 +17,28 @@ pub fn steering_faults(bike: Bike, head: Head?) -> List<Fault> {
   missing = shortage(bike, :handlebars, :no_handlebars)
   if not bike.has_wheels_joined() { return missing }
   if head is some(found) { return missing + hindrances(bike, found) }
+  missing + [locked_fork(bike)] + chains_to_front_hub(bike)
+}
 
-  locked = Fault(:fork_locked, as_culprits(bike.tubes_at(front_hub)) + [:front_wheel])
-  missing + [locked] + blame(:chain_on_fork, chains_leaving(bike, [front_hub]))
+fn locked_fork(bike: Bike) -> Fault {
+  claim result.flaw == :fork_locked and is_fair(result, bike, none)
+
+  loads = (bike.attached(:saddle) + bike.attached(:pedals)).filter(
+    index => loads_head_tube(bike, bike.members[index].kind, bike.joint_of(index))
+  )
+  Fault(:fork_locked, as_culprits(bike.tubes_at(front_hub) + loads) + [:front_wheel])
+}
+
+// Even with no head, the front hub is sure to be on the fork.
+fn chains_to_front_hub(bike: Bike) -> List<Fault> {
+  claim are_fair(result, :steering, bike, none)
+
+  chains = chains_leaving(bike, [front_hub])
+  prove every index: Int {
+    chains.has(index) == is_cause(:part(index), :chain_on_fork, bike, none)
+  }
+
+  blame(:chain_on_fork, chains)
 }
 
 fn hindrances(bike: Bike, head: Head) -> List<Fault> {
