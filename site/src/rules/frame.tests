@@ -43,6 +43,10 @@ test "a locked fork has to be braced like the rest of the frame" {
   expect faults_of("RB RS BS SH HF FB {fittings}") == ["unbraced: SH, HF, FB, front wheel"]
 }
 
+test "a locked fork doesn't let a low top tube pass for a head tube" {
+  expect faults_of("RB RS BS MH HF FB {fittings}") == ["unbraced: MH, HF, FB, front wheel"]
+}
+
 test "parts in mid-air are loose, and so is a chain that ends there" {
   expect faults_of("{diamond} PZ saddle:P chain:RX") == ["loose: PZ, saddle:P, chain:RX"]
 }
