@@ -1,6 +1,11 @@
+import random
 import ./assembly { assemble }
+import ./bike { Member }
+import ./challenge { Challenge }
 import ./head { free_heads }
 import ./sketch { diamond, fittings, sketch, spell }
+import ./variations { variation }
+import ./verdict { inspect }
 
 fn faults_of(words: Str) -> List<Text> {
   bike = assemble(sketch(words)).bike
@@ -45,6 +50,40 @@ test "a locked fork has to be braced like the rest of the frame" {
 
 test "a locked fork doesn't let a low top tube pass for a head tube" {
   expect faults_of("RB RS BS MH HF FB {fittings}") == ["unbraced: MH, HF, FB, front wheel"]
+}
+
+fn with_front_hub_tied(bike: Bike, joint: Joint) -> Bike {
+  tie = Member { kind: :tube, joints: [front_hub, joint], path: [front_hub, joint] }
+  Bike { ..bike, members: bike.members + [tie] }
+}
+
+test "tying the wheels together gives a frame no head tube that it didn't have" {
+  var rng = random.new(1), weak = 0
+  for round in 0..1500 {
+    bike = assemble(variation(edit rng, Challenge.all[round % 3])).bike
+    if not bike.has_wheels_joined() or bike.tubes_at(front_hub).size != 1 { continue }
+
+    (locked, heads) = (with_front_hub_tied(bike, rear_hub), free_heads(bike))
+    stiff = heads.map(head => Head { ..head, turning: [] }) + [Head { joints: [], turning: [] }]
+    if (heads + stiff).all(head => bracing_faults(locked, head) != []) {
+      expect inspect(locked).worst()?.flaw == :unbraced
+      weak += 1
+    }
+  }
+
+  expect weak >= 100
+}
+
+test "locking a sound bike's fork never makes it collapse" (challenge: Challenge, seed: u32) {
+  var rng = random.new(seed)
+  bike = assemble(variation(edit rng, challenge)).bike
+  if not inspect(bike).is_sound() { return }
+
+  for joint in Set.of(bike.links(:tube).flatten()) {
+    if joint == front_hub { continue }
+    verdict = inspect(with_front_hub_tied(bike, joint))
+    if verdict.head is none { expect not verdict.has_failed(:frame) }
+  }
 }
 
 test "parts in mid-air are loose, and so is a chain that ends there" {
