@@ -2,7 +2,7 @@
 import ./bike { Bike, Joint, front_hub, rear_hub }
 import ./fairness { are_fair, bears_weight }
 import ./fault { Culprit, Fault, as_culprits, blame, shortage }
-import ./head { Head, head_tubes }
+import ./head { Head, heads_if_unlocked }
 import ./part { Kind }
 import ./rulebook { Rig, corners, has_nothing_loose, rig_of }
 import ./truss { Truss, could_split, joints_of, lock_together }
@@ -18,7 +18,7 @@ pub fn frame_faults(bike: Bike, head: Head?) -> List<Fault> {
   }
 
   collapse: List<Fault> = if bike.has_wheels_joined() {
-    bracing_faults(bike, head else kindest_stand_in(bike))
+    if head is some(found) { bracing_faults(bike, found) } else { locked_frame_faults(bike) }
   } else {
     [Fault(:wheels_apart, [:rear_wheel, :front_wheel])]
   }
@@ -89,14 +89,19 @@ fn best_truss(trusses: [Truss], loads: [Load]) -> Truss {
     else Truss { tubes: [], joints: [] }
 }
 
-// A fork that can't turn is part of the frame. Such a bike still gets the benefit of a head tube,
-// or locking a sound bike's steering would also make it collapse.
-fn kindest_stand_in(bike: Bike) -> Head {
-  claim result.turning.is_empty()
+// A fork that can't turn is part of the frame. Such a bike still gets the benefit of any head that
+// the lock took from it, or locking a sound bike's steering would also make it collapse.
+fn locked_frame_faults(bike: Bike) -> List<Fault> {
+  faults = bracing_faults(bike, Head { joints: [], turning: [] })
+  stands = faults.is_empty() or heads_if_unlocked(bike).any(head => stands_locked(bike, head))
+  if stands { [] } else { faults }
+}
 
-  heads = head_tubes(bike).map(joints => Head { joints, turning: [] })
-  heads.first_where(head => bracing_faults(bike, head).is_empty())
-    else Head { joints: [], turning: [] }
+// Any tube at the hub might be the fork, so only one that handlebars would turn is let off bracing.
+fn stands_locked(bike: Bike, head: Head) -> Bool {
+  is_steered = bike.joints_with(:handlebars).any(joint => head.steers(joint))
+  (is_steered and bracing_faults(bike, head).is_empty())
+    or bracing_faults(bike, Head { ..head, turning: [] }).is_empty()
 }
 
 // A head tube is so short and stout that all of its joints count as one corner.

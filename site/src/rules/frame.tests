@@ -52,6 +52,11 @@ test "a locked fork doesn't let a low top tube pass for a head tube" {
   expect faults_of("RB RS BS MH HF FB {fittings}") == ["unbraced: MH, HF, FB, front wheel"]
 }
 
+test "a bent fork doesn't collapse when it's locked, even with its handlebars on a stalk" {
+  bent = "RB RS BS SH BH HX XF BF saddle:S pedals:B"
+  expect faults_of("{bent} {each("handlebars:H", "FG handlebars:G")}") == []
+}
+
 fn with_front_hub_tied(bike: Bike, joint: Joint) -> Bike {
   tie = Member { kind: :tube, joints: [front_hub, joint], path: [front_hub, joint] }
   Bike { ..bike, members: bike.members + [tie] }

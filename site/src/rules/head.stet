@@ -29,6 +29,19 @@ pub fn free_heads(bike: Bike) -> List<Head> {
   places_for_head(bike).filter_map(joints => swivel_on(bike, joints))
 }
 
+// The heads that a bike would have with one tube fewer at its front hub.
+pub fn heads_if_unlocked(bike: Bike) -> List<Head> {
+  bike.tubes_at(front_hub).flat_map(tube => free_heads(cut_back(bike, tube)))
+}
+
+// Takes a tube off the front hub. The rest of it stays, if that still joins anything.
+fn cut_back(bike: Bike, tube: Int) -> Bike {
+  var cut = copy bike
+  rest = without_front_hub(bike.members[tube].joints)
+  if rest.size >= 2 { cut.members[tube].joints = rest } else { _ = cut.members.remove(tube) }
+  cut
+}
+
 fn places_for_head(bike: Bike) -> List<List<Joint>> {
   claim if has_nothing_loose(bike) {
     every joints: List<Joint> { result.has(joints) == rig_of(bike).is_place_for_head(joints) }
@@ -68,7 +81,7 @@ fn could_swivel(bike: Bike, tube: [Joint], on_fork: [Joint]) -> Bool {
 }
 
 // The tubes that could be a head tube, since they carry no saddle, pedals or rear wheel.
-pub fn head_tubes(bike: Bike) -> List<List<Joint>> {
+fn head_tubes(bike: Bike) -> List<List<Joint>> {
   spec rig = rig_of(bike)
   claim if has_nothing_loose(bike) {
     result == rig.tubes.map(tube => above_hub(tube)).filter(tube => rig.is_unloaded(tube))

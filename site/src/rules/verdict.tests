@@ -66,7 +66,7 @@ test "a tube from the frame to the front hub locks the fork" {
 test "a saddle or pedals that lock the fork by weighing on its head tube are named" {
   frame = "RB RS BS SH BK HF handlebars:H"
   expect faults_of("{frame} saddle:K pedals:B chain:BR")
-    == ["fork_locked: HF, saddle:K, front wheel"]
+    == ["unbraced: SH, BK, HF, front wheel", "fork_locked: HF, saddle:K, front wheel"]
   expect faults_of("{frame} HG saddle:G pedals:B chain:BR").last()
     == "fork_locked: HF, saddle:G, front wheel"
   expect faults_of("{frame} saddle:S pedals:K chain:KR").last()

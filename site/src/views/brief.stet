@@ -34,6 +34,7 @@ fn check_rule(check: Check) -> List<Text> {
     :frame => [
       "Each rider has a saddle, and tubes attach every part to both wheels. Tubes that only cross aren’t joined, even under a hinge.",
       "Joints pivot, so triangles have to lock together the rear hub, any pedals that aren’t on the fork, each saddle or its post, and the head, where the fork meets the frame. Parts that meet twice are locked too. A head tube counts as one corner.",
+      "A fork that can’t turn has to be braced too, unless one tube fewer at the front hub would leave a braced frame and a fork that handlebars turn. Any head tube that it would then have still counts.",
     ]
     :drive => [
       "Each rider has pedals. Each pair is on a wheel’s hub, or is linked to one by chains. A chain only drives what’s at its two ends.",
