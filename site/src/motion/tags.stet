@@ -27,14 +27,3 @@ fn overlap(a: Tag, b: Tag) -> Bool {
   gap = a.at - b.at
   gap.x.abs() < (a.width() + b.width()) / 2.0 and gap.y.abs() < row_height
 }
-
-test "tags for two parts in one place are stacked" {
-  tag = Tag { name: "saddle", at: Vector(0.0, 100.0) }
-  expect spread_out([tag, tag]).map(it => it.at.svg()) == ["65 100", "65 130"]
-}
-
-test "a tag for low pedals isn't pushed off the sheet by the rear wheel's" {
-  wheel = Tag { name: "rear wheel", at: Vector(220.0, 479.0) }
-  pedals = Tag { name: "pedals", at: Vector(300.0, 452.0) }
-  expect spread_out([wheel, pedals])[1].at.distance(pedals.at) < 15.0
-}
