@@ -1,4 +1,4 @@
-import ../rules/part { Point, sheet_height, sheet_width }
+import ../rules/part { Point }
 
 test "tags for two parts in one place are stacked" {
   tag = Tag { name: "saddle", at: Vector(0.0, 100.0) }
