@@ -18,3 +18,9 @@ test "the eraser tells a chain from the tube between its strands, and pedals fro
   expect part_at(drawing, Vector(380.0, 370.0), 20.0) == 7
   expect part_at(drawing, Vector(50.0, 50.0), 20.0) is none
 }
+
+test "the eraser takes a hinge off the pedals, and leaves them" {
+  drawing = sketch("RB pedals:B hinge:B", :folding)
+  expect part_at(drawing, Vector.at(point('B')), 20.0) == 2
+  expect part_at(drawing, Vector.at(point('B')) + Vector(26.0, 26.0), 20.0) == 1
+}
