@@ -24,3 +24,19 @@ test "the eraser takes a hinge off the pedals, and leaves them" {
   expect part_at(drawing, Vector.at(point('B')), 20.0) == 2
   expect part_at(drawing, Vector.at(point('B')) + Vector(26.0, 26.0), 20.0) == 1
 }
+
+test "each fitting on a crowded joint can be erased, even by the keyboard's steps of 10" (
+  order: List<Kind>,
+  x: u8,
+  y: u8,
+) {
+  kinds = Set.of(order + Kind.all).keys().filter(kind => not kind.is_stroke)
+  crowd = kinds.map(kind => "{kind.name}:B").join(" ")
+  drawing = sketch("{crowd} {diamond} chain:BR", :folding)
+  corner = Vector.at(point('B')) - Vector(F64(30 + x % 10), F64(30 + y % 10))
+  reached = List.filled_by(64, step => {
+    part_at(drawing, corner + Vector(F64(step % 8), F64(step / 8)) * 10.0, 20.0)
+  })
+
+  for index in 0..kinds.size { expect reached.has(index) }
+}
