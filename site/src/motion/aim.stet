@@ -42,7 +42,10 @@ fn gap(part: Part, at: Vector) -> F64 {
   match part.kind {
     :tube => center.distance(at)
     :chain => (center.distance(at) - 18.0).abs()
-    :saddle | :handlebars => (center - Vector(0.0, 16.0)).distance(at) - 22.0
-    :pedals | :hinge => center.distance(at) - 22.0
+    :saddle => (center - Vector(0.0, 12.0)).distance(at) - 22.0
+    :handlebars => (center - Vector(0.0, 21.0)).distance(at) - 22.0
+    :pedals => center.distance(at) - 22.0
+    // A hinge is small and drawn on top, so it beats any other fitting, but only close up.
+    :hinge => 2.0 * (center.distance(at) - 17.0)
   }
 }
