@@ -78,6 +78,15 @@ test "a second saddle moves the first, and a third chain is refused" {
   expect tab.count(css("#sheet .chain")) == 2
 }
 
+test "a saddle that just missed its tube can be moved onto it" {
+  tab = open_tab("/")
+  draw(tab, sketch("SH"))
+  tab.click("Saddle")
+  click_at(tab, Point(420, 142))
+  click_at(tab, point('T'))
+  expect tab.attribute(css("#sheet .saddle > g"), "transform") == "translate(420 170) rotate(0)"
+}
+
 test "a tube can be drawn with the keyboard alone" {
   tab = open_tab("/")
   tab.focus(css("#sheet"))
