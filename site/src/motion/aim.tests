@@ -1,4 +1,7 @@
+import random
+import ../rules/challenge { Challenge }
 import ../rules/sketch { diamond, fittings, point, sketch }
+import ../rules/variations { variation }
 
 test "a tube's end goes to a joint first, then to a tube, and otherwise nowhere" {
   drawing = sketch("SH")
@@ -9,6 +12,39 @@ test "a tube's end goes to a joint first, then to a tube, and otherwise nowhere"
 
 test "a chain prefers an axle to a nearer joint" {
   expect snap(sketch("RB CS pedals:B"), :chain, Vector(339.0, 365.0), 45.0) == point('B')
+}
+
+test "a fitting snaps only to a hub, a tube or a chain's end, and always does from close by" {
+  var rng = random.new(1)
+  for round in 0..600 {
+    drawing = variation(edit rng, Challenge.all[round % 3])
+    for joint in joint_points(drawing) {
+      at = Vector.at(joint) + Vector(30.0 * rng.float(), 0.0).rotated(7.0 * rng.float())
+      for kind in Kind.all.filter(it => not it.is_stroke) {
+        match snap(drawing, kind, at, 20.0) {
+          some(spot) => { expect distance_to_a_hold(drawing, Vector.at(spot)) <= 13.0 }
+          none => { expect distance_to_a_hold(drawing, at) > 20.0 }
+        }
+      }
+    }
+  }
+}
+
+fn distance_to_a_hold(drawing: Drawing, at: Vector) -> F64 {
+  var least = min(
+    at.distance(Vector.at(drawing.challenge.rear_hub())),
+    at.distance(Vector.at(drawing.challenge.front_hub())),
+  )
+  for part in drawing.parts {
+    (from, to) = (Vector.at(part.from), Vector.at(part.to))
+    if part.kind == :tube {
+      least = min(least, at.distance(at.nearest_on_line(from, to)))
+    }
+
+    if part.kind == :chain { least = min(least, min(at.distance(from), at.distance(to))) }
+  }
+
+  least
 }
 
 test "the eraser tells a chain from the tube between its strands, and pedals from both" {
