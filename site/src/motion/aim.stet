@@ -1,5 +1,5 @@
 // What the player means by pointing at a place on the sheet. `slack` is how far off they may be.
-import ../rules/assembly { joint_points }
+import ../rules/assembly { is_partway_along, joint_points }
 import ../rules/drawing { Drawing }
 import ../rules/part { Kind, Part, Point }
 import ./vector { Vector }
@@ -10,7 +10,8 @@ pub fn snap(drawing: Drawing, kind: Kind, at: Vector, slack: F64) -> Point? {
 
   // A fitting is larger than the end of a tube, so it's aimed less exactly.
   range = if kind.is_stroke { slack } else { slack * 1.6 }
-  if nearest(joint_points(drawing), at, range) is some(joint) { return joint }
+  joints = joint_points(drawing).filter(joint => kind.is_stroke or can_hold_fitting(drawing, joint))
+  if nearest(joints, at, range) is some(joint) { return joint }
 
   tubes = drawing.parts.filter(part => part.kind == :tube)
   nearest(tubes.map(tube => nearest_on(tube, at).nearest_point()), at, range * 0.8)
@@ -20,6 +21,14 @@ pub fn snap(drawing: Drawing, kind: Kind, at: Vector, slack: F64) -> Point? {
 pub fn part_at(drawing: Drawing, at: Vector, slack: F64) -> Int? {
   index = try drawing.parts.find_min_by(part => gap(part, at))
   if gap(drawing.parts[index], at) <= slack { index } else { none }
+}
+
+// A stroke may be drawn to a fitting in mid-air, but another fitting would gain nothing there.
+fn can_hold_fitting(drawing: Drawing, joint: Point) -> Bool {
+  joint == drawing.challenge.rear_hub()
+    or joint == drawing.challenge.front_hub()
+    or drawing.parts.any(part => part.kind.is_stroke and (joint == part.from or joint == part.to))
+    or drawing.parts.any(part => part.kind == :tube and is_partway_along(part, joint))
 }
 
 fn axles(drawing: Drawing) -> List<Point> {
