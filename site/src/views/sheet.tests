@@ -20,6 +20,12 @@ test "a tube is dragged or clicked, and its ends snap to what's near" {
   expect tube_line(tab, 1) == "M 320 180 L 520 160"
 }
 
+test "a click that slips out of a hub's reach draws nothing" {
+  tab = open_tab("/")
+  drag(tab, Point(239, 350), Point(241, 350))
+  expect tab.count(css("#sheet .part")) == 0 and tab.count(css(".anchor")) == 1
+}
+
 test "a stroke is dropped by a second click, a change of tool, or letting go off the sheet" {
   tab = open_tab("/")
   click_at(tab, point('S'))
