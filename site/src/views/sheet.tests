@@ -26,6 +26,20 @@ test "a click that slips out of a hub's reach draws nothing" {
   expect tab.count(css("#sheet .part")) == 0 and tab.count(css(".anchor")) == 1
 }
 
+test "an unsteady click only starts a stroke, wherever it is among the joints" {
+  set_time_limit(120s)
+  tab = open_tab("/")
+  drag(tab, point('R'), Point(250, 350))
+  tab.click(each("Tube", "Chain"))
+
+  // Each click starts where the last one slipped to, so they cross the edge of every snap.
+  for x in 170..290 by 6 {
+    drag(tab, Point(x, 350), Point(x + 6, 350))
+    expect tab.count(css("#sheet .part")) == 1 and tab.count(css(".anchor")) == 1
+    tab.press("escape")
+  }
+}
+
 test "a stroke is dropped by a second click, a change of tool, or letting go off the sheet" {
   tab = open_tab("/")
   click_at(tab, point('S'))
