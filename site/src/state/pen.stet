@@ -19,8 +19,10 @@ pub var refusal: Text? = none
 
 // The pointer that's down. Any other finger is ignored until it lifts.
 var held_by: Int? = none
-var is_anchor_new = false
 var slack = least_slack
+
+// Where the cursor was at the latest press, if that set the anchor.
+var stroke_began_at: Vector? = none
 
 pub live snapped: Point? = if @tool is :draw(kind) and @cursor is some(at) {
   aim.snap(workshop.drawing, kind, at, @slack)
@@ -106,7 +108,7 @@ pub fn tap() {
 
 fn begin() {
   @refusal = none
-  @is_anchor_new = @anchor is none
+  @stroke_began_at = if @anchor is none { @cursor } else { none }
   if @draft is some(part) and part.kind.is_stroke { @anchor = part.from }
 }
 
@@ -114,9 +116,9 @@ fn finish() {
   if @doomed is some(index) { return workshop.erase(index) }
 
   part = @draft else return
-  if part.kind.is_stroke and Vector.at(part.from).distance(Vector.at(part.to)) < shortest_stroke {
+  if part.kind.is_stroke and is_only_a_click(part) {
     // A first click leaves the stroke waiting for its other end, and a second there drops it.
-    if not @is_anchor_new { @anchor = none }
+    if @stroke_began_at is none { @anchor = none }
     return
   }
 
@@ -129,3 +131,11 @@ fn finish() {
     }
   }
 }
+
+// Snapping can pull a stroke's ends far apart, though the hand has hardly moved.
+fn is_only_a_click(stroke: Part) -> Bool {
+  is_short(Vector.at(stroke.from), Vector.at(stroke.to))
+    or (@stroke_began_at is some(from) and @cursor is some(to) and is_short(from, to))
+}
+
+fn is_short(from: Vector, to: Vector) -> Bool { from.distance(to) < shortest_stroke }
