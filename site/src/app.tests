@@ -18,6 +18,12 @@ test "each challenge keeps its own drawing, through a reload" {
   expect tab.texts(css(".used")) == ["1", "1"] and tube_line(tab, 0) == "M 225 388 L 320 180"
 }
 
+test "a drawing that was cleared can be brought back after a look at another challenge" {
+  tab = start_ride(sketch("RS SH"))
+  for button in ["Back to my drawing", "Clear", "Tandem", "Bicycle", "Undo"] { tab.click(button) }
+  expect tab.count(css("#sheet .tube")) == 2
+}
+
 test "two tabs draw on one sheet, and neither can undo the other's work" {
   (first, second) = (open_tab("/"), open_tab("/"))
   draw(first, sketch("RS"))
