@@ -1,3 +1,4 @@
+import random
 import test_tabs { css, open_blank_tab, open_tab, wait }
 import ./player { draw, start_ride, tube_line }
 import ./rules/part { Point, tube }
@@ -22,6 +23,27 @@ test "a drawing that was cleared can be brought back after a look at another cha
   tab = start_ride(sketch("RS SH"))
   for button in ["Back to my drawing", "Clear", "Tandem", "Bicycle", "Undo"] { tab.click(button) }
   expect tab.count(css("#sheet .tube")) == 2
+}
+
+test "each challenge's Undo and Redo outlast any trip to the others or to a ride" {
+  set_time_limit(120s)
+  tab = open_tab("/")
+  for challenge in Challenge.all {
+    tab.click(challenge.label)
+    tab.click("Saddle")
+    tab.press_in(css("#sheet"), "enter")
+  }
+
+  var rng = random.new(1), has_saddle = List.filled(Challenge.all.size, true)
+  for _ in 0..30 {
+    index = rng.below(Challenge.all.size)
+    tab.click(Challenge.all[index].label)
+    expect tab.count(css("#sheet .part")) == if has_saddle[index] { 1 } else { 0 }
+    expect tab.is_disabled(if has_saddle[index] { "Redo" } else { "Undo" })
+    tab.click(if has_saddle[index] { "Undo" } else { "Redo" })
+    has_saddle[index] = not has_saddle[index]
+    if rng.chance(0.3) { tab.click("Send in the test rider") }
+  }
 }
 
 test "two tabs draw on one sheet, and neither can undo the other's work" {
