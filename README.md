@@ -20,8 +20,9 @@ in Chromium.
   stroke, and Ctrl+Z and Ctrl+Shift+Z undo and redo.
 - The box has 24 tubes, one chain more than there are riders, and four hinges for the folding bike.
   Each rider has a saddle, pedals and handlebars. One fitting too many moves the nearest like it.
-- Each challenge's drawing is saved in your browser. "Copy link" shares a ride, and opening a link
-  leaves your own drawings alone.
+- Each challenge's drawing is saved in your browser. Each has its own Undo, which lasts until you
+  reload, or draw in another of the browser's tabs.
+- "Copy link" shares a ride, and opening a link leaves your own drawings alone.
 
 ## The checks
 

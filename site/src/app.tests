@@ -42,7 +42,10 @@ test "each challenge's Undo and Redo outlast any trip to the others or to a ride
     expect tab.is_disabled(if has_saddle[index] { "Redo" } else { "Undo" })
     tab.click(if has_saddle[index] { "Undo" } else { "Redo" })
     has_saddle[index] = not has_saddle[index]
-    if rng.chance(0.3) { tab.click("Send in the test rider") }
+    if rng.chance(0.3) {
+      tab.click("Send in the test rider")
+      tab.click(Challenge.all[index].next()?.label else "Back to my drawing")
+    }
   }
 }
 

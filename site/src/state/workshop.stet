@@ -10,18 +10,20 @@ data Saved { drawings: List<Drawing> = [] }
 Saved is Json
 
 pub var challenge = Challenge.bicycle
-pub var history = History<Drawing>.new()
+var histories = no_histories()
 
 // Undoing past another tab's change would wipe it out.
-live saved = storage.slot("drawings", Saved {}, on.outside_change: @history.clear())
+live saved = storage.slot("drawings", Saved {}, on.outside_change: @histories = no_histories())
 
 pub live drawing =
   @saved.value.drawings.first_where(it => it.challenge == @challenge) else Drawing(@challenge)
 
-pub fn open(choice: Challenge) {
-  if choice != @challenge { @history.clear() }
-  @challenge = choice
-}
+pub live can_undo = @histories[Int(@challenge)].can_undo()
+pub live can_redo = @histories[Int(@challenge)].can_redo()
+
+fn no_histories() -> List<History<Drawing>> { Challenge.all.map(_ => History<Drawing>.new()) }
+
+pub fn open(choice: Challenge) { @challenge = choice }
 
 pub fn place(part: Part) { change(it => it.place(part)) }
 pub fn erase(index: Int) { change(it => it.erase(index)) }
@@ -29,17 +31,17 @@ pub fn clear() { change(it => it = Drawing(it.challenge)) }
 
 pub fn undo() {
   var next = copy @drawing
-  if @history.undo(edit next) { save(next) }
+  if @histories[Int(@challenge)].undo(edit next) { save(next) }
 }
 
 pub fn redo() {
   var next = copy @drawing
-  if @history.redo(edit next) { save(next) }
+  if @histories[Int(@challenge)].redo(edit next) { save(next) }
 }
 
 fn change<E>(make_change: pure fn(edit Drawing) fails E) fails E {
   var next = copy @drawing
-  @history.change(edit next, make_change)
+  @histories[Int(@challenge)].change(edit next, make_change)
   save(next)
 }
 

@@ -20,7 +20,7 @@ pub view Toolbar() {
         class="ghost icon"
         aria-label="Undo"
         data-tip="Undo"
-        disabled={not workshop.history.can_undo()}
+        disabled={not workshop.can_undo}
         on.click={
           pen.cancel()
           workshop.undo()
@@ -32,7 +32,7 @@ pub view Toolbar() {
         class="ghost icon"
         aria-label="Redo"
         data-tip="Redo"
-        disabled={not workshop.history.can_redo()}
+        disabled={not workshop.can_redo}
         on.click={
           pen.cancel()
           workshop.redo()
