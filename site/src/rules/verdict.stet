@@ -32,6 +32,10 @@ pub type Outcome = passed | failed | untested
 
 // A check that found nothing hasn't passed if the parts that it's about had already fallen off.
 pub fn Verdict.outcome(self, bike: Bike, check: Check) -> Outcome {
+  claim (result == :failed) == @has_failed(check)
+  claim if has_nothing_loose(bike) and rig_of(bike).has_wheels_joined() { result != :untested }
+  claim if result == :passed { check == :drive or rig_of(bike).has_wheels_joined() }
+
   if @has_failed(check) { return :failed }
   if check != :drive and not bike.has_wheels_joined() { return :untested }
   if bike.loose().any(index => bike.members[index].kind == key_part(check)) { return :untested }
