@@ -1,8 +1,8 @@
 import random
 import ../rules/challenge { Challenge }
-import ../rules/part { Point, fitting, ground }
+import ../rules/part { Kind, Point, fitting, ground }
 import ../rules/sketch { Slip, diamond, fittings, misremembered, sketch }
-import ../rules/variations { variation }
+import ../rules/variations { place_somewhere, variation }
 
 test "the ride shows the worst fault" {
   locked = "BF saddle:S pedals:B handlebars:H"
@@ -73,6 +73,21 @@ test "a ride of any design keeps every part on the page and above ground" (
   ride = Ride(variation(edit rng, challenge))
   for seconds in [0.0, 2.0, ride.duration()] {
     for shape in ride.figure(seconds).shapes {
+      expect shape.path.all(at => at.y <= F64(ground) and at.x.abs() < 2000.0)
+    }
+  }
+}
+
+test "a scribble that empties the box can still be judged and ridden" {
+  var rng = random.new(1)
+  for round in 0..60 {
+    var drawing = variation(edit rng, Challenge.all[round % 3])
+    for kind in Kind.all {
+      while drawing.has_spare(kind) { place_somewhere(edit drawing, kind, edit rng) }
+    }
+
+    ride = Ride(drawing)
+    for shape in ride.figure(ride.duration()).shapes {
       expect shape.path.all(at => at.y <= F64(ground) and at.x.abs() < 2000.0)
     }
   }

@@ -1,5 +1,6 @@
 import random
 import ./assembly { assemble }
+import ./bike { Member }
 import ./challenge { Challenge }
 import ./drawing { Drawing }
 import ./link { decode }
@@ -188,5 +189,21 @@ test "only parts that were drawn are blamed, and none twice" (
     for culprit in fault.culprits {
       if culprit is :part(index) { expect 0 <= index < drawing.parts.size }
     }
+  }
+}
+
+test "a stray tube is blamed for falling off, and changes no other finding" (
+  challenge: Challenge,
+  seed: u32,
+) {
+  var rng = random.new(seed)
+  for _ in 0..10 {
+    built = assemble(variation(edit rng, challenge))
+    ends: List<Joint> = [built.points.size, built.points.size + 1]
+    var littered = copy built.bike
+    littered.members.push(Member { kind: :tube, joints: ends, path: ends })
+    (before, after) = (inspect(built.bike).faults, inspect(littered).faults)
+    expect after.any(fault => fault.flaw == :loose and fault.blames(built.bike.members.size))
+    expect after.filter(it => it.flaw != :loose) == before.filter(it => it.flaw != :loose)
   }
 }
