@@ -20,6 +20,13 @@ test "tubes that cross aren't joined" {
   expect joints_of(parts) == [[2, 3], [4, 5]]
 }
 
+test "a fitting or a stroke's end joins the tubes that cross under it" {
+  (middle, away) = (Point(50, 50), Point(300, 50))
+  crossed = [tube(Point(0, 0), Point(100, 100)), tube(Point(0, 100), Point(100, 0))]
+  on_top = each(fitting(:saddle, middle), chain(middle, away), tube(middle, away))
+  expect joints_of(crossed + [on_top])[..2] == [[2, 6, 3], [4, 6, 5]]
+}
+
 test "a part that touches a tube is joined to it, and one beside it or past its end isn't" {
   bar = tube(Point(100, 100), Point(300, 100))
   expect joints_of([bar, fitting(:saddle, Point(200, 113))])[0] == [2, 4, 3]

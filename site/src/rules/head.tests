@@ -53,6 +53,10 @@ test "a head tube needs two of the frame's tubes to end on it, and no pedals" {
   expect heads_of("RB RS BS SH BK HK KF saddle:S pedals:H handlebars:H") == ["K/F", "BK/F"]
 }
 
+test "pedals on the front hub don't stop the fork's own tube from being the head tube" {
+  expect heads_of("RB RS BS SH BK HF saddle:S pedals:F handlebars:H") == ["HK/F"]
+}
+
 test "a fork can't reach a head tube by two ways" {
   expect heads_of("RB RS BS SH BK HK KF HX XF {fittings}").is_empty()
 }

@@ -32,7 +32,7 @@ table check_summary(check: Check) -> Str {
 fn check_rule(check: Check) -> List<Text> {
   match check {
     :frame => [
-      "Each rider has a saddle, and tubes attach every part to both wheels. Tubes that only cross aren’t joined, even under a hinge.",
+      "Each rider has a saddle, and tubes attach every part to both wheels. Tubes that only cross aren’t joined, even under a hinge. Any other part that’s fitted or ends there does join them.",
       "Joints pivot, so triangles have to lock together the rear hub, any pedals that aren’t on the fork, each saddle or its post, and the head, where the fork meets the frame. Parts that meet twice are locked too. A head tube counts as one corner.",
       "A fork that can’t turn has to be braced too, unless one tube fewer at the front hub would leave a braced frame and a fork that handlebars turn. Any head tube that it would then have still counts.",
     ]
@@ -42,7 +42,7 @@ fn check_rule(check: Check) -> List<Text> {
     :steering => [
       "The fork is the tube from the front hub. It carries on wherever just two tubes meet end to end, unless there are handlebars on that bend.",
       "One of the fork’s joints, other than a hub, is on every run of tubes between the wheels. The head is that joint, or a head tube through it. No tube runs on through the head from the frame to the fork.",
-      "The frame’s tubes end on a head tube in at least two places. It carries no pedals, saddle or rear wheel, and every saddle is on the rear wheel’s side of it.",
+      "The frame’s tubes end on a head tube in at least two places. It carries no pedals, saddle or rear wheel, and every saddle is on the rear wheel’s side of it. It may be the fork’s own tube, less the front hub.",
       "Each rider has handlebars. Just one pair is on the head, the fork or a stem from them. No saddle is on the fork or that stem, and no chain ties either to the frame.",
     ]
     :fold => [
