@@ -52,12 +52,33 @@ test "every ride starts as it was drawn, and keeps its tubes whole and above gro
 
 test "an unbraced frame can be seen to give way" (challenge: Challenge, slips: List<Slip>) {
   ride = Ride(misremembered(challenge, slips))
-  if ride.flaw() == :unbraced {
+  if ride.flaw() != :unbraced { return }
+
+  expect ride.figure(ride.duration()).shapes.any(shape => shape.kind == :tube and shape.bow == 0.36)
+  if not is_weak_only_on_head_tube(ride) {
     (first, last) = (ride.positions(0.0), ride.positions(ride.duration()))
     expect List
       .filled_by(first.size, joint => first[joint].distance(last[joint]))
       .any(moved => moved > 10.0)
   }
+}
+
+// The verdict counts a head tube as one corner, but the ride draws it at full length. So weak tubes
+// that hang from two places on it, and hold up no wheel, can buckle but can't swing down.
+fn is_weak_only_on_head_tube(ride: Ride) -> Bool {
+  head = ride.verdict.head else return false
+  fault = ride.verdict.worst() else return false
+  bike = ride.assembly.bike
+  not fault.culprits.any(culprit => culprit is :rear_wheel | :front_wheel)
+    and head.joints.count(joint => bike.tubes_at(joint).any(tube => fault.blames(tube))) >= 2
+}
+
+test "a weak tube that's held at two places on a head tube buckles there" {
+  ride = Ride(sketch("DG RB RS SH BH HF YD saddle:S pedals:G"))
+  expect is_weak_only_on_head_tube(ride)
+  shapes = ride.figure(ride.duration()).shapes
+  expect shapes[0].bow == 0.36 and shapes[1..].all(shape => shape.kind != :tube or shape.bow == 0.0)
+  expect shapes[0].end().svg() == "535.6 108.9"
 }
 
 test "a stalled tandem spins just the pedals that have no chain" {
