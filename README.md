@@ -12,6 +12,33 @@ tandem follow.
 It's HTML and SVG, written in Stet. Stet's pages are experimental, and this one has only been tried
 in Chromium.
 
+## Open questions for the owner
+
+Each of these follows the rules that the page states, and may still strike a player as wrong. To see
+one, add its link to the page's address.
+
+1. **May the checks look at shape to find the head?** The brief says that only connections count,
+   and each of these is connected just as a sensible bike could be. So they all get "It rides!". The
+   alternatives are to limit a head tube's length and the angle of a fork's bend, or to have the
+   player place the head as a part.
+   - [A tube from the pedals to just above the front hub][girder]. The fork counts as a head tube.
+   - [No down tube, and handlebars on the top tube][open]. That counts as a bent fork, which steers
+     at the saddle.
+   - [No seat tube, and pedals on the rear hub][square]. The down tube counts as a head tube.
+2. **Should a part be blamed for moving the head?** With [a saddle on a separate head tube][seated],
+   the fork swivels lower down. The report names the tubes and handlebars that this leaves at fault,
+   and not the saddle. A tube from the frame to the middle of such a fork does the same. The
+   alternative is to name as well any one part without which the fault would go.
+3. **Should a bike fold at any cut that works?** With [four hinges][hinged], it folds at the rear
+   pair and fails on its chain, though the front pair alone would pass.
+4. **Should a hinge in mid-air fail only the fold?** It fails the frame, as any loose part does.
+
+[girder]: /?bike=bicycle_tube-220-350-380-370_tube-220-350-320-180_tube-380-370-320-180_tube-320-180-520-160_tube-380-370-520-160_tube-520-160-580-350_tube-380-370-573-328_saddle-320-180_pedals-380-370_handlebars-520-160_chain-380-370-220-350
+[open]: /?bike=bicycle_tube-220-350-380-370_tube-220-350-320-180_tube-380-370-320-180_tube-320-180-520-160_tube-520-160-580-350_saddle-320-180_pedals-380-370_handlebars-480-164_chain-380-370-220-350
+[square]: /?bike=bicycle_tube-220-350-380-370_tube-220-350-320-180_tube-380-370-520-160_tube-320-180-520-160_tube-520-160-580-350_saddle-320-180_pedals-220-350_handlebars-520-160
+[seated]: /?bike=bicycle_tube-220-350-380-370_tube-220-350-320-180_tube-380-370-320-180_tube-320-180-520-160_tube-380-370-535-207_tube-520-160-535-207_tube-535-207-580-350_saddle-520-160_pedals-380-370_handlebars-520-160_chain-380-370-220-350
+[hinged]: /?bike=folding_tube-225-388-380-370_tube-225-388-320-180_tube-380-370-320-180_tube-320-180-520-160_tube-380-370-520-160_tube-520-160-575-388_saddle-320-180_pedals-380-370_handlebars-520-160_chain-380-370-225-388_hinge-420-170_hinge-450-265_hinge-272-284_hinge-302-379
+
 ## Using it
 
 - Pick a part. Drag to draw a tube or a chain, or click its two ends. Click to fit anything else. A
@@ -41,6 +68,8 @@ The brief leaves these open, so they're our choices. The page states each of the
 - Handlebars on a bend end the fork, or a frame with no down tube would steer at its saddle.
 - Every saddle has to be on the rear wheel's side of a head tube, or a top tube under a seat post
   could count as one corner.
+- A locked fork has to be braced like the rest of the frame. But the frame keeps any head that it'd
+  have with one tube fewer at the front hub, so that such a lock doesn't collapse a sound bike.
 - A hinge joins nothing, but it has to be attached. So one in mid-air fails the frame check.
 - If the hinges make several cuts, the bike folds at the one nearest its rear wheel.
 
@@ -63,6 +92,9 @@ see the sound designs. `rules/rulebook.stet` restates the page's exact rules for
 - Proved: if the wheels are joined and nothing is loose, the drive check fails just when its rule is
   broken. So does each other check, going by the head that was chosen. If there's no head to
   choose, the steering check fails.
+- Proved: if the wheels aren't joined, the steering and the fold fail only for a missing part, and
+  are never stamped as passed. A check is stamped as failed just when it found a fault. That the
+  page shows those stamps is only tested.
 - Proved: no bike passes if it's short of a saddle, pedals or handlebars, if a fitting or a chain's
   end is on neither a tube nor a hub, if a tube or a chain is drawn from one hub to the other, or if
   it has pedals on neither a hub nor a chain. This is worded without the rulebook, as a check on it.
@@ -73,14 +105,17 @@ see the sound designs. `rules/rulebook.stet` restates the page's exact rules for
 - Only tested: that the rulebook says what the page's words do. There are examples for its
   conditions, and the triangle rule is compared with Laman's theorem on every frame of up to five
   joints. Whoever changes the words or the rulebook has to read one against the other.
-- Only tested: which checks fail on a bike that's in pieces, and the frame and fold checks on one
-  with no head. Also that hinges don't change what the first three checks find or blame, and that
-  the order and direction of the strokes don't change which faults are found.
+- Only tested: what else fails on a bike that's in pieces, and the frame and fold checks on one with
+  no head. Also that hinges don't change what the first three checks find or blame, that a stray
+  tube changes no other finding, and that the order and direction of the strokes don't change which
+  faults are found.
 
 **Every failure names the parts responsible.** `rules/fairness.stet` says which those are.
 
 - Proved: each fault names at least one thing. All but three kinds name just their causes, such as
-  every loose part, every chain that ties the fork, or the kind of part that there's too few of.
+  every loose part, every chain that ties the fork, or the kind of part that there's too few of. A
+  locked fork names its wheel, the tubes at that hub, and any saddle or pedals that weigh on what
+  would be its head tube.
 - Proved, for those three: an undriven wheel names just the attached pedals that reach no hub, and
   otherwise only chains or a missing chain. A blocked fold names every hinge, and otherwise only
   tubes. An unbraced frame names only wheels, and the frame's attached tubes, pedals and saddles.
