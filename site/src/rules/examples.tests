@@ -1,0 +1,88 @@
+// Bikes that the owner has ruled on, as their links spell them, and the reports that they get.
+import ./assembly { assemble }
+import ./drawing { Drawing }
+import ./fault { checks_for }
+import ./link { decode, encode }
+import ./verdict { inspect }
+import ./wording { names_in }
+import ./oddities { oddities }
+
+const rear_end = "bicycle_tube-220-350-370-370_tube-220-350-320-180_tube-370-370-320-180"
+  + "_saddle-320-180_pedals-370-370_chain-370-370-220-350"
+
+pub const no_down_tube = "{rear_end}_tube-320-180-520-160_tube-520-160-580-350"
+
+pub fn linked(code: Str) -> Drawing { decode(code) else panic("the link is damaged") }
+
+// Each fault with the names that it gives, and then each check that's stamped as passed.
+fn report_on(code: Str) -> List<Text> {
+  bike = assemble(linked(code)).bike
+  verdict = inspect(bike)
+  passed = checks_for(bike.challenge).filter(check => verdict.outcome(bike, check) == :passed)
+  verdict.faults.map(fault => "{fault.flaw.name}: {names_in(bike, fault).join(", ")}")
+    + ["passed: {passed.map(check => "{check.name}").join(", ")}"]
+}
+
+const rides: List<Text> = ["passed: frame, drive, steering"]
+
+test "a bike with no down tube folds up, though its handlebars are on the fork" {
+  on_post = no_down_tube.replace("saddle-320-180", "saddle-307-130") + "_tube-320-180-307-130"
+  expect report_on("{each(no_down_tube, on_post)}_handlebars-532-198")
+    == ["unbraced: tube 4, front wheel", "passed: drive, steering"]
+}
+
+test "a bike with no down tube folds up, with handlebars on its top tube or with none" {
+  expect report_on("{no_down_tube}_handlebars-480-164")
+    == ["unbraced: tube 4, front wheel", "handlebars_astray: handlebars", "passed: drive"]
+  expect report_on(no_down_tube)
+    == ["unbraced: tube 4, front wheel", "no_handlebars: missing handlebars", "passed: drive"]
+}
+
+test "a bike doesn't steer at its pedals, and they're named for locking its fork" {
+  scooter = "{rear_end}_tube-370-370-580-350_tube-580-350-520-130_handlebars-520-130"
+  locked = "fork_locked: tube 4, tube 5, pedals, front wheel"
+  expect report_on(scooter) == ["unbraced: tube 4, front wheel", locked, "passed: drive"]
+  expect report_on("{scooter}_tube-370-370-520-130") == [locked, "passed: frame, drive"]
+}
+
+test "a bent fork rides" {
+  front = "_tube-320-180-520-160_tube-370-370-520-160_tube-520-160-540-300_tube-540-300-580-350"
+  expect report_on("{rear_end}{front}_handlebars-520-160") == rides
+}
+
+test "a penny-farthing rides with its saddle on the head, and handlebars there or on a stem" {
+  frame = "bicycle_tube-220-350-520-160_tube-520-160-580-350_saddle-520-160_pedals-580-350"
+  bars = each("_handlebars-520-160", "_tube-520-160-570-110_handlebars-570-110")
+  expect report_on("{frame}{bars}") == rides
+}
+
+test "the checks don't look at shape, so README.md's girder and square ride" {
+  girder = "bicycle_tube-220-350-380-370_tube-220-350-320-180_tube-380-370-320-180"
+    + "_tube-320-180-520-160_tube-380-370-520-160_tube-520-160-580-350_tube-380-370-573-328"
+    + "_saddle-320-180_pedals-380-370_handlebars-520-160_chain-380-370-220-350"
+  square = "bicycle_tube-220-350-380-370_tube-220-350-320-180_tube-380-370-520-160"
+    + "_tube-320-180-520-160_tube-520-160-580-350_saddle-320-180_pedals-220-350_handlebars-520-160"
+  expect report_on(each(girder, square)) == rides
+}
+
+test "a saddle isn't blamed for moving the head, in README.md's seated" {
+  seated = "bicycle_tube-220-350-380-370_tube-220-350-320-180_tube-380-370-320-180"
+    + "_tube-320-180-520-160_tube-380-370-535-207_tube-520-160-535-207_tube-535-207-580-350"
+    + "_saddle-520-160_pedals-380-370_handlebars-520-160_chain-380-370-220-350"
+  expect report_on(seated) == [
+    "unbraced: tube 4, tube 5, tube 6, front wheel",
+    "handlebars_astray: handlebars",
+    "passed: drive",
+  ]
+}
+
+test "each bike in the gallery gets its own report" {
+  expect oddities().map(oddity => report_on(encode(oddity.drawing)).join("; ")) == [
+    "undriven: pedals, chain; chain_on_fork: chain; passed: frame",
+    "passed: frame, drive, steering",
+    "fork_locked: tube 5, tube 7, front wheel; passed: frame, drive",
+    "unbraced: tube 4, front wheel; passed: drive, steering",
+    "passed: frame, drive, steering",
+    "chain_on_fork: chain 2; passed: frame, drive",
+  ]
+}
