@@ -2,7 +2,8 @@
 import ./bike { Bike, Joint, Member, front_hub, rear_hub }
 import ./fault { Check, Culprit, Fault, Flaw }
 import ./head { Head }
-import ./rulebook { crosses_fold, fitted, has_nothing_loose, is_attached, rig_of }
+import ./part { Kind }
+import ./rulebook { Rig, crosses_fold, fitted, has_nothing_loose, is_attached, rig_of }
 import ./walk { reaches }
 
 // A check reports only its own flaws, and blames them fairly.
@@ -53,7 +54,7 @@ spec fn is_at_fault(member: Member, flaw: Flaw, bike: Bike, head: Head?) -> Bool
     :loose => not stays_on
     :undriven => kind == :pedals and stays_on and not turns_a_hub(bike, joint)
     :fork_locked => (kind == :tube and member.joints.has(front_hub))
-      or (stays_on and rig_of(bike).loads_head_tube(kind, joint))
+      or (stays_on and locks_fork(rig_of(bike), kind, joint))
     :chain_on_fork => kind == :chain
       and stays_on
       and (any end in member.joints { is_on_fork(end, head) })
@@ -66,6 +67,17 @@ spec fn is_at_fault(member: Member, flaw: Flaw, bike: Bike, head: Head?) -> Bool
     :fold_blocked => kind == :hinge
     :chain_across_fold => kind == :chain and stays_on and crosses_fold(bike, member.joints)
     else => false
+  }
+}
+
+// Whether a saddle or pedals here keep a joint from being the head. Only if no joint is kept from it
+// does it count to weigh on a head tube, or a seat tube over such pedals would be taken for one.
+pub spec fn locks_fork(rig: Rig, kind: Kind, at: Joint) -> Bool {
+  opaque
+  if any joint: Joint { rig.is_barred_head(joint) } {
+    any joint: Joint { rig.is_barred_head(joint) and rig.holds(joint, kind, at) }
+  } else {
+    rig.loads_head_tube(kind, at)
   }
 }
 

@@ -189,7 +189,7 @@ pub spec fn Rig.is_in_frame(self, head: [Joint], joint: Joint) -> Bool {
 // Where the head may be.
 
 pub spec fn Rig.is_head(self, head: [Joint]) -> Bool {
-  @is_place_for_head(head) and @frees_fork(head)
+  @is_place_for_head(head) and @frees_fork(head) and not (head.size == 1 and @is_barred(head[0]))
 }
 
 pub spec fn Rig.is_place_for_head(self, head: [Joint]) -> Bool {
@@ -210,6 +210,34 @@ pub spec fn Rig.is_crown(self, joint: Joint) -> Bool {
     and joint != front_hub
     and reaches(@tubes, [front_hub], joint, @fork_ends())
     and not reaches(spans_of(@tubes), [front_hub], rear_hub, [joint])
+}
+
+// A single joint that holds pedals, a saddle or its post can't be the head without handlebars.
+pub spec fn Rig.is_barred(self, joint: Joint) -> Bool {
+  opaque
+  (@pedals.has(joint) or any saddle in @saddles { @holds(joint, :saddle, saddle) })
+    and not @has_handlebars_over(joint)
+}
+
+// Whether a joint holds the pedals or saddle that are fitted `at` a joint, or that saddle's post.
+pub spec fn Rig.holds(self, joint: Joint, kind: Kind, at: Joint) -> Bool {
+  match kind {
+    :pedals => at == joint
+    :saddle => @carries(at)
+      and (at == joint or not reaches(spans_of(@tubes), [rear_hub, front_hub], at, [joint]))
+    else => false
+  }
+}
+
+// They're on the joint, or on a stem whose every run of tubes to the front wheel passes through it.
+pub spec fn Rig.has_handlebars_over(self, joint: Joint) -> Bool {
+  @handlebars.has(joint)
+    or any top in @stem_tops([joint]) { not reaches(spans_of(@tubes), [front_hub], top, [joint]) }
+}
+
+// A joint that would be the head, if it weren't for what it holds.
+pub spec fn Rig.is_barred_head(self, joint: Joint) -> Bool {
+  @is_crown(joint) and @frees_fork([joint]) and @is_barred(joint)
 }
 
 pub spec fn Rig.fork_ends(self) -> List<Joint> {

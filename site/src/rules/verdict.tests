@@ -85,6 +85,16 @@ test "handlebars belong on the fork, and the saddle doesn't" {
   expect faults_of("{diamond} {driven} saddle:K handlebars:H") == ["saddle_on_fork: saddle:K"]
 }
 
+test "a frame with just one run of tubes to its front wheel folds up, wherever it's steered from" {
+  seat = each("BS saddle:S", "BS SP saddle:P", "BP saddle:P", "BS saddle:Y")
+  (front, along) = each(("SH HF", "THKF"), ("BH HF", "DHKF"), ("SH HX XF", "THXF"))
+  at = Char(along[each(0..4)])
+  bars = each("handlebars:{at}", "{at}G handlebars:G", "handlebars:M", "")
+  (challenge, stoker) = each((Challenge.bicycle, ""), (Challenge.tandem, "handlebars:C"))
+  words = "RB RS {seat} pedals:B chain:BR {front} {stoker} {bars}"
+  expect flaws_of(sketch(words, challenge)).first() == :unbraced
+}
+
 test "a tandem needs two of everything, both riders' power, and one captain" {
   one = "{diamond} {fittings}"
   two = "{one} saddle:T pedals:D"
