@@ -59,13 +59,14 @@ The page gives each one's exact rule. They're listed here from the worst failure
    rear hub, the pedals, the saddle or its post, and the head. A head tube counts as one corner.
 2. **A driven wheel.** Each pair of pedals is on a hub, or is chained to one.
 3. **A free steering fork.** The fork meets the frame in one place. One pair of handlebars turns
-   with it, no saddle does, and no chain ties it to the frame.
+   with it, no saddle does, and no chain ties it to the frame. A single joint that holds pedals, a
+   saddle or its post is the head only if handlebars are on it, or on a stem from it.
 4. **A clean fold,** for the folding bike. Hinges cut every run of tubes between the rear wheel and
    the fork, and no chain crosses the cut.
 
 The brief leaves these open, so they're our choices. The page states each of them.
 
-- Handlebars on a bend end the fork, or a frame with no down tube would steer at its saddle.
+- Handlebars on a bend end the fork, or a top tube with no down tube would pass for a piece of it.
 - Every saddle has to be on the rear wheel's side of a head tube, or a top tube under a seat post
   could count as one corner.
 - A locked fork has to be braced like the rest of the frame. But the frame keeps any head that it'd

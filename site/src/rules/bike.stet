@@ -143,7 +143,7 @@ pub fn Bike.loose(self) -> List<Int> {
     .filter(index => not @is_carried(@members[index], carried))
 }
 
-fn Bike.carried_joints(self) -> List<Joint> {
+pub fn Bike.carried_joints(self) -> List<Joint> {
   claim every joint: Joint { result.has(joint) == rig_of(self).carries(joint) }
 
   reach(@links(:tube), [rear_hub, front_hub])

@@ -70,8 +70,8 @@ spec fn is_at_fault(member: Member, flaw: Flaw, bike: Bike, head: Head?) -> Bool
   }
 }
 
-// Whether a saddle or pedals here keep a joint from being the head. Only if no joint is kept from it
-// does it count to weigh on a head tube, or a seat tube over such pedals would be taken for one.
+// Whether a saddle or pedals here keep a joint from being the head. Only if no joint is kept from
+// it does it count to weigh on a head tube, or a seat tube over such pedals would be taken for one.
 pub spec fn locks_fork(rig: Rig, kind: Kind, at: Joint) -> Bool {
   opaque
   if any joint: Joint { rig.is_barred_head(joint) } {

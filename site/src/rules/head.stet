@@ -26,7 +26,46 @@ pub fn free_heads(bike: Bike) -> List<Head> {
     }
   }
 
-  places_for_head(bike).filter_map(joints => swivel_on(bike, joints))
+  places_for_head(bike)
+    .filter_map(joints => swivel_on(bike, joints))
+    .filter(head => not (head.joints.size == 1 and is_barred(bike, head.joints[0])))
+}
+
+// The joints that would be the head, if it weren't for what they hold.
+pub fn barred_heads(bike: Bike) -> List<Joint> {
+  claim every joint: Joint { result.has(joint) == rig_of(bike).is_barred_head(joint) }
+
+  crowns(bike).filter(joint => swivel_on(bike, [joint]) is not none and is_barred(bike, joint))
+}
+
+// Without this, a frame with no front triangle would pass for a long fork that swivels at the
+// saddle or the pedals.
+fn is_barred(bike: Bike, joint: Joint) -> Bool {
+  claim result == rig_of(bike).is_barred(joint)
+
+  is_loaded = bike.joints_with(:pedals).has(joint)
+    or bike.joints_with(:saddle).any(saddle => holds(bike, joint, :saddle, saddle))
+  is_loaded and not has_handlebars_over(bike, joint)
+}
+
+// Whether a joint holds the pedals or saddle that are fitted `at` a joint, or that saddle's post.
+pub fn holds(bike: Bike, joint: Joint, kind: Kind, at: Joint) -> Bool {
+  claim result == rig_of(bike).holds(joint, kind, at)
+
+  match kind {
+    :pedals => at == joint
+    :saddle => bike.carried_joints().has(at)
+      and (at == joint or not reach(bike.spans(), [rear_hub, front_hub], stops: [joint]).has(at))
+    else => false
+  }
+}
+
+fn has_handlebars_over(bike: Bike, joint: Joint) -> Bool {
+  claim result == rig_of(bike).has_handlebars_over(joint)
+
+  if bike.joints_with(:handlebars).has(joint) { return true }
+  fork = reach(bike.spans(), [front_hub], stops: [joint])
+  stem_tops(bike, [joint]).any(top => not fork.has(top))
 }
 
 // The heads that a bike would have with one tube fewer at its front hub.
@@ -194,14 +233,17 @@ fn swivel_on(bike: Bike, joints: [Joint]) -> Head? {
   frame = frame_behind(bike, joints)
   if frame.has(front_hub) { return none }
 
-  tubes = bike.links(:tube)
-  attached = reach(tubes, [front_hub])
-  stems =
-    bike.joints_with(:handlebars).filter(joint => attached.has(joint) and not frame.has(joint))
-  prove stems == rig_of(bike).stem_tops(joints)
-  turning = reach(tubes, stems + [front_hub], stops: joints)
+  turning = reach(bike.links(:tube), stem_tops(bike, joints) + [front_hub], stops: joints)
     .filter(joint => not joints.has(joint) and not frame.has(joint))
   Head { joints, turning }
+}
+
+// The joints that have handlebars, and are beyond the head.
+fn stem_tops(bike: Bike, head: [Joint]) -> List<Joint> {
+  claim result == rig_of(bike).stem_tops(head)
+
+  (attached, frame) = (reach(bike.links(:tube), [front_hub]), frame_behind(bike, head))
+  bike.joints_with(:handlebars).filter(joint => attached.has(joint) and not frame.has(joint))
 }
 
 fn frame_behind(bike: Bike, head: [Joint]) -> List<Joint> {

@@ -62,7 +62,28 @@ test "a fork can't reach a head tube by two ways" {
 }
 
 test "handlebars end the fork only if they're on the bend itself" {
-  bent = "RB RS BS SH HF saddle:S pedals:B"
+  bent = "RB RS BS SH HF saddle:Y pedals:B"
   expect heads_of("{bent} handlebars:H") == ["H/F"]
   expect heads_of("{bent} handlebars:K") == ["H/FK", "S/FHK"]
+}
+
+test "a joint that holds a load is the head only with handlebars on it, or on a stem" {
+  frame = "RH RS SH HF {each("pedals:H", "saddle:H", "HP saddle:P", "HP PZ saddle:Z")}"
+  expect heads_of("{frame} handlebars:H") == ["H/F"]
+  expect heads_of("{frame} HG handlebars:G") == ["H/FG"]
+  for elsewhere in ["", "handlebars:K", "KX handlebars:X", "handlebars:S", "handlebars:X"] {
+    expect heads_of("{frame} {elsewhere}") == []
+  }
+}
+
+test "the fork's own tube is a stem where it runs on above the head" {
+  expect heads_of("RK HF saddle:K pedals:F handlebars:H") == ["K/FH"]
+}
+
+test "a stem that also reaches the fork by another way is part of the fork" {
+  expect heads_of("RH RS SH HF HG GK saddle:H handlebars:G") == []
+}
+
+test "a joint doesn't hold a saddle that's on a second post, or in mid-air" {
+  expect heads_of("RH RS SH HF {each("HP SP saddle:P", "saddle:Z", "ZP saddle:P")}").has("H/F")
 }

@@ -2,7 +2,8 @@
 import ./bike { Bike, Joint, front_hub }
 import ./fairness { are_fair, are_fair_to_pieces, is_cause, is_fair }
 import ./fault { Fault, as_culprits, blame, shortage }
-import ./head { Head, loads_head_tube }
+import ./head { Head, barred_heads, holds, loads_head_tube }
+import ./part { Kind }
 import ./rulebook { has_nothing_loose, is_attached, rig_of }
 
 pub fn steering_faults(bike: Bike, head: Head?) -> List<Fault> {
@@ -24,9 +25,17 @@ fn locked_fork(bike: Bike) -> Fault {
   claim result.flaw == :fork_locked and is_fair(result, bike, none)
 
   loads = (bike.attached(:saddle) + bike.attached(:pedals)).filter(
-    index => loads_head_tube(bike, bike.members[index].kind, bike.joint_of(index))
+    index => locks_fork(bike, bike.members[index].kind, bike.joint_of(index))
   )
   Fault(:fork_locked, as_culprits(bike.tubes_at(front_hub) + loads) + [:front_wheel])
+}
+
+fn locks_fork(bike: Bike, kind: Kind, at: Joint) -> Bool {
+  claim result == fairness.locks_fork(rig_of(bike), kind, at)
+
+  barred = barred_heads(bike)
+  if barred.is_empty() { return loads_head_tube(bike, kind, at) }
+  barred.any(joint => holds(bike, joint, kind, at))
 }
 
 // Even with no head, the front hub is sure to be on the fork.

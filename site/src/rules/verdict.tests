@@ -74,19 +74,27 @@ test "a saddle or pedals that lock the fork by weighing on its head tube are nam
     == "fork_locked: HF, pedals:K, front wheel"
 }
 
+test "a fork that ends at the pedals or the saddle is locked, and names just the one that's there" {
+  frame = "RB RS BS SH BH pedals:B handlebars:H chain:BR"
+  expect faults_of("{frame} FB saddle:S")
+    == ["unbraced: FB, front wheel", "fork_locked: FB, pedals:B, front wheel"]
+  expect faults_of("{frame} FS saddle:S")
+    == ["unbraced: FS, front wheel", "fork_locked: FS, saddle:S, front wheel"]
+  expect faults_of("{frame} FS SP saddle:P").last() == "fork_locked: FS, saddle:P, front wheel"
+}
+
 test "handlebars belong on the fork, and the saddle doesn't" {
   driven = "pedals:B chain:BR"
   expect faults_of("{diamond} {driven} saddle:S handlebars:T")
     == ["handlebars_astray: handlebars:T"]
   expect faults_of("{diamond} {driven} TG saddle:S handlebars:G")
     == ["handlebars_astray: handlebars:G"]
-  expect faults_of("RB RS BS SH BH F{each("B", "D", "S")} {fittings}")
-    == ["handlebars_astray: handlebars:H"]
+  expect faults_of("RB RS BS SH BH FD {fittings}") == ["handlebars_astray: handlebars:H"]
   expect faults_of("{diamond} {driven} saddle:K handlebars:H") == ["saddle_on_fork: saddle:K"]
 }
 
 test "a frame with just one run of tubes to its front wheel folds up, wherever it's steered from" {
-  seat = each("BS saddle:S", "BS SP saddle:P", "BP saddle:P", "BS saddle:Y")
+  seat = each("BS saddle:S", "BS SP saddle:P", "BP saddle:P")
   (front, along) = each(("SH HF", "THKF"), ("BH HF", "DHKF"), ("SH HX XF", "THXF"))
   at = Char(along[each(0..4)])
   bars = each("handlebars:{at}", "{at}G handlebars:G", "handlebars:M", "")
