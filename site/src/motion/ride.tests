@@ -1,5 +1,6 @@
 import random
 import ../rules/challenge { Challenge }
+import ../rules/examples { folder, front_hinges, linked, stay_hinges }
 import ../rules/part { Kind, Point, fitting, ground }
 import ../rules/sketch { Slip, diamond, fittings, misremembered, sketch }
 import ../rules/variations { place_somewhere, variation }
@@ -29,6 +30,18 @@ test "a spare hinge on the seat post doesn't swing the saddle away" {
   drawing.add(fitting(:hinge, Point(305, 150)))
   folded_up = Ride(drawing).figure(10.0)
   expect folded_up.front_hub.x < 310.0 and folded_up.shapes[0].start() == Vector(290.0, 120.0)
+}
+
+test "a bike folds at its front hinges, and the spares on its stays don't bend" {
+  ride = Ride(linked("{folder}{front_hinges}{stay_hinges}"))
+  (drawn, folded_up) = (ride.figure(0.0), ride.figure(10.0))
+  expect folded_up.front_hub.x.is_near(302.0, 1.0)
+
+  // Just the top tube, the down tube, the fork and the handlebars move.
+  moved = List
+    .filled_by(14, index => index)
+    .filter(index => folded_up.shapes[index].path != drawn.shapes[index].path)
+  expect moved == [3, 4, 5, 8]
 }
 
 test "every ride starts as it was drawn, and keeps its tubes whole and above ground" (

@@ -12,6 +12,13 @@ const rear_end = "bicycle_tube-220-350-370-370_tube-220-350-320-180_tube-370-370
 
 pub const no_down_tube = "{rear_end}_tube-320-180-520-160_tube-520-160-580-350"
 
+pub const folder = "folding_tube-225-388-380-370_tube-225-388-320-180_tube-380-370-320-180"
+  + "_tube-320-180-520-160_tube-380-370-520-160_tube-520-160-575-388"
+  + "_saddle-320-180_pedals-380-370_handlebars-520-160_chain-380-370-225-388"
+
+pub const front_hinges = "_hinge-420-170_hinge-450-265"
+pub const stay_hinges = "_hinge-272-284_hinge-302-379"
+
 pub fn linked(code: Str) -> Drawing { decode(code) else panic("the link is damaged") }
 
 // Each fault with the names that it gives, and then each check that's stamped as passed.
@@ -74,6 +81,21 @@ test "a saddle isn't blamed for moving the head, in README.md's seated" {
     "handlebars_astray: handlebars",
     "passed: drive",
   ]
+}
+
+test "spare hinges on its stays don't fail a folding bike" {
+  expect report_on("{folder}{front_hinges}{each("", stay_hinges)}")
+    == ["passed: frame, drive, steering, fold"]
+}
+
+test "with hinges only on its stays, a bike's chain crosses the fold" {
+  expect report_on("{folder}{stay_hinges}")
+    == ["chain_across_fold: chain", "passed: frame, drive, steering"]
+}
+
+test "a hinge in mid-air falls off a bike that would fold without it" {
+  expect report_on("{folder}{front_hinges}_hinge-100-100")
+    == ["loose: hinge 3", "passed: drive, steering"]
 }
 
 test "each bike in the gallery gets its own report" {
