@@ -3,7 +3,7 @@ import ./assembly { assemble }
 import ./drawing { Drawing }
 import ./part { Point, fitting }
 import ./sketch { diamond, fittings, sketch }
-import ./variations { place_somewhere, variation }
+import ./variations { place_somewhere, variation, with_spare_hinges }
 import ./verdict { inspect }
 import ./wording { names_in }
 
@@ -55,5 +55,14 @@ test "hinges that are attached change nothing that the other checks report" (see
 
     unhinged = Drawing.of(:folding, drawing.parts.filter(part => part.kind != :hinge))
     expect unhinged.map(rest => riding_report(rest)) == riding_report(drawing)
+  }
+}
+
+test "a folding bike that passes still does, wherever more hinges are put on its tubes" (
+  seed: u32,
+) {
+  var rng = random.new(seed)
+  for _ in 0..20 {
+    expect inspect(assemble(with_spare_hinges(edit rng)).bike).faults == []
   }
 }

@@ -5,7 +5,7 @@ import ./challenge { Challenge }
 import ./designs { sound_design }
 import ./drawing { Drawing }
 import ./fault { Flaw }
-import ./part { Kind, Part, Point }
+import ./part { Kind, Part, Point, fitting }
 import ./sketch { diamond, fittings, sketch }
 import ./verdict { inspect }
 
@@ -57,13 +57,36 @@ pub fn place_somewhere(edit drawing: Drawing, kind: Kind, edit rng: Rng) {
 // A joint, a point along a tube, or now and then anywhere at all.
 fn somewhere(drawing: Drawing, edit rng: Rng) -> Point {
   if rng.chance(0.1) { return Point(rng.below(800), rng.below(460)) }
-  if rng.chance(0.45)
-      and rng.choice(drawing.parts.filter(part => part.kind == :tube)) is some(tube) {
-    (near, far, share) = (tube.from, tube.to, rng.below(100))
-    return Point(near.x + (far.x - near.x) * share / 100, near.y + (far.y - near.y) * share / 100)
+  if rng.chance(0.45) and on_some_tube(drawing, edit rng) is some(point) { return point }
+  rng.choice(joint_points(drawing)) else panic("there are always two hubs")
+}
+
+fn on_some_tube(drawing: Drawing, edit rng: Rng) -> Point? {
+  tube = try rng.choice(drawing.parts.filter(part => part.kind == :tube))
+  (near, far, share) = (tube.from, tube.to, rng.below(100))
+  Point(near.x + (far.x - near.x) * share / 100, near.y + (far.y - near.y) * share / 100)
+}
+
+// A chain ends on one of this bike's two hinges, so a spare in front of that is often in its way.
+pub const jackshaft = "{diamond} saddle:S pedals:D handlebars:H chain:DB chain:BR hinge:S hinge:B"
+
+// A folding bike that passes, with the rest of the box's hinges then put anywhere on its tubes.
+pub fn with_spare_hinges(edit rng: Rng) -> Drawing {
+  var drawing = sketch(jackshaft, :folding)
+  while rng.chance(0.9) {
+    other = variation(edit rng, :folding)
+    if inspect(assemble(other).bike).is_sound() {
+      drawing = other
+      break
+    }
   }
 
-  rng.choice(joint_points(drawing)) else panic("there are always two hubs")
+  while drawing.has_spare(:hinge) {
+    at = on_some_tube(drawing, edit rng) else panic("a bike that passes has tubes")
+    drawing.add(fitting(:hinge, at)) catch :already_drawn {}
+  }
+
+  drawing
 }
 
 test "the variations have every flaw, and plenty have none" {
