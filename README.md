@@ -61,8 +61,9 @@ The page gives each one's exact rule. They're listed here from the worst failure
 3. **A free steering fork.** The fork meets the frame in one place. One pair of handlebars turns
    with it, no saddle does, and no chain ties it to the frame. A single joint that holds pedals, a
    saddle or its post is the head only if handlebars are on it, or on a stem from it.
-4. **A clean fold,** for the folding bike. Hinges cut every run of tubes between the rear wheel and
-   the fork, and no chain crosses the cut.
+4. **A clean fold,** for the folding bike. Some of the hinges, with the rest left latched, cut every
+   run of tubes between the rear wheel and the fork, and no chain crosses the cut. If several cuts
+   work, the bike folds at the one nearest its rear wheel.
 
 The brief leaves these open, so they're our choices. The page states each of them.
 
@@ -72,7 +73,6 @@ The brief leaves these open, so they're our choices. The page states each of the
 - A locked fork has to be braced like the rest of the frame. But the frame keeps any head that it'd
   have with one tube fewer at the front hub, so that such a lock doesn't collapse a sound bike.
 - A hinge joins nothing, but it has to be attached. So one in mid-air fails the frame check.
-- If the hinges make several cuts, the bike folds at the one nearest its rear wheel.
 
 This is a toy's physics. A tube is stiff however long it is, a head tube can be any length, and a
 weld has no strength, so some real bicycles would fail and some silly ones pass. A collapse is

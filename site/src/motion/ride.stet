@@ -5,7 +5,7 @@ import ../rules/assembly { Assembly, assemble, is_faithful }
 import ../rules/drawing { Drawing }
 import ../rules/drive { chained_to }
 import ../rules/fault { Check, Flaw }
-import ../rules/fold { fold_of }
+import ../rules/fold { Fold, fold_of }
 import ../rules/verdict { Verdict, inspect }
 import ./collapse { Collapse, bow }
 import ./figure { Figure }
@@ -38,8 +38,13 @@ pub type Ride {
   pub readonly assembly: Assembly,
   pub readonly verdict: Verdict,
   collapse: Collapse,
+  cut: Fold,
 }
   claim is_faithful(@assembly, @drawing)
+  // No chain crosses the cut at which a bike is folded.
+  claim if @assembly.bike.challenge == :folding and @verdict.is_sound() {
+    @cut.spares_chains_of(@assembly.bike)
+  }
 
 pub fn Ride.new(drawing: Drawing) -> Ride {
   claim result.drawing == drawing
@@ -48,7 +53,8 @@ pub fn Ride.new(drawing: Drawing) -> Ride {
   assembly = assemble(drawing)
   verdict = inspect(assembly.bike)
   weak_tubes = assembly.bike.all(:tube).filter(tube => buckles(verdict, tube))
-  Ride { drawing, collapse: Collapse(assembly, weak_tubes), assembly, verdict }
+  cut = fold_of(assembly.bike, verdict.head)
+  Ride { drawing, collapse: Collapse(assembly, weak_tubes), assembly, verdict, cut }
 }
 
 fn buckles(verdict: Verdict, index: Int) -> Bool {
@@ -152,11 +158,11 @@ fn heave(seconds: F64) -> F64 {
 }
 
 fn Ride.swing_front_half(self, drawn: [Vector], angle: F64) -> List<Vector> {
-  fold = fold_of(@assembly.bike)
-  axis = fold.crease.sum(joint => drawn[joint].x) / F64(fold.crease.size)
+  axis = @cut.crease.sum(joint => drawn[joint].x) / F64(@cut.crease.size)
+  moving = @cut.moving()
   List.filled_by(drawn.size, joint => {
     at = drawn[joint]
-    if fold.swinging.has(joint) { Vector(axis + (at.x - axis) * angle.cos(), at.y) } else { at }
+    if moving.has(joint) { Vector(axis + (at.x - axis) * angle.cos(), at.y) } else { at }
   })
 }
 
@@ -191,7 +197,7 @@ fn Ride.cranking(self, index: Int, seconds: F64) -> F64 {
 
 fn Ride.swiveling(self, index: Int, seconds: F64) -> F64 {
   if @reaches_station() {
-    swings = fold_of(@assembly.bike).swinging.has(@assembly.bike.joint_of(index))
+    swings = @cut.swinging.has(@assembly.bike.joint_of(index))
     return if swings { @fold(seconds) } else { 0.0 }
   }
 

@@ -3,7 +3,7 @@ import ../rules/challenge { Challenge }
 import ../rules/examples { folder, front_hinges, linked, stay_hinges }
 import ../rules/part { Kind, Point, fitting, ground }
 import ../rules/sketch { Slip, diamond, fittings, misremembered, sketch }
-import ../rules/variations { place_somewhere, variation }
+import ../rules/variations { place_somewhere, variation, with_spare_hinges }
 
 test "the ride shows the worst fault" {
   locked = "BF saddle:S pedals:B handlebars:H"
@@ -42,6 +42,39 @@ test "a bike folds at its front hinges, and the spares on its stays don't bend" 
     .filled_by(14, index => index)
     .filter(index => folded_up.shapes[index].path != drawn.shapes[index].path)
   expect moved == [3, 4, 5, 8]
+}
+
+test "a folded bike stretches no chain, and bends only at the hinges of its cut" (seed: u32) {
+  var rng = random.new(seed)
+  for _ in 0..10 {
+    ride = Ride(with_spare_hinges(edit rng))
+    (drawn, folded_up) = (ride.positions(0.0), ride.positions(ride.duration()))
+    bike = ride.assembly.bike
+    expect ride.figure(ride.duration()).fold > 2.8
+    for index, member in bike.members {
+      own = bike.moving_with(index)
+      joints = member.path.filter(joint => own.has(joint) or ride.cut.crease.has(joint))
+      for at in 1..joints.size {
+        ends = joints[at - 1..=at].filter(joint => not ride.cut.crease.has(joint))
+
+        // A joint right on the fold's axis stays where it is, though it swings.
+        if ends.any(joint => folded_up[joint] != drawn[joint]) {
+          expect ends.all(joint => folded_up[joint] != drawn[joint] or ride.cut.swinging.has(joint))
+        }
+      }
+    }
+  }
+}
+
+test "a latched hinge goes along with the tube that it's on" {
+  var drawing = sketch(
+    "BH RB RS BS SH HF saddle:S pedals:D handlebars:H chain:DB chain:BR hinge:S hinge:B",
+    :folding,
+  )
+  drawing.add(fitting(:hinge, Point(386, 361)))
+  folded_up = Ride(drawing).figure(10.0)
+  expect folded_up.shapes[13].start().x.is_near(315.8, 0.1)
+  expect folded_up.shapes[3].path == [Vector(380.0, 370.0), Vector(320.0, 180.0)]
 }
 
 test "every ride starts as it was drawn, and keeps its tubes whole and above ground" (

@@ -76,11 +76,17 @@ pub fn Bike.spans(self) -> List<List<Joint>> {
   cut_up(@links(:tube))
 }
 
-// The tubes, cut up at every joint and at every hinge.
-pub fn Bike.hinged_spans(self) -> List<List<Joint>> {
-  claim result == hinged_spans_of(self)
+// The tubes, cut up at every joint and at the hinges that are open.
+pub fn Bike.hinged_spans(self, open: [Joint]) -> List<List<Joint>> {
+  claim result == hinged_spans_of(self, open)
 
-  cut_up(@members.filter(member => member.kind == :tube).map(member => member.path.list()))
+  cut_up(@members.filter(member => member.kind == :tube).map(tube => tube.less_latched(open)))
+}
+
+fn Member.less_latched(self, open: [Joint]) -> List<Joint> {
+  claim result == rulebook.less_latched(self, open)
+
+  @path.filter(joint => @joints.has(joint) or open.has(joint))
 }
 
 fn cut_up(tubes: [List<Joint>]) -> List<List<Joint>> {
@@ -89,7 +95,7 @@ fn cut_up(tubes: [List<Joint>]) -> List<List<Joint>> {
   tubes.flat_map(tube => pairs_along(tube))
 }
 
-fn pairs_along(tube: [Joint]) -> List<List<Joint>> {
+pub fn pairs_along(tube: [Joint]) -> List<List<Joint>> {
   claim result == spans_along(tube)
 
   List.filled_by(tube.size - 1, i => tube[i..i + 2].list())

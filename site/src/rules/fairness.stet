@@ -3,7 +3,9 @@ import ./bike { Bike, Joint, Member, front_hub, rear_hub }
 import ./fault { Check, Culprit, Fault, Flaw }
 import ./head { Head }
 import ./part { Kind }
-import ./rulebook { Rig, crosses_fold, fitted, has_nothing_loose, is_attached, rig_of }
+import ./rulebook {
+  Rig, crosses_fold, fitted, frame_hinges, has_nothing_loose, is_attached, rig_of,
+}
 import ./walk { reaches }
 
 // A check reports only its own flaws, and blames them fairly.
@@ -65,7 +67,8 @@ spec fn is_at_fault(member: Member, flaw: Flaw, bike: Bike, head: Head?) -> Bool
     :two_captains =>
       kind == :handlebars and stays_on and head is some(found) and found.steers(joint)
     :fold_blocked => kind == :hinge
-    :chain_across_fold => kind == :chain and stays_on and crosses_fold(bike, member.joints)
+    :chain_across_fold =>
+      kind == :chain and stays_on and crosses_fold(bike, frame_hinges(bike), member.joints)
     else => false
   }
 }

@@ -2,8 +2,8 @@ import random
 import ./assembly { assemble }
 import ./drawing { Drawing }
 import ./part { Point, fitting }
-import ./sketch { diamond, fittings, sketch }
-import ./variations { place_somewhere, variation, with_spare_hinges }
+import ./sketch { diamond, fittings, letters_of, sketch }
+import ./variations { jackshaft, place_somewhere, variation, with_spare_hinges }
 import ./verdict { inspect }
 import ./wording { names_in }
 
@@ -65,4 +65,79 @@ test "a folding bike that passes still does, wherever more hinges are put on its
   for _ in 0..20 {
     expect inspect(assemble(with_spare_hinges(edit rng)).bike).faults == []
   }
+}
+
+test "a latched hinge that touches both halves doesn't join them" {
+  bike = assemble(with_hinge(jackshaft, Point(386, 361))).bike
+  expect bike.tubes_through(bike.joint_of(bike.members.size - 1)) == [2, 4]
+  expect inspect(bike).is_sound()
+}
+
+fn crease_of(words: Str) -> Text {
+  drawing = sketch(words, :folding)
+  bike = assemble(drawing).bike
+  letters_of(drawing, fold_of(bike, inspect(bike).head).crease)
+}
+
+test "a bike folds at the clean cut that's nearest its rear wheel" {
+  bike = "{diamond} {fittings}"
+  expect crease_of("{bike} hinge:T hinge:D hinge:S hinge:B") == "BS"
+  expect crease_of("{bike} hinge:T hinge:D hinge:C hinge:Y") == "DT"
+  expect crease_of(
+    "{bike} {each("hinge:T hinge:B hinge:C hinge:S", "hinge:S hinge:C hinge:B hinge:T")}"
+  ) == "BS"
+  expect crease_of(
+    "{bike} {each("hinge:S hinge:B hinge:C hinge:Y", "hinge:Y hinge:C hinge:B hinge:S")}"
+  ) == "BY"
+}
+
+// The drawing with each choice of its hinges, and the others rubbed out.
+fn with_fewer_hinges(drawing: Drawing) -> List<Drawing> {
+  var choices: List<Drawing> = [drawing]
+  for index, part in reverse drawing.parts {
+    if part.kind != :hinge { continue }
+    for choice in copy choices {
+      var fewer = copy choice
+      fewer.erase(index)
+      choices.push(fewer)
+    }
+  }
+
+  choices
+}
+
+test "a latched hinge is as good as none, and no clean cut is nearer than the one taken" (
+  seed: u32,
+) {
+  var rng = random.new(seed)
+  for _ in 0..10 {
+    var drawing = with_spare_hinges(edit rng)
+    place_somewhere(edit drawing, :hinge, edit rng)
+    bike = assemble(drawing).bike
+    verdict = inspect(bike)
+    if verdict.has_failed(:frame) { continue }
+
+    others = with_fewer_hinges(drawing)
+      .map(fewer => assemble(fewer).bike)
+      .filter(fewer => is_clean(fewer, verdict.head, hinged(fewer)))
+    expect verdict.is_sound() == (others.size > 0)
+
+    fold = fold_of(bike, verdict.head)
+    if others.is_empty() or is_clean(bike, verdict.head, hinged(bike)) {
+      expect fold == fold_at(bike, hinged(bike))
+      continue
+    }
+
+    taken = swinging_joints(bike, fold)
+    for other in others {
+      rival = swinging_joints(other, fold_at(other, hinged(other)))
+      expect rival.size <= taken.size or taken.any(joint => not rival.has(joint))
+    }
+  }
+}
+
+// This leaves out where there's only a hinge, since those joints' numbers depend on the other
+// hinges.
+fn swinging_joints(bike: Bike, fold: Fold) -> List<Joint> {
+  fold.swinging.filter(joint => bike.tubes_at(joint).size > 0)
 }

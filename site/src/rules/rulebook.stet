@@ -321,47 +321,64 @@ pub spec fn spans_along(tube: [Joint]) -> List<List<Joint>> {
 
 // A clean fold.
 
+// Some of the hinges make a clean cut if they're `open`, while the rest stay latched.
 pub spec fn folds(bike: Bike, head: [Joint]) -> Bool {
   opaque
   fitted(bike, :hinge).size >= 1
-    and is_cut_behind(bike, head)
-    and every chain in rig_of(bike).chains { not crosses_fold(bike, chain) }
-}
-
-// Every run of tubes from the rear wheel meets a hinge before it gets to the steering.
-pub spec fn is_cut_behind(bike: Bike, head: [Joint]) -> Bool {
-  every joint: Joint {
-    if is_in_rear_half(bike, joint) {
-      joint != front_hub and not rig_of(bike).is_on_steering(head, joint)
-    }
-  }
-}
-
-pub spec fn is_in_rear_half(bike: Bike, joint: Joint) -> Bool {
-  opaque
-  reaches(hinged_spans_of(bike), [rear_hub], joint, frame_hinges(bike))
+    and any chosen: List<Joint> { folds_at(bike, head, among(frame_hinges(bike), chosen)) }
 }
 
 pub spec fn frame_hinges(bike: Bike) -> List<Joint> {
   fitted(bike, :hinge).filter(joint => joint != rear_hub)
 }
 
-pub spec fn first_hinges(bike: Bike) -> List<Joint> {
-  frame_hinges(bike).filter(joint => is_in_rear_half(bike, joint))
+pub spec fn among(hinges: [Joint], chosen: [Joint]) -> List<Joint> {
+  hinges.filter(joint => chosen.has(joint))
 }
 
-pub spec fn is_in_front_half(bike: Bike, joint: Joint) -> Bool {
+pub spec fn folds_at(bike: Bike, head: [Joint], open: [Joint]) -> Bool {
   opaque
-  reaches(hinged_spans_of(bike), [front_hub], joint, first_hinges(bike))
+  is_cut_behind(bike, head, open)
+    and every chain in rig_of(bike).chains { not crosses_fold(bike, open, chain) }
+}
+
+// Every run of tubes from the rear wheel meets an open hinge before it gets to the steering.
+pub spec fn is_cut_behind(bike: Bike, head: [Joint], open: [Joint]) -> Bool {
+  every joint: Joint {
+    if is_in_rear_half(bike, open, joint) {
+      joint != front_hub and not rig_of(bike).is_on_steering(head, joint)
+    }
+  }
+}
+
+pub spec fn is_in_rear_half(bike: Bike, open: [Joint], joint: Joint) -> Bool {
+  opaque
+  reaches(hinged_spans_of(bike, open), [rear_hub], joint, open)
+}
+
+pub spec fn first_hinges(bike: Bike, open: [Joint]) -> List<Joint> {
+  open.filter(joint => is_in_rear_half(bike, open, joint))
+}
+
+pub spec fn is_in_front_half(bike: Bike, open: [Joint], joint: Joint) -> Bool {
+  opaque
+  reaches(hinged_spans_of(bike, open), [front_hub], joint, first_hinges(bike, open))
 }
 
 // The hinges that it folds at are in both halves, so a chain may run to one from either side.
-pub spec fn crosses_fold(bike: Bike, chain: [Joint]) -> Bool {
+pub spec fn crosses_fold(bike: Bike, open: [Joint], chain: [Joint]) -> Bool {
   (any end in chain {
-    is_in_front_half(bike, end) and not first_hinges(bike).has(end)
-  }) and any end in chain { not is_in_front_half(bike, end) }
+    is_in_front_half(bike, open, end) and not first_hinges(bike, open).has(end)
+  }) and any end in chain { not is_in_front_half(bike, open, end) }
 }
 
-pub spec fn hinged_spans_of(bike: Bike) -> List<List<Joint>> {
-  spans_of(bike.members.filter(member => member.kind == :tube).map(member => member.path))
+pub spec fn hinged_spans_of(bike: Bike, open: [Joint]) -> List<List<Joint>> {
+  spans_of(
+    bike.members.filter(member => member.kind == :tube).map(tube => less_latched(tube, open))
+  )
+}
+
+// A latched hinge neither cuts a tube, nor joins it to another that crosses there.
+pub spec fn less_latched(tube: Member, open: [Joint]) -> List<Joint> {
+  tube.path.filter(joint => tube.joints.has(joint) or open.has(joint))
 }

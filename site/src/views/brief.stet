@@ -47,7 +47,8 @@ fn check_rule(check: Check) -> List<Text> {
       "Each rider has handlebars. Just one pair is on the head, the fork or a stem from them. No saddle is on the fork or that stem, and no chain ties either to the frame.",
     ]
     :fold => [
-      "Every run of tubes from the rear wheel to the fork has a hinge on the way, not counting any at the hub or the head. The bike folds at the first hinges from the rear wheel that cut it in two, and no chain crosses that fold.",
+      "Some of the hinges, with the rest left latched, make a clean cut. Every run of tubes from the rear wheel to the fork has one of them on the way, not counting any at the hub or the head. The cut is at the first of them from the rear wheel that part the bike in two, and no chain crosses that fold.",
+      "If several cuts are clean, the bike folds at the one nearest its rear wheel, and its other hinges stay latched.",
     ]
   }
 }

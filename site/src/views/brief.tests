@@ -10,6 +10,7 @@ test "each check opens to show its own rule, and only a folding bike has to fold
     ("A free steering fork", "handlebars on that bend"),
     ("A free steering fork", "every saddle is on the rear wheel’s side"),
     ("A free steering fork", "a saddle’s post is the head only if handlebars are on that joint"),
+    ("A clean fold", "Some of the hinges, with the rest left latched"),
     ("A clean fold", "no chain crosses that fold"),
   )
   tab.click(css("summary", showing: title))
