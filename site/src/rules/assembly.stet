@@ -76,6 +76,10 @@ pub fn assemble(drawing: Drawing) -> Assembly {
   }
 
   claim joining_points(drawing) returns _
+  claim result.points == points_in_order(drawing)
+  claim every index, part in drawing.parts {
+    follows_its_path(result.bike.members[index], part, result.points)
+  }
 
   (points, joining) = (joint_points(drawing), joining_points(drawing))
   prove every joint, point in points { is_joining(drawing, point) == (joint < joining.size) }
@@ -87,6 +91,7 @@ pub fn assemble(drawing: Drawing) -> Assembly {
 pub fn joint_points(drawing: Drawing) -> List<Point> {
   claim are_distinct(result)
   claim result.starts_with(joining_points(drawing))
+  claim result == points_in_order(drawing)
 
   with_ends(joining_points(drawing), drawing.parts.filter(part => part.kind == :hinge))
 }
@@ -97,6 +102,7 @@ pub fn joining_points(drawing: Drawing) -> List<Point> {
   claim result.get(rear_hub) == drawing.challenge.rear_hub()
   claim result.get(front_hub) == drawing.challenge.front_hub()
   claim every point: Point { result.has(point) == is_joining(drawing, point) }
+  claim result == joining_in_order(drawing)
 
   hubs: List<Point> = [drawing.challenge.rear_hub(), drawing.challenge.front_hub()]
   with_ends(hubs, drawing.parts.filter(part => part.kind != :hinge))
@@ -109,9 +115,12 @@ fn with_ends(take first: List<Point>, parts: [Part]) -> List<Point> {
   }
 
   claim result.starts_with(first)
+  claim result == ends_in_order(first, parts)
 
   var points = first
-  for part in parts {
+  for done, part in parts {
+    invariant points == ends_in_order(old first, parts[..done])
+
     if not points.has(part.from) { points.push(part.from) }
     if not points.has(part.to) { points.push(part.to) }
   }
@@ -127,6 +136,8 @@ fn member_for(part: Part, joining: [Point], points: [Point]) -> Member {
 
   claim result.kind == part.kind
     and (part.kind == :hinge or are_joints_on(result.joints, part, joining))
+  claim are_joints_on(result.path, part, points)
+    and (part.kind != :hinge or result.joints == result.path)
   claim if points.starts_with(joining) { stands_for(result, part, points) }
 
   path = joints_on(part, points)
@@ -155,6 +166,8 @@ fn joints_along(tube: Part, points: [Point]) -> List<Joint> {
   claim every joint: Joint {
     result.has(joint) == (0 <= joint < points.size and is_partway_along(tube, points[joint]))
   }
+
+  claim result.strictly_sorted((one, other) => comes_first(tube, points, one, other))
 
   List
     .filled_by(points.size, joint => joint)
@@ -226,5 +239,114 @@ proof fn one_kind_is_joined(members: [Member], parts: [Part], points: [Point], k
 
   if parts.size > 0 {
     one_kind_is_joined(members[..parts.size - 1], parts[..parts.size - 1], points, kind)
+  }
+}
+
+// The rest of this file shows that one more hinge renumbers no joint, and reorders none on a tube.
+
+spec fn follows_its_path(member: Member, part: Part, points: [Point]) -> Bool {
+  are_joints_on(member.path, part, points)
+    and (part.kind != :hinge or member.joints == member.path)
+    and every joint in member.joints { joint < points.size }
+}
+
+spec fn joining_in_order(drawing: Drawing) -> List<Point> {
+  hubs = [drawing.challenge.rear_hub(), drawing.challenge.front_hub()]
+  ends_in_order(hubs, drawing.parts.filter(part => part.kind != :hinge))
+}
+
+spec fn points_in_order(drawing: Drawing) -> List<Point> {
+  opaque
+  ends_in_order(joining_in_order(drawing), drawing.parts.filter(part => part.kind == :hinge))
+}
+
+// Each point is listed where it first comes up.
+spec fn ends_in_order(first: [Point], parts: [Part]) -> List<Point> {
+  part = parts.last() else return first
+  with_point(with_point(ends_in_order(first, parts[..parts.size - 1]), part.from), part.to)
+}
+
+spec fn with_point(points: [Point], point: Point) -> List<Point> {
+  if points.has(point) { points } else { points + [point] }
+}
+
+// The order of the joints along a tube.
+spec fn comes_first(tube: Part, points: [Point], one: Joint, other: Joint) -> Bool {
+  points.get(one) is some(near)
+    and points.get(other) is some(far)
+    and (offsets(tube, near), one) < (offsets(tube, far), other)
+}
+
+proof fn more_points_keep_the_order(tube: Part, points: [Point], more: [Point]) {
+  require more.starts_with(points)
+  claim if joints_along(tube, points) returns few and joints_along(tube, more) returns many {
+    many.filter(joint => joint < points.size) == few
+  }
+
+  if joints_along(tube, points) returns few and joints_along(tube, more) returns many {
+    same_members_sorted(
+      many.filter(joint => joint < points.size),
+      few,
+      (one, other) => comes_first(tube, points, one, other),
+    )
+  }
+}
+
+proof fn more_points_keep_the_path(
+  part: Part,
+  points: [Point],
+  more: [Point],
+  path: [Joint],
+  longer: [Joint],
+) {
+  require more.starts_with(points)
+    and are_joints_on(path, part, points)
+    and are_joints_on(longer, part, more)
+  claim longer.filter(joint => joint < points.size) == path
+  claim part.kind == :tube or longer == path
+
+  more_points_keep_the_order(part, points, more)
+}
+
+// Whether `more` is this bike with one more hinge, which if it's on a new joint has the next
+// number.
+pub spec fn has_one_more_hinge(more: Bike, bike: Bike, joint_count: Int) -> Bool {
+  more.members.size == bike.members.size + 1
+    and more.members[bike.members.size].kind == :hinge
+    and every index, member in bike.members {
+      is_same_below(more.members[index], member, joint_count)
+    }
+}
+
+pub spec fn is_same_below(after: Member, before: Member, joint_count: Int) -> Bool {
+  after.kind == before.kind
+    and after.joints == before.joints
+    and after.path.filter(joint => joint < joint_count) == before.path
+    and every joint in before.joints { joint < joint_count }
+}
+
+pub proof fn a_hinge_moves_no_joint(one: Drawing, other: Drawing, hinge: Part) {
+  require one.challenge == other.challenge
+  require other.parts == one.parts + [hinge] and hinge.kind == :hinge
+  claim if assemble(one) returns first and assemble(other) returns second {
+    has_one_more_hinge(second.bike, first.bike, first.points.size)
+  }
+
+  if assemble(one) returns first
+      and assemble(other) returns second
+      and joining_points(one) returns joining {
+    prove joining_points(other) == joining
+    prove second.points.starts_with(first.points)
+    prove every index, member in first.bike.members {
+      is_same_below(second.bike.members[index], member, first.points.size)
+    } by {
+      more_points_keep_the_path(
+        one.parts[index],
+        first.points,
+        second.points,
+        member.path,
+        second.bike.members[index].path,
+      )
+    }
   }
 }

@@ -1,9 +1,14 @@
-// The proof that hinges have no say in whether a bike rides.
-import ./assembly { assemble, hinges_leave_the_rig_alone }
-import ./bike { Bike }
+// The proofs that hinges have no say in whether a bike rides, and that a spare one does no harm.
+import ./assembly {
+  a_hinge_moves_no_joint, assemble, has_one_more_hinge, hinges_leave_the_rig_alone, is_same_below,
+}
+import ./bike { Bike, Joint, Member }
 import ./drawing { Drawing }
-import ./part { Kind }
-import ./rulebook { has_nothing_loose, is_attached, rig_of, strokes }
+import ./part { Kind, Part }
+import ./rulebook {
+  among, folds, folds_at, frame_hinges, has_nothing_loose, hinged_spans_of, is_attached,
+  less_latched, meets_every_rule, meets_rules_with, rig_of, strokes,
+}
 import ./verdict { inspect }
 
 // If two drawings differ only in their hinges, and those are attached, both ride or neither does.
@@ -43,5 +48,120 @@ proof fn same_rig(one: Bike, other: Bike) {
 
   prove every member in other.members {
     member.kind == :hinge or strokes(one, member.kind).has(member.joints)
+  }
+}
+
+// A bike that passes still does with one more hinge, so long as that's attached.
+pub proof fn spare_hinge_does_no_harm(one: Drawing, other: Drawing, hinge: Part) {
+  require one.challenge == other.challenge
+  require other.parts == one.parts + [hinge] and hinge.kind == :hinge
+  require every part in one.parts { part.kind != :hinge or part.from != hinge.from }
+  claim if assemble(one) returns first
+      and assemble(other) returns second
+      and is_attached(second.bike, second.bike.members[one.parts.size])
+      and inspect(first.bike) returns verdict
+      and inspect(second.bike) returns other_verdict {
+    if verdict.is_sound() { other_verdict.is_sound() }
+  }
+
+  hinges_leave_the_rig_alone(one, other)
+  a_hinge_moves_no_joint(one, other, hinge)
+  if assemble(one) returns first and assemble(other) returns second {
+    same_rig(first.bike, second.bike)
+    spare_stays_latched(first.bike, second.bike, first.points.size)
+  }
+}
+
+spec fn is_on_a_fresh_joint(hinge: Member, bike: Bike) -> Bool {
+  every member in bike.members { member.kind != :hinge or member.joints[0] != hinge.joints[0] }
+}
+
+proof fn spare_stays_latched(bike: Bike, more: Bike, joint_count: Int) {
+  require has_one_more_hinge(more, bike, joint_count)
+  require is_on_a_fresh_joint(more.members[bike.members.size], bike)
+  require bike.challenge == more.challenge and identical(rig_of(bike), rig_of(more))
+  claim if meets_every_rule(bike) and is_attached(more, more.members[bike.members.size]) {
+    meets_every_rule(more)
+  }
+
+  prove if has_nothing_loose(bike) and is_attached(more, more.members[bike.members.size]) {
+    has_nothing_loose(more)
+  }
+
+  prove every head: List<Joint> {
+    if folds(bike, head) { folds(more, head) }
+  } by {
+    prove every chosen: List<Joint> {
+      if folds_at(bike, head, among(frame_hinges(bike), chosen)) { folds(more, head) }
+    } by {
+      folds_as_before(bike, more, joint_count, head, chosen)
+    }
+  }
+}
+
+// With the same hinges open as before, the spare is latched and the tubes are cut up as they were.
+proof fn folds_as_before(bike: Bike, more: Bike, joint_count: Int, head: [Joint], chosen: [Joint]) {
+  require has_one_more_hinge(more, bike, joint_count) and identical(rig_of(bike), rig_of(more))
+  require is_on_a_fresh_joint(more.members[bike.members.size], bike)
+  require folds_at(bike, head, among(frame_hinges(bike), chosen))
+  claim folds(more, head)
+
+  open = among(frame_hinges(bike), chosen)
+  spare = more.members[bike.members.size].joints[0]
+  older = more.members[..bike.members.size]
+  prove every joint in open { joint < joint_count }
+  keeps_its_parts(bike.members, older, joint_count, open)
+  prove more.members == older + [more.members[bike.members.size]]
+  prove rulebook.fitted(more, :hinge) == rulebook.fitted(bike, :hinge) + [spare]
+  prove not open.has(spare)
+  filter_same(frame_hinges(bike), joint => chosen.has(joint), joint => open.has(joint))
+  prove among(frame_hinges(more), open) == open
+  prove hinged_spans_of(more, open) == hinged_spans_of(bike, open)
+  prove every joint: Joint {
+    rulebook.is_in_rear_half(more, open, joint) == rulebook.is_in_rear_half(bike, open, joint)
+  }
+
+  prove rulebook.first_hinges(more, open) == rulebook.first_hinges(bike, open)
+  prove every joint: Joint {
+    rulebook.is_in_front_half(more, open, joint) == rulebook.is_in_front_half(bike, open, joint)
+  }
+
+  prove folds_at(more, head, open)
+}
+
+proof fn keeps_its_parts(before: [Member], after: [Member], joint_count: Int, open: [Joint]) {
+  require before.size == after.size
+  require every index, member in before { is_same_below(after[index], member, joint_count) }
+  require every joint in open { joint < joint_count }
+  claim after.filter(member => member.kind == :hinge).map(member => member.joints[0])
+    == before.filter(member => member.kind == :hinge).map(member => member.joints[0])
+  claim after.filter(member => member.kind == :tube).map(tube => less_latched(tube, open))
+    == before.filter(member => member.kind == :tube).map(tube => less_latched(tube, open))
+
+  if before.size > 0 {
+    last = before.size - 1
+    keeps_its_parts(before[..last], after[..last], joint_count, open)
+    keeps_its_path(before[last], after[last], joint_count, open)
+    prove before == before[..last] + [before[last]] and after == after[..last] + [after[last]]
+  }
+}
+
+proof fn keeps_its_path(before: Member, after: Member, joint_count: Int, open: [Joint]) {
+  require is_same_below(after, before, joint_count) and every joint in open { joint < joint_count }
+  claim less_latched(after, open) == less_latched(before, open)
+
+  filters_once(after.path, before.joints, open, joint_count)
+}
+
+proof fn filters_once(path: [Joint], joints: [Joint], open: [Joint], joint_count: Int) {
+  require (every joint in joints { joint < joint_count })
+    and every joint in open { joint < joint_count }
+  claim path
+      .filter(joint => joint < joint_count)
+      .filter(joint => joints.has(joint) or open.has(joint))
+    == path.filter(joint => joints.has(joint) or open.has(joint))
+
+  if path.size > 0 {
+    filters_once(path[..path.size - 1], joints, open, joint_count)
   }
 }
