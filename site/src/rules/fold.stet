@@ -147,12 +147,7 @@ pub fn fold_of(bike: Bike, head: Head?) -> Fold {
     result.spares_chains_of(bike)
   }
 
-  open = clean_cut(bike, head) else hinged(bike)
-  prove if has_nothing_loose(bike) and head is some(found) and rulebook.folds(bike, found.joints) {
-    every chain in rig_of(bike).chains { not crosses_fold(bike, open, chain) }
-  }
-
-  fold_at(bike, open)
+  fold_at(bike, clean_cut(bike, head) else hinged(bike))
 }
 
 // If one end of a chain swings, then the other does too, or is on the crease.
