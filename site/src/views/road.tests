@@ -1,5 +1,6 @@
-import test_tabs { css, wait }
+import test_tabs { BoundingBox, BrowserTab, css, wait }
 import ../player { start_ride, tube_line }
+import ../rules/examples { linked, no_down_tube }
 import ../rules/part { Kind }
 import ../rules/sketch { diamond, fittings, sketch }
 
@@ -59,4 +60,31 @@ test "the train waits for a bike that folds, and leaves without one that doesn't
   tab = start_ride(sketch("{diamond} {fittings} {hinges}", :folding))
   tab.type("Time", "100")
   expect tab.attribute(css(".train"), "transform") == "translate({x} 414)"
+}
+
+fn is_inside(inner: BoundingBox, outer: BoundingBox) -> Bool {
+  inner.x >= outer.x
+    and inner.y >= outer.y
+    and inner.x + inner.width <= outer.x + outer.width
+    and inner.y + inner.height <= outer.y + outer.height
+}
+
+fn expect_rider_to_speak(tab: BrowserTab) {
+  face = tab.bounding_box(css(".seat-0 path.skin"))
+  (bubble, words) = (tab.bounding_box(css(".speech")), tab.bounding_box(css(".speech text")))
+  expect is_inside(bubble, tab.bounding_box(css("#road"))) and not words.overlaps(face)
+  expect bubble.overlaps(BoundingBox {
+    x: face.x - face.width / 2.0,
+    y: face.y - face.height / 2.0,
+    width: face.width * 2.0,
+    height: face.height * 2.0,
+  })
+}
+
+test "after a collapse, the bubble's tail ends by the rider on the road" {
+  tab = start_ride(linked("{no_down_tube}_handlebars-520-160"))
+  tab.resize(each(1280, 360), 800)
+  tab.type("Time", "100")
+  expect tab.texts(css(".speech")) == ["Is it meant to bend?"]
+  expect_rider_to_speak(tab)
 }
