@@ -3,6 +3,7 @@ import ../player { start_ride, tube_line }
 import ../rules/examples { linked, no_down_tube }
 import ../rules/part { Kind }
 import ../rules/sketch { diamond, fittings, sketch }
+import ../rules/challenge { Challenge }
 
 with test_tabs
 
@@ -87,4 +88,20 @@ test "after a collapse, the bubble's tail ends by the rider on the road" {
   tab.type("Time", "100")
   expect tab.texts(css(".speech")) == ["Is it meant to bend?"]
   expect_rider_to_speak(tab)
+}
+
+test "in each kind of ride, the bubble follows the speaker from their first word to the end" {
+  set_time_limit(120s)
+  (challenge, words, first_percent) = each(
+    (Challenge.bicycle, "{diamond} BF {fittings}", 45),
+    (Challenge.bicycle, "{diamond} saddle:C pedals:B handlebars:H", 45),
+    (Challenge.bicycle, "{diamond} pedals:B handlebars:H chain:BR", 32),
+    (Challenge.folding, "{diamond} {fittings} hinge:T", 73),
+    (Challenge.tandem, "RB saddle:R saddle:B", 32),
+  )
+  tab = start_ride(sketch(words, challenge))
+  for percent in reverse first_percent..=100 by 9 {
+    tab.type("Time", "{percent}")
+    expect_rider_to_speak(tab)
+  }
 }
