@@ -50,6 +50,13 @@ pub fn Figure.posed(bike: Bike, positions: [Vector]) -> Figure {
   }
 }
 
+// The points that the bike may be highest at, allowing for a fitting on any joint.
+pub fn Figure.tops(self) -> List<Vector> {
+  (fitting, wheel) = (Vector(0.0, -35.0), Vector(0.0, -@wheel_radius))
+  joints = @shapes.flat_map(shape => shape.path)
+  joints.map(joint => joint + fitting) + [@rear_hub + wheel, @front_hub + wheel]
+}
+
 // The places where one tube is joined to another.
 pub fn Figure.rivets(self) -> List<Vector> {
   joints = @shapes

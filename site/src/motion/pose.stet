@@ -31,6 +31,8 @@ pub fn sprawled(x: F64) -> Pose {
   seated(hip, hip + Vector(-85.0, 10.0), (hip + Vector(235.0, 20.0), hip + Vector(200.0, 10.0)))
 }
 
+pub fn Pose.head(self) -> Vector { @hip.toward(@neck, 1.28) }
+
 pub fn Pose.rotated(self, radians: F64) -> Pose {
   Pose {
     hip: @hip,

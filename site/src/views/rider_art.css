@@ -18,5 +18,5 @@
 .helmet { fill: #5b8fd9 }
 .smile { fill: none }
 
-.speech path { fill: white; stroke: var(--ink); stroke-width: 2.5; stroke-linejoin: round }
+.speech path { fill: white; stroke: var(--ink); stroke-width: 5; stroke-linejoin: round; paint-order: stroke }
 .speech text { fill: var(--ink); font: italic 600 23px var(--font-heading); text-anchor: middle }

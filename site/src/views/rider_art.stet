@@ -1,4 +1,5 @@
 // Draws the test riders. Each has one leg behind the bike, so that's drawn separately.
+import ../motion/bubble { Bubble, half_height }
 import ../motion/pose { Pose, bend }
 import ../motion/vector { Vector }
 
@@ -18,7 +19,7 @@ pub view RiderArt(pose: Pose, seat: Int, is_alarmed: Bool) {
     <Leg hip={pose.hip} foot={pose.near_foot}/>
     <Limb name="torso" path="M {@chest.svg()} L {@shoulder.svg()}"/>
     <path class="stripes" d="M {@chest.svg()} L {@shoulder.svg()}"/>
-    <g transform="translate({pose.hip.toward(pose.neck, 1.28).svg()}) rotate({@tilt})">
+    <g transform="translate({pose.head().svg()}) rotate({@tilt})">
       <Face is_alarmed={is_alarmed}/>
     </g>
     <Limb
@@ -55,14 +56,16 @@ view Face(is_alarmed: Bool) {
   <circle cx="16" cy="-1" r="3.2"/>
 }
 
-// The bubble stays in the sky, behind the speaker if there's room, and points its tail at them.
-pub view Speech(words: Str, speaker_x: F64) {
-  live width = 40.0 + 11.5 * F64(words.char_count())
-  live left = max(20.0, speaker_x - @width - 50.0)
-  live tail = (speaker_x - @left).clamp(46.0, @width - 20.0)
+// The tail and the balloon are one path, whose fill hides the outline where they overlap.
+pub view Speech(words: Str, bubble: Bubble) {
+  live center = bubble.balloon.center
+  live corner = @center - Vector(bubble.balloon.half_width, half_height)
+  live edge = 2.0 * bubble.balloon.half_width - 32.0
+  live side = (bubble.tip - bubble.root).sideways() * (17.0 / bubble.tip.distance(bubble.root))
+  live tail = "M {bubble.tip.svg()} L {(bubble.root - @side).svg()} L {(bubble.root + @side).svg()} Z"
 
-  <g class="speech" transform="translate({@left} 18)">
-    <path d="M 16 0 H {@width - 16.0} q 16 0 16 16 v 16 q 0 16 -16 16 H {@tail} l 6 22 l -30 -22 H 16 q -16 0 -16 -16 v -16 q 0 -16 16 -16"/>
-    <text x={@width / 2.0} y="31">{words}</text>
+  <g class="speech">
+    <path d="{@tail} M {@corner.svg()} m 16 0 h {@edge} q 16 0 16 16 v 16 q 0 16 -16 16 h {-@edge} q -16 0 -16 -16 v -16 q 0 -16 16 -16"/>
+    <text x={@center.x} y={@center.y + 7.0}>{words}</text>
   </g>
 }

@@ -1,15 +1,17 @@
 // The picture of the test ride. The road uses the sheet's coordinates, and a camera follows the
-// bike.
-import ../motion/ride { Ride, arrived, impact, mounted, to_finish, to_haystack }
+// bike. Its transforms are repeated by `camera.in_picture`, so change the two together.
+import ../motion/bubble { bubble_for }
+import ../motion/camera { lane_width, look_ahead, road_level, zoom_for }
+import ../motion/ride { Ride, arrived, mounted, to_finish, to_haystack }
 import ../motion/rider { is_alarmed, poses }
-import ../motion/timing { eased, progress }
+import ../motion/timing { progress }
 import ../motion/vector { Vector }
 import ../rules/fault { Culprit }
 import ../rules/part { ground, sheet_height, sheet_width }
 import ../rules/wording { outcry }
 import ./bike_art { BikeArt }
 import ./rider_art { FarLeg, RiderArt, Speech }
-import ./scenery { Backdrop, Bunting, Confetti, Haystack, Snail, Train, road_level }
+import ./scenery { Backdrop, Bunting, Confetti, Haystack, Snail, Train }
 
 pub view Road(ride: Ride, seconds: F64) {
   live travel = ride.travel(seconds)
@@ -25,7 +27,7 @@ pub view Road(ride: Ride, seconds: F64) {
     <g transform="translate(400 {road_level}) scale({@zoom}) translate({-@center} {-ground})">
       <Destination ride={ride} seconds={seconds}/>
       if ride.stunt() != :crash { <Haystack x={@haystack}/> }
-      <g class="lane" transform="translate(0 {85.0 * ride.swerve(seconds)})">
+      <g class="lane" transform="translate(0 {lane_width * ride.swerve(seconds)})">
         <Shadow from={@figure.rear_hub} to={@figure.front_hub}/>
         <g transform="rotate({ride.pitch(seconds).to_degrees()} {@figure.front_hub.svg()})">
           for seat, pose in @riders key seat { <FarLeg pose={pose}/> }
@@ -44,7 +46,10 @@ pub view Road(ride: Ride, seconds: F64) {
       <Confetti fallen={progress(seconds, ride.duration() - 2.0, ride.duration())}/>
     }
     if is_alarmed(ride, seconds) and ride.flaw() is some(flaw) {
-      <Speech words={outcry(flaw)} speaker_x={400.0 + (@riders[0].hip.x - @center) * @zoom}/>
+      <Speech
+        words={outcry(flaw)}
+        bubble={bubble_for(outcry(flaw), ride, @figure, @riders, seconds)}
+      />
     }
   </svg>
 }
@@ -53,16 +58,6 @@ pub view Road(ride: Ride, seconds: F64) {
 fn marked(ride: Ride, seconds: F64) -> List<Culprit> {
   fault = ride.verdict.worst() else return []
   if seconds >= ride.duration() { fault.culprits } else { [] }
-}
-
-// The camera stands back far enough to fit a rider on top of the highest part.
-fn zoom_for(ride: Ride) -> F64 {
-  top = ride.assembly.points.map(point => point.y).min() else ground
-  min(0.68, 365.0 / F64(ground - top + 240))
-}
-
-fn look_ahead(ride: Ride, seconds: F64) -> F64 {
-  if ride.stunt() == :crash { 170.0 * eased(seconds, mounted, impact) } else { 0.0 }
 }
 
 view Destination(ride: Ride, seconds: F64) {

@@ -1,4 +1,5 @@
 import test_tabs { BoundingBox, BrowserTab, css, wait }
+import ../motion/vector { Vector }
 import ../player { start_ride, tube_line }
 import ../rules/examples { linked, no_down_tube }
 import ../rules/part { Kind }
@@ -70,16 +71,19 @@ fn is_inside(inner: BoundingBox, outer: BoundingBox) -> Bool {
     and inner.y + inner.height <= outer.y + outer.height
 }
 
+// The bubble's outline starts at the tip of its tail. This is in the window's pixels.
+fn tail_tip(tab: BrowserTab, road: BoundingBox) -> Vector {
+  outline = tab.attribute(css(".speech path"), "d") else panic("the bubble has no outline")
+  numbers = outline.words().list().filter_map(word => word.to_float())
+  Vector(road.x, road.y) + Vector(numbers[0], numbers[1]) * (road.width / 800.0)
+}
+
 fn expect_rider_to_speak(tab: BrowserTab) {
-  face = tab.bounding_box(css(".seat-0 path.skin"))
-  (bubble, words) = (tab.bounding_box(css(".speech")), tab.bounding_box(css(".speech text")))
-  expect is_inside(bubble, tab.bounding_box(css("#road"))) and not words.overlaps(face)
-  expect bubble.overlaps(BoundingBox {
-    x: face.x - face.width / 2.0,
-    y: face.y - face.height / 2.0,
-    width: face.width * 2.0,
-    height: face.height * 2.0,
-  })
+  (road, face) = (tab.bounding_box(css("#road")), tab.bounding_box(css(".seat-0 path.skin")))
+  (bubble, words) = (tab.bounding_box(css(".speech path")), tab.bounding_box(css(".speech text")))
+  expect is_inside(bubble, road) and is_inside(words, bubble) and not words.overlaps(face)
+  head = Vector(face.x + face.width / 2.0, face.y + face.height / 2.0)
+  expect tail_tip(tab, road).distance(head) < min(face.width, face.height)
 }
 
 test "after a collapse, the bubble's tail ends by the rider on the road" {

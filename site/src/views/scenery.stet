@@ -1,9 +1,6 @@
 // The countryside, and the things that the rider meets in it.
 import ../rules/part { ground }
 
-// How far down the picture the wheels touch the road.
-pub const road_level = 405
-
 // The farther off a layer is, the more slowly it goes by.
 pub view Backdrop(scroll: F64) {
   <rect class="sky" width="800" height="500"/>
