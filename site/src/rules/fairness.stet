@@ -73,12 +73,12 @@ spec fn is_at_fault(member: Member, flaw: Flaw, bike: Bike, head: Head?) -> Bool
   }
 }
 
-// Whether a saddle or pedals here keep a joint from being the head. Only if no joint is kept from
-// it does it count to weigh on a head tube, or a seat tube over such pedals would be taken for one.
+// Whether a saddle or pedals here are why there's no head. Weighing on a head tube only counts if
+// no joint is barred, or the seat tube over pedals that bar one would be taken for a head tube.
 pub spec fn locks_fork(rig: Rig, kind: Kind, at: Joint) -> Bool {
   opaque
   if any joint: Joint { rig.is_barred_head(joint) } {
-    any joint: Joint { rig.is_barred_head(joint) and rig.holds(joint, kind, at) }
+    rig.bars_a_head(kind, at)
   } else {
     rig.loads_head_tube(kind, at)
   }

@@ -38,6 +38,14 @@ pub fn barred_heads(bike: Bike) -> List<Joint> {
   crowns(bike).filter(joint => swivel_on(bike, [joint]) is not none and is_barred(bike, joint))
 }
 
+// Whether a saddle or pedals here keep one of the `barred` joints from being the head.
+pub fn bars_a_head(bike: Bike, barred: [Joint], kind: Kind, at: Joint) -> Bool {
+  spec is_exact = every joint: Joint { barred.has(joint) == rig_of(bike).is_barred_head(joint) }
+  claim if is_exact { result == rig_of(bike).bars_a_head(kind, at) }
+
+  barred.any(joint => holds(bike, joint, kind, at))
+}
+
 // Without this, a frame with no front triangle would pass for a long fork that swivels at the
 // saddle or the pedals.
 fn is_barred(bike: Bike, joint: Joint) -> Bool {
@@ -49,7 +57,7 @@ fn is_barred(bike: Bike, joint: Joint) -> Bool {
 }
 
 // Whether a joint holds the pedals or saddle that are fitted `at` a joint, or that saddle's post.
-pub fn holds(bike: Bike, joint: Joint, kind: Kind, at: Joint) -> Bool {
+fn holds(bike: Bike, joint: Joint, kind: Kind, at: Joint) -> Bool {
   claim result == rig_of(bike).holds(joint, kind, at)
 
   match kind {

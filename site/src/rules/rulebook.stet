@@ -221,6 +221,7 @@ pub spec fn Rig.is_barred(self, joint: Joint) -> Bool {
 
 // Whether a joint holds the pedals or saddle that are fitted `at` a joint, or that saddle's post.
 pub spec fn Rig.holds(self, joint: Joint, kind: Kind, at: Joint) -> Bool {
+  opaque
   match kind {
     :pedals => at == joint
     :saddle => @carries(at)
@@ -238,6 +239,15 @@ pub spec fn Rig.has_handlebars_over(self, joint: Joint) -> Bool {
 // A joint that would be the head, if it weren't for what it holds.
 pub spec fn Rig.is_barred_head(self, joint: Joint) -> Bool {
   @is_crown(joint) and @frees_fork([joint]) and @is_barred(joint)
+}
+
+// Whether a saddle or pedals here keep some joint from being the head.
+pub spec fn Rig.bars_a_head(self, kind: Kind, at: Joint) -> Bool {
+  opaque
+
+  claim if result { kind is :saddle | :pedals }
+
+  any joint: Joint { @is_barred_head(joint) and @holds(joint, kind, at) }
 }
 
 pub spec fn Rig.fork_ends(self) -> List<Joint> {

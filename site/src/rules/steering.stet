@@ -1,9 +1,8 @@
 // The steering check: the fork swivels, handlebars turn it, and nothing else gets in its way.
 import ./bike { Bike, Joint, front_hub }
-import ./fairness { are_fair, are_fair_to_pieces, is_cause, is_fair }
+import ./fairness { are_fair, are_fair_to_pieces, is_cause, is_fair, locks_fork }
 import ./fault { Fault, as_culprits, blame, shortage }
-import ./head { Head, barred_heads, holds, loads_head_tube }
-import ./part { Kind }
+import ./head { Head, barred_heads, bars_a_head, loads_head_tube }
 import ./rulebook { has_nothing_loose, is_attached, rig_of }
 
 pub fn steering_faults(bike: Bike, head: Head?) -> List<Fault> {
@@ -24,18 +23,28 @@ pub fn steering_faults(bike: Bike, head: Head?) -> List<Fault> {
 fn locked_fork(bike: Bike) -> Fault {
   claim result.flaw == :fork_locked and is_fair(result, bike, none)
 
-  loads = (bike.attached(:saddle) + bike.attached(:pedals)).filter(
-    index => locks_fork(bike, bike.members[index].kind, bike.joint_of(index))
-  )
-  Fault(:fork_locked, as_culprits(bike.tubes_at(front_hub) + loads) + [:front_wheel])
+  Fault(:fork_locked, as_culprits(bike.tubes_at(front_hub) + locking_loads(bike)) + [:front_wheel])
 }
 
-fn locks_fork(bike: Bike, kind: Kind, at: Joint) -> Bool {
-  claim result == fairness.locks_fork(rig_of(bike), kind, at)
+// The saddles and pedals that leave a bike with no head.
+fn locking_loads(bike: Bike) -> List<Int> {
+  claim every index: Int {
+    result.has(index)
+      == (0 <= index < bike.members.size
+        and is_attached(bike, bike.members[index])
+        and locks_fork(rig_of(bike), bike.members[index].kind, bike.members[index].joints[0]))
+  }
 
+  loads = bike.attached(:saddle) + bike.attached(:pedals)
   barred = barred_heads(bike)
-  if barred.is_empty() { return loads_head_tube(bike, kind, at) }
-  barred.any(joint => holds(bike, joint, kind, at))
+  if barred.is_empty() {
+    return loads.filter(
+      index => loads_head_tube(bike, bike.members[index].kind, bike.joint_of(index))
+    )
+  }
+
+  prove rig_of(bike).is_barred_head(barred[0])
+  loads.filter(index => bars_a_head(bike, barred, bike.members[index].kind, bike.joint_of(index)))
 }
 
 // Even with no head, the front hub is sure to be on the fork.

@@ -62,7 +62,8 @@ pub view Speech(words: Str, bubble: Bubble) {
   live corner = @center - Vector(bubble.balloon.half_width, half_height)
   live edge = 2.0 * bubble.balloon.half_width - 32.0
   live side = (bubble.tip - bubble.root).sideways() * (17.0 / bubble.tip.distance(bubble.root))
-  live tail = "M {bubble.tip.svg()} L {(bubble.root - @side).svg()} L {(bubble.root + @side).svg()} Z"
+  live tail =
+    "M {bubble.tip.svg()} L {(bubble.root - @side).svg()} L {(bubble.root + @side).svg()} Z"
 
   <g class="speech">
     <path d="{@tail} M {@corner.svg()} m 16 0 h {@edge} q 16 0 16 16 v 16 q 0 16 -16 16 h {-@edge} q -16 0 -16 -16 v -16 q 0 -16 16 -16"/>
