@@ -1,7 +1,7 @@
 import test_tabs { BoundingBox, BrowserTab, css, wait }
 import ../motion/vector { Vector }
 import ../player { start_ride, tube_line }
-import ../rules/examples { linked, no_down_tube }
+import ../rules/examples { folder, front_hinges, linked, no_down_tube, stay_hinges }
 import ../rules/part { Kind }
 import ../rules/sketch { diamond, fittings, sketch }
 import ../rules/challenge { Challenge }
@@ -62,6 +62,16 @@ test "the train waits for a bike that folds, and leaves without one that doesn't
   tab = start_ride(sketch("{diamond} {fittings} {hinges}", :folding))
   tab.type("Time", "100")
   expect tab.attribute(css(".train"), "transform") == "translate({x} 414)"
+}
+
+test "a bike with spare hinges is seen to fold at its front pair, and catches the train" {
+  tab = start_ride(linked("{folder}{front_hinges}{stay_hinges}"))
+  tab.type("Time", "100")
+  expect tab.texts(css(".stamp")) == ["Passed", "Passed", "Passed", "Passed"]
+  expect tube_line(tab, 0) == "M 225 388 L 302 379 L 380 370"
+  expect tube_line(tab, 1) == "M 225 388 L 272 284 L 320 180"
+  expect tube_line(tab, 3) == "M 320 180 L 420 170 L 354.2 160"
+  expect tube_line(tab, 4) == "M 380 370 L 450 265 L 354.2 160"
 }
 
 fn is_inside(inner: BoundingBox, outer: BoundingBox) -> Bool {
