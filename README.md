@@ -12,33 +12,6 @@ tandem follow.
 It's HTML and SVG, written in Stet. Stet's pages are experimental, and this one has only been tried
 in Chromium.
 
-## Open questions for the owner
-
-Each of these follows the rules that the page states, and may still strike a player as wrong. To see
-one, add its link to the page's address.
-
-1. **May the checks look at shape to find the head?** The brief says that only connections count,
-   and each of these is connected just as a sensible bike could be. So they all get "It rides!". The
-   alternatives are to limit a head tube's length and the angle of a fork's bend, or to have the
-   player place the head as a part.
-   - [A tube from the pedals to just above the front hub][girder]. The fork counts as a head tube.
-   - [No down tube, and handlebars on the top tube][open]. That counts as a bent fork, which steers
-     at the saddle.
-   - [No seat tube, and pedals on the rear hub][square]. The down tube counts as a head tube.
-2. **Should a part be blamed for moving the head?** With [a saddle on a separate head tube][seated],
-   the fork swivels lower down. The report names the tubes and handlebars that this leaves at fault,
-   and not the saddle. A tube from the frame to the middle of such a fork does the same. The
-   alternative is to name as well any one part without which the fault would go.
-3. **Should a bike fold at any cut that works?** With [four hinges][hinged], it folds at the rear
-   pair and fails on its chain, though the front pair alone would pass.
-4. **Should a hinge in mid-air fail only the fold?** It fails the frame, as any loose part does.
-
-[girder]: /?bike=bicycle_tube-220-350-380-370_tube-220-350-320-180_tube-380-370-320-180_tube-320-180-520-160_tube-380-370-520-160_tube-520-160-580-350_tube-380-370-573-328_saddle-320-180_pedals-380-370_handlebars-520-160_chain-380-370-220-350
-[open]: /?bike=bicycle_tube-220-350-380-370_tube-220-350-320-180_tube-380-370-320-180_tube-320-180-520-160_tube-520-160-580-350_saddle-320-180_pedals-380-370_handlebars-480-164_chain-380-370-220-350
-[square]: /?bike=bicycle_tube-220-350-380-370_tube-220-350-320-180_tube-380-370-520-160_tube-320-180-520-160_tube-520-160-580-350_saddle-320-180_pedals-220-350_handlebars-520-160
-[seated]: /?bike=bicycle_tube-220-350-380-370_tube-220-350-320-180_tube-380-370-320-180_tube-320-180-520-160_tube-380-370-535-207_tube-520-160-535-207_tube-535-207-580-350_saddle-520-160_pedals-380-370_handlebars-520-160_chain-380-370-220-350
-[hinged]: /?bike=folding_tube-225-388-380-370_tube-225-388-320-180_tube-380-370-320-180_tube-320-180-520-160_tube-380-370-520-160_tube-520-160-575-388_saddle-320-180_pedals-380-370_handlebars-520-160_chain-380-370-225-388_hinge-420-170_hinge-450-265_hinge-272-284_hinge-302-379
-
 ## Using it
 
 - Pick a part. Drag to draw a tube or a chain, or click its two ends. Click to fit anything else. A
@@ -49,6 +22,7 @@ one, add its link to the page's address.
   Each rider has a saddle, pedals and handlebars. One fitting too many moves the nearest like it.
 - Each challenge's drawing is saved in your browser. Each has its own Undo, which lasts until you
   reload, or draw in another of the browser's tabs.
+- The front rider does the talking, in a bubble that follows their head.
 - "Copy link" shares a ride, and opening a link leaves your own drawings alone.
 
 ## The checks
@@ -72,11 +46,33 @@ The brief leaves these open, so they're our choices. The page states each of the
   could count as one corner.
 - A locked fork has to be braced like the rest of the frame. But the frame keeps any head that it'd
   have with one tube fewer at the front hub, so that such a lock doesn't collapse a sound bike.
+- A stem is beyond the head, so handlebars on the frame are never on one. The fork's own tube is a
+  stem where it runs on above the head.
 - A hinge joins nothing, but it has to be attached. So one in mid-air fails the frame check.
+
+## The limits of its physics
 
 This is a toy's physics. A tube is stiff however long it is, a head tube can be any length, and a
 weld has no strength, so some real bicycles would fail and some silly ones pass. A collapse is
-simulated from the drawn joints, and the other stunts are scripted.
+simulated from the drawn joints, and the other stunts are scripted. To see a bike below, add its
+link to the page's address.
+
+**The checks don't look at shape.** No length or angle counts, and the player doesn't place the
+head. Each of these is connected just as a sensible bike could be, so it gets "It rides!".
+
+- [A tube from the pedals to just above the front hub][girder]. The fork counts as a head tube.
+- [No seat tube, and pedals on the rear hub][square]. The down tube counts as a head tube.
+- [No down tube, a low top tube, and handlebars on the fork][low]. That counts as a bent fork, whose
+  head is a joint that holds neither the saddle nor the pedals.
+
+**A part isn't blamed for moving the head.** With [a saddle on a separate head tube][seated], the
+fork swivels lower down. The report names the tubes and handlebars that this leaves at fault, and
+not the saddle. A tube from the frame to the middle of such a fork does the same.
+
+[girder]: /?bike=bicycle_tube-220-350-380-370_tube-220-350-320-180_tube-380-370-320-180_tube-320-180-520-160_tube-380-370-520-160_tube-520-160-580-350_tube-380-370-573-328_saddle-320-180_pedals-380-370_handlebars-520-160_chain-380-370-220-350
+[square]: /?bike=bicycle_tube-220-350-380-370_tube-220-350-320-180_tube-380-370-520-160_tube-320-180-520-160_tube-520-160-580-350_saddle-320-180_pedals-220-350_handlebars-520-160
+[low]: /?bike=bicycle_tube-220-350-370-370_tube-220-350-320-180_tube-370-370-320-180_saddle-320-180_pedals-370-370_chain-370-370-220-350_tube-345-275-520-160_tube-520-160-580-350_handlebars-532-198
+[seated]: /?bike=bicycle_tube-220-350-380-370_tube-220-350-320-180_tube-380-370-320-180_tube-320-180-520-160_tube-380-370-535-207_tube-520-160-535-207_tube-535-207-580-350_saddle-520-160_pedals-380-370_handlebars-520-160_chain-380-370-220-350
 
 ## Its rules, and what holds it to them
 
@@ -89,7 +85,7 @@ see the sound designs. `rules/rulebook.stet` restates the page's exact rules for
 
 - Proved: a bike passes if it meets the rulebook, and only then. So one that passes has a braced
   frame, pedals whose chains reach a hub, one pair of handlebars that turns the fork, and if it's a
-  folding bike, hinges that cut its frame.
+  folding bike, some hinges that cut its frame.
 - Proved: if the wheels are joined and nothing is loose, the drive check fails just when its rule is
   broken. So does each other check, going by the head that was chosen. If there's no head to
   choose, the steering check fails.
@@ -101,6 +97,7 @@ see the sound designs. `rules/rulebook.stet` restates the page's exact rules for
   it has pedals on neither a hub nor a chain. This is worded without the rulebook, as a check on it.
 - Proved: if two drawings differ only in their hinges, and those are attached, then both get through
   the first three checks or neither does.
+- Proved: a drawing that passes still does with one more hinge, so long as that's attached.
 - Proved: each part holds just the joints at its ends, and a tube also those that lie along it.
   Whether a point lies along a tube, and the joints' order there, are only tested.
 - Only tested: that the rulebook says what the page's words do. There are examples for its
@@ -115,8 +112,8 @@ see the sound designs. `rules/rulebook.stet` restates the page's exact rules for
 
 - Proved: each fault names at least one thing. All but three kinds name just their causes, such as
   every loose part, every chain that ties the fork, or the kind of part that there's too few of. A
-  locked fork names its wheel, the tubes at that hub, and any saddle or pedals that weigh on what
-  would be its head tube.
+  locked fork names its wheel, the tubes at that hub, and the saddles or pedals that keep a joint
+  from being the head. If there are none, it names any that weigh on what would be its head tube.
 - Proved, for those three: an undriven wheel names just the attached pedals that reach no hub, and
   otherwise only chains or a missing chain. A blocked fold names every hinge, and otherwise only
   tubes. An unbraced frame names only wheels, and the frame's attached tubes, pedals and saddles.
@@ -131,19 +128,21 @@ see the sound designs. `rules/rulebook.stet` restates the page's exact rules for
 - Proved: the ride is a collapse just when the frame check fails, and a finish just when nothing but
   the fold fails. A bike that fails on its frame or its drive never moves along the road, and one
   that fails on its steering never swerves.
+- Proved: no chain crosses the cut that the ride of a passing folding bike is given. Only tested:
+  that it's the clean cut nearest the rear wheel, and that the picture bends there and nowhere else.
 - Proved: adding or erasing a part changes no other, except that one fitting too many replaces one
   of its kind. That it's the nearest is only tested.
 - Only tested: that a sound bike does move and swerve, how parts move in a collapse or a fold, and
   that the SVG shows the ride's parts.
 
-The gestures, undo, saving, links, the rider and the morph are only tested.
+The gestures, undo, saving, links, the rider, the speech bubble and the morph are only tested.
 
 ## The code
 
 In site/src, `rules/` has the drawing and the checks, and `motion/` has the geometry of aiming, the
-ride and the morph. Neither has vars or views. `state/` has the vars, and `views/` draws them. To
-read the checks, start at `rules/verdict.stet`. Beside it, `rulebook`, `fairness`, `unridable` and
-`hinges` are only for the prover.
+ride, its speech bubble and the morph. Neither has vars or views. `state/` has the vars, and
+`views/` draws them. To read the checks, start at `rules/verdict.stet`. Beside it, `rulebook`,
+`fairness`, `unridable` and `hinges` are only for the prover.
 
 The page uses Stet's look, icons, tabs, toasts, tooltips, shortcuts and undo. It leaves out
 extra/zoomable, since a drag on the sheet has to draw, and there it would pan.

@@ -63,13 +63,14 @@ test "a penny-farthing rides with its saddle on the head, and handlebars there o
   expect report_on("{frame}{bars}") == rides
 }
 
-test "the checks don't look at shape, so README.md's girder and square ride" {
+test "the checks don't look at shape, so README.md's girder, square and low ride" {
   girder = "bicycle_tube-220-350-380-370_tube-220-350-320-180_tube-380-370-320-180"
     + "_tube-320-180-520-160_tube-380-370-520-160_tube-520-160-580-350_tube-380-370-573-328"
     + "_saddle-320-180_pedals-380-370_handlebars-520-160_chain-380-370-220-350"
   square = "bicycle_tube-220-350-380-370_tube-220-350-320-180_tube-380-370-520-160"
     + "_tube-320-180-520-160_tube-520-160-580-350_saddle-320-180_pedals-220-350_handlebars-520-160"
-  expect report_on(each(girder, square)) == rides
+  low = "{rear_end}_tube-345-275-520-160_tube-520-160-580-350_handlebars-532-198"
+  expect report_on(each(girder, square, low)) == rides
 }
 
 test "a saddle isn't blamed for moving the head, in README.md's seated" {
