@@ -2,8 +2,8 @@
 
 You're given two wheels. Add tubes, a saddle, pedals, handlebars and a chain, and send in the test
 rider. The frame may fold up, a snail may overtake, or the ride may end in a haystack. A report then
-names the parts to blame, and your drawing can morph into a sound design. A folding bike and a
-tandem follow.
+names the parts to blame. A mechanic can mend your drawing, or it can morph into a sound design. A
+folding bike and a tandem follow.
 
     stet run --watch    # serves the page, and prints its address
     stet prove --thorough
@@ -49,6 +49,34 @@ The brief leaves these open, so they're our choices. The page states each of the
 - A stem is beyond the head, so handlebars on the frame are never on one. The fork's own tube is a
   stem where it runs on above the head.
 - A hinge joins nothing, but it has to be attached. So one in mid-air fails the frame check.
+
+## The mechanic
+
+After a failed ride, "Ask the mechanic" looks for a repair: one to four steps that make the bike pass
+every check, within what the box holds. A step is one of these.
+
+1. **Close a gap.** A joint other than a hub moves at most 40 units, with everything on it, to a
+   joint that shares no tube with it, or to the nearest point of a tube that it isn't on.
+2. **Erase** a part.
+3. **Add** a tube or chain between two joints, or a fitting on a joint. A hinge may also go midway
+   between two neighboring joints of a tube.
+4. **Move** a fitting, or one end of a tube or chain, to a place where it could be added.
+
+The mechanic takes the first of these that works, and never misses one.
+
+- One gap, or else two. The least distance in all wins.
+- One erasure. The part drawn last wins.
+- One addition, or else one move. The part that ends up nearest to one of its kind in the sound
+  design wins.
+
+Otherwise it looks for a longer repair with no needless step, favoring fewer steps and then the same
+things. **Here it may give up, though a repair exists,** but never on the sound bicycle or tandem
+with two parts erased. It then says that it found no small repair, and offers the sound design. A
+drawing gets the same answer every time, on any machine.
+
+"Ride the repair" sends the rider out on the mechanic's version, and "Copy link" there shares that.
+Your drawing only changes if you "Keep the repair", which one Undo takes back. That's offered only
+while the bike that failed is your saved drawing.
 
 ## The limits of its physics
 
