@@ -181,7 +181,7 @@ pub fn is_partway_along(tube: Part, point: Point) -> Bool {
 
 // How far a point is along a tube, and how far to its side. Both distances are multiplied by the
 // tube's length, which keeps them whole.
-fn offsets(tube: Part, point: Point) -> (Int, Int) {
+pub fn offsets(tube: Part, point: Point) -> (Int, Int) {
   (run, rise) = (tube.to.x - tube.from.x, tube.to.y - tube.from.y)
   (x, y) = (point.x - tube.from.x, point.y - tube.from.y)
   (x * run + y * rise, x * rise - y * run)
