@@ -100,3 +100,17 @@ test "the variations have every flaw, and plenty have none" {
   expect Flaw.all.filter(flaw => not flaws.has(flaw)) == []
   expect sound >= 300
 }
+
+// The same drawing by an unsteady hand, in which a part or two has an end that's a little off.
+pub fn shaken(drawing: Drawing, edit rng: Rng) -> Drawing {
+  var parts = copy drawing.parts
+  for _ in 0..=rng.below(2) {
+    edit part = parts[rng.below(parts.size)]
+    at = if rng.chance(0.5) { part.from } else { part.to }
+    off = Point((at.x + rng.below(61) - 30).clamp(0, 800), (at.y + rng.below(61) - 30).clamp(0, 460))
+    if part.from == at { part.from = off }
+    if part.to == at { part.to = off }
+  }
+
+  Drawing.of(drawing.challenge, parts) else drawing
+}

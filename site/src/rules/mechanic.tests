@@ -1,0 +1,129 @@
+import random { Rng }
+import ./drawing { Drawing }
+import ./examples { linked }
+import ./link { encode }
+import ./oddities { oddities }
+import ./part { Point, chain, fitting, tube }
+import ./repair { Repair }
+import ./slow_mechanic { Way, best_short_repairs, is_same_bike, passes }
+import ./variations { shaken, variation }
+
+pub const sound = "bicycle_tube-220-350-368-372_tube-220-350-311-182_chain-368-372-220-350"
+  + "_tube-368-372-296-132_saddle-296-132_pedals-368-372_handlebars-514-130_tube-311-182-526-170"
+  + "_tube-368-372-538-210_tube-580-350-514-130"
+
+pub const near_miss = "bicycle_tube-323-179-537-178_tube-370-357-535-217_tube-370-357-298-150"
+  + "_tube-220-350-323-179_tube-220-350-370-357_tube-506-117-580-350_saddle-298-150"
+  + "_handlebars-506-117_pedals-370-357_chain-370-357-220-350"
+
+pub const two_misses = sound.replace("526-170", "505-170").replace("538-210", "520-220")
+pub const unchained = sound.replace("_chain-368-372-220-350", "")
+const no_down_tube = sound.replace("_tube-368-372-538-210", "")
+
+pub fn repair_of(drawing: Drawing) -> Repair? {
+  steps = try propose(Workpiece.of(drawing))
+  Repair.of(drawing, steps) else panic("the real checks refused the mechanic's repair")
+}
+
+fn steps_for(code: Str) -> List<Step> { repair_of(linked(code))?.steps else [] }
+
+fn design_without(challenge: Challenge, erased: [Part]) -> Text {
+  parts = sound_design(challenge).parts.filter(part => not erased.has(part))
+  encode(Drawing.of(challenge, parts) else panic("fewer parts can be drawn too"))
+}
+
+test "a near miss is one gap, and two are two" {
+  expect steps_for(near_miss) == [:close(Point(323, 179), Point(310, 184))]
+  steps = steps_for(two_misses)
+  expect steps.size == 2
+    and steps.has(:close(Point(505, 170), Point(524, 164)))
+    and steps.has(:close(Point(520, 220), Point(539, 214)))
+}
+
+test "each bike in the gallery that fails is one step from passing" {
+  failing = oddities().filter(oddity => not passes(oddity.drawing))
+  expect failing.map(oddity => (oddity.name, steps_for(encode(oddity.drawing)))) == [
+    ("The long loop", [:move(9, :to, Point(385, 360))]),
+    ("The girder", [:erase(9)]),
+    ("The minimalist", [:add(tube(Point(385, 360), Point(520, 150)))]),
+    ("The tractor", [:erase(10)]),
+  ]
+}
+
+test "the part that's added is the nearest to the sound design's, and not the shortest" {
+  expect passes(linked("{no_down_tube}_tube-296-132-514-130"))
+  expect steps_for(no_down_tube) == [:add(tube(Point(368, 372), Point(526, 170)))]
+}
+
+test "a chain is added before the pedals are moved" {
+  expect passes(linked(unchained.replace("pedals-368-372", "pedals-220-350")))
+  expect steps_for(unchained) == [:add(chain(Point(368, 372), Point(220, 350)))]
+}
+
+test "a stray tube is erased" {
+  expect steps_for("{sound}_tube-100-100-200-60") == [:erase(10)]
+}
+
+test "a folding bike gets a hinge midway along its down tube" {
+  expect steps_for(design_without(:folding, [fitting(:hinge, Point(415, 358))]))
+    == [:add(fitting(:hinge, Point(457, 334)))]
+}
+
+const timing_chain = chain(Point(478, 375), Point(268, 375))
+
+test "a tandem gets back the chain between its pedals" {
+  expect steps_for(design_without(:tandem, [timing_chain])) == [:add(timing_chain)]
+}
+
+test "two bare wheels have no small repair" {
+  expect repair_of(Drawing(each(Challenge.all))) is none
+}
+
+fn failing_bike(edit rng: Rng) -> Drawing {
+  loop {
+    var drawing = variation(edit rng, Challenge.all[rng.below(3)])
+    if passes(drawing) or rng.chance(0.2) { drawing = shaken(drawing, edit rng) }
+    if not passes(drawing) { return drawing }
+  }
+}
+
+fn way_of(steps: [Step]) -> Way? {
+  match steps {
+    [:close(_, _)] => :one_gap
+    [:close(_, _), :close(_, _)] => :two_gaps
+    [:erase(_)] => :erasure
+    [:add(_)] => :addition
+    [:move(_, _, _)] => :move
+    else => none
+  }
+}
+
+// Returns the way that it was mended, if that was a short one.
+fn expect_best_short_repair(drawing: Drawing) -> Way? {
+  (code, repair, expected) = (encode(drawing), repair_of(drawing), best_short_repairs(drawing))
+  way = way_of(repair?.steps else [])
+  expect (code, way) == (code, expected.map(it => it.0))
+  if expected is some((_, best)) and repair is some(found) {
+    expect (code, best.any(other => is_same_bike(other, found.mended))) == (code, true)
+  }
+
+  way
+}
+
+test "the mechanic makes the short repair that a slow one would" (seed: u32) {
+  set_time_limit(120s)
+  var rng = random.new(seed)
+  _ = expect_best_short_repair(failing_bike(edit rng))
+}
+
+test "the failing bikes call for every kind of short repair" {
+  set_time_limit(120s)
+  var rng = random.new(1), unseen = Way.all.list()
+  for _ in 0..60 {
+    way = expect_best_short_repair(failing_bike(edit rng))
+    unseen.retain(other => other != way)
+    if unseen.is_empty() { break }
+  }
+
+  expect unseen == []
+}
