@@ -7,7 +7,7 @@ import ./part { Kind, Part, Point }
 import ./rulebook { strokes }
 
 // Tubes are drawn 14 wide, so an end that's this close to a tube's center line overlaps its ink.
-const touching = 13
+pub const touching = 13
 
 // `points` says where each of the bike's joints is.
 pub data Assembly { bike: Bike, points: List<Point> }

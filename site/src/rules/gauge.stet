@@ -7,6 +7,8 @@ import ./step { Workpiece }
 
 // The trouble that each step is expected to put right. Finer amounts tell which way to go.
 const one_step = 4
+const no_head = 3 * one_step
+const wheels_apart = 4 * one_step
 
 // How many fittings are missing. Each takes a step of its own.
 pub fn shortfall(piece: Workpiece) -> Int { Kind.all.sum(kind => missing(piece, kind)) }
@@ -24,105 +26,113 @@ pub fn missing(piece: Workpiece, kind: Kind) -> Int {
 // This is `trouble(piece) == 0`, but it stops at the first sign of any.
 pub fn seems_sound(piece: Workpiece) -> Bool {
   if shortfall(piece) > 0 { return false }
-  mesh = Mesh.of(piece)
-  loose_parts(mesh) == 0 and idle_pedals(mesh) == 0 and frame_trouble(mesh, piece) == 0
+  rig = Rig.of(piece)
+  rig.idle_pedals() == 0
+    and rig.has_wheels_joined()
+    and rig.loose_parts() == 0
+    and rig.head_trouble(at_most: 1) == 0
 }
 
 // It's 0 for a bike that passes, and otherwise a guess at how much work is left.
 pub fn trouble(piece: Workpiece) -> Int {
+  rig = Rig.of(piece)
+  one_step * (shortfall(piece) + rig.loose_parts() + rig.idle_pedals())
+    + if rig.has_wheels_joined() { rig.head_trouble() } else { wheels_apart }
+}
+
+// `tubes` has each tube's joints, and `carried` has all those that tubes join to the rear wheel.
+data Rig { mesh: Mesh, tubes: List<Mask>, carried: Mask, has_to_fold: Bool }
+
+fn Rig.of(piece: Workpiece) -> Rig {
   mesh = Mesh.of(piece)
-  one_step * (shortfall(piece) + loose_parts(mesh) + idle_pedals(mesh)) + frame_trouble(mesh, piece)
+  tubes = mesh.tubes.map(tube => tube.joints)
+  carried = spread(tubes, rear)
+  Rig { mesh, tubes, carried, has_to_fold: piece.challenge == :folding }
 }
 
-fn loose_parts(mesh: Mesh) -> Int {
-  adrift = ~mesh.attached()
-  mesh.tubes.count(tube => meet(tube, adrift))
-    + mesh.chains.count(chain => meet(chain, adrift))
-    + [mesh.saddles, mesh.pedals, mesh.handlebars, mesh.hinges].sum(
-      fittings => (fittings & adrift).count_ones()
-    )
+fn Rig.has_wheels_joined(self) -> Bool { meet(@carried, front) }
+
+fn Rig.loose_parts(self) -> Int {
+  adrift = ~spread(@tubes, @carried | front)
+  var stray_hinges = @mesh.hinges & adrift
+  for tube in @mesh.tubes {
+    if not meet(tube.joints, adrift) { stray_hinges &= ~tube.path }
+  }
+
+  stray_hinges.count_ones()
+    + @tubes.count(tube => meet(tube, adrift))
+    + @mesh.chains.count(chain => meet(chain, adrift))
+    + [@mesh.saddles, @mesh.pedals, @mesh.handlebars].sum(kind => (kind & adrift).count_ones())
 }
 
-fn idle_pedals(mesh: Mesh) -> Int { (mesh.pedals & ~spread(mesh.chains, hubs)).count_ones() }
+fn Rig.idle_pedals(self) -> Int { (@mesh.pedals & ~spread(@mesh.chains, hubs)).count_ones() }
 
-// The frame, the steering and the fold, going by whichever head suits them best.
-fn frame_trouble(mesh: Mesh, piece: Workpiece) -> Int {
-  carried = spread(mesh.tubes, rear)
-  if not meet(carried, front) { return 4 * one_step }
+// The frame, the steering and the fold, going by whichever head suits them best. Any fitting that's
+// loose has been counted already, so it's passed over. The quickest questions come first.
+fn Rig.head_trouble(self, at_most: Int = no_head) -> Int {
+  fork = @fork()
+  var least = at_most
+  for place in singles(fork) + @unloaded_tubes(fork) {
+    frame = spread(@tubes, rear, stops: place)
+    if meet(frame, front) { continue }
 
-  rig = Rig { mesh, spans: mesh.spans(), carried }
-  var least = 3 * one_step
-  for head in rig.places_for_head() {
-    turning = rig.turning(head) else continue
-    var found = one_step * rig.hindrances(head, turning)
-    if piece.challenge == :folding { found += rig.fold_trouble(head | turning) }
-    if found < least {
-      least = min(least, found + rig.bracing_trouble(head, turning))
-    }
+    head = place & frame
+    turning = spread(@tubes, @stem_tops(frame) | front, stops: head) & ~frame
+    var found = one_step * @hindrances(head, turning)
+    if found >= least { continue }
+    found += @bracing_trouble(head, turning)
+    if found >= least or not @could_be_head(place, frame, fork) { continue }
+    if @has_to_fold { found += @fold_trouble(head | turning) }
+    least = min(least, found)
   }
 
   least
 }
 
-// A mesh whose wheels are joined. Any fitting that's loose has been counted, so it's passed over.
-data Rig { mesh: read Mesh, spans: List<Mask>, carried: Mask }
-
-fn Rig.frame_behind(self, head: Mask) -> Mask { spread(@mesh.tubes, rear, stops: head) }
-
-fn Rig.places_for_head(self) -> List<Mask> {
-  crowns = @crowns()
-  var places = singles(crowns).filter(crown => not @is_barred(crown))
-  for whole in @mesh.tubes {
-    tube = whole & ~front
-    if meet(tube, crowns) and @is_unloaded(tube) and @is_met_twice(tube) {
-      places.push(tube & @frame_behind(tube))
-    }
-  }
-
-  places
-}
-
-fn Rig.crowns(self) -> Mask {
+// The fork's joints, less the hub. It carries on round any bend.
+fn Rig.fork(self) -> Mask {
   var once: Mask = 0, twice: Mask = 0, no_bend = rear | @mesh.handlebars
-  for index, tube in @mesh.tubes {
-    no_bend |= (tube & twice) | (tube & ~@mesh.tube_ends[index])
-    twice |= tube & once
-    once |= tube
+  for tube in @mesh.tubes {
+    no_bend |= (tube.joints & twice) | (tube.joints & ~tube.ends)
+    twice |= tube.joints & once
+    once |= tube.joints
   }
 
-  fork = spread(@mesh.tubes, front, stops: (no_bend | ~twice) & ~front) & ~hubs
-  singles(fork).filter(joint => not meet(spread(@spans, front, stops: joint), rear)).sum()
+  spread(@tubes, front, stops: (no_bend | ~twice) & ~front) & ~hubs
 }
 
-fn Rig.is_barred(self, joint: Mask) -> Bool {
-  held = joint | ~spread(@spans, hubs, stops: joint)
-  if not (meet(@mesh.pedals, joint) or meet(@mesh.saddles & @carried, held)) { return false }
-  over = joint | (@stem_tops(@frame_behind(joint)) & ~spread(@spans, front, stops: joint))
-  not meet(@mesh.handlebars, over)
+fn Rig.unloaded_tubes(self, fork: Mask) -> List<Mask> {
+  loads = rear | @mesh.pedals | @mesh.saddles
+  @tubes.map(tube => tube & ~front).filter(tube => meet(tube, fork) and not meet(tube, loads))
 }
 
 fn Rig.stem_tops(self, frame: Mask) -> Mask { @mesh.handlebars & @carried & ~frame }
 
-fn Rig.is_unloaded(self, tube: Mask) -> Bool {
-  not meet(tube, rear | @mesh.pedals | @mesh.saddles)
-    and not meet(@mesh.saddles & @carried, ~spread(@spans, rear, stops: tube))
+// What else is asked of a joint or a tube that keeps the frame away from the front hub.
+fn Rig.could_be_head(self, place: Mask, frame: Mask, fork: Mask) -> Bool {
+  if place.count_ones() == 1 { return not @is_barred(place, frame) }
+  if not @is_met_twice(place, frame) { return false }
+
+  spans = @mesh.spans()
+  not meet(@mesh.saddles & @carried, ~spread(spans, rear, stops: place))
+    and singles(place & fork).any(crown => not meet(spread(spans, front, stops: crown), rear))
 }
 
-fn Rig.is_met_twice(self, head_tube: Mask) -> Bool {
-  frame = @frame_behind(head_tube) & ~head_tube
+fn Rig.is_barred(self, joint: Mask, frame: Mask) -> Bool {
+  if meet(@mesh.handlebars, joint) { return false }
+  spans = @mesh.spans()
+  held = joint | ~spread(spans, hubs, stops: joint)
+  (meet(@mesh.pedals, joint) or meet(@mesh.saddles & @carried, held))
+    and not meet(@stem_tops(frame), ~spread(spans, front, stops: joint))
+}
+
+fn Rig.is_met_twice(self, head_tube: Mask, frame: Mask) -> Bool {
   var ends: Mask = 0
-  for index, tube in @mesh.tubes {
-    if meet(tube, frame) { ends |= @mesh.tube_ends[index] }
+  for tube in @mesh.tubes {
+    if meet(tube.joints, frame & ~head_tube) { ends |= tube.ends }
   }
 
   (ends & head_tube).count_ones() >= 2
-}
-
-// The joints that turn with the front wheel, unless this head leaves the fork locked.
-fn Rig.turning(self, head: Mask) -> Mask? {
-  frame = @frame_behind(head)
-  if meet(frame, front) { return none }
-  spread(@mesh.tubes, @stem_tops(frame) | front, stops: head) & ~head & ~frame
 }
 
 fn Rig.hindrances(self, head: Mask, turning: Mask) -> Int {
@@ -135,14 +145,14 @@ fn Rig.hindrances(self, head: Mask, turning: Mask) -> Int {
 
 // One tube often braces everything, so each load that isn't held adds only a little.
 fn Rig.bracing_trouble(self, head: Mask, turning: Mask) -> Int {
-  var bodies = @mesh.tubes.filter(tube => not meet(tube, turning)).map(tube => corners(head, tube))
+  var bodies = @tubes.filter(tube => not meet(tube, turning)).map(tube => corners(head, tube))
   lock_together(edit bodies)
 
   fixed = @carried & ~turning
   var loads = singles(rear | first_of(head) | (@mesh.pedals & fixed))
   for saddle in singles(@mesh.saddles & fixed) {
     var posts: Mask = 0
-    for tube in @mesh.tubes {
+    for tube in @tubes {
       if meet(tube, saddle) { posts |= tube }
     }
 

@@ -5,7 +5,7 @@ import ./designs { sound_design }
 import ./drawing { Drawing }
 import ./link { encode }
 import ./part { Part, Point }
-import ./sketch { Slip, misremembered }
+import ./sketch { Slip, misremembered, sketch }
 import ./variations { place_somewhere, variation, with_spare_hinges }
 import ./verdict { inspect }
 
@@ -53,6 +53,10 @@ test "the gauge agrees with the checks on spare hinges, and on a chain near them
   expect expect_agreement(drawing)
   place_somewhere(edit drawing, :chain, edit rng)
   _ = expect_agreement(drawing)
+}
+
+test "pedals on the front hub don't weigh on the fork's own tube" {
+  expect expect_agreement(sketch("RB RS BS SH BK HF saddle:S pedals:F handlebars:H"))
 }
 
 test "a mask has room for every joint that the box can make" {

@@ -1,7 +1,7 @@
 // What's joined to what, with each set of joints held in one word. It's the mechanic's stand-in for
 // a `Bike`, which is too slow to assemble for each of the many thousands of steps that it tries.
-import ./assembly { is_partway_along, offsets }
-import ./part { Kind, Part, Point }
+import ./assembly { offsets, touching }
+import ./part { Part, Point }
 import ./step { Workpiece }
 
 // A bit for each joint. The box has too few parts to make 64 joints.
@@ -31,104 +31,93 @@ pub fn spread(links: [Mask], starts: Mask, stops: Mask = 0) -> Mask {
   loop {
     before = found
     for link in links {
-      if meet(link, found & ~stops) { found |= link }
+      found |= if meet(link, found & ~stops) { link } else { 0 }
     }
 
     if found == before { return found }
   }
 }
 
-// `tubes` has the joints that each tube holds, and `tube_ends` those at its ends. `paths` has each
-// tube's joints and hinges in order, with a 0 after its last. No joint has two fittings of a kind.
+// `joints` has those that a tube holds, and `path` has the hinges along it too.
+pub data Tube { part: Part, ends: Mask, joints: Mask = 0, path: Mask = 0 }
+
+// No joint has two fittings of one kind, so a mask is enough for each.
 pub data Mesh {
-  tubes: List<Mask> = [],
-  tube_ends: List<Mask> = [],
-  paths: List<Mask> = [],
+  points: List<Point>,
+  tubes: List<Tube> = [],
   chains: List<Mask> = [],
   saddles: Mask = 0,
   pedals: Mask = 0,
   handlebars: Mask = 0,
   hinges: Mask = 0,
-  joining: Mask = hubs,
 }
 
 pub fn Mesh.of(piece: Workpiece) -> Mesh {
-  var mesh = Mesh {}, strokes = List<Part>()
-  var points: List<Point> = [piece.challenge.rear_hub(), piece.challenge.front_hub()]
+  var mesh = Mesh { points: [piece.challenge.rear_hub(), piece.challenge.front_hub()] }
+  var joining = hubs
   for slot in piece.slots {
     part = slot else continue
-    ends = joint_at(part.from, edit points) | joint_at(part.to, edit points)
-    mesh.add(part.kind, ends)
-    if part.kind == :tube { strokes.push(part) }
+    from = joint_at(part.from, edit mesh.points)
+    ends = if part.kind.is_stroke { from | joint_at(part.to, edit mesh.points) } else { from }
+    if part.kind != :hinge { joining |= ends }
+    match part.kind {
+      :tube => mesh.tubes.push(Tube { part, ends })
+      :chain => mesh.chains.push(ends)
+      :saddle => mesh.saddles |= ends
+      :pedals => mesh.pedals |= ends
+      :handlebars => mesh.handlebars |= ends
+      :hinge => mesh.hinges |= ends
+    }
   }
 
-  var along = List<Int>()
-  for index, tube in strokes {
-    along.clear()
-    for joint, point in points {
-      if is_partway_along(tube, point) { along.push(joint) }
-    }
-
-    if along.size > 1 { along.sort_by(joint => offsets(tube, points[joint])) }
-    mesh.lay_tube(mesh.tube_ends[index], joint_at(tube.from, edit points), along)
+  for edit tube in mesh.tubes {
+    tube.path = tube.ends | joints_along(tube.part, mesh.points)
+    tube.joints = tube.path & joining
   }
 
   mesh
 }
 
 fn joint_at(point: Point, edit points: List<Point>) -> Mask {
-  if points.find(point) is some(joint) { return bit(joint) }
+  for joint, other in points {
+    if (other.x == point.x) & (other.y == point.y) { return bit(joint) }
+  }
+
   points.push(point)
   bit(points.size - 1)
 }
 
 fn bit(joint: Int) -> Mask { u64(1) << joint }
 
-fn Mesh.add(edit self, kind: Kind, ends: Mask) {
-  if kind != :hinge { @joining |= ends }
-  match kind {
-    :tube => @tube_ends.push(ends)
-    :chain => @chains.push(ends)
-    :saddle => @saddles |= ends
-    :pedals => @pedals |= ends
-    :handlebars => @handlebars |= ends
-    :hinge => @hinges |= ends
-  }
-}
-
-fn Mesh.lay_tube(edit self, ends: Mask, start: Mask, along: [Int]) {
-  var held = ends
-  @paths.push(start)
-  for joint in along {
-    @paths.push(bit(joint))
-    held |= bit(joint) & @joining
+// This is `is_partway_along` for every point. Most of the mechanic's time is spent here.
+fn joints_along(tube: Part, points: [Point]) -> Mask {
+  (run, rise) = (tube.to.x - tube.from.x, tube.to.y - tube.from.y)
+  squared_length = run * run + rise * rise
+  widest = touching * touching * squared_length
+  var found: Mask = 0
+  for point in reverse points {
+    (x, y) = (point.x - tube.from.x, point.y - tube.from.y)
+    (along, aside) = (x * run + y * rise, x * rise - y * run)
+    found = (found <<% 1) | u64((0 < along) & (along < squared_length) & (aside * aside <= widest))
   }
 
-  @paths.push(if ends == start { start } else { ends & ~start })
-  @paths.push(0)
-  @tubes.push(held)
+  found
 }
 
-// The tubes, cut up at every joint and at the hinges that are open.
+// The tubes, cut up at every joint and at the hinges that are open. Putting their joints in order
+// is slow, so it's left until it's needed.
 pub fn Mesh.spans(self, open: Mask = 0) -> List<Mask> {
-  var spans = List<Mask>(), last: Mask = 0
-  for joint in @paths {
-    if joint != 0 and not meet(joint, @joining | open) { continue }
-    if joint != 0 and last != 0 { spans.push(last | joint) }
-    last = joint
+  var spans = List<Mask>()
+  for tube in @tubes {
+    cuts = tube.joints | (tube.path & open)
+    if cuts == tube.ends {
+      spans.push(cuts)
+      continue
+    }
+
+    path = singles(cuts).sorted_by(joint => offsets(tube.part, @points[joint.trailing_zeros()]))
+    for index in 1..path.size { spans.push(path[index - 1] | path[index]) }
   }
 
   spans
-}
-
-// The joints that tubes attach to a wheel, and the hinges along those tubes.
-pub fn Mesh.attached(self) -> Mask {
-  carried = spread(@tubes, hubs)
-  var attached = carried, last: Mask = 0
-  for joint in @paths {
-    if meet(last, carried) { attached |= joint }
-    if joint == 0 or last == 0 { last = joint }
-  }
-
-  attached
 }
