@@ -7,6 +7,7 @@ import ./part { Point, chain, fitting, tube }
 import ./repair { Repair }
 import ./slow_mechanic { Way, best_short_repairs, is_same_bike, passes }
 import ./variations { shaken, variation }
+import ./challenge { Challenge }
 
 pub const sound = "bicycle_tube-220-350-368-372_tube-220-350-311-182_chain-368-372-220-350"
   + "_tube-368-372-296-132_saddle-296-132_pedals-368-372_handlebars-514-130_tube-311-182-526-170"
@@ -18,10 +19,21 @@ pub const near_miss = "bicycle_tube-323-179-537-178_tube-370-357-535-217_tube-37
 
 pub const two_misses = sound.replace("526-170", "505-170").replace("538-210", "520-220")
 pub const unchained = sound.replace("_chain-368-372-220-350", "")
+
+pub const two_slips = "bicycle_tube-220-350-385-360_tube-220-350-315-160_tube-385-360-315-160"
+  + "_tube-315-160-520-150_tube-520-150-580-350_saddle-315-160_pedals-385-360_handlebars-520-150"
+  + "_tube-385-360-580-350_chain-220-350-580-350"
+
 const no_down_tube = sound.replace("_tube-368-372-538-210", "")
 
 pub fn repair_of(drawing: Drawing) -> Repair? {
   steps = try propose(Workpiece.of(drawing))
+  Repair.of(drawing, steps) else panic("the real checks refused the mechanic's repair")
+}
+
+// With the least effort, it follows up just one step at a time.
+fn hasty_repair(drawing: Drawing, effort: Int = 1) -> Repair? {
+  steps = try propose_with(effort, Workpiece.of(drawing))
   Repair.of(drawing, steps) else panic("the real checks refused the mechanic's repair")
 }
 
@@ -75,6 +87,58 @@ test "a tandem gets back the chain between its pedals" {
   expect steps_for(design_without(:tandem, [timing_chain])) == [:add(timing_chain)]
 }
 
+test "without its rear saddle too, a tandem gets both back where they were" {
+  saddle = fitting(:saddle, Point(196, 135))
+  steps = steps_for(design_without(:tandem, [timing_chain, saddle]))
+  expect steps.size == 2 and steps.has(:add(timing_chain)) and steps.has(:add(saddle))
+}
+
+test "a girder with a long loop takes two moves" {
+  steps = steps_for(two_slips)
+  expect steps.size == 2
+    and steps.has(:move(8, :to, Point(520, 150)))
+    and steps.has(:move(9, :to, Point(385, 360)))
+}
+
+test "a bicycle that lacks four parts gets four" {
+  bare = no_down_tube
+    .replace("_saddle-296-132", "")
+    .replace("_handlebars-514-130", "")
+    .replace("_chain-368-372-220-350", "")
+  repair = repair_of(linked(bare)) else panic("the mechanic gave up")
+  expect repair.steps.size == 4
+  expect is_same_bike(repair.mended, linked(sound.replace("538-210", "526-170")))
+}
+
+test "a gap is still favored in a longer repair" {
+  steps = steps_for(near_miss.replace("_chain-370-357-220-350", ""))
+  expect steps.size == 2
+    and steps.has(:close(Point(323, 179), Point(310, 184)))
+    and steps.has(:add(chain(Point(370, 357), Point(220, 350))))
+}
+
+test "the mechanic never gives up on the sound bicycle or tandem with two parts erased" {
+  set_time_limit(120s)
+  challenge = each(Challenge.bicycle, Challenge.tandem)
+  parts = sound_design(challenge).parts
+  for index, second in parts {
+    for first in parts[..index] {
+      code = design_without(challenge, [first, second])
+      expect (code, 1 <= steps_for(code).size <= 2) == (code, true)
+    }
+  }
+}
+
+test "with the box empty, a tube is moved and not added" {
+  var drawing = linked(no_down_tube)
+  for spur in 0..19 {
+    drawing.add(tube(Point(220, 350), Point(10 + 5 * spur, 440 - 20 * spur)))
+  }
+
+  expect not drawing.has_spare(:tube)
+  expect steps_for(encode(drawing)) is [:move(_, _, _)]
+}
+
 test "two bare wheels have no small repair" {
   expect repair_of(Drawing(each(Challenge.all))) is none
 }
@@ -100,7 +164,7 @@ fn way_of(steps: [Step]) -> Way? {
 
 // Returns the way that it was mended, if that was a short one.
 fn expect_best_short_repair(drawing: Drawing) -> Way? {
-  (code, repair, expected) = (encode(drawing), repair_of(drawing), best_short_repairs(drawing))
+  (code, repair, expected) = (encode(drawing), hasty_repair(drawing), best_short_repairs(drawing))
   way = way_of(repair?.steps else [])
   expect (code, way) == (code, expected.map(it => it.0))
   if expected is some((_, best)) and repair is some(found) {
@@ -126,4 +190,16 @@ test "the failing bikes call for every kind of short repair" {
   }
 
   expect unseen == []
+}
+
+test "a longer repair passes the real checks, and needs every step" (seed: u32) {
+  set_time_limit(120s)
+  var rng = random.new(seed)
+  drawing = shaken(failing_bike(edit rng), edit rng)
+  if passes(drawing) { return }
+  steps = hasty_repair(drawing, effort: 30_000)?.steps else return
+  for left_out in 1..1 << steps.size {
+    kept = List.filled_by(steps.size, index => index).filter(index => (left_out >> index) & 1 == 0)
+    expect Repair.of(drawing, kept.map(index => steps[index])) is none
+  }
 }

@@ -38,9 +38,9 @@ pub fn Workpiece.drawn_part(self, index: Int) -> Part? {
 }
 
 pub fn Workpiece.after(self, step: Step) -> Workpiece {
-  var slots = @slots
+  var slots = copy @slots
   match step {
-    :close(from, to) => slots = @slots.map(slot => slot.map(part => carried(part, from, to)))
+    :close(from, to) => for edit slot in slots { slot = slot.map(part => carried(part, from, to)) }
     :erase(index) => slots[index] = none
     :add(part) => slots.push(part)
     :move(index, end, to) => slots[index] = @slots[index].map(part => moved(part, end, to))
