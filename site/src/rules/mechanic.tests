@@ -32,7 +32,7 @@ pub fn repair_of(drawing: Drawing) -> Repair? {
 }
 
 // With the least effort, it follows up just one step at a time.
-fn hasty_repair(drawing: Drawing, effort: Int = 1) -> Repair? {
+pub fn hasty_repair(drawing: Drawing, effort: Int = 1) -> Repair? {
   steps = try propose_with(effort, Workpiece.of(drawing))
   Repair.of(drawing, steps) else panic("the real checks refused the mechanic's repair")
 }
@@ -50,6 +50,11 @@ test "a near miss is one gap, and two are two" {
   expect steps.size == 2
     and steps.has(:close(Point(505, 170), Point(524, 164)))
     and steps.has(:close(Point(520, 220), Point(539, 214)))
+}
+
+test "a saddle that just missed its post moves, and the post stays put" {
+  expect steps_for(sound.replace("saddle-296-132", "saddle-290-110"))
+    == [:close(Point(290, 110), Point(296, 132))]
 }
 
 test "each bike in the gallery that fails is one step from passing" {
@@ -143,7 +148,7 @@ test "two bare wheels have no small repair" {
   expect repair_of(Drawing(each(Challenge.all))) is none
 }
 
-fn failing_bike(edit rng: Rng) -> Drawing {
+pub fn failing_bike(edit rng: Rng) -> Drawing {
   loop {
     var drawing = variation(edit rng, Challenge.all[rng.below(3)])
     if passes(drawing) or rng.chance(0.2) { drawing = shaken(drawing, edit rng) }

@@ -10,11 +10,14 @@ pub fn options(piece: Workpiece) -> List<Step> {
   steps
 }
 
+// Either of two joints could move to the other, and the first that's listed wins such a tie. So the
+// one with fewer tubes comes first.
 pub fn gaps(piece: Workpiece) -> List<Step> {
   (joints, tubes) = (piece.joints(), piece.tubes())
-  joints.filter(from => not piece.is_hub(from)).flat_map(
-    from => gap_ends(from, joints, tubes).map(to => Step.close(from, to))
-  )
+  joints
+    .filter(from => not piece.is_hub(from))
+    .sorted_by(from => tubes.count(tube => is_on(tube, from)))
+    .flat_map(from => gap_ends(from, joints, tubes).map(to => Step.close(from, to)))
 }
 
 fn gap_ends(from: Point, joints: [Point], tubes: [Part]) -> List<Point> {
