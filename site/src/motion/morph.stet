@@ -20,6 +20,13 @@ pub fn Morph.new(from: Figure, to: Figure) -> Morph {
   Morph { from, to, changes }
 }
 
+// For two figures whose shapes are already paired off, index by index.
+pub fn Morph.paired(from: Figure, to: Figure) -> Morph {
+  changes =
+    List.filled_by(from.shapes.size, index => Change { from: from.shapes[index], to: to.shapes[index] })
+  Morph { from, to, changes }
+}
+
 pub fn Morph.figure(self, seconds: F64) -> Figure {
   share = eased(seconds, 0.5, morph_seconds - 0.3)
   if share == 0.0 { return @from }
@@ -45,7 +52,7 @@ fn shortest_change(from: Shape, to: Shape) -> Change {
   if direct.distance() <= flipped.distance() { direct } else { flipped }
 }
 
-fn vanished(shape: Shape) -> Shape { Shape { ..shape, path: [shape.middle()], opacity: 0.0 } }
+pub fn vanished(shape: Shape) -> Shape { Shape { ..shape, path: [shape.middle()], opacity: 0.0 } }
 
 fn Change.distance(self) -> F64 {
   @from.start().distance(@to.start()) + @from.end().distance(@to.end())
