@@ -12,6 +12,8 @@
   --paint: #22a79c;
   --brass: #f2b134;
   --blame: #e8432a;
+  --added: #2458e6;
+  --moved: #b52fc4;
 }
 
 main { min-height: 100dvh; padding: 1rem clamp(0.5rem, 2vw, 1.5rem) 2rem; background: #f4ecda; color: var(--ink) }

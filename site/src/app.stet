@@ -1,3 +1,4 @@
+import site
 import widgets/tabs { Panel, Tabs }
 import widgets/toasts { ToastList }
 import widgets/tooltips { Tooltips }
@@ -11,6 +12,9 @@ import ./views/brief { Brief }
 import ./views/sheet { Sheet }
 import ./views/toolbar { Advice, Toolbar }
 import ./views/track { TestTrack }
+
+// The mechanic works on 64-bit masks, which are slow in JavaScript.
+const config = site.Config { wasm: ["site/src/rules/mechanic"] }
 
 task follow_link { sharing.open_link() }
 

@@ -98,6 +98,7 @@ test "every screen fits a phone" {
     "Send in the test rider",
     "Skip to the verdict",
     "The fault",
+    "Ask the mechanic",
     "A sound design",
   ] {
     tab.click(button)

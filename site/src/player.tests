@@ -1,6 +1,6 @@
 // What a player does, for the page tests.
 import json
-import test_tabs { BrowserTab, css, open_blank_tab }
+import test_tabs { BrowserTab, becomes_true, css, open_blank_tab }
 import ./rules/drawing { Drawing }
 import ./rules/part { Point }
 
@@ -35,4 +35,11 @@ pub fn start_ride(drawing: Drawing) -> BrowserTab {
   tab.click(drawing.challenge.label)
   tab.click("Send in the test rider")
   tab
+}
+
+// Skips the ride, and waits for the mechanic's answer.
+pub fn ask_mechanic(tab: BrowserTab) {
+  tab.click("Skip to the verdict")
+  tab.click("Ask the mechanic")
+  expect becomes_true(60s, () => not tab.is_visible("The mechanic is looking…"))
 }

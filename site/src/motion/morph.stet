@@ -22,8 +22,11 @@ pub fn Morph.new(from: Figure, to: Figure) -> Morph {
 
 // For two figures whose shapes are already paired off, index by index.
 pub fn Morph.paired(from: Figure, to: Figure) -> Morph {
-  changes =
-    List.filled_by(from.shapes.size, index => Change { from: from.shapes[index], to: to.shapes[index] })
+  changes = List.filled_by(from.shapes.size, index => Change {
+    from: from.shapes[index],
+    to: to.shapes[index],
+  })
+
   Morph { from, to, changes }
 }
 

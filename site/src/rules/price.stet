@@ -1,5 +1,5 @@
-// Which of two repairs with as many steps the mechanic would rather make. Distances are square roots
-// of whole numbers, which every machine works out alike.
+// Which of two repairs with as many steps the mechanic would rather make. Distances are square
+// roots of whole numbers, which every machine works out alike.
 import ./part { Part, Point }
 import ./step { Step, Workpiece, moved }
 

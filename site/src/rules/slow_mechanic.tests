@@ -27,9 +27,9 @@ pub fn best_short_repairs(drawing: Drawing) -> (Way, List<Drawing>)? {
 pub fn outcomes(drawing: Drawing, way: Way) -> List<Outcome> {
   match way {
     :one_gap => gaps_closed(drawing)
-    :two_gaps => gaps_closed(drawing).flat_map(
-      first => gaps_closed(first.drawing).map(it => Outcome { ..it, cost: first.cost + it.cost })
-    )
+    :two_gaps => gaps_closed(drawing)
+      .flat_map(first => gaps_closed(first.drawing)
+        .map(it => Outcome { ..it, cost: first.cost + it.cost }))
     :erasure => List.filled_by(drawing.parts.size, index => {
       var rest = copy drawing
       rest.erase(index)
@@ -47,7 +47,9 @@ pub fn is_same_bike(one: Drawing, other: Drawing) -> Bool {
 fn apart(one: Point, other: Point) -> F64 { F64(one.x - other.x).hypot(F64(one.y - other.y)) }
 
 fn keep(edit found: List<Outcome>, drawing: Drawing, parts: [Part], cost: F64) {
-  if Drawing.of(drawing.challenge, parts) is some(next) { found.push(Outcome { drawing: next, cost }) }
+  if Drawing.of(drawing.challenge, parts) is some(next) {
+    found.push(Outcome { drawing: next, cost })
+  }
 }
 
 fn gaps_closed(drawing: Drawing) -> List<Outcome> {
@@ -72,6 +74,7 @@ fn gaps_closed(drawing: Drawing) -> List<Outcome> {
         from: if part.from == from { to } else { part.from },
         to: if part.to == from { to } else { part.to },
       })
+
       keep(edit found, drawing, parts, apart(from, to))
     }
   }
@@ -112,6 +115,7 @@ fn from_design(drawing: Drawing, part: Part) -> F64 {
   } else {
     apart(part.from, other.from)
   })
+
   distances.min() else panic("each design has every kind of part that's in its box")
 }
 

@@ -107,7 +107,10 @@ pub fn shaken(drawing: Drawing, edit rng: Rng) -> Drawing {
   for _ in 0..=rng.below(2) {
     edit part = parts[rng.below(parts.size)]
     at = if rng.chance(0.5) { part.from } else { part.to }
-    off = Point((at.x + rng.below(61) - 30).clamp(0, 800), (at.y + rng.below(61) - 30).clamp(0, 460))
+    off = Point(
+      (at.x + rng.below(61) - 30).clamp(0, 800),
+      (at.y + rng.below(61) - 30).clamp(0, 460),
+    )
     if part.from == at { part.from = off }
     if part.to == at { part.to = off }
   }

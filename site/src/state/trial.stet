@@ -1,10 +1,16 @@
-// The test ride that's being watched, if there is one.
+// The test ride that's being watched, if there is one, and what the mechanic makes of its bike.
+import worker
 import ../motion/morph { morph_seconds }
 import ../motion/ride { Ride }
 import ../rules/drawing { Drawing }
+import ../rules/mechanic { propose }
+import ../rules/repair { Repair }
+import ../rules/step { Workpiece }
 
 // A fault is given by its place in the verdict.
-pub type Screen = ride | fault(Int) | morph
+pub type Screen = ride | fault(Int) | repair | morph
+
+pub type Answer = found(Repair) | gave_up
 
 pub var ride: Ride? = none
 pub var screen = Screen.ride
@@ -14,9 +20,18 @@ var is_playing = false
 // The report would spoil the ride, so it's held back until that has ended once.
 pub var is_revealed = false
 
-pub live duration = if @screen == :morph { morph_seconds } else { @ride?.duration() else 0.0 }
+pub var answer: Answer? = none
+pub live repair: Repair? = if @answer is some(:found(found)) { found } else { none }
+pub live is_looking = look_for_repair.running
+
+pub live duration = if @screen is :repair | :morph {
+  morph_seconds
+} else {
+  @ride?.duration() else 0.0
+}
 
 pub fn start(drawing: Drawing) {
+  dismiss_mechanic()
   @ride = Ride(drawing)
   @is_revealed = false
   show(:ride)
@@ -24,13 +39,37 @@ pub fn start(drawing: Drawing) {
 
 pub fn show(choice: Screen) {
   @screen = choice
-  if choice is :fault(_) { @is_playing = false } else { play_unasked() }
+  if choice == :repair and @answer is none and @ride is some(failed) {
+    look_for_repair(failed.drawing)
+  }
+
+  is_still = choice is :fault(_) or (choice == :repair and @repair is none)
+  if is_still { @is_playing = false } else { play_unasked() }
 
   // On a phone, the buttons are a long way below the picture.
   Window.scroll_into_view("easel")
 }
 
+// If the worker can't be loaded, this ends with no answer, which isn't the same as giving up.
+action look_for_repair(drawing: Drawing) {
+  skip if running
+
+  @answer = await worker.run(() => answer_for(drawing))
+  if @screen == :repair and @repair is not none { play_unasked() }
+}
+
+fn answer_for(drawing: Drawing) -> Answer {
+  steps = propose(Workpiece.of(drawing)) else return :gave_up
+  :found(Repair.of(drawing, steps) else panic("the gauge passed a bike that the checks fail"))
+}
+
+fn dismiss_mechanic() {
+  look_for_repair.stop()
+  @answer = none
+}
+
 pub fn close() {
+  dismiss_mechanic()
   @ride = none
   @is_playing = false
   Window.scroll_into_view("easel")

@@ -19,4 +19,9 @@ path, circle, rect { fill: none; stroke: var(--ink); stroke-linecap: round; stro
 .chain-links { stroke: var(--mark, var(--ink)); stroke-width: 5; stroke-dasharray: 2 7 }
 
 .marked { --mark: var(--blame) }
+[data-touch="added"] { --mark: var(--added) }
+[data-touch="moved"] { --mark: var(--moved) }
+[data-touch="erased"] { --mark: var(--blame) }
+[data-touch="erased"] .tube-edge { stroke: none }
+[data-touch="erased"] .tube-paint { stroke-dasharray: 8 16 }
 .part-icon { width: min(2.9rem, 10vw); height: 2rem; overflow: visible }

@@ -1,6 +1,7 @@
 // Draws a bike inside an <svg>.
 import math { tau }
 import ../motion/figure { Figure, Shape, crank_arm }
+import ../motion/mending { Touch }
 import ../motion/vector { Vector }
 import ../rules/fault { Culprit }
 import ../rules/part { Kind }
@@ -8,7 +9,7 @@ import ../rules/part { Kind }
 // From the back of the picture to the front.
 const layers: List<Kind> = [:tube, :chain, :saddle, :handlebars, :pedals, :hinge]
 
-pub view BikeArt(figure: Figure, marked: [Culprit] = []) {
+pub view BikeArt(figure: Figure, marked: [Culprit] = [], touches: [Touch?] = []) {
   <g class="bike">
     <Wheel hub={figure.rear_hub} fold={0.0} figure={figure} is_marked={marked.has(:rear_wheel)}/>
     <Wheel
@@ -24,6 +25,7 @@ pub view BikeArt(figure: Figure, marked: [Culprit] = []) {
           class="part {kind.name}"
           class.marked={marked.has(:part(index))}
           data-part={index}
+          data-touch={if touches.get(index) is some(some(touch)) { touch.name } else { none }}
           opacity={shape.opacity}
         >
           <PartArt shape={shape} figure={figure}/>

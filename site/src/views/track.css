@@ -4,3 +4,7 @@
 #report { outline: none }
 .exits { display: flex; flex-wrap: wrap; gap: 0.5rem }
 .exits button { flex: 1 1 auto }
+
+@media (width < 28rem) {
+  .segmented { display: grid; grid-template-columns: 1fr 1fr; width: 100% }
+}

@@ -7,6 +7,7 @@ import ../state/trial
 import ./diagram { Diagram }
 import ./gallery { Gallery }
 import ./makeover { Lesson, Makeover }
+import ./mechanic { Estimate, MechanicStep, RepairStand }
 import ./playback { Playback }
 import ./report { Report }
 import ./road { Road }
@@ -29,6 +30,7 @@ pub view TestTrack(ride: Ride, on.move_on: Challenge) {
         <Makeover drawn={ride.assembly} seconds={trial.seconds}/>
         <Playback/>
       }
+      :repair => <RepairStand drawn={ride.assembly}/>
       :fault(index) => <Diagram assembly={ride.assembly} fault={ride.verdict.faults[index]}/>
     }
   </div>
@@ -38,6 +40,8 @@ pub view TestTrack(ride: Ride, on.move_on: Challenge) {
     <div class="exits">
       if not sharing.is_guest {
         <button on.click={trial.close()}>"Back to my drawing"</button>
+      } else if trial.is_revealed and is_at_fault(ride) {
+        <button on.click={trial.close()}>"Draw my own"</button>
       }
       <button on.click={sharing.copy_link(ride.drawing)}>
         <Icon name={icons.link}/>"Copy link"
@@ -53,18 +57,23 @@ view Commentary(ride: Ride) {
     <p>"This is exactly what was drawn. Nothing has been added or mended."</p>
   } else if trial.screen == :morph {
     <Lesson challenge={ride.drawing.challenge}/>
+  } else if trial.screen == :repair {
+    <Estimate/>
   } else {
     <Report ride={ride}/>
   }
 }
 
+// Whether the screen is about a bike that failed, and not about one that works.
+fn is_at_fault(ride: Ride) -> Bool { not ride.verdict.is_sound() and trial.screen != :morph }
+
 view NextStep(ride: Ride, on.move_on: Challenge) {
   if not trial.is_revealed {
     <button on.click={trial.seek(1.0)}>"Skip to the verdict"</button>
+  } else if is_at_fault(ride) {
+    <MechanicStep/>
   } else if sharing.is_guest {
     <button class="primary go" on.click={trial.close()}>"Draw my own"</button>
-  } else if not ride.verdict.is_sound() and trial.screen != :morph {
-    <button class="primary go" on.click={trial.show(:morph)}>"Morph it into a sound design"</button>
   } else if ride.drawing.challenge.next() is some(next) {
     <button class="primary go" on.click={on.move_on(next)}>
       "Next: a {next.label.lower_ascii()}"
@@ -78,6 +87,9 @@ view Screens(ride: Ride) {
     if not ride.verdict.is_sound() {
       <button aria-pressed={trial.screen is :fault(_)} on.click={trial.show(:fault(0))}>
         "The fault"
+      </button>
+      <button aria-pressed={trial.screen == :repair} on.click={trial.show(:repair)}>
+        "The repair"
       </button>
     }
     <button aria-pressed={trial.screen == :morph} on.click={trial.show(:morph)}>

@@ -1,0 +1,125 @@
+import test_tabs { BrowserTab, css, open_tab, wait }
+import ../player { ask_mechanic, start_ride }
+import ../rules/examples { linked }
+import ../rules/mechanic { near_miss, two_misses, unchained }
+import ../rules/sketch { sketch }
+
+with test_tabs
+
+const just_missed = "You remembered the bike, and just missed a join."
+
+fn steps_on(tab: BrowserTab) -> List<Text> { tab.texts(css(".steps li")) }
+
+fn mended_line(tab: BrowserTab, index: Int) -> Text? {
+  tab.attribute(css("#repair > .bike [data-part='{index}'] .tube-paint"), "d")
+}
+
+test "a near miss gets a ring, and morphs shut over its own ghost" {
+  tab = open_tab("/?bike={near_miss}")
+  tab.click("Skip to the verdict")
+  expect tab.texts(css("#report h2")) == ["It folds up under the rider."]
+  expect tab.texts(css("#report .primary")) == ["Ask the mechanic"]
+  tab.click("Ask the mechanic")
+  expect tab.texts(css("#report h2")) == ["The mechanic is looking…"]
+  wait(100ms)
+  expect tab.texts(css("#report h2")) == ["The repair"] and tab.is_visible(just_missed)
+  expect steps_on(tab) == ["Close the gap from the joint of tube 1 and tube 4 to tube 3."]
+  expect tab.attribute(css(".ring"), "cx") == "316.5"
+    and tab.attribute(css(".ring"), "cy") == "181.5"
+  expect mended_line(tab, 0) == "M 323 179 L 537 178"
+
+  tab.set_frame_rate(5)
+  wait(4s)
+  expect mended_line(tab, 0) == "M 310 184 L 537 178"
+  expect tab.attribute(css("#repair > g > .bike [data-part='0'] .tube-paint"), "d")
+    == "M 323 179 L 537 178"
+}
+
+test "two near misses get two rings" {
+  tab = open_tab("/?bike={two_misses}")
+  tab.click("Skip to the verdict")
+  expect tab.texts(css("#report h2")) == ["It’s two unicycles."]
+  tab.click("The repair")
+  wait(100ms)
+  expect tab.is_visible(just_missed) and tab.count(css(".ring")) == 2
+  expect tab.texts(css(".disc")) == ["1", "2"]
+}
+
+test "the gallery's bikes that fail each get their own repair, and the others get no mechanic" {
+  set_time_limit(120s)
+  tab = start_ride(sketch("RS"))
+  tab.click("Skip to the verdict")
+  for (name, step, touch, index) in [
+    ("The minimalist", "Add a tube from the pedals to the handlebars.", "added", "9"),
+    ("The long loop", "Move the front end of the chain to the pedals.", "moved", "9"),
+    ("The girder", "Erase tube 7.", "erased", "9"),
+    ("The tractor", "Erase chain 2.", "erased", "10"),
+  ] {
+    tab.click(name)
+    ask_mechanic(tab)
+    expect steps_on(tab) == [step] and tab.texts(css(".disc")) == ["1"]
+    expect tab.attribute(css("[data-touch]"), "data-touch") == touch
+    expect tab.attribute(css("[data-touch]"), "data-part") == index
+    expect not tab.is_visible(just_missed) and tab.count(css(".ring")) == 0
+  }
+
+  for name in ["The giraffe", "The boneshaker"] {
+    tab.click(name)
+    tab.click("Skip to the verdict")
+    expect not tab.is_visible("Ask the mechanic") and not tab.is_visible("The repair")
+  }
+}
+
+test "a gap isn't called the only trouble if there was more" {
+  tab = start_ride(linked("{near_miss}_tube-100-100-200-60"))
+  ask_mechanic(tab)
+  expect steps_on(tab).size == 2 and steps_on(tab).has("Erase tube 7.")
+  expect tab.count(css(".ring")) == 1 and not tab.is_visible(just_missed)
+}
+
+test "with two bare wheels, the mechanic offers the sound design" {
+  tab = start_ride(sketch(""))
+  ask_mechanic(tab)
+  expect tab.texts(css("#report h2")) == ["The mechanic found no small repair."]
+  expect tab.texts(css("#report button"))
+    == ["Morph it into a sound design", "Back to my drawing", "Copy link"]
+  tab.click(css("#report .primary"))
+  expect tab.is_visible("One way to build it")
+}
+
+test "a player can leave while the mechanic looks, and that answer never turns up later" {
+  tab = start_ride(linked(unchained))
+  tab.click("Skip to the verdict")
+  tab.click("Ask the mechanic")
+  expect tab.is_visible("The mechanic is looking…")
+  tab.click("The girder")
+  wait(100ms)
+  tab.click("Skip to the verdict")
+  tab.click("Ask the mechanic")
+  expect tab.is_visible("The mechanic is looking…")
+  tab.click("Back to my drawing")
+  wait(100ms)
+  expect tab.count(css("#sheet .part")) == 9
+  tab.click("Clear")
+  tab.click("Send in the test rider")
+  ask_mechanic(tab)
+  expect tab.texts(css("#report h2")) == ["The mechanic found no small repair."]
+}
+
+test "an answer that comes while the player is on another screen waits for them" {
+  tab = start_ride(linked(unchained))
+  for button in ["Skip to the verdict", "Ask the mechanic", "The fault"] { tab.click(button) }
+  wait(100ms)
+  expect tab.count(css("#diagram")) == 1
+  tab.click("Ask the mechanic")
+  expect steps_on(tab) == ["Add a chain from the pedals to the rear hub."]
+}
+
+test "a gap's ring is easy to see on a phone" {
+  tab = open_tab("/?bike={near_miss}")
+  tab.resize(360, 740)
+  ask_mechanic(tab)
+  expect tab.bounding_box(css(".ring")).width >= 30.0
+  expect tab.bounding_box(css(".disc circle")).width >= 20.0
+  expect not tab.overflows_horizontally(css("html, .bar, .clipboard"))
+}
