@@ -44,7 +44,7 @@ view Page() {
       </Tabs>
     </header>
     <Panel id="challenges" class="bench">
-      if trial.ride is some(ride) {
+      if trial.watched is some(ride) {
         <TestTrack ride={ride} on.move_on={open(value)}/>
       } else {
         <DrawingBoard/>

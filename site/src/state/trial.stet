@@ -8,7 +8,7 @@ import ../rules/repair { Repair }
 import ../rules/step { Workpiece }
 
 // A fault is given by its place in the verdict.
-pub type Screen = ride | fault(Int) | repair | morph
+pub type Screen = ride | fault(Int) | repair | mended_ride | morph
 
 pub type Answer = found(Repair) | gave_up
 
@@ -24,10 +24,14 @@ pub var answer: Answer? = none
 pub live repair: Repair? = if @answer is some(:found(found)) { found } else { none }
 pub live is_looking = look_for_repair.running
 
+// The mechanic's version has a ride of its own, so the player's is never mended.
+var mended_ride: Ride? = none
+pub live watched: Ride? = if @screen == :mended_ride { @mended_ride } else { @ride }
+
 pub live duration = if @screen is :repair | :morph {
   morph_seconds
 } else {
-  @ride?.duration() else 0.0
+  @watched?.duration() else 0.0
 }
 
 pub fn start(drawing: Drawing) {
@@ -35,6 +39,18 @@ pub fn start(drawing: Drawing) {
   @ride = Ride(drawing)
   @is_revealed = false
   show(:ride)
+}
+
+pub fn ride_repair(chosen: Repair) {
+  @mended_ride = Ride(chosen.mended)
+  @is_revealed = false
+  show(:mended_ride)
+}
+
+// The report on the player's own ride has been seen, even if this one was cut short.
+pub fn return_to_repair() {
+  @is_revealed = true
+  show(:repair)
 }
 
 pub fn show(choice: Screen) {
@@ -66,6 +82,7 @@ fn answer_for(drawing: Drawing) -> Answer {
 fn dismiss_mechanic() {
   look_for_repair.stop()
   @answer = none
+  @mended_ride = none
 }
 
 pub fn close() {

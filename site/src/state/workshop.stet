@@ -5,6 +5,7 @@ import extra/undo { History }
 import ../rules/challenge { Challenge }
 import ../rules/drawing { Drawing }
 import ../rules/part { Part }
+import ../rules/repair { Repair }
 
 data Saved { drawings: List<Drawing> = [] }
 Saved is Json
@@ -28,6 +29,13 @@ pub fn open(choice: Challenge) { @challenge = choice }
 pub fn place(part: Part) { change(it => it.place(part)) }
 pub fn erase(index: Int) { change(it => it.erase(index)) }
 pub fn clear() { change(it => it = Drawing(it.challenge)) }
+
+// A repair of any other bike would wipe out the player's own.
+pub fn can_keep(repair: Repair) -> Bool { repair.drawn == @drawing }
+
+pub fn keep(repair: Repair) {
+  if can_keep(repair) { change(it => it = repair.mended) }
+}
 
 pub fn undo() {
   var next = copy @drawing

@@ -7,6 +7,7 @@ import ../rules/instructions { instructions }
 import ../rules/part { sheet_height, sheet_width }
 import ../rules/repair { Repair }
 import ../state/trial
+import ../state/workshop
 import ./bike_art { BikeArt }
 import ./playback { Playback }
 import ./sheet { Paper }
@@ -93,8 +94,32 @@ pub view MechanicStep() {
 
   if trial.screen != :repair or (trial.answer is none and not trial.is_looking) {
     <button class="primary go" on.click={trial.show(:repair)}>"Ask the mechanic"</button>
+  } else if trial.repair is some(repair) {
+    <button class="primary go" on.click={trial.ride_repair(repair)}>"Ride the repair"</button>
   }
+  <KeepButton/>
   <button class.primary={@has_given_up} class.go={@has_given_up} on.click={trial.show(:morph)}>
     "Morph it into a sound design"
   </button>
+}
+
+// The repair that's on the screen, if it's of the player's saved drawing.
+pub fn keepable() -> Repair? {
+  repair = try trial.repair
+  if trial.screen is :repair | :mended_ride and workshop.can_keep(repair) { repair } else { none }
+}
+
+pub view KeepButton(is_main: Bool = false) {
+  if keepable() is some(repair) {
+    <button
+      class.primary={is_main}
+      class.go={is_main}
+      on.click={
+        workshop.keep(repair)
+        trial.close()
+      }
+    >
+      "Keep the repair"
+    </button>
+  }
 }

@@ -1,7 +1,7 @@
 import test_tabs { BrowserTab, css, open_tab, wait }
-import ../player { ask_mechanic, start_ride }
+import ../player { ask_mechanic, draw, start_ride, tube_line }
 import ../rules/examples { linked }
-import ../rules/mechanic { near_miss, two_misses, unchained }
+import ../rules/mechanic { near_miss, two_misses, two_slips, unchained }
 import ../rules/sketch { sketch }
 
 with test_tabs
@@ -122,4 +122,122 @@ test "a gap's ring is easy to see on a phone" {
   expect tab.bounding_box(css(".ring")).width >= 30.0
   expect tab.bounding_box(css(".disc circle")).width >= 20.0
   expect not tab.overflows_horizontally(css("html, .bar, .clipboard"))
+}
+
+const as_drawn = "This is exactly what was drawn. Nothing has been added or mended."
+
+fn is_marked_as_mended(tab: BrowserTab) -> Bool {
+  tab.is_visible("The mechanic’s version") and not tab.is_visible(as_drawn)
+}
+
+test "a player rides a repair, and their drawing has no chain until they keep it" {
+  set_time_limit(120s)
+  tab = open_tab("/")
+  draw(tab, linked(unchained))
+  tab.click("Send in the test rider")
+  expect tab.is_visible(as_drawn) and not tab.is_visible("The mechanic’s version")
+  ask_mechanic(tab)
+  tab.set_frame_rate(5)
+  tab.click("Ride the repair")
+  expect tab.count(css("#road .chain")) == 1 and tab.count(css(".stamp")) == 0
+  always(() => is_marked_as_mended(tab), () => wait(8s))
+  expect tab.texts(css("#report h2")) == ["It rides!"]
+  expect tab.has_text(css("#report"), "This is the mechanic’s version.")
+  tab.click("Copy link")
+  expect (tab.copied() else "").ends_with("?bike={unchained}_chain-368-372-220-350")
+
+  tab.click("Back to my drawing")
+  expect tab.count(css("#sheet .part")) == 9 and tab.count(css("#sheet .chain")) == 0
+  tab.reload()
+  expect tab.count(css("#sheet .part")) == 9 and tab.count(css("#sheet .chain")) == 0
+
+  tab.click("Send in the test rider")
+  ask_mechanic(tab)
+  tab.click("Keep the repair")
+  expect tab.count(css("#sheet .chain")) == 1
+  tab.click("Undo")
+  expect tab.count(css("#sheet .part")) == 9 and tab.count(css("#sheet .chain")) == 0
+  tab.click("Redo")
+  tab.reload()
+  expect tab.count(css("#sheet .part")) == 10 and tab.count(css("#sheet .chain")) == 1
+}
+
+test "a repair can be kept from its ride, and one Undo takes back both of its moves" {
+  tab = start_ride(linked(two_slips))
+  saved = tab.stored(:local, "drawings")
+  ask_mechanic(tab)
+  tab.click("Ride the repair")
+  if each(false, true) { tab.click("Skip to the verdict") }
+  expect tab.stored(:local, "drawings") == saved
+  tab.click("Keep the repair")
+  chain_line = tab.attribute(css("#sheet .chain-line"), "d")
+  expect tube_line(tab, 8) == "M 385 360 L 520 150"
+  tab.click("Undo")
+  expect tube_line(tab, 8) == "M 385 360 L 580 350" and tab.is_disabled("Undo")
+  expect tab.attribute(css("#sheet .chain-line"), "d") != chain_line
+}
+
+test "the player's own ride and its link aren't mended by a ride on the repair" {
+  tab = start_ride(linked(unchained))
+  ask_mechanic(tab)
+  tab.click("Ride the repair")
+  if each(false, true) { tab.click("Skip to the verdict") }
+  tab.click("Back to the repair")
+  expect steps_on(tab).size == 1
+  tab.click("The ride")
+  expect tab.count(css("#road .part")) == 9
+    and tab.texts(css("#report h2")) == ["All legs and no go."]
+  expect not tab.is_visible("The mechanic’s version") and not tab.is_visible("Keep the repair")
+  tab.click("Copy link")
+  expect (tab.copied() else "").ends_with("?bike={unchained}")
+}
+
+test "a repair of someone else's bike can be seen and ridden, but not kept" {
+  tab = start_ride(sketch("RS SH"))
+  saved = tab.stored(:local, "drawings")
+  if each(false, true) {
+    tab.visit("/?bike={near_miss}")
+  } else {
+    tab.click("Skip to the verdict")
+    tab.click("The girder")
+  }
+
+  ask_mechanic(tab)
+  for button in ["Ride the repair", "Skip to the verdict", "Back to my drawing"] {
+    expect not tab.is_visible("Keep the repair")
+    tab.click(button)
+  }
+
+  expect tab.count(css("#sheet .part")) == 2 and tab.stored(:local, "drawings") == saved
+}
+
+test "a guest can ride the repair of a link, and then draw their own" {
+  tab = open_tab("/?bike={near_miss}")
+  ask_mechanic(tab)
+  expect tab.is_visible("Draw my own") and not tab.is_visible("Keep the repair")
+  tab.click("Ride the repair")
+  tab.click("Skip to the verdict")
+  expect is_marked_as_mended(tab) and tab.texts(css("#report .primary")) == ["Draw my own"]
+  tab.click("Draw my own")
+  expect tab.count(css("#sheet .part")) == 0
+}
+
+test "a repair can't be kept once the drawing has changed in another tab" {
+  tab = start_ride(linked(unchained))
+  ask_mechanic(tab)
+  if each(false, true) { tab.click("Ride the repair") }
+  expect tab.is_visible("Keep the repair")
+
+  other = open_tab("/")
+  other.click("Clear")
+  expect not tab.is_visible("Keep the repair")
+  other.click("Undo")
+  expect tab.is_visible("Keep the repair")
+}
+
+test "a ride from the gallery isn't the mechanic's, though it follows one that was" {
+  tab = start_ride(linked(unchained))
+  ask_mechanic(tab)
+  for button in ["Ride the repair", "Skip to the verdict", "The giraffe"] { tab.click(button) }
+  expect tab.is_visible(as_drawn) and not tab.is_visible("The mechanic’s version")
 }

@@ -7,7 +7,7 @@ import ../state/trial
 import ./diagram { Diagram }
 import ./gallery { Gallery }
 import ./makeover { Lesson, Makeover }
-import ./mechanic { Estimate, MechanicStep, RepairStand }
+import ./mechanic { Estimate, KeepButton, MechanicStep, RepairStand, keepable }
 import ./playback { Playback }
 import ./report { Report }
 import ./road { Road }
@@ -15,14 +15,17 @@ import ./road { Road }
 pub view TestTrack(ride: Ride, on.move_on: Challenge) {
   <div id="easel" class="easel">
     <div class="bar">
-      if trial.is_revealed {
+      if trial.screen == :mended_ride {
+        <p class="hush">"The mechanic’s version"</p>
+        <button class="small" on.click={trial.return_to_repair()}>"Back to the repair"</button>
+      } else if trial.is_revealed {
         <Screens ride={ride}/>
       } else {
         <p class="hush">"Quiet, please. Test in progress."</p>
       }
     </div>
     match trial.screen {
-      :ride => {
+      :ride | :mended_ride => {
         <Road ride={ride} seconds={trial.seconds}/>
         <Playback/>
       }
@@ -37,6 +40,7 @@ pub view TestTrack(ride: Ride, on.move_on: Challenge) {
   <aside id="report" class="clipboard" tabindex="-1">
     <div class="words" aria-live="polite"><Commentary ride={ride}/></div>
     <NextStep ride={ride} on.move_on={on.move_on(value)}/>
+    if trial.screen == :mended_ride { <KeepButton is_main={trial.is_revealed}/> }
     <div class="exits">
       if not sharing.is_guest {
         <button on.click={trial.close()}>"Back to my drawing"</button>
@@ -54,13 +58,18 @@ pub view TestTrack(ride: Ride, on.move_on: Challenge) {
 view Commentary(ride: Ride) {
   if not trial.is_revealed {
     <h2>"Here goes…"</h2>
-    <p>"This is exactly what was drawn. Nothing has been added or mended."</p>
+    if trial.screen != :mended_ride {
+      <p>"This is exactly what was drawn. Nothing has been added or mended."</p>
+    }
   } else if trial.screen == :morph {
     <Lesson challenge={ride.drawing.challenge}/>
   } else if trial.screen == :repair {
     <Estimate/>
   } else {
     <Report ride={ride}/>
+  }
+  if trial.screen == :mended_ride {
+    <p>"This is the mechanic’s version. The drawing hasn’t been changed."</p>
   }
 }
 
@@ -74,7 +83,7 @@ view NextStep(ride: Ride, on.move_on: Challenge) {
     <MechanicStep/>
   } else if sharing.is_guest {
     <button class="primary go" on.click={trial.close()}>"Draw my own"</button>
-  } else if ride.drawing.challenge.next() is some(next) {
+  } else if keepable() is none and ride.drawing.challenge.next() is some(next) {
     <button class="primary go" on.click={on.move_on(next)}>
       "Next: a {next.label.lower_ascii()}"
     </button>
