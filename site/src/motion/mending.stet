@@ -41,7 +41,7 @@ pub data Mending { morph: Morph, touches: List<Touch?>, pins: List<Pin> }
 pub fn Mending.of(repair: Repair) -> Mending {
   (drawn, mended) = (Figure.of(assemble(repair.drawn)), Figure.of(assemble(repair.mended)))
   var from = copy drawn, to = Figure { ..mended, shapes: [] }, kept = 0
-  for index, slot in repair.stage(repair.steps.size).slots {
+  for index, slot in repair.stages[repair.steps.size].slots {
     if slot is none {
       to.shapes.push(Shape { ..drawn.shapes[index], opacity: 0.6 })
       continue

@@ -11,6 +11,7 @@ pub fn Drawing.new(challenge: Challenge) -> Drawing { Drawing { challenge, parts
 // Returns none if a player couldn't have drawn these parts.
 pub fn Drawing.of(challenge: Challenge, parts: [Part]) -> Drawing? {
   claim if result is some(made) { made.challenge == challenge and made.parts == parts }
+  claim if result is some(made) { made.fits_the_box() }
 
   var drawing = Drawing(challenge)
   for part in parts {
@@ -21,6 +22,11 @@ pub fn Drawing.of(challenge: Challenge, parts: [Part]) -> Drawing? {
 }
 
 pub fn Drawing.count(self, kind: Kind) -> Int { @parts.count(part => part.kind == kind) }
+
+pub spec fn Drawing.fits_the_box(self) -> Bool {
+  (every part in @parts { part.is_well_formed() })
+    and every kind: Kind { @count(kind) <= @challenge.allowance(kind) }
+}
 
 pub fn Drawing.has_spare(self, kind: Kind) -> Bool { @count(kind) < @challenge.allowance(kind) }
 

@@ -9,7 +9,7 @@ import ./wording { name_of }
 pub fn instructions(repair: Repair) -> List<Text> {
   names = names_for(repair)
   List.filled_by(repair.steps.size, index => {
-    scene = Scene { piece: repair.stage(index), names }
+    scene = Scene { piece: repair.stages[index], names }
     scene.sentence(repair.steps[index])
   })
 }

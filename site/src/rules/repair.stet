@@ -2,37 +2,55 @@
 // takes the steps itself and runs the real checks.
 import ./assembly { assemble }
 import ./drawing { Drawing }
+import ./manual { is_about, is_step }
+import ./rulebook { meets_every_rule }
 import ./step { Step, Workpiece }
 import ./verdict { inspect }
 
 pub const most_steps = 4
 
+// `stages` has the bike before each step, and then after the last.
 pub type Repair {
   pub readonly drawn: Drawing,
   pub readonly steps: List<Step>,
+  pub readonly stages: List<Workpiece>,
   pub readonly mended: Drawing,
 }
+  // The mended bike passes every check of the drawing's challenge, with parts from its box.
+  claim @mended.challenge == @drawn.challenge and meets_every_rule(assemble(@mended).bike)
+  claim @mended.fits_the_box()
+  // It differs from the drawing by just the steps that are listed.
+  claim 1 <= @steps.size <= 4 and @stages.size == @steps.size + 1
+  claim @stages[0].slots == @drawn.parts.map(part => some(part))
+  claim every index, step in @steps {
+    is_step(@drawn.challenge, @stages[index].slots, step, @stages[index + 1].slots)
+  }
+  claim @mended.parts == @stages[@steps.size].slots.filter_map(slot => slot)
+  // The player loses nothing that they weren't told about.
+  claim every index, part in @drawn.parts {
+    @mended.parts.has(part) or any step in @steps { is_about(step, index, part) }
+  }
 
 // Returns none unless these are one to four steps that are allowed, and make the drawing pass.
 pub fn Repair.of(drawn: Drawing, steps: [Step]) -> Repair? {
+  claim if result is some(repair) { repair.drawn == drawn and repair.steps == steps }
+
   if not 1 <= steps.size <= most_steps { return none }
 
-  var piece = Workpiece.of(drawn)
-  for step in steps {
-    if not piece.allows(step) { return none }
-    piece = piece.after(step)
+  var stages: List<Workpiece> = [Workpiece.of(drawn)]
+  for taken, step in steps {
+    invariant every index, part in drawn.parts {
+      stages[taken].slots.get(index) == some(some(part))
+        or any earlier in steps[..taken] { is_about(earlier, index, part) }
+    }
+
+    if not stages[taken].allows(step) { return none }
+    stages.push(stages[taken].after(step))
   }
 
-  mended = try piece.drawing()
+  mended = try stages[steps.size].drawing()
   if not inspect(assemble(mended).bike).is_sound() { return none }
-  Repair { drawn, steps, mended }
-}
-
-// The bike as it is once this many of the steps have been taken.
-pub fn Repair.stage(self, taken: Int) -> Workpiece {
-  var piece = Workpiece.of(@drawn)
-  for step in @steps[..taken] { piece = piece.after(step) }
-  piece
+  Repair { drawn, steps, stages, mended }
 }
 
 pub fn Repair.only_closes_gaps(self) -> Bool { @steps.all(step => step is :close(_, _)) }

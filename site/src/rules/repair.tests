@@ -8,7 +8,7 @@ test "a repair has the drawing, and what its steps make of it" {
   repair = Repair.of(sketch("XZ {unchained}"), steps) else panic("it was refused")
   expect repair.drawn == sketch("XZ {unchained}")
   expect repair.mended == sketch("{diamond} {fittings}")
-  expect repair.stage(1).drawing() == sketch(unchained)
+  expect repair.stages[1].drawing() == sketch(unchained)
 }
 
 test "steps are refused if the bike still fails" {

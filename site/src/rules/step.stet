@@ -2,6 +2,7 @@
 import ./assembly { is_partway_along, offsets }
 import ./challenge { Challenge }
 import ./drawing { Drawing }
+import ./manual { is_joint, is_step }
 import ./part { Kind, Part, Point }
 
 pub const widest_gap = 40
@@ -65,6 +66,8 @@ pub fn point_at(part: Part, end: End) -> Point {
 
 // Whether this is one of the four kinds of step, and leaves a bike that a player could draw.
 pub fn Workpiece.allows(self, step: Step) -> Bool {
+  claim if result { is_step(@challenge, @slots, step, @after(step).slots) }
+
   is_in_reach = match step {
     :close(from, to) => @is_gap(from, to)
     :erase(index) => @drawn_part(index) is not none
@@ -100,8 +103,15 @@ pub fn Workpiece.is_hub(self, point: Point) -> Bool {
 
 // There's a joint at each hub and wherever a part ends.
 pub fn Workpiece.joints(self) -> List<Point> {
+  claim every point: Point { result.has(point) == is_joint(@challenge, @slots, point) }
+
   var joints: List<Point> = [@challenge.rear_hub(), @challenge.front_hub()]
-  for part in @parts() {
+  for done, slot in @slots {
+    invariant every point: Point {
+      joints.has(point) == is_joint(@challenge, @slots[..done], point)
+    }
+
+    part = slot else continue
     if not joints.has(part.from) { joints.push(part.from) }
     if not joints.has(part.to) { joints.push(part.to) }
   }

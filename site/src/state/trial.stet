@@ -42,6 +42,8 @@ pub fn start(drawing: Drawing) {
 }
 
 pub fn ride_repair(chosen: Repair) {
+  claim never uses Storage
+
   @mended_ride = Ride(chosen.mended)
   @is_revealed = false
   show(:mended_ride)
@@ -54,6 +56,8 @@ pub fn return_to_repair() {
 }
 
 pub fn show(choice: Screen) {
+  claim never uses Storage
+
   @screen = choice
   if choice == :repair and @answer is none and @ride is some(failed) {
     look_for_repair(failed.drawing)
