@@ -106,7 +106,8 @@ test "every screen fits a phone" {
   }
 }
 
-test "a tangle of all 24 tubes is ridden to its verdict" {
+test "a tangle of all 24 tubes is ridden to its verdict, and mended" {
+  set_time_limit(120s)
   var drawing = sketch("{diamond} BF {fittings}")
   for step in 0..17 {
     drawing.add(tube(Point(230 + 20 * step, 355), Point(520 - 12 * step, 165)))
@@ -116,6 +117,9 @@ test "a tangle of all 24 tubes is ridden to its verdict" {
   wait(7s)
   expect tab.count(css("#road .tube")) == 24
   expect tab.texts(css("#report h2")) == ["It only goes straight."]
+  tab.click("Ask the mechanic")
+  wait(100ms)
+  expect tab.texts(css(".steps li")) == ["Erase tube 7."]
 }
 
 test "random clicks and keys don't break the page" {

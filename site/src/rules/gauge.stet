@@ -3,7 +3,7 @@
 // checks.
 import ./mesh { Mask, Mesh, first_of, front, hubs, meet, rear, singles, spread }
 import ./part { Kind }
-import ./step { Workpiece }
+import ./step { Workpiece, is_on }
 
 // The trouble that each step is expected to put right. Finer amounts tell which way to go.
 const one_step = 4
@@ -25,12 +25,17 @@ pub fn missing(piece: Workpiece, kind: Kind) -> Int {
 
 // This is `trouble(piece) == 0`, but it stops at the first sign of any.
 pub fn seems_sound(piece: Workpiece) -> Bool {
-  if shortfall(piece) > 0 { return false }
+  if shortfall(piece) > 0 or not has_fork(piece) { return false }
   rig = Rig.of(piece)
   rig.idle_pedals() == 0
     and rig.has_wheels_joined()
     and rig.loose_parts() == 0
     and rig.head_trouble(at_most: 1) == 0
+}
+
+fn has_fork(piece: Workpiece) -> Bool {
+  hub = piece.challenge.front_hub()
+  piece.slots.any(slot => slot is some(part) and part.kind == :tube and is_on(part, hub))
 }
 
 // It's 0 for a bike that passes, and otherwise a guess at how much work is left.

@@ -185,6 +185,24 @@ test "the mechanic makes the short repair that a slow one would" (seed: u32) {
   _ = expect_best_short_repair(failing_bike(edit rng))
 }
 
+// Gaps at one joint get in each other's way, so the order in which they're closed can matter.
+test "the mechanic closes the gaps that a slow one would, at a joint that's come apart" (
+  seed: u32,
+) {
+  set_time_limit(120s)
+  var rng = random.new(seed), parts = sound_design(:bicycle).parts
+  at = rng.choice([Point(368, 372), Point(220, 350), Point(514, 130)]) else panic("there are three")
+  for edit part in parts {
+    if not rng.chance(0.5) { continue }
+    off = Point(at.x + rng.below(81) - 40, at.y + rng.below(81) - 40)
+    if part.from == at { part.from = off }
+    if part.to == at { part.to = off }
+  }
+
+  drawing = Drawing.of(:bicycle, parts) else panic("no two parts have the same other end")
+  if not passes(drawing) { _ = expect_best_short_repair(drawing) }
+}
+
 test "the failing bikes call for every kind of short repair" {
   set_time_limit(120s)
   var rng = random.new(1), unseen = Way.all.list()

@@ -1,5 +1,6 @@
 // The rules that views/brief.stet gives the player, in a form that claims can use. Change the two
 // together. Nothing here is ever run, and it calls none of the code that it's there to judge.
+// gauge.stet has a quick copy for the mechanic, which has to change with it too.
 import ./bike { Bike, Joint, Member, front_hub, rear_hub }
 import ./part { Kind }
 import ./truss { could_split }
