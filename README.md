@@ -9,8 +9,8 @@ folding bike and a tandem follow.
     stet prove --thorough
     stet test --thorough --scripts
 
-It's HTML and SVG, written in Stet. Stet's pages are experimental, and this one has only been tried
-in Chromium.
+It's HTML and SVG, written in Stet. The mechanic runs as Wasm, in a worker. Stet's pages are
+experimental, and this one has only been tried in Chromium.
 
 ## Using it
 
@@ -77,6 +77,21 @@ drawing gets the same answer every time, on any machine.
 "Ride the repair" sends the rider out on the mechanic's version, and "Copy link" there shares that.
 Your drawing only changes if you "Keep the repair", which one Undo takes back. That's offered only
 while the bike that failed is your saved drawing.
+
+You can leave while the mechanic looks. On our test machine, a bike with a few slips took under half
+a second, a scribble of a dozen tubes about one, and the worst knot of a dozen about three. The
+worst knot of all 24 took sixteen.
+
+The ticket left these open, so they're our choices.
+
+- Each step is taken on the bike that the one before left, so one joint may close two gaps in turn.
+  No step may leave a part drawn twice. A hinge counts as a joint.
+- A tube's nearest point is rounded to the nearest whole unit, and a midway point is rounded down.
+- If either of two joints could move to the other, the one with fewer tubes does.
+- Of longer repairs with as many steps, the fewest moves wins, then the fewest additions, and then
+  the fewest erasures. A shorter repair still beats them all, however odd it looks.
+- Parts keep the report's names throughout, even after one of their kind is erased.
+- A link holds only a bike, so whoever opens one to a repair isn't told that it was mended.
 
 ## The limits of its physics
 
@@ -163,14 +178,36 @@ see the sound designs. `rules/rulebook.stet` restates the page's exact rules for
 - Only tested: that a sound bike does move and swerve, how parts move in a collapse or a fold, and
   that the SVG shows the ride's parts.
 
+**Every repair that's offered passes, and differs from the drawing by just the steps listed.** The
+search only proposes steps. `Repair.of` takes them and runs the real checks, so this rule is checked
+on every call, and the proofs are that nothing else gets past it. `rules/manual.stet` restates the
+steps for the prover.
+
+- Proved: a repair has one to four steps, and its bike meets the rulebook with parts from the box.
+  It's the drawing with those steps taken and no other change, so any part that no step is about is
+  still there.
+- Proved: a gap moves a joint other than a hub at most 40 units, to a joint that shares no tube with
+  it or to a tube that it isn't on. Parts other than hinges are only added or moved to joints. Only
+  tested: where a hinge may go, what lies on a tube, and which of its points is nearest.
+- Only tested: that a repair is found, which one, and that no step is needless. The search goes by
+  `rules/gauge.stet`, a quick copy of the rulebook that's compared with the real checks on generated
+  bikes. Its short repairs are compared with those of a slow mechanic who tries every step. It's also
+  run on the sound bicycle and tandem with each pair of parts erased.
+- Only tested: that the sentences and the picture show the steps.
+
+**Your drawings don't change, and your ride isn't mended, until you ask.** The compiler checks that
+asking for a repair and starting its ride never touch the browser's storage. The rest is only
+tested, such as when a repair can be kept, and that its ride is marked as the mechanic's.
+
 The gestures, undo, saving, links, the rider, the speech bubble and the morph are only tested.
 
 ## The code
 
-In site/src, `rules/` has the drawing and the checks, and `motion/` has the geometry of aiming, the
-ride, its speech bubble and the morph. Neither has vars or views. `state/` has the vars, and
-`views/` draws them. To read the checks, start at `rules/verdict.stet`. Beside it, `rulebook`,
-`fairness`, `unridable` and `hinges` are only for the prover.
+In site/src, `rules/` has the drawing, the checks and the mechanic, and `motion/` has the geometry
+of aiming, the ride, its speech bubble and the morphs. Neither has vars or views. `state/` has the
+vars, and `views/` draws them. To read the checks, start at `rules/verdict.stet`, and for the
+mechanic, at `rules/mechanic.stet`. Beside them, `rulebook`, `fairness`, `unridable`, `hinges` and
+`manual` are only for the prover. A change to a check needs the same change in `gauge`.
 
 The page uses Stet's look, icons, tabs, toasts, tooltips, shortcuts and undo. It leaves out
 extra/zoomable, since a drag on the sheet has to draw, and there it would pan.
