@@ -19,6 +19,11 @@ pub const folder = "folding_tube-225-388-380-370_tube-225-388-320-180_tube-380-3
 pub const front_hinges = "_hinge-420-170_hinge-450-265"
 pub const stay_hinges = "_hinge-272-284_hinge-302-379"
 
+// The sound bicycle, with its handlebars on the left.
+pub const left = "bicycle_tube-580-350-432-372_tube-580-350-489-182_chain-432-372-580-350"
+  + "_tube-432-372-504-132_saddle-504-132_pedals-432-372_handlebars-286-130_tube-489-182-274-170"
+  + "_tube-432-372-262-210_tube-220-350-286-130"
+
 pub fn linked(code: Str) -> Drawing { decode(code) else panic("the link is damaged") }
 
 // Each fault with the names that it gives, and then each check that's stamped as passed.
