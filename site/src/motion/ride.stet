@@ -57,6 +57,13 @@ pub fn Ride.new(drawing: Drawing) -> Ride {
   Ride { drawing, collapse: Collapse(assembly, weak_tubes), assembly, verdict, cut }
 }
 
+// Nobody fails for the way round that they drew their bike.
+pub proof fn mirror_images_pass_together(drawing: Drawing) {
+  claim if Ride(drawing) returns ride and Ride(drawing.mirrored()) returns other {
+    ride.verdict.is_sound() == other.verdict.is_sound()
+  }
+}
+
 fn buckles(verdict: Verdict, index: Int) -> Bool {
   verdict.worst() is some(fault) and fault.flaw == :unbraced and fault.blames(index)
 }

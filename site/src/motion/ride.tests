@@ -1,6 +1,7 @@
 import random
 import ../rules/challenge { Challenge }
 import ../rules/examples { folder, front_hinges, linked, stay_hinges }
+import ../rules/link { encode }
 import ../rules/part { Kind, Point, fitting, ground }
 import ../rules/sketch { Slip, diamond, fittings, misremembered, sketch }
 import ../rules/variations { place_somewhere, variation, with_spare_hinges }
@@ -11,6 +12,15 @@ test "the ride shows the worst fault" {
   expect Ride(sketch("{diamond} {locked}")).stunt() == :stall
   expect Ride(sketch("{diamond} {locked} chain:BR")).stunt() == :crash
   expect Ride(sketch("{diamond} {fittings}")).stunt() == :finish
+}
+
+test "a drawing and its mirror image pass or fail together" (challenge: Challenge, seed: u32) {
+  var rng = random.new(seed)
+  for _ in 0..10 {
+    drawing = variation(edit rng, challenge)
+    (ride, other) = (Ride(drawing), Ride(drawing.mirrored()))
+    expect (encode(drawing), other.verdict.is_sound()) == (encode(drawing), ride.verdict.is_sound())
+  }
 }
 
 test "with a chain between the wheels, the pedals spin and nothing else moves" {

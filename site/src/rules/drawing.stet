@@ -76,6 +76,13 @@ pub fn Drawing.erase(edit self, index: Int) {
   _ = @parts.remove(index)
 }
 
+// The drawing as it looks in a mirror, where each wheel takes the other's place.
+pub fn Drawing.mirrored(self) -> Drawing {
+  Drawing { challenge: @challenge, parts: @parts.map(part => part.mirrored()) }
+}
+
+claim every challenge: Challenge { challenge.rear_hub().mirrored() == challenge.front_hub() }
+
 // Loading adds the parts one at a time, so it refuses whatever the sheet would have.
 pub Drawing is StandIn {
   fn stand_in(self) -> (Challenge, List<Part>) { (@challenge, @parts) }

@@ -18,6 +18,8 @@ pub fn Point.squared_distance(self, other: Point) -> Int {
   (@x - other.x) * (@x - other.x) + (@y - other.y) * (@y - other.y)
 }
 
+pub fn Point.mirrored(self) -> Point { Point(sheet_width - @x, @y) }
+
 // A stroke is drawn from one point to another. Every other part is a fitting, put on one point.
 pub table Kind | label: Str   | is_stroke: Bool {
   tube         | "Tube"       | true
@@ -38,6 +40,10 @@ pub fn chain(from: Point, to: Point) -> Part { Part { kind: :chain, from, to } }
 pub fn fitting(kind: Kind, at: Point) -> Part { Part { kind, from: at, to: at } }
 
 pub fn Part.is_well_formed(self) -> Bool { @kind.is_stroke == (@from != @to) }
+
+pub fn Part.mirrored(self) -> Part {
+  Part { kind: @kind, from: @from.mirrored(), to: @to.mirrored() }
+}
 
 // It doesn't matter which end of a stroke was drawn first.
 pub fn Part.is_same_as(self, other: Part) -> Bool {
