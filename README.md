@@ -50,6 +50,21 @@ The brief leaves these open, so they're our choices. The page states each of the
   stem where it runs on above the head.
 - A hinge joins nothing, but it has to be attached. So one in mid-air fails the frame check.
 
+## Which way it faces
+
+Either wheel may be the front. A drawing faces the way that passes every check, or else the way that
+fails only the fold. If that doesn't settle it:
+
+1. The rear wheel is the one with more tubes and chains on its hub.
+2. If that's level, the front wheel is the one with fewer tubes on its shortest run to any
+   handlebars. No run counts as the longest.
+3. If that's level too, it faces right.
+
+**This may misread an odd bike that fails.** [This one][heavy] has more on its front hub, and faces
+right because it passes that way. With a stray tube it fails both ways, so it's taken to face left.
+
+[heavy]: /?bike=bicycle_tube-220-350-520-160_tube-580-350-505-112_saddle-420-223_pedals-580-350_handlebars-505-112_tube-580-350-660-260
+
 ## The mechanic
 
 After a failed ride, "Ask the mechanic" looks for a repair: one to four steps that make the bike pass

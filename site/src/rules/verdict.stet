@@ -22,9 +22,7 @@ pub fn Verdict.has_failed(self, check: Check) -> Bool {
 }
 
 // Whether it passed every check but the fold.
-pub spec fn Verdict.rides(self) -> Bool {
-  every fault in @faults { fault.flaw.check == :fold }
-}
+pub fn Verdict.rides(self) -> Bool { @faults.all(fault => fault.flaw.check == :fold) }
 
 pub fn Verdict.worst(self) -> Fault? { @faults.first() }
 
@@ -84,10 +82,29 @@ pub fn inspect(bike: Bike) -> Verdict {
   }
 
   proof rules_bar_the_unridable(bike)
-  verdicts = free_heads(bike).map(head => judge(bike, head))
-  prove meets_every_rule(bike) == verdicts.any(verdict => verdict.is_sound())
-  prove (has_nothing_loose(bike) and rig.rides()) == any verdict in verdicts { verdict.rides() }
-  kindest(verdicts) else judge(bike, none)
+  kindest(free_verdicts(bike)) else judge(bike, none)
+}
+
+// These are listed from the worst up.
+pub type Grade = unfit | fails_only_the_fold | sound
+
+// How `inspect` would come out. It's far quicker on a tangle, since it never works out whom to
+// blame for a locked fork.
+pub fn grade(bike: Bike) -> Grade {
+  claim (result == :sound) == meets_every_rule(bike)
+  claim (result != :unfit) == (has_nothing_loose(bike) and rig_of(bike).rides())
+
+  verdicts = free_verdicts(bike)
+  if verdicts.any(verdict => verdict.is_sound()) { return :sound }
+  if verdicts.any(verdict => verdict.rides()) { :fails_only_the_fold } else { :unfit }
+}
+
+fn free_verdicts(bike: Bike) -> List<Verdict> {
+  claim meets_every_rule(bike) == result.any(verdict => verdict.is_sound())
+  claim (has_nothing_loose(bike) and rig_of(bike).rides())
+    == any verdict in result { verdict.rides() }
+
+  free_heads(bike).map(head => judge(bike, head))
 }
 
 fn kindest(verdicts: [Verdict]) -> Verdict? {
