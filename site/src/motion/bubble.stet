@@ -1,4 +1,5 @@
 // Where the front rider's speech bubble goes, in the picture's coordinates.
+import ../rules/facing { Facing }
 import ../rules/part { sheet_height, sheet_width }
 import ./camera { in_picture, zoom_for }
 import ./figure { Figure }
@@ -46,6 +47,14 @@ pub fn bubble_for(words: Str, ride: Ride, figure: Figure, riders: [Pose], second
   root = balloon.root_toward(speaker)
   tip = speaker.toward(root, radius / speaker.distance(root))
   Bubble { balloon, root, tip: inset(tip, 3.0, 3.0) }
+}
+
+pub fn Bubble.facing(self, facing: Facing) -> Bubble {
+  Bubble {
+    balloon: Balloon { ..@balloon, center: @balloon.center.facing(facing) },
+    root: @root.facing(facing),
+    tip: @tip.facing(facing),
+  }
 }
 
 // The nearest point that's this far in from the picture's sides, and from its top and bottom.

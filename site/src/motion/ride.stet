@@ -1,9 +1,11 @@
 // The test ride, in which the bike that was drawn acts out its worst fault. Everything here is a
 // function of the time since the ride began, so it can be played, skipped or wound back.
+// It always goes to the right, so it's acted out by the mirror image of a bike that faces left.
 import math { pi }
 import ../rules/assembly { Assembly, assemble, is_faithful }
 import ../rules/drawing { Drawing }
 import ../rules/drive { chained_to }
+import ../rules/facing { Facing, facing_of, passes_facing }
 import ../rules/fault { Check, Flaw }
 import ../rules/fold { Fold, fold_of }
 import ../rules/verdict { Verdict, inspect }
@@ -33,28 +35,33 @@ table stunt_for(failed: Check) -> Stunt {
   :fold     => :finish
 }
 
+// `drawing` is as it is on the sheet, and `assembly` is that turned to face right.
 pub type Ride {
   pub readonly drawing: Drawing,
+  pub readonly facing: Facing,
   pub readonly assembly: Assembly,
   pub readonly verdict: Verdict,
   collapse: Collapse,
   cut: Fold,
 }
-  claim is_faithful(@assembly, @drawing)
+  claim is_faithful(@assembly, @facing.turn(@drawing))
   // No chain crosses the cut at which a bike is folded.
   claim if @assembly.bike.challenge == :folding and @verdict.is_sound() {
     @cut.spares_chains_of(@assembly.bike)
   }
 
 pub fn Ride.new(drawing: Drawing) -> Ride {
-  claim result.drawing == drawing
-  claim identical(result.verdict, inspect(assemble(drawing).bike))
+  claim result.drawing == drawing and result.facing == facing_of(drawing)
+  claim identical(result.verdict, inspect(assemble(result.facing.turn(drawing)).bike))
+  claim result.verdict.is_sound()
+    == (passes_facing(drawing, :right) or passes_facing(drawing, :left))
 
-  assembly = assemble(drawing)
+  facing = facing_of(drawing)
+  assembly = assemble(facing.turn(drawing))
   verdict = inspect(assembly.bike)
   weak_tubes = assembly.bike.all(:tube).filter(tube => buckles(verdict, tube))
   cut = fold_of(assembly.bike, verdict.head)
-  Ride { drawing, collapse: Collapse(assembly, weak_tubes), assembly, verdict, cut }
+  Ride { drawing, facing, collapse: Collapse(assembly, weak_tubes), assembly, verdict, cut }
 }
 
 // Nobody fails for the way round that they drew their bike.
@@ -62,6 +69,8 @@ pub proof fn mirror_images_pass_together(drawing: Drawing) {
   claim if Ride(drawing) returns ride and Ride(drawing.mirrored()) returns other {
     ride.verdict.is_sound() == other.verdict.is_sound()
   }
+
+  drawing.mirrors_back()
 }
 
 fn buckles(verdict: Verdict, index: Int) -> Bool {
@@ -123,7 +132,7 @@ pub fn Ride.figure(self, seconds: F64) -> Figure {
 
   // Unless the bike falls or folds, each part's ends stay just where they were drawn.
   claim if @stunt() != :collapse and not @reaches_station() {
-    every index, part in @drawing.parts {
+    every index, part in @facing.turn(@drawing).parts {
       identical(result.shapes[index].start(), Vector.at(part.from))
         and identical(result.shapes[index].end(), Vector.at(part.to))
     }

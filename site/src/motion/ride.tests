@@ -5,6 +5,7 @@ import ../rules/link { encode }
 import ../rules/part { Kind, Point, fitting, ground }
 import ../rules/sketch { Slip, diamond, fittings, misremembered, sketch }
 import ../rules/variations { place_somewhere, variation, with_spare_hinges }
+import ./rider { poses }
 
 test "the ride shows the worst fault" {
   locked = "BF saddle:S pedals:B handlebars:H"
@@ -20,6 +21,23 @@ test "a drawing and its mirror image pass or fail together" (challenge: Challeng
     drawing = variation(edit rng, challenge)
     (ride, other) = (Ride(drawing), Ride(drawing.mirrored()))
     expect (encode(drawing), other.verdict.is_sound()) == (encode(drawing), ride.verdict.is_sound())
+  }
+}
+
+test "a bike that faces left gets its mirror image's verdict and ride" (
+  challenge: Challenge,
+  seed: u32,
+) {
+  var rng = random.new(seed)
+  drawing = variation(edit rng, challenge)
+  (ride, other) = (Ride(drawing), Ride(drawing.mirrored()))
+  expect ride.drawing == drawing and other.drawing == drawing.mirrored()
+  if ride.facing == other.facing { return }
+  expect ride.verdict == other.verdict
+  for seconds in [0.0, 2.0, ride.duration()] {
+    figure = ride.figure(seconds)
+    expect other.figure(seconds) == figure
+    expect poses(other, figure, seconds) == poses(ride, figure, seconds)
   }
 }
 
@@ -97,7 +115,8 @@ test "every ride starts as it was drawn, and keeps its tubes whole and above gro
   (first, last) = (ride.figure(0.0), ride.figure(arrived))
   for index, part in ride.drawing.parts {
     (before, after) = (first.shapes[index], last.shapes[index])
-    expect before.start() == Vector.at(part.from) and before.end() == Vector.at(part.to)
+    expect before.start().facing(ride.facing) == Vector.at(part.from)
+    expect before.end().facing(ride.facing) == Vector.at(part.to)
     expect after.path.all(at => at.y <= F64(ground) and at.x.abs() < 2000.0)
     if part.kind == :tube {
       length = before.start().distance(before.end())

@@ -1,5 +1,6 @@
 // What the riders do during a test ride. They use only the fittings that the bike has.
 import math { pi }
+import ../rules/assembly { Assembly }
 import ../rules/part { Kind, ground }
 import ./figure { Figure, crank_arm }
 import ./pose { Pose, seated, sprawled, standing }
@@ -51,7 +52,8 @@ fn pose_of(ride: Ride, figure: Figure, seat: Int, seconds: F64) -> Pose {
 
 // The index of this rider's own fitting. The front rider has the front one of each kind.
 fn own(ride: Ride, kind: Kind, seat: Int) -> Int? {
-  ride.assembly.bike.all(kind).sorted_by(index => -ride.drawing.parts[index].from.x).get(seat)
+  Assembly { bike, points } = ride.assembly
+  bike.all(kind).sorted_by(index => -points[bike.joint_of(index)].x).get(seat)
 }
 
 fn is_unseated(ride: Ride, seat: Int) -> Bool {

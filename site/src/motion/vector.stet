@@ -1,3 +1,4 @@
+import ../rules/facing { Facing }
 import ../rules/part { Point, ground, sheet_width }
 
 // A position or a direction on the sheet, with y pointing down.
@@ -9,6 +10,11 @@ pub fn Vector.at(point: Point) -> Vector { Vector(F64(point.x), F64(point.y)) }
 
 pub fn Vector.nearest_point(self) -> Point {
   Point(@x.round().to_int_clamped(0, sheet_width), @y.round().to_int_clamped(0, ground))
+}
+
+// Where a point of a bike's right-facing picture is shown.
+pub fn Vector.facing(self, facing: Facing) -> Vector {
+  if facing == :left { Vector(F64(sheet_width) - @x, @y) } else { self }
 }
 
 pub fn Vector.length(self) -> F64 { @x.hypot(@y) }

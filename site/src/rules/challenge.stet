@@ -15,6 +15,7 @@ pub Challenge is Json
 
 pub fn Challenge.next(self) -> Challenge? { Challenge.all.get(Int(self) + 1) }
 
+// These are for a bike that faces right. One that faces left is mirrored before it's judged.
 pub fn Challenge.rear_hub(self) -> Point { Point(@rear_x, ground - @wheel_radius) }
 pub fn Challenge.front_hub(self) -> Point { Point(@front_x, ground - @wheel_radius) }
 

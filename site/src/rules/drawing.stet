@@ -81,9 +81,7 @@ pub fn Drawing.mirrored(self) -> Drawing {
   Drawing { challenge: @challenge, parts: @parts.map(part => part.mirrored()) }
 }
 
-pub proof fn Drawing.mirrors_back(self) {
-  claim identical(@mirrored().mirrored(), self)
-}
+pub proof fn Drawing.mirrors_back(self) { claim identical(@mirrored().mirrored(), self) }
 
 claim every challenge: Challenge { challenge.rear_hub().mirrored() == challenge.front_hub() }
 

@@ -24,6 +24,9 @@ pub const left = "bicycle_tube-580-350-432-372_tube-580-350-489-182_chain-432-37
   + "_tube-432-372-504-132_saddle-504-132_pedals-432-372_handlebars-286-130_tube-489-182-274-170"
   + "_tube-432-372-262-210_tube-220-350-286-130"
 
+pub const left_unchained = left.replace("_chain-432-372-580-350", "")
+pub const left_no_down_tube = left.replace("_tube-432-372-262-210", "")
+
 // It has more on its right hub, but only passes with that wheel in front.
 pub const front_heavy = "bicycle_tube-220-350-520-160_tube-580-350-505-112_saddle-420-223"
   + "_pedals-580-350_handlebars-505-112_tube-580-350-660-260"

@@ -3,8 +3,9 @@ import math { tau }
 import ../motion/figure { Figure, Shape, crank_arm }
 import ../motion/mending { Touch }
 import ../motion/vector { Vector }
+import ../rules/facing { Facing }
 import ../rules/fault { Culprit }
-import ../rules/part { Kind }
+import ../rules/part { Kind, sheet_width }
 
 // From the back of the picture to the front.
 const layers: List<Kind> = [:tube, :chain, :saddle, :handlebars, :pedals, :hinge]
@@ -34,6 +35,15 @@ pub view BikeArt(figure: Figure, marked: [Culprit] = [], touches: [Touch?] = [])
       if kind == :tube { <Rivets figure={figure}/> }
     }
   </g>
+}
+
+// Shows a right-facing picture the way round that its bike was drawn. Words would be mirrored too,
+// so they go outside it, and are placed by `Vector.facing`.
+pub view Faced(facing: Facing, children: view()) {
+  match facing {
+    :right => children()
+    :left => <g class="mirrored" transform="translate({sheet_width} 0) scale(-1 1)">children()</g>
+  }
 }
 
 // A part on its own, for a button.

@@ -3,13 +3,14 @@ import ../motion/figure { Figure }
 import ../motion/tags { Tag, spread_out }
 import ../motion/vector { Vector }
 import ../rules/assembly { Assembly }
+import ../rules/facing { Facing }
 import ../rules/fault { Culprit, Fault }
 import ../rules/part { sheet_height, sheet_width }
 import ../rules/wording { explanation, name_of }
-import ./bike_art { BikeArt }
+import ./bike_art { BikeArt, Faced }
 import ./sheet { Paper }
 
-pub view Diagram(assembly: Assembly, fault: Fault) {
+pub view Diagram(assembly: Assembly, facing: Facing, fault: Fault) {
   live figure = Figure.of(assembly)
   live tags = fault.culprits.map(culprit => Tag {
     name: name_of(assembly.bike, culprit),
@@ -23,8 +24,8 @@ pub view Diagram(assembly: Assembly, fault: Fault) {
     aria-label="The parts to blame"
   >
     <Paper/>
-    <BikeArt figure={@figure} marked={fault.culprits}/>
-    <Tags tags={@tags}/>
+    <Faced facing={facing}><BikeArt figure={@figure} marked={fault.culprits}/></Faced>
+    <Tags tags={@tags} facing={facing}/>
   </svg>
   <p class="caption">{explanation(fault.flaw)}</p>
 }
@@ -43,9 +44,9 @@ fn place_of(culprit: Culprit, figure: Figure) -> Vector {
   }
 }
 
-pub view Tags(tags: [Tag]) {
+pub view Tags(tags: [Tag], facing: Facing) {
   for index, tag in spread_out(tags) key index {
-    <g class="tag" transform="translate({tag.at.svg()})">
+    <g class="tag" transform="translate({tag.at.facing(facing).svg()})">
       <rect x={-tag.width() / 2.0} y="-13" width={tag.width()} height="26" rx="13"/>
       <text y="5">{tag.name}</text>
     </g>

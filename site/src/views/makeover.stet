@@ -6,12 +6,13 @@ import ../motion/vector { Vector }
 import ../rules/assembly { Assembly, assemble }
 import ../rules/challenge { Challenge }
 import ../rules/designs { sound_design }
+import ../rules/facing { Facing }
 import ../rules/part { sheet_height, sheet_width }
-import ./bike_art { BikeArt }
+import ./bike_art { BikeArt, Faced }
 import ./diagram { Tags }
 import ./sheet { Paper }
 
-pub view Makeover(drawn: Assembly, seconds: F64) {
+pub view Makeover(drawn: Assembly, facing: Facing, seconds: F64) {
   live design = sound_design(drawn.bike.challenge)
   live tags = @design.labels.map(((name, at)) => Tag { name, at: Vector.at(at) })
   live morph = Morph(Figure.of(drawn), Figure.of(assemble(@design.drawing())))
@@ -23,9 +24,11 @@ pub view Makeover(drawn: Assembly, seconds: F64) {
     aria-label="The drawing becomes a sound design"
   >
     <Paper/>
-    <g opacity="0.13"><BikeArt figure={@morph.from}/></g>
-    <BikeArt figure={@morph.figure(seconds)}/>
-    if seconds >= morph_seconds { <Tags tags={@tags}/> }
+    <Faced facing={facing}>
+      <g opacity="0.13"><BikeArt figure={@morph.from}/></g>
+      <BikeArt figure={@morph.figure(seconds)}/>
+    </Faced>
+    if seconds >= morph_seconds { <Tags tags={@tags} facing={facing}/> }
   </svg>
 }
 

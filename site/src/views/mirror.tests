@@ -1,11 +1,126 @@
 // Each screen, for a bike that faces left.
-import test_tabs { css, open_tab }
-import ../rules/examples { left }
+import test_tabs { BrowserTab, css, open_tab }
+import ../rules/challenge { Challenge }
+import ../rules/designs { sound_design }
+import ../rules/examples { front_heavy, left, left_no_down_tube, left_unchained, linked }
+import ../rules/link { encode }
+import ../rules/sketch { diamond, fittings, sketch }
 
 with test_tabs
 
-test "a sound bicycle rides when it's drawn facing left" {
-  tab = open_tab("/?bike={left}")
+fn verdict_on(code: Str) -> BrowserTab {
+  tab = open_tab("/?bike={code}")
   tab.click("Skip to the verdict")
+  tab
+}
+
+// Where the middle of each match is seen, in the sheet's units.
+fn places(tab: BrowserTab, selector: Str) -> List<(F64, F64)> {
+  picture = tab.bounding_box(css(".easel > svg"))
+  scale = 800.0 / picture.width
+  tab.bounding_boxes(css(".easel > svg {selector}")).map(
+    box => (
+      (box.x + box.width / 2.0 - picture.x) * scale,
+      (box.y + box.height / 2.0 - picture.y) * scale,
+    )
+  )
+}
+
+fn across(tab: BrowserTab, selector: Str) -> F64 { places(tab, selector)[0].0 }
+
+test "a sound bicycle rides when it's drawn facing left" {
+  tab = verdict_on(left)
   expect tab.texts(css("#report h2")) == ["It rides!"]
+  tab.click("Copy link")
+  expect (tab.copied() else "").ends_with("?bike={left}")
+}
+
+test "it rides off to the left, with its fork leading" {
+  tab = verdict_on(left)
+  tab.type("Time", "20")
+  haystack = across(tab, ".haystack")
+  expect haystack < across(tab, "[data-part='9']") < across(tab, ".saddle")
+  tab.type("Time", "30")
+  expect across(tab, ".haystack") > haystack
+}
+
+test "the sound folding bike and tandem pass when they're mirrored" {
+  (challenge, praise) =
+    each((Challenge.folding, "It rides, and it folds!"), (Challenge.tandem, "It carries two!"))
+  tab = verdict_on(encode(sound_design(challenge).drawing().mirrored()))
+  expect tab.texts(css("#report h2")) == [praise] and tab.count(css("#road .mirrored")) == 1
+}
+
+test "a mirrored folding bike folds at both its hinges, and misses the train with one" {
+  code = encode(sound_design(:folding).drawing().mirrored())
+  tab = verdict_on(code)
+  fork = across(tab, "[data-part='9']")
+  expect places(tab, ".hinge").map(hinge => hinge.0 < fork) == [true, true]
+
+  blocked = verdict_on(code.replace("_hinge-385-358", ""))
+  expect blocked.texts(css("#report h2")) == ["It misses the train."]
+  expect blocked.texts(css(".culprit")) == ["tube 1", "tube 5", "hinge"]
+}
+
+test "with no down tube, it's the left wheel that's blamed as the front one" {
+  tab = verdict_on(left_no_down_tube)
+  expect tab.texts(css("#report h2")) == ["It folds up under the rider."]
+  expect tab.texts(css(".culprit")) == ["tube 4", "front wheel"]
+  tab.click("The fault")
+  expect across(tab, ".wheel.marked .hub").is_near(220.0, 1.0)
+  expect tab.attribute(css(".tag", text: "front wheel"), "transform") == "translate(220 479)"
+}
+
+test "with two tubes on each hub, the locked fork is the one by the handlebars" {
+  tab = verdict_on("{left_unchained}_tube-432-372-220-350")
+  expect tab.texts(css(".culprit"))
+    == ["pedals", "missing chain", "tube 6", "tube 7", "front wheel"]
+}
+
+test "a bike with more on its front hub rides the way that it passes" {
+  for (drawing, mirrors) in [(linked(front_heavy), 0), (linked(front_heavy).mirrored(), 1)] {
+    tab = verdict_on(encode(drawing))
+    expect tab.texts(css("#report h2")) == ["It rides!"] and tab.count(css(".mirrored")) == mirrors
+  }
+}
+
+fn speech_x(tab: BrowserTab) -> F64 {
+  tab.attribute(css(".speech text"), "x")?.to_float() else panic("the words have no place")
+}
+
+// Every stroke of one picture is opposite the other's, and yet its words read the same way.
+fn expect_mirror_images(tab: BrowserTab, other: BrowserTab) {
+  shapes = ":is(path, circle, ellipse, rect):not(defs *)"
+  (seen, opposite) = (places(tab, shapes), places(other, shapes))
+  expect seen.size == opposite.size > 0
+  for index, (x, y) in seen {
+    expect opposite[index].0.is_near(800.0 - x, 1.0) and opposite[index].1.is_near(y, 1.0)
+  }
+
+  expect other.count(css(".mirrored")) == 1 and other.count(css(".mirrored text")) == 0
+  expect other.texts(css("svg text")) == tab.texts(css("svg text"))
+  if tab.count(css(".speech")) > 0 { expect speech_x(other).is_near(800.0 - speech_x(tab), 0.01) }
+  expect other.texts(css("#report")) == tab.texts(css("#report"))
+}
+
+test "in each kind of ride, every screen is the mirror image's, mirrored" {
+  set_time_limit(120s)
+  (challenge, words) = each(
+    (Challenge.bicycle, "RB RS BS SH HF {fittings}"),
+    (Challenge.bicycle, "{diamond} BF {fittings}"),
+    (Challenge.folding, "{diamond} {fittings} hinge:Y hinge:C"),
+    (Challenge.tandem, "{diamond} {fittings} saddle:T pedals:D handlebars:T"),
+  )
+  drawing = sketch(words, challenge)
+  tabs = [drawing, drawing.mirrored()].map(it => verdict_on(encode(it)))
+  for button in ["The ride", "A sound design"] {
+    for tab in tabs { tab.click(button) }
+    for percent in ["5", "60", "100"] {
+      for tab in tabs { tab.type("Time", percent) }
+      expect_mirror_images(tabs[0], tabs[1])
+    }
+  }
+
+  for tab in tabs { tab.click("The fault") }
+  expect_mirror_images(tabs[0], tabs[1])
 }

@@ -9,7 +9,7 @@ import ../motion/vector { Vector }
 import ../rules/fault { Culprit }
 import ../rules/part { ground, sheet_height, sheet_width }
 import ../rules/wording { outcry }
-import ./bike_art { BikeArt }
+import ./bike_art { BikeArt, Faced }
 import ./rider_art { FarLeg, RiderArt, Speech }
 import ./scenery { Backdrop, Bunting, Confetti, Haystack, Snail, Train }
 
@@ -23,32 +23,34 @@ pub view Road(ride: Ride, seconds: F64) {
   live center = 400.0 + look_ahead(ride, seconds)
 
   <svg id="road" viewBox="0 0 {sheet_width} {sheet_height}" role="img" aria-label="The test ride">
-    <Backdrop scroll={(@travel + look_ahead(ride, seconds)) * @zoom}/>
-    <g transform="translate(400 {road_level}) scale({@zoom}) translate({-@center} {-ground})">
-      <Destination ride={ride} seconds={seconds}/>
-      if ride.stunt() != :crash { <Haystack x={@haystack}/> }
-      <g class="lane" transform="translate(0 {lane_width * ride.swerve(seconds)})">
-        <Shadow from={@figure.rear_hub} to={@figure.front_hub}/>
-        <g transform="rotate({ride.pitch(seconds).to_degrees()} {@figure.front_hub.svg()})">
-          for seat, pose in @riders key seat { <FarLeg pose={pose}/> }
-          <BikeArt figure={@figure} marked={marked(ride, seconds)}/>
-          for seat, pose in @riders key seat {
-            <RiderArt pose={pose} seat={seat} is_alarmed={is_alarmed(ride, seconds)}/>
-          }
+    <Faced facing={ride.facing}>
+      <Backdrop scroll={(@travel + look_ahead(ride, seconds)) * @zoom}/>
+      <g transform="translate(400 {road_level}) scale({@zoom}) translate({-@center} {-ground})">
+        <Destination ride={ride} seconds={seconds}/>
+        if ride.stunt() != :crash { <Haystack x={@haystack}/> }
+        <g class="lane" transform="translate(0 {lane_width * ride.swerve(seconds)})">
+          <Shadow from={@figure.rear_hub} to={@figure.front_hub}/>
+          <g transform="rotate({ride.pitch(seconds).to_degrees()} {@figure.front_hub.svg()})">
+            for seat, pose in @riders key seat { <FarLeg pose={pose}/> }
+            <BikeArt figure={@figure} marked={marked(ride, seconds)}/>
+            for seat, pose in @riders key seat {
+              <RiderArt pose={pose} seat={seat} is_alarmed={is_alarmed(ride, seconds)}/>
+            }
+          </g>
         </g>
+        if ride.stunt() == :crash { <Haystack x={@haystack}/> }
+        if ride.stunt() == :stall {
+          <Snail x={-220.0 + 1050.0 * progress(seconds, mounted, ride.duration())}/>
+        }
       </g>
-      if ride.stunt() == :crash { <Haystack x={@haystack}/> }
-      if ride.stunt() == :stall {
-        <Snail x={-220.0 + 1050.0 * progress(seconds, mounted, ride.duration())}/>
+      if ride.verdict.is_sound() {
+        <Confetti fallen={progress(seconds, ride.duration() - 2.0, ride.duration())}/>
       }
-    </g>
-    if ride.verdict.is_sound() {
-      <Confetti fallen={progress(seconds, ride.duration() - 2.0, ride.duration())}/>
-    }
+    </Faced>
     if is_alarmed(ride, seconds) and ride.flaw() is some(flaw) {
       <Speech
         words={outcry(flaw)}
-        bubble={bubble_for(outcry(flaw), ride, @figure, @riders, seconds)}
+        bubble={bubble_for(outcry(flaw), ride, @figure, @riders, seconds).facing(ride.facing)}
       />
     }
   </svg>

@@ -30,11 +30,15 @@ pub view TestTrack(ride: Ride, on.move_on: Challenge) {
         <Playback/>
       }
       :morph => {
-        <Makeover drawn={ride.assembly} seconds={trial.seconds}/>
+        <Makeover drawn={ride.assembly} facing={ride.facing} seconds={trial.seconds}/>
         <Playback/>
       }
       :repair => <RepairStand drawn={ride.assembly}/>
-      :fault(index) => <Diagram assembly={ride.assembly} fault={ride.verdict.faults[index]}/>
+      :fault(index) => <Diagram
+        assembly={ride.assembly}
+        facing={ride.facing}
+        fault={ride.verdict.faults[index]}
+      />
     }
   </div>
   <aside id="report" class="clipboard" tabindex="-1">

@@ -41,7 +41,8 @@ test "the report waits for the ride to end" {
 }
 
 test "each fault in the report can be picked out on the drawing" {
-  tab = start_ride(sketch("BS SH RS BH HF saddle:S pedals:B handlebars:H chain:BF"))
+  // Without the spur RZ, it would have more on its right hub, and so face left.
+  tab = start_ride(sketch("BS SH RS BH HF saddle:S pedals:B handlebars:H chain:BF RZ"))
   tab.click("Skip to the verdict")
   tab.click("The fault")
   expect tab.texts(css(".tag")) == ["tube 3", "rear wheel"]
