@@ -1,7 +1,8 @@
 // The picture of a repair: each part goes from where it was drawn to where it ends up, and each
-// step has a number pinned to it.
+// step has a number pinned to it. It faces right, as the steps do.
 import math { tau }
 import ../rules/assembly { assemble }
+import ../rules/facing { Facing }
 import ../rules/part { sheet_height, sheet_width }
 import ../rules/repair { Repair }
 import ../rules/step { Step }
@@ -27,6 +28,10 @@ pub table touch_of(step: Step) -> Touch {
 // A step is taken at `spot`, and its number is at `disc`.
 pub data Pin { touch: Touch, spot: Vector, disc: Vector }
 
+pub fn Pin.facing(self, facing: Facing) -> Pin {
+  Pin { touch: @touch, spot: @spot.facing(facing), disc: @disc.facing(facing) }
+}
+
 // Where the line to the number starts.
 pub fn Pin.foot(self) -> Vector {
   if @touch != :closed { return @spot }
@@ -39,7 +44,8 @@ pub fn Pin.foot(self) -> Vector {
 pub data Mending { morph: Morph, touches: List<Touch?>, pins: List<Pin> }
 
 pub fn Mending.of(repair: Repair) -> Mending {
-  (drawn, mended) = (Figure.of(assemble(repair.drawn)), Figure.of(assemble(repair.mended)))
+  drawn = Figure.of(assemble(repair.facing.turn(repair.drawn)))
+  mended = Figure.of(assemble(repair.facing.turn(repair.mended)))
   var from = copy drawn, to = Figure { ..mended, shapes: [] }, kept = 0
   for index, slot in repair.stages[repair.steps.size].slots {
     if slot is none {

@@ -8,6 +8,7 @@ import ../rules/drive { chained_to }
 import ../rules/facing { Facing, facing_of, passes_facing }
 import ../rules/fault { Check, Flaw }
 import ../rules/fold { Fold, fold_of }
+import ../rules/repair { Repair }
 import ../rules/verdict { Verdict, inspect }
 import ./collapse { Collapse, bow }
 import ./figure { Figure }
@@ -56,7 +57,18 @@ pub fn Ride.new(drawing: Drawing) -> Ride {
   claim result.verdict.is_sound()
     == (passes_facing(drawing, :right) or passes_facing(drawing, :left))
 
-  facing = facing_of(drawing)
+  Ride.toward(facing_of(drawing), drawing)
+}
+
+// A repair may pass both ways round, and it's ridden the way that its drawing faces.
+pub fn Ride.of_repair(repair: Repair) -> Ride {
+  claim result.drawing == repair.mended and result.facing == facing_of(repair.drawn)
+  claim result.verdict.is_sound()
+
+  Ride.toward(repair.facing, repair.mended)
+}
+
+fn Ride.toward(facing: Facing, drawing: Drawing) -> Ride {
   assembly = assemble(facing.turn(drawing))
   verdict = inspect(assembly.bike)
   weak_tubes = assembly.bike.all(:tube).filter(tube => buckles(verdict, tube))

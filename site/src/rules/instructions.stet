@@ -16,7 +16,7 @@ pub fn instructions(repair: Repair) -> List<Text> {
 
 // A name for each slot of the workpiece.
 fn names_for(repair: Repair) -> List<Text> {
-  bike = assemble(repair.drawn).bike
+  bike = assemble(repair.facing.turn(repair.drawn)).bike
   var names = List.filled_by(bike.members.size, index => drawn_name(bike, index))
   for index, step in repair.steps {
     :add(part) = step else continue

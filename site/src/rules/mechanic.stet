@@ -13,7 +13,7 @@ import ./trim { trimmed }
 // tried. It's a count and not a time, so that a slow machine gives the same answer.
 const full_effort = 600_000
 
-// The steps that mend a bike which fails, or none if the mechanic gives up.
+// The steps that mend a bike which fails and faces right, or none if the mechanic gives up.
 export fn propose(piece: Workpiece) -> List<Step>? { propose_with(full_effort, piece) }
 
 fn propose_with(effort: Int, piece: Workpiece) -> List<Step>? {

@@ -1,6 +1,8 @@
 import random { Rng }
 import ./drawing { Drawing }
 import ./examples { linked }
+import ./facing { facing_of }
+import ./instructions { instructions }
 import ./link { encode }
 import ./oddities { oddities }
 import ./part { Point, chain, fitting, tube }
@@ -26,14 +28,16 @@ pub const two_slips = "bicycle_tube-220-350-385-360_tube-220-350-315-160_tube-38
 
 const no_down_tube = sound.replace("_tube-368-372-538-210", "")
 
+fn turned_right(drawing: Drawing) -> Workpiece { Workpiece.of(facing_of(drawing).turn(drawing)) }
+
 pub fn repair_of(drawing: Drawing) -> Repair? {
-  steps = try propose(Workpiece.of(drawing))
+  steps = try propose(turned_right(drawing))
   Repair.of(drawing, steps) else panic("the real checks refused the mechanic's repair")
 }
 
 // With the least effort, it follows up just one step at a time.
 pub fn hasty_repair(drawing: Drawing, effort: Int = 1) -> Repair? {
-  steps = try propose_with(effort, Workpiece.of(drawing))
+  steps = try propose_with(effort, turned_right(drawing))
   Repair.of(drawing, steps) else panic("the real checks refused the mechanic's repair")
 }
 
@@ -148,11 +152,23 @@ test "two bare wheels have no small repair" {
   expect repair_of(Drawing(each(Challenge.all))) is none
 }
 
+test "a bike that faces left gets its mirror image's repair, mirrored" (seed: u32) {
+  set_time_limit(120s)
+  var rng = random.new(seed)
+  drawing = failing_bike(edit rng)
+  if facing_of(drawing) == facing_of(drawing.mirrored()) { return }
+  (repair, other) = (hasty_repair(drawing), hasty_repair(drawing.mirrored()))
+  expect other?.mended == repair.map(it => it.mended.mirrored())
+  expect other.map(it => instructions(it)) == repair.map(it => instructions(it))
+}
+
 pub fn failing_bike(edit rng: Rng) -> Drawing {
   loop {
     var drawing = variation(edit rng, Challenge.all[rng.below(3)])
     if passes(drawing) or rng.chance(0.2) { drawing = shaken(drawing, edit rng) }
-    if not passes(drawing) { return drawing }
+    if not passes(drawing) {
+      return if rng.chance(0.3) { drawing.mirrored() } else { drawing }
+    }
   }
 }
 

@@ -28,3 +28,12 @@ test "a repair has from one to four steps" {
   expect (Repair.of(sketch("{strays} {diamond} {fittings}"), steps) is not none)
     == (1 <= count <= 4)
 }
+
+test "steps are refused if the bike would only pass the other way round" {
+  drawing = sketch("RH HF saddle:K pedals:F handlebars:H chain:RZ")
+  expect facing_of(drawing) == :right
+  var erased = copy drawing
+  erased.erase(5)
+  expect inspect(assemble(erased.mirrored()).bike).is_sound()
+  expect Repair.of(drawing, [:erase(5)]) is none
+}

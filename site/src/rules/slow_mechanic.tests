@@ -3,6 +3,7 @@
 import ./assembly { Assembly, assemble }
 import ./designs { sound_design }
 import ./drawing { Drawing }
+import ./facing { slow_facing }
 import ./part { Kind, Part, Point, fitting }
 import ./verdict { inspect }
 
@@ -11,12 +12,21 @@ pub type Way = one_gap | two_gaps | erasure | addition | move
 // The lowest cost wins.
 pub data Outcome { drawing: Drawing, cost: F64 }
 
-pub fn passes(drawing: Drawing) -> Bool { inspect(assemble(drawing).bike).is_sound() }
+pub fn passes(drawing: Drawing) -> Bool {
+  works_facing_right(drawing) or works_facing_right(drawing.mirrored())
+}
+
+fn works_facing_right(drawing: Drawing) -> Bool { inspect(assemble(drawing).bike).is_sound() }
 
 // The first way that works, with each of its repairs that ties for the best.
 pub fn best_short_repairs(drawing: Drawing) -> (Way, List<Drawing>)? {
+  if slow_facing(drawing) == :left {
+    (way, repairs) = try best_short_repairs(drawing.mirrored())
+    return (way, repairs.map(repair => repair.mirrored()))
+  }
+
   for way in Way.all {
-    working = outcomes(drawing, way).filter(outcome => passes(outcome.drawing))
+    working = outcomes(drawing, way).filter(outcome => works_facing_right(outcome.drawing))
     least = working.map(outcome => outcome.cost).min() else continue
     return (way, working.filter(it => it.cost < least + 0.000001).map(it => it.drawing))
   }

@@ -3,6 +3,7 @@ import worker
 import ../motion/morph { morph_seconds }
 import ../motion/ride { Ride }
 import ../rules/drawing { Drawing }
+import ../rules/facing { Facing }
 import ../rules/mechanic { propose }
 import ../rules/repair { Repair }
 import ../rules/step { Workpiece }
@@ -44,7 +45,7 @@ pub fn start(drawing: Drawing) {
 pub fn ride_repair(chosen: Repair) {
   claim never uses Storage
 
-  @mended_ride = Ride(chosen.mended)
+  @mended_ride = Ride.of_repair(chosen)
   @is_revealed = false
   show(:mended_ride)
 }
@@ -60,7 +61,7 @@ pub fn show(choice: Screen) {
 
   @screen = choice
   if choice == :repair and @answer is none and @ride is some(failed) {
-    look_for_repair(failed.drawing)
+    look_for_repair(failed.drawing, failed.facing)
   }
 
   is_still = choice is :fault(_) or (choice == :repair and @repair is none)
@@ -71,15 +72,15 @@ pub fn show(choice: Screen) {
 }
 
 // If the worker can't be loaded, this ends with no answer, which isn't the same as giving up.
-action look_for_repair(drawing: Drawing) {
+action look_for_repair(drawing: Drawing, facing: Facing) {
   skip if running
 
-  @answer = await worker.run(() => answer_for(drawing))
+  @answer = await worker.run(() => answer_for(drawing, facing))
   if @screen == :repair and @repair is not none { play_unasked() }
 }
 
-fn answer_for(drawing: Drawing) -> Answer {
-  steps = propose(Workpiece.of(drawing)) else return :gave_up
+fn answer_for(drawing: Drawing, facing: Facing) -> Answer {
+  steps = propose(Workpiece.of(facing.turn(drawing))) else return :gave_up
   :found(Repair.of(drawing, steps) else panic("the gauge passed a bike that the checks fail"))
 }
 

@@ -3,16 +3,17 @@
 import ../motion/figure { Figure }
 import ../motion/mending { Mending, Pin, ring_radius, touch_of }
 import ../rules/assembly { Assembly }
+import ../rules/facing { Facing }
 import ../rules/instructions { instructions }
 import ../rules/part { sheet_height, sheet_width }
 import ../rules/repair { Repair }
 import ../state/trial
 import ../state/workshop
-import ./bike_art { BikeArt }
+import ./bike_art { BikeArt, Faced }
 import ./playback { Playback }
 import ./sheet { Paper }
 
-pub view RepairStand(drawn: Assembly) {
+pub view RepairStand(drawn: Assembly, facing: Facing) {
   <svg
     id="repair"
     viewBox="0 0 {sheet_width} {sheet_height}"
@@ -23,7 +24,7 @@ pub view RepairStand(drawn: Assembly) {
     if trial.repair is some(repair) {
       <Mended repair={repair} seconds={trial.seconds}/>
     } else {
-      <BikeArt figure={Figure.of(drawn)}/>
+      <Faced facing={facing}><BikeArt figure={Figure.of(drawn)}/></Faced>
     }
   </svg>
   if trial.repair is not none {
@@ -36,9 +37,13 @@ pub view RepairStand(drawn: Assembly) {
 view Mended(repair: Repair, seconds: F64) {
   live mending = Mending.of(repair)
 
-  <g opacity="0.13"><BikeArt figure={@mending.morph.from}/></g>
-  <BikeArt figure={@mending.morph.figure(seconds)} touches={@mending.touches}/>
-  for index, pin in @mending.pins key index { <Pinned pin={pin} number={index + 1}/> }
+  <Faced facing={repair.facing}>
+    <g opacity="0.13"><BikeArt figure={@mending.morph.from}/></g>
+    <BikeArt figure={@mending.morph.figure(seconds)} touches={@mending.touches}/>
+  </Faced>
+  for index, pin in @mending.pins key index {
+    <Pinned pin={pin.facing(repair.facing)} number={index + 1}/>
+  }
 }
 
 view Pinned(pin: Pin, number: Int) {

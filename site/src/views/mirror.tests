@@ -1,9 +1,12 @@
 // Each screen, for a bike that faces left.
-import test_tabs { BrowserTab, css, open_tab }
+import json
+import test_tabs { BrowserTab, css, open_tab, wait }
+import ../player { ask_mechanic, draw, start_ride }
 import ../rules/challenge { Challenge }
 import ../rules/designs { sound_design }
 import ../rules/examples { front_heavy, left, left_no_down_tube, left_unchained, linked }
 import ../rules/link { encode }
+import ../rules/mechanic { near_miss }
 import ../rules/sketch { diamond, fittings, sketch }
 
 with test_tabs
@@ -84,6 +87,68 @@ test "a bike with more on its front hub rides the way that it passes" {
   }
 }
 
+fn repair_on(code: Str) -> BrowserTab {
+  tab = open_tab("/?bike={code}")
+  ask_mechanic(tab)
+  tab
+}
+
+// Rides the repair, which has to go left, and returns the bike in its link.
+fn ride_left(tab: BrowserTab) -> Text {
+  for button in ["Ride the repair", "Skip to the verdict", "Copy link"] { tab.click(button) }
+  expect tab.texts(css("#report h2")) == ["It rides!"] and tab.count(css("#road .mirrored")) == 1
+  (tab.copied() else "").cut('=').1 else panic("no link was copied")
+}
+
+test "the mechanic's front is the bike's own" {
+  tab = repair_on(left_no_down_tube)
+  expect tab.texts(css(".steps li")) == ["Add a tube from the pedals to the front end of tube 4."]
+  expect ride_left(tab) == "{left_no_down_tube}_tube-432-372-274-170"
+}
+
+test "a player who left out the chain keeps a repair that adds it, and nothing else" {
+  set_time_limit(120s)
+  tab = open_tab("/")
+  draw(tab, linked(left_unchained))
+  for button in ["Send in the test rider", "Skip to the verdict"] { tab.click(button) }
+  expect tab.texts(css("#report h2")) == ["All legs and no go."]
+  expect tab.texts(css(".stamp")) == ["Passed", "Failed", "Passed"]
+  tab.click("A sound design")
+  tab.type("Time", "100")
+  expect across(tab, ".mirrored > .bike .handlebars") < across(tab, ".mirrored > .bike .saddle")
+
+  tab.click("The repair")
+  wait(100ms)
+  expect tab.texts(css(".steps li")) == ["Add a chain from the pedals to the rear hub."]
+  mended = "{left_unchained}_chain-432-372-580-350"
+  expect ride_left(tab) == mended
+  tab.click("Keep the repair")
+  expect tab.stored(:local, "drawings") == json.fill(`{"drawings":[?]}`, linked(mended))
+}
+
+test "a missed join is ringed where it is, and its number isn't mirrored" {
+  code = encode(linked(near_miss).mirrored())
+  tab = repair_on(code)
+  expect tab.texts(css(".steps li")).size == 1 and tab.texts(css(".disc")) == ["1"]
+  expect tab.attribute(css(".ring"), "cx") == "483.5"
+    and tab.attribute(css(".ring"), "cy") == "181.5"
+  expect tab.count(css(".mirrored .bike")) == 2 and tab.count(css(".mirrored .pin")) == 0
+  expect ride_left(tab) == code.replace("477-179", "490-184")
+}
+
+test "a repair that passes both ways round is ridden the way that its drawing faces" {
+  either_way = "RS SF saddle:S pedals:F handlebars:S"
+  expect ride_left(repair_on(encode(sketch("{either_way} chain:FZ")))) == encode(sketch(either_way))
+}
+
+test "a repair of the mirror image of the player's drawing can't be kept" {
+  drawing = each(linked(left_unchained), linked(left_unchained).mirrored())
+  tab = start_ride(drawing)
+  tab.visit("/?bike={encode(drawing.mirrored())}")
+  ask_mechanic(tab)
+  expect tab.is_visible("Ride the repair") and not tab.is_visible("Keep the repair")
+}
+
 fn speech_x(tab: BrowserTab) -> F64 {
   tab.attribute(css(".speech text"), "x")?.to_float() else panic("the words have no place")
 }
@@ -121,6 +186,12 @@ test "in each kind of ride, every screen is the mirror image's, mirrored" {
     }
   }
 
-  for tab in tabs { tab.click("The fault") }
+  for button in ["The fault", "The repair"] {
+    for tab in tabs { tab.click(button) }
+    expect_mirror_images(tabs[0], tabs[1])
+  }
+
+  wait(100ms)
+  for tab in tabs { tab.type("Time", "60") }
   expect_mirror_images(tabs[0], tabs[1])
 }

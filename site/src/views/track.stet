@@ -33,7 +33,7 @@ pub view TestTrack(ride: Ride, on.move_on: Challenge) {
         <Makeover drawn={ride.assembly} facing={ride.facing} seconds={trial.seconds}/>
         <Playback/>
       }
-      :repair => <RepairStand drawn={ride.assembly}/>
+      :repair => <RepairStand drawn={ride.assembly} facing={ride.facing}/>
       :fault(index) => <Diagram
         assembly={ride.assembly}
         facing={ride.facing}
