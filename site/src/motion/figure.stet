@@ -1,6 +1,8 @@
 // A bike as it looks at one instant, whether on the sheet, on the road or partway through a morph.
+import math { pi }
 import ../rules/assembly { Assembly }
 import ../rules/bike { Bike, front_hub, rear_hub }
+import ../rules/facing { Facing }
 import ../rules/part { Kind }
 import ./vector { Vector }
 
@@ -22,6 +24,11 @@ pub data Shape {
 pub fn Shape.start(self) -> Vector { @path[0] }
 pub fn Shape.end(self) -> Vector { @path[@path.size - 1] }
 pub fn Shape.middle(self) -> Vector { @start().toward(@end(), 0.5) }
+
+// Saddles and handlebars point right, unless they're swiveled half a turn.
+pub fn Shape.pointing(self, facing: Facing) -> Shape {
+  if facing == :left and @kind is :saddle | :handlebars { Shape { ..self, turn: pi } } else { self }
+}
 
 pub data Figure {
   rear_hub: Vector,
@@ -48,6 +55,10 @@ pub fn Figure.posed(bike: Bike, positions: [Vector]) -> Figure {
       path: bike.moving_with(index).map(joint => positions[joint]),
     }),
   }
+}
+
+pub fn Figure.pointing(self, facing: Facing) -> Figure {
+  Figure { ..self, shapes: @shapes.map(shape => shape.pointing(facing)) }
 }
 
 // The points that the bike may be highest at, allowing for a fitting on any joint.

@@ -93,7 +93,7 @@ pub fn release(event: PointerEvent) {
   if is_on_sheet { finish() } else { cancel() }
 }
 
-// The arrow keys move the cursor, which starts at the rear hub.
+// The arrow keys move the cursor, which starts at the left hub.
 pub fn nudge(step: Vector) {
   from = @cursor else Vector.at(workshop.challenge.rear_hub())
   @cursor = Vector.at((from + step).nearest_point())

@@ -1,13 +1,13 @@
 // Each screen, for a bike that faces left.
 import json
 import test_tabs { BrowserTab, css, open_tab, wait }
-import ../player { ask_mechanic, draw, start_ride }
+import ../player { aim, ask_mechanic, draw, start_ride, tube_line }
 import ../rules/challenge { Challenge }
 import ../rules/designs { sound_design }
 import ../rules/examples { front_heavy, left, left_no_down_tube, left_unchained, linked }
 import ../rules/link { encode }
 import ../rules/mechanic { near_miss }
-import ../rules/sketch { diamond, fittings, sketch }
+import ../rules/sketch { diamond, fittings, point, sketch }
 
 with test_tabs
 
@@ -85,6 +85,37 @@ test "a bike with more on its front hub rides the way that it passes" {
     tab = verdict_on(encode(drawing))
     expect tab.texts(css("#report h2")) == ["It rides!"] and tab.count(css(".mirrored")) == mirrors
   }
+}
+
+// How the sheet's saddle and handlebars are flipped. With no flip, they point right.
+fn flips_on(tab: BrowserTab) -> List<Text?> {
+  [".saddle", ".handlebars"].map(part => tab.attribute(css("#sheet {part} > g > g"), "transform"))
+}
+
+test "a player who draws it finds it unchanged afterward, with its saddle pointing left" {
+  set_time_limit(120s)
+  tab = open_tab("/")
+  draw(tab, linked(left))
+  for button in ["Send in the test rider", "Skip to the verdict", "Copy link"] { tab.click(button) }
+  expect tab.texts(css("#report h2")) == ["It rides!"]
+  expect (tab.copied() else "").ends_with("?bike={left}")
+  tab.click("Back to my drawing")
+  expect tab.stored(:local, "drawings") == json.fill(`{"drawings":[?]}`, linked(left))
+  expect tube_line(tab, 9) == "M 220 350 L 262 210 L 274 170 L 286 130"
+  expect flips_on(tab) == ["scale(-1 1)", "scale(-1 1)"]
+}
+
+test "the fittings on the sheet, and the one in hand, follow the way that the drawing faces" {
+  tab = open_tab("/")
+  draw(tab, sketch("RS FH saddle:S handlebars:H"))
+  expect flips_on(tab) == ["scale(1 1)", "scale(1 1)"]
+  draw(tab, sketch("FB"))
+  expect flips_on(tab) == ["scale(-1 1)", "scale(-1 1)"]
+  tab.click("Saddle")
+  aim(tab, point('B'))
+  expect tab.attribute(css(".draft > g > g"), "transform") == "scale(-1 1)"
+  tab.click("Undo")
+  expect flips_on(tab) == ["scale(1 1)", "scale(1 1)"]
 }
 
 fn repair_on(code: Str) -> BrowserTab {

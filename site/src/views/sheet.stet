@@ -2,14 +2,17 @@
 import ../motion/figure { Figure, Shape }
 import ../motion/vector { Vector }
 import ../rules/assembly { assemble }
+import ../rules/facing { Facing, facing_of }
 import ../rules/fault { Culprit }
 import ../rules/part { Part, ground, sheet_height, sheet_width }
 import ../state/pen
 import ../state/workshop
 import ./bike_art { BikeArt, PartArt }
 
+// It's never mirrored, so that the wheels keep still when a stroke turns the bike round.
 pub view Sheet() {
-  live figure = Figure.of(assemble(workshop.drawing))
+  live facing = facing_of(workshop.drawing)
+  live figure = Figure.of(assemble(workshop.drawing)).pointing(@facing)
   live marked: List<Culprit> = if pen.doomed is some(index) { [:part(index)] } else { [] }
 
   <svg
@@ -28,7 +31,7 @@ pub view Sheet() {
     <Paper/>
     <BikeArt figure={@figure} marked={@marked}/>
     if workshop.drawing.parts.is_empty() and pen.anchor is none { <Invitation figure={@figure}/> }
-    if pen.draft is some(part) { <Draft part={part} figure={@figure}/> }
+    if pen.draft is some(part) { <Draft part={part} figure={@figure} facing={@facing}/> }
     if pen.tool == :eraser and pen.cursor is some(at) {
       <circle class="tip" cx={at.x} cy={at.y} r="12"/>
     }
@@ -57,14 +60,11 @@ view Invitation(figure: Figure) {
   <circle class="beckon" cx={figure.front_hub.x} cy={figure.front_hub.y} r="22"/>
 }
 
-view Draft(part: Part, figure: Figure) {
+view Draft(part: Part, figure: Figure, facing: Facing) {
+  live shape = Shape { kind: part.kind, path: [Vector.at(part.from), Vector.at(part.to)] }
+
   <g class="draft">
-    if part.is_well_formed() {
-      <PartArt
-        shape={Shape { kind: part.kind, path: [Vector.at(part.from), Vector.at(part.to)] }}
-        figure={figure}
-      />
-    }
+    if part.is_well_formed() { <PartArt shape={@shape.pointing(facing)} figure={figure}/> }
   </g>
   for index, at in pen.passed key index { <circle class="tip joined" cx={at.x} cy={at.y} r="15"/> }
   if pen.anchor is some(at) { <circle class="anchor" cx={at.x} cy={at.y} r="7"/> }
