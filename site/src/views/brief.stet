@@ -53,23 +53,34 @@ fn check_rule(check: Check) -> List<Text> {
   }
 }
 
+const facing_rule: List<Text> = [
+  "A drawing faces the way that passes every check, or else the way that fails only the fold.",
+  "If that doesn’t settle it, the rear wheel is the one with more tubes and chains on its hub. If that’s level, the front wheel is the one with fewer tubes on its shortest run to any handlebars, and no run counts as the longest. If that’s level too, it faces right.",
+  "This may misread an odd bike that fails. Saddles and handlebars point the way that it faces.",
+]
+
 pub view Brief(challenge: Challenge, children: view()) {
   <h2>{heading(challenge)}</h2>
   <p>{invitation(challenge)}</p>
   children()
-  <div class="checks">
-    for check in checks_for(challenge) {
-      <details>
-        <summary>
-          <span><strong>{check_title(check)}</strong> <small>{check_summary(check)}</small></span>
-        </summary>
-        for paragraph in check_rule(check) { <p>{paragraph}</p> }
-      </details>
-    }
+  <div>
+    <div class="checks">
+      for check in checks_for(challenge) {
+        <Rule title={check_title(check)} summary={check_summary(check)} rule={check_rule(check)}/>
+      }
+    </div>
+    <Rule title="Either way round" summary="Either wheel may be the front." rule={facing_rule}/>
   </div>
   <p class="muted">
     <small>
       "Only the connections count, so it can be any shape. Open a check for its exact rule, if you don’t mind a hint."
     </small>
   </p>
+}
+
+view Rule(title: Str, summary: Str, rule: [Text]) {
+  <details>
+    <summary><span><strong>{title}</strong> <small>{summary}</small></span></summary>
+    for paragraph in rule { <p>{paragraph}</p> }
+  </details>
 }

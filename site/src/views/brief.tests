@@ -12,6 +12,8 @@ test "each check opens to show its own rule, and only a folding bike has to fold
     ("A free steering fork", "a saddle’s post is the head only if handlebars are on that joint"),
     ("A clean fold", "Some of the hinges, with the rest left latched"),
     ("A clean fold", "no chain crosses that fold"),
+    ("Either way round", "faces the way that passes every check"),
+    ("Either way round", "more tubes and chains on its hub"),
   )
   tab.click(css("summary", showing: title))
   expect tab.has_text(css("details[open]"), words)
