@@ -78,6 +78,8 @@ pub fn Drawing.erase(edit self, index: Int) {
 
 // The drawing as it looks in a mirror, where each wheel takes the other's place.
 pub fn Drawing.mirrored(self) -> Drawing {
+  claim every kind: Kind { result.count(kind) == @count(kind) }
+
   Drawing { challenge: @challenge, parts: @parts.map(part => part.mirrored()) }
 }
 

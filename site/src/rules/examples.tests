@@ -1,6 +1,7 @@
 // Bikes that the owner has ruled on, as their links spell them, and the reports that they get.
 import ./assembly { assemble }
 import ./drawing { Drawing }
+import ./facing { facing_of }
 import ./fault { checks_for }
 import ./link { decode, encode }
 import ./verdict { inspect }
@@ -35,7 +36,7 @@ pub fn linked(code: Str) -> Drawing { decode(code) else panic("the link is damag
 
 // Each fault with the names that it gives, and then each check that's stamped as passed.
 fn report_on(code: Str) -> List<Text> {
-  bike = assemble(linked(code)).bike
+  bike = assemble(facing_of(linked(code)).turn(linked(code))).bike
   verdict = inspect(bike)
   passed = checks_for(bike.challenge).filter(check => verdict.outcome(bike, check) == :passed)
   verdict.faults.map(fault => "{fault.flaw.name}: {names_in(bike, fault).join(", ")}")
@@ -109,6 +110,17 @@ test "with hinges only on its stays, a bike's chain crosses the fold" {
 test "a hinge in mid-air falls off a bike that would fold without it" {
   expect report_on("{folder}{front_hinges}_hinge-100-100")
     == ["loose: hinge 3", "passed: drive, steering"]
+}
+
+test "two bare wheels, and a tube between them, are short of everything else" {
+  missing: List<Text> = [
+    "no_saddle: missing saddle",
+    "no_pedals: missing pedals",
+    "no_handlebars: missing handlebars",
+  ]
+  expect report_on("bicycle") == ["wheels_apart: rear wheel, front wheel"] + missing + ["passed: "]
+  expect report_on("bicycle_tube-220-350-580-350")
+    == missing[..2] + ["fork_locked: tube 1, front wheel", missing[2], "passed: "]
 }
 
 test "each bike in the gallery gets its own report" {

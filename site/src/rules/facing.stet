@@ -10,6 +10,8 @@ pub type Facing = right | left
 
 // Takes a drawing from the sheet to the way round that the checks see it, or back again.
 pub fn Facing.turn(self, drawing: Drawing) -> Drawing {
+  claim result.challenge == drawing.challenge
+
   if self == :left { drawing.mirrored() } else { drawing }
 }
 

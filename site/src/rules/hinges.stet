@@ -4,6 +4,7 @@ import ./assembly {
 }
 import ./bike { Bike, Joint, Member }
 import ./drawing { Drawing }
+import ./facing { Facing, facing_of, passes_facing, rides_facing }
 import ./part { Kind, Part }
 import ./rulebook {
   among, folds, folds_at, frame_hinges, has_nothing_loose, hinged_spans_of, is_attached,
@@ -30,6 +31,45 @@ pub proof fn hinges_have_no_say(one: Drawing, other: Drawing) {
     same_rig(first.bike, second.bike)
     same_rig(second.bike, first.bike)
   }
+}
+
+// The same goes for the way round that each of them faces.
+pub proof fn hinges_have_no_say_either_way(one: Drawing, other: Drawing) {
+  require one.challenge == other.challenge
+  require one.parts.filter(part => part.kind != :hinge)
+    == other.parts.filter(part => part.kind != :hinge)
+  claim if facing_of(one) returns first
+      and facing_of(other) returns second
+      and has_hinges_attached_both_ways(one)
+      and has_hinges_attached_both_ways(other) {
+    rides_facing(one, first) == rides_facing(other, second)
+  }
+
+  mirror_keeps_hinges_apart(one.parts)
+  mirror_keeps_hinges_apart(other.parts)
+  hinges_leave_the_rig_alone(one, other)
+  hinges_leave_the_rig_alone(one.mirrored(), other.mirrored())
+  if assemble(one) returns first and assemble(other) returns second {
+    same_rig(first.bike, second.bike)
+    same_rig(second.bike, first.bike)
+  }
+
+  if assemble(one.mirrored()) returns first and assemble(other.mirrored()) returns second {
+    same_rig(first.bike, second.bike)
+    same_rig(second.bike, first.bike)
+  }
+}
+
+proof fn mirror_keeps_hinges_apart(parts: [Part]) {
+  claim parts.map(part => part.mirrored()).filter(part => part.kind != :hinge)
+    == parts.filter(part => part.kind != :hinge).map(part => part.mirrored())
+
+  if parts.size > 0 { mirror_keeps_hinges_apart(parts[..parts.size - 1]) }
+}
+
+spec fn has_hinges_attached_both_ways(drawing: Drawing) -> Bool {
+  has_hinges_attached(assemble(drawing).bike)
+    and has_hinges_attached(assemble(drawing.mirrored()).bike)
 }
 
 spec fn has_hinges_attached(bike: Bike) -> Bool {
@@ -70,6 +110,22 @@ pub proof fn spare_hinge_does_no_harm(one: Drawing, other: Drawing, hinge: Part)
     same_rig(first.bike, second.bike)
     spare_stays_latched(first.bike, second.bike, first.points.size)
   }
+}
+
+// The same goes for a bike that faces left. Its spare is attached once it's turned to face right.
+pub proof fn spare_hinge_does_no_harm_facing_left(one: Drawing, other: Drawing, hinge: Part) {
+  require one.challenge == other.challenge
+  require other.parts == one.parts + [hinge] and hinge.kind == :hinge
+  require every part in one.parts { part.kind != :hinge or part.from != hinge.from }
+  claim if assemble(one.mirrored()) returns first
+      and assemble(other.mirrored()) returns second
+      and is_attached(second.bike, second.bike.members[one.parts.size])
+      and inspect(first.bike) returns verdict
+      and inspect(second.bike) returns other_verdict {
+    if verdict.is_sound() { other_verdict.is_sound() }
+  }
+
+  spare_hinge_does_no_harm(one.mirrored(), other.mirrored(), hinge.mirrored())
 }
 
 spec fn is_on_a_fresh_joint(hinge: Member, bike: Bike) -> Bool {

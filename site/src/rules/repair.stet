@@ -45,6 +45,7 @@ pub fn Repair.of(drawn: Drawing, steps: [Step]) -> Repair? {
   start = facing.turn(drawn)
   var stages: List<Workpiece> = [Workpiece.of(start)]
   for taken, step in steps {
+    invariant stages[taken].challenge == drawn.challenge
     invariant every index, part in start.parts {
       stages[taken].slots.get(index) == some(some(part))
         or any earlier in steps[..taken] { is_about(earlier, index, part) }
@@ -56,6 +57,7 @@ pub fn Repair.of(drawn: Drawing, steps: [Step]) -> Repair? {
 
   mended = try stages[steps.size].drawing()
   if not inspect(assemble(mended).bike).is_sound() { return none }
+  proof mended.mirrors_back()
   Repair { drawn, facing, steps, stages, mended: facing.turn(mended) }
 }
 

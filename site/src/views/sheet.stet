@@ -64,7 +64,9 @@ view Draft(part: Part, figure: Figure, facing: Facing) {
   live shape = Shape { kind: part.kind, path: [Vector.at(part.from), Vector.at(part.to)] }
 
   <g class="draft">
-    if part.is_well_formed() { <PartArt shape={@shape.pointing(facing)} figure={figure}/> }
+    if part.is_well_formed() {
+      <PartArt shape={@shape.pointing(facing)} figure={figure}/>
+    }
   </g>
   for index, at in pen.passed key index { <circle class="tip joined" cx={at.x} cy={at.y} r="15"/> }
   if pen.anchor is some(at) { <circle class="anchor" cx={at.x} cy={at.y} r="7"/> }
