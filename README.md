@@ -63,12 +63,20 @@ fails only the fold. If that doesn't settle it:
 **This may misread an odd bike that fails.** [This one][heavy] has more on its front hub, and faces
 right because it passes that way. With a stray tube it fails both ways, so it's taken to face left.
 
+A bike that faces left gets the verdict, blame, ride, repair and sound design that its mirror image
+would, mirrored. It stays the way round that it was drawn on every screen, and no words or numbers
+are mirrored. "Front" and "rear" mean its own. Saddles and handlebars point the way that it faces,
+on the sheet too, so a stroke can turn them round. Saved drawings and links don't record the facing.
+
+The sheet works this out after each change. On our test machine that took up to 20 ms on a scribble
+of 24 tubes, and a third of a second with all 24 laid along one line.
+
 [heavy]: /?bike=bicycle_tube-220-350-520-160_tube-580-350-505-112_saddle-420-223_pedals-580-350_handlebars-505-112_tube-580-350-660-260
 
 ## The mechanic
 
 After a failed ride, "Ask the mechanic" looks for a repair: one to four steps that make the bike pass
-every check, within what the box holds. A step is one of these.
+every check the way round that it faces, within what the box holds. A step is one of these.
 
 1. **Close a gap.** A joint other than a hub moves at most 40 units, with everything on it, to a
    joint that shares no tube with it, or to the nearest point of a tube that it isn't on.
@@ -102,11 +110,14 @@ The ticket left these open, so they're our choices.
 - Each step is taken on the bike that the one before left, so one joint may close two gaps in turn.
   No step may leave a part drawn twice. A hinge counts as a joint.
 - A tube's nearest point is rounded to the nearest whole unit, and a midway point is rounded down.
+  For a bike that faces left, that's done on its mirror image.
 - If either of two joints could move to the other, the one with fewer tubes does.
 - Of longer repairs with as many steps, the fewest moves wins, then the fewest additions, and then
   the fewest erasures. A shorter repair still beats them all, however odd it looks.
 - Parts keep the report's names throughout, even after one of their kind is erased.
 - A link holds only a bike, so whoever opens one to a repair isn't told that it was mended.
+- A repair is shown and ridden the way that its drawing faces. Once it's kept or shared, it's a
+  drawing like any other, so one that passes both ways round may then face the other way.
 
 ## The limits of its physics
 
@@ -138,12 +149,16 @@ Each proof covers the calls that return. That the checks always finish, and neve
 tested.
 
 **The verdict depends only on which parts are connected, and a design that meets the stated checks
-passes.** The checks are given a `Bike`, which is a type with no coordinates in it, and they never
-see the sound designs. `rules/rulebook.stet` restates the page's exact rules for the prover.
+passes.** The checks and the rule for facing are given a `Bike` for each way round, which is a type
+with no coordinates in it, and they never see the sound designs. `rules/rulebook.stet` restates the
+checks' exact rules for the prover.
 
-- Proved: a bike passes if it meets the rulebook, and only then. So one that passes has a braced
-  frame, pedals whose chains reach a hub, one pair of handlebars that turns the fork, and if it's a
-  folding bike, some hinges that cut its frame.
+- Proved: a drawing passes if it or its mirror image meets the rulebook, and only then. So one that
+  passes has a braced frame, pedals whose chains reach a hub, one pair of handlebars that turns the
+  fork, and if it's a folding bike, some hinges that cut its frame.
+- Proved: a drawing and its mirror image pass or fail together, and they never both face left. If
+  it gets through the first three checks either way round, it faces a way that does. The three
+  tie-breaks are only tested, against a plain version of the rule.
 - Proved: if the wheels are joined and nothing is loose, the drive check fails just when its rule is
   broken. So does each other check, going by the head that was chosen. If there's no head to
   choose, the steering check fails.
@@ -153,18 +168,19 @@ see the sound designs. `rules/rulebook.stet` restates the page's exact rules for
 - Proved: no bike passes if it's short of a saddle, pedals or handlebars, if a fitting or a chain's
   end is on neither a tube nor a hub, if a tube or a chain is drawn from one hub to the other, or if
   it has pedals on neither a hub nor a chain. This is worded without the rulebook, as a check on it.
-- Proved: if two drawings differ only in their hinges, and those are attached, then both get through
-  the first three checks or neither does.
-- Proved: a drawing that passes still does with one more hinge, so long as that's attached.
+- Proved: if two drawings differ only in their hinges, and those are attached whichever way round
+  they're read, then both get through the first three checks or neither does.
+- Proved: a drawing that passes still does with one more hinge, so long as that's attached when
+  it's read the way round that passed.
 - Proved: each part holds just the joints at its ends, and a tube also those that lie along it.
   Whether a point lies along a tube, and the joints' order there, are only tested.
 - Only tested: that the rulebook says what the page's words do. There are examples for its
   conditions, and the triangle rule is compared with Laman's theorem on every frame of up to five
   joints. Whoever changes the words or the rulebook has to read one against the other.
 - Only tested: what else fails on a bike that's in pieces, and the frame and fold checks on one with
-  no head. Also that hinges don't change what the first three checks find or blame, that a stray
-  tube changes no other finding, and that the order and direction of the strokes don't change which
-  faults are found.
+  no head. Also that, for one way round, hinges don't change what the first three checks find or
+  blame, a stray tube changes no other finding, and the order and direction of the strokes don't
+  change which faults are found.
 
 **Every failure names the parts responsible.** `rules/fairness.stet` says which those are.
 
@@ -182,7 +198,7 @@ see the sound designs. `rules/rulebook.stet` restates the page's exact rules for
 
 - Proved: at every moment, the ride's bike has one part for each that was drawn, of the same kind,
   and no others. Unless it fails the frame check or reaches the station to be folded, each part's
-  ends stay where they were drawn on the bike.
+  ends stay where they were drawn on the bike, or on its mirror image if it faces left.
 - Proved: the ride is a collapse just when the frame check fails, and a finish just when nothing but
   the fold fails. A bike that fails on its frame or its drive never moves along the road, and one
   that fails on its steering never swerves.
@@ -191,16 +207,17 @@ see the sound designs. `rules/rulebook.stet` restates the page's exact rules for
 - Proved: adding or erasing a part changes no other, except that one fitting too many replaces one
   of its kind. That it's the nearest is only tested.
 - Only tested: that a sound bike does move and swerve, how parts move in a collapse or a fold, and
-  that the SVG shows the ride's parts.
+  that the SVG shows the ride's parts. Also that each screen mirrors a bike that faces left back to
+  the way that it was drawn, and leaves the words alone.
 
 **Every repair that's offered passes, and differs from the drawing by just the steps listed.** The
 search only proposes steps. `Repair.of` takes them and runs the real checks, so this rule is checked
 on every call, and the proofs are that nothing else gets past it. `rules/manual.stet` restates the
 steps for the prover.
 
-- Proved: a repair has one to four steps, and its bike meets the rulebook with parts from the box.
-  It's the drawing with those steps taken and no other change, so any part that no step is about is
-  still there.
+- Proved: a repair has one to four steps, and its bike meets the rulebook with parts from the box,
+  the way round that the drawing faces. It's the drawing with those steps taken and no other change,
+  so any part that no step is about is still there, where it was drawn. Its ride passes.
 - Proved: a gap moves a joint other than a hub at most 40 units, to a joint that shares no tube with
   it or to a tube that it isn't on. Parts other than hinges are only added or moved to joints. Only
   tested: where a hinge may go, what lies on a tube, and which of its points is nearest.
@@ -223,6 +240,9 @@ of aiming, the ride, its speech bubble and the morphs. Neither has vars or views
 vars, and `views/` draws them. To read the checks, start at `rules/verdict.stet`, and for the
 mechanic, at `rules/mechanic.stet`. Beside them, `rulebook`, `fairness`, `unridable`, `hinges` and
 `manual` are only for the prover. A change to a check needs the same change in `gauge`.
+
+The checks, the mechanic and the ride only know bikes that face right. `rules/facing.stet` turns a
+drawing that way, and the `Faced` view mirrors its picture back.
 
 The page uses Stet's look, icons, tabs, toasts, tooltips, shortcuts and undo. It leaves out
 extra/zoomable, since a drag on the sheet has to draw, and there it would pan.

@@ -1,6 +1,7 @@
 // The rules that views/brief.stet gives the player, in a form that claims can use. Change the two
 // together. Nothing here is ever run, and it calls none of the code that it's there to judge.
-// gauge.stet has a quick copy for the mechanic, which has to change with it too.
+// gauge.stet has a quick copy for the mechanic, which has to change with it too. They're all for a
+// bike that faces right, and facing.stet says which way round a drawing is held to them.
 import ./bike { Bike, Joint, Member, front_hub, rear_hub }
 import ./part { Kind }
 import ./truss { could_split }
