@@ -12,6 +12,10 @@ folding bike and a tandem follow.
 It's HTML and SVG, written in Stet. The mechanic runs as Wasm, in a worker. Stet's pages are
 experimental, and this one has only been tried in Chromium.
 
+**An open question: should pedals that hit the road fail a bike?** The ticket that asked for that
+finding doesn't say, and SPEC.md says that the verdict depends on which parts are connected. So they
+don't: a sound bike with low pedals gets "It rides!", with the sparks and the finding.
+
 ## Using it
 
 - Pick a part. Drag to draw a tube or a chain, or click its two ends. Click to fit anything else. A
@@ -72,6 +76,20 @@ The sheet works this out after each change. On our test machine that took up to 
 of 24 tubes, and a third of a second with all 24 laid along one line.
 
 [heavy]: /?bike=bicycle_tube-220-350-520-160_tube-580-350-505-112_saddle-420-223_pedals-580-350_handlebars-505-112_tube-580-350-660-260
+
+## Pedals that hit the road
+
+A pair of pedals is too low when its axle is 40 units or less above the ground, which is two squares
+of the graph paper. That goes by where it was drawn, attached or not, in every challenge and either
+way round. No other kind of part counts.
+
+- The report says "The pedals hit the road." once, below its other findings, and names each pair
+  that's too low. Picking that shows the drawing with those pedals marked and labeled.
+- While the bike moves along the road, sparks fly back from under each such pair. One that stands
+  still, stalls or collapses makes none.
+- It isn't one of the checks, so it changes no verdict, stamp, stunt or facing.
+- The mechanic doesn't set out to raise low pedals. The ride of a repair gets the finding and the
+  sparks by where the repair has them.
 
 ## The mechanic
 
