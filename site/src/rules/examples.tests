@@ -32,6 +32,24 @@ pub const left_no_down_tube = left.replace("_tube-432-372-262-210", "")
 pub const front_heavy = "bicycle_tube-220-350-520-160_tube-580-350-505-112_saddle-420-223"
   + "_pedals-580-350_handlebars-505-112_tube-580-350-660-260"
 
+// Its pedals are 15 units above the ground, and its last tube locks its fork.
+pub const low_locked = "bicycle_tube-220-350-368-445_tube-220-350-311-182_chain-368-445-220-350"
+  + "_tube-368-445-296-132_saddle-296-132_pedals-368-445_handlebars-514-130_tube-311-182-526-170"
+  + "_tube-368-445-538-210_tube-580-350-514-130_tube-368-445-580-350"
+
+pub const low_unchained = low_locked.replace("_chain-368-445-220-350", "")
+pub const low_but_sound = low_locked.replace("_tube-368-445-580-350", "")
+
+// Just its front pedals are low.
+pub const low_tandem = "tandem_tube-125-355-268-375_tube-125-355-211-185_chain-268-375-125-355"
+  + "_tube-268-375-196-135_saddle-196-135_pedals-268-375_handlebars-325-148_tube-211-185-421-185"
+  + "_tube-268-375-421-185_tube-268-375-478-430_tube-336-185-325-148_chain-478-430-268-375"
+  + "_tube-478-430-406-135_saddle-406-135_pedals-478-430_handlebars-609-135_tube-421-185-624-185"
+  + "_tube-478-430-636-225_tube-675-355-609-135_tube-478-430-675-355"
+
+// The sound bicycle, with a tube down to the ground.
+pub const kickstand = low_but_sound.replace("445", "372") + "_tube-368-372-340-460"
+
 pub fn linked(code: Str) -> Drawing { decode(code) else panic("the link is damaged") }
 
 // Each fault with the names that it gives, and then each check that's stamped as passed.
