@@ -55,6 +55,8 @@ pub table explanation(flaw: Flaw) -> Str {
   :chain_across_fold => "A chain runs across the fold, and pulls it open again."
 }
 
+pub const low_pedals_finding = "The pedals hit the road."
+
 // What the rider shouts on finding out.
 pub table outcry(flaw: Flaw) -> Str {
   :wheels_apart      => "Come back!"

@@ -8,8 +8,9 @@ import ../rules/mechanic { propose }
 import ../rules/repair { Repair }
 import ../rules/step { Workpiece }
 
-// A fault is given by its place in the verdict.
-pub type Screen = ride | fault(Int) | repair | mended_ride | morph
+// A fault is given by its place in the verdict. Low pedals aren't in that, and a repair may have
+// them too.
+pub type Screen = ride | fault(Int) | low_pedals | repair | mended_ride | mended_low_pedals | morph
 
 pub type Answer = found(Repair) | gave_up
 
@@ -27,7 +28,8 @@ pub live is_looking = look_for_repair.running
 
 // The mechanic's version has a ride of its own, so the player's is never mended.
 var mended_ride: Ride? = none
-pub live watched: Ride? = if @screen == :mended_ride { @mended_ride } else { @ride }
+pub live is_mended = @screen is :mended_ride | :mended_low_pedals
+pub live watched: Ride? = if @is_mended { @mended_ride } else { @ride }
 
 pub live duration = if @screen is :repair | :morph {
   morph_seconds
@@ -64,7 +66,7 @@ pub fn show(choice: Screen) {
     look_for_repair(failed.drawing, failed.facing)
   }
 
-  is_still = choice is :fault(_) or (choice == :repair and @repair is none)
+  is_still = choice is :fault(_) | :low_pedals | :mended_low_pedals or (choice == :repair and @repair is none)
   if is_still { @is_playing = false } else { play_unasked() }
 
   // On a phone, the buttons are a long way below the picture.

@@ -1,18 +1,18 @@
-// The drawing as it was handed in, with the parts to blame for one fault picked out and named.
+// The drawing as it was handed in, with the parts to blame for one finding picked out and named.
 import ../motion/figure { Figure }
 import ../motion/tags { Tag, spread_out }
 import ../motion/vector { Vector }
 import ../rules/assembly { Assembly }
 import ../rules/facing { Facing }
-import ../rules/fault { Culprit, Fault }
+import ../rules/fault { Culprit }
 import ../rules/part { sheet_height, sheet_width }
-import ../rules/wording { explanation, name_of }
+import ../rules/wording { name_of }
 import ./bike_art { BikeArt, Faced }
 import ./sheet { Paper }
 
-pub view Diagram(assembly: Assembly, facing: Facing, fault: Fault) {
+pub view Diagram(assembly: Assembly, facing: Facing, culprits: [Culprit], caption: Str) {
   live figure = Figure.of(assembly)
-  live tags = fault.culprits.map(culprit => Tag {
+  live tags = culprits.map(culprit => Tag {
     name: name_of(assembly.bike, culprit),
     at: place_of(culprit, @figure),
   })
@@ -24,10 +24,10 @@ pub view Diagram(assembly: Assembly, facing: Facing, fault: Fault) {
     aria-label="The parts to blame"
   >
     <Paper/>
-    <Faced facing={facing}><BikeArt figure={@figure} marked={fault.culprits}/></Faced>
+    <Faced facing={facing}><BikeArt figure={@figure} marked={culprits}/></Faced>
     <Tags tags={@tags} facing={facing}/>
   </svg>
-  <p class="caption">{explanation(fault.flaw)}</p>
+  <p class="caption">{caption}</p>
 }
 
 fn place_of(culprit: Culprit, figure: Figure) -> Vector {

@@ -111,7 +111,11 @@ pub view MechanicStep() {
 // The repair that's on the screen, if it's of the player's saved drawing.
 pub fn keepable() -> Repair? {
   repair = try trial.repair
-  if trial.screen is :repair | :mended_ride and workshop.can_keep(repair) { repair } else { none }
+  if (trial.screen == :repair or trial.is_mended) and workshop.can_keep(repair) {
+    repair
+  } else {
+    none
+  }
 }
 
 pub view KeepButton(is_main: Bool = false) {

@@ -1,12 +1,13 @@
 h2 { margin: 0 0 0.7rem }
 
-.check { padding-block: 0.6rem; border-top: 1px solid var(--rule); --tone: #6b6660 }
+.check, .remark { padding-block: 0.6rem; border-top: 1px solid var(--rule); --tone: #6b6660 }
 .passed { --tone: #0f766e }
 .failed { --tone: #b42b15 }
+.remark { --tone: #9a5b00 }
 
 h3 { display: flex; align-items: center; gap: 0.45rem; margin: 0; color: var(--tone); font: 600 1rem var(--font-sans) }
 h3 span { color: var(--ink) }
-.stamp { margin-inline-start: auto; color: inherit; font-size: 0.75rem; white-space: nowrap }
+h3 small { margin-inline-start: auto; color: inherit; font-size: 0.75rem; white-space: nowrap }
 
 .finding {
   display: block;

@@ -2,10 +2,11 @@
 import icons { Icon }
 import ../motion/ride { Ride }
 import ../rules/challenge { Challenge }
-import ../rules/fault { Check, Fault, checks_for }
+import ../rules/clearance { low_pedals }
+import ../rules/fault { Check, checks_for }
 import ../rules/verdict { Outcome }
-import ../rules/wording { explanation, headline, names_in }
-import ../state/trial
+import ../rules/wording { explanation, headline, low_pedals_finding, name_of, names_in }
+import ../state/trial { Screen }
 import ./brief { check_title }
 
 table praise(challenge: Challenge) -> Str {
@@ -25,6 +26,7 @@ pub view Report(ride: Ride) {
     {if ride.flaw() is some(flaw) { headline(flaw) } else { praise(ride.drawing.challenge) }}
   </h2>
   for check in checks_for(ride.drawing.challenge) { <Findings ride={ride} check={check}/> }
+  <LowPedals ride={ride}/>
 }
 
 view Findings(ride: Ride, check: Check) {
@@ -41,20 +43,45 @@ view Findings(ride: Ride, check: Check) {
       <small class="stamp">{stamp(@outcome)}</small>
     </h3>
     for index, fault in ride.verdict.faults key index {
-      if fault.flaw.check == check { <Finding ride={ride} fault={fault} index={index}/> }
+      if fault.flaw.check == check {
+        <Finding
+          words={explanation(fault.flaw)}
+          names={names_in(ride.assembly.bike, fault)}
+          screen={:fault(index)}
+        />
+      }
     }
   </div>
 }
 
-view Finding(ride: Ride, fault: Fault, index: Int) {
+// This isn't a check, so it has no stamp, and it may come under a bike that passed.
+view LowPedals(ride: Ride) {
+  live names = low_pedals(ride.drawing).map(index => name_of(ride.assembly.bike, :part(index)))
+
+  if @names.is_empty() { return }
+  <div class="remark">
+    <h3>
+      <Icon name={icons.triangle_alert}/>
+      <span>"Also noticed"</span>
+      <small>"Doesn’t fail a bike"</small>
+    </h3>
+    <Finding
+      words={low_pedals_finding}
+      names={@names}
+      screen={if trial.is_mended { :mended_low_pedals } else { :low_pedals }}
+    />
+  </div>
+}
+
+view Finding(words: Str, names: [Text], screen: Screen) {
   <button
     class="plain finding"
-    aria-pressed={trial.screen == :fault(index)}
-    on.click={trial.show(:fault(index))}
+    aria-pressed={trial.screen == screen}
+    on.click={trial.show(screen)}
   >
-    {explanation(fault.flaw)}
+    {words}
     <span class="culprits">
-      for place, name in names_in(ride.assembly.bike, fault) key place {
+      for place, name in names key place {
         <span class="culprit">{name}</span>
       }
     </span>

@@ -2,6 +2,9 @@
 import icons { Icon }
 import ../motion/ride { Ride }
 import ../rules/challenge { Challenge }
+import ../rules/clearance { low_pedals }
+import ../rules/fault { as_culprits }
+import ../rules/wording { explanation, low_pedals_finding }
 import ../state/sharing
 import ../state/trial
 import ./diagram { Diagram }
@@ -15,8 +18,11 @@ import ./road { Road }
 pub view TestTrack(ride: Ride, on.move_on: Challenge) {
   <div id="easel" class="easel">
     <div class="bar">
-      if trial.screen == :mended_ride {
+      if trial.is_mended {
         <p class="hush">"The mechanic’s version"</p>
+        if trial.screen != :mended_ride {
+          <button class="small" on.click={trial.show(:mended_ride)}>"Back to the ride"</button>
+        }
         <button class="small" on.click={trial.return_to_repair()}>"Back to the repair"</button>
       } else if trial.is_revealed {
         <Screens ride={ride}/>
@@ -37,14 +43,21 @@ pub view TestTrack(ride: Ride, on.move_on: Challenge) {
       :fault(index) => <Diagram
         assembly={ride.assembly}
         facing={ride.facing}
-        fault={ride.verdict.faults[index]}
+        culprits={ride.verdict.faults[index].culprits}
+        caption={explanation(ride.verdict.faults[index].flaw)}
+      />
+      :low_pedals | :mended_low_pedals => <Diagram
+        assembly={ride.assembly}
+        facing={ride.facing}
+        culprits={as_culprits(low_pedals(ride.drawing))}
+        caption={low_pedals_finding}
       />
     }
   </div>
   <aside id="report" class="clipboard" tabindex="-1">
     <div class="words" aria-live="polite"><Commentary ride={ride}/></div>
     <NextStep ride={ride} on.move_on={on.move_on(value)}/>
-    if trial.screen == :mended_ride { <KeepButton is_main={trial.is_revealed}/> }
+    if trial.is_mended { <KeepButton is_main={trial.is_revealed}/> }
     <div class="exits">
       if not sharing.is_guest {
         <button on.click={trial.close()}>"Back to my drawing"</button>
@@ -72,7 +85,7 @@ view Commentary(ride: Ride) {
   } else {
     <Report ride={ride}/>
   }
-  if trial.screen == :mended_ride {
+  if trial.is_mended {
     <p>"This is the mechanic’s version. The drawing hasn’t been changed."</p>
   }
 }
@@ -98,7 +111,10 @@ view Screens(ride: Ride) {
   <div class="segmented" role="group" aria-label="Show">
     <button aria-pressed={trial.screen == :ride} on.click={trial.show(:ride)}>"The ride"</button>
     if not ride.verdict.is_sound() {
-      <button aria-pressed={trial.screen is :fault(_)} on.click={trial.show(:fault(0))}>
+      <button
+        aria-pressed={trial.screen is :fault(_) | :low_pedals}
+        on.click={trial.show(:fault(0))}
+      >
         "The fault"
       </button>
       <button aria-pressed={trial.screen == :repair} on.click={trial.show(:repair)}>
