@@ -119,6 +119,15 @@ pub fn Ride.travel(self, seconds: F64) -> F64 {
   }
 }
 
+// Whether `travel` is growing.
+pub fn Ride.is_moving(self, seconds: F64) -> Bool {
+  match @stunt() {
+    :collapse | :stall => false
+    :crash => mounted < seconds < impact
+    :finish => mounted < seconds < arrived
+  }
+}
+
 // How far the bike has pulled out to pass the haystack, from 0 to 1.
 pub fn Ride.swerve(self, seconds: F64) -> F64 {
   claim if @verdict.has_failed(:steering) { result == 0.0 }

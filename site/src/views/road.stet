@@ -4,6 +4,7 @@ import ../motion/bubble { bubble_for }
 import ../motion/camera { lane_width, look_ahead, road_level, zoom_for }
 import ../motion/ride { Ride, arrived, mounted, to_finish, to_haystack }
 import ../motion/rider { is_alarmed, poses }
+import ../motion/sparks { scrapes }
 import ../motion/timing { progress }
 import ../motion/vector { Vector }
 import ../rules/fault { Culprit }
@@ -11,7 +12,7 @@ import ../rules/part { ground, sheet_height, sheet_width }
 import ../rules/wording { outcry }
 import ./bike_art { BikeArt, Faced }
 import ./rider_art { FarLeg, RiderArt, Speech }
-import ./scenery { Backdrop, Bunting, Confetti, Haystack, Snail, Train }
+import ./scenery { Backdrop, Bunting, Confetti, Haystack, Snail, Sparks, Train }
 
 pub view Road(ride: Ride, seconds: F64) {
   live travel = ride.travel(seconds)
@@ -37,6 +38,7 @@ pub view Road(ride: Ride, seconds: F64) {
               <RiderArt pose={pose} seat={seat} is_alarmed={is_alarmed(ride, seconds)}/>
             }
           </g>
+          for scrape in scrapes(ride, seconds) { <Sparks x={scrape.x} seconds={seconds}/> }
         </g>
         if ride.stunt() == :crash { <Haystack x={@haystack}/> }
         if ride.stunt() == :stall {

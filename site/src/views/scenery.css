@@ -18,6 +18,11 @@
 .glass { fill: #cfe6ee }
 .dark { fill: #6d6a78 }
 
+/* These are thick, since a phone shows the road at about a quarter of its size. */
+.sparks { fill: none; stroke-linecap: round }
+.glow { stroke: #e84a00; stroke-width: 17 }
+.core { stroke: #ffe94d; stroke-width: 8 }
+
 .color-0 { fill: var(--brass) }
 .color-1 { fill: #ee8a9c }
 .color-2 { fill: #5b8fd9 }

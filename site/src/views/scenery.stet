@@ -1,4 +1,5 @@
 // The countryside, and the things that the rider meets in it.
+import ../motion/sparks { shower }
 import ../rules/part { ground }
 
 // The farther off a layer is, the more slowly it goes by.
@@ -78,6 +79,15 @@ pub view Train(x: F64, is_open: Bool) {
       height="350"
       rx="12"
     />
+  </g>
+}
+
+pub view Sparks(x: Int, seconds: F64) {
+  live streaks = shower(seconds).map(it => "M {it.tail.svg()} L {it.head.svg()}").join(" ")
+
+  <g class="sparks" transform="translate({x} {ground})">
+    <path class="glow" d={@streaks}/>
+    <path class="core" d={@streaks}/>
   </g>
 }
 
