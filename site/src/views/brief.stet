@@ -59,6 +59,11 @@ const facing_rule: List<Text> = [
   "This may misread an odd bike that fails. Saddles and handlebars point the way that it faces.",
 ]
 
+const clearance_rule: List<Text> = [
+  "A pair of pedals is too low when its axle is 40 units or less above the ground, which is two squares of the graph paper. That goes by where it’s drawn, whether or not it’s attached, and no other kind of part counts.",
+  "Low pedals make sparks while the bike moves, and the report names them. They don’t fail a bike.",
+]
+
 pub view Brief(challenge: Challenge, children: view()) {
   <h2>{heading(challenge)}</h2>
   <p>{invitation(challenge)}</p>
@@ -70,10 +75,11 @@ pub view Brief(challenge: Challenge, children: view()) {
       }
     </div>
     <Rule title="Either way round" summary="Either wheel may be the front." rule={facing_rule}/>
+    <Rule title="Room for the pedals" summary="Low ones hit the road." rule={clearance_rule}/>
   </div>
   <p class="muted">
     <small>
-      "Only the connections count, so it can be any shape. Open a check for its exact rule, if you don’t mind a hint."
+      "Only the connections decide whether it passes, so it can be any shape. Open a check for its exact rule, if you don’t mind a hint."
     </small>
   </p>
 }

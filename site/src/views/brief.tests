@@ -14,6 +14,7 @@ test "each check opens to show its own rule, and only a folding bike has to fold
     ("A clean fold", "no chain crosses that fold"),
     ("Either way round", "faces the way that passes every check"),
     ("Either way round", "more tubes and chains on its hub"),
+    ("Room for the pedals", "40 units or less above the ground, which is two squares"),
   )
   tab.click(css("summary", showing: title))
   expect tab.has_text(css("details[open]"), words)
