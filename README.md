@@ -228,6 +228,17 @@ checks' exact rules for the prover.
   that the SVG shows the ride's parts. Also that each screen mirrors a bike that faces left back to
   the way that it was drawn, and leaves the words alone.
 
+**The finding names all the pedals that are too low and no others, and only those make sparks.**
+
+- Proved: the list of low pedals has each pair that was drawn 40 units or less above the ground,
+  once, and nothing else. It's the same for the mirror image, and never has pedals on a hub.
+- Proved: sparks start from under each of those pairs and nowhere else, and just while the ride
+  counts as moving. There are none before it sets off, once it's due at the finish, or if it fails
+  on its frame or its drive. So a bike with no low pedals never has any.
+- Only tested: that it counts as moving just while the road goes by, and so not in the haystack.
+  Also how the sparks fly, their size on a phone, and that the report and the pictures show just
+  those pedals, with nothing added for a bike that has none.
+
 **Every repair that's offered passes, and differs from the drawing by just the steps listed.** The
 search only proposes steps. `Repair.of` takes them and runs the real checks, so this rule is checked
 on every call, and the proofs are that nothing else gets past it. `rules/manual.stet` restates the
@@ -257,7 +268,8 @@ In site/src, `rules/` has the drawing, the checks and the mechanic, and `motion/
 of aiming, the ride, its speech bubble and the morphs. Neither has vars or views. `state/` has the
 vars, and `views/` draws them. To read the checks, start at `rules/verdict.stet`, and for the
 mechanic, at `rules/mechanic.stet`. Beside them, `rulebook`, `fairness`, `unridable`, `hinges` and
-`manual` are only for the prover. A change to a check needs the same change in `gauge`.
+`manual` are only for the prover. A change to a check needs the same change in `gauge`. Low pedals
+are found by `rules/clearance.stet`, which the checks and the mechanic never call.
 
 The checks, the mechanic and the ride only know bikes that face right. `rules/facing.stet` turns a
 drawing that way, and the `Faced` view mirrors its picture back.
