@@ -66,7 +66,8 @@ pub fn show(choice: Screen) {
     look_for_repair(failed.drawing, failed.facing)
   }
 
-  is_still = choice is :fault(_) | :low_pedals | :mended_low_pedals or (choice == :repair and @repair is none)
+  is_still = choice is :fault(_) | :low_pedals | :mended_low_pedals
+    or (choice == :repair and @repair is none)
   if is_still { @is_playing = false } else { play_unasked() }
 
   // On a phone, the buttons are a long way below the picture.

@@ -74,11 +74,7 @@ view LowPedals(ride: Ride) {
 }
 
 view Finding(words: Str, names: [Text], screen: Screen) {
-  <button
-    class="plain finding"
-    aria-pressed={trial.screen == screen}
-    on.click={trial.show(screen)}
-  >
+  <button class="plain finding" aria-pressed={trial.screen == screen} on.click={trial.show(screen)}>
     {words}
     <span class="culprits">
       for place, name in names key place {
