@@ -163,98 +163,107 @@ not the saddle. A tube from the frame to the middle of such a fork does the same
 
 ## Its rules, and what holds it to them
 
-Each proof covers the calls that return. That the checks always finish, and never panic, is only
-tested.
+The proofs are about what the page works out. Three gaps apply to all of them.
+
+- That the screen shows what was worked out is only tested. That goes for the report and its stamps,
+  the pictures, the repair's sentences, and showing a bike that faces left the way it was drawn.
+- Whether a point is close enough to a tube to lie on it is only tested, and so is the order of the
+  points along it. The proofs take both as given.
+- That the checks always finish, and never panic, is only tested.
 
 **The verdict depends only on which parts are connected, and a design that meets the stated checks
-passes.** The checks and the rule for facing are given a `Bike` for each way round, which is a type
-with no coordinates in it, and they never see the sound designs. `rules/rulebook.stet` restates the
-checks' exact rules for the prover.
+passes.** The checks and the rule for facing are told what's joined to what, each way round. They
+see no coordinates, and never see the sound designs. The rulebook, `rules/rulebook.stet`, restates
+the checks' exact rules for the prover.
 
 - Proved: a drawing passes if it or its mirror image meets the rulebook, and only then. So one that
-  passes has a braced frame, pedals whose chains reach a hub, one pair of handlebars that turns the
-  fork, and if it's a folding bike, some hinges that cut its frame.
+  passes has a braced frame, pedals that drive a hub, one pair of handlebars that turns the fork,
+  and if it's a folding bike, some hinges that cut its frame.
+- Proved: a part is joined at its ends, and a tube also to any hub, fitting or end that lies along
+  it. Nothing else is joined, and a hinge doesn't join one tube to another.
 - Proved: a drawing and its mirror image pass or fail together, and they never both face left. If
-  it gets through the first three checks either way round, it faces a way that does. The three
-  tie-breaks are only tested, against a plain version of the rule.
-- Proved: if the wheels are joined and nothing is loose, the drive check fails just when its rule is
-  broken. So does each other check, going by the head that was chosen. If there's no head to
-  choose, the steering check fails.
-- Proved: if the wheels aren't joined, the steering and the fold fail only for a missing part, and
-  are never stamped as passed. A check is stamped as failed just when it found a fault. That the
-  page shows those stamps is only tested.
-- Proved: no bike passes if it's short of a saddle, pedals or handlebars, if a fitting or a chain's
-  end is on neither a tube nor a hub, if a tube or a chain is drawn from one hub to the other, or if
-  it has pedals on neither a hub nor a chain. This is worded without the rulebook, as a check on it.
-- Proved: if two drawings differ only in their hinges, and those are attached whichever way round
-  they're read, then both get through the first three checks or neither does.
-- Proved: a drawing that passes still does with one more hinge, so long as that's attached when
-  it's read the way round that passed.
-- Proved: each part holds just the joints at its ends, and a tube also those that lie along it.
-  Whether a point lies along a tube, and the joints' order there, are only tested.
+  just one way round gets through the first three checks, it faces that way. The three tie-breaks
+  are only tested, and they decide the facing of any bike that fails those checks both ways round.
+- Proved: if the wheels are joined and nothing is loose, each check fails just when its rule is
+  broken. The frame, the steering and the fold go by the head that was chosen. If there's no head to
+  choose, the steering fails.
+- Proved: a check is stamped as failed just when it found a fault. If the wheels aren't joined, the
+  steering and the fold fail only for a missing part, and are never stamped as passed.
+- Proved without the rulebook, as a check on it: no bike passes if it's short of a saddle, pedals or
+  handlebars, if a fitting or a chain's end is in mid-air, if a tube or a chain is drawn from one
+  hub to the other, or if it has pedals on neither a hub nor a chain.
+- Proved: adding, moving or erasing hinges doesn't change whether a bike gets through the first
+  three checks, and one more hinge never fails a bike that passed. Both need every hinge attached,
+  whichever way round the bike is read.
 - Only tested: that the rulebook says what the page's words do. There are examples for its
   conditions, and the triangle rule is compared with Laman's theorem on every frame of up to five
   joints. Whoever changes the words or the rulebook has to read one against the other.
 - Only tested: what else fails on a bike that's in pieces, and the frame and fold checks on one with
-  no head. Also that, for one way round, hinges don't change what the first three checks find or
-  blame, a stray tube changes no other finding, and the order and direction of the strokes don't
-  change which faults are found.
+  no head.
+- Only tested: the order and direction of the strokes don't change which faults are found. Unless it
+  turns the bike round, a stray tube changes no other finding, and an attached hinge changes nothing
+  that the first three checks find or blame.
 
-**Every failure names the parts responsible.** `rules/fairness.stet` says which those are.
+**Every failure names the parts responsible.** `rules/fairness.stet` says which those are. The blame
+goes by the way that the bike is taken to face and by the head that was chosen, so if either isn't
+what the player meant, it can fall on other parts.
 
-- Proved: each fault names at least one thing. All but three kinds name just their causes, such as
-  every loose part, every chain that ties the fork, or the kind of part that there's too few of. A
-  locked fork names its wheel, the tubes at that hub, and the saddles or pedals that keep a joint
-  from being the head. If there are none, it names any that weigh on what would be its head tube.
-- Proved, for those three: an undriven wheel names just the attached pedals that reach no hub, and
-  otherwise only chains or a missing chain. A blocked fold names every hinge, and otherwise only
-  tubes. An unbraced frame names only wheels, and the frame's attached tubes, pedals and saddles.
-- Only tested: which of those chains, tubes and loads are picked, and that the report and the
-  picture show them.
+- Proved: each fault names at least one thing. Unless it's one of the four that follow, it names all
+  of its causes and nothing else, such as every loose part, every chain that ties the fork, or the
+  kind of part that's missing.
+- Proved: a locked fork names its wheel, the tubes at that hub, and the saddles or pedals that keep
+  a joint from being the head. If none do, it names any that weigh on what would be its head tube.
+- Proved: an undriven wheel names each attached pair of pedals that reaches no hub. Anything else
+  that it names is a chain, or a missing chain.
+- Proved: a blocked fold names every hinge. Anything else that it names is a tube.
+- Proved: an unbraced frame names nothing but wheels and the frame's attached tubes, pedals and
+  saddles.
+- Only tested: which chains an undriven wheel names, which tubes a blocked fold names, and that the
+  parts named for an unbraced frame are the weak ones.
+- Only tested: that a check with several faults lists them all, and which head a failing bike is
+  judged by when several could serve.
 
 **The test ride uses exactly the parts that were drawn.**
 
 - Proved: at every moment, the ride's bike has one part for each that was drawn, of the same kind,
-  and no others. Unless it fails the frame check or reaches the station to be folded, each part's
-  ends stay where they were drawn on the bike, or on its mirror image if it faces left.
-- Proved: the ride is a collapse just when the frame check fails, and a finish just when nothing but
-  the fold fails. A bike that fails on its frame or its drive never moves along the road, and one
-  that fails on its steering never swerves.
-- Proved: no chain crosses the cut that the ride of a passing folding bike is given. Only tested:
-  that it's the clean cut nearest the rear wheel, and that the picture bends there and nowhere else.
+  and no others.
+- Proved: each part's ends stay where they were drawn on the bike, except in two kinds of ride. One
+  is a collapse, and the other is a folding bike's trip to the station. In those, where the parts
+  are is only tested, from start to end.
+- Proved: the ride is a collapse just when the frame check fails, and a finish just when the first
+  three checks pass. A bike that fails on its frame or its drive never moves along the road, and one
+  that fails on its steering never swerves. That a sound bike does move and swerve is only tested.
+- Proved: when a bike that passes is folded, no chain crosses the fold. That it bends at the clean
+  cut nearest the rear wheel, and nowhere else, is only tested.
 - Proved: adding or erasing a part changes no other, except that one fitting too many replaces one
   of its kind. That it's the nearest is only tested.
-- Only tested: that a sound bike does move and swerve, how parts move in a collapse or a fold, and
-  that the SVG shows the ride's parts. Also that each screen mirrors a bike that faces left back to
-  the way that it was drawn, and leaves the words alone.
 
 **The finding names all the pedals that are too low and no others, and only those make sparks.**
 
 - Proved: the list of low pedals has each pair that was drawn 40 units or less above the ground,
   once, and nothing else. It's the same for the mirror image, and never has pedals on a hub.
-- Proved: sparks start from under each of those pairs and nowhere else, and just while the ride
-  counts as moving. There are none before it sets off, once it's due at the finish, or if it fails
-  on its frame or its drive. So a bike with no low pedals never has any.
-- Only tested: that it counts as moving just while the road goes by, and so not in the haystack.
-  Also how the sparks fly, their size on a phone, and that the report and the pictures show just
-  those pedals, with nothing added for a bike that has none.
+- Proved: sparks start from under those pairs and nowhere else, so a bike with no low pedals has
+  none. Whenever one pair makes sparks, they all do.
+- Proved: there are no sparks before the bike sets off, after it reaches the finish, or if it fails
+  on its frame or its drive.
+- Only tested: that there are sparks all the while it moves, and none once it's in the haystack.
+  Also how they fly, and their size on a phone.
 
 **Every repair that's offered passes, and differs from the drawing by just the steps listed.** The
 search only proposes steps. `Repair.of` takes them and runs the real checks, so this rule is checked
 on every call, and the proofs are that nothing else gets past it. `rules/manual.stet` restates the
 steps for the prover.
 
-- Proved: a repair has one to four steps, and its bike meets the rulebook with parts from the box,
-  the way round that the drawing faces. It's the drawing with those steps taken and no other change,
-  so any part that no step is about is still there, where it was drawn. Its ride passes.
-- Proved: a gap moves a joint other than a hub at most 40 units, to a joint that shares no tube with
-  it or to a tube that it isn't on. Parts other than hinges are only added or moved to joints. Only
-  tested: where a hinge may go, what lies on a tube, and which of its points is nearest.
+- Proved: a repair has one to four steps, and its bike passes with parts from the box, the way round
+  that the drawing faces. It's the drawing with those steps taken and no other change, so any part
+  that no step touches is still where it was drawn. Its ride passes.
+- Proved: closing a gap moves a joint other than a hub at most 40 units, to a joint that shares no
+  tube with it or to a tube that it isn't on. Parts other than hinges are only added or moved to
+  joints. Where a hinge may go, and which point of a tube is nearest, are only tested.
 - Only tested: that a repair is found, which one, and that no step is needless. The search goes by
   `rules/gauge.stet`, a quick copy of the rulebook that's compared with the real checks on generated
-  bikes. Its short repairs are compared with those of a slow mechanic who tries every step. It's also
-  run on the sound bicycle and tandem with each pair of parts erased.
-- Only tested: that the sentences and the picture show the steps.
+  bikes. Its short repairs are compared with those of a slow mechanic who tries every step. It's
+  also run on the sound bicycle and tandem with each pair of parts erased.
 
 **Your drawings don't change, and your ride isn't mended, until you ask.** The compiler checks that
 asking for a repair and starting its ride never touch the browser's storage. The rest is only
