@@ -47,8 +47,20 @@ pub const low_tandem = "tandem_tube-125-355-268-375_tube-125-355-211-185_chain-2
   + "_tube-478-430-406-135_saddle-406-135_pedals-478-430_handlebars-609-135_tube-421-185-624-185"
   + "_tube-478-430-636-225_tube-675-355-609-135_tube-478-430-675-355"
 
+pub const bicycle = low_but_sound.replace("445", "372")
+pub const tandem = low_tandem.replace("_tube-478-430-675-355", "").replace("430", "375")
+
 // The sound bicycle, with a tube down to the ground.
-pub const kickstand = low_but_sound.replace("445", "372") + "_tube-368-372-340-460"
+pub const kickstand = "{bicycle}_tube-368-372-340-460"
+
+// Two struts, from the bicycle's handlebars forward and down to its front hub.
+pub const basket = "_tube-514-130-640-200_tube-640-200-580-350"
+
+// The bicycle with its fork, head tube and stem drawn as three tubes.
+pub const drawn_apart = bicycle.replace(
+  "_tube-580-350-514-130",
+  "_tube-580-350-538-210_tube-538-210-526-170_tube-526-170-514-130",
+)
 
 pub fn linked(code: Str) -> Drawing { decode(code) else panic("the link is damaged") }
 
@@ -150,4 +162,32 @@ test "each bike in the gallery gets its own report" {
     "passed: frame, drive, steering",
     "chain_on_fork: chain 2; passed: frame, drive",
   ]
+}
+
+test "a bike with a basket rides, either way round" {
+  code = each(
+    "{bicycle}{basket}",
+    "{drawn_apart}{basket}",
+    "{tandem}_tube-609-135-735-205_tube-735-205-675-355",
+  )
+  mirrored = linked(code).mirrored()
+  expect report_on(code) == rides and report_on(encode(mirrored)) == rides
+  expect facing_of(linked(code)) == :right and facing_of(mirrored) == :left
+}
+
+test "a bike with a basket and no chain fails only its drive" {
+  expect report_on(bicycle.replace("_chain-368-372-220-350", "") + basket)
+    == ["undriven: pedals, missing chain", "passed: frame, steering"]
+}
+
+test "a basket that's tied to the top tube locks the fork" {
+  expect report_on("{bicycle}{basket}_tube-640-200-420-176")
+    == ["fork_locked: tube 6, tube 8, front wheel", "passed: frame, drive"]
+}
+
+test "a fork isn't taken for a basket on a down tube that carries no pedals" {
+  girder = "bicycle_tube-220-350-368-372_tube-220-350-311-182_tube-368-372-296-132_saddle-296-132"
+    + "_pedals-220-350_handlebars-514-130_tube-311-182-526-170_tube-368-372-526-170"
+    + "_tube-580-350-514-130_tube-368-372-580-350"
+  expect report_on(girder) == ["fork_locked: tube 6, tube 7, front wheel", "passed: frame, drive"]
 }

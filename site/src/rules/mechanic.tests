@@ -1,6 +1,6 @@
 import random { Rng }
 import ./drawing { Drawing }
-import ./examples { linked }
+import ./examples { basket, linked }
 import ./facing { facing_of }
 import ./instructions { instructions }
 import ./link { encode }
@@ -74,6 +74,10 @@ test "each bike in the gallery that fails is one step from passing" {
 test "the part that's added is the nearest to the sound design's, and not the shortest" {
   expect passes(linked("{no_down_tube}_tube-296-132-514-130"))
   expect steps_for(no_down_tube) == [:add(tube(Point(368, 372), Point(526, 170)))]
+}
+
+test "the mechanic adds the chain to a bike with a basket, and leaves the basket alone" {
+  expect steps_for("{unchained}{basket}") == [:add(chain(Point(368, 372), Point(220, 350)))]
 }
 
 test "a chain is added before the pedals are moved" {
