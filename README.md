@@ -12,9 +12,14 @@ folding bike and a tandem follow.
 It's HTML and SVG, written in Stet. The mechanic runs as Wasm, in a worker. Stet's pages are
 experimental, and this one has only been tried in Chromium.
 
-**An open question: should pedals that hit the road fail a bike?** The ticket that asked for that
-finding doesn't say, and SPEC.md says that the verdict depends on which parts are connected. So they
-don't: a sound bike with low pedals gets "It rides!", with the sparks and the finding.
+**An open question: is one tube from the handlebars straight to the front hub always a basket?**
+[This bike][scooter] has no top tube, and a tube from its pedals to its front hub. The owner has
+ruled that its fork is locked. But it's joined just as one would be that steered at its pedals, and
+had a basket of one strut. So that ruling stands: if a stem is on a joint that holds pedals or a
+saddle, or meets a head tube in two places, then one tube from it straight to the front hub counts as
+the fork. Two struts, or one to the fork above its hub, make a basket there too.
+
+[scooter]: /?bike=bicycle_tube-220-350-370-370_tube-220-350-320-180_tube-370-370-320-180_saddle-320-180_pedals-370-370_chain-370-370-220-350_tube-370-370-580-350_tube-580-350-520-130_handlebars-520-130_tube-370-370-520-130
 
 ## Using it
 
@@ -38,7 +43,9 @@ The page gives each one's exact rule. They're listed here from the worst failure
 2. **A driven wheel.** Each pair of pedals is on a hub, or is chained to one.
 3. **A free steering fork.** The fork meets the frame in one place. One pair of handlebars turns
    with it, no saddle does, and no chain ties it to the frame. A single joint that holds pedals, a
-   saddle or its post is the head only if handlebars are on it, or on a stem from it.
+   saddle or its post is the head only if handlebars are on it, or on a stem from it. A basket
+   turns with the fork and doesn't lock it. That's any tubes that join the stem, or the handlebars on
+   it, to the fork below the head or to its hub, and touch nothing else.
 4. **A clean fold,** for the folding bike. Some of the hinges, with the rest left latched, cut every
    run of tubes between the rear wheel and the fork, and no chain crosses the cut. If several cuts
    work, the bike folds at the one nearest its rear wheel.
@@ -52,6 +59,8 @@ The brief leaves these open, so they're our choices. The page states each of the
   have with one tube fewer at the front hub, so that such a lock doesn't collapse a sound bike.
 - A stem is beyond the head, so handlebars on the frame are never on one. The fork's own tube is a
   stem where it runs on above the head.
+- A tube from a basket to the frame locks the fork, and so does one to the head tube. One that ends
+  on a bend in the fork is a third tube there, which ends the fork.
 - A hinge joins nothing, but it has to be attached. So one in mid-air fails the frame check.
 
 ## Which way it faces
@@ -87,7 +96,8 @@ way round. No other kind of part counts.
   that's too low. Picking that shows the drawing with those pedals marked and labeled.
 - While the bike moves along the road, sparks fly back from under each such pair. One that stands
   still, stalls or collapses makes none.
-- It isn't one of the checks, so it changes no verdict, stamp, stunt or facing.
+- It isn't one of the checks, so it changes no verdict, stamp, stunt or facing. A sound bike with
+  low pedals gets "It rides!".
 - The mechanic doesn't set out to raise low pedals. The ride of a repair gets the finding and the
   sparks by where the repair has them.
 
@@ -198,6 +208,7 @@ the checks' exact rules for the prover.
 - Only tested: that the rulebook says what the page's words do. There are examples for its
   conditions, and the triangle rule is compared with Laman's theorem on every frame of up to five
   joints. Whoever changes the words or the rulebook has to read one against the other.
+- Only tested: that hanging a basket on a bike changes none of the checks that it fails.
 - Only tested: what else fails on a bike that's in pieces, and the frame and fold checks on one with
   no head.
 - Only tested: the order and direction of the strokes don't change which faults are found. Unless it
@@ -213,6 +224,7 @@ what the player meant, it can fall on other parts.
   kind of part that's missing.
 - Proved: a locked fork names its wheel, the tubes at that hub, and the saddles or pedals that keep
   a joint from being the head. If none do, it names any that weigh on what would be its head tube.
+  With a basket, that has to be the fork's own tube.
 - Proved: an undriven wheel names each attached pair of pedals that reaches no hub. Anything else
   that it names is a chain, or a missing chain.
 - Proved: a blocked fold names every hinge. Anything else that it names is a tube.

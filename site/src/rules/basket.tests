@@ -5,7 +5,6 @@ import ./bike { Joint, front_hub, rear_hub }
 import ./challenge { Challenge }
 import ./drawing { Drawing }
 import ./fault { Check }
-import ./head { Head }
 import ./link { encode }
 import ./part { Point, fitting, tube }
 import ./variations { variation }

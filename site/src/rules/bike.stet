@@ -89,7 +89,7 @@ fn Member.less_latched(self, open: [Joint]) -> List<Joint> {
   @path.filter(joint => @joints.has(joint) or open.has(joint))
 }
 
-fn cut_up(tubes: [List<Joint>]) -> List<List<Joint>> {
+pub fn cut_up(tubes: [List<Joint>]) -> List<List<Joint>> {
   claim result == spans_of(tubes)
 
   tubes.flat_map(tube => pairs_along(tube))

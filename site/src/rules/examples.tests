@@ -180,9 +180,27 @@ test "a bike with a basket and no chain fails only its drive" {
     == ["undriven: pedals, missing chain", "passed: frame, steering"]
 }
 
+test "the fork's own tube is a stem for a basket, wherever the handlebars are" {
+  bare = bicycle.replace("_handlebars-514-130", "") + basket
+  expect report_on("{bare}_handlebars-{each("520-150", "526-170", "565-300")}") == rides
+  expect report_on(bare) == ["no_handlebars: missing handlebars", "passed: frame, drive"]
+}
+
+test "a saddle on the head tube of a bike with a basket is named for locking its fork" {
+  expect report_on(bicycle.replace("saddle-296-132", "saddle-526-170") + basket)
+    .has("fork_locked: tube 6, tube 8, saddle, front wheel")
+}
+
 test "a basket that's tied to the top tube locks the fork" {
   expect report_on("{bicycle}{basket}_tube-640-200-420-176")
     == ["fork_locked: tube 6, tube 8, front wheel", "passed: frame, drive"]
+}
+
+test "struts lock the fork if they start on the head tube, or hold the handlebars themselves" {
+  from_head_tube = bicycle + basket.replace("514-130", each("526-170", "532-190"))
+  expect report_on(from_head_tube).any(line => line.starts_with("fork_locked"))
+  on_strut = drawn_apart.replace("handlebars-514-130", "handlebars-610-275") + basket
+  expect report_on(on_strut).any(line => line.starts_with("fork_locked"))
 }
 
 test "a fork isn't taken for a basket on a down tube that carries no pedals" {

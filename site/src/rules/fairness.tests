@@ -3,6 +3,7 @@ import random
 import ./assembly { assemble }
 import ./challenge { Challenge }
 import ./drawing { Drawing }
+import ./head { free_heads }
 import ./variations { variation }
 import ./verdict { inspect }
 import ./wording { names_in }
@@ -72,7 +73,15 @@ test "a locked fork blames saddles or pedals just if it's freed by taking those 
 fn swivels_without(bike: Bike, indexes: [Int]) -> Bool {
   var rest = copy bike
   for index in reverse indexes.sorted() { _ = rest.members.remove(index) }
-  inspect(rest).head is not none
+  free_heads(rest).any(head => not needs_a_basket(rest, head))
+}
+
+// Whether it's a separate head tube that a basket goes round. A seat tube over a locked fork can be
+// just like that once it's bare, and what it holds isn't to blame.
+fn needs_a_basket(bike: Bike, head: Head) -> Bool {
+  tubes = bike.links(:tube).filter(tube => head.joints.all(joint => tube.has(joint)))
+  not tubes.flatten()
+    .any(joint => not walk.reach(bike.spans(), [front_hub], stops: [joint]).has(rear_hub))
 }
 
 test "an unbraced frame blames a load that isn't held, and no two parts by one name" {

@@ -95,7 +95,9 @@ fn Rig.head_trouble(self, at_most: Int = no_head) -> Int {
 }
 
 // The fork's joints, less the hub. It carries on round any bend.
-fn Rig.fork(self) -> Mask {
+fn Rig.fork(self) -> Mask { spread(@tubes, front, stops: ~(@bends() | front)) & ~hubs }
+
+fn Rig.bends(self) -> Mask {
   var once: Mask = 0, twice: Mask = 0, no_bend = rear | @mesh.handlebars
   for tube in @mesh.tubes {
     no_bend |= (tube.joints & twice) | (tube.joints & ~tube.ends)
@@ -103,7 +105,7 @@ fn Rig.fork(self) -> Mask {
     once |= tube.joints
   }
 
-  spread(@tubes, front, stops: (no_bend | ~twice) & ~front) & ~hubs
+  twice & ~no_bend & ~front
 }
 
 fn Rig.unloaded_tubes(self, fork: Mask) -> List<Mask> {
@@ -120,7 +122,7 @@ fn Rig.could_be_head(self, place: Mask, frame: Mask, fork: Mask) -> Bool {
 
   spans = @mesh.spans()
   not meet(@mesh.saddles & @carried, ~spread(spans, rear, stops: place))
-    and singles(place & fork).any(crown => not meet(spread(spans, front, stops: crown), rear))
+    and (has_crown(spans, place & fork) or @swivels_with_basket(place, frame, spans))
 }
 
 fn Rig.is_barred(self, joint: Mask, frame: Mask) -> Bool {
@@ -129,6 +131,51 @@ fn Rig.is_barred(self, joint: Mask, frame: Mask) -> Bool {
   held = joint | ~spread(spans, hubs, stops: joint)
   (meet(@mesh.pedals, joint) or meet(@mesh.saddles & @carried, held))
     and not meet(@stem_tops(frame), ~spread(spans, front, stops: joint))
+    and not @swivels_with_basket(joint, frame, spans)
+}
+
+// Whether one of these joints is on every run between the wheels that misses the neck.
+fn has_crown(spans: [Mask], joints: Mask, neck: Mask = 0) -> Bool {
+  singles(joints).any(crown => not meet(spread(spans, front, stops: crown | neck), rear))
+}
+
+// The names here are those of `basket.stet`.
+fn Rig.swivels_with_basket(self, place: Mask, frame: Mask, spans: [Mask]) -> Bool {
+  (head, bends) = (place & frame, @bends())
+  @tubes.filter(leg => meet(leg, front)).any(leg => {
+    lower = @tubes.filter(tube => not meet(tube, head) and (tube == leg or not meet(tube, front)))
+    own_bends = spread(lower, front, stops: ~(bends | front)) & bends
+    fork = @tubes.filter(tube => tube == leg or meet(tube, own_bends))
+    @has_neck(place, frame, spans, fork)
+  })
+}
+
+fn Rig.has_neck(self, place: Mask, frame: Mask, spans: [Mask], fork: [Mask]) -> Bool {
+  (head, is_head_tube) = (place & frame, place.count_ones() > 1)
+  below = spread(@mesh.spans_of(fork), front, stops: head) & ~head
+  struts = @tubes.filter(tube => not fork.has(tube) and tube != place and meet(tube, below))
+  rest = @mesh.spans_of(@tubes.filter(tube => not struts.has(tube)))
+  singles(@carried & ~frame & ~below).any(neck => {
+    behind = spread(spans, rear, stops: below | neck)
+    around = spread(spans, neck, stops: head | below)
+    held = around & ~(head | below)
+    past = held & (neck | ~behind)
+    has_two_roots = (around & head).count_ones() > 1
+    rivals =
+      joints_of(struts.filter(tube => (not is_head_tube or has_two_roots) and meet(tube, front)))
+    tops = @mesh.handlebars & spread(rest, neck, stops: head | below) & past & ~rivals
+    meet(neck, behind & ~rivals)
+      and not (has_two_roots and meet(place, neck))
+      and (tops != 0 or (is_head_tube and meet(joints_of(fork), neck)))
+      and not struts.any(strut => meet(strut, held) and meet(strut, ~(below | past)))
+      and has_crown(spans, place & joints_of(fork), neck: neck)
+  })
+}
+
+fn joints_of(tubes: [Mask]) -> Mask {
+  var joints: Mask = 0
+  for tube in tubes { joints |= tube }
+  joints
 }
 
 fn Rig.is_met_twice(self, head_tube: Mask, frame: Mask) -> Bool {

@@ -1,5 +1,6 @@
 import random { Rng }
 import ./assembly { assemble }
+import ./basket { stemmed_variation, with_basket }
 import ./challenge { Challenge }
 import ./designs { sound_design }
 import ./drawing { Drawing }
@@ -53,6 +54,18 @@ test "the gauge agrees with the checks on spare hinges, and on a chain near them
   expect expect_agreement(drawing)
   place_somewhere(edit drawing, :chain, edit rng)
   _ = expect_agreement(drawing)
+}
+
+test "the gauge agrees with the checks on baskets, and on more parts near them" (seed: u32) {
+  var rng = random.new(seed)
+  for round in 0..60 {
+    bare = stemmed_variation(edit rng, Challenge.all[round % 3])
+    var drawing = with_basket(bare, edit rng) else continue
+    for kind in [Kind.tube, :handlebars, :tube, :pedals] {
+      if not expect_agreement(drawing) { break }
+      place_somewhere(edit drawing, kind, edit rng)
+    }
+  }
 }
 
 test "pedals on the front hub don't weigh on the fork's own tube" {

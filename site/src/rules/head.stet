@@ -1,5 +1,6 @@
 // Finds the head, which is where the fork swivels in the frame. The player never labels it, so a
 // bike may have several places that could serve, or none.
+import ./basket { swivels_with_basket }
 import ./bike { Bike, Joint, front_hub, rear_hub }
 import ./part { Kind }
 import ./rulebook { above_hub, has_nothing_loose, is_end_of, rig_of }
@@ -73,7 +74,7 @@ fn has_handlebars_over(bike: Bike, joint: Joint) -> Bool {
 
   if bike.joints_with(:handlebars).has(joint) { return true }
   fork = reach(bike.spans(), [front_hub], stops: [joint])
-  stem_tops(bike, [joint]).any(top => not fork.has(top))
+  stem_tops(bike, [joint]).any(top => not fork.has(top)) or swivels_with_basket(bike, [joint])
 }
 
 // The heads that a bike would have with one tube fewer at its front hub.
@@ -95,8 +96,6 @@ fn places_for_head(bike: Bike) -> List<List<Joint>> {
   }
 
   on_fork = crowns(bike)
-  if on_fork.is_empty() { return [] }
-
   tubes = head_tubes(bike).filter(tube => could_swivel(bike, tube, on_fork))
   joint_heads = on_fork.map(crown => List.filled(1, crown))
   tube_heads = tubes.map(tube => where_frame_meets(bike, tube))
@@ -124,7 +123,8 @@ fn places_for_head(bike: Bike) -> List<List<Joint>> {
 }
 
 fn could_swivel(bike: Bike, tube: [Joint], on_fork: [Joint]) -> Bool {
-  tube.any(joint => on_fork.has(joint)) and meets_frame_twice(bike, tube)
+  (tube.any(joint => on_fork.has(joint)) or swivels_with_basket(bike, tube))
+    and meets_frame_twice(bike, tube)
 }
 
 // The tubes that could be a head tube, since they carry no saddle, pedals or rear wheel.
@@ -155,7 +155,8 @@ fn is_unloaded(bike: Bike, tube: [Joint], saddles: [Joint]) -> Bool {
     and not saddles.any(joint => weighs_on(bike, tube, :saddle, joint))
 }
 
-// Whether a saddle or pedals here weigh on a tube that would otherwise be a head tube.
+// Whether a saddle or pedals here weigh on a tube that would otherwise be a head tube. Only the
+// fork's own tube is allowed a basket, or the seat tube would be blamed for many a locked fork.
 pub fn loads_head_tube(bike: Bike, kind: Kind, joint: Joint) -> Bool {
   claim result == rig_of(bike).loads_head_tube(kind, joint)
 
@@ -163,6 +164,7 @@ pub fn loads_head_tube(bike: Bike, kind: Kind, joint: Joint) -> Bool {
   bike.links(:tube).any(whole => {
     tube = without_front_hub(whole)
     weighs_on(bike, tube, kind, joint)
+      and (whole.has(front_hub) or tube.any(crown => on_fork.has(crown)))
       and could_swivel(bike, tube, on_fork)
       and swivel_on(bike, where_frame_meets(bike, tube)) is not none
   })
@@ -183,17 +185,20 @@ fn weighs_on(bike: Bike, tube: [Joint], kind: Kind, joint: Joint) -> Bool {
 fn crowns(bike: Bike) -> List<Joint> {
   claim every joint: Joint { result.has(joint) == rig_of(bike).is_crown(joint) }
 
-  tubes = bike.links(:tube)
-  junctions = tubes.flatten().filter(joint => joint != front_hub and not is_bend(bike, joint))
-  prove junctions == rig_of(bike).fork_ends()
-  fork = reach(tubes, [front_hub], stops: junctions)
+  fork = reach(bike.links(:tube), [front_hub], stops: fork_ends(bike))
     .filter(joint => joint != front_hub and joint != rear_hub)
   fork.filter(joint => not reach(bike.spans(), [front_hub], stops: [joint]).has(rear_hub))
 }
 
+pub fn fork_ends(bike: Bike) -> List<Joint> {
+  claim result == rig_of(bike).fork_ends()
+
+  bike.links(:tube).flatten().filter(joint => joint != front_hub and not is_bend(bike, joint))
+}
+
 // A fork may be drawn in several pieces. It carries on wherever just two tubes end, unless
 // handlebars are there. Otherwise a top tube with no down tube would pass for a piece of it.
-fn is_bend(bike: Bike, joint: Joint) -> Bool {
+pub fn is_bend(bike: Bike, joint: Joint) -> Bool {
   claim result == rig_of(bike).is_bend(joint)
 
   tubes = bike.links(:tube).filter(tube => tube.has(joint))
@@ -224,7 +229,7 @@ fn meets_frame_twice(bike: Bike, head_tube: [Joint]) -> Bool {
 }
 
 // The rest of a head tube may be the fork itself, and so has to be free to turn.
-fn where_frame_meets(bike: Bike, head_tube: [Joint]) -> List<Joint> {
+pub fn where_frame_meets(bike: Bike, head_tube: [Joint]) -> List<Joint> {
   claim result == rig_of(bike).where_frame_meets(head_tube)
 
   frame = frame_behind(bike, head_tube)
@@ -254,7 +259,7 @@ fn stem_tops(bike: Bike, head: [Joint]) -> List<Joint> {
   bike.joints_with(:handlebars).filter(joint => attached.has(joint) and not frame.has(joint))
 }
 
-fn frame_behind(bike: Bike, head: [Joint]) -> List<Joint> {
+pub fn frame_behind(bike: Bike, head: [Joint]) -> List<Joint> {
   claim every joint: Joint { result.has(joint) == rig_of(bike).is_in_frame(head, joint) }
 
   reach(bike.links(:tube), [rear_hub], stops: head)

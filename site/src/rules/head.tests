@@ -80,8 +80,38 @@ test "the fork's own tube is a stem where it runs on above the head" {
   expect heads_of("RK HF saddle:K pedals:F handlebars:H") == ["K/FH"]
 }
 
-test "a stem that also reaches the fork by another way is part of the fork" {
-  expect heads_of("RH RS SH HF HG GK saddle:H handlebars:G") == []
+test "a basket turns with the fork on every kind of head" {
+  basket = each("GX XF", "GX XF GZ ZF")
+  (frame, head) = each(
+    ("RB RS BS SH BH HF HG saddle:S pedals:B", "H"),
+    ("RB RS BS SH BK HK KF HG saddle:S", "HK"),
+    ("RB RS BS SH BK HF HG saddle:S", "HK"),
+    ("RB RS BS SH BK HK KF HG GK saddle:S", "HK"),
+    ("RH RS SH HF HG saddle:H", "H"),
+    ("RH RS SH HF HG pedals:H", "H"),
+  )
+  turning = if basket.has('Z') { "FGXZ" } else { "FGX" }
+  expect heads_of("{frame} {basket} handlebars:G") == ["{head}/{turning}"]
+}
+
+test "one strut makes a basket too" {
+  expect heads_of("RH RS SH HF HG GK saddle:H handlebars:G") == ["H/FGK"]
+  expect heads_of("RB RS BS SH BK HK KF HX XF saddle:S handlebars:X") == ["HK/FX"]
+}
+
+test "a tube from a basket to the frame leaves no head, even where the frame meets the head tube" {
+  frame = "RB RS BS SH BK {each("HF", "HK KF")} HG saddle:S pedals:B handlebars:G"
+  expect heads_of("{frame} GX XF X{each("H", "K", "T", "B")}") == []
+}
+
+test "a strut that ends on a bend ends the fork there" {
+  expect heads_of("RB RS BS SH BK HK KX XF HG GX saddle:S handlebars:G") == ["X/F", "KX/F", "GX/F"]
+}
+
+test "the front of a frame with a locked fork isn't taken for a stem with a basket" {
+  bars = each("handlebars:H", "HG handlebars:G")
+  frame = each("SH BH BF", "BH BF pedals:B", "SH SF saddle:S")
+  expect heads_of("RB RS BS HF {frame} {bars}") == []
 }
 
 test "a joint doesn't hold a saddle that's on a second post, or in mid-air" {

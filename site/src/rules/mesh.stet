@@ -106,9 +106,16 @@ fn joints_along(tube: Part, points: [Point]) -> Mask {
 
 // The tubes, cut up at every joint and at the hinges that are open. Putting their joints in order
 // is slow, so it's left until it's needed.
-pub fn Mesh.spans(self, open: Mask = 0) -> List<Mask> {
+pub fn Mesh.spans(self, open: Mask = 0) -> List<Mask> { @cut_up(@tubes, open) }
+
+// The same, for just the tubes that hold these joints.
+pub fn Mesh.spans_of(self, chosen: [Mask]) -> List<Mask> {
+  @cut_up(@tubes.filter(tube => chosen.has(tube.joints)), 0)
+}
+
+fn Mesh.cut_up(self, tubes: [Tube], open: Mask) -> List<Mask> {
   var spans = List<Mask>()
-  for tube in @tubes {
+  for tube in tubes {
     cuts = tube.joints | (tube.path & open)
     if cuts == tube.ends {
       spans.push(cuts)

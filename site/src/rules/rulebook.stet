@@ -232,10 +232,12 @@ pub spec fn Rig.holds(self, joint: Joint, kind: Kind, at: Joint) -> Bool {
   }
 }
 
-// They're on the joint, or on a stem whose every run of tubes to the front wheel passes through it.
+// They're on the joint, or on a stem whose every run of tubes to the front wheel passes through it
+// or through a basket.
 pub spec fn Rig.has_handlebars_over(self, joint: Joint) -> Bool {
   @handlebars.has(joint)
     or any top in @stem_tops([joint]) { not reaches(spans_of(@tubes), [front_hub], top, [joint]) }
+    or @swivels_with_basket([joint])
 }
 
 // A joint that would be the head, if it weren't for what it holds.
@@ -269,7 +271,11 @@ pub spec fn Rig.is_bend(self, joint: Joint) -> Bool {
 pub spec fn above_hub(tube: [Joint]) -> List<Joint> { tube.filter(joint => joint != front_hub) }
 
 pub spec fn Rig.is_head_tube(self, tube: [Joint]) -> Bool {
-  (any joint in tube { @is_crown(joint) }) and @is_unloaded(tube) and @is_met_twice(tube)
+  (@has_crown(tube) or @swivels_with_basket(tube)) and @is_unloaded(tube) and @is_met_twice(tube)
+}
+
+pub spec fn Rig.has_crown(self, tube: [Joint]) -> Bool {
+  any joint in tube { @is_crown(joint) }
 }
 
 pub spec fn Rig.is_unloaded(self, tube: [Joint]) -> Bool {
@@ -284,7 +290,7 @@ pub spec fn Rig.is_unloaded(self, tube: [Joint]) -> Bool {
 pub spec fn Rig.loads_head_tube(self, kind: Kind, joint: Joint) -> Bool {
   opaque
   any tube in @tubes {
-    @weighs_on(above_hub(tube), kind, joint) and @swivels_if_unloaded(above_hub(tube))
+    @weighs_on(above_hub(tube), kind, joint) and @swivels_if_unloaded(tube)
   }
 }
 
@@ -296,8 +302,9 @@ pub spec fn Rig.weighs_on(self, tube: [Joint], kind: Kind, joint: Joint) -> Bool
   }
 }
 
-pub spec fn Rig.swivels_if_unloaded(self, tube: [Joint]) -> Bool {
-  (any joint in tube { @is_crown(joint) })
+pub spec fn Rig.swivels_if_unloaded(self, whole: [Joint]) -> Bool {
+  tube = above_hub(whole)
+  (@has_crown(tube) or (whole.has(front_hub) and @swivels_with_basket(tube)))
     and @is_met_twice(tube)
     and @frees_fork(@where_frame_meets(tube))
 }
@@ -329,6 +336,182 @@ pub spec fn spans_of(tubes: [List<Joint>]) -> List<List<Joint>> {
 
 pub spec fn spans_along(tube: [Joint]) -> List<List<Joint>> {
   range_list(0, tube.size - 1).map(i => tube[i..i + 2])
+}
+
+// A basket.
+
+// The joint or head tube at `place` has a stem, and the fork is its only way to the front hub but
+// for tubes that join that stem to the fork below the head, and touch nothing else.
+pub spec fn Rig.swivels_with_basket(self, place: [Joint]) -> Bool {
+  opaque
+  not @is_in_frame(place, front_hub) and any leg in @tubes {
+    leg.has(front_hub) and @has_neck(place, @tubes_from(@where_frame_meets(place), leg))
+  }
+}
+
+// The fork that starts with this tube at the hub, round any bends until it gets to the head.
+pub spec fn Rig.tubes_from(self, head: [Joint], leg: [Joint]) -> List<List<Joint>> {
+  opaque
+  @tubes.filter(
+    tube => tube == leg or any joint in tube {
+      joint != front_hub
+        and reaches(@short_of(head, leg), [front_hub], joint, @fork_ends())
+        and @is_bend(joint)
+    }
+  )
+}
+
+pub spec fn Rig.short_of(self, head: [Joint], leg: [Joint]) -> List<List<Joint>> {
+  opaque
+  @tubes.filter(tube => not meets(tube, head) and (tube == leg or not tube.has(front_hub)))
+}
+
+pub spec fn Rig.below_head(self, place: [Joint], fork: [List<Joint>]) -> List<Joint> {
+  opaque
+  head = @where_frame_meets(place)
+  fork
+    .flat_map(tube => tube)
+    .filter(joint => not head.has(joint) and reaches(spans_of(fork), [front_hub], joint, head))
+}
+
+pub spec fn Rig.has_neck(self, place: [Joint], fork: [List<Joint>]) -> Bool {
+  opaque
+  (any joint in place { is_on(fork, joint) }) and any neck: Joint {
+    reaches(@tubes, [front_hub], neck, [])
+      and not @is_in_frame(place, neck)
+      and @is_neck(place, fork, neck)
+  }
+}
+
+// The neck is a joint of the stem that's between the head and both the handlebars and the basket.
+pub spec fn Rig.is_neck(self, place: [Joint], fork: [List<Joint>], neck: Joint) -> Bool {
+  opaque
+  not @below_head(place, fork).has(neck)
+    and @is_behind(place, fork, neck, neck)
+    and @is_stem(place, fork, neck)
+    and @has_clear_struts(place, fork, neck)
+    and @has_crown_beside(place, fork, neck)
+}
+
+pub spec fn Rig.has_crown_beside(self, place: [Joint], fork: [List<Joint>], neck: Joint) -> Bool {
+  opaque
+  any crown in place {
+    is_on(fork, crown) and not reaches(spans_of(@tubes), [front_hub], rear_hub, [crown, neck])
+  }
+}
+
+// The frame gets to it without passing the neck or going down the fork.
+pub spec fn Rig.is_behind(
+  self,
+  place: [Joint],
+  fork: [List<Joint>],
+  neck: Joint,
+  joint: Joint,
+) -> Bool {
+  reaches(spans_of(@tubes), [rear_hub], joint, @below_head(place, fork) + [neck])
+}
+
+// The neck gets to it without passing the head or the fork below that.
+pub spec fn Rig.is_around(
+  self,
+  place: [Joint],
+  fork: [List<Joint>],
+  neck: Joint,
+  joint: Joint,
+) -> Bool {
+  reaches(spans_of(@tubes), [neck], joint, @where_frame_meets(place) + @below_head(place, fork))
+}
+
+pub spec fn Rig.roots(self, place: [Joint], fork: [List<Joint>], neck: Joint) -> Int {
+  opaque
+  @where_frame_meets(place).count(joint => @is_around(place, fork, neck, joint))
+}
+
+// It's on the stem or the basket.
+pub spec fn Rig.is_held(
+  self,
+  place: [Joint],
+  fork: [List<Joint>],
+  neck: Joint,
+  joint: Joint,
+) -> Bool {
+  opaque
+  @is_around(place, fork, neck, joint)
+    and not @where_frame_meets(place).has(joint)
+    and not @below_head(place, fork).has(joint)
+}
+
+pub spec fn Rig.is_past(
+  self,
+  place: [Joint],
+  fork: [List<Joint>],
+  neck: Joint,
+  joint: Joint,
+) -> Bool {
+  opaque
+  @is_held(place, fork, neck, joint) and (joint == neck or not @is_behind(place, fork, neck, joint))
+}
+
+// The other tubes that touch the fork below the head.
+pub spec fn Rig.struts(self, place: [Joint], fork: [List<Joint>]) -> List<List<Joint>> {
+  opaque
+  @tubes.filter(
+    tube => not fork.has(tube) and tube != place and meets(tube, @below_head(place, fork))
+  )
+}
+
+// Each strut to the stem or the basket leads nowhere else but to the neck.
+pub spec fn Rig.has_clear_struts(self, place: [Joint], fork: [List<Joint>], neck: Joint) -> Bool {
+  opaque
+  every strut in @struts(place, fork) {
+    if any joint in strut { @is_held(place, fork, neck, joint) } {
+      every joint in strut {
+        @below_head(place, fork).has(joint) or @is_past(place, fork, neck, joint)
+      }
+    }
+  }
+}
+
+// A stem holds handlebars with no help from a strut, or is the fork's own tube above a head tube.
+pub spec fn Rig.is_stem(self, place: [Joint], fork: [List<Joint>], neck: Joint) -> Bool {
+  opaque
+  rivals = @rivals(place, fork, neck)
+  stops = @where_frame_meets(place) + @below_head(place, fork)
+  holds_handlebars = any top in @handlebars {
+    reaches(spans_of(@all_but_struts(place, fork)), [neck], top, stops)
+      and @is_past(place, fork, neck, top)
+      and not is_on(rivals, top)
+  }
+
+  not (@roots(place, fork, neck) > 1 and place.has(neck))
+    and not is_on(rivals, neck)
+    and (holds_handlebars or (place.size > 1 and is_on(fork, neck)))
+}
+
+// If a stem is on a single joint, or meets the head twice, then a tube from it straight to the
+// front hub is taken for the fork.
+pub spec fn Rig.rivals(
+  self,
+  place: [Joint],
+  fork: [List<Joint>],
+  neck: Joint,
+) -> List<List<Joint>> {
+  opaque
+  if place.size > 1 and @roots(place, fork, neck) <= 1 { return [] }
+  @struts(place, fork).filter(tube => tube.has(front_hub))
+}
+
+pub spec fn Rig.all_but_struts(self, place: [Joint], fork: [List<Joint>]) -> List<List<Joint>> {
+  opaque
+  @tubes.filter(tube => not @struts(place, fork).has(tube))
+}
+
+spec fn meets(tube: [Joint], joints: [Joint]) -> Bool {
+  any joint in tube { joints.has(joint) }
+}
+
+spec fn is_on(tubes: [List<Joint>], joint: Joint) -> Bool {
+  any tube in tubes { tube.has(joint) }
 }
 
 // A clean fold.
