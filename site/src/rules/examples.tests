@@ -209,3 +209,13 @@ test "a fork isn't taken for a basket on a down tube that carries no pedals" {
     + "_tube-580-350-514-130_tube-368-372-580-350"
   expect report_on(girder) == ["fork_locked: tube 6, tube 7, front wheel", "passed: frame, drive"]
 }
+
+test "a tandem's chain between its pedals isn't blamed for an undriven wheel" {
+  (drive, timing) = ("_chain-268-375-125-355", "_chain-478-375-268-375")
+  (code, names) = each(
+    (tandem.replace(drive, ""), "pedals 1, pedals 2, missing chain"),
+    (tandem.replace(drive, "_chain-268-375-211-185"), "pedals 1, pedals 2, chain 1"),
+    (tandem.replace(timing, ""), "pedals 2, missing chain"),
+  )
+  expect report_on(code) == ["undriven: {names}", "passed: frame, steering"]
+}

@@ -1,7 +1,7 @@
 import test_tabs { BoundingBox, BrowserTab, css, wait }
 import ../motion/vector { Vector }
 import ../player { start_ride, tube_line }
-import ../rules/examples { folder, front_hinges, linked, no_down_tube, stay_hinges }
+import ../rules/examples { folder, front_hinges, linked, no_down_tube, stay_hinges, tandem }
 import ../rules/part { Kind }
 import ../rules/sketch { diamond, fittings, sketch }
 import ../rules/challenge { Challenge }
@@ -55,6 +55,13 @@ test "the unbraced tube is the one that buckles, and its wheel is the one that's
   tab.type("Time", "100")
   expect (tube_line(tab, 0) else "").has('Q') and not (tube_line(tab, 1) else "Q").has('Q')
   expect tab.count(css(".wheel.marked")) == 1 and tab.count(css(".wheel.marked:first-child")) == 1
+}
+
+test "a tandem that lacks its drive chain has no chain marked" {
+  tab = start_ride(linked(tandem.replace("_chain-268-375-125-355", "")))
+  tab.type("Time", "100")
+  expect tab.texts(css(".culprit")) == ["pedals 1", "pedals 2", "missing chain"]
+  expect tab.count(css(".pedals.marked")) == 2 and tab.count(css(".chain.marked")) == 0
 }
 
 test "the train waits for a bike that folds, and leaves without one that doesn't" {
