@@ -1,6 +1,6 @@
 // The drive check: each rider's pedals turn a wheel, from its hub or through chains.
 import ./bike { Bike, Joint, front_hub, rear_hub }
-import ./fairness { are_fair, attached_chains, turns_a_hub }
+import ./fairness { are_fair, attached_chains, is_doubtful_chain, turns_a_hub }
 import ./fault { Culprit, Fault, as_culprits, shortage }
 import ./head { Head }
 import ./rulebook { has_nothing_loose, is_attached, rig_of }
@@ -35,9 +35,8 @@ fn idle_pedals(bike: Bike) -> List<Fault> {
 }
 
 fn idle_chains(bike: Bike) -> List<Culprit> {
-  claim every culprit in result {
-    culprit == :missing(:chain) or (culprit is :part(index) and bike.is_a(:chain, index))
-  }
+  claim result == [:missing(:chain)]
+    or (result.size >= 1 and every culprit in result { is_doubtful_chain(culprit, bike) })
 
   loose = bike.loose()
   chains = bike.all(:chain)

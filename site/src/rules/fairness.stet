@@ -108,11 +108,21 @@ spec fn is_on_fork(joint: Joint, head: Head?) -> Bool {
 spec fn is_suspect(culprit: Culprit, flaw: Flaw, bike: Bike, head: Head?) -> Bool {
   match flaw {
     :unbraced => bears_weight(culprit, bike, if head is some(found) { found.turning } else { [] })
-    :undriven =>
-      culprit == :missing(:chain) or (culprit is :part(index) and bike.is_a(:chain, index))
+    :undriven => culprit == :missing(:chain) or is_doubtful_chain(culprit, bike)
     :fold_blocked => culprit is :part(index) and bike.is_a(:tube, index)
     else => false
   }
+}
+
+// Any chain but one that's attached, and has pedals at each end.
+pub spec fn is_doubtful_chain(culprit: Culprit, bike: Bike) -> Bool {
+  culprit is :part(index)
+    and bike.is_a(:chain, index)
+    and not links_pedals(bike, bike.members[index])
+}
+
+pub spec fn links_pedals(bike: Bike, chain: Member) -> Bool {
+  is_attached(bike, chain) and every end in chain.joints { fitted(bike, :pedals).has(end) }
 }
 
 // A wheel, or a tube, pedals or a saddle that's attached and doesn't turn with the fork.
