@@ -226,12 +226,13 @@ what the player meant, it can fall on other parts.
   a joint from being the head. If none do, it names any that weigh on what would be its head tube.
   With a basket, that has to be the fork's own tube.
 - Proved: an undriven wheel names each attached pair of pedals that reaches no hub. Anything else
-  that it names is a chain, or a missing chain.
+  that it names is a chain or a missing chain, and never an attached chain with pedals at each end.
 - Proved: a blocked fold names every hinge. Anything else that it names is a tube.
 - Proved: an unbraced frame names nothing but wheels and the frame's attached tubes, pedals and
   saddles.
-- Only tested: which chains an undriven wheel names, which tubes a blocked fold names, and that the
-  parts named for an unbraced frame are the weak ones.
+- Only tested: which other chains an undriven wheel names, and that it names a missing one just when
+  it names none. So is which tubes a blocked fold names, and that the parts named for an unbraced
+  frame are the weak ones.
 - Only tested: that a check with several faults lists them all, and which head a failing bike is
   judged by when several could serve.
 

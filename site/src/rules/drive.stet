@@ -39,9 +39,15 @@ fn idle_chains(bike: Bike) -> List<Culprit> {
     or (result.size >= 1 and every culprit in result { is_doubtful_chain(culprit, bike) })
 
   loose = bike.loose()
-  chains = bike.all(:chain)
-    .filter(index => loose.has(index) or not carries_power(bike, bike.joint_of(index)))
+  chains = bike.all(:chain).filter(index => loose.has(index) or leads_nowhere(bike, index))
   if chains.is_empty() { [:missing(:chain)] } else { as_culprits(chains) }
+}
+
+// A chain from one pair of pedals to another is doing its job, even if neither drives a wheel.
+fn leads_nowhere(bike: Bike, chain: Int) -> Bool {
+  pedals = bike.joints_with(:pedals)
+  not bike.members[chain].joints.all(end => pedals.has(end))
+    and not carries_power(bike, bike.joint_of(chain))
 }
 
 // The joints that turn when this one does.
