@@ -1,7 +1,10 @@
 // A phone that's held on its side.
 import test_tabs { BoundingBox, BrowserTab, css, open_blank_tab }
-import ../player { tube_line }
+import ../player { ask_mechanic, tube_line }
+import ../rules/challenge { Challenge }
+import ../rules/designs { sound_design }
 import ../rules/examples { bicycle }
+import ../rules/link { encode }
 
 with test_tabs
 
@@ -53,4 +56,35 @@ test "a ride shows the rider and the road together" {
   tab = open_phone("/?bike={bicycle}", size)
   tab.type("Time", "50")
   expect cut_off(tab, "#road, .rider, #road .wheel", size) == []
+}
+
+// The picture and all of the controls round it are in view, with a thumb's room on either side.
+fn expect_easel_to_fit(tab: BrowserTab, size: (Int, Int)) {
+  expect cut_off(tab, ".easel, .easel > *, .easel button", size) == []
+  expect not tab.overflows_horizontally(css("html, .bar, .bar button, .clipboard"))
+  picture = tab.bounding_box(css(".easel > svg"))
+  expect picture.width >= 360.0 and (picture.width / picture.height).is_near(1.6, 0.01)
+  expect picture.x >= 48.0 and picture.x + picture.width <= F64(size.0) - 48.0
+}
+
+test "every screen of every challenge fits a phone on its side" {
+  set_time_limit(120s)
+  size = each((844, 390), (667, 375), (740, 360), (932, 430))
+  for challenge in Challenge.all {
+    var drawing = sound_design(challenge).drawing()
+    drawing.erase(2)
+    tab = open_phone("/", size)
+    tab.click(challenge.label)
+    expect_easel_to_fit(tab, size)
+
+    tab.visit("/?bike={encode(drawing)}")
+    expect_easel_to_fit(tab, size)
+    ask_mechanic(tab)
+    for button in ["The fault", "A sound design", "The ride", "The repair", "Ride the repair"] {
+      tab.click(button)
+      expect_easel_to_fit(tab, size)
+    }
+
+    tab.close()
+  }
 }
