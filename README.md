@@ -32,6 +32,8 @@ the fork. Two struts, or one to the fork above its hub, make a basket there too.
 - Each challenge's drawing is saved in your browser. Each has its own Undo, which lasts until you
   reload, or draw in another of the browser's tabs.
 - The front rider does the talking, in a bubble that follows their head.
+- On a phone that's on its side, the tools stand beside the sheet, and a swipe in either margin
+  scrolls. That's in any window under 1,024 by 480 that's wider than it's high.
 - "Copy link" shares a ride, and opening a link leaves your own drawings alone.
 
 ## The checks
@@ -282,7 +284,7 @@ steps for the prover.
 asking for a repair and starting its ride never touch the browser's storage. The rest is only
 tested, such as when a repair can be kept, and that its ride is marked as the mechanic's.
 
-The gestures, undo, saving, links, the rider, the speech bubble and the morph are only tested.
+The gestures, the layout, undo, saving, links, the rider, the speech bubble and the morph are only tested.
 
 ## The code
 

@@ -55,3 +55,23 @@ h1 em { color: var(--primary-text); font-weight: 400 }
 }
 
 .caption { min-height: 2.6rem; margin: 0; padding: 0.6rem 1rem; text-align: center }
+
+/* On a phone that's on its side, the bar stands beside the picture, and the margins are for a thumb
+   to scroll by. The views' own styles have this query too. */
+@media (orientation: landscape) and (width < 64rem) and (height < 30rem) {
+  main { padding-top: 0.25rem }
+  main > header { margin-bottom: 0.25rem }
+  h1 { font-size: 1.2rem }
+  .bench { grid-template-columns: minmax(0, 1fr) }
+
+  .easel {
+    --bar-width: 8.75rem;
+    display: grid;
+    grid-template: auto 1fr / var(--bar-width) minmax(0, 1fr);
+    justify-self: center;
+    width: min(100% - 5rem, var(--bar-width) + max(22.75rem, (100svh - 6.75rem) * 1.6));
+  }
+
+  .bar { grid-row: span 2; align-content: center; min-height: 0; padding: 0.3rem; border-bottom: 0; border-inline-end: 2px solid var(--ink) }
+  .caption { align-content: center; min-height: 2.4rem; padding: 0 0.5rem; font-size: 0.8rem; line-height: 1.25 }
+}

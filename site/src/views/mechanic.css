@@ -10,7 +10,7 @@
 
 .disc circle { fill: var(--tone); stroke: white; stroke-width: 2 }
 .disc text { fill: white; font-size: 20px; font-weight: 700; text-anchor: middle }
-@media (width < 36rem) { .disc > * { scale: 1.6 } }
+@media (width < 36rem), (orientation: landscape) and (width < 64rem) and (height < 30rem) { .disc > * { scale: 1.6 } }
 
 .steps { display: grid; gap: 0.5rem; margin: 0.8rem 0 0; padding: 0; list-style: none; counter-reset: step }
 .steps li { display: flex; align-items: baseline; gap: 0.6rem; margin: 0; counter-increment: step }

@@ -70,21 +70,20 @@ fn expect_easel_to_fit(tab: BrowserTab, size: (Int, Int)) {
 test "every screen of every challenge fits a phone on its side" {
   set_time_limit(120s)
   size = each((844, 390), (667, 375), (740, 360), (932, 430))
-  for challenge in Challenge.all {
-    var drawing = sound_design(challenge).drawing()
-    drawing.erase(2)
-    tab = open_phone("/", size)
-    tab.click(challenge.label)
+  challenge = each(Challenge.all)
+  tab = open_phone("/", size)
+  tab.set_frame_rate(5)
+  for button in [challenge.label, "Send in the test rider", "Back to my drawing"] {
+    tab.click(button)
     expect_easel_to_fit(tab, size)
+  }
 
-    tab.visit("/?bike={encode(drawing)}")
+  var unchained = sound_design(challenge).drawing()
+  unchained.erase(2)
+  tab.visit("/?bike={encode(unchained)}")
+  ask_mechanic(tab)
+  for button in ["The fault", "A sound design", "The ride", "The repair", "Ride the repair"] {
+    tab.click(button)
     expect_easel_to_fit(tab, size)
-    ask_mechanic(tab)
-    for button in ["The fault", "A sound design", "The ride", "The repair", "Ride the repair"] {
-      tab.click(button)
-      expect_easel_to_fit(tab, size)
-    }
-
-    tab.close()
   }
 }

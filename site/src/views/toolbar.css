@@ -35,3 +35,10 @@
 }
 
 .refusal { color: #b42b15; font-weight: 600 }
+
+@media (orientation: landscape) and (width < 64rem) and (height < 30rem) {
+  .tools { display: grid; grid-template-columns: 1fr 1fr; gap: 0.15rem }
+  .tool { height: 3.3rem; padding: 0; font-size: 0.68rem }
+  .history { flex: 1; justify-content: space-between; min-width: 0 }
+  .history button { min-width: 0; padding-inline: 0.2rem; font-size: 0.8rem }
+}
