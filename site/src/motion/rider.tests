@@ -1,3 +1,4 @@
+import ../rules/examples { linked, tandem }
 import ../rules/sketch { diamond, fittings, point, sketch }
 
 fn poses_at(ride: Ride, seconds: F64) -> List<Pose> { poses(ride, ride.figure(seconds), seconds) }
@@ -16,4 +17,23 @@ test "on a tandem with one saddle, only the other rider ends up on the ground" {
 
 test "a stray tube falls off without unseating the rider" {
   expect poses_at(Ride(sketch("{diamond} {fittings} PZ")), 4.0)[0].hip.y < 180.0
+}
+
+test "a tandem's only saddle goes to the rider whose own it's nearer, or on a tie to the front" {
+  unsaddled = tandem.replace("_saddle-406-135", "").replace("_saddle-196-135", "")
+  (at, fallen) = each(
+    ("196-135", [true, false]),
+    ("300-185", [true, false]),
+    ("301-185", [false, true]),
+    ("406-135", [false, true]),
+  )
+  drawing = linked("{unsaddled}_saddle-{at}")
+  riders = poses_at(Ride(each(drawing, drawing.mirrored())), 4.0)
+  expect riders.map(pose => pose.hip.y > F64(ground)) == fallen.list()
+}
+
+test "with no front handlebars, the rear rider holds theirs and the front one holds nothing" {
+  riders = poses_at(Ride(linked(tandem.replace("_handlebars-609-135", ""))), 3.0)
+  expect riders.map(pose => pose.hand.distance(Vector(325.0, 148.0)) < 40.0) == [false, true]
+  expect riders[0].hand.y < riders[0].hip.y - 140.0
 }

@@ -95,8 +95,8 @@ fn tail_tip(tab: BrowserTab, road: BoundingBox) -> Vector {
   Vector(road.x, road.y) + Vector(numbers[0], numbers[1]) * (road.width / 800.0)
 }
 
-fn expect_rider_to_speak(tab: BrowserTab) {
-  (road, face) = (tab.bounding_box(css("#road")), tab.bounding_box(css(".seat-0 path.skin")))
+fn expect_rider_to_speak(tab: BrowserTab, seat: Int = 0) {
+  (road, face) = (tab.bounding_box(css("#road")), tab.bounding_box(css(".seat-{seat} path.skin")))
   (bubble, words) = (tab.bounding_box(css(".speech path")), tab.bounding_box(css(".speech text")))
   expect is_inside(bubble, road) and is_inside(words, bubble) and not words.overlaps(face)
   head = Vector(face.x + face.width / 2.0, face.y + face.height / 2.0)
@@ -125,4 +125,23 @@ test "in each kind of ride, the bubble follows the speaker from their first word
     tab.type("Time", "{percent}")
     expect_rider_to_speak(tab)
   }
+}
+
+test "on a tandem, the rider who lacks a part asks for it, either way round" {
+  set_time_limit(120s)
+  (front, rear) = ("_saddle-406-135", "_saddle-196-135")
+  unsaddled = tandem.replace(front, "").replace(rear, "")
+  (code, seat, words) = each(
+    (tandem.replace(front, ""), 0, "Where do I sit?"),
+    (tandem.replace(rear, ""), 1, "Where do I sit?"),
+    (unsaddled, 0, "Where do I sit?"),
+    ("{unsaddled}_saddle-301-185", 1, "Where do I sit?"),
+    ("{unsaddled}_saddle-300-185", 0, "Where do I sit?"),
+    (tandem.replace("_handlebars-609-135", ""), 0, "Look, no hands!"),
+    (tandem.replace("_pedals-268-375", ""), 1, "What do my feet do?"),
+  )
+  tab = start_ride(each(linked(code), linked(code).mirrored()))
+  tab.type("Time", "100")
+  expect tab.texts(css(".speech")) == [words]
+  expect_rider_to_speak(tab, seat: seat)
 }
