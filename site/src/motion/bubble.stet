@@ -1,10 +1,11 @@
-// Where the front rider's speech bubble goes, in the picture's coordinates.
+// Where the speech bubble goes, in the picture's coordinates.
 import ../rules/facing { Facing }
 import ../rules/part { sheet_height, sheet_width }
 import ./camera { in_picture, zoom_for }
 import ./figure { Figure }
 import ./pose { Pose }
 import ./ride { Ride }
+import ./rider
 import ./vector { Vector }
 
 pub const half_height = 24.0
@@ -23,7 +24,9 @@ pub data Bubble { balloon: Balloon, root: Vector, tip: Vector }
 
 // `figure` and `riders` are the bike and its riders at the same moment.
 pub fn bubble_for(words: Str, ride: Ride, figure: Figure, riders: [Pose], seconds: F64) -> Bubble {
-  heads = riders.map(pose => in_picture(ride, figure, seconds, pose.head()))
+  // The speaker's head comes first, since it matters most that the bubble misses it.
+  var heads = riders.map(pose => in_picture(ride, figure, seconds, pose.head()))
+  heads.swap(0, rider.speaker(ride))
   (speaker, radius) = (heads[0], head_radius * zoom_for(ride))
   half_width = 20.0 + 5.75 * F64(words.char_count())
 

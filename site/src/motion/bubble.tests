@@ -5,7 +5,7 @@ import ../rules/part { Kind, Point, fitting, ground, tube }
 import ../rules/sketch { diamond, fittings, point, sketch }
 import ../rules/variations { variation }
 import ../rules/wording { outcry }
-import ./rider { is_alarmed, poses }
+import ./rider { is_alarmed, poses, speaker }
 
 fn is_in_picture(at: Vector) -> Bool { 2.0 <= at.x <= 798.0 and 2.0 <= at.y <= 498.0 }
 
@@ -18,7 +18,7 @@ fn expect_speaker_to_be_plain(drawing: Drawing) {
     if not is_alarmed(ride, seconds) { continue }
     figure = ride.figure(seconds)
     riders = poses(ride, figure, seconds)
-    head = in_picture(ride, figure, seconds, riders[0].head())
+    head = in_picture(ride, figure, seconds, riders[speaker(ride)].head())
     Bubble { balloon, tip, .. } = bubble_for(outcry(flaw), ride, figure, riders, seconds)
     corner = Vector(balloon.half_width, half_height)
     expect [balloon.center - corner, balloon.center + corner, tip].all(is_in_picture)

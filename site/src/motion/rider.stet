@@ -1,6 +1,7 @@
 // What the riders do during a test ride. They use only the fittings that the bike has.
 import math { pi }
 import ../rules/assembly { Assembly }
+import ../rules/fault { Flaw }
 import ../rules/part { Kind, ground }
 import ./figure { Figure, crank_arm }
 import ./pose { Pose, seated, sprawled, standing }
@@ -22,6 +23,29 @@ pub fn is_alarmed(ride: Ride, seconds: F64) -> Bool {
   }
 
   not ride.verdict.is_sound() and seconds >= noticed
+}
+
+// The seat of the rider who does the talking.
+pub fn speaker(ride: Ride) -> Int {
+  claim 0 <= result < ride.drawing.challenge.riders
+
+  // Nobody asks for a part that they're using.
+  claim if wanted(ride.flaw()) is some(kind)
+      and ride.assembly.bike.all(kind).size < ride.drawing.challenge.riders {
+    own(ride, kind, result) is none
+  }
+
+  claim if wanted(ride.flaw()) is none { result == 0 }
+
+  0
+}
+
+// The part of their own that a rider asks for.
+table wanted(flaw: Flaw?) -> Kind? {
+  some(:no_saddle)     => some(:saddle)
+  some(:no_pedals)     => some(:pedals)
+  some(:no_handlebars) => some(:handlebars)
+  else                 => none
 }
 
 fn pose_of(ride: Ride, figure: Figure, seat: Int, seconds: F64) -> Pose {

@@ -1,4 +1,7 @@
+import ../rules/designs { sound_design }
+import ../rules/drawing { Drawing }
 import ../rules/examples { linked, tandem }
+import ../rules/part { Point, fitting }
 import ../rules/sketch { diamond, fittings, point, sketch }
 
 fn poses_at(ride: Ride, seconds: F64) -> List<Pose> { poses(ride, ride.figure(seconds), seconds) }
@@ -36,4 +39,26 @@ test "with no front handlebars, the rear rider holds theirs and the front one ho
   riders = poses_at(Ride(linked(tandem.replace("_handlebars-609-135", ""))), 3.0)
   expect riders.map(pose => pose.hand.distance(Vector(325.0, 148.0)) < 40.0) == [false, true]
   expect riders[0].hand.y < riders[0].hip.y - 140.0
+}
+
+fn is_using(pose: Pose, kind: Kind, at: Vector) -> Bool {
+  match kind {
+    :saddle => pose.hip.distance(at) < 40.0
+    :pedals => pose.near_foot.toward(pose.far_foot, 0.5).distance(at) < 1.0
+    else => pose.hand.distance(at) < 40.0
+  }
+}
+
+test "wherever a tandem's only fitting is, the nearer rider uses it and the other asks" {
+  (kind, rear, front) =
+    each((Kind.saddle, 196, 406), (Kind.pedals, 268, 478), (Kind.handlebars, 325, 609))
+  rest = sound_design(:tandem).parts.filter(part => part.kind != kind)
+  for x in 211..=624 {
+    drawing = Drawing.of(:tandem, rest + [fitting(kind, Point(x, 185))]) else panic("it's drawable")
+    ride = Ride(if x % 2 == 0 { drawing } else { drawing.mirrored() })
+    owner = if (x - front).abs() <= (x - rear).abs() { 0 } else { 1 }
+    using = poses_at(ride, 2.0).map(pose => is_using(pose, kind, Vector(F64(x), 185.0)))
+    expect (x, wanted(ride.flaw()), speaker(ride)) == (x, some(kind), 1 - owner)
+    expect (x, using[owner], using[1 - owner]) == (x, true, false)
+  }
 }
