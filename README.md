@@ -31,7 +31,10 @@ the fork. Two struts, or one to the fork above its hub, make a basket there too.
   Each rider has a saddle, pedals and handlebars. One fitting too many moves the nearest like it.
 - Each challenge's drawing is saved in your browser. Each has its own Undo, which lasts until you
   reload, or draw in another of the browser's tabs.
-- The front rider does the talking, in a bubble that follows their head.
+- A tandem's only saddle, pedals or handlebars belongs to the rider whose own is nearer to it in the
+  sound design, measured along the road. A tie goes to the front rider.
+- The front rider does the talking, in a bubble that follows their head. But if the ride is about a
+  missing part that only the rear rider lacks, they do.
 - On a phone that's on its side, the tools stand beside the sheet, and a swipe in either margin
   scrolls. That's in any window under 1,024 by 480 that's wider than it's high.
 - "Copy link" shares a ride, and opening a link leaves your own drawings alone.
@@ -253,6 +256,14 @@ what the player meant, it can fall on other parts.
 - Proved: adding or erasing a part changes no other, except that one fitting too many replaces one
   of its kind. That it's the nearest is only tested.
 
+**No rider asks for a part that they're using.**
+
+- Proved: if the ride is about a missing saddle, pedals or handlebars, and the bike has fewer of
+  them than riders, then the rider who speaks has been given none. In any other ride it's the front
+  rider who speaks.
+- Only tested: which rider is given a tandem's only one, that the riders are posed on what they're
+  given, and that the bubble points at the speaker.
+
 **The finding names all the pedals that are too low and no others, and only those make sparks.**
 
 - Proved: the list of low pedals has each pair that was drawn 40 units or less above the ground,
@@ -284,7 +295,7 @@ steps for the prover.
 asking for a repair and starting its ride never touch the browser's storage. The rest is only
 tested, such as when a repair can be kept, and that its ride is marked as the mechanic's.
 
-The gestures, the layout, undo, saving, links, the rider, the speech bubble and the morph are only tested.
+The gestures, the layout, undo, saving, links, the rest of the riders' moves and the morph are only tested.
 
 ## The code
 

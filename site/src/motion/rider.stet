@@ -1,6 +1,7 @@
 // What the riders do during a test ride. They use only the fittings that the bike has.
 import math { pi }
 import ../rules/assembly { Assembly }
+import ../rules/designs { sound_design }
 import ../rules/fault { Flaw }
 import ../rules/part { Kind, ground }
 import ./figure { Figure, crank_arm }
@@ -8,6 +9,8 @@ import ./pose { Pose, seated, sprawled, standing }
 import ./ride { Ride, arrived, dismounted, impact, mounted, steering_tried }
 import ./timing { eased, progress }
 import ./vector { Vector }
+
+const sound_tandem = sound_design(:tandem).parts
 
 // The riders from front to back. `figure` is the bike at the same moment.
 pub fn poses(ride: Ride, figure: Figure, seconds: F64) -> List<Pose> {
@@ -25,7 +28,8 @@ pub fn is_alarmed(ride: Ride, seconds: F64) -> Bool {
   not ride.verdict.is_sound() and seconds >= noticed
 }
 
-// The seat of the rider who does the talking.
+// The seat of the rider who does the talking. That's the front one, unless only the other lacks the
+// part that the ride is about.
 pub fn speaker(ride: Ride) -> Int {
   claim 0 <= result < ride.drawing.challenge.riders
 
@@ -37,7 +41,8 @@ pub fn speaker(ride: Ride) -> Int {
 
   claim if wanted(ride.flaw()) is none { result == 0 }
 
-  0
+  kind = wanted(ride.flaw()) else return 0
+  if own(ride, kind, 0) is none { 0 } else { ride.drawing.challenge.riders - 1 }
 }
 
 // The part of their own that a rider asks for.
@@ -74,10 +79,21 @@ fn pose_of(ride: Ride, figure: Figure, seat: Int, seconds: F64) -> Pose {
   }
 }
 
-// The index of this rider's own fitting. The front rider has the front one of each kind.
+// The index of this rider's own fitting. The front rider has the front one of two.
 fn own(ride: Ride, kind: Kind, seat: Int) -> Int? {
   Assembly { bike, points } = ride.assembly
-  bike.all(kind).sorted_by(index => -points[bike.joint_of(index)].x).get(seat)
+  fittings = bike.all(kind).sorted_by(index => -points[bike.joint_of(index)].x)
+  if bike.challenge == :tandem and fittings is [only] {
+    return if nearer_seat(kind, points[bike.joint_of(only)].x) == seat { only } else { none }
+  }
+
+  fittings.get(seat)
+}
+
+// The rider whose own is nearer along the road in the sound tandem, or on a tie the front one.
+fn nearer_seat(kind: Kind, x: Int) -> Int {
+  places = sound_tandem.filter(part => part.kind == kind).map(part => part.from.x).sorted()
+  if (x - places[1]).abs() <= (x - places[0]).abs() { 0 } else { 1 }
 }
 
 fn is_unseated(ride: Ride, seat: Int) -> Bool {

@@ -53,7 +53,9 @@ test "wherever a tandem's only fitting is, the nearer rider uses it and the othe
   (kind, rear, front) =
     each((Kind.saddle, 196, 406), (Kind.pedals, 268, 478), (Kind.handlebars, 325, 609))
   rest = sound_design(:tandem).parts.filter(part => part.kind != kind)
-  for x in 211..=624 {
+
+  // This stops short of the head, where a saddle or pedals would bring the frame down.
+  for x in 211..624 {
     drawing = Drawing.of(:tandem, rest + [fitting(kind, Point(x, 185))]) else panic("it's drawable")
     ride = Ride(if x % 2 == 0 { drawing } else { drawing.mirrored() })
     owner = if (x - front).abs() <= (x - rear).abs() { 0 } else { 1 }
