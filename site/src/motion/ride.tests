@@ -1,6 +1,6 @@
 import random
 import ../rules/challenge { Challenge }
-import ../rules/examples { folder, front_hinges, linked, stay_hinges }
+import ../rules/examples { folder, front_hinges, linked, stay_hinges, unhinged }
 import ../rules/link { encode }
 import ../rules/part { Kind, Point, fitting, ground }
 import ../rules/sketch { Slip, diamond, fittings, misremembered, sketch }
@@ -92,6 +92,38 @@ test "a folded bike stretches no chain, and bends only at the hinges of its cut"
       }
     }
   }
+}
+
+fn length_of(path: [Vector]) -> F64 {
+  List.filled_by(path.size - 1, at => path[at].distance(path[at + 1])).sum()
+}
+
+// The tubes that are longer at some moment of the fold than they were drawn.
+fn stretched_tubes(ride: Ride) -> List<Int> {
+  drawn = ride.figure(0.0).shapes
+  moments = List.filled_by(31, step => ride.figure(dismounted + 0.05 * F64(step)).shapes)
+  ride.assembly.bike.all(:tube).filter(
+    tube => moments.any(shapes => length_of(shapes[tube].path) > length_of(drawn[tube].path) + 1e-9)
+  )
+}
+
+test "with one hinge ahead of the other, a bike folds up and no tube grows" {
+  ride =
+    Ride(linked(unhinged + each("_hinge-505-244_hinge-400-366", "_hinge-371-260_hinge-512-304")))
+  expect ride.verdict.is_sound() and stretched_tubes(ride) == []
+
+  // The wheels overlap, and are on the road.
+  figure = ride.figure(ride.duration())
+  expect figure.front_hub.distance(figure.rear_hub) < 2.0 * figure.wheel_radius
+  expect figure.front_hub.y == 388.0 and figure.rear_hub == Vector(225.0, 388.0)
+}
+
+test "with one hinge above the other, the front half swings round them and nothing else moves" {
+  ride = Ride(linked("{unhinged}_hinge-415-255_hinge-415-358"))
+  seconds = each(7.0, 7.5, 10.0)
+  turned = ride.figure(seconds).fold.cos()
+  expect ride.positions(seconds) == ride.positions(0.0)
+    .map(at => if at.x > 415.0 { Vector(415.0 + (at.x - 415.0) * turned, at.y) } else { at })
 }
 
 test "a latched hinge goes along with the tube that it's on" {

@@ -62,6 +62,11 @@ pub const drawn_apart = bicycle.replace(
   "_tube-580-350-538-210_tube-538-210-526-170_tube-526-170-514-130",
 )
 
+// The sound folding bike, less its hinges.
+pub const unhinged = "folding_tube-225-388-365-385_tube-225-388-329-265_chain-365-385-225-388"
+  + "_tube-365-385-290-135_saddle-290-135_pedals-365-385_handlebars-512-136_tube-329-265-538-240"
+  + "_tube-365-385-549-284_tube-575-388-512-136"
+
 pub fn linked(code: Str) -> Drawing { decode(code) else panic("the link is damaged") }
 
 // Each fault with the names that it gives, and then each check that's stamped as passed.
