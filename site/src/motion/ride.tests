@@ -1,4 +1,4 @@
-import random
+import random { Rng }
 import ../rules/challenge { Challenge }
 import ../rules/examples { folder, front_hinges, linked, stay_hinges, unhinged }
 import ../rules/link { encode }
@@ -124,6 +124,38 @@ test "with one hinge above the other, the front half swings round them and nothi
   turned = ride.figure(seconds).fold.cos()
   expect ride.positions(seconds) == ride.positions(0.0)
     .map(at => if at.x > 415.0 { Vector(415.0 + (at.x - 415.0) * turned, at.y) } else { at })
+}
+
+// A folding bike with up to four hinges, each on or just beside one of its tubes. Some are where
+// two tubes cross.
+fn hinged_anywhere(edit rng: Rng) -> Drawing {
+  parts = variation(edit rng, :folding).parts.filter(part => part.kind != :hinge)
+  var drawing = Drawing.of(:folding, parts) else panic("fewer parts can be drawn too")
+  for _ in 0..4 {
+    tube = rng.choice(parts.filter(part => part.kind == :tube)) else break
+    on_tube = Vector.at(tube.from).toward(Vector.at(tube.to), rng.float())
+    at = on_tube + Vector(12.0 * rng.float(), 0.0).rotated(2.0 * pi * rng.float())
+    drawing.add(fitting(:hinge, at.nearest_point())) catch :already_drawn {}
+  }
+
+  drawing
+}
+
+test "wherever its hinges are, no tube grows and no joint drops as a bike folds or tries to" {
+  set_time_limit(120s)
+  var rng = random.new(1), folds = 0, tries = 0
+  for round in 0..4000 {
+    ride =
+      Ride(if round % 20 == 0 { with_spare_hinges(edit rng) } else { hinged_anywhere(edit rng) })
+    if not ride.reaches_station() { continue }
+
+    expect (encode(ride.drawing), stretched_tubes(ride)) == (encode(ride.drawing), [])
+    expect ride.positions(7.45).map(at => at.y) == ride.positions(0.0).map(at => at.y)
+    if ride.verdict.is_sound() { folds += 1 }
+    if ride.flaw() == :chain_across_fold { tries += 1 }
+  }
+
+  expect folds >= 300 and tries >= 100
 }
 
 test "a latched hinge goes along with the tube that it's on" {
