@@ -159,6 +159,12 @@ weld has no strength, so some real bicycles would fail and some silly ones pass.
 simulated from the drawn joints, and the other stunts are scripted. To see a bike below, add its
 link to the page's address.
 
+**A tube may look shorter as it swings in a fold, but never longer.** Every joint keeps its height,
+and the front half swings round its hinges. If one is ahead of another, the front half swings round
+the foremost, and the stretch between them turns half as far, which brings them nearly into line.
+The rear half's joints never move, so that stretch starts ahead of them. A tube may look kinked at a
+joint or a latched hinge in that stretch.
+
 **The checks don't look at shape.** No length or angle counts, and the player doesn't place the
 head. Each of these is connected just as a sensible bike could be, so it gets "It rides!".
 
@@ -251,8 +257,10 @@ what the player meant, it can fall on other parts.
 - Proved: the ride is a collapse just when the frame check fails, and a finish just when the first
   three checks pass. A bike that fails on its frame or its drive never moves along the road, and one
   that fails on its steering never swerves. That a sound bike does move and swerve is only tested.
-- Proved: when a bike that passes is folded, no chain crosses the fold. That it bends at the clean
-  cut nearest the rear wheel, and nowhere else, is only tested.
+- Proved: when a bike that passes is folded, no chain crosses the fold. That it folds at the clean
+  cut nearest the rear wheel, and nothing behind that moves, is only tested.
+- Only tested: no tube is ever longer in a fold than it was drawn, measured through its hinges, and
+  no joint changes its height. That's tried on generated bikes that fold, or try to.
 - Proved: adding or erasing a part changes no other, except that one fitting too many replaces one
   of its kind. That it's the nearest is only tested.
 

@@ -12,6 +12,7 @@ import ../rules/repair { Repair }
 import ../rules/verdict { Verdict, inspect }
 import ./collapse { Collapse, bow }
 import ./figure { Figure }
+import ./swing { swung }
 import ./timing { eased, progress }
 import ./vector { Vector }
 
@@ -176,7 +177,7 @@ fn Ride.positions(self, seconds: F64) -> List<Vector> {
   if @stunt() == :collapse { return @collapse.positions(seconds - mounted) }
 
   drawn = @assembly.points.map(point => Vector.at(point))
-  if @fold(seconds) == 0.0 { drawn } else { @swing_front_half(drawn, @fold(seconds)) }
+  if @fold(seconds) == 0.0 { drawn } else { swung(@assembly, @cut, @fold(seconds)) }
 }
 
 // How far the front half has swung round its hinges, in radians.
@@ -192,15 +193,6 @@ fn Ride.fold(self, seconds: F64) -> F64 {
 // Three tries at folding a bike that won't.
 fn heave(seconds: F64) -> F64 {
   (3.0 * pi * progress(seconds, dismounted, folded)).sin().abs()
-}
-
-fn Ride.swing_front_half(self, drawn: [Vector], angle: F64) -> List<Vector> {
-  axis = @cut.crease.sum(joint => drawn[joint].x) / F64(@cut.crease.size)
-  moving = @cut.moving()
-  List.filled_by(drawn.size, joint => {
-    at = drawn[joint]
-    if moving.has(joint) { Vector(axis + (at.x - axis) * angle.cos(), at.y) } else { at }
-  })
 }
 
 fn Ride.tilt_of(self, index: Int, positions: [Vector]) -> F64 {

@@ -63,13 +63,13 @@ test "a spare hinge on the seat post doesn't swing the saddle away" {
 test "a bike folds at its front hinges, and the spares on its stays don't bend" {
   ride = Ride(linked("{folder}{front_hinges}{stay_hinges}"))
   (drawn, folded_up) = (ride.figure(0.0), ride.figure(10.0))
-  expect folded_up.front_hub.x.is_near(302.0, 1.0)
+  expect folded_up.front_hub.x.is_near(305.8, 0.1)
 
-  // Just the top tube, the down tube, the fork and the handlebars move.
+  // Just the top tube, the down tube, the fork, the handlebars and the foremost hinge move.
   moved = List
     .filled_by(14, index => index)
     .filter(index => folded_up.shapes[index].path != drawn.shapes[index].path)
-  expect moved == [3, 4, 5, 8]
+  expect moved == [3, 4, 5, 8, 11]
 }
 
 test "a folded bike stretches no chain, and bends only at the hinges of its cut" (seed: u32) {
@@ -85,9 +85,9 @@ test "a folded bike stretches no chain, and bends only at the hinges of its cut"
       for at in 1..joints.size {
         ends = joints[at - 1..=at].filter(joint => not ride.cut.crease.has(joint))
 
-        // A joint right on the fold's axis stays where it is, though it swings.
+        // A joint that's level with the crease may stay where it is, though it swings.
         if ends.any(joint => folded_up[joint] != drawn[joint]) {
-          expect ends.all(joint => folded_up[joint] != drawn[joint] or ride.cut.swinging.has(joint))
+          expect ends.all(joint => folded_up[joint] != drawn[joint] or ride.cut.moving().has(joint))
         }
       }
     }
@@ -150,7 +150,8 @@ test "wherever its hinges are, no tube grows and no joint drops as a bike folds 
     if not ride.reaches_station() { continue }
 
     expect (encode(ride.drawing), stretched_tubes(ride)) == (encode(ride.drawing), [])
-    expect ride.positions(7.45).map(at => at.y) == ride.positions(0.0).map(at => at.y)
+    (drawn, midway) = (ride.positions(0.0), ride.positions(7.45))
+    expect midway.map(at => at.y) == drawn.map(at => at.y) and midway[0] == drawn[0]
     if ride.verdict.is_sound() { folds += 1 }
     if ride.flaw() == :chain_across_fold { tries += 1 }
   }
@@ -165,7 +166,7 @@ test "a latched hinge goes along with the tube that it's on" {
   )
   drawing.add(fitting(:hinge, Point(386, 361)))
   folded_up = Ride(drawing).figure(10.0)
-  expect folded_up.shapes[13].start().x.is_near(315.8, 0.1)
+  expect folded_up.shapes[13].start().x.is_near(374.3, 0.1)
   expect folded_up.shapes[3].path == [Vector(380.0, 370.0), Vector(320.0, 180.0)]
 }
 

@@ -77,8 +77,8 @@ test "a bike with spare hinges is seen to fold at its front pair, and catches th
   expect tab.texts(css(".stamp")) == ["Passed", "Passed", "Passed", "Passed"]
   expect tube_line(tab, 0) == "M 225 388 L 302 379 L 380 370"
   expect tube_line(tab, 1) == "M 225 388 L 272 284 L 320 180"
-  expect tube_line(tab, 3) == "M 320 180 L 420 170 L 354.2 160"
-  expect tube_line(tab, 4) == "M 380 370 L 450 265 L 354.2 160"
+  expect tube_line(tab, 3) == "M 320 180 L 420 170 L 358.1 160"
+  expect tube_line(tab, 4) == "M 380 370 L 424.7 265 L 358.1 160"
 }
 
 fn is_inside(inner: BoundingBox, outer: BoundingBox) -> Bool {
