@@ -16,8 +16,8 @@ experimental, and this one has only been tried in Chromium.
 [This bike][scooter] has no top tube, and a tube from its pedals to its front hub. The owner has
 ruled that its fork is locked. But it's joined just as one would be that steered at its pedals, and
 had a basket of one strut. So that ruling stands: if a stem is on a joint that holds pedals or a
-saddle, or meets a head tube in two places, then one tube from it straight to the front hub counts as
-the fork. Two struts, or one to the fork above its hub, make a basket there too.
+saddle, or meets a head tube in two places, then one tube from it straight to the front hub counts
+as the fork. Two struts, or one to the fork above its hub, make a basket there too.
 
 [scooter]: /?bike=bicycle_tube-220-350-370-370_tube-220-350-320-180_tube-370-370-320-180_saddle-320-180_pedals-370-370_chain-370-370-220-350_tube-370-370-580-350_tube-580-350-520-130_handlebars-520-130_tube-370-370-520-130
 
@@ -37,7 +37,8 @@ the fork. Two struts, or one to the fork above its hub, make a basket there too.
   missing part that only the rear rider lacks, they do.
 - On a phone that's on its side, the tools stand beside the sheet, and a swipe in either margin
   scrolls. That's in any window under 1,024 by 480 that's wider than it's high.
-- "Copy link" shares a ride, and opening a link leaves your own drawings alone.
+- "Copy link" shares a ride, and opening a link leaves your own drawings alone. A link that loses
+  its last digit opens as another bike, with no warning.
 
 ## The checks
 
@@ -48,9 +49,9 @@ The page gives each one's exact rule. They're listed here from the worst failure
 2. **A driven wheel.** Each pair of pedals is on a hub, or is chained to one.
 3. **A free steering fork.** The fork meets the frame in one place. One pair of handlebars turns
    with it, no saddle does, and no chain ties it to the frame. A single joint that holds pedals, a
-   saddle or its post is the head only if handlebars are on it, or on a stem from it. A basket
-   turns with the fork and doesn't lock it. That's any tubes that join the stem, or the handlebars on
-   it, to the fork below the head or to its hub, and touch nothing else.
+   saddle or its post is the head only if handlebars are on it, or on a stem from it. A basket turns
+   with the fork and doesn't lock it. That's any tubes that join the stem, or the handlebars on it,
+   to the fork below the head or to its hub, and touch nothing else.
 4. **A clean fold,** for the folding bike. Some of the hinges, with the rest left latched, cut every
    run of tubes between the rear wheel and the fork, and no chain crosses the cut. If several cuts
    work, the bike folds at the one nearest its rear wheel.
@@ -64,8 +65,8 @@ The brief leaves these open, so they're our choices. The page states each of the
   have with one tube fewer at the front hub, so that such a lock doesn't collapse a sound bike.
 - A stem is beyond the head, so handlebars on the frame are never on one. The fork's own tube is a
   stem where it runs on above the head.
-- A tube from a basket to the frame locks the fork, and so does one to the head tube. One that ends
-  on a bend in the fork is a third tube there, which ends the fork.
+- Tubes that also touch the frame or the head tube aren't a basket, and count as any others do. So
+  does one that ends on a bend in the fork, where it's a third tube and ends the fork.
 - A hinge joins nothing, but it has to be attached. So one in mid-air fails the frame check.
 
 ## Which way it faces
@@ -80,16 +81,20 @@ fails only the fold. If that doesn't settle it:
 
 **This may misread an odd bike that fails.** [This one][heavy] has more on its front hub, and faces
 right because it passes that way. With a stray tube it fails both ways, so it's taken to face left.
+**Common slips together can turn a failing bike round, too.** [This one][backward] is the sound
+bicycle with a tube from its pedals to its front hub, and its chain on that wheel. It's taken to
+face left, so the report names neither slip.
 
 A bike that faces left gets the verdict, blame, ride, repair and sound design that its mirror image
 would, mirrored. It stays the way round that it was drawn on every screen, and no words or numbers
 are mirrored. "Front" and "rear" mean its own. Saddles and handlebars point the way that it faces,
 on the sheet too, so a stroke can turn them round. Saved drawings and links don't record the facing.
 
-The sheet works this out after each change. On our test machine that took up to 20 ms on a scribble
+The sheet works this out after each change. On our test machine that took about 20 ms on a scribble
 of 24 tubes, and a third of a second with all 24 laid along one line.
 
 [heavy]: /?bike=bicycle_tube-220-350-520-160_tube-580-350-505-112_saddle-420-223_pedals-580-350_handlebars-505-112_tube-580-350-660-260
+[backward]: /?bike=bicycle_tube-220-350-368-372_tube-220-350-311-182_tube-368-372-296-132_saddle-296-132_pedals-368-372_handlebars-514-130_tube-311-182-526-170_tube-368-372-538-210_tube-580-350-514-130_tube-368-372-580-350_chain-368-372-580-350
 
 ## Pedals that hit the road
 
@@ -108,8 +113,8 @@ way round. No other kind of part counts.
 
 ## The mechanic
 
-After a failed ride, "Ask the mechanic" looks for a repair: one to four steps that make the bike pass
-every check the way round that it faces, within what the box holds. A step is one of these.
+After a failed ride, "Ask the mechanic" looks for a repair: one to four steps that make the bike
+pass every check the way round that it faces, within what the box holds. A step is one of these.
 
 1. **Close a gap.** A joint other than a hub moves at most 40 units, with everything on it, to a
    joint that shares no tube with it, or to the nearest point of a tube that it isn't on.
@@ -175,12 +180,15 @@ head. Each of these is connected just as a sensible bike could be, so it gets "I
 
 **A part isn't blamed for moving the head.** With [a saddle on a separate head tube][seated], the
 fork swivels lower down. The report names the tubes and handlebars that this leaves at fault, and
-not the saddle. A tube from the frame to the middle of such a fork does the same.
+not the saddle. A tube from the frame to the middle of such a fork does the same. **So a spare
+tube at a fork's bend can collapse a bike without being named.** [This lamp bracket][bracket] ends
+the fork there, and the report names the upper fork, the front wheel and the handlebars.
 
 [girder]: /?bike=bicycle_tube-220-350-380-370_tube-220-350-320-180_tube-380-370-320-180_tube-320-180-520-160_tube-380-370-520-160_tube-520-160-580-350_tube-380-370-573-328_saddle-320-180_pedals-380-370_handlebars-520-160_chain-380-370-220-350
 [square]: /?bike=bicycle_tube-220-350-380-370_tube-220-350-320-180_tube-380-370-520-160_tube-320-180-520-160_tube-520-160-580-350_saddle-320-180_pedals-220-350_handlebars-520-160
 [low]: /?bike=bicycle_tube-220-350-370-370_tube-220-350-320-180_tube-370-370-320-180_saddle-320-180_pedals-370-370_chain-370-370-220-350_tube-345-275-520-160_tube-520-160-580-350_handlebars-532-198
 [seated]: /?bike=bicycle_tube-220-350-380-370_tube-220-350-320-180_tube-380-370-320-180_tube-320-180-520-160_tube-380-370-535-207_tube-520-160-535-207_tube-535-207-580-350_saddle-520-160_pedals-380-370_handlebars-520-160_chain-380-370-220-350
+[bracket]: /?bike=bicycle_tube-220-350-370-370_tube-220-350-320-190_tube-370-370-320-190_saddle-320-190_pedals-370-370_chain-370-370-220-350_tube-320-190-520-160_tube-370-370-520-160_handlebars-520-160_tube-520-160-540-290_tube-540-290-580-350_tube-540-290-610-260
 
 ## Its rules, and what holds it to them
 
@@ -219,7 +227,8 @@ the checks' exact rules for the prover.
 - Only tested: that the rulebook says what the page's words do. There are examples for its
   conditions, and the triangle rule is compared with Laman's theorem on every frame of up to five
   joints. Whoever changes the words or the rulebook has to read one against the other.
-- Only tested: that hanging a basket on a bike changes none of the checks that it fails.
+- Only tested: that a basket from the handlebars on a stem changes none of the checks that a bike
+  fails.
 - Only tested: what else fails on a bike that's in pieces, and the frame and fold checks on one with
   no head.
 - Only tested: the order and direction of the strokes don't change which faults are found. Unless it
@@ -303,7 +312,8 @@ steps for the prover.
 asking for a repair and starting its ride never touch the browser's storage. The rest is only
 tested, such as when a repair can be kept, and that its ride is marked as the mechanic's.
 
-The gestures, the layout, undo, saving, links, the rest of the riders' moves and the morph are only tested.
+The gestures, the layout, undo, saving, links, the rest of the riders' moves and the morph are only
+tested.
 
 ## The code
 
@@ -311,8 +321,9 @@ In site/src, `rules/` has the drawing, the checks and the mechanic, and `motion/
 of aiming, the ride, its speech bubble and the morphs. Neither has vars or views. `state/` has the
 vars, and `views/` draws them. To read the checks, start at `rules/verdict.stet`, and for the
 mechanic, at `rules/mechanic.stet`. Beside them, `rulebook`, `fairness`, `unridable`, `hinges` and
-`manual` are only for the prover. A change to a check needs the same change in `gauge`. Low pedals
-are found by `rules/clearance.stet`, which the checks and the mechanic never call.
+`manual` are only for the prover. A change to a check needs the same change in `gauge`. Baskets are
+found by `rules/basket.stet`, and low pedals by `rules/clearance.stet`, which the checks and the
+mechanic never call.
 
 The checks, the mechanic and the ride only know bikes that face right. `rules/facing.stet` turns a
 drawing that way, and the `Faced` view mirrors its picture back.
