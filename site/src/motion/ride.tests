@@ -151,7 +151,10 @@ test "wherever its hinges are, no tube grows and no joint drops as a bike folds 
 
     expect (encode(ride.drawing), stretched_tubes(ride)) == (encode(ride.drawing), [])
     (drawn, midway) = (ride.positions(0.0), ride.positions(7.45))
-    expect midway.map(at => at.y) == drawn.map(at => at.y) and midway[0] == drawn[0]
+    expect midway.map(at => at.y) == drawn.map(at => at.y)
+    rear_half =
+      ride.assembly.bike.links(:tube).flatten().filter(it => not ride.cut.moving().has(it))
+    expect rear_half.all(joint => midway[joint] == drawn[joint])
     if ride.verdict.is_sound() { folds += 1 }
     if ride.flaw() == :chain_across_fold { tries += 1 }
   }

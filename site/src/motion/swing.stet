@@ -36,8 +36,9 @@ fn crease_of(assembly: Assembly, cut: Fold) -> (Int, Int) {
   crossings = bike.all(:tube)
     .flat_map(tube => pairs_along(bike.moving_with(tube)))
     .filter(ends => moving.has(ends[0]) != moving.has(ends[1]))
-  reaches = (cut.crease.map(hinge => [hinge, hinge].list()) + crossings)
-    .map(ends => ends.map(joint => Int(assembly.points[joint].x)).sorted())
+  reaches = (cut.crease.map(hinge => [hinge, hinge].list()) + crossings).map(
+    ends => ends.map(joint => Int(assembly.points[joint].x)).sorted()
+  )
   hindmost = reaches.map(reach => reach[1]).min() else panic("a bike only folds at a hinge")
   (hindmost, reaches.map(reach => reach[0]).max() else hindmost)
 }

@@ -94,6 +94,10 @@ test "a basket turns with the fork on every kind of head" {
   expect heads_of("{frame} {basket} handlebars:G") == ["{head}/{turning}"]
 }
 
+test "a basket may go round a bent fork" {
+  expect heads_of("RB RS BS SH BK HK KX XF HG GZ ZF saddle:S pedals:B handlebars:G") == ["HK/FGXZ"]
+}
+
 test "one strut makes a basket too" {
   expect heads_of("RH RS SH HF HG GK saddle:H handlebars:G") == ["H/FGK"]
   expect heads_of("RB RS BS SH BK HK KF HX XF saddle:S handlebars:X") == ["HK/FX"]
