@@ -62,6 +62,14 @@ pub const drawn_apart = bicycle.replace(
   "_tube-580-350-538-210_tube-538-210-526-170_tube-526-170-514-130",
 )
 
+// The bicycle with no tubes ahead of its seat tube.
+const frontless = "bicycle_tube-220-350-368-372_tube-220-350-311-182_tube-368-372-296-132"
+  + "_chain-368-372-220-350_saddle-296-132_pedals-368-372_handlebars-514-130"
+
+// A curved down tube and no top tube. Its last tube, from the pedals, locks its fork.
+pub const step_through = "{frontless}_tube-368-372-450-340_tube-450-340-538-210"
+  + "_tube-580-350-538-210_tube-538-210-514-130_tube-368-372-580-350"
+
 // The sound folding bike, less its hinges.
 pub const unhinged = "folding_tube-225-388-365-385_tube-225-388-329-265_chain-365-385-225-388"
   + "_tube-365-385-290-135_saddle-290-135_pedals-365-385_handlebars-512-136_tube-329-265-538-240"
@@ -213,6 +221,46 @@ test "a fork isn't taken for a basket on a down tube that carries no pedals" {
     + "_pedals-220-350_handlebars-514-130_tube-311-182-526-170_tube-368-372-526-170"
     + "_tube-580-350-514-130_tube-368-372-580-350"
   expect report_on(girder) == ["fork_locked: tube 6, tube 7, front wheel", "passed: frame, drive"]
+}
+
+fn goes_straight(names: Str) -> List<Text> {
+  ["fork_locked: {names}, front wheel", "passed: frame, drive"]
+}
+
+test "a bend in the down tube, the top tube or the fork doesn't free a locked fork" {
+  bent_top_tube = "{frontless}_tube-311-182-420-215_tube-420-215-526-170_tube-580-350-526-170"
+    + "_tube-526-170-514-130_tube-311-182-580-350"
+  bent_fork = "{frontless}_tube-368-372-538-210_tube-580-350-540-300_tube-540-300-538-210"
+    + "_tube-538-210-514-130_tube-368-372-580-350"
+  longer_frame = "{frontless}_tube-311-182-430-180_tube-368-372-450-300_tube-430-180-450-300"
+    + "_tube-430-180-526-170_tube-450-300-526-170_tube-526-170-514-130_tube-526-170-540-300"
+    + "_tube-540-300-580-350_tube-450-300-580-350"
+  (code, names) = each(
+    (step_through, "tube 6, tube 8, pedals"),
+    (bent_top_tube, "tube 6, tube 8, saddle"),
+    (bent_fork, "tube 5, tube 8, pedals"),
+    (longer_frame, "tube 11, tube 12"),
+  )
+  mirrored = linked(code).mirrored()
+  expect report_on(code) == goes_straight(names)
+  expect report_on(encode(mirrored)) == goes_straight(names)
+  expect facing_of(linked(code)) == :right and facing_of(mirrored) == :left
+}
+
+test "a real basket locks the fork of a bike that steers at its pedals" {
+  steers_at_pedals = "{frontless}_tube-368-372-580-350_tube-368-372-514-130"
+  expect report_on(steers_at_pedals) == rides
+  expect report_on("{steers_at_pedals}{basket}") == goes_straight("tube 4, tube 7, pedals")
+}
+
+test "a basket rides on a head tube, and on a single joint that holds no load" {
+  own_tube = "{frontless}_tube-311-182-526-170_tube-368-372-538-210_tube-580-350-514-130"
+  separate = "{frontless}_tube-311-182-526-170_tube-368-372-538-210_tube-580-350-538-210"
+    + "_tube-538-210-526-170_tube-526-170-514-130"
+  single_joint = "{frontless}_tube-311-182-526-170_tube-368-372-526-170_tube-580-350-526-170"
+    + "_tube-526-170-514-130"
+  expect report_on("{each(own_tube, separate, single_joint)}{basket}") == rides
+  expect report_on("{separate}_tube-514-130-640-200_tube-640-200-559-280") == rides
 }
 
 test "a tandem's chain between its pedals isn't blamed for an undriven wheel" {

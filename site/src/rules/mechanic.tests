@@ -1,6 +1,6 @@
 import random { Rng }
 import ./drawing { Drawing }
-import ./examples { basket, linked }
+import ./examples { basket, linked, step_through }
 import ./facing { facing_of }
 import ./instructions { instructions }
 import ./link { encode }
@@ -78,6 +78,10 @@ test "the part that's added is the nearest to the sound design's, and not the sh
 
 test "the mechanic adds the chain to a bike with a basket, and leaves the basket alone" {
   expect steps_for("{unchained}{basket}") == [:add(chain(Point(368, 372), Point(220, 350)))]
+}
+
+test "the mechanic erases the tube that locks the fork of a step-through bike" {
+  expect steps_for(step_through) == [:erase(11)]
 }
 
 test "a chain is added before the pedals are moved" {

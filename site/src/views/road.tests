@@ -1,7 +1,7 @@
 import test_tabs { BoundingBox, BrowserTab, css, wait }
 import ../motion/vector { Vector }
 import ../player { start_ride, tube_line }
-import ../rules/examples { folder, front_hinges, linked, no_down_tube, stay_hinges, tandem }
+import ../rules/examples { folder, front_hinges, linked, no_down_tube, stay_hinges, step_through, tandem }
 import ../rules/part { Kind }
 import ../rules/sketch { diamond, fittings, sketch }
 import ../rules/challenge { Challenge }
@@ -35,6 +35,13 @@ test "a locked fork ends with its front tire in the haystack" {
   expect tab.attribute(css(".haystack"), "transform") == "translate(690 460)"
   expect tab.texts(css(".speech")) == ["It won’t turn!"]
   expect tab.count(css(".confetti")) == 0 and tab.count(css(".part.marked")) == 2
+}
+
+test "a step-through bike with a tube from its pedals to its front hub only goes straight" {
+  tab = start_ride(linked(step_through))
+  tab.type("Time", "100")
+  expect tab.is_visible("It only goes straight.")
+  expect tab.texts(css(".culprit")) == ["tube 6", "tube 8", "pedals", "front wheel"]
 }
 
 test "a ride plays to its end, stops where it's wound to, and can be replayed" {
