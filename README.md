@@ -12,15 +12,6 @@ folding bike and a tandem follow.
 It's HTML and SVG, written in Stet. The mechanic runs as Wasm, in a worker. Stet's pages are
 experimental, and this one has only been tried in Chromium.
 
-**An open question: is one tube from the handlebars straight to the front hub always a basket?**
-[This bike][scooter] has no top tube, and a tube from its pedals to its front hub. The owner has
-ruled that its fork is locked. But it's joined just as one would be that steered at its pedals, and
-had a basket of one strut. So that ruling stands: if a stem is on a joint that holds pedals or a
-saddle, or meets a head tube in two places, then one tube from it straight to the front hub counts
-as the fork. Two struts, or one to the fork above its hub, make a basket there too.
-
-[scooter]: /?bike=bicycle_tube-220-350-370-370_tube-220-350-320-180_tube-370-370-320-180_saddle-320-180_pedals-370-370_chain-370-370-220-350_tube-370-370-580-350_tube-580-350-520-130_handlebars-520-130_tube-370-370-520-130
-
 ## Using it
 
 - Pick a part. Drag to draw a tube or a chain, or click its two ends. Click to fit anything else. A
@@ -51,7 +42,9 @@ The page gives each one's exact rule. They're listed here from the worst failure
    with it, no saddle does, and no chain ties it to the frame. A single joint that holds pedals, a
    saddle or its post is the head only if handlebars are on it, or on a stem from it. A basket turns
    with the fork and doesn't lock it. That's any tubes that join the stem, or the handlebars on it,
-   to the fork below the head or to its hub, and touch nothing else.
+   to the fork below the head or to its hub, and touch nothing else. But a stem has no basket if it
+   stands on a single joint that holds pedals, a saddle or its post, or if it meets a head tube in
+   two places. The number of tubes and bends makes no difference.
 4. **A clean fold,** for the folding bike. Some of the hinges, with the rest left latched, cut every
    run of tubes between the rear wheel and the fork, and no chain crosses the cut. If several cuts
    work, the bike folds at the one nearest its rear wheel.
@@ -67,6 +60,10 @@ The brief leaves these open, so they're our choices. The page states each of the
   stem where it runs on above the head.
 - Tubes that also touch the frame or the head tube aren't a basket, and count as any others do. So
   does one that ends on a bend in the fork, where it's a third tube and ends the fork.
+- Where the fork's own tube runs on above or below the head, it isn't a second place for a stem to
+  meet the head tube. On a separate head tube, every joint counts.
+- If a stem meets a head tube twice, one of its own tubes can be the head tube, with a basket beyond
+  it, only if the frame is braced that way.
 - A hinge joins nothing, but it has to be attached. So one in mid-air fails the frame check.
 
 ## Which way it faces
@@ -178,6 +175,11 @@ head. Each of these is connected just as a sensible bike could be, so it gets "I
 - [No down tube, a low top tube, and handlebars on the fork][low]. That counts as a bent fork, whose
   head is a joint that holds neither the saddle nor the pedals.
 
+**A real basket locks the fork if its stem stands on a single joint that holds pedals, a saddle or
+its post, or meets a head tube in two places.** Connections can't tell it from a frame with a tube
+to its front hub, and catching that slip matters more. [This bike][shopper] steers at its pedals,
+and rides without its basket. With it, it only goes straight.
+
 **A part isn't blamed for moving the head.** With [a saddle on a separate head tube][seated], the
 fork swivels lower down. The report names the tubes and handlebars that this leaves at fault, and
 not the saddle. A tube from the frame to the middle of such a fork does the same. **So a spare
@@ -187,6 +189,7 @@ the fork there, and the report names the upper fork, the front wheel and the han
 [girder]: /?bike=bicycle_tube-220-350-380-370_tube-220-350-320-180_tube-380-370-320-180_tube-320-180-520-160_tube-380-370-520-160_tube-520-160-580-350_tube-380-370-573-328_saddle-320-180_pedals-380-370_handlebars-520-160_chain-380-370-220-350
 [square]: /?bike=bicycle_tube-220-350-380-370_tube-220-350-320-180_tube-380-370-520-160_tube-320-180-520-160_tube-520-160-580-350_saddle-320-180_pedals-220-350_handlebars-520-160
 [low]: /?bike=bicycle_tube-220-350-370-370_tube-220-350-320-180_tube-370-370-320-180_saddle-320-180_pedals-370-370_chain-370-370-220-350_tube-345-275-520-160_tube-520-160-580-350_handlebars-532-198
+[shopper]: /?bike=bicycle_tube-220-350-368-372_tube-220-350-311-182_tube-368-372-296-132_chain-368-372-220-350_saddle-296-132_pedals-368-372_handlebars-514-130_tube-368-372-580-350_tube-368-372-514-130_tube-514-130-640-200_tube-640-200-580-350
 [seated]: /?bike=bicycle_tube-220-350-380-370_tube-220-350-320-180_tube-380-370-320-180_tube-320-180-520-160_tube-380-370-535-207_tube-520-160-535-207_tube-535-207-580-350_saddle-520-160_pedals-380-370_handlebars-520-160_chain-380-370-220-350
 [bracket]: /?bike=bicycle_tube-220-350-370-370_tube-220-350-320-190_tube-370-370-320-190_saddle-320-190_pedals-370-370_chain-370-370-220-350_tube-320-190-520-160_tube-370-370-520-160_handlebars-520-160_tube-520-160-540-290_tube-540-290-580-350_tube-540-290-610-260
 
@@ -227,8 +230,9 @@ the checks' exact rules for the prover.
 - Only tested: that the rulebook says what the page's words do. There are examples for its
   conditions, and the triangle rule is compared with Laman's theorem on every frame of up to five
   joints. Whoever changes the words or the rulebook has to read one against the other.
-- Only tested: that a basket from the handlebars on a stem changes none of the checks that a bike
-  fails.
+- Only tested: that a stem on a loaded joint, or one that meets a head tube twice, has no basket
+  however its tubes are bent or divided. So is that a basket from the handlebars on any other stem
+  changes none of the checks that a bike fails.
 - Only tested: what else fails on a bike that's in pieces, and the frame and fold checks on one with
   no head.
 - Only tested: the order and direction of the strokes don't change which faults are found. Unless it

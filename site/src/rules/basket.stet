@@ -1,17 +1,37 @@
 // A basket is any tubes that join the stem to the fork below the head, and touch nothing else. They
 // give the front hub a second way to the head, but both of their ends turn, so they lock nothing.
+//
+// Only a head tube is looked at here. A single joint that holds no load is on every run between the
+// wheels with a basket or without, and the stem on one that holds a load has no basket.
 import ./bike { Bike, Joint, cut_up, front_hub, rear_hub }
 import ./head { fork_ends, frame_behind, is_bend, where_frame_meets }
 import ./rulebook { rig_of }
 import ./walk { reach }
 
-// Whether the joint or head tube at `place` has a stem, and the fork is its only way to the front
-// hub but for a basket. Any tube at that hub might be the start of the fork.
+// Whether the head tube at `place` has a stem, and the fork is its only way to the front hub but
+// for a basket. Any tube at that hub might be the start of the fork.
 pub fn swivels_with_basket(bike: Bike, place: [Joint]) -> Bool {
   claim result == rig_of(bike).swivels_with_basket(place)
 
   if frame_behind(bike, place).has(front_hub) { return false }
   bike.links(:tube).any(leg => leg.has(front_hub) and has_neck(bike, fork_from(bike, place, leg)))
+}
+
+// Whether a head is itself part of a stem on the head tube `behind` it. The fork gets to that tube
+// no later than to the head, and some of the head is beyond it.
+pub fn is_in_stem_on(bike: Bike, head: [Joint], behind: [Joint]) -> Bool {
+  claim result == rig_of(bike).is_in_stem_on(head, behind)
+
+  frame = frame_behind(bike, behind)
+  if frame.has(front_hub) or head.all(joint => frame.has(joint)) { return false }
+  bike.links(:tube).any(leg => leg.has(front_hub) and gets_to(bike, head, leg, behind))
+}
+
+// The fork that starts with this leg meets a tube on its way up to the head, or as it gets there.
+fn gets_to(bike: Bike, head: [Joint], leg: [Joint], tube: [Joint]) -> Bool {
+  claim result == rig_of(bike).gets_to(head, leg, tube)
+
+  meets(tube, reach(cut_up(tubes_from(bike, head, leg)), [front_hub], stops: head))
 }
 
 // One way that the fork might run up to a place. `head` has the joints at which the frame meets
@@ -79,7 +99,7 @@ fn has_crown(bike: Bike, fork: Fork, neck: Joint) -> Bool {
 }
 
 // `held` has the joints of the stem and the basket, and `past` has the neck and those of them that
-// the frame only gets to by it. `roots` counts the places where they meet the head.
+// the frame only gets to by it. `roots` counts the head's joints that they get to.
 data Neck { joint: Joint, held: List<Joint>, past: List<Joint>, roots: Int }
 
 spec fn Neck.is_true_to(self, bike: Bike, fork: Fork) -> Bool {
@@ -134,24 +154,25 @@ fn is_stem(bike: Bike, fork: Fork, neck: Neck) -> Bool {
 
   // This is partway along the head tube, and not above it.
   if neck.roots > 1 and fork.place.has(neck.joint) { return false }
-
-  rivals = rivals_of(bike, fork, neck)
-  if is_on(rivals, neck.joint) { return false }
-  if fork.place.size > 1 and is_on(fork.tubes, neck.joint) { return true }
+  if is_on(fork.tubes, neck.joint) { return meets_head_tube_once(bike, fork, neck.joint) }
 
   stem = reach(cut_up(all_but_struts(bike, fork)), [neck.joint], stops: fork.head + fork.below)
   bike.joints_with(:handlebars)
-    .any(top => stem.has(top) and neck.past.has(top) and not is_on(rivals, top))
+    .any(top => stem.has(top) and neck.past.has(top) and meets_head_tube_once(bike, fork, top))
 }
 
-// A stem that's on a single joint, or has two roots, could as well be the front of a frame with a
-// locked fork. So there, a tube from it straight to the front hub is taken for that fork.
-fn rivals_of(bike: Bike, fork: Fork, neck: Neck) -> List<List<Joint>> {
-  proved require neck.is_true_to(bike, fork)
-  claim result == rig_of(bike).rivals(fork.place, fork.tubes, neck.joint)
+// A stem that meets it twice could as well be the front of a frame with a locked fork. The fork's
+// own tube is a stem above the head and the fork below it, so only the head's joints count on that.
+fn meets_head_tube_once(bike: Bike, fork: Fork, on_stem: Joint) -> Bool {
+  proved require fork.is_true_to(bike)
+  claim result == rig_of(bike).meets_head_tube_once(fork.place, fork.tubes, on_stem)
 
-  if fork.place.size > 1 and neck.roots <= 1 { return [] }
-  struts_of(bike, fork).filter(tube => tube.has(front_hub))
+  is_forks_own = fork.place.all(joint => is_on(fork.tubes, joint))
+  head_tube = if is_forks_own { fork.head } else { fork.place }
+  fork.place.any(foot => {
+    stem = reach(bike.spans(), [on_stem], stops: copy fork.below + [foot])
+    head_tube.all(joint => joint == foot or not stem.has(joint))
+  })
 }
 
 fn all_but_struts(bike: Bike, fork: Fork) -> List<List<Joint>> {

@@ -1,10 +1,11 @@
 // Baskets are hung on bikes of every kind here, and judged by how the bike does without one.
 import random { Rng }
 import ./assembly { Assembly, assemble }
-import ./bike { Joint, front_hub, rear_hub }
+import ./bike { Bike, Joint, front_hub, rear_hub }
 import ./challenge { Challenge }
 import ./drawing { Drawing }
 import ./fault { Check }
+import ./head { Head }
 import ./link { encode }
 import ./part { Point, fitting, tube }
 import ./variations { variation }
@@ -31,9 +32,7 @@ pub fn stemmed_variation(edit rng: Rng, challenge: Challenge) -> Drawing {
 pub fn with_basket(drawing: Drawing, edit rng: Rng) -> Drawing? {
   Assembly { bike, points } = assemble(drawing)
   head = try inspect(bike).head
-  below = reach(bike.spans(), [front_hub], stops: head.joints)
-  top = try bike.joints_with(:handlebars)
-    .first_where(joint => head.turning.has(joint) and not below.has(joint))
+  top = try top_of_stem(bike, head)
   if not bike.has_wheels_joined() or bike.tubes_at(front_hub).size != 1 { return none }
 
   next = points[try bike.spans().first_where(span => span.has(front_hub))?.max()]
@@ -49,6 +48,32 @@ pub fn with_basket(drawing: Drawing, edit rng: Rng) -> Drawing? {
   built = assemble(laden).bike
   new_joints = built.members.sum(it => it.path.size) - bike.members.sum(it => it.path.size)
   if new_joints == if foot == hub { 4 } else { 5 } { laden } else { none }
+}
+
+fn top_of_stem(bike: Bike, head: Head) -> Joint? {
+  below = reach(bike.spans(), [front_hub], stops: head.joints)
+  bike.joints_with(:handlebars)
+    .first_where(joint => head.turning.has(joint) and not below.has(joint))
+}
+
+// Its stem is on a single joint that holds no load, or else meets a head tube in just one place.
+fn may_have_basket(bare: Drawing) -> Bool {
+  bike = assemble(bare).bike
+  head = inspect(bike).head else panic("a bike with a stem has a head")
+  top = top_of_stem(bike, head) else panic("it was chosen for its stem")
+  if head.joints.size > 1 {
+    head_tube = bike.links(:tube).filter(tube => head.joints.all(joint => tube.has(joint)))
+    return head_tube.flatten().any(foot => hangs_from(bike, top, foot))
+  }
+
+  joint = head.joints[0]
+  saddles = bike.attached(:saddle).map(saddle => bike.joint_of(saddle))
+  not bike.joints_with(:pedals).has(joint)
+    and not saddles.any(saddle => saddle == joint or hangs_from(bike, saddle, joint))
+}
+
+fn hangs_from(bike: Bike, joint: Joint, foot: Joint) -> Bool {
+  not reach(bike.spans(), [rear_hub, front_hub], stops: [foot]).has(joint)
 }
 
 fn failed_checks(drawing: Drawing) -> List<Check> {
@@ -68,10 +93,16 @@ fn cases(challenge: Challenge) -> List<(Drawing, Drawing)> {
   found
 }
 
-test "a basket changes none of the checks that a bike fails" {
-  changed = cases(each(Challenge.all))
-    .filter(((bare, laden)) => failed_checks(laden) != failed_checks(bare))
-  expect changed.map(((_, laden)) => encode(laden)) == []
+test "on a stem that may have one, a basket changes none of the checks that a bike fails" {
+  allowed = cases(each(Challenge.all)).filter(((bare, _)) => may_have_basket(bare))
+  changed = allowed.filter(((bare, laden)) => failed_checks(laden) != failed_checks(bare))
+  expect allowed.size >= 100 and changed.map(((_, laden)) => encode(laden)) == []
+}
+
+test "on any other stem, a basket keeps the bike from steering" {
+  barred = cases(each(Challenge.all)).filter(((bare, _)) => not may_have_basket(bare))
+  steering = barred.filter(((_, laden)) => not failed_checks(laden).has(:steering))
+  expect barred.size >= 5 and steering.map(((_, laden)) => encode(laden)) == []
 }
 
 // Partway up the fork's own tube, it would only make a longer head tube, as in README.md's girder.

@@ -70,6 +70,10 @@ const frontless = "bicycle_tube-220-350-368-372_tube-220-350-311-182_tube-368-37
 pub const step_through = "{frontless}_tube-368-372-450-340_tube-450-340-538-210"
   + "_tube-580-350-538-210_tube-538-210-514-130_tube-368-372-580-350"
 
+// It has no fork. Its stem meets an upright tube in the middle of the frame at both ends.
+const longer_frame = "{frontless}_tube-311-182-430-180_tube-368-372-450-300_tube-430-180-450-300"
+  + "_tube-430-180-526-170_tube-450-300-526-170_tube-526-170-514-130"
+
 // The sound folding bike, less its hinges.
 pub const unhinged = "folding_tube-225-388-365-385_tube-225-388-329-265_chain-365-385-225-388"
   + "_tube-365-385-290-135_saddle-290-135_pedals-365-385_handlebars-512-136_tube-329-265-538-240"
@@ -232,14 +236,12 @@ test "a bend in the down tube, the top tube or the fork doesn't free a locked fo
     + "_tube-526-170-514-130_tube-311-182-580-350"
   bent_fork = "{frontless}_tube-368-372-538-210_tube-580-350-540-300_tube-540-300-538-210"
     + "_tube-538-210-514-130_tube-368-372-580-350"
-  longer_frame = "{frontless}_tube-311-182-430-180_tube-368-372-450-300_tube-430-180-450-300"
-    + "_tube-430-180-526-170_tube-450-300-526-170_tube-526-170-514-130_tube-526-170-540-300"
-    + "_tube-540-300-580-350_tube-450-300-580-350"
+  longer_and_bent = "{longer_frame}_tube-526-170-540-300_tube-540-300-580-350_tube-450-300-580-350"
   (code, names) = each(
     (step_through, "tube 6, tube 8, pedals"),
     (bent_top_tube, "tube 6, tube 8, saddle"),
     (bent_fork, "tube 5, tube 8, pedals"),
-    (longer_frame, "tube 11, tube 12"),
+    (longer_and_bent, "tube 11, tube 12"),
   )
   mirrored = linked(code).mirrored()
   expect report_on(code) == goes_straight(names)
@@ -251,6 +253,22 @@ test "a real basket locks the fork of a bike that steers at its pedals" {
   steers_at_pedals = "{frontless}_tube-368-372-580-350_tube-368-372-514-130"
   expect report_on(steers_at_pedals) == rides
   expect report_on("{steers_at_pedals}{basket}") == goes_straight("tube 4, tube 7, pedals")
+}
+
+test "a real basket locks the fork of a stem that meets its head tube twice" {
+  steers_midway = "{longer_frame}_tube-450-300-580-350"
+  expect report_on(steers_midway) == rides
+  expect report_on("{steers_midway}{basket}") == goes_straight("tube 10, tube 12")
+
+  // With one more brace, the stem's lower tube will do as the head tube.
+  expect report_on("{steers_midway}{basket}_tube-311-182-450-300") == rides
+}
+
+test "the fork's own tube is a stem above the head, so a brace from there isn't a second place" {
+  braced = bicycle.replace("handlebars-514-130", "handlebars-570-110")
+    + "_tube-514-130-570-110_tube-570-110-640-200_tube-640-200-580-350"
+  expect report_on("{braced}_tube-526-170-570-110") == rides
+  expect report_on("{braced}_tube-532-190-570-110").has(goes_straight("tube 6, tube 9")[0])
 }
 
 test "a basket rides on a head tube, and on a single joint that holds no load" {

@@ -41,6 +41,14 @@ data Load { owner: Culprit, joints: List<Joint> }
 
 fn Load.is_held_by(self, truss: Truss) -> Bool { @joints.any(joint => truss.joints.has(joint)) }
 
+pub fn is_braced(bike: Bike, head: Head) -> Bool {
+  claim if has_nothing_loose(bike) and head.is_true_to(bike) {
+    result == rig_of(bike).is_braced(head.joints)
+  }
+
+  bracing_faults(bike, head).is_empty()
+}
+
 fn bracing_faults(bike: Bike, head: Head) -> List<Fault> {
   claim if is_judged_by(bike, head) { result.is_empty() == rig_of(bike).is_braced(head.joints) }
   claim every fault in result { blames_the_frame(fault, bike, head) }
@@ -100,8 +108,7 @@ fn locked_frame_faults(bike: Bike) -> List<Fault> {
 // Any tube at the hub might be the fork, so only one that handlebars would turn is let off bracing.
 fn stands_locked(bike: Bike, head: Head) -> Bool {
   is_steered = bike.joints_with(:handlebars).any(joint => head.steers(joint))
-  (is_steered and bracing_faults(bike, head).is_empty())
-    or bracing_faults(bike, Head { ..head, turning: [] }).is_empty()
+  (is_steered and is_braced(bike, head)) or is_braced(bike, Head { ..head, turning: [] })
 }
 
 // A head tube is so short and stout that all of its joints count as one corner.

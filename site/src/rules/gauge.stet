@@ -131,7 +131,6 @@ fn Rig.is_barred(self, joint: Mask, frame: Mask) -> Bool {
   held = joint | ~spread(spans, hubs, stops: joint)
   (meet(@mesh.pedals, joint) or meet(@mesh.saddles & @carried, held))
     and not meet(@stem_tops(frame), ~spread(spans, front, stops: joint))
-    and not @swivels_with_basket(joint, frame, spans)
 }
 
 // Whether one of these joints is on every run between the wheels that misses the neck.
@@ -139,7 +138,8 @@ fn has_crown(spans: [Mask], joints: Mask, neck: Mask = 0) -> Bool {
   singles(joints).any(crown => not meet(spread(spans, front, stops: crown | neck), rear))
 }
 
-// The names here are those of `basket.stet`.
+// The names here are those of `basket.stet`. There's no `is_only_a_stem`, since it only rules out
+// a head by which the bike is unbraced anyway.
 fn Rig.swivels_with_basket(self, place: Mask, frame: Mask, spans: [Mask]) -> Bool {
   (head, bends) = (place & frame, @bends())
   @tubes.filter(leg => meet(leg, front)).any(leg => {
@@ -151,7 +151,8 @@ fn Rig.swivels_with_basket(self, place: Mask, frame: Mask, spans: [Mask]) -> Boo
 }
 
 fn Rig.has_neck(self, place: Mask, frame: Mask, spans: [Mask], fork: [Mask]) -> Bool {
-  (head, is_head_tube) = (place & frame, place.count_ones() > 1)
+  (head, on_fork) = (place & frame, joints_of(fork))
+  head_tube = if meet(place, ~on_fork) { place } else { head }
   below = spread(@mesh.spans_of(fork), front, stops: head) & ~head
   struts = @tubes.filter(tube => not fork.has(tube) and tube != place and meet(tube, below))
   rest = @mesh.spans_of(@tubes.filter(tube => not struts.has(tube)))
@@ -160,15 +161,16 @@ fn Rig.has_neck(self, place: Mask, frame: Mask, spans: [Mask], fork: [Mask]) -> 
     around = spread(spans, neck, stops: head | below)
     held = around & ~(head | below)
     past = held & (neck | ~behind)
-    has_two_roots = (around & head).count_ones() > 1
-    rivals =
-      joints_of(struts.filter(tube => (not is_head_tube or has_two_roots) and meet(tube, front)))
-    tops = @mesh.handlebars & spread(rest, neck, stops: head | below) & past & ~rivals
-    meet(neck, behind & ~rivals)
-      and not (has_two_roots and meet(place, neck))
-      and (tops != 0 or (is_head_tube and meet(joints_of(fork), neck)))
+    tops = @mesh.handlebars & spread(rest, neck, stops: head | below) & past
+    on_stem = if meet(on_fork, neck) { neck } else { tops }
+    meet(neck, behind)
+      and not ((around & head).count_ones() > 1 and meet(place, neck))
       and not struts.any(strut => meet(strut, held) and meet(strut, ~(below | past)))
-      and has_crown(spans, place & joints_of(fork), neck: neck)
+      and has_crown(spans, place & on_fork, neck: neck)
+      and singles(on_stem).any(
+        joint => singles(place)
+          .any(foot => not meet(spread(spans, joint, stops: below | foot), head_tube & ~foot))
+      )
   })
 }
 

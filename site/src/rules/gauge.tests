@@ -7,6 +7,7 @@ import ./drawing { Drawing }
 import ./link { encode }
 import ./part { Part, Point }
 import ./sketch { Slip, misremembered, sketch }
+import ./stems { other_stands, pair_on, stands_with_no_basket }
 import ./variations { place_somewhere, variation, with_spare_hinges }
 import ./verdict { inspect }
 
@@ -65,6 +66,13 @@ test "the gauge agrees with the checks on baskets, and on more parts near them" 
       if not expect_agreement(drawing) { break }
       place_somewhere(edit drawing, kind, edit rng)
     }
+  }
+}
+
+test "the gauge agrees with the checks on which stems have a basket" (seed: u32) {
+  var rng = random.new(seed)
+  for stand in stands_with_no_basket() + other_stands() {
+    if pair_on(stand, rng.chance(0.5), edit rng) is some(pair) { _ = expect_agreement(pair.laden) }
   }
 }
 

@@ -1,7 +1,8 @@
 // Finds the head, which is where the fork swivels in the frame. The player never labels it, so a
 // bike may have several places that could serve, or none.
-import ./basket { swivels_with_basket }
+import ./basket { is_in_stem_on, swivels_with_basket }
 import ./bike { Bike, Joint, front_hub, rear_hub }
+import ./frame { is_braced }
 import ./part { Kind }
 import ./rulebook { above_hub, has_nothing_loose, is_end_of, rig_of }
 import ./walk { reach }
@@ -74,7 +75,7 @@ fn has_handlebars_over(bike: Bike, joint: Joint) -> Bool {
 
   if bike.joints_with(:handlebars).has(joint) { return true }
   fork = reach(bike.spans(), [front_hub], stops: [joint])
-  stem_tops(bike, [joint]).any(top => not fork.has(top)) or swivels_with_basket(bike, [joint])
+  stem_tops(bike, [joint]).any(top => not fork.has(top))
 }
 
 // The heads that a bike would have with one tube fewer at its front hub.
@@ -96,7 +97,10 @@ fn places_for_head(bike: Bike) -> List<List<Joint>> {
   }
 
   on_fork = crowns(bike)
-  tubes = head_tubes(bike).filter(tube => could_swivel(bike, tube, on_fork))
+  tubes = head_tubes(bike).filter(
+    tube => could_swivel(bike, tube, on_fork)
+      and (tube.any(joint => on_fork.has(joint)) or not is_only_a_stem(bike, tube))
+  )
   joint_heads = on_fork.map(crown => List.filled(1, crown))
   tube_heads = tubes.map(tube => where_frame_meets(bike, tube))
   spec rig = rig_of(bike)
@@ -125,6 +129,18 @@ fn places_for_head(bike: Bike) -> List<List<Joint>> {
 fn could_swivel(bike: Bike, tube: [Joint], on_fork: [Joint]) -> Bool {
   (tube.any(joint => on_fork.has(joint)) or swivels_with_basket(bike, tube))
     and meets_frame_twice(bike, tube)
+}
+
+// If a stem meets a head tube twice, one of its own tubes can look like a head tube with a basket.
+// That has to leave the frame braced, or a basket that locks the fork would collapse the bike.
+fn is_only_a_stem(bike: Bike, tube: [Joint]) -> Bool {
+  claim if has_nothing_loose(bike) { result == rig_of(bike).is_only_a_stem(tube) }
+
+  joints = where_frame_meets(bike, tube)
+  head = swivel_on(bike, joints) else return false
+  head_tubes(bike)
+      .any(behind => is_in_stem_on(bike, joints, behind) and meets_frame_twice(bike, behind))
+    and not is_braced(bike, head)
 }
 
 // The tubes that could be a head tube, since they carry no saddle, pedals or rear wheel.

@@ -80,18 +80,29 @@ test "the fork's own tube is a stem where it runs on above the head" {
   expect heads_of("RK HF saddle:K pedals:F handlebars:H") == ["K/FH"]
 }
 
-test "a basket turns with the fork on every kind of head" {
+test "a basket turns with the fork on a head tube, and on a joint that holds no load" {
   basket = each("GX XF", "GX XF GZ ZF")
   (frame, head) = each(
     ("RB RS BS SH BH HF HG saddle:S pedals:B", "H"),
     ("RB RS BS SH BK HK KF HG saddle:S", "HK"),
     ("RB RS BS SH BK HF HG saddle:S", "HK"),
-    ("RB RS BS SH BK HK KF HG GK saddle:S", "HK"),
-    ("RH RS SH HF HG saddle:H", "H"),
-    ("RH RS SH HF HG pedals:H", "H"),
   )
   turning = if basket.has('Z') { "FGXZ" } else { "FGX" }
   expect heads_of("{frame} {basket} handlebars:G") == ["{head}/{turning}"]
+}
+
+test "a stem has no basket on a joint that holds a load, or if it meets a head tube twice" {
+  frame = each(
+    "RH RS SH HF HG saddle:H",
+    "RH RS SH HF HG pedals:H",
+    "RH RS SH HF HG HP saddle:P",
+    "RB RS BS SH BK HK KF HG GK saddle:S",
+  )
+  expect heads_of("{frame} {each("GF", "GX XF", "GX XF GZ ZF")} handlebars:G") == []
+}
+
+test "a joint that holds a load is still the head with handlebars right on it, and a basket" {
+  expect heads_of("RH RS SH HF HG GX XF {each("saddle", "pedals")}:H handlebars:H") == ["H/FGX"]
 }
 
 test "a basket may go round a bent fork" {
@@ -99,8 +110,12 @@ test "a basket may go round a bent fork" {
 }
 
 test "one strut makes a basket too" {
-  expect heads_of("RH RS SH HF HG GK saddle:H handlebars:G") == ["H/FGK"]
+  expect heads_of("RH RS SH HF HG GK saddle:S handlebars:G") == ["H/FGK"]
   expect heads_of("RB RS BS SH BK HK KF HX XF saddle:S handlebars:X") == ["HK/FX"]
+}
+
+test "a stem on a loaded joint that also reaches the fork by another way is part of the fork" {
+  expect heads_of("RH RS SH HF HG GK saddle:H handlebars:G") == []
 }
 
 test "a tube from a basket to the frame leaves no head, even where the frame meets the head tube" {

@@ -80,8 +80,10 @@ test "the mechanic adds the chain to a bike with a basket, and leaves the basket
   expect steps_for("{unchained}{basket}") == [:add(chain(Point(368, 372), Point(220, 350)))]
 }
 
-test "the mechanic erases the tube that locks the fork of a step-through bike" {
-  expect steps_for(step_through) == [:erase(11)]
+test "the mechanic takes a tube off the front hub of a step-through bike whose fork is locked" {
+  // Without its last tube it would fold up, so it's left to steer at its pedals.
+  expect not passes(linked(step_through.replace("_tube-368-372-580-350", "")))
+  expect steps_for(step_through) == [:erase(9)]
 }
 
 test "a chain is added before the pedals are moved" {

@@ -232,12 +232,11 @@ pub spec fn Rig.holds(self, joint: Joint, kind: Kind, at: Joint) -> Bool {
   }
 }
 
-// They're on the joint, or on a stem whose every run of tubes to the front wheel passes through it
-// or through a basket.
+// They're on the joint, or on a stem whose every run of tubes to the front wheel passes through it.
+// So a stem on a joint that holds a load has no basket.
 pub spec fn Rig.has_handlebars_over(self, joint: Joint) -> Bool {
   @handlebars.has(joint)
     or any top in @stem_tops([joint]) { not reaches(spans_of(@tubes), [front_hub], top, [joint]) }
-    or @swivels_with_basket([joint])
 }
 
 // A joint that would be the head, if it weren't for what it holds.
@@ -271,7 +270,9 @@ pub spec fn Rig.is_bend(self, joint: Joint) -> Bool {
 pub spec fn above_hub(tube: [Joint]) -> List<Joint> { tube.filter(joint => joint != front_hub) }
 
 pub spec fn Rig.is_head_tube(self, tube: [Joint]) -> Bool {
-  (@has_crown(tube) or @swivels_with_basket(tube)) and @is_unloaded(tube) and @is_met_twice(tube)
+  (@has_crown(tube) or (@swivels_with_basket(tube) and not @is_only_a_stem(tube)))
+    and @is_unloaded(tube)
+    and @is_met_twice(tube)
 }
 
 pub spec fn Rig.has_crown(self, tube: [Joint]) -> Bool {
@@ -340,12 +341,37 @@ pub spec fn spans_along(tube: [Joint]) -> List<List<Joint>> {
 
 // A basket.
 
-// The joint or head tube at `place` has a stem, and the fork is its only way to the front hub but
-// for tubes that join that stem to the fork below the head, and touch nothing else.
+// The head tube at `place` has a stem, and the fork is its only way to the front hub but for
+// tubes that join that stem to the fork below the head, and touch nothing else.
 pub spec fn Rig.swivels_with_basket(self, place: [Joint]) -> Bool {
   opaque
   not @is_in_frame(place, front_hub) and any leg in @tubes {
     leg.has(front_hub) and @has_neck(place, @tubes_from(@where_frame_meets(place), leg))
+  }
+}
+
+// It's part of a stem that meets another head tube twice, and isn't a braced head itself.
+pub spec fn Rig.is_only_a_stem(self, tube: [Joint]) -> Bool {
+  opaque
+  head = @where_frame_meets(tube)
+  head_tubes = @tubes.map(whole => above_hub(whole)).filter(other => @is_unloaded(other))
+  @frees_fork(head)
+    and not @is_braced(head)
+    and any behind in head_tubes { @is_met_twice(behind) and @is_in_stem_on(head, behind) }
+}
+
+// The fork gets to the head tube `behind` no later than to the head, some of which is beyond it.
+pub spec fn Rig.is_in_stem_on(self, head: [Joint], behind: [Joint]) -> Bool {
+  opaque
+  not @is_in_frame(behind, front_hub)
+    and (any joint in head { not @is_in_frame(behind, joint) })
+    and any leg in @tubes { leg.has(front_hub) and @gets_to(head, leg, behind) }
+}
+
+pub spec fn Rig.gets_to(self, head: [Joint], leg: [Joint], tube: [Joint]) -> Bool {
+  opaque
+  any joint in tube {
+    reaches(spans_of(@tubes_from(head, leg)), [front_hub], joint, head)
   }
 }
 
@@ -475,30 +501,34 @@ pub spec fn Rig.has_clear_struts(self, place: [Joint], fork: [List<Joint>], neck
 // A stem holds handlebars with no help from a strut, or is the fork's own tube above a head tube.
 pub spec fn Rig.is_stem(self, place: [Joint], fork: [List<Joint>], neck: Joint) -> Bool {
   opaque
-  rivals = @rivals(place, fork, neck)
   stops = @where_frame_meets(place) + @below_head(place, fork)
   holds_handlebars = any top in @handlebars {
     reaches(spans_of(@all_but_struts(place, fork)), [neck], top, stops)
       and @is_past(place, fork, neck, top)
-      and not is_on(rivals, top)
+      and @meets_head_tube_once(place, fork, top)
   }
 
   not (@roots(place, fork, neck) > 1 and place.has(neck))
-    and not is_on(rivals, neck)
-    and (holds_handlebars or (place.size > 1 and is_on(fork, neck)))
+    and if is_on(fork, neck) { @meets_head_tube_once(place, fork, neck) } else { holds_handlebars }
 }
 
-// If a stem is on a single joint, or meets the head twice, then a tube from it straight to the
-// front hub is taken for the fork.
-pub spec fn Rig.rivals(
+// The stem gets to the rest of the head tube by just one of its joints, or else it has no basket.
+// The fork's own tube is a stem above the head and the fork below, so there only the head counts.
+pub spec fn Rig.meets_head_tube_once(
   self,
   place: [Joint],
   fork: [List<Joint>],
-  neck: Joint,
-) -> List<List<Joint>> {
+  on_stem: Joint,
+) -> Bool {
   opaque
-  if place.size > 1 and @roots(place, fork, neck) <= 1 { return [] }
-  @struts(place, fork).filter(tube => tube.has(front_hub))
+  is_forks_own = every joint in place { is_on(fork, joint) }
+  head_tube = if is_forks_own { @where_frame_meets(place) } else { place }
+  any foot in place {
+    every joint in head_tube {
+      joint == foot
+        or not reaches(spans_of(@tubes), [on_stem], joint, @below_head(place, fork) + [foot])
+    }
+  }
 }
 
 pub spec fn Rig.all_but_struts(self, place: [Joint], fork: [List<Joint>]) -> List<List<Joint>> {

@@ -42,9 +42,10 @@ fn check_rule(check: Check) -> List<Text> {
     :steering => [
       "The fork is the tube from the front hub. It carries on wherever just two tubes meet end to end, unless there are handlebars on that bend.",
       "One of the fork’s joints, other than a hub, is on every run of tubes between the wheels, not counting runs through a basket. The head is that joint, or a head tube through it. No tube runs on through the head from the frame to the fork.",
-      "A basket is any tubes that join the stem, or the handlebars on it, to the fork below the head or to its hub, and touch nothing else. They turn with the fork and don’t lock it, whatever kind of head it has. A tube from them to the frame still locks it, and one that ends on a bend in the fork is a third tube there, which ends the fork.",
-      "A single joint that holds pedals, a saddle or a saddle’s post is the head only if handlebars are on that joint, or on a stem whose every run of tubes to the front wheel passes through it or through a basket. Handlebars on the fork itself won’t do. A joint holds a saddle’s post if every run of tubes to that saddle, from either wheel, passes through the joint.",
-      "If a stem stands on such a joint, or meets a head tube in two places, then one tube from it straight to the front hub counts as the fork, and not as a basket.",
+      "A basket is any tubes that join the stem, or the handlebars on it, to the fork below the head or to its hub, and touch nothing else. They turn with the fork and don’t lock it. A tube from them to the frame still locks it, and one that ends on a bend in the fork is a third tube there, which ends the fork.",
+      "A single joint that holds pedals, a saddle or a saddle’s post is the head only if handlebars are on that joint, or on a stem whose every run of tubes to the front wheel passes through it. Handlebars on the fork itself won’t do. A joint holds a saddle’s post if every run of tubes to that saddle, from either wheel, passes through the joint.",
+      "A stem has no basket if it stands on a single joint that holds pedals, a saddle or a saddle’s post, or if it meets a head tube in two places. The number of tubes and bends makes no difference. A joint with the handlebars right on it can still be the head.",
+      "Where the fork’s own tube runs on above or below the head, it’s the stem or the fork, and isn’t a second place. If a stem does meet a head tube twice, one of its own tubes can be the head tube, with a basket beyond it, only if the frame is braced that way.",
       "The frame’s tubes end on a head tube in at least two places. It carries no pedals, saddle or rear wheel, and every saddle is on the rear wheel’s side of it. It may be the fork’s own tube, less the front hub.",
       "Each rider has handlebars. Just one pair is on the head, the fork or a stem from them. No saddle is on the fork or that stem, and no chain ties either to the frame.",
     ]

@@ -1,7 +1,9 @@
 import test_tabs { BoundingBox, BrowserTab, css, wait }
 import ../motion/vector { Vector }
 import ../player { start_ride, tube_line }
-import ../rules/examples { folder, front_hinges, linked, no_down_tube, stay_hinges, step_through, tandem }
+import ../rules/examples {
+  folder, front_hinges, linked, no_down_tube, stay_hinges, step_through, tandem,
+}
 import ../rules/part { Kind }
 import ../rules/sketch { diamond, fittings, sketch }
 import ../rules/challenge { Challenge }
