@@ -1,6 +1,6 @@
 import random { Rng }
+import ../rules/bikes { folder, folding_bike, front_hinges, linked, stay_hinges, unhinged }
 import ../rules/challenge { Challenge }
-import ../rules/examples { folder, front_hinges, linked, stay_hinges, unhinged }
 import ../rules/link { encode }
 import ../rules/part { Kind, Point, fitting, ground }
 import ../rules/sketch { Slip, diamond, fittings, misremembered, sketch }
@@ -119,7 +119,7 @@ test "with one hinge ahead of the other, a bike folds up and no tube grows" {
 }
 
 test "with one hinge above the other, the front half swings round them and nothing else moves" {
-  ride = Ride(linked("{unhinged}_hinge-415-255_hinge-415-358"))
+  ride = Ride(linked(folding_bike))
   seconds = each(7.0, 7.5, 10.0)
   turned = ride.figure(seconds).fold.cos()
   expect ride.positions(seconds) == ride.positions(0.0)

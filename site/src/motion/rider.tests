@@ -1,6 +1,6 @@
+import ../rules/bikes { linked, tandem }
 import ../rules/designs { sound_design }
 import ../rules/drawing { Drawing }
-import ../rules/examples { linked, tandem }
 import ../rules/part { Point, fitting }
 import ../rules/sketch { diamond, fittings, point, sketch }
 

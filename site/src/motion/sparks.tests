@@ -1,7 +1,7 @@
 import random
+import ../rules/bikes { linked, low_but_sound, low_locked, low_tandem }
 import ../rules/challenge { Challenge }
 import ../rules/drawing { Drawing }
-import ../rules/examples { linked, low_but_sound, low_locked, low_tandem }
 import ../rules/part { Down, Part, Point }
 import ../rules/variations { variation }
 import ./ride { impact }

@@ -1,6 +1,6 @@
+import ./bikes { kickstand, linked, low_locked, low_tandem }
 import ./challenge { Challenge }
 import ./designs { sound_design }
-import ./examples { kickstand, linked, low_locked, low_tandem }
 import ./oddities { oddities }
 
 test "pedals are too low from 40 units above the ground, attached or not, either way round" {

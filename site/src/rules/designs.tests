@@ -1,4 +1,5 @@
 import ./assembly { assemble }
+import ./bikes { bicycle, folding_bike, linked }
 import ./verdict { inspect }
 
 test "each sound design passes, and fails if any one part is taken away" {
@@ -11,4 +12,9 @@ test "each sound design passes, and fails if any one part is taken away" {
       expect not inspect(assemble(rest).bike).is_sound()
     }
   }
+}
+
+test "the other tests' sound bikes are the sound designs" {
+  expect Challenge.all.map(challenge => sound_design(challenge).drawing())
+    == [linked(bicycle), linked(folding_bike), linked(bikes.tandem)]
 }

@@ -1,85 +1,25 @@
-// Bikes that the owner has ruled on, as their links spell them, and the reports that they get.
+// Particular bikes, as their links spell them, and the reports that they get.
 import ./assembly { assemble }
-import ./drawing { Drawing }
+import ./bikes {
+  basket, bicycle, folder, front_hinges, frontless, linked, rear_triangle, stay_hinges,
+  step_through, tandem, top_tube_only, unchained,
+}
 import ./facing { facing_of }
 import ./fault { checks_for }
-import ./link { decode, encode }
+import ./link { encode }
+import ./oddities { oddities }
 import ./verdict { inspect }
 import ./wording { names_in }
-import ./oddities { oddities }
-
-const rear_end = "bicycle_tube-220-350-370-370_tube-220-350-320-180_tube-370-370-320-180"
-  + "_saddle-320-180_pedals-370-370_chain-370-370-220-350"
-
-pub const no_down_tube = "{rear_end}_tube-320-180-520-160_tube-520-160-580-350"
-
-pub const folder = "folding_tube-225-388-380-370_tube-225-388-320-180_tube-380-370-320-180"
-  + "_tube-320-180-520-160_tube-380-370-520-160_tube-520-160-575-388"
-  + "_saddle-320-180_pedals-380-370_handlebars-520-160_chain-380-370-225-388"
-
-pub const front_hinges = "_hinge-420-170_hinge-450-265"
-pub const stay_hinges = "_hinge-272-284_hinge-302-379"
-
-// The sound bicycle, with its handlebars on the left.
-pub const left = "bicycle_tube-580-350-432-372_tube-580-350-489-182_chain-432-372-580-350"
-  + "_tube-432-372-504-132_saddle-504-132_pedals-432-372_handlebars-286-130_tube-489-182-274-170"
-  + "_tube-432-372-262-210_tube-220-350-286-130"
-
-pub const left_unchained = left.replace("_chain-432-372-580-350", "")
-pub const left_no_down_tube = left.replace("_tube-432-372-262-210", "")
-
-// It has more on its right hub, but only passes with that wheel in front.
-pub const front_heavy = "bicycle_tube-220-350-520-160_tube-580-350-505-112_saddle-420-223"
-  + "_pedals-580-350_handlebars-505-112_tube-580-350-660-260"
-
-// Its pedals are 15 units above the ground, and its last tube locks its fork.
-pub const low_locked = "bicycle_tube-220-350-368-445_tube-220-350-311-182_chain-368-445-220-350"
-  + "_tube-368-445-296-132_saddle-296-132_pedals-368-445_handlebars-514-130_tube-311-182-526-170"
-  + "_tube-368-445-538-210_tube-580-350-514-130_tube-368-445-580-350"
-
-pub const low_unchained = low_locked.replace("_chain-368-445-220-350", "")
-pub const low_but_sound = low_locked.replace("_tube-368-445-580-350", "")
-
-// Just its front pedals are low.
-pub const low_tandem = "tandem_tube-125-355-268-375_tube-125-355-211-185_chain-268-375-125-355"
-  + "_tube-268-375-196-135_saddle-196-135_pedals-268-375_handlebars-325-148_tube-211-185-421-185"
-  + "_tube-268-375-421-185_tube-268-375-478-430_tube-336-185-325-148_chain-478-430-268-375"
-  + "_tube-478-430-406-135_saddle-406-135_pedals-478-430_handlebars-609-135_tube-421-185-624-185"
-  + "_tube-478-430-636-225_tube-675-355-609-135_tube-478-430-675-355"
-
-pub const bicycle = low_but_sound.replace("445", "372")
-pub const tandem = low_tandem.replace("_tube-478-430-675-355", "").replace("430", "375")
-
-// The sound bicycle, with a tube down to the ground.
-pub const kickstand = "{bicycle}_tube-368-372-340-460"
-
-// Two struts, from the bicycle's handlebars forward and down to its front hub.
-pub const basket = "_tube-514-130-640-200_tube-640-200-580-350"
 
 // The bicycle with its fork, head tube and stem drawn as three tubes.
-pub const drawn_apart = bicycle.replace(
+const drawn_apart = bicycle.replace(
   "_tube-580-350-514-130",
   "_tube-580-350-538-210_tube-538-210-526-170_tube-526-170-514-130",
 )
 
-// The bicycle with no tubes ahead of its seat tube.
-const frontless = "bicycle_tube-220-350-368-372_tube-220-350-311-182_tube-368-372-296-132"
-  + "_chain-368-372-220-350_saddle-296-132_pedals-368-372_handlebars-514-130"
-
-// A curved down tube and no top tube. Its last tube, from the pedals, locks its fork.
-pub const step_through = "{frontless}_tube-368-372-450-340_tube-450-340-538-210"
-  + "_tube-580-350-538-210_tube-538-210-514-130_tube-368-372-580-350"
-
 // It has no fork. Its stem meets an upright tube in the middle of the frame at both ends.
 const longer_frame = "{frontless}_tube-311-182-430-180_tube-368-372-450-300_tube-430-180-450-300"
   + "_tube-430-180-526-170_tube-450-300-526-170_tube-526-170-514-130"
-
-// The sound folding bike, less its hinges.
-pub const unhinged = "folding_tube-225-388-365-385_tube-225-388-329-265_chain-365-385-225-388"
-  + "_tube-365-385-290-135_saddle-290-135_pedals-365-385_handlebars-512-136_tube-329-265-538-240"
-  + "_tube-365-385-549-284_tube-575-388-512-136"
-
-pub fn linked(code: Str) -> Drawing { decode(code) else panic("the link is damaged") }
 
 // Each fault with the names that it gives, and then each check that's stamped as passed.
 fn report_on(code: Str) -> List<Text> {
@@ -93,20 +33,20 @@ fn report_on(code: Str) -> List<Text> {
 const rides: List<Text> = ["passed: frame, drive, steering"]
 
 test "a bike with no down tube folds up, though its handlebars are on the fork" {
-  on_post = no_down_tube.replace("saddle-320-180", "saddle-307-130") + "_tube-320-180-307-130"
-  expect report_on("{each(no_down_tube, on_post)}_handlebars-532-198")
+  on_post = top_tube_only.replace("saddle-320-180", "saddle-307-130") + "_tube-320-180-307-130"
+  expect report_on("{each(top_tube_only, on_post)}_handlebars-532-198")
     == ["unbraced: tube 4, front wheel", "passed: drive, steering"]
 }
 
 test "a bike with no down tube folds up, with handlebars on its top tube or with none" {
-  expect report_on("{no_down_tube}_handlebars-480-164")
+  expect report_on("{top_tube_only}_handlebars-480-164")
     == ["unbraced: tube 4, front wheel", "handlebars_astray: handlebars", "passed: drive"]
-  expect report_on(no_down_tube)
+  expect report_on(top_tube_only)
     == ["unbraced: tube 4, front wheel", "no_handlebars: missing handlebars", "passed: drive"]
 }
 
 test "a bike doesn't steer at its pedals, and they're named for locking its fork" {
-  scooter = "{rear_end}_tube-370-370-580-350_tube-580-350-520-130_handlebars-520-130"
+  scooter = "{rear_triangle}_tube-370-370-580-350_tube-580-350-520-130_handlebars-520-130"
   locked = "fork_locked: tube 4, tube 5, pedals, front wheel"
   expect report_on(scooter) == ["unbraced: tube 4, front wheel", locked, "passed: drive"]
   expect report_on("{scooter}_tube-370-370-520-130") == [locked, "passed: frame, drive"]
@@ -114,7 +54,7 @@ test "a bike doesn't steer at its pedals, and they're named for locking its fork
 
 test "a bent fork rides" {
   front = "_tube-320-180-520-160_tube-370-370-520-160_tube-520-160-540-300_tube-540-300-580-350"
-  expect report_on("{rear_end}{front}_handlebars-520-160") == rides
+  expect report_on("{rear_triangle}{front}_handlebars-520-160") == rides
 }
 
 test "a penny-farthing rides with its saddle on the head, and handlebars there or on a stem" {
@@ -129,7 +69,7 @@ test "the checks don't look at shape, so README.md's girder, square and low ride
     + "_saddle-320-180_pedals-380-370_handlebars-520-160_chain-380-370-220-350"
   square = "bicycle_tube-220-350-380-370_tube-220-350-320-180_tube-380-370-520-160"
     + "_tube-320-180-520-160_tube-520-160-580-350_saddle-320-180_pedals-220-350_handlebars-520-160"
-  low = "{rear_end}_tube-345-275-520-160_tube-520-160-580-350_handlebars-532-198"
+  low = "{rear_triangle}_tube-345-275-520-160_tube-520-160-580-350_handlebars-532-198"
   expect report_on(each(girder, square, low)) == rides
 }
 
@@ -193,7 +133,7 @@ test "a bike with a basket rides, either way round" {
 }
 
 test "a bike with a basket and no chain fails only its drive" {
-  expect report_on(bicycle.replace("_chain-368-372-220-350", "") + basket)
+  expect report_on("{unchained}{basket}")
     == ["undriven: pedals, missing chain", "passed: frame, steering"]
 }
 

@@ -1,7 +1,7 @@
 import random { Rng }
+import ./bikes { front_heavy, left, linked }
 import ./challenge { Challenge }
 import ./designs { sound_design }
-import ./examples { front_heavy, left, linked }
 import ./link { encode }
 import ./oddities { oddities }
 import ./part { Kind, Part, Point }

@@ -1,7 +1,7 @@
 import random
+import ./bikes { bicycle, linked, near_miss, two_misses, two_slips }
 import ./drawing { Drawing }
-import ./examples { linked }
-import ./mechanic { failing_bike, hasty_repair, near_miss, repair_of, sound, two_misses, two_slips }
+import ./mechanic { failing_bike, hasty_repair, repair_of }
 import ./part { chain, fitting, tube }
 import ./sketch { diamond, fittings, point, sketch }
 
@@ -19,7 +19,7 @@ test "a gap names what's on each side of it" {
     "Close the gap from the front end of tube 4 to tube 6.",
     "Close the gap from the front end of tube 5 to tube 6.",
   ]
-  expect advice_on(sound.replace("saddle-296-132", "saddle-290-110"))
+  expect advice_on(bicycle.replace("saddle-296-132", "saddle-290-110"))
     == ["Close the gap from the saddle to the top end of tube 3."]
 }
 

@@ -1,6 +1,9 @@
 import random { Rng }
+import ./bikes {
+  basket, bicycle, linked, near_miss, no_down_tube, step_through, two_misses, two_slips, unchained,
+}
+import ./challenge { Challenge }
 import ./drawing { Drawing }
-import ./examples { basket, linked, step_through }
 import ./facing { facing_of }
 import ./instructions { instructions }
 import ./link { encode }
@@ -9,24 +12,6 @@ import ./part { Point, chain, fitting, tube }
 import ./repair { Repair }
 import ./slow_mechanic { Way, best_short_repairs, is_same_bike, passes }
 import ./variations { shaken, variation }
-import ./challenge { Challenge }
-
-pub const sound = "bicycle_tube-220-350-368-372_tube-220-350-311-182_chain-368-372-220-350"
-  + "_tube-368-372-296-132_saddle-296-132_pedals-368-372_handlebars-514-130_tube-311-182-526-170"
-  + "_tube-368-372-538-210_tube-580-350-514-130"
-
-pub const near_miss = "bicycle_tube-323-179-537-178_tube-370-357-535-217_tube-370-357-298-150"
-  + "_tube-220-350-323-179_tube-220-350-370-357_tube-506-117-580-350_saddle-298-150"
-  + "_handlebars-506-117_pedals-370-357_chain-370-357-220-350"
-
-pub const two_misses = sound.replace("526-170", "505-170").replace("538-210", "520-220")
-pub const unchained = sound.replace("_chain-368-372-220-350", "")
-
-pub const two_slips = "bicycle_tube-220-350-385-360_tube-220-350-315-160_tube-385-360-315-160"
-  + "_tube-315-160-520-150_tube-520-150-580-350_saddle-315-160_pedals-385-360_handlebars-520-150"
-  + "_tube-385-360-580-350_chain-220-350-580-350"
-
-const no_down_tube = sound.replace("_tube-368-372-538-210", "")
 
 fn turned_right(drawing: Drawing) -> Workpiece { Workpiece.of(facing_of(drawing).turn(drawing)) }
 
@@ -57,7 +42,7 @@ test "a near miss is one gap, and two are two" {
 }
 
 test "a saddle that just missed its post moves, and the post stays put" {
-  expect steps_for(sound.replace("saddle-296-132", "saddle-290-110"))
+  expect steps_for(bicycle.replace("saddle-296-132", "saddle-290-110"))
     == [:close(Point(290, 110), Point(296, 132))]
 }
 
@@ -92,7 +77,7 @@ test "a chain is added before the pedals are moved" {
 }
 
 test "a stray tube is erased" {
-  expect steps_for("{sound}_tube-100-100-200-60") == [:erase(10)]
+  expect steps_for("{bicycle}_tube-100-100-200-60") == [:erase(10)]
 }
 
 test "a folding bike gets a hinge midway along its down tube" {
@@ -126,7 +111,7 @@ test "a bicycle that lacks four parts gets four" {
     .replace("_chain-368-372-220-350", "")
   repair = repair_of(linked(bare)) else panic("the mechanic gave up")
   expect repair.steps.size == 4
-  expect is_same_bike(repair.mended, linked(sound.replace("538-210", "526-170")))
+  expect is_same_bike(repair.mended, linked(bicycle.replace("538-210", "526-170")))
 }
 
 test "a gap is still favored in a longer repair" {

@@ -1,4 +1,4 @@
-import ./examples { linked }
+import ./bikes { linked }
 import ./link { encode }
 import ./part { chain, fitting, tube }
 import ./sketch { point, sketch }

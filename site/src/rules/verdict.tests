@@ -1,9 +1,9 @@
 import random
 import ./assembly { assemble }
 import ./bike { Member }
+import ./bikes { linked }
 import ./challenge { Challenge }
 import ./drawing { Drawing }
-import ./link { decode }
 import ./part { Part, Point, chain }
 import ./sketch { Slip, diamond, fittings, misremembered, point, sketch, spell }
 import ./variations { variation }
@@ -142,7 +142,7 @@ test "a hinge on the bend of a fork doesn't make the bike collapse" {
     + "_tube-320-200-520-180_tube-365-385-520-180_tube-520-180-535-300_tube-535-300-575-388"
     + "_saddle-320-200_pedals-365-385_handlebars-520-180_chain-365-385-225-388"
     + "_hinge-420-190_hinge-442-283{each("", "_hinge-535-300")}"
-  expect flaws_of(decode(code) else panic("the link is damaged")) == []
+  expect flaws_of(linked(code)) == []
 }
 
 test "a fork carries on past any fitting on its bend, other than handlebars" {

@@ -2,9 +2,11 @@
 import json
 import test_tabs { BrowserTab, css, open_tab }
 import ../player { ask_mechanic, start_ride }
+import ../rules/bikes {
+  bicycle, kickstand, linked, low_but_sound, low_locked, low_tandem, low_unchained,
+}
 import ../rules/challenge { Challenge }
 import ../rules/designs { sound_design }
-import ../rules/examples { kickstand, linked, low_but_sound, low_locked, low_tandem, low_unchained }
 import ../rules/link { encode }
 import ../rules/oddities { oddities }
 
@@ -164,7 +166,7 @@ test "picking a repair's low pedals stays on the mechanic's version, which can s
 }
 
 test "a repair goes by where it has put the pedals" {
-  raised = low_but_sound.replace("445", "372").replace("pedals-368-372", "pedals-368-450")
+  raised = bicycle.replace("pedals-368-372", "pedals-368-450")
   expect findings_on(verdict_on(raised)).has(finding)
   mended = ride_repair_of(raised)
   expect findings_on(mended).is_empty() and showers_at(mended, 50) == 0

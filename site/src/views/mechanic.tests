@@ -1,7 +1,6 @@
 import test_tabs { BrowserTab, css, open_tab, wait }
 import ../player { ask_mechanic, draw, start_ride, tube_line }
-import ../rules/examples { linked }
-import ../rules/mechanic { near_miss, two_misses, two_slips, unchained }
+import ../rules/bikes { linked, near_miss, two_misses, two_slips, unchained }
 import ../rules/sketch { sketch }
 
 with test_tabs

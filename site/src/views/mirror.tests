@@ -2,11 +2,10 @@
 import json
 import test_tabs { BrowserTab, css, open_tab, wait }
 import ../player { aim, ask_mechanic, draw, start_ride, tube_line }
+import ../rules/bikes { front_heavy, left, left_no_down_tube, left_unchained, linked, near_miss }
 import ../rules/challenge { Challenge }
 import ../rules/designs { sound_design }
-import ../rules/examples { front_heavy, left, left_no_down_tube, left_unchained, linked }
 import ../rules/link { encode }
-import ../rules/mechanic { near_miss }
 import ../rules/sketch { diamond, fittings, point, sketch }
 
 with test_tabs

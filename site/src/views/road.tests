@@ -1,12 +1,12 @@
 import test_tabs { BoundingBox, BrowserTab, css, wait }
 import ../motion/vector { Vector }
 import ../player { start_ride, tube_line }
-import ../rules/examples {
-  folder, front_hinges, linked, no_down_tube, stay_hinges, step_through, tandem,
+import ../rules/bikes {
+  folder, front_hinges, linked, stay_hinges, step_through, tandem, top_tube_only,
 }
+import ../rules/challenge { Challenge }
 import ../rules/part { Kind }
 import ../rules/sketch { diamond, fittings, sketch }
-import ../rules/challenge { Challenge }
 
 with test_tabs
 
@@ -113,7 +113,7 @@ fn expect_rider_to_speak(tab: BrowserTab, seat: Int = 0) {
 }
 
 test "after a collapse, the bubble's tail ends by the rider on the road" {
-  tab = start_ride(linked("{no_down_tube}_handlebars-520-160"))
+  tab = start_ride(linked("{top_tube_only}_handlebars-520-160"))
   tab.resize(each(1280, 360), 800)
   tab.type("Time", "100")
   expect tab.texts(css(".speech")) == ["Is it meant to bend?"]

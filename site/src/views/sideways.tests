@@ -1,9 +1,9 @@
 // A phone that's held on its side.
 import test_tabs { BoundingBox, BrowserTab, css, open_blank_tab }
 import ../player { ask_mechanic, tube_line }
+import ../rules/bikes { bicycle }
 import ../rules/challenge { Challenge }
 import ../rules/designs { sound_design }
-import ../rules/examples { bicycle }
 import ../rules/link { encode }
 
 with test_tabs
