@@ -1,6 +1,6 @@
 // What a player does, for the page tests.
 import json
-import test_tabs { BrowserTab, becomes_true, css, open_blank_tab }
+import test_tabs { BrowserTab, becomes_true, css, open_blank_tab, open_tab }
 import ./rules/drawing { Drawing }
 import ./rules/part { Point }
 
@@ -34,6 +34,13 @@ pub fn start_ride(drawing: Drawing) -> BrowserTab {
   tab.visit("/")
   tab.click(drawing.challenge.label)
   tab.click("Send in the test rider")
+  tab
+}
+
+// Opens a link to this bike, and skips its ride.
+pub fn verdict_on(code: Str) -> BrowserTab {
+  tab = open_tab("/?bike={code}")
+  tab.click("Skip to the verdict")
   tab
 }
 

@@ -7,12 +7,11 @@ import ./drawing { Drawing }
 import ./fault { Check }
 import ./head { Head }
 import ./link { encode }
-import ./part { Point, fitting, tube }
-import ./variations { variation }
+import ./part { fitting, tube }
+import ./sketch { halfway }
+import ./variations { anywhere, variation }
 import ./verdict { inspect }
 import ./walk { reach }
-
-fn anywhere(edit rng: Rng) -> Point { Point(rng.below(800), rng.below(460)) }
 
 // A variation, whose handlebars may have been raised on one more tube.
 pub fn stemmed_variation(edit rng: Rng, challenge: Challenge) -> Drawing {
@@ -37,7 +36,7 @@ pub fn with_basket(drawing: Drawing, edit rng: Rng) -> Drawing? {
 
   next = points[try bike.spans().first_where(span => span.has(front_hub))?.max()]
   hub = points[front_hub]
-  foot = if rng.chance(0.5) { hub } else { Point((hub.x + next.x) / 2, (hub.y + next.y) / 2) }
+  foot = if rng.chance(0.5) { hub } else { halfway(hub, next) }
   corner = anywhere(edit rng)
   laden = try Drawing.of(
     drawing.challenge,

@@ -1,15 +1,14 @@
-import ./assembly { assemble }
 import ./bikes { bicycle, folding_bike, linked }
-import ./verdict { inspect }
+import ./judging { works_facing_right }
 
 test "each sound design passes, and fails if any one part is taken away" {
   for challenge in Challenge.all {
     whole = sound_design(challenge).drawing()
-    expect inspect(assemble(whole).bike).is_sound()
+    expect works_facing_right(whole)
     for index in 0..whole.parts.size {
       var rest = copy whole
       rest.erase(index)
-      expect not inspect(assemble(rest).bike).is_sound()
+      expect not works_facing_right(rest)
     }
   }
 }

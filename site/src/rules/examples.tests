@@ -1,15 +1,12 @@
 // Particular bikes, as their links spell them, and the reports that they get.
-import ./assembly { assemble }
 import ./bikes {
   basket, bicycle, folder, front_hinges, frontless, linked, rear_triangle, stay_hinges,
   step_through, tandem, top_tube_only, unchained,
 }
 import ./facing { facing_of }
-import ./fault { checks_for }
+import ./judging { goes_straight, report_on, rides }
 import ./link { encode }
 import ./oddities { oddities }
-import ./verdict { inspect }
-import ./wording { names_in }
 
 // The bicycle with its fork, head tube and stem drawn as three tubes.
 const drawn_apart = bicycle.replace(
@@ -20,17 +17,6 @@ const drawn_apart = bicycle.replace(
 // It has no fork. Its stem meets an upright tube in the middle of the frame at both ends.
 const longer_frame = "{frontless}_tube-311-182-430-180_tube-368-372-450-300_tube-430-180-450-300"
   + "_tube-430-180-526-170_tube-450-300-526-170_tube-526-170-514-130"
-
-// Each fault with the names that it gives, and then each check that's stamped as passed.
-fn report_on(code: Str) -> List<Text> {
-  bike = assemble(facing_of(linked(code)).turn(linked(code))).bike
-  verdict = inspect(bike)
-  passed = checks_for(bike.challenge).filter(check => verdict.outcome(bike, check) == :passed)
-  verdict.faults.map(fault => "{fault.flaw.name}: {names_in(bike, fault).join(", ")}")
-    + ["passed: {passed.map(check => "{check.name}").join(", ")}"]
-}
-
-const rides: List<Text> = ["passed: frame, drive, steering"]
 
 test "a bike with no down tube folds up, though its handlebars are on the fork" {
   on_post = top_tube_only.replace("saddle-320-180", "saddle-307-130") + "_tube-320-180-307-130"
@@ -165,10 +151,6 @@ test "a fork isn't taken for a basket on a down tube that carries no pedals" {
     + "_pedals-220-350_handlebars-514-130_tube-311-182-526-170_tube-368-372-526-170"
     + "_tube-580-350-514-130_tube-368-372-580-350"
   expect report_on(girder) == ["fork_locked: tube 6, tube 7, front wheel", "passed: frame, drive"]
-}
-
-fn goes_straight(names: Str) -> List<Text> {
-  ["fork_locked: {names}, front wheel", "passed: frame, drive"]
 }
 
 test "a bend in the down tube, the top tube or the fork doesn't free a locked fork" {

@@ -1,9 +1,10 @@
 import random
 import ./bikes { bicycle, linked, near_miss, two_misses, two_slips }
 import ./drawing { Drawing }
-import ./mechanic { failing_bike, hasty_repair, repair_of }
+import ./mechanic { hasty_repair, repair_of }
 import ./part { chain, fitting, tube }
 import ./sketch { diamond, fittings, point, sketch }
+import ./variations { failing_bike }
 
 fn advice_on(code: Str) -> List<Text> {
   instructions(repair_of(linked(code)) else panic("the mechanic gave up"))

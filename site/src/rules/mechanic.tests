@@ -1,4 +1,4 @@
-import random { Rng }
+import random
 import ./bikes {
   basket, bicycle, linked, near_miss, no_down_tube, step_through, two_misses, two_slips, unchained,
 }
@@ -6,12 +6,13 @@ import ./challenge { Challenge }
 import ./drawing { Drawing }
 import ./facing { facing_of }
 import ./instructions { instructions }
+import ./judging { works_either_way }
 import ./link { encode }
 import ./oddities { oddities }
 import ./part { Point, chain, fitting, tube }
 import ./repair { Repair }
-import ./slow_mechanic { Way, best_short_repairs, is_same_bike, passes }
-import ./variations { shaken, variation }
+import ./slow_mechanic { Way, best_short_repairs, is_same_bike }
+import ./variations { failing_bike, shaken }
 
 fn turned_right(drawing: Drawing) -> Workpiece { Workpiece.of(facing_of(drawing).turn(drawing)) }
 
@@ -47,7 +48,7 @@ test "a saddle that just missed its post moves, and the post stays put" {
 }
 
 test "each bike in the gallery that fails is one step from passing" {
-  failing = oddities().filter(oddity => not passes(oddity.drawing))
+  failing = oddities().filter(oddity => not works_either_way(oddity.drawing))
   expect failing.map(oddity => (oddity.name, steps_for(encode(oddity.drawing)))) == [
     ("The long loop", [:move(9, :to, Point(385, 360))]),
     ("The girder", [:erase(9)]),
@@ -57,7 +58,7 @@ test "each bike in the gallery that fails is one step from passing" {
 }
 
 test "the part that's added is the nearest to the sound design's, and not the shortest" {
-  expect passes(linked("{no_down_tube}_tube-296-132-514-130"))
+  expect works_either_way(linked("{no_down_tube}_tube-296-132-514-130"))
   expect steps_for(no_down_tube) == [:add(tube(Point(368, 372), Point(526, 170)))]
 }
 
@@ -67,12 +68,12 @@ test "the mechanic adds the chain to a bike with a basket, and leaves the basket
 
 test "the mechanic takes a tube off the front hub of a step-through bike whose fork is locked" {
   // Without its last tube it would fold up, so it's left to steer at its pedals.
-  expect not passes(linked(step_through.replace("_tube-368-372-580-350", "")))
+  expect not works_either_way(linked(step_through.replace("_tube-368-372-580-350", "")))
   expect steps_for(step_through) == [:erase(9)]
 }
 
 test "a chain is added before the pedals are moved" {
-  expect passes(linked(unchained.replace("pedals-368-372", "pedals-220-350")))
+  expect works_either_way(linked(unchained.replace("pedals-368-372", "pedals-220-350")))
   expect steps_for(unchained) == [:add(chain(Point(368, 372), Point(220, 350)))]
 }
 
@@ -157,16 +158,6 @@ test "a bike that faces left gets its mirror image's repair, mirrored" (seed: u3
   expect other.map(it => instructions(it)) == repair.map(it => instructions(it))
 }
 
-pub fn failing_bike(edit rng: Rng) -> Drawing {
-  loop {
-    var drawing = variation(edit rng, Challenge.all[rng.below(3)])
-    if passes(drawing) or rng.chance(0.2) { drawing = shaken(drawing, edit rng) }
-    if not passes(drawing) {
-      return if rng.chance(0.3) { drawing.mirrored() } else { drawing }
-    }
-  }
-}
-
 fn way_of(steps: [Step]) -> Way? {
   match steps {
     [:close(_, _)] => :one_gap
@@ -211,7 +202,7 @@ test "the mechanic closes the gaps that a slow one would, at a joint that's come
   }
 
   drawing = Drawing.of(:bicycle, parts) else panic("no two parts have the same other end")
-  if not passes(drawing) { _ = expect_best_short_repair(drawing) }
+  if not works_either_way(drawing) { _ = expect_best_short_repair(drawing) }
 }
 
 test "the failing bikes call for every kind of short repair" {
@@ -230,7 +221,7 @@ test "a longer repair passes the real checks, and needs every step" (seed: u32) 
   set_time_limit(120s)
   var rng = random.new(seed)
   drawing = shaken(failing_bike(edit rng), edit rng)
-  if passes(drawing) { return }
+  if works_either_way(drawing) { return }
   steps = hasty_repair(drawing, effort: 30_000)?.steps else return
   for left_out in 1..1 << steps.size {
     kept = List.filled_by(steps.size, index => index).filter(index => (left_out >> index) & 1 == 0)

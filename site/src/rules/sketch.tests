@@ -40,7 +40,7 @@ pub fn point(letter: u8, challenge: Challenge = :bicycle) -> Point {
   }
 }
 
-fn halfway(a: Point, b: Point) -> Point { Point((a.x + b.x) / 2, (a.y + b.y) / 2) }
+pub fn halfway(a: Point, b: Point) -> Point { Point((a.x + b.x) / 2, (a.y + b.y) / 2) }
 
 pub fn sketch(words: Str, challenge: Challenge = :bicycle) -> Drawing {
   var parts = List<Part>()

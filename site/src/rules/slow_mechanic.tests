@@ -4,19 +4,13 @@ import ./assembly { Assembly, assemble }
 import ./designs { sound_design }
 import ./drawing { Drawing }
 import ./facing { slow_facing }
+import ./judging { works_facing_right }
 import ./part { Kind, Part, Point, fitting }
-import ./verdict { inspect }
 
 pub type Way = one_gap | two_gaps | erasure | addition | move
 
 // The lowest cost wins.
 pub data Outcome { drawing: Drawing, cost: F64 }
-
-pub fn passes(drawing: Drawing) -> Bool {
-  works_facing_right(drawing) or works_facing_right(drawing.mirrored())
-}
-
-fn works_facing_right(drawing: Drawing) -> Bool { inspect(assemble(drawing).bike).is_sound() }
 
 // The first way that works, with each of its repairs that ties for the best.
 pub fn best_short_repairs(drawing: Drawing) -> (Way, List<Drawing>)? {

@@ -4,9 +4,11 @@ import random { Rng }
 import ./assembly { assemble }
 import ./bike { front_hub }
 import ./drawing { Drawing }
+import ./judging { works_facing_right }
 import ./link { encode }
 import ./part { Part, Point, fitting, tube }
-import ./sketch { point, sketch }
+import ./sketch { halfway, point, sketch }
+import ./variations { anywhere }
 import ./verdict { inspect }
 import ./wording { names_in }
 
@@ -55,10 +57,6 @@ pub fn other_stands() -> List<Stand> {
   ]
 }
 
-fn anywhere(edit rng: Rng) -> Point { Point(rng.below(800), rng.below(460)) }
-
-fn halfway(a: Point, b: Point) -> Point { Point((a.x + b.x) / 2, (a.y + b.y) / 2) }
-
 // One to three tubes, end to end. Each carries straight on, or goes off anywhere.
 fn run(from: Point, to: Point, edit rng: Rng) -> List<Part> {
   var tubes = List<Part>(), at = from
@@ -103,11 +101,10 @@ fn pairs_on(stand: Stand, ends_at_hub: Bool) -> List<Pair> {
     if pair_on(stand, ends_at_hub, edit rng) is some(pair) { pairs.push(pair) }
   }
 
-  expect pairs.filter(pair => not passes(pair.bare)).map(pair => encode(pair.bare)) == []
+  expect pairs.filter(pair => not works_facing_right(pair.bare)).map(pair => encode(pair.bare))
+    == []
   pairs
 }
-
-fn passes(drawing: Drawing) -> Bool { inspect(assemble(drawing).bike).is_sound() }
 
 test "a stem on a loaded joint, or that meets a head tube twice, has no basket on its front hub" {
   stand = each(stands_with_no_basket())
@@ -128,6 +125,7 @@ test "nor does such a stem have one that ends partway up its fork" {
 }
 
 test "any other stem rides with a basket, however many tubes and bends it has" {
-  failing = pairs_on(each(other_stands()), each(true, false)).filter(pair => not passes(pair.laden))
+  failing = pairs_on(each(other_stands()), each(true, false))
+    .filter(pair => not works_facing_right(pair.laden))
   expect failing.map(pair => encode(pair.laden)) == []
 }

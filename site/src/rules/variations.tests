@@ -5,6 +5,7 @@ import ./challenge { Challenge }
 import ./designs { sound_design }
 import ./drawing { Drawing }
 import ./fault { Flaw }
+import ./judging { works_either_way, works_facing_right }
 import ./part { Kind, Part, Point, fitting }
 import ./sketch { diamond, fittings, sketch }
 import ./verdict { inspect }
@@ -54,9 +55,11 @@ pub fn place_somewhere(edit drawing: Drawing, kind: Kind, edit rng: Rng) {
   drawing.place(Part { kind, from, to }) catch _ {}
 }
 
+pub fn anywhere(edit rng: Rng) -> Point { Point(rng.below(800), rng.below(460)) }
+
 // A joint, a point along a tube, or now and then anywhere at all.
 fn somewhere(drawing: Drawing, edit rng: Rng) -> Point {
-  if rng.chance(0.1) { return Point(rng.below(800), rng.below(460)) }
+  if rng.chance(0.1) { return anywhere(edit rng) }
   if rng.chance(0.45) and on_some_tube(drawing, edit rng) is some(point) { return point }
   rng.choice(joint_points(drawing)) else panic("there are always two hubs")
 }
@@ -75,7 +78,7 @@ pub fn with_spare_hinges(edit rng: Rng) -> Drawing {
   var drawing = sketch(jackshaft, :folding)
   while rng.chance(0.9) {
     other = variation(edit rng, :folding)
-    if inspect(assemble(other).bike).is_sound() {
+    if works_facing_right(other) {
       drawing = other
       break
     }
@@ -87,18 +90,6 @@ pub fn with_spare_hinges(edit rng: Rng) -> Drawing {
   }
 
   drawing
-}
-
-test "the variations have every flaw, and plenty have none" {
-  var rng = random.new(1), flaws = Set<Flaw>(), sound = 0
-  for round in 0..3000 {
-    verdict = inspect(assemble(variation(edit rng, Challenge.all[round % 3])).bike)
-    for fault in verdict.faults { flaws.add(fault.flaw) }
-    if verdict.is_sound() { sound += 1 }
-  }
-
-  expect Flaw.all.filter(flaw => not flaws.has(flaw)) == []
-  expect sound >= 300
 }
 
 // The same drawing by an unsteady hand, in which a part or two has an end that's a little off.
@@ -116,4 +107,26 @@ pub fn shaken(drawing: Drawing, edit rng: Rng) -> Drawing {
   }
 
   Drawing.of(drawing.challenge, parts) else drawing
+}
+
+pub fn failing_bike(edit rng: Rng) -> Drawing {
+  loop {
+    var drawing = variation(edit rng, Challenge.all[rng.below(3)])
+    if works_either_way(drawing) or rng.chance(0.2) { drawing = shaken(drawing, edit rng) }
+    if not works_either_way(drawing) {
+      return if rng.chance(0.3) { drawing.mirrored() } else { drawing }
+    }
+  }
+}
+
+test "the variations have every flaw, and plenty have none" {
+  var rng = random.new(1), flaws = Set<Flaw>(), sound = 0
+  for round in 0..3000 {
+    verdict = inspect(assemble(variation(edit rng, Challenge.all[round % 3])).bike)
+    for fault in verdict.faults { flaws.add(fault.flaw) }
+    if verdict.is_sound() { sound += 1 }
+  }
+
+  expect Flaw.all.filter(flaw => not flaws.has(flaw)) == []
+  expect sound >= 300
 }

@@ -1,7 +1,7 @@
 // Each screen, for a bike whose pedals hit the road.
 import json
-import test_tabs { BrowserTab, css, open_tab }
-import ../player { ask_mechanic, start_ride }
+import test_tabs { BrowserTab, css }
+import ../player { ask_mechanic, start_ride, verdict_on }
 import ../rules/bikes {
   bicycle, kickstand, linked, low_but_sound, low_locked, low_tandem, low_unchained,
 }
@@ -14,12 +14,6 @@ with test_tabs
 
 const finding = "The pedals hit the road."
 const locked_fork = "The front wheel is fixed to the frame, so it can’t swivel."
-
-fn verdict_on(code: Str) -> BrowserTab {
-  tab = open_tab("/?bike={code}")
-  tab.click("Skip to the verdict")
-  tab
-}
 
 // Each finding's sentence, from the top of the report down.
 fn findings_on(tab: BrowserTab) -> List<Text> {

@@ -1,7 +1,7 @@
 // Each screen, for a bike that faces left.
 import json
 import test_tabs { BrowserTab, css, open_tab, wait }
-import ../player { aim, ask_mechanic, draw, start_ride, tube_line }
+import ../player { aim, ask_mechanic, draw, start_ride, tube_line, verdict_on }
 import ../rules/bikes { front_heavy, left, left_no_down_tube, left_unchained, linked, near_miss }
 import ../rules/challenge { Challenge }
 import ../rules/designs { sound_design }
@@ -9,12 +9,6 @@ import ../rules/link { encode }
 import ../rules/sketch { diamond, fittings, point, sketch }
 
 with test_tabs
-
-fn verdict_on(code: Str) -> BrowserTab {
-  tab = open_tab("/?bike={code}")
-  tab.click("Skip to the verdict")
-  tab
-}
 
 // Where the middle of each match is seen, in the sheet's units.
 fn places(tab: BrowserTab, selector: Str) -> List<(F64, F64)> {
