@@ -1,6 +1,7 @@
 import random
 import test_tabs { css, open_blank_tab, open_tab, wait }
-import ./player { draw, start_ride, tube_line }
+import ./player { draw, start_ride, tube_line, verdict_on }
+import ./rules/bikes { bicycle }
 import ./rules/part { Point, tube }
 import ./rules/sketch { diamond, fittings, sketch }
 
@@ -87,6 +88,18 @@ test "opening a link leaves the player's own drawing alone" {
   expect tab.texts(css(".used")) == ["2"]
   tab.visit("/?bike=bicycle_sadd")
   expect tab.has_text(css(".toast"), "That link is damaged") and tab.texts(css(".used")) == ["2"]
+}
+
+test "a link that loses its last digit is another bike, but losing a whole number damages it" {
+  shifted = verdict_on(bicycle.replace("580-350-514-130", "580-350-514-13"))
+  expect shifted.count(css(".toast")) == 0
+  expect shifted.texts(css("#report h2")) == ["It’s two unicycles."]
+  expect shifted.count(css(".finding")) == 2
+  expect shifted.texts(css(".culprit")) == ["rear wheel", "front wheel", "handlebars"]
+
+  damaged = open_tab("/?bike={bicycle.replace("580-350-514-130", "580-350-514")}")
+  expect damaged.has_text(css(".toast"), "That link is damaged, so its bike can’t be ridden.")
+  expect damaged.count(css("#road")) == 0
 }
 
 test "every screen fits a phone" {

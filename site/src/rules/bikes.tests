@@ -50,6 +50,11 @@ pub const frontless = "bicycle_tube-220-350-368-372_tube-220-350-311-182_tube-36
 pub const step_through = "{frontless}_tube-368-372-450-340_tube-450-340-538-210"
   + "_tube-580-350-538-210_tube-538-210-514-130_tube-368-372-580-350"
 
+// It has no fork. Its stem meets an upright tube in the middle of the frame at both ends.
+pub const longer_frame =
+  "{frontless}_tube-311-182-430-180_tube-368-372-450-300_tube-430-180-450-300"
+    + "_tube-430-180-526-170_tube-450-300-526-170_tube-526-170-514-130"
+
 // The saddle, the pedals and the rear hub are at its corners. It has no handlebars.
 pub const rear_triangle = "bicycle_tube-220-350-370-370_tube-220-350-320-180_tube-370-370-320-180"
   + "_saddle-320-180_pedals-370-370_chain-370-370-220-350"

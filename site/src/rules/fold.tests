@@ -1,6 +1,8 @@
 import random
 import ./assembly { assemble }
+import ./bikes { folder, front_hinges, stay_hinges }
 import ./drawing { Drawing }
+import ./judging { report_on }
 import ./part { Point, fitting }
 import ./sketch { diamond, fittings, letters_of, sketch }
 import ./variations { jackshaft, place_somewhere, variation, with_spare_hinges }
@@ -41,6 +43,11 @@ test "a hinge has to be attached, like any other part" {
     == ["loose: tube 7, hinge"]
 }
 
+test "a hinge in mid-air falls off a bike that would fold without it" {
+  expect report_on("{folder}{front_hinges}_hinge-100-100")
+    == ["loose: hinge 3", "passed: drive, steering"]
+}
+
 test "hinges don't decide which of two heads a weak frame is blamed by" {
   weak = "RS BS SH BK HK KF saddle:S pedals:B handlebars:K chain:BR {each("", "hinge:H hinge:B")}"
   expect riding_report(sketch(weak, :folding)) == ["unbraced: tube 1, rear wheel"]
@@ -56,6 +63,16 @@ test "hinges that are attached change nothing that the other checks report" (see
     unhinged = Drawing.of(:folding, drawing.parts.filter(part => part.kind != :hinge))
     expect unhinged.map(rest => riding_report(rest)) == riding_report(drawing)
   }
+}
+
+test "spare hinges on its stays don't fail a folding bike" {
+  expect report_on("{folder}{front_hinges}{each("", stay_hinges)}")
+    == ["passed: frame, drive, steering, fold"]
+}
+
+test "with hinges only on its stays, a bike's chain crosses the fold" {
+  expect report_on("{folder}{stay_hinges}")
+    == ["chain_across_fold: chain", "passed: frame, drive, steering"]
 }
 
 test "a folding bike that passes still does, wherever more hinges are put on its tubes" (

@@ -1,8 +1,10 @@
 import random
 import ./assembly { assemble }
 import ./bike { Member }
+import ./bikes { top_tube_only }
 import ./challenge { Challenge }
 import ./head { free_heads }
+import ./judging { report_on }
 import ./sketch { diamond, fittings, sketch, spell }
 import ./variations { variation }
 import ./verdict { inspect }
@@ -27,6 +29,19 @@ test "a diamond frame needs each of its tubes" {
   expect faults_of("RB RS SH BH HF {fittings}")
     == ["unbraced: RB, RS, SH, BH, rear wheel, front wheel, pedals:B, saddle:S"]
   expect faults_of("RB RS BS SH BH {fittings}") == ["wheels_apart: rear wheel, front wheel"]
+}
+
+test "a bike with no down tube folds up, though its handlebars are on the fork" {
+  on_post = top_tube_only.replace("saddle-320-180", "saddle-307-130") + "_tube-320-180-307-130"
+  expect report_on("{each(top_tube_only, on_post)}_handlebars-532-198")
+    == ["unbraced: tube 4, front wheel", "passed: drive, steering"]
+}
+
+test "a bike with no down tube folds up, with handlebars on its top tube or with none" {
+  expect report_on("{top_tube_only}_handlebars-480-164")
+    == ["unbraced: tube 4, front wheel", "handlebars_astray: handlebars", "passed: drive"]
+  expect report_on(top_tube_only)
+    == ["unbraced: tube 4, front wheel", "no_handlebars: missing handlebars", "passed: drive"]
 }
 
 test "a saddle may stand on one post, but not on a post on a post" {

@@ -4,6 +4,7 @@ import ./bike { Member }
 import ./bikes { linked }
 import ./challenge { Challenge }
 import ./drawing { Drawing }
+import ./judging { report_on }
 import ./part { Part, Point, chain }
 import ./sketch { Slip, diamond, fittings, misremembered, point, sketch, spell }
 import ./variations { variation }
@@ -35,6 +36,17 @@ test "an empty sheet lacks everything, with the worst first" {
     "no_pedals: no pedals",
     "no_handlebars: no handlebars",
   ]
+}
+
+test "two bare wheels, and a tube between them, are short of everything else" {
+  missing: List<Text> = [
+    "no_saddle: missing saddle",
+    "no_pedals: missing pedals",
+    "no_handlebars: missing handlebars",
+  ]
+  expect report_on("bicycle") == ["wheels_apart: rear wheel, front wheel"] + missing + ["passed: "]
+  expect report_on("bicycle_tube-220-350-580-350")
+    == missing[..2] + ["fork_locked: tube 1, front wheel", missing[2], "passed: "]
 }
 
 test "pedals need a chain that reaches a hub" {

@@ -191,6 +191,21 @@ test "the player's own ride and its link aren't mended by a ride on the repair" 
   expect (tab.copied() else "").ends_with("?bike={unchained}")
 }
 
+test "whoever opens the link to a repair isn't told that it was mended" {
+  unpowered = unchained.replace("_pedals-368-372", "")
+  tab = start_ride(linked(unpowered))
+  ask_mechanic(tab)
+  expect steps_on(tab) == ["Add pedals at the rear hub."]
+  for button in ["Ride the repair", "Copy link"] { tab.click(button) }
+  query = (tab.copied() else "").cut('?').1 else panic("no link was copied")
+  expect query == "bike={unpowered}_pedals-220-350"
+
+  friend = open_tab("/?{query}", browser: "friend")
+  expect friend.is_visible(as_drawn) and not friend.screen().contains("mechanic")
+  friend.click("Skip to the verdict")
+  expect friend.is_visible("It rides!") and not friend.screen().contains("mechanic")
+}
+
 test "a repair of someone else's bike can be seen and ridden, but not kept" {
   tab = start_ride(sketch("RS SH"))
   saved = tab.stored(:local, "drawings")

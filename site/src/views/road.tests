@@ -1,8 +1,8 @@
 import test_tabs { BoundingBox, BrowserTab, css, wait }
 import ../motion/vector { Vector }
-import ../player { start_ride, tube_line }
+import ../player { start_ride, tube_line, verdict_on }
 import ../rules/bikes {
-  folder, front_hinges, linked, stay_hinges, step_through, tandem, top_tube_only,
+  folder, folding_bike, front_hinges, linked, stay_hinges, step_through, tandem, top_tube_only,
 }
 import ../rules/challenge { Challenge }
 import ../rules/part { Kind }
@@ -73,6 +73,14 @@ test "a tandem that lacks its drive chain has no chain marked" {
   expect tab.count(css(".pedals.marked")) == 2 and tab.count(css(".chain.marked")) == 0
 }
 
+test "a tandem with both pairs of handlebars on its fork has two captains, who argue" {
+  tab = verdict_on(tandem.replace("handlebars-325-148", "handlebars-624-185"))
+  expect tab.texts(css("#report h2")) == ["It has two captains."]
+  expect tab.texts(css(".culprit")) == ["handlebars 1", "handlebars 2"]
+  expect tab.texts(css(".stamp")) == ["Passed", "Passed", "Failed"]
+  expect tab.texts(css(".speech")) == ["Left! No, right!"]
+}
+
 test "the train waits for a bike that folds, and leaves without one that doesn't" {
   (hinges, x) = each(("hinge:T hinge:D", 0), ("hinge:T", 1200))
   tab = start_ride(sketch("{diamond} {fittings} {hinges}", :folding))
@@ -88,6 +96,14 @@ test "a bike with spare hinges is seen to fold at its front pair, and catches th
   expect tube_line(tab, 1) == "M 225 388 L 272 284 L 320 180"
   expect tube_line(tab, 3) == "M 320 180 L 420 170 L 358.1 160"
   expect tube_line(tab, 4) == "M 380 370 L 424.7 265 L 358.1 160"
+}
+
+test "a folding bike's basket swings with its front half, and ends up behind its front hub" {
+  tab = verdict_on("{folding_bike}_tube-512-136-640-220_tube-640-220-575-388")
+  expect tab.texts(css("#report h2")) == ["It rides, and it folds!"]
+
+  // This strut runs from the basket's corner to the front hub.
+  expect tube_line(tab, 13) == "M 201 220 L 262.8 388"
 }
 
 fn is_inside(inner: BoundingBox, outer: BoundingBox) -> Bool {

@@ -114,6 +114,15 @@ test "a tube can be drawn with the keyboard alone" {
   expect tube_line(tab, 0) == "M 220 350 L 280 300"
 }
 
+test "Space clicks too, and a tube that's drawn again from its other end is refused" {
+  tab = open_tab("/")
+  tab.focus(css("#sheet"))
+  for key in ["space", "shift+up", "shift+right", "right", "space"] { tab.press(key) }
+  expect tube_line(tab, 0) == "M 220 350 L 280 300" and not tab.is_visible("That's there already.")
+  for key in ["space", "shift+down", "shift+left", "left", "space"] { tab.press(key) }
+  expect tab.is_visible("That's there already.") and tab.count(css("#sheet .part")) == 1
+}
+
 test "Escape or Undo drops a half-drawn stroke, and no shortcut works behind a ride" {
   tab = open_tab("/")
   draw(tab, sketch("RS SH"))
