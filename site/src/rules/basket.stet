@@ -4,8 +4,9 @@
 // Only a head tube is looked at here. A single joint that holds no load is on every run between the
 // wheels with a basket or without, and the stem on one that holds a load has no basket.
 import ./bike { Bike, Joint, cut_up, front_hub, rear_hub }
-import ./head { fork_ends, frame_behind, is_bend, where_frame_meets }
+import ./fork { fork_ends, is_bend }
 import ./rulebook { rig_of }
+import ./swivel { frame_behind, where_frame_meets }
 import ./walk { reach }
 
 // Whether the head tube at `place` has a stem, and the fork is its only way to the front hub but

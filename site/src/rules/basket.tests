@@ -7,11 +7,11 @@ import ./challenge { Challenge }
 import ./drawing { Drawing }
 import ./facing { facing_of }
 import ./fault { Check }
-import ./head { Head }
 import ./judging { goes_straight, report_on, rides }
 import ./link { encode }
 import ./part { fitting, tube }
 import ./sketch { halfway }
+import ./swivel { Head }
 import ./variations { anywhere, variation }
 import ./verdict { inspect }
 import ./walk { reach }

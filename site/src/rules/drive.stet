@@ -2,8 +2,8 @@
 import ./bike { Bike, Joint, front_hub, rear_hub }
 import ./fairness { are_fair, attached_chains, is_doubtful_chain, turns_a_hub }
 import ./fault { Culprit, Fault, as_culprits, shortage }
-import ./head { Head }
 import ./rulebook { has_nothing_loose, is_attached, rig_of }
+import ./swivel { Head }
 import ./walk { reach, reaches }
 
 pub fn drive_faults(bike: Bike) -> List<Fault> {

@@ -1,11 +1,11 @@
 // What each flaw has to blame, and what else it may, for the checks' claims. None of this is run.
 import ./bike { Bike, Joint, Member, front_hub, rear_hub }
 import ./fault { Check, Culprit, Fault, Flaw }
-import ./head { Head }
 import ./part { Kind }
 import ./rulebook {
   Rig, crosses_fold, fitted, frame_hinges, has_nothing_loose, is_attached, rig_of,
 }
+import ./swivel { Head }
 import ./walk { reaches }
 
 // A check reports only its own flaws, and blames them fairly.

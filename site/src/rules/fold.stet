@@ -3,10 +3,10 @@
 import ./bike { Bike, Joint, front_hub, pairs_along, rear_hub }
 import ./fairness { are_fair, are_fair_to_pieces, is_cause }
 import ./fault { Fault, as_culprits, blame }
-import ./head { Head }
 import ./rulebook {
   among, crosses_fold, folds_at, frame_hinges, has_nothing_loose, is_attached, rig_of,
 }
+import ./swivel { Head }
 import ./walk { reach }
 
 pub fn fold_faults(bike: Bike, head: Head?) -> List<Fault> {

@@ -1,9 +1,8 @@
 import random
 import ./assembly { assemble }
-import ./bike { Member }
+import ./bike { Joint, Member, rear_hub }
 import ./bikes { top_tube_only }
 import ./challenge { Challenge }
-import ./head { free_heads }
 import ./judging { report_on }
 import ./sketch { diamond, fittings, sketch, spell }
 import ./variations { variation }

@@ -2,8 +2,10 @@
 import ./bike { Bike, Joint, front_hub }
 import ./fairness { are_fair, are_fair_to_pieces, is_cause, is_fair, locks_fork }
 import ./fault { Fault, as_culprits, blame, shortage }
-import ./head { Head, barred_heads, bars_a_head, loads_head_tube }
+import ./head { barred_heads, bars_a_head }
+import ./head_tube { loads_head_tube }
 import ./rulebook { has_nothing_loose, is_attached, rig_of }
+import ./swivel { Head }
 
 pub fn steering_faults(bike: Bike, head: Head?) -> List<Fault> {
   proved require if head is some(found) { found.is_true_to(bike) }

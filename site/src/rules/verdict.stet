@@ -5,10 +5,11 @@ import ./fairness { are_fair, are_fair_to_pieces, is_fair }
 import ./fault { Check, Fault, Flaw }
 import ./fold { fold_faults }
 import ./frame { frame_faults }
-import ./head { Head, free_heads }
+import ./head { free_heads }
 import ./part { Kind }
 import ./rulebook { folds, has_nothing_loose, meets_every_rule, meets_rules_with, rig_of }
 import ./steering { steering_faults }
+import ./swivel { Head }
 import ./unridable { is_plainly_unridable, rules_bar_the_unridable }
 
 // The faults are in order, with the worst first.
