@@ -25,11 +25,15 @@ pub fn fork_ends(bike: Bike) -> List<Joint> {
 
 // A crown is a joint on the fork that every run of tubes between the wheels has to pass through.
 pub fn crowns(bike: Bike) -> List<Joint> {
-  claim every joint: Joint { result.has(joint) == rig_of(bike).is_crown(joint) }
+  claim are_crowns(bike, result)
 
   fork = reach(bike.links(:tube), [front_hub], stops: fork_ends(bike))
     .filter(joint => joint != front_hub and joint != rear_hub)
   fork.filter(joint => not reach(bike.spans(), [front_hub], stops: [joint]).has(rear_hub))
+}
+
+pub spec fn are_crowns(bike: Bike, joints: [Joint]) -> Bool {
+  every joint: Joint { joints.has(joint) == rig_of(bike).is_crown(joint) }
 }
 
 // The fork's own tube may be the head tube, but the front hub is no part of that.

@@ -138,8 +138,8 @@ fn has_crown(spans: [Mask], joints: Mask, neck: Mask = 0) -> Bool {
   singles(joints).any(crown => not meet(spread(spans, front, stops: crown | neck), rear))
 }
 
-// The names here are those of `basket.stet`. There's no `is_only_a_stem`, since it only rules out
-// a head by which the bike is unbraced anyway.
+// The names here are those of `basket.stet`. There's no `is_unbraced_stem_tube`, since it only
+// rules out a head by which the bike is unbraced anyway.
 fn Rig.swivels_with_basket(self, place: Mask, frame: Mask, spans: [Mask]) -> Bool {
   (head, bends) = (place & frame, @bends())
   @tubes.filter(leg => meet(leg, front)).any(leg => {

@@ -1,32 +1,104 @@
-// Which tubes can be a head tube.
+// Which tubes can be a head tube. One has to go through a joint of the fork that's on every run of
+// tubes between the wheels, not counting runs through a basket. The frame has to meet it twice, and
+// it mustn't carry a load.
 import ./basket { is_in_stem_on, swivels_with_basket }
 import ./bike { Bike, Joint, front_hub, rear_hub }
 import ./bracing { is_braced }
-import ./fork { crowns, ends_at, without_front_hub }
+import ./fork { are_crowns, crowns, ends_at, without_front_hub }
 import ./part { Kind }
 import ./rulebook { above_hub, has_nothing_loose, rig_of }
 import ./swivel { frame_behind, swivel_on, where_frame_meets }
 import ./walk { reach }
 
-pub fn could_swivel(bike: Bike, tube: [Joint], on_fork: [Joint]) -> Bool {
-  (tube.any(joint => on_fork.has(joint)) or swivels_with_basket(bike, tube))
-    and meets_frame_twice(bike, tube)
+// The tubes that meet every rule for a head tube.
+pub fn head_tubes(bike: Bike, crown_joints: [Joint]) -> List<List<Joint>> {
+  proved require are_crowns(bike, crown_joints)
+  spec rig = rig_of(bike)
+  claim if has_nothing_loose(bike) {
+    every found: List<Joint> {
+      result.has(found) == any tube in rig.tubes {
+        rig.is_head_tube(above_hub(tube)) and found == above_hub(tube)
+      }
+    }
+  }
+
+  unloaded_tubes(bike).filter(tube => match swivel_in(bike, tube, crown_joints) {
+    :at_crown => true
+    :with_basket => not is_unbraced_stem_tube(bike, tube)
+    :locked => false
+  })
 }
 
-// If a stem meets a head tube twice, one of its own tubes can look like a head tube with a basket.
-// That has to leave the frame braced, or a basket that locks the fork would collapse the bike.
-pub fn is_only_a_stem(bike: Bike, tube: [Joint]) -> Bool {
-  claim if has_nothing_loose(bike) { result == rig_of(bike).is_only_a_stem(tube) }
+// Whether a saddle or pedals here weigh on a tube that would otherwise be a head tube.
+pub fn loads_head_tube(bike: Bike, kind: Kind, joint: Joint) -> Bool {
+  claim result == rig_of(bike).loads_head_tube(kind, joint)
+
+  crown_joints = crowns(bike)
+  bike.links(:tube).any(whole => {
+    tube = without_front_hub(whole)
+    if not weighs_on(bike, tube, kind, joint) { return false }
+    would_swivel = match swivel_in(bike, tube, crown_joints) {
+      :at_crown => true
+      // It has to be the fork's own tube, or the seat tube would be blamed for many a locked fork.
+      :with_basket => whole.has(front_hub)
+      :locked => false
+    }
+
+    would_swivel and swivel_on(bike, where_frame_meets(bike, tube)) is not none
+  })
+}
+
+// How the fork could swivel in a tube, whatever that carries. It's `with_basket` if the tube only
+// has a crown once the runs through a basket are left out.
+type Swivel = at_crown | with_basket | locked
+
+fn swivel_in(bike: Bike, tube: [Joint], crown_joints: [Joint]) -> Swivel {
+  proved require are_crowns(bike, crown_joints)
+  spec rig = rig_of(bike)
+  claim (result == :at_crown) == (rig.is_met_twice(tube) and rig.has_crown(tube))
+  claim (result == :with_basket)
+    == (rig.is_met_twice(tube) and not rig.has_crown(tube) and rig.swivels_with_basket(tube))
+
+  swivel: Swivel = if tube.any(joint => crown_joints.has(joint)) {
+    :at_crown
+  } else if swivels_with_basket(bike, tube) {
+    :with_basket
+  } else {
+    return :locked
+  }
+
+  if is_met_twice(bike, tube) { swivel } else { :locked }
+}
+
+// The frame's tubes have to end on a head tube in at least two places.
+fn is_met_twice(bike: Bike, head_tube: [Joint]) -> Bool {
+  claim result == rig_of(bike).is_met_twice(head_tube)
+
+  frame = frame_behind(bike, head_tube).filter(joint => not head_tube.has(joint))
+  frame_tubes = bike.links(:tube).filter(tube => tube.any(joint => frame.has(joint)))
+  prove every joint in head_tube {
+    frame_tubes.any(tube => ends_at(tube, joint))
+      == rig_of(bike).has_frame_tube_ending(head_tube, joint)
+  }
+
+  head_tube.count(joint => frame_tubes.any(tube => ends_at(tube, joint))) >= 2
+}
+
+// If a stem meets a head tube twice, one of its own tubes can be the head tube, with a basket
+// beyond it, only if the frame is braced that way. Otherwise a basket that locks the fork would
+// collapse the bike.
+fn is_unbraced_stem_tube(bike: Bike, tube: [Joint]) -> Bool {
+  claim if has_nothing_loose(bike) { result == rig_of(bike).is_unbraced_stem_tube(tube) }
 
   joints = where_frame_meets(bike, tube)
   head = swivel_on(bike, joints) else return false
-  head_tubes(bike)
-      .any(behind => is_in_stem_on(bike, joints, behind) and meets_frame_twice(bike, behind))
-    and not is_braced(bike, head)
+  is_stems_own = unloaded_tubes(bike)
+    .any(behind => is_in_stem_on(bike, joints, behind) and is_met_twice(bike, behind))
+  is_stems_own and not is_braced(bike, head)
 }
 
-// The tubes that could be a head tube, since they carry no saddle, pedals or rear wheel.
-pub fn head_tubes(bike: Bike) -> List<List<Joint>> {
+// The tubes that carry no saddle, pedals or rear wheel.
+fn unloaded_tubes(bike: Bike) -> List<List<Joint>> {
   spec rig = rig_of(bike)
   claim if has_nothing_loose(bike) {
     result == rig.tubes.map(tube => above_hub(tube)).filter(tube => rig.is_unloaded(tube))
@@ -47,21 +119,6 @@ fn is_unloaded(bike: Bike, tube: [Joint], saddles: [Joint]) -> Bool {
     and not saddles.any(joint => weighs_on(bike, tube, :saddle, joint))
 }
 
-// Whether a saddle or pedals here weigh on a tube that would otherwise be a head tube. Only the
-// fork's own tube is allowed a basket, or the seat tube would be blamed for many a locked fork.
-pub fn loads_head_tube(bike: Bike, kind: Kind, joint: Joint) -> Bool {
-  claim result == rig_of(bike).loads_head_tube(kind, joint)
-
-  on_fork = crowns(bike)
-  bike.links(:tube).any(whole => {
-    tube = without_front_hub(whole)
-    weighs_on(bike, tube, kind, joint)
-      and (whole.has(front_hub) or tube.any(crown => on_fork.has(crown)))
-      and could_swivel(bike, tube, on_fork)
-      and swivel_on(bike, where_frame_meets(bike, tube)) is not none
-  })
-}
-
 // A saddle that's beyond a tube, as on a post, weighs on it too.
 fn weighs_on(bike: Bike, tube: [Joint], kind: Kind, joint: Joint) -> Bool {
   claim result == rig_of(bike).weighs_on(tube, kind, joint)
@@ -71,17 +128,4 @@ fn weighs_on(bike: Bike, tube: [Joint], kind: Kind, joint: Joint) -> Bool {
     :saddle => tube.has(joint) or not reach(bike.spans(), [rear_hub], stops: tube).has(joint)
     else => false
   }
-}
-
-fn meets_frame_twice(bike: Bike, head_tube: [Joint]) -> Bool {
-  claim result == rig_of(bike).is_met_twice(head_tube)
-
-  frame = frame_behind(bike, head_tube).filter(joint => not head_tube.has(joint))
-  frame_tubes = bike.links(:tube).filter(tube => tube.any(joint => frame.has(joint)))
-  prove every joint in head_tube {
-    frame_tubes.any(tube => ends_at(tube, joint))
-      == rig_of(bike).has_frame_tube_ending(head_tube, joint)
-  }
-
-  head_tube.count(joint => frame_tubes.any(tube => ends_at(tube, joint))) >= 2
 }

@@ -270,7 +270,7 @@ pub spec fn Rig.is_bend(self, joint: Joint) -> Bool {
 pub spec fn above_hub(tube: [Joint]) -> List<Joint> { tube.filter(joint => joint != front_hub) }
 
 pub spec fn Rig.is_head_tube(self, tube: [Joint]) -> Bool {
-  (@has_crown(tube) or (@swivels_with_basket(tube) and not @is_only_a_stem(tube)))
+  (@has_crown(tube) or (@swivels_with_basket(tube) and not @is_unbraced_stem_tube(tube)))
     and @is_unloaded(tube)
     and @is_met_twice(tube)
 }
@@ -350,14 +350,15 @@ pub spec fn Rig.swivels_with_basket(self, place: [Joint]) -> Bool {
   }
 }
 
-// It's part of a stem that meets another head tube twice, and isn't a braced head itself.
-pub spec fn Rig.is_only_a_stem(self, tube: [Joint]) -> Bool {
+// It's one of the tubes of a stem that meets another head tube twice, and the frame isn't braced
+// with it as the head tube.
+pub spec fn Rig.is_unbraced_stem_tube(self, tube: [Joint]) -> Bool {
   opaque
   head = @where_frame_meets(tube)
-  head_tubes = @tubes.map(whole => above_hub(whole)).filter(other => @is_unloaded(other))
+  unloaded = @tubes.map(whole => above_hub(whole)).filter(other => @is_unloaded(other))
   @frees_fork(head)
     and not @is_braced(head)
-    and any behind in head_tubes { @is_met_twice(behind) and @is_in_stem_on(head, behind) }
+    and any behind in unloaded { @is_met_twice(behind) and @is_in_stem_on(head, behind) }
 }
 
 // The fork gets to the head tube `behind` no later than to the head, some of which is beyond it.
