@@ -140,38 +140,40 @@ fn has_crown(spans: [Mask], joints: Mask, neck: Mask = 0) -> Bool {
 
 // The names here are those of `basket.stet`. There's no `is_unbraced_stem_tube`, since it only
 // rules out a head by which the bike is unbraced anyway.
-fn Rig.swivels_with_basket(self, place: Mask, frame: Mask, spans: [Mask]) -> Bool {
-  (head, bends) = (place & frame, @bends())
+fn Rig.swivels_with_basket(self, head_tube: Mask, frame: Mask, spans: [Mask]) -> Bool {
+  (head, bends) = (head_tube & frame, @bends())
   @tubes.filter(leg => meet(leg, front)).any(leg => {
     lower = @tubes.filter(tube => not meet(tube, head) and (tube == leg or not meet(tube, front)))
     own_bends = spread(lower, front, stops: ~(bends | front)) & bends
     fork = @tubes.filter(tube => tube == leg or meet(tube, own_bends))
-    @has_neck(place, frame, spans, fork)
+    @has_neck(head_tube, frame, spans, fork)
   })
 }
 
-fn Rig.has_neck(self, place: Mask, frame: Mask, spans: [Mask], fork: [Mask]) -> Bool {
-  (head, on_fork) = (place & frame, joints_of(fork))
-  head_tube = if meet(place, ~on_fork) { place } else { head }
+fn Rig.has_neck(self, head_tube: Mask, frame: Mask, spans: [Mask], fork: [Mask]) -> Bool {
+  (head, on_fork) = (head_tube & frame, joints_of(fork))
+  places = if meet(head_tube, ~on_fork) { head_tube } else { head }
   below = spread(@mesh.spans_of(fork), front, stops: head) & ~head
-  struts = @tubes.filter(tube => not fork.has(tube) and tube != place and meet(tube, below))
+  struts = @tubes.filter(tube => not fork.has(tube) and tube != head_tube and meet(tube, below))
   rest = @mesh.spans_of(@tubes.filter(tube => not struts.has(tube)))
   singles(@carried & ~frame & ~below).any(neck => {
     behind = spread(spans, rear, stops: below | neck)
-    around = spread(spans, neck, stops: head | below)
-    held = around & ~(head | below)
-    past = held & (neck | ~behind)
-    tops = @mesh.handlebars & spread(rest, neck, stops: head | below) & past
-    on_stem = if meet(on_fork, neck) { neck } else { tops }
+    stem_and_basket = spread(spans, neck, stops: head | below) & ~(head | below)
+    clear_of_frame = stem_and_basket & (neck | ~behind)
+    handlebars = @mesh.handlebars & spread(rest, neck, stops: head | below) & clear_of_frame
+    tops = if meet(on_fork, neck) { neck } else { handlebars }
     meet(neck, behind)
-      and not ((around & head).count_ones() > 1 and meet(place, neck))
-      and not struts.any(strut => meet(strut, held) and meet(strut, ~(below | past)))
-      and has_crown(spans, place & on_fork, neck: neck)
-      and singles(on_stem).any(
-        joint => singles(place)
-          .any(foot => not meet(spread(spans, joint, stops: below | foot), head_tube & ~foot))
+      and not struts.any(
+        strut => meet(strut, stem_and_basket) and meet(strut, ~(below | clear_of_frame))
       )
+      and has_crown(spans, head_tube & on_fork, neck: neck)
+      and (not meet(head_tube, neck) or has_one_foot(spans, below, neck, head, head))
+      and singles(tops).any(top => has_one_foot(spans, below, top, places, head_tube))
   })
+}
+
+fn has_one_foot(spans: [Mask], below: Mask, from: Mask, places: Mask, feet: Mask) -> Bool {
+  singles(feet).any(foot => not meet(spread(spans, from, stops: below | foot), places & ~foot))
 }
 
 fn joints_of(tubes: [Mask]) -> Mask {

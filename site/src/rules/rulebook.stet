@@ -341,12 +341,12 @@ pub spec fn spans_along(tube: [Joint]) -> List<List<Joint>> {
 
 // A basket.
 
-// The head tube at `place` has a stem, and the fork is its only way to the front hub but for
-// tubes that join that stem to the fork below the head, and touch nothing else.
-pub spec fn Rig.swivels_with_basket(self, place: [Joint]) -> Bool {
+// The head tube has a stem, and the fork is its only way to the front hub but for tubes that join
+// that stem to the fork below the head, and touch nothing else.
+pub spec fn Rig.swivels_with_basket(self, head_tube: [Joint]) -> Bool {
   opaque
-  not @is_in_frame(place, front_hub) and any leg in @tubes {
-    leg.has(front_hub) and @has_neck(place, @tubes_from(@where_frame_meets(place), leg))
+  not @is_in_frame(head_tube, front_hub) and any leg in @tubes {
+    leg.has(front_hub) and @has_neck(head_tube, @fork_tubes(@where_frame_meets(head_tube), leg))
   }
 }
 
@@ -366,18 +366,20 @@ pub spec fn Rig.is_in_stem_on(self, head: [Joint], behind: [Joint]) -> Bool {
   opaque
   not @is_in_frame(behind, front_hub)
     and (any joint in head { not @is_in_frame(behind, joint) })
-    and any leg in @tubes { leg.has(front_hub) and @gets_to(head, leg, behind) }
+    and any leg in @tubes {
+      leg.has(front_hub) and @fork_meets_on_way_up(head, leg, behind)
+    }
 }
 
-pub spec fn Rig.gets_to(self, head: [Joint], leg: [Joint], tube: [Joint]) -> Bool {
+pub spec fn Rig.fork_meets_on_way_up(self, head: [Joint], leg: [Joint], tube: [Joint]) -> Bool {
   opaque
   any joint in tube {
-    reaches(spans_of(@tubes_from(head, leg)), [front_hub], joint, head)
+    reaches(spans_of(@fork_tubes(head, leg)), [front_hub], joint, head)
   }
 }
 
 // The fork that starts with this tube at the hub, round any bends until it gets to the head.
-pub spec fn Rig.tubes_from(self, head: [Joint], leg: [Joint]) -> List<List<Joint>> {
+pub spec fn Rig.fork_tubes(self, head: [Joint], leg: [Joint]) -> List<List<Joint>> {
   opaque
   @tubes.filter(
     tube => tube == leg or any joint in tube {
@@ -393,36 +395,41 @@ pub spec fn Rig.short_of(self, head: [Joint], leg: [Joint]) -> List<List<Joint>>
   @tubes.filter(tube => not meets(tube, head) and (tube == leg or not tube.has(front_hub)))
 }
 
-pub spec fn Rig.below_head(self, place: [Joint], fork: [List<Joint>]) -> List<Joint> {
+pub spec fn Rig.below_head(self, head_tube: [Joint], fork: [List<Joint>]) -> List<Joint> {
   opaque
-  head = @where_frame_meets(place)
+  head = @where_frame_meets(head_tube)
   fork
     .flat_map(tube => tube)
     .filter(joint => not head.has(joint) and reaches(spans_of(fork), [front_hub], joint, head))
 }
 
-pub spec fn Rig.has_neck(self, place: [Joint], fork: [List<Joint>]) -> Bool {
+pub spec fn Rig.has_neck(self, head_tube: [Joint], fork: [List<Joint>]) -> Bool {
   opaque
-  (any joint in place { is_on(fork, joint) }) and any neck: Joint {
+  (any joint in head_tube { is_on(fork, joint) }) and any neck: Joint {
     reaches(@tubes, [front_hub], neck, [])
-      and not @is_in_frame(place, neck)
-      and @is_neck(place, fork, neck)
+      and not @is_in_frame(head_tube, neck)
+      and @is_neck(head_tube, fork, neck)
   }
 }
 
 // The neck is a joint of the stem that's between the head and both the handlebars and the basket.
-pub spec fn Rig.is_neck(self, place: [Joint], fork: [List<Joint>], neck: Joint) -> Bool {
+pub spec fn Rig.is_neck(self, head_tube: [Joint], fork: [List<Joint>], neck: Joint) -> Bool {
   opaque
-  not @below_head(place, fork).has(neck)
-    and @is_behind(place, fork, neck, neck)
-    and @is_stem(place, fork, neck)
-    and @has_clear_struts(place, fork, neck)
-    and @has_crown_beside(place, fork, neck)
+  not @below_head(head_tube, fork).has(neck)
+    and @is_behind(head_tube, fork, neck, neck)
+    and @is_stem(head_tube, fork, neck)
+    and @struts_touch_nothing_else(head_tube, fork, neck)
+    and @has_crown_beside(head_tube, fork, neck)
 }
 
-pub spec fn Rig.has_crown_beside(self, place: [Joint], fork: [List<Joint>], neck: Joint) -> Bool {
+pub spec fn Rig.has_crown_beside(
+  self,
+  head_tube: [Joint],
+  fork: [List<Joint>],
+  neck: Joint,
+) -> Bool {
   opaque
-  any crown in place {
+  any crown in head_tube {
     is_on(fork, crown) and not reaches(spans_of(@tubes), [front_hub], rear_hub, [crown, neck])
   }
 }
@@ -430,111 +437,136 @@ pub spec fn Rig.has_crown_beside(self, place: [Joint], fork: [List<Joint>], neck
 // The frame gets to it without passing the neck or going down the fork.
 pub spec fn Rig.is_behind(
   self,
-  place: [Joint],
+  head_tube: [Joint],
   fork: [List<Joint>],
   neck: Joint,
   joint: Joint,
 ) -> Bool {
-  reaches(spans_of(@tubes), [rear_hub], joint, @below_head(place, fork) + [neck])
+  reaches(spans_of(@tubes), [rear_hub], joint, @below_head(head_tube, fork) + [neck])
 }
 
 // The neck gets to it without passing the head or the fork below that.
 pub spec fn Rig.is_around(
   self,
-  place: [Joint],
+  head_tube: [Joint],
   fork: [List<Joint>],
   neck: Joint,
   joint: Joint,
 ) -> Bool {
-  reaches(spans_of(@tubes), [neck], joint, @where_frame_meets(place) + @below_head(place, fork))
+  reaches(
+    spans_of(@tubes),
+    [neck],
+    joint,
+    @where_frame_meets(head_tube) + @below_head(head_tube, fork),
+  )
 }
 
-pub spec fn Rig.roots(self, place: [Joint], fork: [List<Joint>], neck: Joint) -> Int {
-  opaque
-  @where_frame_meets(place).count(joint => @is_around(place, fork, neck, joint))
-}
-
-// It's on the stem or the basket.
-pub spec fn Rig.is_held(
+pub spec fn Rig.is_on_stem_or_basket(
   self,
-  place: [Joint],
+  head_tube: [Joint],
   fork: [List<Joint>],
   neck: Joint,
   joint: Joint,
 ) -> Bool {
   opaque
-  @is_around(place, fork, neck, joint)
-    and not @where_frame_meets(place).has(joint)
-    and not @below_head(place, fork).has(joint)
+  @is_around(head_tube, fork, neck, joint)
+    and not @where_frame_meets(head_tube).has(joint)
+    and not @below_head(head_tube, fork).has(joint)
 }
 
-pub spec fn Rig.is_past(
+// It's the neck, or a joint of the stem or the basket that the frame only gets to by way of that.
+pub spec fn Rig.is_clear_of_frame(
   self,
-  place: [Joint],
+  head_tube: [Joint],
   fork: [List<Joint>],
   neck: Joint,
   joint: Joint,
 ) -> Bool {
   opaque
-  @is_held(place, fork, neck, joint) and (joint == neck or not @is_behind(place, fork, neck, joint))
+  @is_on_stem_or_basket(head_tube, fork, neck, joint)
+    and (joint == neck or not @is_behind(head_tube, fork, neck, joint))
 }
 
 // The other tubes that touch the fork below the head.
-pub spec fn Rig.struts(self, place: [Joint], fork: [List<Joint>]) -> List<List<Joint>> {
+pub spec fn Rig.struts(self, head_tube: [Joint], fork: [List<Joint>]) -> List<List<Joint>> {
   opaque
   @tubes.filter(
-    tube => not fork.has(tube) and tube != place and meets(tube, @below_head(place, fork))
+    tube => not fork.has(tube) and tube != head_tube and meets(tube, @below_head(head_tube, fork))
   )
 }
 
 // Each strut to the stem or the basket leads nowhere else but to the neck.
-pub spec fn Rig.has_clear_struts(self, place: [Joint], fork: [List<Joint>], neck: Joint) -> Bool {
+pub spec fn Rig.struts_touch_nothing_else(
+  self,
+  head_tube: [Joint],
+  fork: [List<Joint>],
+  neck: Joint,
+) -> Bool {
   opaque
-  every strut in @struts(place, fork) {
-    if any joint in strut { @is_held(place, fork, neck, joint) } {
+  every strut in @struts(head_tube, fork) {
+    if any joint in strut { @is_on_stem_or_basket(head_tube, fork, neck, joint) } {
       every joint in strut {
-        @below_head(place, fork).has(joint) or @is_past(place, fork, neck, joint)
+        @below_head(head_tube, fork).has(joint) or @is_clear_of_frame(head_tube, fork, neck, joint)
       }
     }
   }
 }
 
 // A stem holds handlebars with no help from a strut, or is the fork's own tube above a head tube.
-pub spec fn Rig.is_stem(self, place: [Joint], fork: [List<Joint>], neck: Joint) -> Bool {
+pub spec fn Rig.is_stem(self, head_tube: [Joint], fork: [List<Joint>], neck: Joint) -> Bool {
   opaque
-  stops = @where_frame_meets(place) + @below_head(place, fork)
+  stops = @where_frame_meets(head_tube) + @below_head(head_tube, fork)
   holds_handlebars = any top in @handlebars {
-    reaches(spans_of(@all_but_struts(place, fork)), [neck], top, stops)
-      and @is_past(place, fork, neck, top)
-      and @meets_head_tube_once(place, fork, top)
+    reaches(spans_of(@all_but_struts(head_tube, fork)), [neck], top, stops)
+      and @is_clear_of_frame(head_tube, fork, neck, top)
+      and @meets_head_tube_once(head_tube, fork, neck, top)
   }
 
-  not (@roots(place, fork, neck) > 1 and place.has(neck))
-    and if is_on(fork, neck) { @meets_head_tube_once(place, fork, neck) } else { holds_handlebars }
+  if is_on(fork, neck) {
+    @meets_head_tube_once(head_tube, fork, neck, neck)
+  } else {
+    holds_handlebars
+  }
 }
 
-// The stem gets to the rest of the head tube by just one of its joints, or else it has no basket.
-// The fork's own tube is a stem above the head and the fork below, so there only the head counts.
+// A stem has no basket if it meets the head tube in two places. A neck that's on the head tube has
+// to be above the head. Where the fork's own tube runs on above or below that, it isn't a place.
 pub spec fn Rig.meets_head_tube_once(
   self,
-  place: [Joint],
+  head_tube: [Joint],
   fork: [List<Joint>],
-  on_stem: Joint,
+  neck: Joint,
+  top: Joint,
 ) -> Bool {
   opaque
-  is_forks_own = every joint in place { is_on(fork, joint) }
-  head_tube = if is_forks_own { @where_frame_meets(place) } else { place }
-  any foot in place {
-    every joint in head_tube {
+  head = @where_frame_meets(head_tube)
+  is_forks_own = every joint in head_tube { is_on(fork, joint) }
+  places = if is_forks_own { head } else { head_tube }
+  (not head_tube.has(neck) or @has_one_foot(head_tube, fork, neck, head, head))
+    and @has_one_foot(head_tube, fork, top, places, head_tube)
+}
+
+// One of the `feet` is on every run down the stem, `from` a joint to any of the `places`.
+pub spec fn Rig.has_one_foot(
+  self,
+  head_tube: [Joint],
+  fork: [List<Joint>],
+  from: Joint,
+  places: [Joint],
+  feet: [Joint],
+) -> Bool {
+  opaque
+  any foot in feet {
+    every joint in places {
       joint == foot
-        or not reaches(spans_of(@tubes), [on_stem], joint, @below_head(place, fork) + [foot])
+        or not reaches(spans_of(@tubes), [from], joint, @below_head(head_tube, fork) + [foot])
     }
   }
 }
 
-pub spec fn Rig.all_but_struts(self, place: [Joint], fork: [List<Joint>]) -> List<List<Joint>> {
+pub spec fn Rig.all_but_struts(self, head_tube: [Joint], fork: [List<Joint>]) -> List<List<Joint>> {
   opaque
-  @tubes.filter(tube => not @struts(place, fork).has(tube))
+  @tubes.filter(tube => not @struts(head_tube, fork).has(tube))
 }
 
 spec fn meets(tube: [Joint], joints: [Joint]) -> Bool {
