@@ -29,22 +29,17 @@ pub fn head_tubes(bike: Bike, crown_joints: [Joint]) -> List<List<Joint>> {
   })
 }
 
-// Whether a saddle or pedals here weigh on a tube that would otherwise be a head tube.
+// Whether a saddle or pedals here weigh on a tube that would otherwise be a head tube. Only the
+// fork's own tube is allowed a basket, or the seat tube would be blamed for many a locked fork.
 pub fn loads_head_tube(bike: Bike, kind: Kind, joint: Joint) -> Bool {
   claim result == rig_of(bike).loads_head_tube(kind, joint)
 
   crown_joints = crowns(bike)
   bike.links(:tube).any(whole => {
     tube = without_front_hub(whole)
-    if not weighs_on(bike, tube, kind, joint) { return false }
-    would_swivel = match swivel_in(bike, tube, crown_joints) {
-      :at_crown => true
-      // It has to be the fork's own tube, or the seat tube would be blamed for many a locked fork.
-      :with_basket => whole.has(front_hub)
-      :locked => false
-    }
-
-    would_swivel and swivel_on(bike, where_frame_meets(bike, tube)) is not none
+    weighs_on(bike, tube, kind, joint)
+      and swivel_in(bike, tube, crown_joints, allows_basket: whole.has(front_hub)) != :locked
+      and swivel_on(bike, where_frame_meets(bike, tube)) is not none
   })
 }
 
@@ -52,22 +47,22 @@ pub fn loads_head_tube(bike: Bike, kind: Kind, joint: Joint) -> Bool {
 // has a crown once the runs through a basket are left out.
 type Swivel = at_crown | with_basket | locked
 
-fn swivel_in(bike: Bike, tube: [Joint], crown_joints: [Joint]) -> Swivel {
+fn swivel_in(
+  bike: Bike,
+  tube: [Joint],
+  crown_joints: [Joint],
+  allows_basket: Bool = true,
+) -> Swivel {
   proved require are_crowns(bike, crown_joints)
   spec rig = rig_of(bike)
-  claim (result == :at_crown) == (rig.is_met_twice(tube) and rig.has_crown(tube))
-  claim (result == :with_basket)
-    == (rig.is_met_twice(tube) and not rig.has_crown(tube) and rig.swivels_with_basket(tube))
+  spec has_basket = allows_basket and rig.swivels_with_basket(tube)
+  claim (result != :locked) == ((rig.has_crown(tube) or has_basket) and rig.is_met_twice(tube))
+  claim if result != :locked { (result == :at_crown) == rig.has_crown(tube) }
 
-  swivel: Swivel = if tube.any(joint => crown_joints.has(joint)) {
-    :at_crown
-  } else if swivels_with_basket(bike, tube) {
-    :with_basket
-  } else {
-    return :locked
-  }
-
-  if is_met_twice(bike, tube) { swivel } else { :locked }
+  has_crown = tube.any(joint => crown_joints.has(joint))
+  is_free = has_crown or (allows_basket and swivels_with_basket(bike, tube))
+  if not (is_free and is_met_twice(bike, tube)) { return :locked }
+  if has_crown { :at_crown } else { :with_basket }
 }
 
 // The frame's tubes have to end on a head tube in at least two places.
