@@ -30,7 +30,7 @@ fn test_ride() {
 }
 
 view Page() {
-  <main class="light" on.keydown={if trial.ride is none { keys.press(event) }}>
+  <main class="light" on.keydown={if trial.original is none { keys.press(event) }}>
     <header>
       <h1>"Draw a Bicycle " <em>"From Memory"</em></h1>
       <Tabs

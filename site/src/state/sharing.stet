@@ -8,7 +8,8 @@ import ./trial
 import ./workshop
 
 // Whether this is someone who was sent a bike, and has yet to draw one.
-pub live is_guest = workshop.drawing.parts.is_empty() and trial.ride?.drawing != workshop.drawing
+pub live is_guest =
+  workshop.drawing.parts.is_empty() and trial.original?.drawing != workshop.drawing
 
 pub fn open_link() {
   code = router.query("bike") else return

@@ -8,13 +8,19 @@ import ../rules/mechanic { propose }
 import ../rules/repair { Repair }
 import ../rules/step { Workpiece }
 
-// A fault is given by its place in the verdict. Low pedals aren't in that, and a repair may have
-// them too.
-pub type Screen = ride | fault(Int) | low_pedals | repair | mended_ride | mended_low_pedals | morph
+// A fault is given by its place in the verdict. Low pedals aren't in that.
+pub type Screen = ride | fault(Int) | low_pedals | repair | morph
 
 pub type Answer = found(Repair) | gave_up
 
-pub var ride: Ride? = none
+// The ride of the bike as it was drawn.
+pub var original: Ride? = none
+
+// The mechanic's version has a ride of its own while it's on show, so the original is never mended.
+var mended: Ride? = none
+pub live is_mended = @mended is not none
+pub live watched: Ride? = if @is_mended { @mended } else { @original }
+
 pub var screen = Screen.ride
 pub var seconds = 0.0
 var is_playing = false
@@ -26,11 +32,6 @@ pub var answer: Answer? = none
 pub live repair: Repair? = if @answer is some(:found(found)) { found } else { none }
 pub live is_looking = look_for_repair.running
 
-// The mechanic's version has a ride of its own, so the player's is never mended.
-var mended_ride: Ride? = none
-pub live is_mended = @screen is :mended_ride | :mended_low_pedals
-pub live watched: Ride? = if @is_mended { @mended_ride } else { @ride }
-
 pub live duration = if @screen is :repair | :morph {
   morph_seconds
 } else {
@@ -39,7 +40,7 @@ pub live duration = if @screen is :repair | :morph {
 
 pub fn start(drawing: Drawing) {
   dismiss_mechanic()
-  @ride = Ride(drawing)
+  @original = Ride(drawing)
   @is_revealed = false
   show(:ride)
 }
@@ -47,13 +48,14 @@ pub fn start(drawing: Drawing) {
 pub fn ride_repair(chosen: Repair) {
   claim never uses Storage
 
-  @mended_ride = Ride.of_repair(chosen)
+  @mended = Ride.of_repair(chosen)
   @is_revealed = false
-  show(:mended_ride)
+  show(:ride)
 }
 
 // The report on the player's own ride has been seen, even if this one was cut short.
 pub fn return_to_repair() {
+  @mended = none
   @is_revealed = true
   show(:repair)
 }
@@ -62,12 +64,11 @@ pub fn show(choice: Screen) {
   claim never uses Storage
 
   @screen = choice
-  if choice == :repair and @answer is none and @ride is some(failed) {
+  if choice == :repair and @answer is none and @original is some(failed) {
     look_for_repair(failed.drawing, failed.facing)
   }
 
-  is_still = choice is :fault(_) | :low_pedals | :mended_low_pedals
-    or (choice == :repair and @repair is none)
+  is_still = choice is :fault(_) | :low_pedals or (choice == :repair and @repair is none)
   if is_still { @is_playing = false } else { play_unasked() }
 
   // On a phone, the buttons are a long way below the picture.
@@ -90,12 +91,12 @@ fn answer_for(drawing: Drawing, facing: Facing) -> Answer {
 fn dismiss_mechanic() {
   look_for_repair.stop()
   @answer = none
-  @mended_ride = none
+  @mended = none
 }
 
 pub fn close() {
   dismiss_mechanic()
-  @ride = none
+  @original = none
   @is_playing = false
   Window.scroll_into_view("easel")
 }

@@ -65,11 +65,7 @@ view LowPedals(ride: Ride) {
       <span>"Also noticed"</span>
       <small>"Doesn’t fail a bike"</small>
     </h3>
-    <Finding
-      words={low_pedals_finding}
-      names={@names}
-      screen={if trial.is_mended { :mended_low_pedals } else { :low_pedals }}
-    />
+    <Finding words={low_pedals_finding} names={@names} screen={:low_pedals}/>
   </div>
 }
 

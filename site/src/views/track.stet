@@ -20,8 +20,8 @@ pub view TestTrack(ride: Ride, on.move_on: Challenge) {
     <div class="bar">
       if trial.is_mended {
         <p class="hush">"The mechanic’s version"</p>
-        if trial.screen != :mended_ride {
-          <button class="small" on.click={trial.show(:mended_ride)}>"Back to the ride"</button>
+        if trial.screen != :ride {
+          <button class="small" on.click={trial.show(:ride)}>"Back to the ride"</button>
         }
         <button class="small" on.click={trial.return_to_repair()}>"Back to the repair"</button>
       } else if trial.is_revealed {
@@ -31,7 +31,7 @@ pub view TestTrack(ride: Ride, on.move_on: Challenge) {
       }
     </div>
     match trial.screen {
-      :ride | :mended_ride => {
+      :ride => {
         <Road ride={ride} seconds={trial.seconds}/>
         <Playback/>
       }
@@ -46,7 +46,7 @@ pub view TestTrack(ride: Ride, on.move_on: Challenge) {
         culprits={ride.verdict.faults[index].culprits}
         caption={explanation(ride.verdict.faults[index].flaw)}
       />
-      :low_pedals | :mended_low_pedals => <Diagram
+      :low_pedals => <Diagram
         assembly={ride.assembly}
         facing={ride.facing}
         culprits={as_culprits(low_pedals(ride.drawing))}
@@ -75,7 +75,7 @@ pub view TestTrack(ride: Ride, on.move_on: Challenge) {
 view Commentary(ride: Ride) {
   if not trial.is_revealed {
     <h2>"Here goes…"</h2>
-    if trial.screen != :mended_ride {
+    if not trial.is_mended {
       <p>"This is exactly what was drawn. Nothing has been added or mended."</p>
     }
   } else if trial.screen == :morph {
