@@ -7,6 +7,8 @@ import ../rules/facing { Facing }
 import ../rules/instructions { instructions }
 import ../rules/part { sheet_height, sheet_width }
 import ../rules/repair { Repair }
+import ../state/clock
+import ../state/search
 import ../state/trial
 import ../state/workshop
 import ./bike_art { BikeArt, Faced }
@@ -18,16 +20,18 @@ pub view RepairStand(drawn: Assembly, facing: Facing) {
     id="repair"
     viewBox="0 0 {sheet_width} {sheet_height}"
     role="img"
-    aria-label={if trial.repair is none { "The drawing" } else { "The drawing becomes its repair" }}
+    aria-label={
+      if search.repair is none { "The drawing" } else { "The drawing becomes its repair" }
+    }
   >
     <Paper/>
-    if trial.repair is some(repair) {
-      <Mended repair={repair} seconds={trial.seconds}/>
+    if search.repair is some(repair) {
+      <Mended repair={repair} seconds={clock.seconds}/>
     } else {
       <Faced facing={facing}><BikeArt figure={Figure.of(drawn)}/></Faced>
     }
   </svg>
-  if trial.repair is not none {
+  if search.repair is not none {
     <Playback/>
   } else {
     <p class="caption">"The bike, as it was drawn."</p>
@@ -60,13 +64,13 @@ view Pinned(pin: Pin, number: Int) {
 }
 
 pub view Estimate() {
-  match trial.answer {
+  match search.answer {
     some(:found(repair)) => <Steps repair={repair}/>
     some(:gave_up) => {
       <h2>"The mechanic found no small repair."</h2>
       <p>"This one may take more than four steps. Have a look at a sound design."</p>
     }
-    none => if trial.is_looking {
+    none => if search.is_looking {
       <h2>"The mechanic is looking…"</h2>
       <p>"A big tangle takes longer. You don’t have to wait."</p>
     } else {
@@ -95,11 +99,11 @@ view Steps(repair: Repair) {
 
 // Where to go from a bike that failed.
 pub view MechanicStep() {
-  live has_given_up = trial.screen == :repair and trial.answer is some(:gave_up)
+  live has_given_up = trial.screen == :repair and search.answer is some(:gave_up)
 
-  if trial.screen != :repair or (trial.answer is none and not trial.is_looking) {
+  if trial.screen != :repair or (search.answer is none and not search.is_looking) {
     <button class="primary go" on.click={trial.show(:repair)}>"Ask the mechanic"</button>
-  } else if trial.repair is some(repair) {
+  } else if search.repair is some(repair) {
     <button class="primary go" on.click={trial.ride_repair(repair)}>"Ride the repair"</button>
   }
   <KeepButton/>
@@ -110,7 +114,7 @@ pub view MechanicStep() {
 
 // The repair that's on the screen, if it's of the player's saved drawing.
 pub fn keepable() -> Repair? {
-  repair = try trial.repair
+  repair = try search.repair
   if (trial.screen == :repair or trial.is_mended) and workshop.can_keep(repair) {
     repair
   } else {

@@ -114,6 +114,16 @@ test "an answer that comes while the player is on another screen waits for them"
   expect steps_on(tab) == ["Add a chain from the pedals to the rear hub."]
 }
 
+test "a repair that's found while a ride is on show doesn't start that ride again" {
+  tab = start_ride(linked(unchained))
+  for button in ["Skip to the verdict", "Ask the mechanic", "The ride"] { tab.click(button) }
+  tab.type("Time", "60")
+  wait(1s)
+  expect tab.value("Time") == "60"
+  tab.click("The repair")
+  expect steps_on(tab).size == 1 and tab.value("Time") == "0"
+}
+
 test "a gap's ring is easy to see on a phone" {
   tab = open_tab("/?bike={near_miss}")
   tab.resize(360, 740)

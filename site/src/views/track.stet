@@ -5,6 +5,7 @@ import ../rules/challenge { Challenge }
 import ../rules/clearance { low_pedals }
 import ../rules/fault { as_culprits }
 import ../rules/wording { explanation, low_pedals_finding }
+import ../state/clock
 import ../state/sharing
 import ../state/trial
 import ./diagram { Diagram }
@@ -32,11 +33,11 @@ pub view TestTrack(ride: Ride, on.move_on: Challenge) {
     </div>
     match trial.screen {
       :ride => {
-        <Road ride={ride} seconds={trial.seconds}/>
+        <Road ride={ride} seconds={clock.seconds}/>
         <Playback/>
       }
       :morph => {
-        <Makeover drawn={ride.assembly} facing={ride.facing} seconds={trial.seconds}/>
+        <Makeover drawn={ride.assembly} facing={ride.facing} seconds={clock.seconds}/>
         <Playback/>
       }
       :repair => <RepairStand drawn={ride.assembly} facing={ride.facing}/>
@@ -95,7 +96,7 @@ fn is_at_fault(ride: Ride) -> Bool { not ride.verdict.is_sound() and trial.scree
 
 view NextStep(ride: Ride, on.move_on: Challenge) {
   if not trial.is_revealed {
-    <button on.click={trial.seek(1.0)}>"Skip to the verdict"</button>
+    <button on.click={clock.seek(1.0)}>"Skip to the verdict"</button>
   } else if is_at_fault(ride) {
     <MechanicStep/>
   } else if sharing.is_guest {
