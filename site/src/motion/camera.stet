@@ -1,7 +1,8 @@
 // The camera that follows a ride. Its picture is the same size as the sheet.
 import ../rules/part { ground }
 import ./figure { Figure }
-import ./ride { Ride, impact, mounted }
+import ./ride { Ride }
+import ./timeline { impact, mounted }
 import ./timing { eased }
 import ./vector { Vector }
 

@@ -3,6 +3,7 @@
 // It always goes to the right, so it's acted out by the mirror image of a bike that faces left.
 import math { pi }
 import ../rules/assembly { Assembly, assemble, is_faithful }
+import ../rules/challenge { Challenge }
 import ../rules/drawing { Drawing }
 import ../rules/drive { chained_to }
 import ../rules/facing { Facing, facing_of, passes_facing }
@@ -13,20 +14,23 @@ import ../rules/verdict { Verdict, inspect }
 import ./collapse { Collapse, bow }
 import ./figure { Figure }
 import ./swing { swung }
+import ./timeline {
+  arrived, collapse_over, dismounted, finish_over, folded, impact, mishap_over, mounted,
+  station_over, steering_tried, thrown,
+}
 import ./timing { eased, progress }
 import ./vector { Vector }
-
-// The moments of the ride, in seconds.
-pub const mounted = 1.0
-pub const steering_tried = 2.6
-pub const impact = 4.4
-pub const arrived = 6.0
-pub const dismounted = 6.7
-const folded = 8.2
 
 // How far the bike has to go to touch the haystack, and to finish.
 pub const to_haystack = 1400.0
 pub const to_finish = 3300.0
+
+// How far the bike is past the haystack as it starts and stops pulling out, and then back in.
+const pulling_out = (-600.0, -50.0)
+const pulling_in = (1150.0, 1700.0)
+
+// The pedals turn once for each turn of a bicycle's wheel. They keep that pace on smaller wheels.
+const road_per_radian = F64(Challenge.bicycle.wheel_radius)
 
 pub type Stunt = collapse | stall | crash | finish
 
@@ -103,9 +107,9 @@ pub fn Ride.reaches_station(self) -> Bool { @stunt() == :finish and @drawing.cha
 
 pub fn Ride.duration(self) -> F64 {
   match @stunt() {
-    :collapse => 4.0
-    :stall | :crash => 6.0
-    :finish => if @reaches_station() { 10.0 } else { 7.0 }
+    :collapse => collapse_over
+    :stall | :crash => mishap_over
+    :finish => if @reaches_station() { station_over } else { finish_over }
   }
 }
 
@@ -135,14 +139,12 @@ pub fn Ride.swerve(self, seconds: F64) -> F64 {
 
   if @stunt() != :finish { return 0.0 }
   past = @travel(seconds) - to_haystack
-  eased(past, -600.0, -50.0) - eased(past, 1150.0, 1700.0)
+  eased(past, pulling_out.0, pulling_out.1) - eased(past, pulling_in.0, pulling_in.1)
 }
 
 // How far the bike has tipped over its front wheel, in radians.
 pub fn Ride.pitch(self, seconds: F64) -> F64 {
-  if @stunt() == :crash {
-    return 0.42 * (pi * progress(seconds, impact, impact + 0.8)).sin()
-  }
+  if @stunt() == :crash { return 0.42 * (pi * progress(seconds, impact, thrown)).sin() }
 
   if @flaw() is some(:no_hinge | :fold_blocked) { 0.06 * heave(seconds) } else { 0.0 }
 }
@@ -220,7 +222,7 @@ fn Ride.cranking(self, index: Int, seconds: F64) -> F64 {
   if @stunt() == :stall {
     20.0 * pi * eased(seconds, mounted, @duration())
   } else {
-    @travel(seconds) / 110.0
+    @travel(seconds) / road_per_radian
   }
 }
 

@@ -6,7 +6,11 @@ import ../rules/fault { Flaw }
 import ../rules/part { Kind, ground }
 import ./figure { Figure, crank_arm }
 import ./pose { Pose, seated, sprawled, standing }
-import ./ride { Ride, arrived, dismounted, impact, mounted, steering_tried }
+import ./ride { Ride }
+import ./timeline {
+  arrived, dismounted, drop_starts, dropped, flung_clear, fold_sticks, folded, frame_gives, impact,
+  leaps_on, mounted, steering_tried, thrown,
+}
 import ./timing { eased, progress }
 import ./vector { Vector }
 
@@ -20,9 +24,9 @@ pub fn poses(ride: Ride, figure: Figure, seconds: F64) -> List<Pose> {
 // Whether the riders have noticed that something is wrong.
 pub fn is_alarmed(ride: Ride, seconds: F64) -> Bool {
   noticed = match ride.stunt() {
-    :collapse => mounted + 0.2
+    :collapse => frame_gives
     :stall | :crash => steering_tried
-    :finish => dismounted + 0.5
+    :finish => fold_sticks
   }
 
   not ride.verdict.is_sound() and seconds >= noticed
@@ -57,18 +61,15 @@ fn pose_of(ride: Ride, figure: Figure, seat: Int, seconds: F64) -> Pose {
   riding = on_board(ride, figure, seat, seconds)
   roadside = if ride.drawing.challenge == :tandem and seat == 0 { 830.0 } else { -50.0 }
   if seconds < mounted {
-    return standing(roadside).leap_to(riding, progress(seconds, 0.35, mounted), 70.0)
+    return standing(roadside).leap_to(riding, progress(seconds, leaps_on, mounted), 70.0)
   }
 
   match ride.stunt() {
-    :collapse if is_unseated(ride, seat) => riding.leap_to(
-      sprawled(min(roadside, 680.0)),
-      progress(seconds, mounted + 0.9, mounted + 1.6),
-      130.0,
-    )
-    :crash => thrown(riding, figure, seat, seconds)
+    :collapse if is_unseated(ride, seat) =>
+      riding.leap_to(sprawled(min(roadside, 680.0)), progress(seconds, dropped, flung_clear), 130.0)
+    :crash => in_haystack(riding, figure, seat, seconds)
     :finish if ride.reaches_station() => {
-      is_cheering = ride.verdict.is_sound() and seconds > dismounted + 1.5
+      is_cheering = ride.verdict.is_sound() and seconds > folded
       riding.leap_to(
         standing(roadside + 70.0, is_cheering),
         progress(seconds, arrived, dismounted),
@@ -127,15 +128,15 @@ fn hip_of(ride: Ride, figure: Figure, seat: Int, seconds: F64) -> Vector {
   }
 
   x = F64(ride.drawing.challenge.front_x - 250 - 190 * seat)
-  Vector(x, 120.0 + 315.0 * progress(seconds, mounted + 0.4, mounted + 0.9).powi(2))
+  Vector(x, 120.0 + 315.0 * progress(seconds, drop_starts, dropped).powi(2))
 }
 
 // Over the handlebars, and head first into the haystack.
-fn thrown(riding: Pose, figure: Figure, seat: Int, seconds: F64) -> Pose {
+fn in_haystack(riding: Pose, figure: Figure, seat: Int, seconds: F64) -> Pose {
   hip = Vector(figure.front_hub.x + figure.wheel_radius + 165.0 - 80.0 * F64(seat), 200.0)
   kick = Vector(55.0 + 25.0 * (9.0 * seconds).sin(), 0.0)
   feet = hip + Vector(0.0, 225.0)
   stuck = seated(hip, hip + Vector(60.0, -90.0), (feet + kick, feet - kick))
-  riding.leap_to(stuck, progress(seconds, impact, impact + 0.8), 130.0)
-    .rotated(pi * eased(seconds, impact, impact + 0.8))
+  riding.leap_to(stuck, progress(seconds, impact, thrown), 130.0)
+    .rotated(pi * eased(seconds, impact, thrown))
 }

@@ -2,7 +2,8 @@
 // right, and they depend only on the time.
 import ../rules/clearance { is_too_low, low_pedals }
 import ../rules/part { Across }
-import ./ride { Ride, arrived, mounted }
+import ./ride { Ride }
+import ./timeline { arrived, mounted }
 import ./vector { Vector }
 
 const sparks_in_shower = 14

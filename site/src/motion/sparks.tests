@@ -4,7 +4,7 @@ import ../rules/challenge { Challenge }
 import ../rules/drawing { Drawing }
 import ../rules/part { Down, Part, Point }
 import ../rules/variations { variation }
-import ./ride { impact }
+import ./timeline { impact }
 
 test "sparks start as the bike sets off, and stop at the haystack or the finish" {
   (code, stopped) = each((low_locked, impact), (low_but_sound, arrived))

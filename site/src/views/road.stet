@@ -2,9 +2,10 @@
 // bike. Its transforms are repeated by `camera.in_picture`, so change the two together.
 import ../motion/bubble { bubble_for }
 import ../motion/camera { lane_width, look_ahead, road_level, zoom_for }
-import ../motion/ride { Ride, arrived, mounted, to_finish, to_haystack }
+import ../motion/ride { Ride, to_finish, to_haystack }
 import ../motion/rider { is_alarmed, poses }
 import ../motion/sparks { scrapes }
+import ../motion/timeline { confetti_seconds, mounted, train_leaves }
 import ../motion/timing { progress }
 import ../motion/vector { Vector }
 import ../rules/fault { Culprit }
@@ -46,7 +47,7 @@ pub view Road(ride: Ride, seconds: F64) {
         }
       </g>
       if ride.verdict.is_sound() {
-        <Confetti fallen={progress(seconds, ride.duration() - 2.0, ride.duration())}/>
+        <Confetti fallen={progress(seconds, ride.duration() - confetti_seconds, ride.duration())}/>
       }
     </Faced>
     if is_alarmed(ride, seconds) and ride.flaw() is some(flaw) {
@@ -69,7 +70,7 @@ view Destination(ride: Ride, seconds: F64) {
   live departure = if ride.verdict.is_sound() {
     0.0
   } else {
-    progress(seconds, arrived + 1.5, ride.duration())
+    progress(seconds, train_leaves, ride.duration())
   }
 
   if ride.reaches_station() {
