@@ -1,10 +1,11 @@
 import random
 import ../rules/challenge { Challenge }
 import ../rules/drawing { Drawing }
-import ../rules/part { Kind, Point, fitting, ground, tube }
+import ../rules/part { Point, fitting, ground, tube }
 import ../rules/sketch { diamond, fittings, point, sketch }
 import ../rules/variations { variation }
 import ../rules/wording { outcry }
+import ./animation { figure_at }
 import ./rider { is_alarmed, poses, speaker }
 
 fn is_in_picture(at: Vector) -> Bool { 2.0 <= at.x <= 798.0 and 2.0 <= at.y <= 498.0 }
@@ -16,7 +17,7 @@ fn expect_speaker_to_be_plain(drawing: Drawing) {
   for step in 0..=50 {
     seconds = ride.duration() * F64(step) / 50.0
     if not is_alarmed(ride, seconds) { continue }
-    figure = ride.figure(seconds)
+    figure = figure_at(ride, seconds)
     riders = poses(ride, figure, seconds)
     head = in_picture(ride, figure, seconds, riders[speaker(ride)].head())
     Bubble { balloon, tip, .. } = bubble_for(outcry(flaw), ride, figure, riders, seconds)
@@ -51,7 +52,7 @@ test "the bubble keeps to a rider who sits at the very edge of the sheet" {
 
 test "the bubble leaves a tandem's other face clear" {
   ride = Ride(sketch("{diamond} {fittings} saddle:T pedals:D handlebars:T", :tandem))
-  figure = ride.figure(6.0)
+  figure = figure_at(ride, 6.0)
   riders = poses(ride, figure, 6.0)
   balloon = bubble_for("Am I winning?", ride, figure, riders, 6.0).balloon
   expect riders.all(pose => balloon.distance(in_picture(ride, figure, 6.0, pose.head())) > 40.0)

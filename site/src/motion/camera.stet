@@ -1,5 +1,6 @@
 // The camera that follows a ride. Its picture is the same size as the sheet.
 import ../rules/part { ground }
+import ./course { pitch, swerve }
 import ./figure { Figure }
 import ./ride { Ride }
 import ./timeline { impact, mounted }
@@ -24,8 +25,8 @@ pub fn look_ahead(ride: Ride, seconds: F64) -> F64 {
 
 // Where views/road.stet draws a point of the bike or its riders.
 pub fn in_picture(ride: Ride, figure: Figure, seconds: F64, at: Vector) -> Vector {
-  pitched = figure.front_hub + (at - figure.front_hub).rotated(ride.pitch(seconds))
-  on_road = pitched + Vector(0.0, lane_width * ride.swerve(seconds))
+  pitched = figure.front_hub + (at - figure.front_hub).rotated(pitch(ride, seconds))
+  on_road = pitched + Vector(0.0, lane_width * swerve(ride, seconds))
   center = Vector(400.0 + look_ahead(ride, seconds), F64(ground))
   Vector(400.0, F64(road_level)) + (on_road - center) * zoom_for(ride)
 }

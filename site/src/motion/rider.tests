@@ -3,8 +3,11 @@ import ../rules/designs { sound_design }
 import ../rules/drawing { Drawing }
 import ../rules/part { Point, fitting }
 import ../rules/sketch { diamond, fittings, point, sketch }
+import ./animation { figure_at }
 
-fn poses_at(ride: Ride, seconds: F64) -> List<Pose> { poses(ride, ride.figure(seconds), seconds) }
+fn poses_at(ride: Ride, seconds: F64) -> List<Pose> {
+  poses(ride, figure_at(ride, seconds), seconds)
+}
 
 test "the rider reaches the saddle, pedals and handlebars wherever they were drawn" {
   pose = poses_at(Ride(sketch("RS SF saddle:Y pedals:F handlebars:S")), 3.0)[0]

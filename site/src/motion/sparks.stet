@@ -2,6 +2,7 @@
 // right, and they depend only on the time.
 import ../rules/clearance { is_too_low, low_pedals }
 import ../rules/part { Across }
+import ./course { is_moving }
 import ./ride { Ride }
 import ./timeline { arrived, mounted }
 import ./vector { Vector }
@@ -15,7 +16,7 @@ pub data Scrape { key pedals: Int, x: Across }
 pub fn scrapes(ride: Ride, seconds: F64) -> List<Scrape> {
   claim every index: Int {
     (any scrape in result { scrape.pedals == index })
-      == (ride.is_moving(seconds) and is_too_low(ride.drawing, index))
+      == (is_moving(ride, seconds) and is_too_low(ride.drawing, index))
   }
 
   claim every scrape in result {
@@ -26,7 +27,7 @@ pub fn scrapes(ride: Ride, seconds: F64) -> List<Scrape> {
   claim if ride.verdict.has_failed(:frame) or ride.verdict.has_failed(:drive) { result.is_empty() }
   claim if seconds <= mounted or seconds >= arrived { result.is_empty() }
 
-  if not ride.is_moving(seconds) { return [] }
+  if not is_moving(ride, seconds) { return [] }
   parts = ride.facing.turn(ride.drawing).parts
   low_pedals(ride.drawing).map(pedals => Scrape { pedals, x: parts[pedals].from.x })
 }

@@ -4,6 +4,8 @@ import ../rules/challenge { Challenge }
 import ../rules/drawing { Drawing }
 import ../rules/part { Down, Part, Point }
 import ../rules/variations { variation }
+import ./animation { figure_at }
+import ./course { travel }
 import ./timeline { impact }
 
 test "sparks start as the bike sets off, and stop at the haystack or the finish" {
@@ -43,8 +45,9 @@ test "there are sparks under the picture's low pedals just while the road goes b
   ride = Ride(if rng.chance(0.5) { drawing.mirrored() } else { drawing })
   for step in 0..50 {
     seconds = 0.05 + 0.2 * F64(step)
-    is_rolling = ride.travel(seconds + 0.01) > ride.travel(seconds)
-    axles = ride.figure(seconds).shapes.filter(shape => shape.kind == :pedals).map(it => it.start())
+    is_rolling = travel(ride, seconds + 0.01) > travel(ride, seconds)
+    axles =
+      figure_at(ride, seconds).shapes.filter(shape => shape.kind == :pedals).map(it => it.start())
     expect scrapes(ride, seconds).map(scrape => F64(scrape.x))
       == axles.filter(axle => is_rolling and axle.y >= 420.0).map(axle => axle.x)
   }

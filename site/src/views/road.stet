@@ -1,8 +1,10 @@
 // The picture of the test ride. The road uses the sheet's coordinates, and a camera follows the
 // bike. Its transforms are repeated by `camera.in_picture`, so change the two together.
+import ../motion/animation { figure_at }
 import ../motion/bubble { bubble_for }
 import ../motion/camera { lane_width, look_ahead, road_level, zoom_for }
-import ../motion/ride { Ride, to_finish, to_haystack }
+import ../motion/course { pitch, swerve, to_finish, to_haystack, travel }
+import ../motion/ride { Ride }
 import ../motion/rider { is_alarmed, poses }
 import ../motion/sparks { scrapes }
 import ../motion/timeline { confetti_seconds, mounted, train_leaves }
@@ -16,23 +18,23 @@ import ./rider_art { FarLeg, RiderArt, Speech }
 import ./scenery { Backdrop, Bunting, Confetti, Haystack, Snail, Sparks, Train }
 
 pub view Road(ride: Ride, seconds: F64) {
-  live travel = ride.travel(seconds)
-  live figure = ride.figure(seconds)
+  live traveled = travel(ride, seconds)
+  live figure = figure_at(ride, seconds)
   live riders = poses(ride, @figure, seconds)
   live zoom = zoom_for(ride)
   live front = F64(ride.drawing.challenge.front_x)
-  live haystack = @front + @figure.wheel_radius + to_haystack - @travel
+  live haystack = @front + @figure.wheel_radius + to_haystack - @traveled
   live center = 400.0 + look_ahead(ride, seconds)
 
   <svg id="road" viewBox="0 0 {sheet_width} {sheet_height}" role="img" aria-label="The test ride">
     <Faced facing={ride.facing}>
-      <Backdrop scroll={(@travel + look_ahead(ride, seconds)) * @zoom}/>
+      <Backdrop scroll={(@traveled + look_ahead(ride, seconds)) * @zoom}/>
       <g transform="translate(400 {road_level}) scale({@zoom}) translate({-@center} {-ground})">
         <Destination ride={ride} seconds={seconds}/>
         if ride.stunt() != :crash { <Haystack x={@haystack}/> }
-        <g class="lane" transform="translate(0 {lane_width * ride.swerve(seconds)})">
+        <g class="lane" transform="translate(0 {lane_width * swerve(ride, seconds)})">
           <Shadow from={@figure.rear_hub} to={@figure.front_hub}/>
-          <g transform="rotate({ride.pitch(seconds).to_degrees()} {@figure.front_hub.svg()})">
+          <g transform="rotate({pitch(ride, seconds).to_degrees()} {@figure.front_hub.svg()})">
             for seat, pose in @riders key seat { <FarLeg pose={pose}/> }
             <BikeArt figure={@figure} marked={marked(ride, seconds)}/>
             for seat, pose in @riders key seat {
@@ -66,7 +68,7 @@ fn marked(ride: Ride, seconds: F64) -> List<Culprit> {
 }
 
 view Destination(ride: Ride, seconds: F64) {
-  live ahead = to_finish - ride.travel(seconds)
+  live ahead = to_finish - travel(ride, seconds)
   live departure = if ride.verdict.is_sound() {
     0.0
   } else {
