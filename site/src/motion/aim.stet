@@ -1,6 +1,7 @@
 // What the player means by pointing at a place on the sheet. `slack` is how far off they may be.
-import ../rules/assembly { is_partway_along, joint_points }
+import ../rules/assembly { joint_points }
 import ../rules/drawing { Drawing }
+import ../rules/geometry { is_partway_along }
 import ../rules/part { Kind, Part, Point }
 import ./vector { Vector }
 

@@ -3,11 +3,9 @@
 // under a hinge.
 import ./bike { Bike, Joint, Joints, Member, front_hub, rear_hub }
 import ./drawing { Drawing }
+import ./geometry { is_partway_along, offsets }
 import ./part { Kind, Part, Point }
 import ./rulebook { strokes }
-
-// Tubes are drawn 14 wide, so an end that's this close to a tube's center line overlaps its ink.
-pub const touching = 13
 
 // `points` says where each of the bike's joints is.
 pub data Assembly { bike: Bike, points: List<Point> }
@@ -171,20 +169,6 @@ fn joints_along(tube: Part, points: [Point]) -> List<Joint> {
     .filled_by(points.size, joint => joint)
     .filter(joint => is_partway_along(tube, points[joint]))
     .sorted_by(joint => offsets(tube, points[joint]))
-}
-
-pub fn is_partway_along(tube: Part, point: Point) -> Bool {
-  (along, aside) = offsets(tube, point)
-  squared_length = tube.from.squared_distance(tube.to)
-  0 < along < squared_length and aside * aside <= touching * touching * squared_length
-}
-
-// How far a point is along a tube, and how far to its side. Both distances are multiplied by the
-// tube's length, which keeps them whole.
-pub fn offsets(tube: Part, point: Point) -> (Int, Int) {
-  (run, rise) = (tube.to.x - tube.from.x, tube.to.y - tube.from.y)
-  (x, y) = (point.x - tube.from.x, point.y - tube.from.y)
-  (x * run + y * rise, x * rise - y * run)
 }
 
 spec fn are_joints_on(joints: [Joint], part: Part, points: [Point]) -> Bool {

@@ -1,4 +1,3 @@
-import ../motion/vector { Vector }
 import ./part { chain, fitting, tube }
 
 fn joints_of(parts: [Part]) -> List<List<Joint>> {
@@ -44,22 +43,4 @@ test "joints that are side by side come in one order, whichever end the tube was
   beside = [fitting(:saddle, Point(each(300, 301), 362)), fitting(:pedals, Point(301, 350))]
   expect joints_of(beside + [tube(left, right)])[2]
     == joints_of(beside + [tube(right, left)])[2].reversed()
-}
-
-test "a point lies along a tube at any slant just if it's within 13 of it, between its ends" (
-  from: Point,
-  to: Point,
-  share: u8,
-  x: u8,
-  y: u8,
-) {
-  if from == to { return }
-  (start, end) = (Vector.at(from), Vector.at(to))
-  point = (
-    start.toward(end, F64(share) / 255.0) + Vector(F64(x % 41) - 20.0, F64(y % 41) - 20.0)
-  ).nearest_point()
-  nearest = Vector.at(point).nearest_on_line(start, end)
-  is_between = nearest.distance(start) > 1e-6 and nearest.distance(end) > 1e-6
-  expect is_partway_along(tube(from, to), point)
-    == (is_between and nearest.distance(Vector.at(point)) < 13.0 + 1e-9)
 }

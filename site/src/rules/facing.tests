@@ -2,11 +2,11 @@ import random { Rng }
 import ./bikes { front_heavy, left, linked }
 import ./challenge { Challenge }
 import ./designs { sound_design }
+import ./geometry { is_on }
 import ./link { encode }
 import ./oddities { oddities }
 import ./part { Kind, Part, Point }
 import ./sketch { diamond, fittings, sketch }
-import ./step { is_on }
 import ./variations { place_somewhere, variation }
 import ./verdict { inspect }
 

@@ -1,9 +1,10 @@
 // The mechanic's quick gauge of how far a bike is from passing. It follows `rulebook.stet`, so
 // change the two together. It blames nothing, and only decides which repairs go on to the real
 // checks.
+import ./geometry { is_on }
 import ./mesh { Mask, Mesh, first_of, front, hubs, meet, rear, singles, spread }
 import ./part { Kind }
-import ./step { Workpiece, is_on }
+import ./step { Workpiece }
 
 // The trouble that each step is expected to put right. Finer amounts tell which way to go.
 const one_step = 4

@@ -1,9 +1,10 @@
 // Puts a repair's steps into words. Each part keeps the name that the report gave it.
 import ./assembly { assemble }
 import ./bike { Bike }
+import ./geometry { is_on, nearest_on }
 import ./part { Part, Point }
 import ./repair { Repair }
-import ./step { Step, Workpiece, is_on, nearest_on, point_at }
+import ./step { Step, Workpiece, point_at }
 import ./wording { name_of }
 
 pub fn instructions(repair: Repair) -> List<Text> {

@@ -1,8 +1,9 @@
 // What README.md says a step of a repair is, in a form that claims can use. Nothing here is ever
 // run.
 import ./challenge { Challenge }
+import ./geometry { is_on, nearest_on }
 import ./part { Kind, Part, Point }
-import ./step { End, Step, is_on, nearest_on }
+import ./step { End, Step }
 
 // Whether the step is allowed on the parts `before`, and is all that differs in those `after`.
 pub spec fn is_step(challenge: Challenge, before: [Part?], step: Step, after: [Part?]) -> Bool {

@@ -1,6 +1,6 @@
 // What's joined to what, with each set of joints held in one word. It's the mechanic's stand-in for
 // a `Bike`, which is too slow to assemble for each of the many thousands of steps that it tries.
-import ./assembly { offsets, touching }
+import ./geometry { offsets, touching }
 import ./part { Part, Point }
 import ./step { Workpiece }
 

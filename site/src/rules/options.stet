@@ -1,7 +1,8 @@
 // Lists the steps that the mechanic could take next. A few of them would draw a part twice or leave
 // a stroke with no length, which is cheaper to ask of just those that turn out to help.
+import ./geometry { is_on, nearest_on }
 import ./part { Kind, Part, Point, fitting }
-import ./step { End, Step, Workpiece, is_on, nearest_on, point_at, widest_gap }
+import ./step { End, Step, Workpiece, point_at, widest_gap }
 
 pub fn options(piece: Workpiece) -> List<Step> {
   var steps = gaps(piece)

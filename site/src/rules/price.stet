@@ -1,6 +1,7 @@
 // Which of two repairs with as many steps the mechanic would rather make. Distances are square
 // roots of whole numbers, which every machine works out alike.
-import ./part { Part, Point }
+import ./geometry { distance, flipped }
+import ./part { Part }
 import ./step { Step, Workpiece, moved }
 
 // The lowest wins, and the fields count in this order. So a move is the last resort, and a gap the
@@ -66,7 +67,3 @@ fn way_to_design(part: Part, design: [Part]) -> F64 {
 fn way_between(one: Part, other: Part) -> F64 {
   distance(one.from, other.from) + if one.kind.is_stroke { distance(one.to, other.to) } else { 0.0 }
 }
-
-fn flipped(part: Part) -> Part { Part { kind: part.kind, from: part.to, to: part.from } }
-
-pub fn distance(from: Point, to: Point) -> F64 { F64(from.squared_distance(to)).sqrt() }

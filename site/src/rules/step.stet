@@ -1,7 +1,7 @@
 // The steps that the mechanic may take, and what each does to a bike.
-import ./assembly { is_partway_along, offsets }
 import ./challenge { Challenge }
 import ./drawing { Drawing }
+import ./geometry { is_on, nearest_on, offsets }
 import ./manual { is_joint, is_step }
 import ./part { Kind, Part, Point }
 
@@ -120,25 +120,6 @@ pub fn Workpiece.joints(self) -> List<Point> {
 }
 
 pub fn Workpiece.tubes(self) -> List<Part> { @parts().filter(part => part.kind == :tube) }
-
-pub fn is_on(tube: Part, point: Point) -> Bool {
-  point == tube.from or point == tube.to or is_partway_along(tube, point)
-}
-
-// The sums are in whole numbers, so that every machine rounds them alike.
-pub fn nearest_on(tube: Part, point: Point) -> Point {
-  (along, whole) = (offsets(tube, point).0, tube.from.squared_distance(tube.to))
-  if along <= 0 { return tube.from }
-  if along >= whole { return tube.to }
-  Point(
-    between(tube.from.x, tube.to.x, along, whole),
-    between(tube.from.y, tube.to.y, along, whole),
-  )
-}
-
-fn between(from: Int, to: Int, share: Int, whole: Int) -> Int {
-  (from * (whole - share) + to * share + whole / 2) / whole
-}
 
 fn midpoints(tube: Part, joints: [Point]) -> List<Point> {
   path = joints.filter(joint => is_on(tube, joint)).sorted_by(joint => offsets(tube, joint))

@@ -54,13 +54,3 @@ test "an erasure changes no other part's index" {
   expect not bike.allows(:erase(each(-1, 0, 3)))
   expect bike.after(:erase(2)).drawing() == sketch("SH")
 }
-
-test "the nearest point of a tube is rounded to the nearest whole one" (line: Part, at: Point) {
-  near = nearest_on(line, at)
-  expect is_on(line, near) and near == nearest_on(tube(line.to, line.from), at)
-  for share in 0..=20 {
-    x = F64(line.from.x) + F64((line.to.x - line.from.x) * share) / 20.0
-    y = F64(line.from.y) + F64((line.to.y - line.from.y) * share) / 20.0
-    expect F64(near.squared_distance(at)).sqrt() <= (x - F64(at.x)).hypot(y - F64(at.y)) + 0.71
-  }
-}

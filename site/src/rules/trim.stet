@@ -1,8 +1,8 @@
 // Takes the needless steps out of a repair. The search can leave some in, since it may have passed
 // over the shorter repair.
 import ./gauge { seems_sound }
+import ./geometry { distance }
 import ./options { options }
-import ./price { distance }
 import ./step { Step, Workpiece }
 
 // The fewest of these steps that mend the bike.

@@ -2,7 +2,8 @@
 // dragging, or by clicking each of its ends.
 import ../motion/aim
 import ../motion/vector { Vector }
-import ../rules/assembly { is_partway_along, joining_points }
+import ../rules/assembly { joining_points }
+import ../rules/geometry { is_partway_along }
 import ../rules/part { Kind, Part, Point, sheet_width }
 import ./workshop
 
