@@ -1,11 +1,11 @@
 // Works out which parts of a drawing are joined. There's a joint at each hub and wherever a part
 // ends, and a tube holds every joint that lies on it. Tubes that only cross aren't joined, even
-// under a hinge.
+// under a hinge. geometry.stet says how near a joint has to be to lie on a tube.
 import ./bike { Bike, Joint, Joints, Member, front_hub, rear_hub }
 import ./drawing { Drawing }
 import ./geometry { is_partway_along, offsets }
-import ./part { Kind, Part, Point }
-import ./rulebook { strokes }
+import ./numbering { comes_first, ends_in_order, joining_in_order, points_in_order }
+import ./part { Part, Point }
 
 // `points` says where each of the bike's joints is.
 pub data Assembly { bike: Bike, points: List<Point> }
@@ -158,7 +158,7 @@ fn joint_at(point: Point, points: [Point]) -> Joint {
   points.find(point) else panic("every end of a part has a joint")
 }
 
-fn joints_along(tube: Part, points: [Point]) -> List<Joint> {
+pub fn joints_along(tube: Part, points: [Point]) -> List<Joint> {
   claim every joint: Joint {
     result.has(joint) == (0 <= joint < points.size and is_partway_along(tube, points[joint]))
   }
@@ -171,163 +171,23 @@ fn joints_along(tube: Part, points: [Point]) -> List<Joint> {
     .sorted_by(joint => offsets(tube, points[joint]))
 }
 
-spec fn are_joints_on(joints: [Joint], part: Part, points: [Point]) -> Bool {
+// The claims above use these to say how each member was worked out, which hinges.stet relies on.
+
+pub spec fn are_joints_on(joints: [Joint], part: Part, points: [Point]) -> Bool {
   opaque
   joints_on(part, points) returns _ and joints_on(part, points) == joints
 }
 
 // Every part but the hinges has the joints that it would if there were only these points.
-spec fn is_joined_at(members: [Member], parts: [Part], points: [Point]) -> Bool {
+pub spec fn is_joined_at(members: [Member], parts: [Part], points: [Point]) -> Bool {
   members.size == parts.size and every index, part in parts {
     members[index].kind == part.kind
       and (part.kind == :hinge or are_joints_on(members[index].joints, part, points))
   }
 }
 
-pub proof fn hinges_leave_the_rig_alone(one: Drawing, other: Drawing) {
-  require one.challenge == other.challenge
-  require one.parts.filter(part => part.kind != :hinge)
-    == other.parts.filter(part => part.kind != :hinge)
-  claim if assemble(one) returns first and assemble(other) returns second {
-    every kind: Kind {
-      kind == :hinge or strokes(first.bike, kind) == strokes(second.bike, kind)
-    }
-  }
-
-  if assemble(one) returns first
-      and assemble(other) returns second
-      and joining_points(one) returns points {
-    prove every kind: Kind {
-      if kind != :hinge { strokes(first.bike, kind) == strokes(second.bike, kind) }
-    } by {
-      one_kind_is_joined(first.bike.members, one.parts, points, kind)
-      one_kind_is_joined(second.bike.members, other.parts, points, kind)
-      prove one.parts.filter(part => part.kind == kind)
-        == other.parts.filter(part => part.kind == kind)
-    }
-  }
-}
-
-proof fn one_kind_is_joined(members: [Member], parts: [Part], points: [Point], kind: Kind) {
-  require is_joined_at(members, parts, points) and kind != :hinge
-  claim is_joined_at(
-    members.filter(member => member.kind == kind),
-    parts.filter(part => part.kind == kind),
-    points,
-  )
-  claim parts.filter(part => part.kind != :hinge).filter(part => part.kind == kind)
-    == parts.filter(part => part.kind == kind)
-
-  if parts.size > 0 {
-    one_kind_is_joined(members[..parts.size - 1], parts[..parts.size - 1], points, kind)
-  }
-}
-
-// The rest of this file shows that one more hinge renumbers no joint, and reorders none on a tube.
-
-spec fn follows_its_path(member: Member, part: Part, points: [Point]) -> Bool {
+pub spec fn follows_its_path(member: Member, part: Part, points: [Point]) -> Bool {
   are_joints_on(member.path, part, points)
     and (part.kind != :hinge or member.joints == member.path)
     and every joint in member.joints { joint < points.size }
-}
-
-spec fn joining_in_order(drawing: Drawing) -> List<Point> {
-  hubs = [drawing.challenge.rear_hub(), drawing.challenge.front_hub()]
-  ends_in_order(hubs, drawing.parts.filter(part => part.kind != :hinge))
-}
-
-spec fn points_in_order(drawing: Drawing) -> List<Point> {
-  opaque
-  ends_in_order(joining_in_order(drawing), drawing.parts.filter(part => part.kind == :hinge))
-}
-
-// Each point is listed where it first comes up.
-spec fn ends_in_order(first: [Point], parts: [Part]) -> List<Point> {
-  part = parts.last() else return first
-  with_point(with_point(ends_in_order(first, parts[..parts.size - 1]), part.from), part.to)
-}
-
-spec fn with_point(points: [Point], point: Point) -> List<Point> {
-  if points.has(point) { points } else { points + [point] }
-}
-
-// The order of the joints along a tube.
-spec fn comes_first(tube: Part, points: [Point], one: Joint, other: Joint) -> Bool {
-  points.get(one) is some(near)
-    and points.get(other) is some(far)
-    and (offsets(tube, near), one) < (offsets(tube, far), other)
-}
-
-proof fn more_points_keep_the_order(tube: Part, points: [Point], more: [Point]) {
-  require more.starts_with(points)
-  claim if joints_along(tube, points) returns few and joints_along(tube, more) returns many {
-    many.filter(joint => joint < points.size) == few
-  }
-
-  if joints_along(tube, points) returns few and joints_along(tube, more) returns many {
-    same_members_sorted(
-      many.filter(joint => joint < points.size),
-      few,
-      (one, other) => comes_first(tube, points, one, other),
-    )
-  }
-}
-
-proof fn more_points_keep_the_path(
-  part: Part,
-  points: [Point],
-  more: [Point],
-  path: [Joint],
-  longer: [Joint],
-) {
-  require more.starts_with(points)
-    and are_joints_on(path, part, points)
-    and are_joints_on(longer, part, more)
-  claim longer.filter(joint => joint < points.size) == path
-  claim part.kind == :tube or longer == path
-
-  more_points_keep_the_order(part, points, more)
-}
-
-// Whether `more` is this bike with one more hinge, which if it's on a new joint has the next
-// number.
-pub spec fn has_one_more_hinge(more: Bike, bike: Bike, joint_count: Int) -> Bool {
-  more.members.size == bike.members.size + 1
-    and more.members[bike.members.size].kind == :hinge
-    and every index, member in bike.members {
-      is_same_below(more.members[index], member, joint_count)
-    }
-}
-
-pub spec fn is_same_below(after: Member, before: Member, joint_count: Int) -> Bool {
-  after.kind == before.kind
-    and after.joints == before.joints
-    and after.path.filter(joint => joint < joint_count) == before.path
-    and every joint in before.joints { joint < joint_count }
-}
-
-pub proof fn a_hinge_moves_no_joint(one: Drawing, other: Drawing, hinge: Part) {
-  require one.challenge == other.challenge
-  require other.parts == one.parts + [hinge] and hinge.kind == :hinge
-  claim if assemble(one) returns first and assemble(other) returns second {
-    has_one_more_hinge(second.bike, first.bike, first.points.size)
-  }
-
-  if assemble(one) returns first
-      and assemble(other) returns second
-      and joining_points(one) returns joining {
-    prove joining_points(other) == joining
-    prove second.points.starts_with(first.points)
-    prove every index, member in first.bike.members {
-      is_same_below(second.bike.members[index], member, first.points.size)
-    } by {
-      more_points_keep_the_path(
-        one.parts[index],
-        first.points,
-        second.points,
-        member.path,
-        second.bike.members[index].path,
-      )
-    }
-  }
 }

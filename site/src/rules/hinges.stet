@@ -1,16 +1,17 @@
 // The proofs that hinges have no say in whether a bike rides, and that a spare one does no harm.
-import ./assembly {
-  a_hinge_moves_no_joint, assemble, has_one_more_hinge, hinges_leave_the_rig_alone, is_same_below,
-}
+import ./assembly { are_joints_on, assemble, is_joined_at, joining_points, joints_along }
 import ./bike { Bike, Joint, Member }
 import ./drawing { Drawing }
 import ./facing { Facing, facing_of, passes_facing, rides_facing }
-import ./part { Kind, Part }
+import ./numbering { comes_first }
+import ./part { Kind, Part, Point }
 import ./rulebook {
   among, folds, folds_at, frame_hinges, has_nothing_loose, hinged_spans_of, is_attached,
   less_latched, meets_every_rule, meets_rules_with, rig_of, strokes,
 }
 import ./verdict { inspect }
+
+// Hinges have no say in whether a bike rides.
 
 // If two drawings differ only in their hinges, and those are attached, both ride or neither does.
 pub proof fn hinges_have_no_say(one: Drawing, other: Drawing) {
@@ -76,6 +77,45 @@ spec fn has_hinges_attached(bike: Bike) -> Bool {
   every member in bike.members { member.kind != :hinge or is_attached(bike, member) }
 }
 
+proof fn hinges_leave_the_rig_alone(one: Drawing, other: Drawing) {
+  require one.challenge == other.challenge
+  require one.parts.filter(part => part.kind != :hinge)
+    == other.parts.filter(part => part.kind != :hinge)
+  claim if assemble(one) returns first and assemble(other) returns second {
+    every kind: Kind {
+      kind == :hinge or strokes(first.bike, kind) == strokes(second.bike, kind)
+    }
+  }
+
+  if assemble(one) returns first
+      and assemble(other) returns second
+      and joining_points(one) returns points {
+    prove every kind: Kind {
+      if kind != :hinge { strokes(first.bike, kind) == strokes(second.bike, kind) }
+    } by {
+      one_kind_is_joined(first.bike.members, one.parts, points, kind)
+      one_kind_is_joined(second.bike.members, other.parts, points, kind)
+      prove one.parts.filter(part => part.kind == kind)
+        == other.parts.filter(part => part.kind == kind)
+    }
+  }
+}
+
+proof fn one_kind_is_joined(members: [Member], parts: [Part], points: [Point], kind: Kind) {
+  require is_joined_at(members, parts, points) and kind != :hinge
+  claim is_joined_at(
+    members.filter(member => member.kind == kind),
+    parts.filter(part => part.kind == kind),
+    points,
+  )
+  claim parts.filter(part => part.kind != :hinge).filter(part => part.kind == kind)
+    == parts.filter(part => part.kind == kind)
+
+  if parts.size > 0 {
+    one_kind_is_joined(members[..parts.size - 1], parts[..parts.size - 1], points, kind)
+  }
+}
+
 proof fn same_rig(one: Bike, other: Bike) {
   require one.challenge == other.challenge
   require every kind: Kind { kind == :hinge or strokes(one, kind) == strokes(other, kind) }
@@ -90,6 +130,8 @@ proof fn same_rig(one: Bike, other: Bike) {
     member.kind == :hinge or strokes(one, member.kind).has(member.joints)
   }
 }
+
+// A spare hinge does no harm.
 
 // A bike that passes still does with one more hinge, so long as that's attached.
 pub proof fn spare_hinge_does_no_harm(one: Drawing, other: Drawing, hinge: Part) {
@@ -220,4 +262,80 @@ proof fn filters_once(path: [Joint], joints: [Joint], open: [Joint], joint_count
   if path.size > 0 {
     filters_once(path[..path.size - 1], joints, open, joint_count)
   }
+}
+
+// One more hinge renumbers no joint, and reorders none on a tube.
+
+// Whether `more` is this bike with one more hinge, which if it's on a new joint has the next
+// number.
+spec fn has_one_more_hinge(more: Bike, bike: Bike, joint_count: Int) -> Bool {
+  more.members.size == bike.members.size + 1
+    and more.members[bike.members.size].kind == :hinge
+    and every index, member in bike.members {
+      is_same_below(more.members[index], member, joint_count)
+    }
+}
+
+spec fn is_same_below(after: Member, before: Member, joint_count: Int) -> Bool {
+  after.kind == before.kind
+    and after.joints == before.joints
+    and after.path.filter(joint => joint < joint_count) == before.path
+    and every joint in before.joints { joint < joint_count }
+}
+
+proof fn a_hinge_moves_no_joint(one: Drawing, other: Drawing, hinge: Part) {
+  require one.challenge == other.challenge
+  require other.parts == one.parts + [hinge] and hinge.kind == :hinge
+  claim if assemble(one) returns first and assemble(other) returns second {
+    has_one_more_hinge(second.bike, first.bike, first.points.size)
+  }
+
+  if assemble(one) returns first
+      and assemble(other) returns second
+      and joining_points(one) returns joining {
+    prove joining_points(other) == joining
+    prove second.points.starts_with(first.points)
+    prove every index, member in first.bike.members {
+      is_same_below(second.bike.members[index], member, first.points.size)
+    } by {
+      more_points_keep_the_path(
+        one.parts[index],
+        first.points,
+        second.points,
+        member.path,
+        second.bike.members[index].path,
+      )
+    }
+  }
+}
+
+proof fn more_points_keep_the_order(tube: Part, points: [Point], more: [Point]) {
+  require more.starts_with(points)
+  claim if joints_along(tube, points) returns few and joints_along(tube, more) returns many {
+    many.filter(joint => joint < points.size) == few
+  }
+
+  if joints_along(tube, points) returns few and joints_along(tube, more) returns many {
+    same_members_sorted(
+      many.filter(joint => joint < points.size),
+      few,
+      (one, other) => comes_first(tube, points, one, other),
+    )
+  }
+}
+
+proof fn more_points_keep_the_path(
+  part: Part,
+  points: [Point],
+  more: [Point],
+  path: [Joint],
+  longer: [Joint],
+) {
+  require more.starts_with(points)
+    and are_joints_on(path, part, points)
+    and are_joints_on(longer, part, more)
+  claim longer.filter(joint => joint < points.size) == path
+  claim part.kind == :tube or longer == path
+
+  more_points_keep_the_order(part, points, more)
 }
