@@ -19,7 +19,7 @@ pub fn low_pedals(drawing: Drawing) -> List<Int> {
   low
 }
 
-// The rule in the owner's own numbers.
+// Pedals are too low if their axle is 40 units or less above the ground, which is at 460.
 pub spec fn is_too_low(drawing: Drawing, index: Int) -> Bool {
   drawing.parts.get(index) is some(part) and part.kind == :pedals and part.from.y >= 420
 }

@@ -3,6 +3,7 @@
 import ./bike { Bike, Joint, front_hub, pairs_along, rear_hub }
 import ./fairness { are_fair, are_fair_to_pieces, is_cause }
 import ./fault { Fault, as_culprits, blame }
+import ./lists { sublists }
 import ./rulebook {
   among, crosses_fold, folds_at, frame_hinges, has_nothing_loose, is_attached, rig_of,
 }
@@ -61,7 +62,7 @@ fn clean_cut(bike: Bike, head: Head?) -> List<Joint>? {
   prove all == among(frame_hinges(bike), all)
   if is_clean(bike, head, all) { return all }
 
-  choices = selections(all)
+  choices = hinge_choices(all)
   clean = choices.filter(open => is_clean(bike, head, open))
   prove if has_nothing_loose(bike) and head is some(found) and clean.is_empty() {
     every open in choices { not folds_at(bike, found.joints, open) }
@@ -71,7 +72,7 @@ fn clean_cut(bike: Bike, head: Head?) -> List<Joint>? {
 }
 
 // Every way to pick some of the hinges. The box has four, so there are at most sixteen.
-fn selections(hinges: [Joint]) -> List<List<Joint>> {
+fn hinge_choices(hinges: [Joint]) -> List<List<Joint>> {
   claim every chosen: List<Joint> { result.has(among(hinges, chosen)) }
   claim every picked in result { picked == among(hinges, picked) }
 
@@ -83,14 +84,6 @@ fn selections(hinges: [Joint]) -> List<List<Joint>> {
 
   // This leaves out only those that pick one of two hinges on the same joint.
   sublists(hinges).filter(picked => picked == hinges.filter(joint => picked.has(joint)))
-}
-
-fn sublists(joints: [Joint]) -> List<List<Joint>> {
-  claim every chosen: List<Joint> { result.has(among(joints, chosen)) }
-
-  last = joints.last() else return [[]]
-  without = sublists(joints[..joints.size - 1])
-  without + without.map(others => others + [last])
 }
 
 fn is_clean(bike: Bike, head: Head?, open: [Joint]) -> Bool {

@@ -27,11 +27,11 @@ pub fn missing(piece: Workpiece, kind: Kind) -> Int {
 // This is `trouble(piece) == 0`, but it stops at the first sign of any.
 pub fn seems_sound(piece: Workpiece) -> Bool {
   if shortfall(piece) > 0 or not has_fork(piece) { return false }
-  rig = Rig.of(piece)
-  rig.idle_pedals() == 0
-    and rig.has_wheels_joined()
-    and rig.loose_parts() == 0
-    and rig.head_trouble(at_most: 1) == 0
+  survey = Survey.of(piece)
+  survey.idle_pedals() == 0
+    and survey.has_wheels_joined()
+    and survey.loose_parts() == 0
+    and survey.head_trouble(at_most: 1) == 0
 }
 
 fn has_fork(piece: Workpiece) -> Bool {
@@ -41,24 +41,25 @@ fn has_fork(piece: Workpiece) -> Bool {
 
 // It's 0 for a bike that passes, and otherwise a guess at how much work is left.
 pub fn trouble(piece: Workpiece) -> Int {
-  rig = Rig.of(piece)
-  one_step * (shortfall(piece) + rig.loose_parts() + rig.idle_pedals())
-    + if rig.has_wheels_joined() { rig.head_trouble() } else { wheels_apart }
+  survey = Survey.of(piece)
+  one_step * (shortfall(piece) + survey.loose_parts() + survey.idle_pedals())
+    + if survey.has_wheels_joined() { survey.head_trouble() } else { wheels_apart }
 }
 
-// `tubes` has each tube's joints, and `carried` has all those that tubes join to the rear wheel.
-data Rig { mesh: Mesh, tubes: List<Mask>, carried: Mask, has_to_fold: Bool }
+// What the gauge knows of a bike. `tubes` has each tube's joints, and `carried` has all those that
+// tubes join to the rear wheel.
+data Survey { mesh: Mesh, tubes: List<Mask>, carried: Mask, has_to_fold: Bool }
 
-fn Rig.of(piece: Workpiece) -> Rig {
+fn Survey.of(piece: Workpiece) -> Survey {
   mesh = Mesh.of(piece)
   tubes = mesh.tubes.map(tube => tube.joints)
   carried = spread(tubes, rear)
-  Rig { mesh, tubes, carried, has_to_fold: piece.challenge == :folding }
+  Survey { mesh, tubes, carried, has_to_fold: piece.challenge == :folding }
 }
 
-fn Rig.has_wheels_joined(self) -> Bool { meet(@carried, front) }
+fn Survey.has_wheels_joined(self) -> Bool { meet(@carried, front) }
 
-fn Rig.loose_parts(self) -> Int {
+fn Survey.loose_parts(self) -> Int {
   adrift = ~spread(@tubes, @carried | front)
   var stray_hinges = @mesh.hinges & adrift
   for tube in @mesh.tubes {
@@ -71,11 +72,11 @@ fn Rig.loose_parts(self) -> Int {
     + [@mesh.saddles, @mesh.pedals, @mesh.handlebars].sum(kind => (kind & adrift).count_ones())
 }
 
-fn Rig.idle_pedals(self) -> Int { (@mesh.pedals & ~spread(@mesh.chains, hubs)).count_ones() }
+fn Survey.idle_pedals(self) -> Int { (@mesh.pedals & ~spread(@mesh.chains, hubs)).count_ones() }
 
 // The frame, the steering and the fold, going by whichever head suits them best. Any fitting that's
 // loose has been counted already, so it's passed over. The quickest questions come first.
-fn Rig.head_trouble(self, at_most: Int = no_head) -> Int {
+fn Survey.head_trouble(self, at_most: Int = no_head) -> Int {
   fork = @fork()
   var least = at_most
   for place in singles(fork) + @unloaded_tubes(fork) {
@@ -96,9 +97,9 @@ fn Rig.head_trouble(self, at_most: Int = no_head) -> Int {
 }
 
 // The fork's joints, less the hub. It carries on round any bend.
-fn Rig.fork(self) -> Mask { spread(@tubes, front, stops: ~(@bends() | front)) & ~hubs }
+fn Survey.fork(self) -> Mask { spread(@tubes, front, stops: ~(@bends() | front)) & ~hubs }
 
-fn Rig.bends(self) -> Mask {
+fn Survey.bends(self) -> Mask {
   var once: Mask = 0, twice: Mask = 0, no_bend = rear | @mesh.handlebars
   for tube in @mesh.tubes {
     no_bend |= (tube.joints & twice) | (tube.joints & ~tube.ends)
@@ -109,15 +110,15 @@ fn Rig.bends(self) -> Mask {
   twice & ~no_bend & ~front
 }
 
-fn Rig.unloaded_tubes(self, fork: Mask) -> List<Mask> {
+fn Survey.unloaded_tubes(self, fork: Mask) -> List<Mask> {
   loads = rear | @mesh.pedals | @mesh.saddles
   @tubes.map(tube => tube & ~front).filter(tube => meet(tube, fork) and not meet(tube, loads))
 }
 
-fn Rig.stem_tops(self, frame: Mask) -> Mask { @mesh.handlebars & @carried & ~frame }
+fn Survey.stem_tops(self, frame: Mask) -> Mask { @mesh.handlebars & @carried & ~frame }
 
 // What else is asked of a joint or a tube that keeps the frame away from the front hub.
-fn Rig.could_be_head(self, place: Mask, frame: Mask, fork: Mask) -> Bool {
+fn Survey.could_be_head(self, place: Mask, frame: Mask, fork: Mask) -> Bool {
   if place.count_ones() == 1 { return not @is_barred(place, frame) }
   if not @is_met_twice(place, frame) { return false }
 
@@ -126,7 +127,7 @@ fn Rig.could_be_head(self, place: Mask, frame: Mask, fork: Mask) -> Bool {
     and (has_crown(spans, place & fork) or @swivels_with_basket(place, frame, spans))
 }
 
-fn Rig.is_barred(self, joint: Mask, frame: Mask) -> Bool {
+fn Survey.is_barred(self, joint: Mask, frame: Mask) -> Bool {
   if meet(@mesh.handlebars, joint) { return false }
   spans = @mesh.spans()
   held = joint | ~spread(spans, hubs, stops: joint)
@@ -141,7 +142,7 @@ fn has_crown(spans: [Mask], joints: Mask, neck: Mask = 0) -> Bool {
 
 // The names here are those of `basket.stet`. There's no `is_unbraced_stem_tube`, since it only
 // rules out a head by which the bike is unbraced anyway.
-fn Rig.swivels_with_basket(self, head_tube: Mask, frame: Mask, spans: [Mask]) -> Bool {
+fn Survey.swivels_with_basket(self, head_tube: Mask, frame: Mask, spans: [Mask]) -> Bool {
   (head, bends) = (head_tube & frame, @bends())
   @tubes.filter(leg => meet(leg, front)).any(leg => {
     lower = @tubes.filter(tube => not meet(tube, head) and (tube == leg or not meet(tube, front)))
@@ -151,7 +152,7 @@ fn Rig.swivels_with_basket(self, head_tube: Mask, frame: Mask, spans: [Mask]) ->
   })
 }
 
-fn Rig.has_neck(self, head_tube: Mask, frame: Mask, spans: [Mask], fork: [Mask]) -> Bool {
+fn Survey.has_neck(self, head_tube: Mask, frame: Mask, spans: [Mask], fork: [Mask]) -> Bool {
   (head, on_fork) = (head_tube & frame, joints_of(fork))
   places = if meet(head_tube, ~on_fork) { head_tube } else { head }
   below = spread(@mesh.spans_of(fork), front, stops: head) & ~head
@@ -183,7 +184,7 @@ fn joints_of(tubes: [Mask]) -> Mask {
   joints
 }
 
-fn Rig.is_met_twice(self, head_tube: Mask, frame: Mask) -> Bool {
+fn Survey.is_met_twice(self, head_tube: Mask, frame: Mask) -> Bool {
   var ends: Mask = 0
   for tube in @mesh.tubes {
     if meet(tube.joints, frame & ~head_tube) { ends |= tube.ends }
@@ -192,7 +193,7 @@ fn Rig.is_met_twice(self, head_tube: Mask, frame: Mask) -> Bool {
   (ends & head_tube).count_ones() >= 2
 }
 
-fn Rig.hindrances(self, head: Mask, turning: Mask) -> Int {
+fn Survey.hindrances(self, head: Mask, turning: Mask) -> Int {
   handlebars = @mesh.handlebars & @carried
   captains = (handlebars & (head | turning)).count_ones()
   (if handlebars == 0 { 0 } else { (captains - 1).abs() })
@@ -201,7 +202,7 @@ fn Rig.hindrances(self, head: Mask, turning: Mask) -> Int {
 }
 
 // One tube often braces everything, so each load that isn't held adds only a little.
-fn Rig.bracing_trouble(self, head: Mask, turning: Mask) -> Int {
+fn Survey.bracing_trouble(self, head: Mask, turning: Mask) -> Int {
   var bodies = @tubes.filter(tube => not meet(tube, turning)).map(tube => corners(head, tube))
   lock_together(edit bodies)
 
@@ -243,7 +244,7 @@ fn are_locked(a: Mask, b: Mask, bodies: [Mask]) -> Bool {
 }
 
 // Each way to the steering that has no hinge needs one, and a chain across the fold has to go.
-fn Rig.fold_trouble(self, steering: Mask) -> Int {
+fn Survey.fold_trouble(self, steering: Mask) -> Int {
   hinges = @mesh.hinges & ~rear
   spans = @mesh.spans(open: hinges)
   rear_half = spread(spans, rear, stops: hinges | steering)
@@ -264,7 +265,7 @@ fn Rig.fold_trouble(self, steering: Mask) -> Int {
   one_step
 }
 
-fn Rig.folds_at(self, open: Mask, steering: Mask) -> Bool {
+fn Survey.folds_at(self, open: Mask, steering: Mask) -> Bool {
   spans = @mesh.spans(open: open)
   rear_half = spread(spans, rear, stops: open)
   if meet(rear_half, steering) { return false }

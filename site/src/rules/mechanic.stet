@@ -60,8 +60,11 @@ fn close_gaps(start: Attempt, design: [Part]) -> Attempt? {
   firsts = gaps(start.piece)
   if best_finish(start, firsts, design) is some(found) { return found }
 
-  var best: Attempt? = none, numbers = Map<Step, Int>(), tried = BitSet.new()
+  var best: Attempt? = none, numbers = Map<Step, Int>()
   for number, step in firsts { numbers[step] = number }
+
+  // For each of the first gaps, the numbers of those that have been tried after it.
+  var tried_after = List.filled(firsts.size, BitSet.new())
   for number, step in firsts {
     if not start.piece.allows(step) { continue }
     first = start.then(step, design)
@@ -70,8 +73,8 @@ fn close_gaps(start: Attempt, design: [Part]) -> Attempt? {
     var seconds = List<Step>()
     for second in gaps(first.piece) {
       if numbers.get(second) is some(other) and not follows_on(step, second) {
-        if tried.has(other * firsts.size + number) { continue }
-        tried.add(number * firsts.size + other)
+        if tried_after[other].has(number) { continue }
+        tried_after[number].add(other)
       }
 
       seconds.push(second)
@@ -134,22 +137,18 @@ fn most_promising(
   }
 
   leads.sort_by(lead => (lead.trouble, lead.price))
-  var chosen = List<Attempt>(), seen = Set<List<Stamp>>()
+  var chosen = List<Attempt>(), seen = Set<List<Part>>()
   for lead in leads {
     if chosen.size == width { break }
     attempt = attempts[lead.index]
     next = attempt.then(lead.step, design)
-    if seen.add(stamps(next.piece)) and attempt.piece.allows(lead.step) { chosen.push(next) }
+    if seen.add(sorted_parts(next.piece)) and attempt.piece.allows(lead.step) { chosen.push(next) }
   }
 
   chosen
 }
 
-type Stamp = (Int, Int, Int, Int, Int)
-
-// The same bike is often reached by the same steps in another order.
-fn stamps(piece: Workpiece) -> List<Stamp> {
-  piece.parts()
-    .map(it => (Int(it.kind), Int(it.from.x), Int(it.from.y), Int(it.to.x), Int(it.to.y)))
-    .sorted()
+// The same bike is often reached by the same steps in another order, and then gets the same list.
+fn sorted_parts(piece: Workpiece) -> List<Part> {
+  piece.parts().sorted_by(part => (Int(part.kind), part.from.x, part.from.y, part.to.x, part.to.y))
 }

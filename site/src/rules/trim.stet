@@ -2,20 +2,15 @@
 // over the shorter repair.
 import ./gauge { seems_sound }
 import ./geometry { distance }
+import ./lists { sublists }
 import ./options { options }
 import ./step { Step, Workpiece }
 
 // The fewest of these steps that mend the bike.
 pub fn trimmed(piece: Workpiece, take steps: List<Step>) -> List<Step> {
-  shorter = selections(steps).filter(kept => kept.size < steps.size)
+  shorter = sublists(steps).filter(kept => kept.size < steps.size)
   working = shorter.filter_map(kept => retaken(piece, kept))
   trimmed(piece, working.min_by(kept => kept.size) else return steps)
-}
-
-fn selections(steps: [Step]) -> List<List<Step>> {
-  last = steps.last() else return [[]]
-  without = selections(steps[..steps.size - 1])
-  without + without.map(others => others + [last])
 }
 
 // These steps, if they mend the bike. One that was left out may have moved a joint or a tube that
