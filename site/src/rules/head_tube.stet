@@ -15,18 +15,27 @@ pub fn head_tubes(bike: Bike, crown_joints: [Joint]) -> List<List<Joint>> {
   proved require are_crowns(bike, crown_joints)
   spec rig = rig_of(bike)
   claim if has_nothing_loose(bike) {
-    every found: List<Joint> {
-      result.has(found) == any tube in rig.tubes {
-        rig.is_head_tube(above_hub(tube)) and found == above_hub(tube)
-      }
-    }
+    result == rig.tubes
+      .map(tube => above_hub(tube))
+      .filter(tube => rig.is_unloaded(tube))
+      .filter(tube => rig.is_head_tube(tube))
   }
 
-  unloaded_tubes(bike).filter(tube => match swivel_in(bike, tube, crown_joints) {
+  unloaded_tubes(bike).filter(tube => is_head_tube(bike, tube, crown_joints))
+}
+
+// It's given a tube that carries no load.
+fn is_head_tube(bike: Bike, tube: [Joint], crown_joints: [Joint]) -> Bool {
+  proved require are_crowns(bike, crown_joints)
+  claim if has_nothing_loose(bike) and rig_of(bike).is_unloaded(tube) {
+    result == rig_of(bike).is_head_tube(tube)
+  }
+
+  match swivel_in(bike, tube, crown_joints) {
     :at_crown => true
     :with_basket => not is_unbraced_stem_tube(bike, tube)
     :locked => false
-  })
+  }
 }
 
 // Whether a saddle or pedals here weigh on a tube that would otherwise be a head tube. Only the

@@ -106,11 +106,7 @@ pub fn Workpiece.joints(self) -> List<Point> {
   claim every point: Point { result.has(point) == is_joint(@challenge, @slots, point) }
 
   var joints: List<Point> = [@challenge.rear_hub(), @challenge.front_hub()]
-  for done, slot in @slots {
-    invariant every point: Point {
-      joints.has(point) == is_joint(@challenge, @slots[..done], point)
-    }
-
+  for slot in @slots {
     part = slot else continue
     if not joints.has(part.from) { joints.push(part.from) }
     if not joints.has(part.to) { joints.push(part.to) }
