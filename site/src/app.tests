@@ -7,6 +7,18 @@ import ./rules/sketch { diamond, fittings, sketch }
 
 with test_tabs
 
+test "README.md's example runs as it's shown there" {
+  tab = verdict_on("{bicycle}_tube-368-372-580-350")
+  expect tab.texts(css("#report h2")) == ["It only goes straight."]
+  expect tab.texts(css(".stamp")) == ["Passed", "Passed", "Failed"]
+  expect tab.texts(css(".culprit")) == ["tube 6", "tube 7", "front wheel"]
+  tab.click("Ask the mechanic")
+  wait(100ms)
+  expect tab.texts(css(".steps li")) == ["Erase tube 7."]
+  for button in ["Ride the repair", "Skip to the verdict"] { tab.click(button) }
+  expect tab.texts(css("#report h2")) == ["It rides!"]
+}
+
 test "each challenge keeps its own drawing, through a reload" {
   tab = open_tab("/")
   draw(tab, sketch("RS SH"))
